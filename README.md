@@ -1,0 +1,3 @@
+# One Visit, Many Windows
+
+An HTTP service that replaces a town hall's stamped routing slip. SPEC.md describes it.

@@ -1,0 +1,18 @@
+// The routes by which reception opens visits and looks after them.
+import json { Json }
+import server/http { Created, Reply, Request, Response }
+import server/verbs { Verbs }
+import ./access { Reception }
+import ./state { database, Name, Ticket, Visit }
+
+pub fn add_routes(edit router: http.Router<Text>) { router.write("POST /visits", open_visit) }
+
+data NewVisit is Json { name: Name }
+data Opened is Json { ticket: Ticket }
+
+fn open_visit(staff: Reception, request: Request, new: NewVisit) -> Response {
+  database.write(request, staff.caller, (state, tx) => {
+    ticket = state.add_visit(Visit { name: new.name, opened: tx.now })
+    Created(Opened { ticket }).respond()
+  })
+}

@@ -1,0 +1,41 @@
+// The stored data, and the rules that every change to it has to pass.
+import server/saved_state { Tx }
+import server/store
+
+// The number that a household is called by. Tickets are given out in order of arrival, so a lower
+// one is more senior.
+pub type Ticket = Int
+
+pub type Name = Text where not it.is_blank() and it.char_count() <= 200
+
+pub data Visit { name: Name, opened: Moment }
+
+pub type State {
+  pub visits: store.Table<Ticket, Visit> = store.Table(),
+  pub readonly last_ticket: Ticket = 0,
+}
+
+pub State is store.Tables
+
+pub const database = saved_state.Database<State>.new()
+
+pub fn State.add_visit(edit self, take visit: Visit) -> Ticket {
+  @last_ticket += 1
+  @visits.insert(@last_ticket, visit)
+  @last_ticket
+}
+
+pub State is saved_state.Stored {
+  fn rules(before: State, after: State, edit tx: Tx) {
+    // A new table won't compile until it's listed here.
+    State { visits, last_ticket } = after
+
+    joins_at_back = last_ticket >= before.last_ticket
+      and visits.all_changes(before.visits, (ticket, earlier, _) => {
+        earlier is not none or before.last_ticket < ticket <= last_ticket
+      })
+
+    kept_joins_at_back = tx.keeps_rule("a newcomer is behind everyone else", joins_at_back)
+    proved require kept_joins_at_back
+  }
+}

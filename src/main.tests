@@ -1,5 +1,5 @@
 // These tests run the real server on a simulated network, disk and clock.
-import server/scenarios { TestClient, anonymous, as_user, kill, start }
+import server/scenarios { Reply, TestClient, anonymous, as_user, kill, start }
 
 fn token_list(names: [Str]) -> Text {
   names.map(name => "{name}:{name}-0123456789abcdef").join(",")
@@ -19,6 +19,11 @@ fn staff(name: Str) -> TestClient {
 
 fn front_desk() -> TestClient { staff("rei") }
 
+// One field of each item of a list in the reply.
+fn column(reply: Reply, list: Str, field: Str) -> List<Text> {
+  List.filled_by(reply.int_at("{list}.size"), at => reply.text_at("{list}.{at}.{field}"))
+}
+
 test "tickets are given out in order, even across a crash" with scenarios {
   with_server(() => {
     expect front_desk().post("/visits", `{"name":"Sato"}`).int_at("ticket") == 1
@@ -32,5 +37,15 @@ test "only reception opens a visit" with scenarios {
   with_server(() => {
     expect anonymous().post("/visits", `{"name":"Sato"}`).status() == 401
     expect staff("aoki").post("/visits", `{"name":"Sato"}`).status() == 403
+  })
+}
+
+test "reception sees which documents to ask for" with scenarios {
+  with_server(() => {
+    plan = front_desk().post("/plan", `{"origin":"abroad","ages":[30],"circumstances":["has_dog"]}`)
+    expect column(plan, "errands", "errand") == ["file_move_in", "enter_register", "register_dog"]
+    expect column(plan, "bring", "document") == ["photo_id", "passports", "dog_papers"]
+    expect front_desk().post("/plan", `{"origin":"abroad","ages":[]}`).status() == 400
+    expect front_desk().post("/plan", `{"origin":"abroad","ages":[-1]}`).status() == 400
   })
 }

@@ -3,9 +3,17 @@ import json { Json }
 import server/http { Created, Reply, Request, Response }
 import server/verbs { Verbs }
 import ./access { Reception }
+import ./household { Household }
+import ./views { PlanView }
 import ./state { database, Name, Ticket, Visit }
 
-pub fn add_routes(edit router: http.Router<Text>) { router.write("POST /visits", open_visit) }
+pub fn add_routes(edit router: http.Router<Text>) {
+  router.read("POST /plan", plan)
+  router.write("POST /visits", open_visit)
+}
+
+// Tells reception which documents to ask for, before it opens the visit.
+fn plan(_: Reception, household: Household) -> PlanView { views.plan_view(household.errands()) }
 
 data NewVisit is Json { name: Name }
 data Opened is Json { ticket: Ticket }

@@ -1,0 +1,113 @@
+// Works out a household's errands from its circumstances.
+import json { Json }
+import ./catalog { Document, Errand, ErrandKind }
+
+pub type Origin = another_town | abroad
+
+pub type Circumstance =
+  | has_my_number_cards
+  | no_employer_insurance
+  | pregnant
+  | has_dog
+  | wants_seal
+  | wants_certificate
+
+pub type Age = Int where 0 <= it <= 150
+pub type Ages = List<Age> where not it.is_empty(), "needs the age of everyone who is moving in"
+
+pub data Household is Json { origin: Origin, ages: Ages, circumstances: List<Circumstance> = [] }
+
+// Each errand comes after those that produce what it needs.
+pub fn Household.errands(self) -> List<Errand> {
+  @registration_errands() + @insurance_errands() + @family_errands()
+}
+
+fn errand(kind: ErrandKind, needs: [Document], produces: [Document] = []) -> Errand {
+  Errand { kind, needs, produces }
+}
+
+fn Household.registration_errands(self) -> List<Errand> {
+  proof_of_move: Document = match @origin {
+    :another_town => :moving_out_certificate
+    :abroad => :passports
+  }
+
+  var errands: List<Errand> = [
+    errand(:file_move_in, [:photo_id, proof_of_move], [:accepted_notice]),
+    errand(:enter_register, [:accepted_notice], [:resident_record]),
+  ]
+
+  if @circumstances.has(:wants_certificate) {
+    errands.push(errand(:get_certificate, [:resident_record, :photo_id], [:residence_certificate]))
+  }
+
+  if @circumstances.has(:wants_seal) {
+    errands.push(errand(:register_seal, [:resident_record, :photo_id, :seal], [:seal_card]))
+  }
+
+  if @circumstances.has(:has_my_number_cards) {
+    errands.push(errand(:update_my_number, [:resident_record, :my_number_cards]))
+  }
+
+  if @circumstances.has(:has_dog) {
+    errands.push(errand(:register_dog, [:photo_id, :dog_papers]))
+  }
+
+  errands
+}
+
+fn Household.insurance_errands(self) -> List<Errand> {
+  var errands = List<Errand>()
+  is_uninsured = @circumstances.has(:no_employer_insurance)
+  if is_uninsured and @ages.any(age => age < 75) {
+    errands.push(errand(:join_insurance, [:resident_record, :photo_id], [:insurance_application]))
+    errands.push(errand(:prepare_insurance, [:insurance_application], [:insurance_certificate]))
+    errands.push(errand(:collect_insurance, [:insurance_certificate, :photo_id]))
+  }
+
+  if is_uninsured and @ages.any(age => 20 <= age < 60) {
+    errands.push(errand(:join_pension, [:resident_record, :pension_number]))
+  }
+
+  if @ages.any(age => age >= 75) {
+    errands.push(errand(:join_elder_insurance, [:resident_record]))
+  }
+
+  if @ages.any(age => age >= 65) {
+    errands.push(errand(:join_care_insurance, [:resident_record], [:care_insurance_card]))
+  }
+
+  errands
+}
+
+fn Household.family_errands(self) -> List<Errand> {
+  var errands = List<Errand>()
+  if @ages.any(age => age <= 18) {
+    insurance: Document = if @circumstances.has(:no_employer_insurance) {
+      :insurance_certificate
+    } else {
+      :employer_insurance
+    }
+
+    errands.push(errand(:check_income, [:resident_record], [:income_statement]))
+    errands.push(errand(:claim_child_allowance, [:income_statement, :bank_details]))
+    errands.push(
+      errand(:get_child_medical_card, [:resident_record, insurance], [:child_medical_card])
+    )
+  }
+
+  if @circumstances.has(:pregnant) {
+    errands.push(
+      errand(:get_checkup_vouchers, [:resident_record, :proof_of_pregnancy], [:checkup_vouchers])
+    )
+  }
+
+  if @ages.any(age => 6 <= age <= 15) {
+    var needs: List<Document> = [:school_assignment]
+    if @origin is :another_town { needs.push(:school_certificate) }
+    errands.push(errand(:assign_school, [:resident_record], [:school_assignment]))
+    errands.push(errand(:enroll_in_school, needs, [:admission_notice]))
+  }
+
+  errands
+}

@@ -24,19 +24,22 @@ fn column(reply: Reply, list: Str, field: Str) -> List<Text> {
   List.filled_by(reply.int_at("{list}.size"), at => reply.text_at("{list}.{at}.{field}"))
 }
 
+// This household can start at either of two windows: residents and animals.
+const dog_owner = `{"name":"Sato","household":{"origin":"abroad","ages":[30],"circumstances":["has_dog"]},"brought":["photo_id","passports","dog_papers"]}`
+
 test "tickets are given out in order, even across a crash" with scenarios {
   with_server(() => {
-    expect front_desk().post("/visits", `{"name":"Sato"}`).int_at("ticket") == 1
+    expect front_desk().post("/visits", dog_owner).int_at("ticket") == 1
     kill()
     start([])
-    expect front_desk().post("/visits", `{"name":"Ito"}`).int_at("ticket") == 2
+    expect front_desk().post("/visits", dog_owner).int_at("ticket") == 2
   })
 }
 
 test "only reception opens a visit" with scenarios {
   with_server(() => {
-    expect anonymous().post("/visits", `{"name":"Sato"}`).status() == 401
-    expect staff("aoki").post("/visits", `{"name":"Sato"}`).status() == 403
+    expect anonymous().post("/visits", dog_owner).status() == 401
+    expect staff("aoki").post("/visits", dog_owner).status() == 403
   })
 }
 
@@ -47,5 +50,12 @@ test "reception sees which documents to ask for" with scenarios {
     expect column(plan, "bring", "document") == ["photo_id", "passports", "dog_papers"]
     expect front_desk().post("/plan", `{"origin":"abroad","ages":[]}`).status() == 400
     expect front_desk().post("/plan", `{"origin":"abroad","ages":[-1]}`).status() == 400
+  })
+}
+
+test "a document that the town issues can't be handed in" with scenarios {
+  with_server(() => {
+    forged = dog_owner.replace("passports", "resident_record")
+    expect front_desk().post("/visits", forged).status() == 400
   })
 }

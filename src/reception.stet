@@ -3,6 +3,8 @@ import json { Json }
 import server/http { Created, Reply, Request, Response }
 import server/verbs { Verbs }
 import ./access { Reception }
+import ./catalog { OwnDocument }
+import ./slip { Slip }
 import ./household { Household }
 import ./views { PlanView }
 import ./state { database, Name, Ticket, Visit }
@@ -15,12 +17,13 @@ pub fn add_routes(edit router: http.Router<Text>) {
 // Tells reception which documents to ask for, before it opens the visit.
 fn plan(_: Reception, household: Household) -> PlanView { views.plan_view(household.errands()) }
 
-data NewVisit is Json { name: Name }
+data NewVisit is Json { name: Name, household: Household, brought: List<OwnDocument> }
 data Opened is Json { ticket: Ticket }
 
 fn open_visit(staff: Reception, request: Request, new: NewVisit) -> Response {
   database.write(request, staff.caller, (state, tx) => {
-    ticket = state.add_visit(Visit { name: new.name, opened: tx.now })
+    slip = Slip(new.household.errands(), new.brought)
+    ticket = state.add_visit(Visit { name: new.name, opened: tx.now, slip })
     Created(Opened { ticket }).respond()
   })
 }

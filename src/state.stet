@@ -1,6 +1,7 @@
 // The stored data, and the rules that every change to it has to pass.
 import server/saved_state { Tx }
 import server/store
+import ./slip { Slip }
 
 // The number that a household is called by. Tickets are given out in order of arrival, so a lower
 // one is more senior.
@@ -8,7 +9,7 @@ pub type Ticket = Int
 
 pub type Name = Text where not it.is_blank() and it.char_count() <= 200
 
-pub data Visit { name: Name, opened: Moment }
+pub data Visit { name: Name, opened: Moment, slip: Slip }
 
 pub type State {
   pub visits: store.Table<Ticket, Visit> = store.Table(),

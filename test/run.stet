@@ -7,6 +7,7 @@ import web
 
 data Opened is Json { ticket: Int }
 
+const dog_owner = `{"name":"Sato","household":{"origin":"abroad","ages":[30],"circumstances":["has_dog"]},"brought":["photo_id","passports","dog_papers"]}`
 const reception_token = "rei-0123456789abcdef"
 
 // Starts the server, and waits until it says that it's ready.
@@ -32,11 +33,11 @@ fn main() {
   url = settings.url("URL") else panic("URL isn't set")
   api = web.Client { site: web.site(url), auth: web.bearer_from_secret(reception_token, url) }
   var server = start()
-  _ = api.post_json<Opened>("/visits", `{"name":"Sato"}`)
+  _ = api.post_json<Opened>("/visits", dog_owner)
 
   _ = exec.stop(server, :kill, 0s)
   server = start()
-  if api.post_json<Opened>("/visits", `{"name":"Ito"}`).ticket != 2 { panic("a visit is lost") }
+  if api.post_json<Opened>("/visits", dog_owner).ticket != 2 { panic("a visit is lost") }
 
   if exec.stop(server, :term, 10s) is not :exited(0) { panic("the server didn't stop cleanly") }
 }

@@ -1,0 +1,105 @@
+// One household's routing slip: its errands, how far each has got, and which documents exist.
+import server/store
+import ./catalog { Document, Errand, OwnDocument }
+
+// Who did something, and when.
+pub data Mark { clerk: Text, at: Moment }
+
+pub type Progress = waiting | started(Mark) | stamped(Mark)
+
+pub data Line { errand: Errand, progress: Progress }
+
+pub fn Line.is_at_window(self) -> Bool {
+  claim result == (@progress is :started(_) and @errand.kind.desk != :back_office)
+
+  @progress is :started(_) and @errand.kind.desk.is_window()
+}
+
+pub type Slip { pub readonly lines: List<Line>, pub readonly brought: List<OwnDocument> }
+  // The resident is at one window at most.
+  // allow(slow-guard): a slip has no more lines than there are kinds of errand.
+  claim every i, first in @lines {
+    every j, second in @lines {
+      if first.is_at_window() and second.is_at_window() { i == j }
+    }
+  }
+  // An errand that's under way has all of its documents.
+  // allow(slow-guard): a slip has no more lines than there are kinds of errand.
+  claim every line in @lines {
+    if line.progress is :started(_) {
+      every document in line.errand.needs { exists(@lines, @brought, document) }
+    }
+  }
+
+pub Slip is store.Row
+pub Slip is Equal
+
+// An issued document has no record but its errand's stamp, so the two can't disagree.
+fn exists(lines: [Line], brought: [OwnDocument], document: Document) -> Bool {
+  brought.any(own => own == document)
+    or lines.any(line => line.progress is :stamped(_) and line.errand.produces.has(document))
+}
+
+pub fn Slip.new(errands: [Errand], take brought: List<OwnDocument>) -> Slip {
+  Slip { lines: errands.map(errand => Line { errand, progress: :waiting }), brought }
+}
+
+pub fn Slip.has(self, document: Document) -> Bool {
+  // A document exists if it was brought, or the errand that produces it has been stamped.
+  claim result
+    == ((any own in @brought { own == document }) or any line in @lines {
+      line.progress is :stamped(_) and line.errand.produces.has(document)
+    })
+
+  exists(@lines, @brought, document)
+}
+
+pub fn Slip.is_at_window(self) -> Bool { @lines.any(line => line.is_at_window()) }
+
+// Whether the errand has a place in its desk's queue. It keeps that while the resident is busy.
+pub fn Slip.is_queued(self, line: Line) -> Bool {
+  line.progress is :waiting and line.errand.needs.all(document => @has(document))
+}
+
+pub fn Slip.can_start(self, line: Line) -> Bool {
+  // No document matters but the errand's own, and the back office never waits for the resident.
+  claim result
+    == (line.progress is :waiting
+      and (every document in line.errand.needs { @has(document) })
+      and (line.errand.kind.desk == :back_office
+        or every other in @lines { not other.is_at_window() }))
+
+  @is_queued(line) and not (line.errand.kind.desk.is_window() and @is_at_window())
+}
+
+// Whether `after` is `before` with one errand moved to `progress`, and no other change.
+pub spec fn only_moves(before: Slip, after: Slip, at: Int, progress: Progress) -> Bool {
+  after.brought == before.brought
+    and after.lines.size == before.lines.size
+    and every i, line in before.lines {
+      after.lines[i].errand == line.errand
+        and after.lines[i].progress == if i == at { progress } else { line.progress }
+    }
+}
+
+pub fn Slip.start(edit self, at: Size, take mark: Mark) {
+  require at < @lines.size and @can_start(@lines[at])
+  claim only_moves(old self, self, at, :started(old mark))
+
+  @lines[at].progress = :started(mark)
+}
+
+pub fn Slip.stamp(edit self, at: Size, take mark: Mark) {
+  require at < @lines.size and @lines[at].progress is :started(_)
+  claim only_moves(old self, self, at, :stamped(old mark))
+
+  @lines[at].progress = :stamped(mark)
+}
+
+// Puts an unfinished errand back in its queue.
+pub fn Slip.release(edit self, at: Size) {
+  require at < @lines.size and @lines[at].progress is :started(_)
+  claim only_moves(old self, self, at, :waiting)
+
+  @lines[at].progress = :waiting
+}

@@ -1,0 +1,45 @@
+import ./catalog { ErrandKind }
+import ./household { Household }
+
+const by_aoki = Mark { clerk: "aoki", at: Moment.epoch() }
+
+fn family_with(take brought: List<OwnDocument>) -> Slip {
+  Slip(Household { origin: :abroad, ages: [35, 2], circumstances: [:has_dog] }.errands(), brought)
+}
+
+fn Slip.startable(self) -> List<ErrandKind> {
+  @lines.filter(line => @can_start(line)).map(line => line.errand.kind)
+}
+
+fn Slip.index_of(self, kind: ErrandKind) -> Size {
+  @lines.find_where(line => line.errand.kind == kind) else panic("the slip has no such errand")
+}
+
+fn Slip.complete(edit self, kinds: [ErrandKind]) {
+  for kind in kinds {
+    @start(@index_of(kind), by_aoki)
+    @stamp(@index_of(kind), by_aoki)
+  }
+}
+
+test "a document exists once its errand is stamped, and not before" {
+  var slip = family_with([:photo_id, :passports])
+  expect slip.startable() == [:file_move_in]
+  slip.start(0, by_aoki)
+  expect slip.startable() == []
+  slip.stamp(0, by_aoki)
+  expect slip.startable() == [:enter_register]
+}
+
+test "while the resident is at a window, only the back office can start" {
+  var slip = family_with([:photo_id, :passports, :dog_papers, :employer_insurance])
+  slip.complete([:file_move_in, :enter_register])
+  slip.start(slip.index_of(:register_dog), by_aoki)
+  expect slip.startable() == [:check_income]
+  slip.release(slip.index_of(:register_dog))
+  expect slip.startable() == [:register_dog, :check_income, :get_child_medical_card]
+}
+
+test "the dog can be registered without passports" {
+  expect family_with([:photo_id, :dog_papers]).startable() == [:register_dog]
+}

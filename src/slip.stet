@@ -1,6 +1,6 @@
 // One household's routing slip: its errands, how far each has got, and which documents exist.
 import server/store
-import ./catalog { Document, Errand, OwnDocument }
+import ./catalog { Desk, Document, Errand, OwnDocument }
 
 // Who did something, and when.
 pub data Mark { clerk: Text, at: Moment }
@@ -13,6 +13,10 @@ pub fn Line.is_at_window(self) -> Bool {
   claim result == (@progress is :started(_) and @errand.kind.desk != :back_office)
 
   @progress is :started(_) and @errand.kind.desk.is_window()
+}
+
+pub fn Line.is_held_by(self, clerk: Str) -> Bool {
+  @progress is :started(mark) and mark.clerk == clerk
 }
 
 pub type Slip { pub readonly lines: List<Line>, pub readonly brought: List<OwnDocument> }
@@ -72,6 +76,17 @@ pub fn Slip.can_start(self, line: Line) -> Bool {
   @is_queued(line) and not (line.errand.kind.desk.is_window() and @is_at_window())
 }
 
+pub fn Slip.can_serve(self, desk: Desk) -> Bool {
+  claim result == any line in @lines { line.errand.kind.desk == desk and @can_start(line) }
+
+  @next_at(desk) is not none
+}
+
+// The position of the errand that `desk` would start now.
+pub fn Slip.next_at(self, desk: Desk) -> Size? {
+  @lines.find_where(line => line.errand.kind.desk == desk and @can_start(line))
+}
+
 // Whether `after` is `before` with one errand moved to `progress`, and no other change.
 pub spec fn only_moves(before: Slip, after: Slip, at: Int, progress: Progress) -> Bool {
   after.brought == before.brought
@@ -83,7 +98,7 @@ pub spec fn only_moves(before: Slip, after: Slip, at: Int, progress: Progress) -
 }
 
 pub fn Slip.start(edit self, at: Size, take mark: Mark) {
-  require at < @lines.size and @can_start(@lines[at])
+  proved require at < @lines.size and @can_start(@lines[at])
   claim only_moves(old self, self, at, :started(old mark))
 
   @lines[at].progress = :started(mark)

@@ -1,6 +1,7 @@
 // The stored data, and the rules that every change to it has to pass.
 import server/saved_state { Tx }
 import server/store
+import ./catalog { Desk }
 import ./slip { Slip }
 
 // The number that a household is called by. Tickets are given out in order of arrival, so a lower
@@ -11,14 +12,37 @@ pub type Name = Text where not it.is_blank() and it.char_count() <= 200
 
 pub data Visit { name: Name, opened: Moment, slip: Slip }
 
+pub data VisitIndexes {
+  callable: store.Index<Text>,  // by each desk that could start one of its errands now
+  clerk: store.Index<Text>,     // by each clerk who holds one of its errands
+}
+
+pub VisitIndexes is store.Indexes<Ticket, Visit> {
+  fn add_keys(edit self, _ticket: Ticket, visit: Visit) {
+    claim every desk: Desk {
+      if visit.slip.can_serve(desk) { @callable.has(desk.name) }
+    }
+
+    for desk in Desk.all {
+      if visit.slip.can_serve(desk) { @callable.add(desk.name) }
+    }
+
+    for line in visit.slip.lines {
+      if line.progress is :started(mark) { @clerk.add_unique(mark.clerk) }
+    }
+  }
+}
+
 pub type State {
-  pub visits: store.Table<Ticket, Visit> = store.Table(),
+  pub visits: store.Table<Ticket, Visit, store.InMemory, VisitIndexes> = store.Table(),
   pub readonly last_ticket: Ticket = 0,
 }
 
 pub State is store.Tables
 
 pub const database = saved_state.Database<State>.new()
+
+pub fn State.new() -> State { State {} }
 
 pub fn State.add_visit(edit self, take visit: Visit) -> Ticket {
   @last_ticket += 1

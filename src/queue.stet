@@ -1,0 +1,45 @@
+// The desks' queues. None is stored: a queue is the visits that have a ready errand at its desk, in
+// ticket order. So a resident has no place to lose while they're busy elsewhere.
+import ./catalog { Desk }
+import ./slip { Mark }
+import ./state { State, Ticket, Visit }
+
+// One errand of one visit. `at` is its position on the slip.
+pub data Job { ticket: Ticket, at: Size }
+
+// Starts the errand of the most senior visit that `desk` can serve now.
+pub fn call_next(edit state: State, desk: Desk, mark: Mark) -> Job? {
+  // Nobody who could be served is passed over for a later ticket, or left while the desk is idle.
+  claim every ticket: Ticket {
+    if (old state).visits.row(ticket) is some(visit) and visit.slip.can_serve(desk) {
+      result is some(job) and job.ticket <= ticket
+    }
+  }
+
+  claim if result is some(job) {
+    (old state).visits.row(job.ticket) is some(before)
+      and state.visits.row(job.ticket) is some(after)
+      and before.slip.lines.get(job.at) is some(line)
+      and line.errand.kind.desk == desk
+      and before.slip.can_start(line)
+      and slip.only_moves(before.slip, after.slip, job.at, :started(mark))
+      and state.visits.differs_only_at((old state).visits, job.ticket)
+  } else {
+    identical(state, old state)
+  }
+
+  ticket = try state.visits.all_with_key(it => it.callable, desk.name).limit(1).keys().first()
+  var visit = state.visits.get(ticket) else panic("an index has only stored visits")
+  at = visit.slip.next_at(desk) else panic("a callable visit has an errand to start")
+  visit.slip.start(at, mark)
+  state.visits.put(ticket, visit)
+  Job { ticket, at }
+}
+
+// The errand that `clerk` has started and not finished.
+pub fn job_of(state: State, clerk: Str) -> Job? {
+  (ticket, visit) = try state.visits.find(it => it.clerk, clerk)
+  at = visit.slip.lines.find_where(line => line.is_held_by(clerk))
+    else panic("a visit is indexed by the clerks who hold its errands")
+  Job { ticket, at }
+}

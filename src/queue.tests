@@ -1,0 +1,34 @@
+import ./catalog { OwnDocument }
+import ./household { Household }
+import ./slip { Slip }
+
+fn by(clerk: Str) -> Mark { Mark { clerk, at: Moment.epoch() } }
+
+fn add_dog_owner(edit state: State, take brought: List<OwnDocument>) {
+  errands = Household { origin: :abroad, ages: [30], circumstances: [:has_dog] }.errands()
+  _ = state.add_visit(Visit { name: "Sato", opened: Moment.epoch(), slip: Slip(errands, brought) })
+}
+
+test "a busy resident is skipped, and is first again once they're free" {
+  var state = State()
+  for _ in 0..3 {
+    add_dog_owner(edit state, [:photo_id, :passports, :dog_papers])
+  }
+
+  expect call_next(edit state, :residents, by("aoki")) == Job { ticket: 1, at: 0 }
+  expect call_next(edit state, :animals, by("baba")) == Job { ticket: 2, at: 2 }
+  expect job_of(state, "baba") == Job { ticket: 2, at: 2 }
+
+  expect state.visits.update(1, visit => visit.slip.stamp(0, by("aoki")))
+  expect job_of(state, "aoki") is none
+  expect call_next(edit state, :animals, by("chiba")) == Job { ticket: 1, at: 2 }
+  expect call_next(edit state, :back_office, by("aoki")) == Job { ticket: 1, at: 1 }
+}
+
+test "a resident who lacks a document doesn't hold up the queue" {
+  var state = State()
+  add_dog_owner(edit state, [:photo_id])
+  add_dog_owner(edit state, [:photo_id, :passports])
+  expect call_next(edit state, :residents, by("aoki")) == Job { ticket: 2, at: 0 }
+  expect call_next(edit state, :residents, by("baba")) is none
+}

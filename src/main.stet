@@ -6,11 +6,13 @@ import server/config
 import server/http
 import server/saved_state
 import ./access
+import ./clerks
 import ./reception
 import ./state { database }
 
 fn add_routes(edit router: http.Router<Text>) {
   reception.add_routes(edit router)
+  clerks.add_routes(edit router)
   router.health("/healthz", () => true)
 }
 

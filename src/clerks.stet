@@ -1,0 +1,69 @@
+// The routes by which clerks take errands and finish them.
+import error
+import server/http { Request, Response }
+import server/verbs { Verbs }
+import ./access { Clerk }
+import ./catalog { Desk, ErrandKind }
+import ./queue { Job }
+import ./slip { Mark, Slip }
+import ./state { database, State, Ticket }
+import ./views
+import ./visits
+
+pub fn add_routes(edit router: http.Router<Text>) {
+  router.write("POST /desks/:desk/call", call)
+  router.read("GET /work", show_work)
+  router.write("POST /visits/:ticket/errands/:errand/stamp", stamp)
+  router.write("POST /visits/:ticket/errands/:errand/release", release)
+}
+
+fn call(staff: Clerk, request: Request, desk: Desk) -> Response {
+  database.write(request, staff.caller, (state, tx) => {
+    if queue.job_of(state, tx.user_id) is not none {
+      fail error.conflict("Stamp or release your errand first.", code: "already_working")
+    }
+
+    job = queue.call_next(edit state, desk, Mark { clerk: tx.user_id, at: tx.now })
+    job_response(state, job)
+  })
+}
+
+fn show_work(staff: Clerk) -> Response {
+  state = database.state()
+  job_response(state, queue.job_of(state, staff.caller.id))
+}
+
+fn job_response(state: State, found: Job?) -> Response {
+  job = found else return http.empty(204)
+  visit = state.visits.get(job.ticket) else panic("a job is part of a stored visit")
+  http.json_of(200, views.job_view(job, visit))
+}
+
+fn stamp(staff: Clerk, request: Request, ticket: Ticket, errand: ErrandKind) -> Response {
+  database.write(request, staff.caller, (state, tx) => {
+    visits.edit_slip(edit state, ticket, slip => {
+      at = find_started(slip, errand)
+      access.check_holds(tx, slip.lines[at])
+      slip.stamp(at, Mark { clerk: tx.user_id, at: tx.now })
+    })
+  })
+}
+
+fn release(staff: Clerk, request: Request, ticket: Ticket, errand: ErrandKind) -> Response {
+  database.write(request, staff.caller, (state, tx) => {
+    visits.edit_slip(edit state, ticket, slip => {
+      at = find_started(slip, errand)
+      access.check_may_release(tx, slip.lines[at])
+      slip.release(at)
+    })
+  })
+}
+
+fn find_started(slip: Slip, kind: ErrandKind) -> Size {
+  at = error.found(slip.lines.find_where(line => line.errand.kind == kind))
+  if slip.lines[at].progress is not :started(_) {
+    fail error.conflict("That errand isn't under way.", code: "not_started")
+  }
+
+  at
+}

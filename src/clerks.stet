@@ -3,7 +3,7 @@ import error
 import server/http { Request, Response }
 import server/verbs { Verbs }
 import ./access { Clerk }
-import ./catalog { Desk, ErrandKind }
+import ./catalog { Desk, ErrandKind, OwnDocument }
 import ./queue { Job }
 import ./slip { Mark, Slip }
 import ./state { database, State, Ticket }
@@ -15,6 +15,9 @@ pub fn add_routes(edit router: http.Router<Text>) {
   router.read("GET /work", show_work)
   router.write("POST /visits/:ticket/errands/:errand/stamp", stamp)
   router.write("POST /visits/:ticket/errands/:errand/release", release)
+  router.write("POST /visits/:ticket/errands/:errand/no-show", no_show)
+  router.write("PUT /visits/:ticket/documents/:document", mark_brought)
+  router.write("DELETE /visits/:ticket/documents/:document", mark_missing)
 }
 
 fn call(staff: Clerk, request: Request, desk: Desk) -> Response {
@@ -55,6 +58,42 @@ fn release(staff: Clerk, request: Request, ticket: Ticket, errand: ErrandKind) -
       at = find_started(slip, errand)
       access.check_may_release(tx, slip.lines[at])
       slip.release(at)
+    })
+  })
+}
+
+// The resident didn't answer the call, so no window calls them until they've been to reception.
+fn no_show(staff: Clerk, request: Request, ticket: Ticket, errand: ErrandKind) -> Response {
+  database.write(request, staff.caller, (state, tx) => {
+    visits.edit_slip(edit state, ticket, slip => {
+      at = find_started(slip, errand)
+      access.check_may_release(tx, slip.lines[at])
+      if not errand.desk.is_window() {
+        fail error.conflict("The back office doesn't call residents.", code: "not_a_window")
+      }
+
+      slip.release(at)
+      visits.leave(edit slip)
+    })
+  })
+}
+
+fn mark_brought(staff: Clerk, request: Request, ticket: Ticket, document: OwnDocument) -> Response {
+  database.write(request, staff.caller, (state, _) => {
+    visits.edit_slip(edit state, ticket, slip => {
+      if not slip.has(document) { visits.set_brought(edit slip, slip.brought + [document]) }
+    })
+  })
+}
+
+// If the clerk's own errand needs the document, it goes back to waiting and the resident is free.
+// Another clerk's is left alone, since the resident may be standing at their window.
+fn mark_missing(staff: Clerk, request: Request, ticket: Ticket, document: OwnDocument) -> Response {
+  database.write(request, staff.caller, (state, tx) => {
+    visits.edit_slip(edit state, ticket, slip => {
+      held = slip.lines.find_where(line => line.is_held_by(tx.user_id))
+      if held is some(at) and slip.lines[at].errand.needs.has(document) { slip.release(at) }
+      visits.set_brought(edit slip, slip.brought.filter(own => own != document))
     })
   })
 }

@@ -69,6 +69,9 @@ test "a document that the town issues can't be handed in" with scenarios {
   with_server(() => {
     forged = dog_owner.replace("passports", "resident_record")
     expect front_desk().post("/visits", forged).status() == 400
+    open_visits(1, dog_owner)
+    expect front_desk().put("/visits/1/documents/resident_record", "").status() == 404
+    expect front_desk().post("/visits/1/return", `{"brought":["resident_record"]}`).status() == 400
   })
 }
 
@@ -111,5 +114,55 @@ test "when three clerks call at once, each of two residents goes to one of them"
     replies = simulate(only: [], () => tasks.map_index(3, i => call(callers[i].0, callers[i].1)))
     called = replies.filter(reply => reply.status() == 200).map(reply => reply.int_at("ticket"))
     expect called.sorted() == [1, 2] and replies.any(reply => reply.status() == 204)
+  })
+}
+
+test "the back office goes on while the resident is away, and the windows don't" with scenarios {
+  with_server(() => {
+    open_visits(1, dog_owner)
+    job = call("aoki", "residents")
+    expect front_desk().post("/visits/1/leave", "").text_at("error") == "at_window"
+    expect end_job("aoki", job, "stamp").status() == 200
+    expect front_desk().post("/visits/1/leave", "").json_at("is_present") == "false"
+    expect call("baba", "animals").status() == 204
+
+    task = call("chiba", "back_office")
+    expect end_job("chiba", task, "no-show").text_at("error") == "not_a_window"
+
+    // This time the photo ID was left at home.
+    expect front_desk().post("/visits/1/return", `{"brought":["dog_papers"]}`).status() == 200
+    expect call("baba", "animals").status() == 204
+    expect staff("baba").put("/visits/1/documents/photo_id", "").status() == 200
+    expect call("baba", "animals").int_at("ticket") == 1
+    expect end_job("chiba", task, "stamp").status() == 200
+  })
+}
+
+test "a resident who misses a call is skipped, and keeps their place on return" with scenarios {
+  with_server(() => {
+    open_visits(3, dog_owner)
+    expect end_job("aoki", call("aoki", "residents"), "no-show").status() == 200
+    expect call("baba", "animals").int_at("ticket") == 2
+    expect front_desk().post("/visits/1/return", `{"brought":["photo_id","passports"]}`).status()
+      == 200
+    expect call("aoki", "residents").int_at("ticket") == 1
+  })
+}
+
+test "a document that a clerk finds missing frees the resident for other windows" with scenarios {
+  with_server(() => {
+    open_visits(1, dog_owner)
+    expect call("aoki", "residents").int_at("ticket") == 1
+    expect staff("baba").delete("/visits/1/documents/passports").text_at("error")
+      == "document_in_use"
+    expect front_desk().post("/visits/1/return", `{"brought":[]}`).text_at("error")
+      == "document_in_use"
+    expect staff("aoki").delete("/visits/1/documents/seal").status() == 200
+    expect call("baba", "animals").status() == 204
+
+    expect staff("aoki").delete("/visits/1/documents/passports").json_at("brought")
+      == `["photo_id","dog_papers"]`
+    expect call("aoki", "residents").status() == 204
+    expect call("baba", "animals").int_at("ticket") == 1
   })
 }

@@ -2,16 +2,19 @@
 import json { Json }
 import server/http { Created, Reply, Request, Response }
 import server/verbs { Verbs }
-import ./access { Reception }
+import ./access { Clerk, Reception }
 import ./catalog { OwnDocument }
 import ./slip { Slip }
 import ./household { Household }
+import ./visits
 import ./views { PlanView }
 import ./state { database, Name, Ticket, Visit }
 
 pub fn add_routes(edit router: http.Router<Text>) {
   router.read("POST /plan", plan)
   router.write("POST /visits", open_visit)
+  router.write("POST /visits/:ticket/leave", leave)
+  router.write("POST /visits/:ticket/return", come_back)
 }
 
 // Tells reception which documents to ask for, before it opens the visit.
@@ -25,5 +28,26 @@ fn open_visit(staff: Reception, request: Request, new: NewVisit) -> Response {
     slip = Slip(new.household.errands(), new.brought)
     ticket = state.add_visit(Visit { name: new.name, opened: tx.now, slip })
     Created(Opened { ticket }).respond()
+  })
+}
+
+// A resident may tell any window that they're going home.
+fn leave(staff: Clerk, request: Request, ticket: Ticket) -> Response {
+  database.write(
+    request,
+    staff.caller,
+    (state, _) => visits.edit_slip(edit state, ticket, visits.leave),
+  )
+}
+
+// What they brought last time may now be at home, so reception lists their documents afresh.
+data Return is Json { brought: List<OwnDocument> }
+
+fn come_back(staff: Reception, request: Request, ticket: Ticket, given: Return) -> Response {
+  database.write(request, staff.caller, (state, _) => {
+    visits.edit_slip(edit state, ticket, slip => {
+      visits.set_brought(edit slip, given.brought)
+      slip.come_back()
+    })
   })
 }

@@ -19,7 +19,13 @@ pub fn Line.is_held_by(self, clerk: Str) -> Bool {
   @progress is :started(mark) and mark.clerk == clerk
 }
 
-pub type Slip { pub readonly lines: List<Line>, pub readonly brought: List<OwnDocument> }
+pub type Slip {
+  pub readonly lines: List<Line>,
+  pub readonly brought: List<OwnDocument>,
+  pub readonly is_present: Bool,
+}
+  // A resident who has left is at no window.
+  claim @is_present or every line in @lines { not line.is_at_window() }
   // The resident is at one window at most.
   // allow(slow-guard): a slip has no more lines than there are kinds of errand.
   claim every i, first in @lines {
@@ -45,7 +51,11 @@ fn exists(lines: [Line], brought: [OwnDocument], document: Document) -> Bool {
 }
 
 pub fn Slip.new(errands: [Errand], take brought: List<OwnDocument>) -> Slip {
-  Slip { lines: errands.map(errand => Line { errand, progress: :waiting }), brought }
+  Slip {
+    lines: errands.map(errand => Line { errand, progress: :waiting }),
+    brought,
+    is_present: true,
+  }
 }
 
 pub fn Slip.has(self, document: Document) -> Bool {
@@ -62,7 +72,9 @@ pub fn Slip.is_at_window(self) -> Bool { @lines.any(line => line.is_at_window())
 
 // Whether the errand has a place in its desk's queue. It keeps that while the resident is busy.
 pub fn Slip.is_queued(self, line: Line) -> Bool {
-  line.progress is :waiting and line.errand.needs.all(document => @has(document))
+  line.progress is :waiting
+    and line.errand.needs.all(document => @has(document))
+    and (@is_present or not line.errand.kind.desk.is_window())
 }
 
 pub fn Slip.can_start(self, line: Line) -> Bool {
@@ -71,7 +83,7 @@ pub fn Slip.can_start(self, line: Line) -> Bool {
     == (line.progress is :waiting
       and (every document in line.errand.needs { @has(document) })
       and (line.errand.kind.desk == :back_office
-        or every other in @lines { not other.is_at_window() }))
+        or (@is_present and every other in @lines { not other.is_at_window() })))
 
   @is_queued(line) and not (line.errand.kind.desk.is_window() and @is_at_window())
 }
@@ -90,6 +102,7 @@ pub fn Slip.next_at(self, desk: Desk) -> Size? {
 // Whether `after` is `before` with one errand moved to `progress`, and no other change.
 pub spec fn only_moves(before: Slip, after: Slip, at: Int, progress: Progress) -> Bool {
   after.brought == before.brought
+    and after.is_present == before.is_present
     and after.lines.size == before.lines.size
     and every i, line in before.lines {
       after.lines[i].errand == line.errand
@@ -117,4 +130,31 @@ pub fn Slip.release(edit self, at: Size) {
   claim only_moves(old self, self, at, :waiting)
 
   @lines[at].progress = :waiting
+}
+
+// Returns false, and changes nothing, if the resident is at a window.
+pub fn Slip.leave(edit self) -> Bool {
+  claim result == not (old self).is_at_window()
+  claim @is_present == not result and @lines == old @lines and @brought == old @brought
+
+  if @is_at_window() { return false }
+  @is_present = false
+  true
+}
+
+pub fn Slip.come_back(edit self) { @is_present = true }
+
+// Records which of their own documents the resident has now. Returns false, and changes nothing, if
+// that would take one from an errand that's under way.
+pub fn Slip.set_brought(edit self, brought: [OwnDocument]) -> Bool {
+  claim @lines == old @lines and @is_present == old @is_present
+  claim if result { @brought == brought } else { @brought == old @brought }
+
+  has_enough = @lines.all(line => {
+    line.progress is not :started(_)
+      or line.errand.needs.all(document => exists(@lines, brought, document))
+  })
+
+  if has_enough { @brought = brought }
+  has_enough
 }

@@ -57,13 +57,22 @@ fn line_view(line: Line) -> LineView {
   }
 }
 
-pub data VisitView is Json { ticket: Ticket, name: Text, opened: Moment, errands: List<LineView> }
+pub data VisitView is Json {
+  ticket: Ticket,
+  name: Text,
+  opened: Moment,
+  is_present: Bool,
+  brought: List<Document>,
+  errands: List<LineView>,
+}
 
 pub fn visit_view(ticket: Ticket, visit: Visit) -> VisitView {
   VisitView {
     ticket,
     name: visit.name,
     opened: visit.opened,
+    is_present: visit.slip.is_present,
+    brought: Document.all.filter(document => not document.is_issued and visit.slip.has(document)),
     errands: visit.slip.lines.map(line_view),
   }
 }

@@ -1,6 +1,7 @@
-// The one way that routes change a slip.
+// How routes change a slip, and what they reply when it refuses.
 import error
 import server/http { Response }
+import ./catalog { OwnDocument }
 import ./slip { Slip }
 import ./state { State, Ticket }
 import ./views
@@ -15,4 +16,16 @@ pub fn edit_slip(
   change(edit visit.slip)
   state.visits.put(ticket, visit)
   http.json_of(200, views.visit_view(ticket, visit))
+}
+
+pub fn leave(edit slip: Slip) {
+  if not slip.leave() {
+    fail error.conflict("A window has called this resident.", code: "at_window")
+  }
+}
+
+pub fn set_brought(edit slip: Slip, brought: [OwnDocument]) {
+  if not slip.set_brought(brought) {
+    fail error.conflict("An errand that's under way needs that document.", code: "document_in_use")
+  }
 }

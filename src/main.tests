@@ -1,6 +1,6 @@
 // These tests run the real server on a simulated network, disk and clock.
 import tasks
-import server/scenarios { Reply, TestClient, anonymous, as_user, kill, start }
+import server/scenarios { Reply, TestClient, anonymous, as_user, kill, start, wait }
 
 fn token_list(names: [Str]) -> Text {
   names.map(name => "{name}:{name}-0123456789abcdef").join(",")
@@ -164,5 +164,28 @@ test "a document that a clerk finds missing frees the resident for other windows
       == `["photo_id","dog_papers"]`
     expect call("aoki", "residents").status() == 204
     expect call("baba", "animals").int_at("ticket") == 1
+  })
+}
+
+test "a resident leaves with a list, and finishes on another day" with scenarios {
+  with_server(() => {
+    open_visits(1, dog_owner.replace(`"passports",`, ""))
+    expect end_job("baba", call("baba", "animals"), "stamp").status() == 200
+    left = front_desk().post("/visits/1/leave", "")
+    expect column(left, "errands", "status") == ["blocked", "blocked", "done"]
+    expect left.json_at("errands.1.blocked_by") == `["passports"]`
+    expect column(left, "missing", "document") == ["passports"]
+    expect column(left, "bring_again", "document") == ["photo_id"]
+
+    kill()
+    wait(72h)
+    start([])
+    expect front_desk().get("/visits/1").body == left.body
+    expect front_desk().post("/visits/1/return", `{"brought":["photo_id","passports"]}`).status()
+      == 200
+    expect end_job("aoki", call("aoki", "residents"), "stamp").status() == 200
+    finished = end_job("aoki", call("aoki", "back_office"), "stamp")
+    expect column(finished, "errands", "status") == ["done", "done", "done"]
+    expect finished.int_at("missing.size") == 0 and finished.int_at("bring_again.size") == 0
   })
 }

@@ -1,4 +1,5 @@
 // The routes by which reception opens visits and looks after them.
+import error
 import json { Json }
 import server/http { Created, Reply, Request, Response }
 import server/verbs { Verbs }
@@ -7,12 +8,13 @@ import ./catalog { OwnDocument }
 import ./slip { Slip }
 import ./household { Household }
 import ./visits
-import ./views { PlanView }
+import ./views { PlanView, VisitView }
 import ./state { database, Name, Ticket, Visit }
 
 pub fn add_routes(edit router: http.Router<Text>) {
   router.read("POST /plan", plan)
   router.write("POST /visits", open_visit)
+  router.read("GET /visits/:ticket", show_visit)
   router.write("POST /visits/:ticket/leave", leave)
   router.write("POST /visits/:ticket/return", come_back)
 }
@@ -21,14 +23,19 @@ pub fn add_routes(edit router: http.Router<Text>) {
 fn plan(_: Reception, household: Household) -> PlanView { views.plan_view(household.errands()) }
 
 data NewVisit is Json { name: Name, household: Household, brought: List<OwnDocument> }
-data Opened is Json { ticket: Ticket }
 
 fn open_visit(staff: Reception, request: Request, new: NewVisit) -> Response {
   database.write(request, staff.caller, (state, tx) => {
     slip = Slip(new.household.errands(), new.brought)
-    ticket = state.add_visit(Visit { name: new.name, opened: tx.now, slip })
-    Created(Opened { ticket }).respond()
+    visit = Visit { name: new.name, opened: tx.now, slip }
+    ticket = state.add_visit(visit)
+    Created(views.visit_view(ticket, visit)).respond()
   })
+}
+
+fn show_visit(_: Clerk, ticket: Ticket) -> VisitView {
+  state = database.state()
+  views.visit_view(ticket, error.found(state.visits.get(ticket)))
 }
 
 // A resident may tell any window that they're going home.

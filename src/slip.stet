@@ -15,6 +15,8 @@ pub fn Line.is_at_window(self) -> Bool {
   @progress is :started(_) and @errand.kind.desk.is_window()
 }
 
+pub fn Line.is_stamped(self) -> Bool { @progress is :stamped(_) }
+
 pub fn Line.is_held_by(self, clerk: Str) -> Bool {
   @progress is :started(mark) and mark.clerk == clerk
 }

@@ -3,8 +3,9 @@
 import format
 import json { Json }
 import ./catalog { Desk, Document, Errand, ErrandKind }
+import ./outlook { Status }
 import ./queue { Job }
-import ./slip { Line }
+import ./slip { Mark, Slip }
 import ./state { Ticket, Visit }
 
 pub data DocumentView is Json { document: Document, title: Text }
@@ -43,17 +44,26 @@ pub fn job_view(job: Job, visit: Visit) -> JobView {
   JobView { ticket: job.ticket, name: visit.name, errand: format.Flat(errand) }
 }
 
-pub data StampView is Json { clerk: Text, at: Moment }
-pub data LineView is Json { errand: format.Flat<ErrandView>, stamp: StampView? }
+pub data LineView is Json {
+  errand: format.Flat<ErrandView>,
+  status: Status,
+  blocked_by: List<Document>,
+  started: MarkView?,
+  stamp: MarkView?,
+}
 
-fn line_view(line: Line) -> LineView {
+pub data MarkView is Json { clerk: Text, at: Moment }
+
+fn mark_view(mark: Mark) -> MarkView { MarkView { clerk: mark.clerk, at: mark.at } }
+
+fn line_view(slip: Slip, at: Size) -> LineView {
+  line = slip.lines[at]
   LineView {
     errand: format.Flat(errand_view(line.errand)),
-    stamp: if line.progress is :stamped(mark) {
-      StampView { clerk: mark.clerk, at: mark.at }
-    } else {
-      none
-    },
+    status: outlook.status(slip, at),
+    blocked_by: outlook.blockers(slip, at),
+    started: if line.progress is :started(mark) { mark_view(mark) } else { none },
+    stamp: if line.progress is :stamped(mark) { mark_view(mark) } else { none },
   }
 }
 
@@ -63,16 +73,22 @@ pub data VisitView is Json {
   opened: Moment,
   is_present: Bool,
   brought: List<Document>,
+  missing: List<DocumentView>,
+  bring_again: List<DocumentView>,
   errands: List<LineView>,
 }
 
 pub fn visit_view(ticket: Ticket, visit: Visit) -> VisitView {
+  slip = visit.slip
+  return_list = outlook.return_list(slip)
   VisitView {
     ticket,
     name: visit.name,
     opened: visit.opened,
-    is_present: visit.slip.is_present,
-    brought: Document.all.filter(document => not document.is_issued and visit.slip.has(document)),
-    errands: visit.slip.lines.map(line_view),
+    is_present: slip.is_present,
+    brought: Document.all.filter(document => not document.is_issued and slip.has(document)),
+    missing: document_views(return_list.missing),
+    bring_again: document_views(return_list.bring_again),
+    errands: List.filled_by(slip.lines.size, at => line_view(slip, at)),
   }
 }

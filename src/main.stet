@@ -6,6 +6,7 @@ import server/config
 import server/http
 import server/saved_state
 import ./access
+import ./board
 import ./clerks
 import ./reception
 import ./state { database }
@@ -13,6 +14,7 @@ import ./state { database }
 fn add_routes(edit router: http.Router<Text>) {
   reception.add_routes(edit router)
   clerks.add_routes(edit router)
+  board.add_routes(edit router)
   router.health("/healthz", () => true)
 }
 

@@ -189,3 +189,59 @@ test "a resident leaves with a list, and finishes on another day" with scenarios
     expect finished.int_at("missing.size") == 0 and finished.int_at("bring_again.size") == 0
   })
 }
+
+fn next_action(ticket: Int) -> Text { front_desk().get("/visits/{ticket}").text_at("next.action") }
+
+test "a resident is steered from arrival to the end" with scenarios {
+  with_server(() => {
+    open_visits(1, dog_owner.replace(`"has_dog"`, `"wants_certificate","wants_seal"`))
+    expect next_action(1) == "wait_at"
+    job = call("aoki", "residents")
+    expect front_desk().get("/visits/1").text_at("next.message")
+      == "Please go to Window 1: Residents."
+    expect end_job("aoki", job, "no-show").text_at("next.action") == "return_to_reception"
+
+    _ = front_desk().post("/visits/1/return", `{"brought":["photo_id","passports"]}`)
+    _ = end_job("aoki", call("aoki", "residents"), "stamp")
+    expect next_action(1) == "wait_for_back_office"
+    _ = end_job("baba", call("baba", "back_office"), "stamp")
+    expect next_action(1) == "wait_at"
+    _ = end_job("aoki", call("aoki", "residents"), "stamp")
+    expect next_action(1) == "fetch_documents"
+
+    _ = front_desk().post("/visits/1/return", `{"brought":["photo_id","seal"]}`)
+    _ = end_job("aoki", call("aoki", "residents"), "stamp")
+    expect next_action(1) == "finished"
+  })
+}
+
+test "a resident waits at their shortest queue, where a busy senior still counts" with scenarios {
+  with_server(() => {
+    open_visits(3, dog_owner)
+    expect call("baba", "animals").int_at("ticket") == 1
+    third = front_desk().get("/visits/3")
+    expect third.json_at("queues")
+      == `[{"desk":"residents","ahead":2},{"desk":"animals","ahead":1}]`
+    expect third.text_at("next.desk") == "animals"
+
+    shown = anonymous().get("/board")
+    expect shown.json_at("desks.0.serving") == "[]" and shown.int_at("desks.0.waiting") == 3
+    expect shown.json_at("desks.6")
+      == `{"desk":"animals","title":"Window 7: Animals","serving":[1],"waiting":2}`
+  })
+}
+
+test "two back-office tasks go on while the resident is at a window" with scenarios {
+  with_server(() => {
+    open_visits(1, dog_owner.replace("[30]", "[30,8]"))
+    _ = end_job("aoki", call("aoki", "residents"), "stamp")
+    _ = end_job("aoki", call("aoki", "back_office"), "stamp")
+    expect call("aoki", "animals").text_at("errand") == "register_dog"
+    income = call("baba", "back_office")
+    expect income.text_at("errand") == "check_income"
+    expect call("chiba", "back_office").text_at("errand") == "assign_school"
+    expect anonymous().get("/board").json_at("desks.7.serving") == "[1]"
+    expect end_job("baba", income, "stamp").text_at("next.desk") == "animals"
+    expect anonymous().get("/board").json_at("desks.7.serving") == "[1]"
+  })
+}

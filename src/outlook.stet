@@ -13,6 +13,7 @@ fn depends_on(lines: [Line], at: Size, document: Document) -> Bool {
   if needs.has(document) { return true }
   for earlier in 0..at {
     supplies = lines[earlier].errand.produces.any(produced => needs.has(produced))
+
     // allow(may-not-terminate): each call is about an earlier line, and a slip has few.
     if supplies and depends_on(lines, earlier, document) { return true }
   }

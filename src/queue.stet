@@ -43,3 +43,15 @@ pub fn job_of(state: State, clerk: Str) -> Job? {
     else panic("a visit is indexed by the clerks who hold its errands")
   Job { ticket, at }
 }
+
+pub fn count_ahead(state: State, desk: Desk, ticket: Ticket) -> Size {
+  state.visits.all_with_key(it => it.queued, desk.name).before(ticket).count()
+}
+
+pub fn count_waiting(state: State, desk: Desk) -> Int {
+  state.visits.count_by(it => it.queued, desk.name)
+}
+
+pub fn being_served(state: State, desk: Desk) -> List<Ticket> {
+  state.visits.all_with_key(it => it.served, desk.name).keys()
+}

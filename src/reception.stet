@@ -29,13 +29,13 @@ fn open_visit(staff: Reception, request: Request, new: NewVisit) -> Response {
     slip = Slip(new.household.errands(), new.brought)
     visit = Visit { name: new.name, opened: tx.now, slip }
     ticket = state.add_visit(visit)
-    Created(views.visit_view(ticket, visit)).respond()
+    Created(views.visit_view(state, ticket, visit)).respond()
   })
 }
 
 fn show_visit(_: Clerk, ticket: Ticket) -> VisitView {
   state = database.state()
-  views.visit_view(ticket, error.found(state.visits.get(ticket)))
+  views.visit_view(state, ticket, error.found(state.visits.get(ticket)))
 }
 
 // A resident may tell any window that they're going home.

@@ -17,6 +17,8 @@ pub fn Line.is_at_window(self) -> Bool {
 
 pub fn Line.is_stamped(self) -> Bool { @progress is :stamped(_) }
 
+pub fn Line.needs_resident(self) -> Bool { @errand.kind.desk.is_window() and not @is_stamped() }
+
 pub fn Line.is_held_by(self, clerk: Str) -> Bool {
   @progress is :started(mark) and mark.clerk == clerk
 }
@@ -73,10 +75,14 @@ pub fn Slip.has(self, document: Document) -> Bool {
 pub fn Slip.is_at_window(self) -> Bool { @lines.any(line => line.is_at_window()) }
 
 // Whether the errand has a place in its desk's queue. It keeps that while the resident is busy.
-pub fn Slip.is_queued(self, line: Line) -> Bool {
+fn Slip.is_queued(self, line: Line) -> Bool {
   line.progress is :waiting
     and line.errand.needs.all(document => @has(document))
     and (@is_present or not line.errand.kind.desk.is_window())
+}
+
+pub fn Slip.is_queued_at(self, desk: Desk) -> Bool {
+  @lines.any(line => line.errand.kind.desk == desk and @is_queued(line))
 }
 
 pub fn Slip.can_start(self, line: Line) -> Bool {

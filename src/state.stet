@@ -13,7 +13,9 @@ pub type Name = Text where not it.is_blank() and it.char_count() <= 200
 pub data Visit { name: Name, opened: Moment, slip: Slip }
 
 pub data VisitIndexes {
+  queued: store.Index<Text>,    // by each desk whose queue it's in, even while it's busy
   callable: store.Index<Text>,  // by each desk that could start one of its errands now
+  served: store.Index<Text>,    // by each desk that has started one of its errands
   clerk: store.Index<Text>,     // by each clerk who holds one of its errands
 }
 
@@ -24,11 +26,15 @@ pub VisitIndexes is store.Indexes<Ticket, Visit> {
     }
 
     for desk in Desk.all {
+      if visit.slip.is_queued_at(desk) { @queued.add(desk.name) }
       if visit.slip.can_serve(desk) { @callable.add(desk.name) }
     }
 
     for line in visit.slip.lines {
-      if line.progress is :started(mark) { @clerk.add_unique(mark.clerk) }
+      if line.progress is :started(mark) {
+        @served.add(line.errand.kind.desk.name)
+        @clerk.add_unique(mark.clerk)
+      }
     }
   }
 }

@@ -3,10 +3,11 @@
 import format
 import json { Json }
 import ./catalog { Desk, Document, Errand, ErrandKind }
+import ./directions { Direction, Place }
 import ./outlook { Status }
 import ./queue { Job }
 import ./slip { Mark, Slip }
-import ./state { Ticket, Visit }
+import ./state { State, Ticket, Visit }
 
 pub data DocumentView is Json { document: Document, title: Text }
 
@@ -67,25 +68,58 @@ fn line_view(slip: Slip, at: Size) -> LineView {
   }
 }
 
+pub data NextView is Json { action: Text, desk: Desk? = none, message: Text }
+
+fn next_view(direction: Direction) -> NextView {
+  match direction {
+    :go_to(desk) => NextView { action: "go_to", desk, message: "Please go to {desk.title}." }
+    :wait_at(Place { desk, ahead }) => NextView {
+      action: "wait_at",
+      desk,
+      message: "Please wait near {desk.title} ({ahead} ahead of you).",
+    }
+    :wait_for_back_office => NextView {
+      action: "wait_for_back_office",
+      message: "Please take a seat while we prepare your documents.",
+    }
+    :fetch_documents => NextView {
+      action: "fetch_documents",
+      message: "Please come back to reception with your ticket and the documents listed.",
+    }
+    :return_to_reception => NextView {
+      action: "return_to_reception",
+      message: "Please see reception to rejoin the queues.",
+    }
+    :finished => NextView { action: "finished", message: "You have no more windows to visit." }
+  }
+}
+
+pub data PlaceView is Json { desk: Desk, ahead: Int }
+
 pub data VisitView is Json {
   ticket: Ticket,
   name: Text,
   opened: Moment,
   is_present: Bool,
+  next: NextView,
+  queues: List<PlaceView>,
   brought: List<Document>,
   missing: List<DocumentView>,
   bring_again: List<DocumentView>,
   errands: List<LineView>,
 }
 
-pub fn visit_view(ticket: Ticket, visit: Visit) -> VisitView {
+pub fn visit_view(state: State, ticket: Ticket, visit: Visit) -> VisitView {
   slip = visit.slip
+  places = directions.places(state, ticket, slip)
   return_list = outlook.return_list(slip)
   VisitView {
     ticket,
     name: visit.name,
     opened: visit.opened,
     is_present: slip.is_present,
+    next: next_view(directions.next(slip, places)),
+    queues: places.map(place => PlaceView { desk: place.desk, ahead: place.ahead }),
     brought: Document.all.filter(document => not document.is_issued and slip.has(document)),
     missing: document_views(return_list.missing),
     bring_again: document_views(return_list.bring_again),

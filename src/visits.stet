@@ -15,7 +15,7 @@ pub fn edit_slip(
   var visit = error.found(state.visits.get(ticket))
   change(edit visit.slip)
   state.visits.put(ticket, visit)
-  http.json_of(200, views.visit_view(ticket, visit))
+  http.json_of(200, views.visit_view(state, ticket, visit))
 }
 
 pub fn leave(edit slip: Slip) {

@@ -1,4 +1,5 @@
 // Who may do what. A handler names one of the callers here as its first parameter.
+import codec
 import error
 import server/auth
 import server/config
@@ -6,13 +7,31 @@ import server/http
 import server/saved_state { Tx }
 import server/verbs
 import ./slip { Line }
+import ./state { database, Ticket }
 
 // A higher role includes the lower ones, so reception can also work at a window.
+const resident_role = 0
 const clerk_role = 1
 const reception_role = 2
 
 pub type Clerk = verbs.HasRole<Text, clerk_role>
 pub type Reception = verbs.HasRole<Text, reception_role>
+
+// Someone who holds a visit's token. The ticket comes from that, and never from the request.
+pub check Resident { pub readonly ticket: Ticket }
+
+const resident_prefix = "ticket:"
+
+pub Resident is verbs.Caller<Text> {
+  checks = ["resident"]
+
+  fn admit(take by: http.SignedIn<Text>, _given: (), edit _tx: verbs.NoDatabase) -> Resident {
+    if by.role != resident_role { fail error.forbidden("Only a resident has a slip.") }
+    ticket = by.id.strip_prefix(resident_prefix)?.to_int()
+      else panic("sign_in names a resident by their ticket")
+    Resident { ticket }
+  }
+}
 
 pub type StaffTokens { clerks: config.Tokens, reception: config.Tokens }
 
@@ -28,7 +47,16 @@ pub fn sign_in(staff: StaffTokens, request: http.SignInRequest) -> auth.SignIn<T
     return auth.by_proof(proof, reception_role)
   }
 
-  auth.by_proof(auth.verify_token(request.bearer(), staff.clerks), clerk_role)
+  if auth.verify_token(request.bearer(), staff.clerks) is some(proof) {
+    return auth.by_proof(proof, clerk_role)
+  }
+
+  // allow(refused): residents only read, so there is no change of theirs to check.
+  auth.by_hash(request.bearer(), hash => {
+    (ticket, _) =
+      database.state().visits.find(it => it.token_hash, codec.hex(hash)) else return :unknown
+    :found("{resident_prefix}{ticket}", resident_role)
+  })
 }
 
 pub fn check_holds(tx: Tx, line: Line) {

@@ -9,11 +9,13 @@ import ./access
 import ./board
 import ./clerks
 import ./reception
+import ./residents
 import ./state { database }
 
 fn add_routes(edit router: http.Router<Text>) {
   reception.add_routes(edit router)
   clerks.add_routes(edit router)
+  residents.add_routes(edit router)
   board.add_routes(edit router)
   router.health("/healthz", () => true)
 }

@@ -1,5 +1,7 @@
 // These tests run the real server on a simulated network, disk and clock.
 import tasks
+import server/access_test { Customer }
+import server/request_search
 import server/scenarios { Reply, TestClient, anonymous, as_user, kill, start, wait }
 
 fn token_list(names: [Str]) -> Text {
@@ -244,4 +246,55 @@ test "two back-office tasks go on while the resident is at a window" with scenar
     expect end_job("baba", income, "stamp").text_at("next.desk") == "animals"
     expect anonymous().get("/board").json_at("desks.7.serving") == "[1]"
   })
+}
+
+fn resident(name: Str, ticket: Int) -> TestClient {
+  token = front_desk().post("/visits/{ticket}/token", "").text_at("token")
+  as_user(name).with_header("authorization", "Bearer {token}")
+}
+
+test "a token shows one resident's slip, until it's replaced" with scenarios {
+  with_server(() => {
+    open_visits(2, dog_owner)
+    (first, second) = (resident("first", 1), resident("second", 2))
+    expect first.get("/slip").body == front_desk().get("/visits/1").body
+    expect second.get("/slip").int_at("ticket") == 2
+    expect second.get("/visits/1").status() == 403
+    expect second.post("/desks/residents/call", "").status() == 403
+    for action in ["stamp", "release", "no-show"] {
+      expect second.post("/visits/2/errands/file_move_in/{action}", "").status() == 403
+    }
+
+    expect anonymous().get("/slip").status() == 401
+    expect front_desk().get("/slip").status() == 403
+
+    expect resident("first", 1).get("/slip").int_at("ticket") == 1
+    expect first.get("/slip").status() == 401
+  })
+}
+
+// Takes a visit through each kind of change, so that the next two tests have requests to vary.
+fn set_up_customer(name: Str) -> Customer {
+  ticket = front_desk().post("/visits", dog_owner.replace("Sato", name)).int_at("ticket")
+  _ = end_job("rei", call("rei", "animals"), "release")
+  _ = end_job("rei", call("rei", "residents"), "no-show")
+  _ = front_desk().post("/visits/{ticket}/return", `{"brought":["photo_id","passports"]}`)
+  _ = end_job("rei", call("rei", "residents"), "stamp")
+  _ = front_desk().put("/visits/{ticket}/documents/dog_papers", "")
+  _ = front_desk().delete("/visits/{ticket}/documents/passports")
+  Customer {
+    people: [resident(name, ticket)],
+    staff: [front_desk(), staff("aoki")],
+    staff_only: ["/* except /slip /board /healthz"],
+    refused: [(staff("aoki"), "POST /plan /visits /visits/:ticket/return /visits/:ticket/token")],
+  }
+}
+
+test "each route keeps residents apart" with scenarios {
+  set_time_limit(5m)
+  access_test.run(with_server, set_up_customer)
+}
+
+test "no sequence of requests breaks a rule or panics" (seed: request_search.Seed) with scenarios {
+  request_search.run(with_server, seed, set_up_customer)
 }

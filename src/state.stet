@@ -10,13 +10,14 @@ pub type Ticket = Int
 
 pub type Name = Text where not it.is_blank() and it.char_count() <= 200
 
-pub data Visit { name: Name, opened: Moment, slip: Slip }
+pub data Visit { name: Name, opened: Moment, slip: Slip, token_hash: Text? = none }
 
 pub data VisitIndexes {
   queued: store.Index<Text>,    // by each desk whose queue it's in, even while it's busy
   callable: store.Index<Text>,  // by each desk that could start one of its errands now
   served: store.Index<Text>,    // by each desk that has started one of its errands
   clerk: store.Index<Text>,     // by each clerk who holds one of its errands
+  token_hash: store.Index<Text>,
 }
 
 pub VisitIndexes is store.Indexes<Ticket, Visit> {
@@ -25,6 +26,7 @@ pub VisitIndexes is store.Indexes<Ticket, Visit> {
       if visit.slip.can_serve(desk) { @callable.has(desk.name) }
     }
 
+    if visit.token_hash is some(hash) { @token_hash.add_unique(hash) }
     for desk in Desk.all {
       if visit.slip.is_queued_at(desk) { @queued.add(desk.name) }
       if visit.slip.can_serve(desk) { @callable.add(desk.name) }

@@ -248,6 +248,53 @@ test "two back-office tasks go on while the resident is at a window" with scenar
   })
 }
 
+test "correcting a household keeps its stamps and its place" with scenarios {
+  with_server(() => {
+    open_visits(2, dog_owner)
+    _ = end_job("aoki", call("aoki", "residents"), "stamp")
+    _ = end_job("aoki", call("aoki", "back_office"), "stamp")
+    no_dog = `{"origin":"abroad","ages":[30],"circumstances":["wants_certificate"]}`
+    job = call("baba", "animals")
+    expect staff("baba").put("/visits/1/household", no_dog).text_at("error") == "errand_under_way"
+    _ = end_job("baba", job, "release")
+
+    corrected = staff("baba").put("/visits/1/household", no_dog)
+    expect column(corrected, "errands", "errand")
+      == ["file_move_in", "enter_register", "get_certificate"]
+    expect column(corrected, "errands", "status") == ["done", "done", "ready"]
+    expect call("aoki", "residents").int_at("ticket") == 1
+  })
+}
+
+test "reception finds a visit by name, or by paging back" with scenarios {
+  with_server(() => {
+    for name in ["Sato\u{3000}Hana", "Ito", "Kato"] {
+      open_visits(1, dog_owner.replace("Sato", name))
+    }
+
+    expect column(front_desk().get("/visits?name=sato+hana"), "visits", "ticket") == ["1"]
+    page = front_desk().get("/visits?limit=2")
+    expect column(page, "visits", "name") == ["Kato", "Ito"]
+    expect column(front_desk().get("/visits?from={page.text_at("next")}"), "visits", "ticket")
+      == ["1"]
+  })
+}
+
+test "a deleted visit's token stops working, and its ticket isn't given out again" with scenarios {
+  with_server(() => {
+    open_visits(1, dog_owner)
+    sato = resident("sato", 1)
+    job = call("aoki", "residents")
+    expect front_desk().delete("/visits/1").text_at("error") == "errand_under_way"
+    _ = end_job("aoki", job, "release")
+    expect staff("aoki").delete("/visits/1").status() == 403
+    expect front_desk().delete("/visits/1").status() == 204
+    expect sato.get("/slip").status() == 401
+    expect call("aoki", "residents").status() == 204
+    expect front_desk().post("/visits", dog_owner).int_at("ticket") == 2
+  })
+}
+
 fn resident(name: Str, ticket: Int) -> TestClient {
   token = front_desk().post("/visits/{ticket}/token", "").text_at("token")
   as_user(name).with_header("authorization", "Bearer {token}")
@@ -282,6 +329,10 @@ fn set_up_customer(name: Str) -> Customer {
   _ = end_job("rei", call("rei", "residents"), "stamp")
   _ = front_desk().put("/visits/{ticket}/documents/dog_papers", "")
   _ = front_desk().delete("/visits/{ticket}/documents/passports")
+  _ = front_desk().put(
+    "/visits/{ticket}/household",
+    `{"origin":"abroad","ages":[30,8],"circumstances":["has_dog"]}`,
+  )
   Customer {
     people: [resident(name, ticket)],
     staff: [front_desk(), staff("aoki")],

@@ -9,12 +9,15 @@ import ./slip { Slip }
 import ./household { Household }
 import ./visits
 import ./views { PlanView, VisitView }
-import ./state { database, Name, Ticket, Visit }
+import ./state { database, name_key, Name, Ticket, Visit }
 
 pub fn add_routes(edit router: http.Router<Text>) {
   router.read("POST /plan", plan)
   router.write("POST /visits", open_visit)
+  router.read("GET /visits", list_visits)
   router.read("GET /visits/:ticket", show_visit)
+  router.write("DELETE /visits/:ticket", delete_visit)
+  router.write("PUT /visits/:ticket/household", correct_household)
   router.write("POST /visits/:ticket/leave", leave)
   router.write("POST /visits/:ticket/return", come_back)
 }
@@ -36,6 +39,58 @@ fn open_visit(staff: Reception, request: Request, new: NewVisit) -> Response {
 fn show_visit(_: Clerk, ticket: Ticket) -> VisitView {
   state = database.state()
   views.visit_view(state, ticket, error.found(state.visits.get(ticket)))
+}
+
+type PageSize = Int where 1 <= it <= 200
+data Search is http.Query { name: Name?, from: Text = "", limit: PageSize = 50 }
+data Summary is Json { ticket: Ticket, name: Text, opened: Moment, errands_left: Int }
+data Found is Json { visits: List<Summary>, next: Text? }
+
+// Lists visits, newest first. Searching by name finds someone who has lost their ticket.
+fn list_visits(_: Clerk, request: Request, search: Search) -> Found {
+  database.read(request, state => {
+    page = if search.name is some(name) {
+      named = state.visits.all_with_key(it => it.name, name_key(name))
+      named.reversed().page(search.from, search.limit, summarize)
+    } else {
+      state.visits.all().reversed().page(search.from, search.limit, summarize)
+    }
+
+    Found { visits: page.items, next: page.next }
+  })
+}
+
+fn summarize(ticket: Ticket, visit: Visit) -> Summary? {
+  errands_left = visit.slip.lines.count(line => not line.is_stamped())
+  Summary { ticket, name: visit.name, opened: visit.opened, errands_left }
+}
+
+fn delete_visit(staff: Reception, request: Request, ticket: Ticket) -> Response {
+  database.write(request, staff.caller, (state, _) => {
+    visit = error.found(state.visits.get(ticket))
+    if visit.slip.lines.any(line => line.progress is :started(_)) { fail errand_under_way() }
+    state.visits.remove(ticket)
+    http.empty(204)
+  })
+}
+
+// It's often a window that learns of a circumstance that reception missed, so any clerk may do
+// this.
+fn correct_household(
+  staff: Clerk,
+  request: Request,
+  ticket: Ticket,
+  household: Household,
+) -> Response {
+  database.write(request, staff.caller, (state, _) => {
+    visits.edit_slip(edit state, ticket, slip => {
+      if not slip.replan(household.errands()) { fail errand_under_way() }
+    })
+  })
+}
+
+fn errand_under_way() -> error.Error {
+  error.conflict("An errand has to be stamped or released first.", code: "errand_under_way")
 }
 
 // A resident may tell any window that they're going home.

@@ -166,3 +166,31 @@ pub fn Slip.set_brought(edit self, brought: [OwnDocument]) -> Bool {
   if has_enough { @brought = brought }
   has_enough
 }
+
+// Replaces the waiting errands with those of `errands` that haven't been started. Returns false,
+// and changes nothing, if an errand that's under way isn't one of `errands`.
+pub fn Slip.replan(edit self, errands: [Errand]) -> Bool {
+  claim @brought == old @brought and @is_present == old @is_present
+  claim result or @lines == old @lines
+
+  // No work is lost, and none has to be done again.
+  claim every line in old @lines { line.progress is :waiting or @lines.has(line) }
+  claim if result {
+    every line in @lines {
+      every earlier in old @lines {
+        if line.progress is :waiting and earlier.errand.kind == line.errand.kind {
+          earlier.progress is :waiting
+        }
+      }
+    }
+  }
+
+  if @lines.any(line => line.progress is :started(_) and not errands.has(line.errand)) {
+    return false
+  }
+
+  kept = @lines.filter(line => line.progress is not :waiting)
+  to_do = errands.filter(errand => kept.all(line => line.errand.kind != errand.kind))
+  @lines = kept + to_do.map(errand => Line { errand, progress: :waiting })
+  true
+}

@@ -1,4 +1,5 @@
 // The stored data, and the rules that every change to it has to pass.
+import unicode
 import server/saved_state { Tx }
 import server/store
 import ./catalog { Desk }
@@ -10,6 +11,11 @@ pub type Ticket = Int
 
 pub type Name = Text where not it.is_blank() and it.char_count() <= 200
 
+// A Japanese name may be typed with a full-width space, an ASCII one or none.
+pub fn name_key(name: Str) -> Text {
+  unicode.name_key(name).replace(" ", "").replace("\u{3000}", "")
+}
+
 pub data Visit { name: Name, opened: Moment, slip: Slip, token_hash: Text? = none }
 
 pub data VisitIndexes {
@@ -17,6 +23,7 @@ pub data VisitIndexes {
   callable: store.Index<Text>,  // by each desk that could start one of its errands now
   served: store.Index<Text>,    // by each desk that has started one of its errands
   clerk: store.Index<Text>,     // by each clerk who holds one of its errands
+  name: store.Index<Text>,
   token_hash: store.Index<Text>,
 }
 
@@ -26,6 +33,7 @@ pub VisitIndexes is store.Indexes<Ticket, Visit> {
       if visit.slip.can_serve(desk) { @callable.has(desk.name) }
     }
 
+    @name.add(name_key(visit.name))
     if visit.token_hash is some(hash) { @token_hash.add_unique(hash) }
     for desk in Desk.all {
       if visit.slip.is_queued_at(desk) { @queued.add(desk.name) }

@@ -35,7 +35,11 @@ pub VisitIndexes is store.Indexes<Ticket, Visit> {
 
     @name.add(name_key(visit.name))
     if visit.token_hash is some(hash) { @token_hash.add_unique(hash) }
-    for desk in Desk.all {
+    for done, desk in Desk.all {
+      invariant every earlier in Desk.all[..done] {
+        if visit.slip.can_serve(earlier) { @callable.has(earlier.name) }
+      }
+
       if visit.slip.is_queued_at(desk) { @queued.add(desk.name) }
       if visit.slip.can_serve(desk) { @callable.add(desk.name) }
     }
@@ -78,5 +82,14 @@ pub State is saved_state.Stored {
 
     kept_joins_at_back = tx.keeps_rule("a newcomer is behind everyone else", joins_at_back)
     proved require kept_joins_at_back
+
+    stamps_stay = visits.all_changes(before.visits, (_, earlier, later) => match (earlier, later) {
+      (some(was), some(now)) =>
+        was.slip.lines.all(line => line.progress is not :stamped(_) or now.slip.lines.has(line))
+      (none, _) | (_, none) => true
+    })
+
+    kept_stamps_stay = tx.keeps_rule("a stamp is never lost", stamps_stay)
+    proved require kept_stamps_stay
   }
 }

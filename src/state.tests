@@ -1,0 +1,40 @@
+// These break each rule on purpose. The routes never do, so nothing else would notice if a rule
+// were weakened.
+import ./household { Household }
+import ./slip { Mark }
+
+fn new_visit() -> Visit {
+  errands = Household { origin: :abroad, ages: [30] }.errands()
+  Visit { name: "Sato", opened: Moment.epoch(), slip: Slip(errands, [:photo_id, :passports]) }
+}
+
+fn visit_stamped_by(clerk: Str) -> Visit {
+  var visit = new_visit()
+  mark = Mark { clerk, at: Moment.epoch() }
+  visit.slip.start(0, mark)
+  visit.slip.stamp(0, mark)
+  visit
+}
+
+// Whether the rules allow an edit of a State in which ticket 1 has one stamp.
+fn is_allowed(make_edit: fn(edit State)) -> Bool {
+  var before = State()
+  _ = before.add_visit(visit_stamped_by("aoki"))
+  var after = copy before, tx = saved_state.fake_tx("rei", Moment.epoch())
+  make_edit(edit after)
+  saved_state.run_rules(before, after, edit tx)
+  tx.broken_rule is none
+}
+
+test "a newcomer is behind everyone else" {
+  expect is_allowed(state => { _ = state.add_visit(new_visit()) })
+  expect not is_allowed(state => state.visits.insert(0, new_visit()))
+  expect not is_allowed(state => state.visits.insert(9, new_visit()))
+  expect not is_allowed(state => { state.last_ticket = 0 })
+}
+
+test "a stamp is never lost" {
+  expect is_allowed(state => state.visits.remove(1))
+  expect not is_allowed(state => state.visits.put(1, new_visit()))
+  expect not is_allowed(state => state.visits.put(1, visit_stamped_by("baba")))
+}

@@ -16,3 +16,22 @@
 5. If I come back with what my list says, I can finish, and the list has nothing that I don't need.
 6. A stamp on my slip is never lost, and I never do an errand twice.
 7. Only I and the staff can see my slip.
+
+## Other rules
+- Every staff member can see every visit, and work at any desk. Any number can share a desk.
+- Staff are told apart by their names in the two token lists, so each person needs their own.
+- A call is for one errand. A resident with two at one window is called for each, in the slip's order.
+- A window never waits for a senior resident who is busy elsewhere. It calls the next who is free.
+- Nothing times out. A call stands until staff end it, and a resident who slips away stays in the
+  queues until they miss a call.
+- The town keeps the documents that it issues on file, so they're never on a return list.
+- A document that goes missing after its errand was stamped doesn't undo the stamp.
+- Errands go by the ages that reception enters: child benefits up to 18, school from 6 to 15, the
+  pension from 20 to 59, national health insurance up to 74, care insurance from 65, and insurance
+  for the elderly from 75. The school year's April cutoff is left to the clerk.
+- A slip keeps the needs that it was made with, even if a later release changes them.
+- Correcting a household keeps its stamped errands, even those that it no longer needs.
+- Ticket numbers never start again, and aren't reused after a visit is deleted.
+- A visit is kept until reception deletes it. Ages and circumstances aren't stored, though the errands
+  give some of them away.
+- A search by name has to match the whole name, apart from case and spaces.

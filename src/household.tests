@@ -1,3 +1,5 @@
+import ./paper_rules { PaperErrand, PaperHousehold }
+
 fn kinds(take ages: Ages, circumstances: [Circumstance] = []) -> List<ErrandKind> {
   Household { origin: :another_town, ages, circumstances }.errands().map(planned => planned.kind)
 }
@@ -69,14 +71,61 @@ fn expect_can_be_finished(errands: [Errand]) {
   }
 }
 
-test "every kind of household gets errands that can be done in order" {
+// Every origin and set of circumstances, with every mix of the age groups that the rules tell
+// apart.
+fn for_each_kind_of_household(check: fn(Household)) {
   age_groups: List<Age> = [3, 10, 19, 40, 70, 80]
   for origin in Origin.all {
     for age_mask in 1..(1 << age_groups.size) {
       for mask in 0..(1 << Circumstance.all.size) {
         (ages, circumstances) = (subset(age_groups, age_mask), subset(Circumstance.all, mask))
-        expect_can_be_finished(Household { origin, ages, circumstances }.errands())
+        check(Household { origin, ages, circumstances })
       }
     }
   }
+}
+
+test "every kind of household gets errands that can be done in order" {
+  for_each_kind_of_household(household => expect_can_be_finished(household.errands()))
+}
+
+fn names(documents: [Document]) -> List<Text> { documents.map(document => "{document.name}") }
+
+fn expect_follows_rulebook(household: Household) {
+  on_paper = household.errands().map(planned => PaperErrand {
+    errand: planned.kind.name,
+    desk: planned.kind.desk.name,
+    needs: names(planned.needs),
+    produces: names(planned.produces),
+  })
+
+  expect on_paper == json.decode<PaperHousehold>(json.encode(household)).errands()
+}
+
+test "every kind of household gets the rulebook's errands, desks and documents" {
+  for_each_kind_of_household(expect_follows_rulebook)
+}
+
+test "someone of any age gets the rulebook's errands" {
+  circumstances = subset(Circumstance.all, each(0, -1))
+  for age in 0..=150 {
+    expect_follows_rulebook(Household { origin: :abroad, ages: [age], circumstances })
+  }
+}
+
+// This doesn't go by the rulebook, so it would notice a mistake that was copied into both.
+test "the town issues nothing to a household that isn't in its register" {
+  for_each_kind_of_household(household => {
+    var issued = List<Document>(), done = List<ErrandKind>()
+    for planned in household.errands() {
+      can_be_done = planned.needs.all(document => not document.is_issued or issued.has(document))
+      if can_be_done and planned.kind is not :enter_register {
+        issued.extend(planned.produces)
+        done.push(planned.kind)
+      }
+    }
+
+    expect issued == [:accepted_notice]
+    expect done.all(kind => kind is :file_move_in | :register_dog)
+  })
 }

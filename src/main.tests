@@ -8,6 +8,7 @@ import server/scenarios { Reply, TestClient, anonymous, as_user, kill, start, wa
 import ./catalog { Desk, Document }
 import ./household { Circumstance, Household, Origin }
 import ./paper_hall { PaperHall, PaperSlip }
+import ./paper_rules { PaperHousehold }
 
 fn token_list(names: [Str]) -> Text {
   names.map(name => "{name}:{name}-0123456789abcdef").join(",")
@@ -375,10 +376,9 @@ fn arrive(edit hall: PaperHall, edit rng: random.Rng) {
   for _ in 0..4 { family.circumstances.push(pick(edit rng, Circumstance.all)) }
   folder = most_documents(edit rng)
   body = json.object().put("name", "Sato").put("household", family).put("brought", folder).finish()
-  hall.slips.push(PaperSlip {
-    ..json.decode<PaperSlip>(front_desk().post("/visits", body).body),
-    folder,
-  })
+  ticket = front_desk().post("/visits", body).int_at("ticket")
+  errands = json.decode<PaperHousehold>(json.encode(family)).errands()
+  hall.slips.push(PaperSlip { ticket, errands, folder })
 }
 
 fn leave_or_return(edit paper: PaperSlip, edit rng: random.Rng) {
@@ -451,7 +451,7 @@ test "every call of a random day is the one that paper slips would give" with sc
     }
 
     // A day on which little was called would show little.
-    expect hall.slips.sum(paper => paper.errands.count(errand => errand.is_called)) > 40
+    expect hall.slips.sum(paper => paper.called.size) > 40
   })
 }
 

@@ -55,6 +55,10 @@ fn exists(lines: [Line], brought: [OwnDocument], document: Document) -> Bool {
 }
 
 pub fn Slip.new(errands: [Errand], take brought: List<OwnDocument>) -> Slip {
+  claim result.brought == old brought and result.is_present
+  claim result.lines.size == errands.size
+    and every at, line in result.lines { line.errand == errands[at] and line.progress is :waiting }
+
   Slip {
     lines: errands.map(errand => Line { errand, progress: :waiting }),
     brought,
@@ -150,13 +154,24 @@ pub fn Slip.leave(edit self) -> Bool {
   true
 }
 
-pub fn Slip.come_back(edit self) { @is_present = true }
+pub fn Slip.come_back(edit self) {
+  claim @is_present and @lines == old @lines and @brought == old @brought
+
+  @is_present = true
+}
 
 // Records which of their own documents the resident has now. Returns false, and changes nothing, if
 // that would take one from an errand that's under way.
 pub fn Slip.set_brought(edit self, brought: [OwnDocument]) -> Bool {
   claim @lines == old @lines and @is_present == old @is_present
   claim if result { @brought == brought } else { @brought == old @brought }
+
+  // It's only refused for taking away a document that's in use.
+  claim result or any line in @lines {
+    line.progress is :started(_) and any document in line.errand.needs {
+      (any own in @brought { own == document }) and every own in brought { own != document }
+    }
+  }
 
   has_enough = @lines.all(line => {
     line.progress is not :started(_)
@@ -172,6 +187,24 @@ pub fn Slip.set_brought(edit self, brought: [OwnDocument]) -> Bool {
 pub fn Slip.replan(edit self, errands: [Errand]) -> Bool {
   claim @brought == old @brought and @is_present == old @is_present
   claim result or @lines == old @lines
+  claim result
+    == every line in old @lines { line.progress is not :started(_) or errands.has(line.errand) }
+
+  // Every errand that's now needed is waiting, with its new needs, unless it had been started.
+  claim if result {
+    every errand in errands {
+      @lines.has(Line { errand, progress: :waiting }) or any earlier in old @lines {
+        earlier.errand.kind == errand.kind and earlier.progress is not :waiting
+      }
+    }
+  }
+
+  // Nothing else is left waiting, and no stamp or call is made up.
+  claim if result {
+    every line in @lines {
+      if line.progress is :waiting { errands.has(line.errand) } else { (old @lines).has(line) }
+    }
+  }
 
   // No work is lost, and none has to be done again.
   claim every line in old @lines { line.progress is :waiting or @lines.has(line) }

@@ -43,3 +43,41 @@ test "while the resident is at a window, only the back office can start" {
 test "the dog can be registered without passports" {
   expect family_with([:photo_id, :dog_papers]).startable() == [:register_dog]
 }
+
+test "a correction adds new errands, changes waiting ones' needs and drops the rest" {
+  var slip = family_with([:photo_id, :passports, :dog_papers])
+  slip.complete([:file_move_in, :enter_register, :check_income])
+  corrected = Household {
+    origin: :another_town,
+    ages: [78, 2],
+    circumstances: [:wants_seal, :no_employer_insurance],
+  }
+
+  expect slip.replan(corrected.errands())
+  expect slip.lines.map(line => line.errand.kind) == [
+    :file_move_in,
+    :enter_register,
+    :check_income,
+    :register_seal,
+    :join_insurance,
+    :prepare_insurance,
+    :collect_insurance,
+    :join_elder_insurance,
+    :join_care_insurance,
+    :claim_child_allowance,
+    :get_child_medical_card,
+  ]
+  expect slip.lines[0].is_stamped() and slip.lines[0].errand.needs == [:photo_id, :passports]
+  expect slip.lines[slip.index_of(:get_child_medical_card)].errand.needs
+    == [:resident_record, :insurance_certificate]
+}
+
+test "a correction is refused only if it would change an errand that's under way" {
+  var slip = family_with([:photo_id, :passports])
+  slip.start(0, by_aoki)
+  before = copy slip
+  expect not slip.replan(Household { origin: :another_town, ages: [35] }.errands())
+  expect slip == before
+  expect slip.replan(Household { origin: :abroad, ages: [35] }.errands())
+  expect slip.lines == before.lines[..2]
+}

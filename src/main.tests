@@ -1,14 +1,10 @@
 // These tests run the real server on a simulated network, disk and clock.
-import json
-import random
 import tasks
 import server/access_test { Customer }
 import server/request_search
-import server/scenarios { Reply, TestClient, anonymous, as_user, kill, start, wait }
-import ./catalog { Desk, Document }
-import ./household { Circumstance, Household, Origin }
-import ./paper_hall { PaperHall, PaperSlip }
-import ./paper_rules { PaperHousehold }
+import server/scenarios { anonymous, kill, start, wait }
+import ./clients { call, column, end_job, front_desk, resident, staff }
+import ./random_day
 
 fn token_list(names: [Str]) -> Text {
   names.map(name => "{name}:{name}-0123456789abcdef").join(",")
@@ -20,24 +16,6 @@ fn with_server(scene: fn()) {
     "CLERK_TOKENS={token_list(["aoki", "baba", "chiba"])}",
   ]
   scenarios.run(main, settings: staff_settings, scene)
-}
-
-fn staff(name: Str) -> TestClient {
-  as_user(name).with_header("authorization", "Bearer {name}-0123456789abcdef")
-}
-
-fn front_desk() -> TestClient { staff("rei") }
-
-// One field of each item of a list in the reply.
-fn column(reply: Reply, list: Str, field: Str) -> List<Text> {
-  List.filled_by(reply.int_at("{list}.size"), at => reply.text_at("{list}.{at}.{field}"))
-}
-
-fn call(clerk: Str, desk: Str) -> Reply { staff(clerk).post("/desks/{desk}/call", "") }
-
-// Ends the errand that `call` replied with, as by "stamp" or "release".
-fn end_job(clerk: Str, job: Reply, action: Str) -> Reply {
-  staff(clerk).post("/visits/{job.int_at("ticket")}/errands/{job.text_at("errand")}/{action}", "")
 }
 
 fn open_visits(count: Int, body: Str) {
@@ -301,11 +279,6 @@ test "a deleted visit's token stops working, and its ticket isn't given out agai
   })
 }
 
-fn resident(name: Str, ticket: Int) -> TestClient {
-  token = front_desk().post("/visits/{ticket}/token", "").text_at("token")
-  as_user(name).with_header("authorization", "Bearer {token}")
-}
-
 test "a token shows one resident's slip, until it's replaced" with scenarios {
   with_server(() => {
     open_visits(2, dog_owner)
@@ -356,103 +329,10 @@ test "no sequence of requests breaks a rule or panics" (seed: request_search.See
   request_search.run(with_server, seed, set_up_customer)
 }
 
-fn pick<T: Copy + Owned>(edit rng: random.Rng, items: [T]) -> T { items[rng.below(items.size)] }
-
-fn most_documents(edit rng: random.Rng) -> List<Text> {
-  var names = List<Text>()
-  for document in Document.all {
-    if not document.is_issued and rng.below(6) > 0 { names.push(document.name) }
-  }
-
-  names
-}
-
-fn arrive(edit hall: PaperHall, edit rng: random.Rng) {
-  var family = Household {
-    origin: pick(edit rng, Origin.all),
-    ages: [rng.below(90), rng.below(30)],
-  }
-
-  for _ in 0..4 { family.circumstances.push(pick(edit rng, Circumstance.all)) }
-  folder = most_documents(edit rng)
-  body = json.object().put("name", "Sato").put("household", family).put("brought", folder).finish()
-  ticket = front_desk().post("/visits", body).int_at("ticket")
-  errands = json.decode<PaperHousehold>(json.encode(family)).errands()
-  hall.slips.push(PaperSlip { ticket, errands, folder })
-}
-
-fn leave_or_return(edit paper: PaperSlip, edit rng: random.Rng) {
-  if paper.is_in_hall {
-    status = front_desk().post("/visits/{paper.ticket}/leave", "").status()
-    expect status == if paper.is_busy { 409 } else { 200 }
-    paper.is_in_hall = paper.is_busy
-    return
-  }
-
-  brought = most_documents(edit rng)
-  body = json.object().put("brought", brought).finish()
-  expect front_desk().post("/visits/{paper.ticket}/return", body).status() == 200
-  issued = paper.errands.flat_map(errand => errand.produces)
-  paper.folder = paper.folder.filter(document => issued.has(document)) + brought
-  paper.is_in_hall = true
-}
-
-// The clerk ends their errand, or else tries the desks until one has work.
-fn take_turn(edit hall: PaperHall, edit rng: random.Rng, clerk: Str) {
-  if hall.jobs.get(clerk) is some(job) {
-    action: Str = match rng.below(10) {
-      0 if job.errand.desk != "back_office" => "no-show"
-      1 => "release"
-      else => "stamp"
-    }
-
-    expect staff(clerk)
-        .post("/visits/{job.ticket}/errands/{job.errand.errand}/{action}", "")
-        .status()
-      == 200
-    return hall.end_job(clerk, action)
-  }
-
-  var desks = Desk.all.map(desk => desk.name)
-  rng.shuffle(edit desks)
-  for desk in desks {
-    reply = call(clerk, desk)
-    if hall.call(clerk, desk) is some(job) {
-      expect reply.int_at("ticket") == job.ticket and reply.text_at("errand") == job.errand.errand
-      return
-    }
-
-    expect reply.status() == 204
-  }
-}
-
 test "every call of a random day is the one that paper slips would give" with scenarios {
   set_time_limit(120s)
   seed = each(0..8)
-  with_server(() => {
-    var hall = PaperHall {}, rng = random.new(seed)
-    for _ in 0..4 { arrive(edit hall, edit rng) }
-    for _ in 0..400 {
-      match rng.below(100) {
-        0 => {
-          kill()
-          start([])
-        }
-        1..=4 => arrive(edit hall, edit rng)
-        5..=12 => {
-          at = rng.below(hall.slips.size)
-          leave_or_return(edit hall.slips[at], edit rng)
-        }
-        else => {
-          clerk = pick<Text>(edit rng, ["aoki", "baba", "chiba", "rei"])
-          take_turn(edit hall, edit rng, clerk)
-        }
-      }
-    }
-
-    // A day on which little was called would show little.
-    expect hall.slips.sum(paper => paper.called.size) > 40
-  })
+  with_server(() => random_day.run(seed))
 }
 
 // Returns how many of the three were acknowledged.

@@ -1,0 +1,25 @@
+// The people who call the server in a scene, and the requests that they send most.
+import server/scenarios { Reply, TestClient, as_user }
+
+pub fn staff(name: Str) -> TestClient {
+  as_user(name).with_header("authorization", "Bearer {name}-0123456789abcdef")
+}
+
+pub fn front_desk() -> TestClient { staff("rei") }
+
+// One field of each item of a list in the reply.
+pub fn column(reply: Reply, list: Str, field: Str) -> List<Text> {
+  List.filled_by(reply.int_at("{list}.size"), at => reply.text_at("{list}.{at}.{field}"))
+}
+
+pub fn call(clerk: Str, desk: Str) -> Reply { staff(clerk).post("/desks/{desk}/call", "") }
+
+// Ends the errand that `call` replied with, as by "stamp" or "release".
+pub fn end_job(clerk: Str, job: Reply, action: Str) -> Reply {
+  staff(clerk).post("/visits/{job.int_at("ticket")}/errands/{job.text_at("errand")}/{action}", "")
+}
+
+pub fn resident(name: Str, ticket: Int) -> TestClient {
+  token = front_desk().post("/visits/{ticket}/token", "").text_at("token")
+  as_user(name).with_header("authorization", "Bearer {token}")
+}

@@ -329,7 +329,7 @@ test "no sequence of requests breaks a rule or panics" (seed: request_search.See
   request_search.run(with_server, seed, set_up_customer)
 }
 
-test "every call of a random day is the one that paper slips would give" with scenarios {
+test "every call, slip and board of a random day is what paper slips would give" with scenarios {
   set_time_limit(120s)
   seed = each(0..8)
   with_server(() => random_day.run(seed))

@@ -1,42 +1,78 @@
 // A slow, plain model of the town hall, written from SPEC.md. It shares no code with the server.
 import ./paper_rules { PaperErrand }
 
-// The resident carries every document in one folder, whoever issued it.
+// `started` and `stamped` have the clerk's name under the errand's.
 pub data PaperSlip {
   ticket: Int,
+  name: Text,
   errands: List<PaperErrand>,
-  folder: List<Text>,
-  called: List<Text> = [],
+  brought: List<Text>,
+  started: Map<Text, Text> = Map(),
+  stamped: Map<Text, Text> = Map(),
   is_in_hall: Bool = true,
-  is_busy: Bool = false,
+}
+
+pub fn PaperSlip.unstamped(self) -> List<PaperErrand> {
+  @errands.filter(errand => not @stamped.has(errand.errand))
+}
+
+pub fn PaperSlip.under_way(self) -> List<PaperErrand> {
+  @errands.filter(errand => @started.has(errand.errand))
+}
+
+pub fn PaperSlip.is_busy(self) -> Bool { @under_way().any(errand => errand.is_at_window()) }
+
+pub fn PaperSlip.issued(self) -> List<Text> {
+  @errands.filter(errand => @stamped.has(errand.errand)).flat_map(errand => errand.produces)
+}
+
+// The errands that nobody has started, and whose documents are all there.
+pub fn PaperSlip.ready(self) -> List<PaperErrand> {
+  folder = @brought + @issued()
+  @unstamped().filter(errand => {
+    not @started.has(errand.errand) and errand.needs.all(document => folder.has(document))
+  })
+}
+
+pub fn PaperSlip.is_in_queue(self, desk: Str) -> Bool {
+  (@is_in_hall or desk == "back_office") and @ready().any(errand => errand.desk == desk)
 }
 
 pub data PaperJob { ticket: Int, errand: PaperErrand }
 
-pub data PaperHall { slips: List<PaperSlip> = [], jobs: Map<Text, PaperJob> = Map() }
+// The slips are in order of arrival.
+pub data PaperHall { slips: List<PaperSlip> = [] }
 
-pub fn PaperHall.call(edit self, clerk: Str, desk: Str) -> PaperJob? {
-  for edit slip in @slips {
-    if desk != "back_office" and (slip.is_busy or not slip.is_in_hall) { continue }
-    for errand in slip.errands {
-      if errand.desk != desk or slip.called.has(errand.errand) { continue }
-      if not errand.needs.all(document => slip.folder.has(document)) { continue }
-      slip.called.push(errand.errand)
-      if desk != "back_office" { slip.is_busy = true }
-      job = PaperJob { ticket: slip.ticket, errand }
-      @jobs[clerk] = job
-      return job
+pub fn PaperHall.slip(self, ticket: Int) -> edit PaperSlip {
+  @slips.first_where(slip => slip.ticket == ticket) else panic("there's no such slip")
+}
+
+pub fn PaperHall.job_of(self, clerk: Str) -> PaperJob? {
+  for slip in @slips {
+    for errand in slip.under_way() {
+      if slip.started[errand.errand] == clerk { return PaperJob { ticket: slip.ticket, errand } }
     }
   }
 
   none
 }
 
-pub fn PaperHall.end_job(edit self, clerk: Str, action: Str) {
-  job = @jobs.swap_remove(clerk) else panic("the clerk has no job")
-  edit slip = @slips[job.ticket - 1]
-  if job.errand.desk != "back_office" { slip.is_busy = false }
+pub fn PaperHall.call(edit self, clerk: Str, desk: Str) -> PaperJob? {
+  for edit slip in @slips {
+    if desk != "back_office" and (slip.is_busy() or not slip.is_in_hall) { continue }
+    for errand in slip.ready() {
+      if errand.desk != desk { continue }
+      slip.started[errand.errand] = clerk
+      return PaperJob { ticket: slip.ticket, errand }
+    }
+  }
+
+  none
+}
+
+pub fn PaperHall.end_job(edit self, job: PaperJob, action: Str) {
+  edit slip = @slip(job.ticket)
+  clerk = slip.started.swap_remove(job.errand.errand) else panic("the job isn't under way")
   if action == "no-show" { slip.is_in_hall = false }
-  if action == "stamp" { return slip.folder.extend(job.errand.produces) }
-  slip.called.retain(name => name != job.errand.errand)
+  if action == "stamp" { slip.stamped[job.errand.errand] = clerk }
 }

@@ -28,6 +28,8 @@ pub data PaperHousehold is Json { origin: Text, ages: List<Int>, circumstances: 
 
 pub data PaperErrand { errand: Text, desk: Text, needs: List<Text>, produces: List<Text> }
 
+pub fn PaperErrand.is_at_window(self) -> Bool { @desk != "back_office" }
+
 fn PaperHousehold.has_age(self, youngest: Int, oldest: Int) -> Bool {
   @ages.any(age => youngest <= age <= oldest)
 }

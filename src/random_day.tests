@@ -1,104 +1,146 @@
-// Plays a random day on the server and on paper slips, and compares the two.
+// Plays a random day on the server and on paper slips, and compares the two after every step.
 import json
 import random
-import server/scenarios { kill, start }
-import ./catalog { Desk, Document }
-import ./clients { call, front_desk, staff }
-import ./household { Circumstance, Household, Origin }
-import ./paper_hall { PaperHall, PaperSlip }
+import server/scenarios { Reply, TestClient, anonymous, kill, start }
+import ./catalog { Desk }
+import ./clients { call, front_desk, resident, staff }
+import ./household { Circumstance, Origin }
+import ./paper_hall { PaperHall, PaperJob, PaperSlip }
 import ./paper_rules { PaperHousehold }
+import ./paper_views { SeenBoard, SeenSlip, own_documents }
 
-fn pick<T: Copy + Owned>(edit rng: random.Rng, items: [T]) -> T { items[rng.below(items.size)] }
+const clerks: List<Text> = ["aoki", "baba", "chiba", "rei"]
 
-fn most_documents(edit rng: random.Rng) -> List<Text> {
-  var names = List<Text>()
-  for document in Document.all {
-    if not document.is_issued and rng.below(6) > 0 { names.push(document.name) }
-  }
-
-  names
+type Day {
+  rng: random.Rng,
+  hall: PaperHall = PaperHall {},
+  arrivals: Int = 0,
+  residents: Map<Int, TestClient> = Map(),
+  // What the day has reached. One on which little happened would show little.
+  stamps: Int = 0,
+  reached: Set<Text> = Set(),
 }
 
-fn arrive(edit hall: PaperHall, edit rng: random.Rng) {
-  var family = Household {
-    origin: pick(edit rng, Origin.all),
-    ages: [rng.below(90), rng.below(30)],
-  }
+fn Day.pick<T: Copy + Owned>(edit self, items: [T]) -> T { items[@rng.below(items.size)] }
 
-  for _ in 0..4 { family.circumstances.push(pick(edit rng, Circumstance.all)) }
-  folder = most_documents(edit rng)
-  body = json.object().put("name", "Sato").put("household", family).put("brought", folder).finish()
-  ticket = front_desk().post("/visits", body).int_at("ticket")
-  errands = json.decode<PaperHousehold>(json.encode(family)).errands()
-  hall.slips.push(PaperSlip { ticket, errands, folder })
+fn Day.most_documents(edit self) -> List<Text> { own_documents.filter(_ => @rng.below(6) > 0) }
+
+fn Day.some_household(edit self) -> PaperHousehold {
+  PaperHousehold {
+    origin: @pick(Origin.all).name,
+    ages: [@rng.below(90), @rng.below(30)],
+    circumstances: List.filled_by(4, _ => "{@pick(Circumstance.all).name}"),
+  }
 }
 
-fn leave_or_return(edit paper: PaperSlip, edit rng: random.Rng) {
-  if paper.is_in_hall {
-    status = front_desk().post("/visits/{paper.ticket}/leave", "").status()
-    expect status == if paper.is_busy { 409 } else { 200 }
-    paper.is_in_hall = paper.is_busy
+fn Day.expect_slip(edit self, ticket: Int, reply: Reply) {
+  seen = json.decode<SeenSlip>(reply.body)
+  expect seen == paper_views.slip_view(@hall, @hall.slip(ticket))
+  if seen.next.action == "wait_at" {
+    ahead = seen.queues.map(place => place.ahead).min() else panic("they're in no queue")
+    expect reply.text_at("next.message").ends_with("({ahead} ahead of you).")
+  }
+
+  @reached.add(seen.next.action)
+}
+
+fn Day.arrive(edit self) {
+  @arrivals += 1
+  (ticket, household, brought) = (@arrivals, @some_household(), @most_documents())
+  name = "Household {ticket}"
+  body = json.object().put("name", name).put("household", household).put("brought", brought)
+  @hall.slips.push(PaperSlip { ticket, name, errands: household.errands(), brought })
+  @expect_slip(ticket, front_desk().post("/visits", body.finish()))
+  @residents[ticket] = resident("resident {ticket}", ticket)
+}
+
+fn Day.leave(edit self, ticket: Int) {
+  reply = front_desk().post("/visits/{ticket}/leave", "")
+  if @hall.slip(ticket).is_busy() {
+    expect reply.status() == 409
     return
   }
 
-  brought = most_documents(edit rng)
+  @hall.slip(ticket).is_in_hall = false
+  @expect_slip(ticket, reply)
+}
+
+fn Day.come_back(edit self, ticket: Int) {
+  brought = @most_documents()
   body = json.object().put("brought", brought).finish()
-  expect front_desk().post("/visits/{paper.ticket}/return", body).status() == 200
-  issued = paper.errands.flat_map(errand => errand.produces)
-  paper.folder = paper.folder.filter(document => issued.has(document)) + brought
-  paper.is_in_hall = true
+  @hall.slip(ticket).brought = brought
+  @hall.slip(ticket).is_in_hall = true
+  @expect_slip(ticket, front_desk().post("/visits/{ticket}/return", body))
+}
+
+fn Day.end_job(edit self, clerk: Str, job: PaperJob) {
+  action: Str = match @rng.below(10) {
+    0 if job.errand.is_at_window() => "no-show"
+    1 => "release"
+    else => "stamp"
+  }
+
+  if action == "stamp" { @stamps += 1 }
+  @hall.end_job(job, action)
+  path = "/visits/{job.ticket}/errands/{job.errand.errand}/{action}"
+  @expect_slip(job.ticket, staff(clerk).post(path, ""))
 }
 
 // The clerk ends their errand, or else tries the desks until one has work.
-fn take_turn(edit hall: PaperHall, edit rng: random.Rng, clerk: Str) {
-  if hall.jobs.get(clerk) is some(job) {
-    action: Str = match rng.below(10) {
-      0 if job.errand.desk != "back_office" => "no-show"
-      1 => "release"
-      else => "stamp"
-    }
-
-    expect staff(clerk)
-        .post("/visits/{job.ticket}/errands/{job.errand.errand}/{action}", "")
-        .status()
-      == 200
-    return hall.end_job(clerk, action)
+fn Day.take_turn(edit self, clerk: Str) {
+  if @hall.job_of(clerk) is some(job) {
+    expect_job(job, staff(clerk).get("/work"))
+    return @end_job(clerk, job)
   }
 
+  expect staff(clerk).get("/work").status() == 204
   var desks = Desk.all.map(desk => desk.name)
-  rng.shuffle(edit desks)
+  @rng.shuffle(edit desks)
   for desk in desks {
     reply = call(clerk, desk)
-    if hall.call(clerk, desk) is some(job) {
-      expect reply.int_at("ticket") == job.ticket and reply.text_at("errand") == job.errand.errand
-      return
+    if @hall.call(clerk, desk) is some(job) {
+      expect_job(job, reply)
+      return @look_at_slip(job.ticket)
     }
 
     expect reply.status() == 204
   }
 }
 
-pub fn run(seed: Int) {
-  var hall = PaperHall {}, rng = random.new(seed)
-  for _ in 0..4 { arrive(edit hall, edit rng) }
-  for _ in 0..400 {
-    match rng.below(100) {
-      0 => {
-        kill()
-        start([])
-      }
-      1..=4 => arrive(edit hall, edit rng)
-      5..=12 => {
-        at = rng.below(hall.slips.size)
-        leave_or_return(edit hall.slips[at], edit rng)
-      }
-      else => {
-        clerk = pick<Text>(edit rng, ["aoki", "baba", "chiba", "rei"])
-        take_turn(edit hall, edit rng, clerk)
-      }
+fn expect_job(job: PaperJob, reply: Reply) {
+  expect reply.int_at("ticket") == job.ticket and reply.text_at("errand") == job.errand.errand
+}
+
+fn Day.look_at_slip(edit self, ticket: Int) {
+  @expect_slip(ticket, @residents[ticket].get("/slip"))
+}
+
+fn Day.take_step(edit self) {
+  ticket = @pick(@hall.slips.map(slip => slip.ticket))
+  clerk = @pick(clerks)
+  match @rng.below(100) {
+    0 => {
+      kill()
+      start([])
     }
+    1..=4 => @arrive()
+    5..=12 => if @hall.slip(ticket).is_in_hall { @leave(ticket) } else { @come_back(ticket) }
+    else => @take_turn(clerk)
   }
 
-  // A day on which little was called would show little.
-  expect hall.slips.sum(paper => paper.called.size) > 40
+  @look_at_slip(ticket)
+  expect json.decode<SeenBoard>(anonymous().get("/board").body) == paper_views.board_view(@hall)
+}
+
+pub fn run(seed: Int) {
+  var day = Day { rng: random.new(seed) }
+  for _ in 0..4 { day.arrive() }
+  for _ in 0..400 { day.take_step() }
+  for ticket in day.residents.keys() { day.look_at_slip(ticket) }
+
+  expect day.stamps > 40
+  expect day.reached.keys().sorted() == [
+    "fetch_documents", "finished", "go_to", "return_to_reception", "wait_at",
+    "wait_for_back_office",
+  ]
 }

@@ -76,3 +76,39 @@ pub fn PaperHall.end_job(edit self, job: PaperJob, action: Str) {
   if action == "no-show" { slip.is_in_hall = false }
   if action == "stamp" { slip.stamped[job.errand.errand] = clerk }
 }
+
+// Each of these returns false, and changes nothing, if the hall would refuse.
+
+pub fn PaperSlip.set_brought(edit self, brought: [Text]) -> Bool {
+  folder = @issued() + brought
+  if not @under_way().all(errand => errand.needs.all(need => folder.has(need))) { return false }
+  @brought = brought
+  true
+}
+
+// A clerk who can't go on without the document gives up their errand.
+pub fn PaperSlip.mark_missing(edit self, clerk: Str, document: Str) -> Bool {
+  users = @under_way().filter(errand => errand.needs.has(document))
+  if users.any(errand => @started[errand.errand] != clerk) { return false }
+  for errand in users { @started.swap_remove(errand.errand) }
+  @brought.retain(own => own != document)
+  true
+}
+
+// Crosses out the errands that nobody has started, and writes the new ones at the bottom.
+pub fn PaperSlip.correct(edit self, errands: [PaperErrand]) -> Bool {
+  if not @under_way().all(errand => errands.has(errand)) { return false }
+  begun = @started.keys() + @stamped.keys()
+  @errands.retain(errand => begun.has(errand.errand))
+  for errand in errands {
+    if not begun.has(errand.errand) { @errands.push(errand) }
+  }
+
+  true
+}
+
+pub fn PaperHall.delete(edit self, ticket: Int) -> Bool {
+  if not @slip(ticket).started.is_empty() { return false }
+  @slips.retain(slip => slip.ticket != ticket)
+  true
+}

@@ -54,23 +54,66 @@ fn Day.arrive(edit self) {
   @residents[ticket] = resident("resident {ticket}", ticket)
 }
 
-fn Day.leave(edit self, ticket: Int) {
-  reply = front_desk().post("/visits/{ticket}/leave", "")
-  if @hall.slip(ticket).is_busy() {
-    expect reply.status() == 409
-    return
-  }
+// `refusal` is the code that's expected if paper slips wouldn't have allowed the change.
+fn Day.expect_change(edit self, ticket: Int, reply: Reply, is_allowed: Bool, refusal: Str) {
+  if is_allowed { return @expect_slip(ticket, reply) }
+  expect reply.status() == 409 and reply.text_at("error") == refusal
+  @reached.add(refusal)
+}
 
-  @hall.slip(ticket).is_in_hall = false
-  @expect_slip(ticket, reply)
+fn Day.leave(edit self, ticket: Int) {
+  is_free = not @hall.slip(ticket).is_busy()
+  if is_free { @hall.slip(ticket).is_in_hall = false }
+  @expect_change(ticket, front_desk().post("/visits/{ticket}/leave", ""), is_free, "at_window")
 }
 
 fn Day.come_back(edit self, ticket: Int) {
   brought = @most_documents()
+  is_allowed = @hall.slip(ticket).set_brought(brought)
+  if is_allowed { @hall.slip(ticket).is_in_hall = true }
   body = json.object().put("brought", brought).finish()
-  @hall.slip(ticket).brought = brought
-  @hall.slip(ticket).is_in_hall = true
-  @expect_slip(ticket, front_desk().post("/visits/{ticket}/return", body))
+  reply = front_desk().post("/visits/{ticket}/return", body)
+  @expect_change(ticket, reply, is_allowed, "document_in_use")
+}
+
+fn Day.mark_brought(edit self, ticket: Int, clerk: Str) {
+  document = @pick(own_documents)
+  @hall.slip(ticket).brought.push(document)
+  @expect_slip(ticket, staff(clerk).put("/visits/{ticket}/documents/{document}", ""))
+}
+
+// Half of the time, this picks a document that's in use, if there is one.
+fn Day.mark_missing(edit self, ticket: Int, clerk: Str) {
+  under_way = @hall.slip(ticket).under_way()
+  in_use = own_documents.filter(own => under_way.any(errand => errand.needs.has(own)))
+  document = @pick(if in_use.is_empty() or @rng.below(2) == 0 { own_documents } else { in_use })
+  is_allowed = @hall.slip(ticket).mark_missing(clerk, document)
+  reply = staff(clerk).delete("/visits/{ticket}/documents/{document}")
+  @expect_change(ticket, reply, is_allowed, "document_in_use")
+  if is_allowed and in_use.has(document) { @reached.add("released_for_a_document") }
+}
+
+fn Day.correct(edit self, ticket: Int, clerk: Str) {
+  household = @some_household()
+  is_allowed = @hall.slip(ticket).correct(household.errands())
+  reply = staff(clerk).put("/visits/{ticket}/household", json.encode(household))
+  @expect_change(ticket, reply, is_allowed, "errand_under_way")
+  if is_allowed and not @hall.slip(ticket).stamped.is_empty() { @reached.add("corrected_midway") }
+}
+
+fn Day.delete(edit self, ticket: Int) {
+  reply = front_desk().delete("/visits/{ticket}")
+  if not @hall.delete(ticket) {
+    return @expect_change(ticket, reply, false, "errand_under_way")
+  }
+
+  expect reply.status() == 204
+  @reached.add("deleted")
+}
+
+fn Day.replace_token(edit self, ticket: Int) {
+  earlier = replace(edit @residents[ticket], resident("resident {ticket}", ticket))
+  expect earlier.get("/slip").status() == 401
 }
 
 fn Day.end_job(edit self, clerk: Str, job: PaperJob) {
@@ -86,10 +129,11 @@ fn Day.end_job(edit self, clerk: Str, job: PaperJob) {
   @expect_slip(job.ticket, staff(clerk).post(path, ""))
 }
 
-// The clerk ends their errand, or else tries the desks until one has work.
+// The clerk works on their errand, or else tries the desks until one has work.
 fn Day.take_turn(edit self, clerk: Str) {
   if @hall.job_of(clerk) is some(job) {
     expect_job(job, staff(clerk).get("/work"))
+    if @rng.below(8) == 0 { return @mark_missing(job.ticket, clerk) }
     return @end_job(clerk, job)
   }
 
@@ -112,12 +156,20 @@ fn expect_job(job: PaperJob, reply: Reply) {
 }
 
 fn Day.look_at_slip(edit self, ticket: Int) {
-  @expect_slip(ticket, @residents[ticket].get("/slip"))
+  reply = @residents[ticket].get("/slip")
+  if @hall.slips.any(slip => slip.ticket == ticket) { return @expect_slip(ticket, reply) }
+  expect reply.status() == 401 and front_desk().get("/visits/{ticket}").status() == 404
+}
+
+// Changes go wrong most easily while an errand is under way, so this leans toward such visits.
+fn Day.some_ticket(edit self) -> Int {
+  if @hall.job_of(@pick(clerks)) is some(job) and @rng.below(2) == 0 { return job.ticket }
+  @pick(@hall.slips.map(slip => slip.ticket))
 }
 
 fn Day.take_step(edit self) {
-  ticket = @pick(@hall.slips.map(slip => slip.ticket))
-  clerk = @pick(clerks)
+  if @hall.slips.is_empty() { @arrive() }
+  (ticket, clerk) = (@some_ticket(), @pick(clerks))
   match @rng.below(100) {
     0 => {
       kill()
@@ -125,6 +177,13 @@ fn Day.take_step(edit self) {
     }
     1..=4 => @arrive()
     5..=12 => if @hall.slip(ticket).is_in_hall { @leave(ticket) } else { @come_back(ticket) }
+    13 => @leave(ticket)
+    14..=15 => @come_back(ticket)
+    16..=19 => @mark_brought(ticket, clerk)
+    20..=25 => @mark_missing(ticket, clerk)
+    26..=30 => @correct(ticket, clerk)
+    31..=32 => @delete(ticket)
+    33 => @replace_token(ticket)
     else => @take_turn(clerk)
   }
 
@@ -132,15 +191,18 @@ fn Day.take_step(edit self) {
   expect json.decode<SeenBoard>(anonymous().get("/board").body) == paper_views.board_view(@hall)
 }
 
+const worth_reaching: List<Text> = [
+  "go_to", "wait_at", "wait_for_back_office", "fetch_documents", "return_to_reception", "finished",
+  "at_window", "document_in_use", "errand_under_way", "released_for_a_document", "corrected_midway",
+  "deleted",
+]
+
 pub fn run(seed: Int) {
   var day = Day { rng: random.new(seed) }
   for _ in 0..4 { day.arrive() }
-  for _ in 0..400 { day.take_step() }
+  for _ in 0..800 { day.take_step() }
   for ticket in day.residents.keys() { day.look_at_slip(ticket) }
 
   expect day.stamps > 40
-  expect day.reached.keys().sorted() == [
-    "fetch_documents", "finished", "go_to", "return_to_reception", "wait_at",
-    "wait_for_back_office",
-  ]
+  expect worth_reaching.filter(outcome => not day.reached.has(outcome)) == []
 }

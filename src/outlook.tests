@@ -6,8 +6,13 @@ import ./slip { Mark }
 const own_documents: List<OwnDocument> =
   Document.all.filter_map(document => OwnDocument.of(document))
 
+const mark = Mark { clerk: "aoki", at: Moment.epoch() }
+
+fn all_but(forgotten: [OwnDocument]) -> List<OwnDocument> {
+  own_documents.filter(own => not forgotten.has(own))
+}
+
 fn after_all_possible_work(take slip: Slip) -> Slip {
-  mark = Mark { clerk: "aoki", at: Moment.epoch() }
   while slip.lines.find_last_where(line => slip.can_start(line)) is some(at) {
     slip.start(at, mark)
     slip.stamp(at, mark)
@@ -21,8 +26,19 @@ fn finishes_with(take slip: Slip, bag: [Document]) -> Bool {
   after_all_possible_work(slip).lines.all(line => line.is_stamped())
 }
 
-fn expect_true_forecasts(household: Household, forgotten: [OwnDocument]) {
-  on_arrival = Slip(household.errands(), own_documents.filter(own => not forgotten.has(own)))
+// A missing document is named beside just the errands that can't be done if it alone is missing.
+fn expect_true_blockers(slip: Slip) {
+  for document in own_documents {
+    var without = copy slip
+    expect without.set_brought(all_but([document]))
+    for at, line in after_all_possible_work(without).lines {
+      expect blockers(slip, at).has(document) == (not slip.has(document) and not line.is_stamped())
+    }
+  }
+}
+
+fn expect_true_forecasts(on_arrival: Slip) {
+  expect_true_blockers(on_arrival)
   on_leaving = after_all_possible_work(on_arrival)
   for at, line in on_leaving.lines {
     expect (status(on_arrival, at) is :blocked) == not line.is_stamped()
@@ -40,7 +56,7 @@ fn expect_true_forecasts(household: Household, forgotten: [OwnDocument]) {
 }
 
 test "forecasts come true for any household" (household: Household, forgotten: List<OwnDocument>) {
-  expect_true_forecasts(household, forgotten)
+  expect_true_forecasts(Slip(household.errands(), all_but(forgotten)))
 }
 
 test "forecasts come true for a household with every errand, whichever two documents it forgets" {
@@ -50,7 +66,64 @@ test "forecasts come true for a household with every errand, whichever two docum
     circumstances: Circumstance.all,
   }
 
-  expect_true_forecasts(household, [each(own_documents), each(own_documents)])
+  forgotten: List<OwnDocument> = [each(own_documents), each(own_documents)]
+  expect_true_forecasts(Slip(household.errands(), all_but(forgotten)))
+}
+
+// The household does some errands, and is then corrected. Each pick chooses one that can start.
+data Correction { picks: List<u8>, household: Household }
+
+fn expect_true_forecasts_after(
+  first: Household,
+  corrections: [Correction],
+  forgotten: [OwnDocument],
+) {
+  var slip = Slip(first.errands(), own_documents)
+  for Correction { picks, household } in corrections {
+    expect slip.set_brought(own_documents)
+    for pick in picks {
+      startable = slip.lines.filter(line => slip.can_start(line))
+      if startable.is_empty() { break }
+      at = slip.lines.find(startable[pick % startable.size]) else panic("it's on the slip")
+      slip.start(at, mark)
+      slip.stamp(at, mark)
+    }
+
+    expect slip.replan(household.errands()) and slip.set_brought(all_but(forgotten))
+    expect_true_forecasts(slip)
+
+    // Once nothing is left on the slip, each errand that they really need has been done once.
+    expect slip.set_brought(own_documents)
+    finished = after_all_possible_work(slip)
+    for errand in household.errands() {
+      expect finished.lines.count(line => line.is_stamped() and line.errand.kind == errand.kind)
+        == 1
+    }
+  }
+}
+
+test "forecasts come true after any corrections" (
+  first: Household,
+  corrections: List<Correction>,
+  forgotten: List<OwnDocument>,
+) {
+  expect_true_forecasts_after(first, corrections, forgotten)
+}
+
+test "forecasts come true if a circumstance is taken back at any point, and then restored" {
+  whole = Household { origin: :another_town, ages: [80, 40, 8], circumstances: Circumstance.all }
+  mistaken = each(Circumstance.all)
+  lesser = Household {
+    origin: :abroad,
+    ages: [40, 8],
+    circumstances: Circumstance.all.filter(other => other != mistaken),
+  }
+
+  corrections = [
+    Correction { picks: List.filled(each(0..=18), u8(0)), household: lesser },
+    Correction { picks: [255, 255], household: whole },
+  ]
+  expect_true_forecasts_after(whole, corrections, [:seal, :employer_insurance, :school_certificate])
 }
 
 test "a missing document blocks the errands downstream of it, and no others" {
@@ -67,7 +140,6 @@ test "a missing document blocks the errands downstream of it, and no others" {
 test "a document that goes missing after it was used blocks nothing downstream" {
   household = Household { origin: :abroad, ages: [30], circumstances: [:has_dog] }
   var slip = Slip(household.errands(), [:photo_id, :passports, :dog_papers])
-  mark = Mark { clerk: "aoki", at: Moment.epoch() }
   slip.start(0, mark)
   expect [0, 1, 2].map(at => status(slip, at)) == [:in_progress, :pending, :ready]
   slip.stamp(0, mark)

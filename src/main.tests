@@ -2,7 +2,8 @@
 import tasks
 import server/access_test { Customer }
 import server/request_search
-import server/scenarios { anonymous, kill, start, wait }
+import server/scenarios { Reply, anonymous, as_user, kill, start, wait }
+import server/two_worlds
 import ./clients { call, column, end_job, front_desk, resident, staff }
 import ./random_day
 
@@ -296,6 +297,46 @@ test "a token shows one resident's slip, until it's replaced" with scenarios {
 
     expect resident("first", 1).get("/slip").int_at("ticket") == 1
     expect first.get("/slip").status() == 401
+  })
+}
+
+// Opens tickets 2 to 6. The last has a circumstance that no queue shows until it has registered.
+fn open_five_visits(name: Str, circumstance: Str) -> Reply {
+  body = dog_owner.replace("Sato", name)
+  open_visits(4, body)
+  front_desk().post("/visits", body.replace(`"has_dog"`, "\"has_dog\",\"{circumstance}\""))
+}
+
+// Leaves those five finished, gone home, with the back office, at a window and waiting.
+fn spread_around_the_hall() {
+  for desk in ["residents", "back_office", "animals"] {
+    expect end_job("baba", call("baba", desk), "stamp").int_at("ticket") == 2
+  }
+
+  expect end_job("baba", call("baba", "residents"), "no-show").int_at("ticket") == 3
+  expect end_job("baba", call("baba", "residents"), "stamp").int_at("ticket") == 4
+  expect call("chiba", "back_office").int_at("ticket") == 4
+  expect call("baba", "residents").int_at("ticket") == 5
+}
+
+// In one world the five share a name with the residents around them, so a match would show too.
+test "no reply to the public or a resident depends on another household's name" with scenarios {
+  set_time_limit(5m)
+  two_worlds.run(with_server, worlds => {
+    open_visits(1, dog_owner)
+    expect call("aoki", "residents").int_at("ticket") == 1
+
+    // This resident can't have a token yet. What they're sent once they do is compared by name.
+    behind = as_user("behind").with_header("authorization", "Bearer none-yet")
+    _ = worlds.secretly_either(
+      owner: front_desk(),
+      outsiders: [resident("ahead", 1), behind, anonymous()],
+      () => open_five_visits("Sato", "pregnant"),
+      () => open_five_visits("安倍 Hanako", "wants_seal"),
+    )
+    open_visits(1, dog_owner)
+    spread_around_the_hall()
+    expect resident("behind", 7).get("/slip").int_at("queues.0.ahead") == 1
   })
 }
 

@@ -343,6 +343,7 @@ test "no reply to the public or a resident depends on another household's name" 
 // Takes a visit through each kind of change, so that the next two tests have requests to vary.
 fn set_up_customer(name: Str) -> Customer {
   ticket = front_desk().post("/visits", dog_owner.replace("Sato", name)).int_at("ticket")
+  customer = resident(name, ticket)
   _ = end_job("rei", call("rei", "animals"), "release")
   _ = end_job("rei", call("rei", "residents"), "no-show")
   _ = front_desk().post("/visits/{ticket}/return", `{"brought":["photo_id","passports"]}`)
@@ -354,13 +355,15 @@ fn set_up_customer(name: Str) -> Customer {
     `{"origin":"abroad","ages":[30,8],"circumstances":["has_dog"]}`,
   )
   Customer {
-    people: [resident(name, ticket)],
+    people: [customer],
     staff: [front_desk(), staff("aoki")],
     staff_only: ["/* except /slip /board /healthz"],
     refused: [(staff("aoki"), "POST /plan /visits /visits/:ticket/return /visits/:ticket/token")],
   }
 }
 
+// This notes that the board has nothing of one customer's, and that a document which the town
+// issues is never accepted. Both are as they should be, and each has a test of its own above.
 test "each route keeps residents apart" with scenarios {
   set_time_limit(5m)
   access_test.run(with_server, set_up_customer)

@@ -1,6 +1,7 @@
 // Works out a household's errands from its circumstances.
 import json { Json }
 import ./catalog { Document, Errand, ErrandKind }
+import ./soundness
 
 pub type Origin = another_town | abroad
 
@@ -17,8 +18,9 @@ pub type Ages = List<Age> where not it.is_empty(), "needs the age of everyone wh
 
 pub data Household is Json { origin: Origin, ages: Ages, circumstances: List<Circumstance> = [] }
 
-// Each errand comes after those that produce what it needs.
 pub fn Household.errands(self) -> List<Errand> {
+  claim soundness.is_sound_plan(result)
+
   @registration_errands() + @insurance_errands() + @family_errands()
 }
 

@@ -1,6 +1,7 @@
 // One household's routing slip: its errands, how far each has got, and which documents exist.
 import server/store
 import ./catalog { Desk, Document, Errand, OwnDocument }
+import ./soundness { is_sound, is_sound_plan }
 
 // Who did something, and when.
 pub data Mark { clerk: Text, at: Moment }
@@ -58,6 +59,7 @@ pub fn Slip.new(errands: [Errand], take brought: List<OwnDocument>) -> Slip {
   claim result.brought == old brought and result.is_present
   claim result.lines.size == errands.size
     and every at, line in result.lines { line.errand == errands[at] and line.progress is :waiting }
+  claim if is_sound_plan(errands) { is_sound(result.lines) }
 
   Slip {
     lines: errands.map(errand => Line { errand, progress: :waiting }),
@@ -125,6 +127,7 @@ pub spec fn only_moves(before: Slip, after: Slip, at: Int, progress: Progress) -
 pub fn Slip.start(edit self, at: Size, take mark: Mark) {
   proved require at < @lines.size and @can_start(@lines[at])
   claim only_moves(old self, self, at, :started(old mark))
+  claim if is_sound(old @lines) { is_sound(@lines) }
 
   @lines[at].progress = :started(mark)
 }
@@ -132,6 +135,7 @@ pub fn Slip.start(edit self, at: Size, take mark: Mark) {
 pub fn Slip.stamp(edit self, at: Size, take mark: Mark) {
   require at < @lines.size and @lines[at].progress is :started(_)
   claim only_moves(old self, self, at, :stamped(old mark))
+  claim if is_sound(old @lines) { is_sound(@lines) }
 
   @lines[at].progress = :stamped(mark)
 }
@@ -140,6 +144,7 @@ pub fn Slip.stamp(edit self, at: Size, take mark: Mark) {
 pub fn Slip.release(edit self, at: Size) {
   require at < @lines.size and @lines[at].progress is :started(_)
   claim only_moves(old self, self, at, :waiting)
+  claim if is_sound(old @lines) { is_sound(@lines) }
 
   @lines[at].progress = :waiting
 }
@@ -187,6 +192,7 @@ pub fn Slip.set_brought(edit self, brought: [OwnDocument]) -> Bool {
 pub fn Slip.replan(edit self, errands: [Errand]) -> Bool {
   claim @brought == old @brought and @is_present == old @is_present
   claim result or @lines == old @lines
+  claim if is_sound(old @lines) and is_sound_plan(errands) { is_sound(@lines) }
   claim result
     == every line in old @lines { line.progress is not :started(_) or errands.has(line.errand) }
 
@@ -225,5 +231,40 @@ pub fn Slip.replan(edit self, errands: [Errand]) -> Bool {
   kept = @lines.filter(line => line.progress is not :waiting)
   to_do = errands.filter(errand => kept.all(line => line.errand.kind != errand.kind))
   @lines = kept + to_do.map(errand => Line { errand, progress: :waiting })
+  spec was_sound = is_sound(old @lines) and is_sound_plan(errands)
+  prove every errand in errands {
+    any line in @lines { line.errand.kind == errand.kind }
+  }
+
+  prove if was_sound {
+    every line in @lines { soundness.produces_its_own(line.errand) }
+  }
+
+  prove if was_sound { soundness.has_no_repeats(@lines) }
+  prove every line in @lines { line.progress is :stamped(_) or errands.has(line.errand) }
+  prove if was_sound { soundness.has_every_issuer(@lines) }
+  prove if was_sound {
+    every at, errand in errands {
+      every later in at..errands.size { not soundness.waits_for(errand, errands[later]) }
+    }
+  }
+
+  prove if was_sound {
+    every at, errand in to_do {
+      every later in at..to_do.size { not soundness.waits_for(errand, to_do[later]) }
+    }
+  }
+
+  prove if was_sound {
+    every line in @lines {
+      every other in @lines {
+        if line.progress is :started(_) and soundness.waits_for(line.errand, other.errand) {
+          other.progress is :stamped(_)
+        }
+      }
+    }
+  }
+
+  prove if was_sound { soundness.is_in_order(@lines) }
   true
 }

@@ -4,6 +4,7 @@ import server/saved_state { Tx }
 import server/store
 import ./catalog { Desk }
 import ./slip { Slip }
+import ./soundness
 
 // The number that a household is called by. Tickets are given out in order of arrival, so a lower
 // one is more senior.
@@ -70,6 +71,14 @@ pub fn State.add_visit(edit self, take visit: Visit) -> Ticket {
   @last_ticket
 }
 
+spec fn State.has_sound_slips(self) -> Bool {
+  every ticket: Ticket {
+    if @visits.row(ticket) is some(visit) { soundness.is_sound(visit.slip.lines) }
+  }
+}
+
+pub proof fn new_state_has_sound_slips() { claim State {}.has_sound_slips() }
+
 pub State is saved_state.Stored {
   fn rules(before: State, after: State, edit tx: Tx) {
     // A new table won't compile until it's listed here.
@@ -91,5 +100,11 @@ pub State is saved_state.Stored {
 
     kept_stamps_stay = tx.keeps_rule("a stamp is never lost", stamps_stay)
     proved require kept_stamps_stay
+
+    // This isn't a claim on Slip, which is tested as a row is read: a slip has to stay readable
+    // after a release that changes the catalog.
+    if not tx.skips_proof {
+      proved require if before.has_sound_slips() { after.has_sound_slips() }
+    }
   }
 }

@@ -1,0 +1,82 @@
+// What makes a slip possible to finish. Nothing here runs: claims use it.
+import ./catalog { Document, Errand, ErrandKind }
+import ./slip { Line }
+
+// The errand that issues a document. A correction keeps stamped errands in place of the new plan's,
+// which only works because an errand produces the same for every household.
+pub spec fn issuer(document: Document) -> ErrandKind? {
+  match document {
+    :accepted_notice => :file_move_in
+    :resident_record => :enter_register
+    :residence_certificate => :get_certificate
+    :seal_card => :register_seal
+    :insurance_application => :join_insurance
+    :insurance_certificate => :prepare_insurance
+    :income_statement => :check_income
+    :child_medical_card => :get_child_medical_card
+    :checkup_vouchers => :get_checkup_vouchers
+    :school_assignment => :assign_school
+    :admission_notice => :enroll_in_school
+    :care_insurance_card => :join_care_insurance
+    else => none
+  }
+}
+
+pub spec fn produces_its_own(errand: Errand) -> Bool {
+  every document: Document {
+    errand.produces.has(document) == (issuer(document) == errand.kind)
+  }
+}
+
+pub spec fn waits_for(errand: Errand, other: Errand) -> Bool {
+  any document in errand.needs { issuer(document) == other.kind }
+}
+
+// No errand comes twice, and each comes after those that issue what it needs.
+pub spec fn is_sound_plan(errands: [Errand]) -> Bool {
+  (every errand in errands { produces_its_own(errand) })
+    and (every at, errand in errands {
+      every earlier in 0..at { errands[earlier].kind != errand.kind }
+    })
+    and every at, errand in errands {
+      every document in errand.needs {
+        if document.is_issued {
+          any earlier in 0..at { issuer(document) == errands[earlier].kind }
+        }
+      }
+    }
+}
+
+// The same for a slip, where it no longer matters what a stamped errand needed or where it is.
+pub spec fn is_sound(lines: [Line]) -> Bool {
+  (every line in lines { produces_its_own(line.errand) })
+    and has_no_repeats(lines)
+    and has_every_issuer(lines)
+    and is_in_order(lines)
+}
+
+pub spec fn has_no_repeats(lines: [Line]) -> Bool {
+  every at, line in lines {
+    every earlier in 0..at { lines[earlier].errand.kind != line.errand.kind }
+  }
+}
+
+pub spec fn has_every_issuer(lines: [Line]) -> Bool {
+  every line in lines {
+    every document in line.errand.needs {
+      if document.is_issued and line.progress is not :stamped(_) {
+        any other in lines { issuer(document) == other.errand.kind }
+      }
+    }
+  }
+}
+
+pub spec fn is_in_order(lines: [Line]) -> Bool {
+  every at, line in lines {
+    every later in at..lines.size {
+      if line.progress is not :stamped(_) and lines[later].progress is not :stamped(_) {
+        not waits_for(line.errand, lines[later].errand)
+      }
+    }
+  }
+}

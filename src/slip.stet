@@ -231,40 +231,9 @@ pub fn Slip.replan(edit self, errands: [Errand]) -> Bool {
   kept = @lines.filter(line => line.progress is not :waiting)
   to_do = errands.filter(errand => kept.all(line => line.errand.kind != errand.kind))
   @lines = kept + to_do.map(errand => Line { errand, progress: :waiting })
-  spec was_sound = is_sound(old @lines) and is_sound_plan(errands)
-  prove every errand in errands {
-    any line in @lines { line.errand.kind == errand.kind }
+  prove if is_sound(old @lines) and is_sound_plan(errands) { is_sound(@lines) } by {
+    soundness.correction_is_sound(old self, errands, @lines)
   }
 
-  prove if was_sound {
-    every line in @lines { soundness.produces_its_own(line.errand) }
-  }
-
-  prove if was_sound { soundness.has_no_repeats(@lines) }
-  prove every line in @lines { line.progress is :stamped(_) or errands.has(line.errand) }
-  prove if was_sound { soundness.has_every_issuer(@lines) }
-  prove if was_sound {
-    every at, errand in errands {
-      every later in at..errands.size { not soundness.waits_for(errand, errands[later]) }
-    }
-  }
-
-  prove if was_sound {
-    every at, errand in to_do {
-      every later in at..to_do.size { not soundness.waits_for(errand, to_do[later]) }
-    }
-  }
-
-  prove if was_sound {
-    every line in @lines {
-      every other in @lines {
-        if line.progress is :started(_) and soundness.waits_for(line.errand, other.errand) {
-          other.progress is :stamped(_)
-        }
-      }
-    }
-  }
-
-  prove if was_sound { soundness.is_in_order(@lines) }
   true
 }

@@ -1,6 +1,6 @@
 // What makes a slip possible to finish. Nothing here runs: claims use it.
 import ./catalog { Document, Errand, ErrandKind }
-import ./slip { Line }
+import ./slip { Line, Slip }
 
 // The errand that issues a document. A correction keeps stamped errands in place of the new plan's,
 // which only works because an errand produces the same for every household.
@@ -22,13 +22,13 @@ pub spec fn issuer(document: Document) -> ErrandKind? {
   }
 }
 
-pub spec fn produces_its_own(errand: Errand) -> Bool {
+spec fn produces_its_own(errand: Errand) -> Bool {
   every document: Document {
     errand.produces.has(document) == (issuer(document) == errand.kind)
   }
 }
 
-pub spec fn waits_for(errand: Errand, other: Errand) -> Bool {
+spec fn waits_for(errand: Errand, other: Errand) -> Bool {
   any document in errand.needs { issuer(document) == other.kind }
 }
 
@@ -55,13 +55,13 @@ pub spec fn is_sound(lines: [Line]) -> Bool {
     and is_in_order(lines)
 }
 
-pub spec fn has_no_repeats(lines: [Line]) -> Bool {
+spec fn has_no_repeats(lines: [Line]) -> Bool {
   every at, line in lines {
     every earlier in 0..at { lines[earlier].errand.kind != line.errand.kind }
   }
 }
 
-pub spec fn has_every_issuer(lines: [Line]) -> Bool {
+spec fn has_every_issuer(lines: [Line]) -> Bool {
   every line in lines {
     every document in line.errand.needs {
       if document.is_issued and line.progress is not :stamped(_) {
@@ -71,7 +71,7 @@ pub spec fn has_every_issuer(lines: [Line]) -> Bool {
   }
 }
 
-pub spec fn is_in_order(lines: [Line]) -> Bool {
+spec fn is_in_order(lines: [Line]) -> Bool {
   every at, line in lines {
     every later in at..lines.size {
       if line.progress is not :stamped(_) and lines[later].progress is not :stamped(_) {
@@ -79,4 +79,45 @@ pub spec fn is_in_order(lines: [Line]) -> Bool {
       }
     }
   }
+}
+
+// `lines` is what `Slip.replan` makes of `before`.
+pub proof fn correction_is_sound(before: Slip, errands: [Errand], lines: [Line]) {
+  spec kept = before.lines.filter(line => line.progress is not :waiting)
+  spec to_do = errands.filter(errand => kept.all(line => line.errand.kind != errand.kind))
+
+  require is_sound(before.lines), is_sound_plan(errands)
+  require every line in before.lines {
+    line.progress is not :started(_) or errands.has(line.errand)
+  }
+
+  require lines == kept + to_do.map(errand => Line { errand, progress: :waiting })
+
+  claim is_sound(lines)
+
+  prove every errand in errands {
+    any line in lines { line.errand.kind == errand.kind }
+  }
+
+  prove every line in lines { produces_its_own(line.errand) }
+  prove has_no_repeats(lines)
+  prove every line in lines { line.progress is :stamped(_) or errands.has(line.errand) }
+  prove has_every_issuer(lines)
+  prove every at, errand in errands {
+    every later in at..errands.size { not waits_for(errand, errands[later]) }
+  }
+
+  prove every at, errand in to_do {
+    every later in at..to_do.size { not waits_for(errand, to_do[later]) }
+  }
+
+  prove every line in lines {
+    every other in lines {
+      if line.progress is :started(_) and waits_for(line.errand, other.errand) {
+        other.progress is :stamped(_)
+      }
+    }
+  }
+
+  prove is_in_order(lines)
 }

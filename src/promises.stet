@@ -1,0 +1,46 @@
+// What a resident can count on, worded from their side. Nothing calls this code: `stet prove`
+// proves it for any sound slip, and State.rules has the proof that every stored slip is sound.
+import ./catalog { OwnDocument }
+import ./outlook
+import ./slip { Progress, Slip, only_moves }
+import ./soundness { is_sound }
+
+spec fn lacks_nothing(slip: Slip) -> Bool {
+  slip.is_present and every line in slip.lines {
+    every document in line.errand.needs {
+      line.progress is :stamped(_) or document.is_issued or slip.has(document)
+    }
+  }
+}
+
+// Reception takes back anyone who brings all that's on their list, and they then lack nothing.
+pub fn the_list_is_enough(edit slip: Slip, bag: [OwnDocument]) -> ProofOnly<Bool> {
+  claim result
+
+  list = outlook.return_list(slip)
+  has_both_parts = list.missing.all(document => bag.any(own => own == document))
+    and list.bring_again.all(document => bag.any(own => own == document))
+  if not has_both_parts { return proof_only(true) }
+
+  is_accepted = slip.set_brought(bag)
+  slip.come_back()
+  proof_only(is_accepted and lacks_nothing(slip))
+}
+
+// That stays true whichever errand is then started, released or stamped.
+pub proof fn work_uses_nothing_up(before: Slip, after: Slip, at: Size, progress: Progress) {
+  require at < before.lines.size and before.lines[at].progress is not :stamped(_)
+  require lacks_nothing(before), only_moves(before, after, at, progress)
+  claim lacks_nothing(after)
+}
+
+// So they're never stuck: until all is stamped, some errand is under way or can be called.
+pub proof fn nobody_who_lacks_nothing_is_stuck(slip: Slip) {
+  require is_sound(slip.lines), lacks_nothing(slip)
+  claim (every line in slip.lines { line.progress is :stamped(_) })
+    or any line in slip.lines { line.progress is :started(_) or slip.can_start(line) }
+
+  if slip.lines.find_where(line => line.progress is not :stamped(_)) is some(first) {
+    prove every document in slip.lines[first].errand.needs { slip.has(document) }
+  }
+}

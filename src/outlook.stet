@@ -4,9 +4,25 @@ import ./catalog { Document }
 import ./slip { Line, Slip }
 
 // Whether the errand at `at` is unfinished and needs `document`, itself or through other unfinished
-// errands. An errand always comes after those that it waits for.
+// errands. An errand always comes after those that it waits for, as soundness.stet shows.
+pub spec fn relies_on(lines: [Line], at: Int, document: Document) -> Bool {
+  decreases max(at, 0)
+
+  line = lines.get(at) else return false
+  line.progress is not :stamped(_)
+    and (line.errand.needs.has(document) or any earlier in 0..at {
+      (any need in line.errand.needs { lines[earlier].errand.produces.has(need) })
+        and relies_on(lines, earlier, document)
+    })
+}
+
+pub spec fn is_held_up_by(slip: Slip, at: Int, document: Document) -> Bool {
+  not document.is_issued and not slip.has(document) and relies_on(slip.lines, at, document)
+}
+
 fn depends_on(lines: [Line], at: Size, document: Document) -> Bool {
   require at < lines.size
+  claim result == relies_on(lines, at, document)
 
   if lines[at].is_stamped() { return false }
   needs = lines[at].errand.needs
@@ -53,8 +69,24 @@ spec fn is_still_needed(slip: Slip, document: Document) -> Bool {
 // The missing documents without which the errand at `at` can't be done.
 pub fn blockers(slip: Slip, at: Size) -> List<Document> {
   require at < slip.lines.size
+  claim every document: Document { result.has(document) == is_held_up_by(slip, at, document) }
 
+  proof some_errand_needs_it(slip.lines, at + 1)
   return_list(slip).missing.filter(document => depends_on(slip.lines, at, document))
+}
+
+proof fn some_errand_needs_it(lines: [Line], count: Int) {
+  claim every at in 0..count {
+    every document: Document {
+      if relies_on(lines, at, document) {
+        any line in lines {
+          line.progress is not :stamped(_) and line.errand.needs.has(document)
+        }
+      }
+    }
+  }
+
+  if count > 0 { some_errand_needs_it(lines, count - 1) }
 }
 
 // A `pending` errand only waits for other errands. A `blocked` one waits for a missing document.
@@ -63,6 +95,19 @@ pub Status is Json
 
 pub fn status(slip: Slip, at: Size) -> Status {
   require at < slip.lines.size
+  claim match result {
+    :done => slip.lines[at].progress is :stamped(_)
+    :in_progress => slip.lines[at].progress is :started(_)
+    :ready | :pending | :blocked => slip.lines[at].progress is :waiting
+  }
+
+  claim if slip.lines[at].progress is :waiting {
+    (result is :ready) == every document in slip.lines[at].errand.needs { slip.has(document) }
+  }
+
+  claim if result is :pending | :blocked {
+    (result is :blocked) == any document: Document { is_held_up_by(slip, at, document) }
+  }
 
   line = slip.lines[at]
   match line.progress {

@@ -1,8 +1,9 @@
 // Where a resident should go next.
-import ./catalog { Desk }
+import ./catalog { Desk, Document }
 import ./outlook
 import ./queue
 import ./slip { Slip }
+import ./soundness { is_sound }
 import ./state { State, Ticket }
 
 // `ahead` counts the more senior residents in the queue, including any who are busy elsewhere.
@@ -16,8 +17,22 @@ pub type Direction =
   | return_to_reception
   | finished
 
+// Whether `queued` names just the windows that have an errand ready for a resident who is here.
+pub spec fn are_places_of(slip: Slip, queued: [Place]) -> Bool {
+  every desk: Desk {
+    (any place in queued { place.desk == desk })
+      == (desk != :back_office and slip.is_present and any line in slip.lines {
+        line.errand.kind.desk == desk
+          and line.progress is :waiting
+          and every document in line.errand.needs { slip.has(document) }
+      })
+  }
+}
+
 // The resident's place at each window that they're queued for.
 pub fn places(state: State, ticket: Ticket, slip: Slip) -> List<Place> {
+  claim are_places_of(slip, result)
+
   Desk.all
     .filter(desk => desk.is_window() and slip.is_queued_at(desk))
     .map(desk => Place { desk, ahead: queue.count_ahead(state, desk, ticket) })
@@ -30,13 +45,36 @@ pub fn next(slip: Slip, queued: [Place]) -> Direction {
       == any line in slip.lines { line.is_at_window() and line.errand.kind.desk == desk }
   }
 
-  // Nobody is told that they've finished while a window still needs them.
-  claim if result is :finished {
-    every line in slip.lines {
-      line.progress is :stamped(_) or line.errand.kind.desk == :back_office
+  // They're told that they've finished exactly when no window still needs them.
+  claim (result is :finished) == every line in slip.lines {
+    line.progress is :stamped(_) or line.errand.kind.desk == :back_office
+  }
+
+  // They wait at one of their own queues, and none of the others is shorter.
+  claim if result is :wait_at(chosen) {
+    queued.has(chosen) and every place in queued { chosen.ahead <= place.ahead }
+  }
+
+  // Nobody is sent home while some window could serve them with the documents that they have.
+  claim if result is :fetch_documents {
+    every at, line in slip.lines {
+      line.progress is :stamped(_)
+        or line.errand.kind.desk == :back_office
+        or any document: Document { outlook.is_held_up_by(slip, at, document) }
     }
   }
 
+  // Nobody is left waiting for a back office that has nothing to do for them.
+  claim if result is :wait_for_back_office
+      and is_sound(slip.lines)
+      and are_places_of(slip, queued) {
+    any line in slip.lines {
+      line.errand.kind.desk == :back_office
+        and (line.progress is :started(_) or slip.can_start(line))
+    }
+  }
+
+  proof outlook.something_can_move(slip, slip.lines.size)
   if slip.lines.first_where(line => line.is_at_window()) is some(called) {
     return :go_to(called.errand.kind.desk)
   }

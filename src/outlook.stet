@@ -2,6 +2,7 @@
 import json { Json }
 import ./catalog { Document }
 import ./slip { Line, Slip }
+import ./soundness { is_sound }
 
 // Whether the errand at `at` is unfinished and needs `document`, itself or through other unfinished
 // errands. An errand always comes after those that it waits for, as soundness.stet shows.
@@ -117,4 +118,20 @@ pub fn status(slip: Slip, at: Size) -> Status {
     :waiting if blockers(slip, at).is_empty() => :pending
     :waiting => :blocked
   }
+}
+
+// If one of the first `count` errands is unfinished and no missing document holds it up, then some
+// errand is under way or has all of its documents.
+pub proof fn something_can_move(slip: Slip, count: Int) {
+  require count <= slip.lines.size
+  claim every at in 0..count {
+    if is_sound(slip.lines) and slip.lines[at].progress is not :stamped(_) {
+      (any document: Document { is_held_up_by(slip, at, document) }) or any line in slip.lines {
+        line.progress is not :stamped(_)
+          and every document in line.errand.needs { slip.has(document) }
+      }
+    }
+  }
+
+  if count > 0 { something_can_move(slip, count - 1) }
 }

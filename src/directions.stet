@@ -21,17 +21,14 @@ pub type Direction =
 pub spec fn are_places_of(slip: Slip, queued: [Place]) -> Bool {
   every desk: Desk {
     (any place in queued { place.desk == desk })
-      == (desk != :back_office and slip.is_present and any line in slip.lines {
-        line.errand.kind.desk == desk
-          and line.progress is :waiting
-          and every document in line.errand.needs { slip.has(document) }
-      })
+      == (desk != :back_office and slip.is_queued_at(desk))
   }
 }
 
 // The resident's place at each window that they're queued for.
 pub fn places(state: State, ticket: Ticket, slip: Slip) -> List<Place> {
   claim are_places_of(slip, result)
+  claim every place in result { place.ahead == queue.count_ahead(state, place.desk, ticket) }
 
   Desk.all
     .filter(desk => desk.is_window() and slip.is_queued_at(desk))

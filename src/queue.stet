@@ -44,14 +44,56 @@ pub fn job_of(state: State, clerk: Str) -> Job? {
   Job { ticket, at }
 }
 
+spec fn in_queue(state: State, desk: Desk) -> SpecMap<Ticket, Visit> {
+  state.visits.contents().filter((_, visit) => visit.slip.is_queued_at(desk))
+}
+
+// The store stops counting here.
+const most_counted = 1 << 50
+
 pub fn count_ahead(state: State, desk: Desk, ticket: Ticket) -> Size {
-  state.visits.all_with_key(it => it.queued, desk.name).before(ticket).count()
+  claim result
+    == min(in_queue(state, desk).filter((other, _) => other < ticket).size(), most_counted)
+
+  seniors = state.visits.all_with_key(it => it.queued, desk.name).before(ticket)
+  spec rows = seniors.rows_left()
+  spec wanted = in_queue(state, desk).filter((other, _) => other < ticket)
+  prove every other: Ticket {
+    rows.has(other)
+      == (other < ticket
+        and state.visits.row(other) is some(visit)
+        and visit.slip.is_queued_at(desk))
+  }
+
+  prove every other: Ticket {
+    in_queue(state, desk).has(other)
+      == (state.visits.row(other) is some(visit) and visit.slip.is_queued_at(desk))
+  }
+
+  prove every other: Ticket {
+    wanted.has(other) == (other < ticket and in_queue(state, desk).has(other))
+  }
+
+  prove every other: Ticket { rows.has(other) == wanted.has(other) }
+  prove rows == wanted
+  prove rows.size() == wanted.size()
+  count = seniors.count()
+  prove count == min(rows.size(), most_counted)
+  count
 }
 
 pub fn count_waiting(state: State, desk: Desk) -> Int {
+  claim result == min(in_queue(state, desk).size(), most_counted)
+
   state.visits.count_by(it => it.queued, desk.name)
 }
 
 pub fn being_served(state: State, desk: Desk) -> List<Ticket> {
+  claim every ticket: Ticket {
+    result.has(ticket)
+      == (state.visits.row(ticket) is some(visit)
+        and any line in visit.slip.lines { line.is_under_way_at(desk) })
+  }
+
   state.visits.all_with_key(it => it.served, desk.name).keys()
 }

@@ -16,6 +16,10 @@ pub fn Line.is_at_window(self) -> Bool {
   @progress is :started(_) and @errand.kind.desk.is_window()
 }
 
+pub spec fn Line.is_under_way_at(self, desk: Desk) -> Bool {
+  @progress is :started(_) and @errand.kind.desk == desk
+}
+
 pub fn Line.is_stamped(self) -> Bool { @progress is :stamped(_) }
 
 pub fn Line.needs_resident(self) -> Bool { @errand.kind.desk.is_window() and not @is_stamped() }
@@ -88,6 +92,14 @@ fn Slip.is_queued(self, line: Line) -> Bool {
 }
 
 pub fn Slip.is_queued_at(self, desk: Desk) -> Bool {
+  // Being called to another window doesn't take a resident out of this queue.
+  claim result
+    == ((@is_present or desk == :back_office) and any line in @lines {
+      line.errand.kind.desk == desk
+        and line.progress is :waiting
+        and every document in line.errand.needs { @has(document) }
+    })
+
   @lines.any(line => line.errand.kind.desk == desk and @is_queued(line))
 }
 

@@ -34,6 +34,16 @@ pub VisitIndexes is store.Indexes<Ticket, Visit> {
       if visit.slip.can_serve(desk) { @callable.has(desk.name) }
     }
 
+    claim every desk: Desk {
+      @queued.has(desk.name) == (old @queued.has(desk.name) or visit.slip.is_queued_at(desk))
+    }
+
+    claim every desk: Desk {
+      @served.has(desk.name)
+        == (old @served.has(desk.name)
+          or any line in visit.slip.lines { line.is_under_way_at(desk) })
+    }
+
     @name.add(name_key(visit.name))
     if visit.token_hash is some(hash) { @token_hash.add_unique(hash) }
     for done, desk in Desk.all {
@@ -41,11 +51,23 @@ pub VisitIndexes is store.Indexes<Ticket, Visit> {
         if visit.slip.can_serve(earlier) { @callable.has(earlier.name) }
       }
 
+      invariant every other: Desk {
+        @queued.has(other.name)
+          == (old @queued.has(other.name)
+            or (Desk.all[..done].has(other) and visit.slip.is_queued_at(other)))
+      }
+
       if visit.slip.is_queued_at(desk) { @queued.add(desk.name) }
       if visit.slip.can_serve(desk) { @callable.add(desk.name) }
     }
 
-    for line in visit.slip.lines {
+    for done, line in visit.slip.lines {
+      invariant every desk: Desk {
+        @served.has(desk.name)
+          == (old @served.has(desk.name)
+            or any earlier in visit.slip.lines[..done] { earlier.is_under_way_at(desk) })
+      }
+
       if line.progress is :started(mark) {
         @served.add(line.errand.kind.desk.name)
         @clerk.add_unique(mark.clerk)

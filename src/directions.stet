@@ -28,7 +28,9 @@ pub spec fn are_places_of(slip: Slip, queued: [Place]) -> Bool {
 // The resident's place at each window that they're queued for.
 pub fn places(state: State, ticket: Ticket, slip: Slip) -> List<Place> {
   claim are_places_of(slip, result)
-  claim every place in result { place.ahead == queue.count_ahead(state, place.desk, ticket) }
+  claim every place in result {
+    place.ahead == min(queue.ahead_of(state, place.desk, ticket).size(), queue.most_counted)
+  }
 
   Desk.all
     .filter(desk => desk.is_window() and slip.is_queued_at(desk))

@@ -8,6 +8,7 @@ import server/saved_state
 import ./access
 import ./board
 import ./clerks
+import ./privacy
 import ./promises
 import ./reception
 import ./residents

@@ -44,42 +44,30 @@ pub fn job_of(state: State, clerk: Str) -> Job? {
   Job { ticket, at }
 }
 
-spec fn in_queue(state: State, desk: Desk) -> SpecMap<Ticket, Visit> {
+pub spec fn in_queue(state: State, desk: Desk) -> SpecMap<Ticket, Visit> {
   state.visits.contents().filter((_, visit) => visit.slip.is_queued_at(desk))
 }
 
 // The store stops counting here.
-const most_counted = 1 << 50
+pub const most_counted = 1 << 50
+
+pub spec fn ahead_of(state: State, desk: Desk, ticket: Ticket) -> SpecMap<Ticket, Visit> {
+  in_queue(state, desk).filter((other, _) => other < ticket)
+}
 
 pub fn count_ahead(state: State, desk: Desk, ticket: Ticket) -> Size {
-  claim result
-    == min(in_queue(state, desk).filter((other, _) => other < ticket).size(), most_counted)
+  claim result == min(ahead_of(state, desk, ticket).size(), most_counted)
 
   seniors = state.visits.all_with_key(it => it.queued, desk.name).before(ticket)
-  spec rows = seniors.rows_left()
-  spec wanted = in_queue(state, desk).filter((other, _) => other < ticket)
   prove every other: Ticket {
-    rows.has(other)
+    seniors.rows_left().has(other)
       == (other < ticket
         and state.visits.row(other) is some(visit)
         and visit.slip.is_queued_at(desk))
   }
 
-  prove every other: Ticket {
-    in_queue(state, desk).has(other)
-      == (state.visits.row(other) is some(visit) and visit.slip.is_queued_at(desk))
-  }
-
-  prove every other: Ticket {
-    wanted.has(other) == (other < ticket and in_queue(state, desk).has(other))
-  }
-
-  prove every other: Ticket { rows.has(other) == wanted.has(other) }
-  prove rows == wanted
-  prove rows.size() == wanted.size()
-  count = seniors.count()
-  prove count == min(rows.size(), most_counted)
-  count
+  prove seniors.rows_left() == ahead_of(state, desk, ticket)
+  seniors.count()
 }
 
 pub fn count_waiting(state: State, desk: Desk) -> Int {
@@ -89,6 +77,7 @@ pub fn count_waiting(state: State, desk: Desk) -> Int {
 }
 
 pub fn being_served(state: State, desk: Desk) -> List<Ticket> {
+  claim every at in 1..result.size { result[at - 1] < result[at] }
   claim every ticket: Ticket {
     result.has(ticket)
       == (state.visits.row(ticket) is some(visit)

@@ -109,6 +109,7 @@ pub data VisitView is Json {
   errands: List<LineView>,
 }
 
+// privacy.stet proves that no other household's name changes this.
 pub fn visit_view(state: State, ticket: Ticket, visit: Visit) -> VisitView {
   slip = visit.slip
   places = directions.places(state, ticket, slip)

@@ -8,3 +8,7 @@ limits src/main.stet
   may edit ($DATA or data) including $MORE_DATA
   // A change that skipped the proofs of State.rules could leave a slip that nobody can finish.
   nobody may use saved_state.Tx.skip_proof
+  // Seniority is proved of call_next, so a route can't start an errand in any other way.
+  only src/queue may use src/slip.Slip.start
+  // privacy.stet covers the board. Another public route would need a proof there too.
+  only src/board may use http.Anyone.admit

@@ -251,6 +251,43 @@ test "correcting a household keeps its stamps and its place" with scenarios {
   })
 }
 
+test "a stamp, a correction and a document that come at once are all kept" with scenarios {
+  with_server(() => {
+    open_visits(1, dog_owner)
+    job = call("aoki", "residents")
+    wants_seal = `{"origin":"abroad","ages":[30],"circumstances":["wants_seal"]}`
+    replies = simulate(only: [], () => tasks.map_index(3, i => match i {
+      0 => end_job("aoki", job, "stamp")
+      1 => staff("baba").put("/visits/1/household", wants_seal)
+      else => staff("chiba").put("/visits/1/documents/seal", "")
+    }))
+
+    expect replies.all(reply => reply.status() == 200)
+    saved = front_desk().get("/visits/1")
+    expect column(saved, "errands", "errand") == ["file_move_in", "enter_register", "register_seal"]
+    expect column(saved, "errands", "status") == ["done", "ready", "pending"]
+  })
+}
+
+test "when a call races a change that rules it out, just one of them happens" with scenarios {
+  rival = each("leave", "mark missing", "correct", "delete")
+  with_server(() => {
+    open_visits(1, dog_owner)
+    replies = simulate(only: [], () => tasks.map_index(2, i => match (i, rival) {
+      (0, _) => call("aoki", "animals")
+      (_, "leave") => front_desk().post("/visits/1/leave", "")
+      (_, "mark missing") => front_desk().delete("/visits/1/documents/dog_papers")
+      (_, "correct") => front_desk().put("/visits/1/household", `{"origin":"abroad","ages":[30]}`)
+      else => front_desk().delete("/visits/1")
+    }))
+
+    statuses = replies.map(reply => reply.status())
+    changed = if rival == "delete" { 204 } else { 200 }
+    expect statuses == [200, 409] or statuses == [204, changed]
+    expect staff("aoki").get("/work").status() == statuses[0]
+  })
+}
+
 test "reception finds a visit by name, or by paging back" with scenarios {
   with_server(() => {
     for name in ["Sato\u{3000}Hana", "Ito", "Kato"] {

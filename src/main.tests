@@ -42,6 +42,15 @@ test "only reception opens a visit" with scenarios {
   })
 }
 
+test "a clerk can't do reception's other jobs" with scenarios {
+  with_server(() => {
+    open_visits(1, dog_owner)
+    expect staff("aoki").post("/plan", `{"origin":"abroad","ages":[30]}`).status() == 403
+    expect staff("aoki").post("/visits/1/return", `{"brought":[]}`).status() == 403
+    expect staff("aoki").post("/visits/1/token", "").status() == 403
+  })
+}
+
 test "reception sees which documents to ask for" with scenarios {
   with_server(() => {
     plan = front_desk().post("/plan", `{"origin":"abroad","ages":[30],"circumstances":["has_dog"]}`)
@@ -87,6 +96,7 @@ test "only its clerk stamps an errand, but reception can release it" with scenar
     job = call("aoki", "residents")
     expect end_job("baba", job, "stamp").status() == 403
     expect end_job("baba", job, "release").status() == 403
+    expect end_job("baba", job, "no-show").status() == 403
     expect end_job("rei", job, "stamp").status() == 403
     expect end_job("rei", job, "release").status() == 200
     expect call("baba", "residents").int_at("ticket") == 1
@@ -162,6 +172,8 @@ test "a resident leaves with a list, and finishes on another day" with scenarios
     expect column(left, "errands", "status") == ["blocked", "blocked", "done"]
     expect left.json_at("errands.1.blocked_by") == `["passports"]`
     expect column(left, "missing", "document") == ["passports"]
+    expect column(left, "missing", "title")
+      == ["Everyone's passport, showing the date of entry (パスポート)"]
     expect column(left, "bring_again", "document") == ["photo_id"]
 
     kill()
@@ -210,6 +222,7 @@ test "a resident waits at their shortest queue, where a busy senior still counts
     expect third.json_at("queues")
       == `[{"desk":"residents","ahead":2},{"desk":"animals","ahead":1}]`
     expect third.text_at("next.desk") == "animals"
+    expect third.text_at("next.message") == "Please wait near Window 7: Animals (1 ahead of you)."
 
     shown = anonymous().get("/board")
     expect shown.json_at("desks.0.serving") == "[]" and shown.int_at("desks.0.waiting") == 3
@@ -229,6 +242,8 @@ test "two back-office tasks go on while the resident is at a window" with scenar
     expect call("chiba", "back_office").text_at("errand") == "assign_school"
     expect anonymous().get("/board").json_at("desks.7.serving") == "[1]"
     expect end_job("baba", income, "stamp").text_at("next.desk") == "animals"
+    expect front_desk().get("/visits/1").text_at("next.message")
+      == "Please go to Window 7: Animals."
     expect anonymous().get("/board").json_at("desks.7.serving") == "[1]"
   })
 }

@@ -3,7 +3,7 @@ import json
 import random
 import server/scenarios { Reply, TestClient, anonymous, kill, start }
 import ./catalog { Desk }
-import ./clients { call, front_desk, resident, staff }
+import ./clients { call, column, front_desk, resident, staff }
 import ./household { Circumstance, Origin }
 import ./paper_hall { PaperHall, PaperJob, PaperSlip }
 import ./paper_rules { PaperHousehold }
@@ -44,9 +44,17 @@ fn Day.expect_slip(edit self, ticket: Int, reply: Reply) {
   @reached.add(seen.next.action)
 }
 
+fn expect_plan(household: PaperHousehold) {
+  plan = front_desk().post("/plan", json.encode(household))
+  needs = household.errands().flat_map(errand => errand.needs)
+  expect column(plan, "errands", "errand") == household.errands().map(errand => errand.errand)
+  expect column(plan, "bring", "document") == own_documents.filter(own => needs.has(own))
+}
+
 fn Day.arrive(edit self) {
   @arrivals += 1
   (ticket, household, brought) = (@arrivals, @some_household(), @most_documents())
+  expect_plan(household)
   name = "Household {ticket}"
   body = json.object().put("name", name).put("household", household).put("brought", brought)
   @hall.slips.push(PaperSlip { ticket, name, errands: household.errands(), brought })

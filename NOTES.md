@@ -6,6 +6,9 @@
   missing document, or who missed a call, goes ahead of everyone who first came after them.
 - **Which errands does the town have?** SPEC.md lists none. The catalog is modeled on a typical
   move-in, and the town should check it before real use.
+- **Does the board give away too much of a slip?** It has no names, but anyone who knows a ticket
+  can see which desks serve it, and can guess from the counts which queues it has joined. Rule 7 is
+  taken to allow that, as a waiting room's display does.
 
 ## Rules that must always hold
 1. I'm never called to two windows at once, or to any window after I've left.

@@ -72,22 +72,49 @@ A refusal is `{"error": code, "message": …}`. The service's own 409s are `alre
 
 ## What's proved, and what isn't
 
-These are proved, taking the store's word for how its tables and indexes work:
-- No slip has a resident at two windows, or at one after they've left.
-- An errand that's under way has all of its documents, each brought or produced by a stamped errand.
-- A waiting errand can start whenever its own documents exist and, for a window, the resident is
-  here and free. No other document holds it up.
+These are proved, taking the store's word for how its tables and indexes work. The numbers are the
+rules in NOTES.md.
+
+**Of every stored slip, whichever route changes it:**
+- It never has a resident at two windows, or at one after they've left (1).
+- An errand that's under way has all of the documents that the slip lists for it, each brought or
+  produced by a stamped errand (3).
+- No stamp is removed or changed, short of deleting the whole visit, and no errand is on it twice (6).
+- Each document that the town has to issue for an unfinished errand comes from an errand that's
+  stamped, or earlier on the slip. This and "no errand twice" aren't checked as the server runs, so
+  they say nothing of a slip that was saved by a release with another catalog.
+- A new visit's ticket is higher than any given out before (2).
+
+**Of the functions that the routes call:**
 - A desk's call takes the lowest ticket that it can serve, finds nobody only if there's none, and
-  changes no other visit. A new visit's ticket is higher than any given out before.
-- No route removes or changes a stamp, short of deleting the whole visit. Correcting a household
-  doesn't add an errand that's already been done.
-- The return list is exactly the household's own documents that its unstamped errands need.
-- A resident is directed to go to a window exactly when it has called them, and isn't told that
-  they've finished while a window still needs them.
+  changes no other visit (2). package.stet lets no other module start an errand.
+- A waiting errand can start whenever its own documents exist and, for a window, the resident is
+  here and free. No other document holds it up (4).
+- An errand's `blocked_by` is exactly the missing documents that it needs, itself or through other
+  unfinished errands. A waiting errand that isn't ready is `blocked` just if there's one (4).
+- The return list is exactly the household's own documents that its unstamped errands need. Someone
+  who brings them all is taken back, and then, unless they leave, lose a document or are corrected,
+  has an errand under way or able to start until all are stamped (5).
+- A correction leaves waiting exactly the errands that the household now has and hasn't started,
+  with their new needs, and keeps the others as they were. It's refused only if it would change or
+  drop an errand that's under way (6).
+- A resident is directed to go to a window exactly when it has called them, and is told that they've
+  finished exactly when no window needs them. They're only told to wait at their shortest queue, to
+  fetch documents if every window's errand is blocked, or to wait for the back office if it has work
+  for them.
+- A place in a queue counts the lower tickets that have a ready errand there, busy or not, and leaves
+  out those who have left. The board has each queue's length, and the tickets being served.
+- Changing a household's name changes neither the board nor anyone else's slip (7). That doesn't
+  cover signing in, refusals or timing.
 
-The store checks on every change that a clerk holds only one errand.
+**Checked on every change:** a clerk holds only one errand.
 
-These are only tested: which errands a household gets, and that they can all be finished; that the
-return list is enough to finish them; which errands are shown as blocked; places in queues and the
-other directions; that routes make the right change and reply with what was worked out; who may see
-and do what; and that nothing is lost or done twice under races, crashes and disk faults.
+**Only tested:**
+- Which errands a household gets, at which desks, and what each needs. They're compared with a second
+  copy of the rules in src/paper_rules.tests, which notices a slip but not a rule that's wrong in both.
+- That each route makes the right change, and replies with what was worked out. Random days of calls,
+  corrections, lost documents, deletions and crashes compare the calls, slips and board with a paper
+  model's.
+- Who may see and do what, including that a token shows only its own slip, and that no refusal
+  depends on another household's name (7).
+- That nothing is lost or done twice under races, crashes and disk faults.

@@ -51,6 +51,20 @@ test "a clerk can't do reception's other jobs" with scenarios {
   })
 }
 
+test "the server won't start if a clerk could be taken for reception" with scenarios {
+  // The first has reception's token, and the second has reception's name.
+  clash = each("aoki:rei-0123456789abcdef", "rei:aoki-0123456789abcdef")
+  staff_settings: List<Text> = [
+    "RECEPTION_TOKENS={token_list(["endo", "rei"])}",
+    "CLERK_TOKENS={token_list(["baba"])},{clash}",
+  ]
+  scenarios.run(main, autostart: false, settings: staff_settings, () => {
+    ended = scenarios.run_command("")
+    expect ended.exit_code == 2 and ended.stderr.contains("is also in RECEPTION_TOKENS")
+    expect not ended.stderr.contains("0123456789abcdef")
+  })
+}
+
 test "reception sees which documents to ask for" with scenarios {
   with_server(() => {
     plan = front_desk().post("/plan", `{"origin":"abroad","ages":[30],"circumstances":["has_dog"]}`)

@@ -22,7 +22,8 @@
 
 ## Other rules
 - Every staff member can see every visit, and work at any desk. Any number can share a desk.
-- Staff are told apart by their names in the two token lists, so each person needs their own.
+- Staff are told apart by their names in the two token lists, so each person needs their own. The
+  server won't start if a name or a token is in both. A name that's twice in one list is one person.
 - A call is for one errand. A resident with two at one window is called for each, in the slip's order.
 - A window never waits for a senior resident who is busy elsewhere. It calls the next who is free.
 - Nothing times out. A call stands until staff end it, and a resident who slips away stays in the

@@ -1,6 +1,7 @@
 // Who may do what. A handler names one of the callers here as its first parameter.
 import codec
 import error
+import settings
 import server/auth
 import server/config
 import server/http
@@ -36,10 +37,18 @@ pub Resident is verbs.Caller<Text> {
 pub type StaffTokens { clerks: config.Tokens, reception: config.Tokens }
 
 pub fn StaffTokens.from_env() -> StaffTokens {
-  StaffTokens {
-    clerks: config.tokens_from_env("CLERK_TOKENS"),
-    reception: config.tokens_from_env("RECEPTION_TOKENS"),
+  clerks = config.tokens_from_env("CLERK_TOKENS")
+  reception = config.tokens_from_env("RECEPTION_TOKENS")
+  if clerks.overlaps(reception) {
+    fail settings.invalid("CLERK_TOKENS", "one of its tokens is also in RECEPTION_TOKENS")
   }
+
+  // An errand is held by a name, so two people who shared one could stamp each other's.
+  if clerks.names().any(name => reception.has(name)) {
+    fail settings.invalid("CLERK_TOKENS", "one of its names is also in RECEPTION_TOKENS")
+  }
+
+  StaffTokens { clerks, reception }
 }
 
 pub fn sign_in(staff: StaffTokens, request: http.SignInRequest) -> auth.SignIn<Text> {

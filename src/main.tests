@@ -1,4 +1,5 @@
 // These tests run the real server on a simulated network, disk and clock.
+import json
 import tasks
 import server/access_test { Customer }
 import server/request_search
@@ -328,6 +329,24 @@ test "reception finds a visit by name, or by paging back" with scenarios {
     expect column(page, "visits", "name") == ["Kato", "Ito"]
     expect column(front_desk().get("/visits?from={page.text_at("next")}"), "visits", "ticket")
       == ["1"]
+  })
+}
+
+test "a search ignores every kind of space, in the name and in what's typed" with scenarios {
+  spaces = List
+    .filled_by(0x10000, code => u32(code))
+    .filter_map(code => Char.of(code))
+    .filter(char => char.is_space())
+  with_server(() => {
+    open_visits(1, dog_owner)
+    for space in spaces {
+      open_visits(1, dog_owner.replace(`"Sato"`, json.quote("Sato{space}Hana")))
+    }
+
+    for name in spaces.map(space => "Sato{space}Hana") + ["SatoHana"] {
+      found = front_desk().get("/visits?name={name.percent_encode()}")
+      expect found.int_at("visits.size") == spaces.size
+    }
   })
 }
 

@@ -12,10 +12,8 @@ pub type Ticket = Int
 
 pub type Name = Text where not it.is_blank() and it.char_count() <= 200
 
-// A Japanese name may be typed with a full-width space, an ASCII one or none.
-pub fn name_key(name: Str) -> Text {
-  unicode.name_key(name).replace(" ", "").replace("\u{3000}", "")
-}
+// A Japanese name may be typed with a full-width space, any other kind or none.
+pub fn name_key(name: Str) -> Text { unicode.words(unicode.name_key(name)).join("") }
 
 pub data Visit { name: Name, opened: Moment, slip: Slip, token_hash: Text? = none }
 

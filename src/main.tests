@@ -3,22 +3,25 @@ import json
 import tasks
 import server/access_test { Customer }
 import server/request_search
+import server/rules
 import server/scenarios { Reply, anonymous, as_user, kill, start, wait }
 import server/two_worlds
+import ./catalog { Errand }
 import ./clients { call, column, end_job, front_desk, resident, staff }
 import ./random_day
+import ./slip { Mark, Slip }
+import ./state { Visit }
 
 fn token_list(names: [Str]) -> Text {
   names.map(name => "{name}:{name}-0123456789abcdef").join(",")
 }
 
-fn with_server(scene: fn()) {
-  staff_settings: List<Text> = [
-    "RECEPTION_TOKENS={token_list(["rei"])}",
-    "CLERK_TOKENS={token_list(["aoki", "baba", "chiba"])}",
-  ]
-  scenarios.run(main, settings: staff_settings, scene)
-}
+const usual_staff: List<Text> = [
+  "RECEPTION_TOKENS={token_list(["rei"])}",
+  "CLERK_TOKENS={token_list(["aoki", "baba", "chiba"])}",
+]
+
+fn with_server(scene: fn()) { scenarios.run(main, settings: usual_staff, scene) }
 
 fn open_visits(count: Int, body: Str) {
   for _ in 0..count { expect front_desk().post("/visits", body).status() == 201 }
@@ -278,6 +281,46 @@ test "correcting a household keeps its stamps and its place" with scenarios {
       == ["file_move_in", "enter_register", "get_certificate"]
     expect column(corrected, "errands", "status") == ["done", "done", "ready"]
     expect call("aoki", "residents").int_at("ticket") == 1
+  })
+}
+
+// Saves a finished visit, as from a release whose register issued no resident record.
+fn save_old_slip() {
+  errands = [
+    Errand { kind: :file_move_in, needs: [], produces: [:accepted_notice] },
+    Errand { kind: :enter_register, needs: [:accepted_notice], produces: [] },
+  ]
+
+  with saved_state.Store = database.open() {
+    database.change(rules.no_caller(), (state, tx) => {
+      var slip = Slip(errands, [:photo_id, :dog_papers])
+      for at in 0..errands.size {
+        slip.start(at, Mark { clerk: "aoki", at: tx.now })
+        slip.stamp(at, Mark { clerk: "aoki", at: tx.now })
+      }
+
+      _ = state.add_visit(Visit { name: "Sato", opened: tx.now, slip })
+    })
+  }
+}
+
+fn main_with_old_slip() -> u8 {
+  save_old_slip() catch _ { panic("the old slip couldn't be saved") }
+  main()
+}
+
+test "a correction can't leave an older slip waiting for what nobody will issue" with scenarios {
+  scenarios.run(main_with_old_slip, settings: usual_staff, () => {
+    before = front_desk().get("/visits/1")
+    wants_certificate = `{"origin":"abroad","ages":[30],"circumstances":["wants_certificate"]}`
+    refused = staff("aoki").put("/visits/1/household", wants_certificate)
+    expect refused.status() == 409 and refused.text_at("error") == "outdated_slip"
+    expect front_desk().get("/visits/1").body == before.body
+
+    // Registering a dog needs nothing that the old stamps didn't issue.
+    has_dog = wants_certificate.replace("wants_certificate", "has_dog")
+    expect staff("aoki").put("/visits/1/household", has_dog).status() == 200
+    expect end_job("aoki", call("aoki", "animals"), "stamp").text_at("next.action") == "finished"
   })
 }
 

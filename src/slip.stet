@@ -208,6 +208,9 @@ pub fn Slip.replan(edit self, errands: [Errand]) -> Bool {
   claim result
     == every line in old @lines { line.progress is not :started(_) or errands.has(line.errand) }
 
+  // Whichever release made the slip, nobody is left waiting for a document that will never come.
+  claim if result and is_sound_plan(errands) { soundness.can_be_finished(@lines) }
+
   // Every errand that's now needed is waiting, with its new needs, unless it had been started.
   claim if result {
     every errand in errands {

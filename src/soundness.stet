@@ -81,6 +81,20 @@ spec fn is_in_order(lines: [Line]) -> Bool {
   }
 }
 
+// Whatever the town has to issue for an unfinished errand comes from one that's stamped or earlier.
+// Unlike `is_sound`, this goes by the slip alone, so it can hold of one from an earlier catalog.
+pub spec fn can_be_finished(lines: [Line]) -> Bool {
+  every at, line in lines {
+    every document in line.errand.needs {
+      if document.is_issued and line.progress is not :stamped(_) {
+        any source, other in lines {
+          other.errand.produces.has(document) and (source < at or other.progress is :stamped(_))
+        }
+      }
+    }
+  }
+}
+
 // `lines` is what `Slip.replan` makes of `before`.
 pub proof fn correction_is_sound(before: Slip, errands: [Errand], lines: [Line]) {
   spec kept = before.lines.filter(line => line.progress is not :waiting)

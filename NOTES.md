@@ -33,7 +33,9 @@
 - Errands go by the ages that reception enters: child benefits up to 18, school from 6 to 15, the
   pension from 20 to 59, national health insurance up to 74, care insurance from 65, and insurance
   for the elderly from 75. The school year's April cutoff is left to the clerk.
-- A slip keeps the needs that it was made with, even if a later release changes them.
+- A slip keeps the needs that it was made with until it's corrected, even if a later release changes
+  them. A correction is refused if it needs a document that an errand now issues, but didn't when it
+  was stamped.
 - Correcting a household keeps its stamped errands, even those that it no longer needs.
 - Ticket numbers never start again, and aren't reused after a visit is deleted.
 - A visit is kept until reception deletes it. Ages and circumstances aren't stored, though the errands

@@ -68,7 +68,7 @@ src/household.stet says who needs which.
   errands), `ready`, `in_progress` or `done`.
 
 A refusal is `{"error": code, "message": …}`. The service's own 409s are `already_working`,
-`not_started`, `not_a_window`, `at_window`, `document_in_use` and `errand_under_way`.
+`not_started`, `not_a_window`, `at_window`, `document_in_use`, `errand_under_way` and `outdated_slip`.
 
 ## What's proved, and what isn't
 
@@ -96,8 +96,9 @@ rules in NOTES.md.
   who brings them all is taken back, and then, unless they leave, lose a document or are corrected,
   has an errand under way or able to start until all are stamped (5).
 - A correction leaves waiting exactly the errands that the household now has and hasn't started,
-  with their new needs, and keeps the others as they were. It's refused only if it would change or
-  drop an errand that's under way (6).
+  with their new needs, and keeps the others as they were. On a slip made with today's catalog, it's
+  refused only if it would change or drop an errand that's under way (6). Whichever release made the
+  slip, it leaves no errand waiting for a document that the town won't issue (5).
 - A resident is directed to go to a window exactly when it has called them, and is told that they've
   finished exactly when no window needs them. They're only told to wait at their shortest queue, to
   fetch documents if every window's errand is blocked, or to wait for the back office if it has work

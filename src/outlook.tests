@@ -89,7 +89,7 @@ fn expect_true_forecasts_after(
       slip.stamp(at, mark)
     }
 
-    expect slip.replan(household.errands()) and slip.set_brought(all_but(forgotten))
+    expect slip.replan(household.errands()) is :done and slip.set_brought(all_but(forgotten))
     expect_true_forecasts(slip)
 
     // Once nothing is left on the slip, each errand that they really need has been done once.

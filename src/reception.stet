@@ -84,7 +84,14 @@ fn correct_household(
 ) -> Response {
   database.write(request, staff.caller, (state, _) => {
     visits.edit_slip(edit state, ticket, slip => {
-      if not slip.replan(household.errands()) { fail errand_under_way() }
+      match slip.replan(household.errands()) {
+        :done => {}
+        :errand_under_way => fail errand_under_way()
+        :outdated_slip => fail error.conflict(
+          "That needs a document that this slip's stamps didn't issue.",
+          code: "outdated_slip",
+        )
+      }
     })
   })
 }

@@ -199,20 +199,27 @@ pub fn Slip.set_brought(edit self, brought: [OwnDocument]) -> Bool {
   has_enough
 }
 
-// Replaces the waiting errands with those of `errands` that haven't been started. Returns false,
-// and changes nothing, if an errand that's under way isn't one of `errands`.
-pub fn Slip.replan(edit self, errands: [Errand]) -> Bool {
+pub type Replanned =
+  | done
+  | errand_under_way  // The new plan would change or drop it.
+  | outdated_slip     // The plan needs a document that a stamp from an older catalog didn't issue.
+
+// Replaces the waiting errands with those of `errands` that haven't been started.
+pub fn Slip.replan(edit self, errands: [Errand]) -> Replanned {
   claim @brought == old @brought and @is_present == old @is_present
-  claim result or @lines == old @lines
+  claim result is :done or @lines == old @lines
   claim if is_sound(old @lines) and is_sound_plan(errands) { is_sound(@lines) }
-  claim result
-    == every line in old @lines { line.progress is not :started(_) or errands.has(line.errand) }
+  claim (result is :errand_under_way) == any line in old @lines {
+    line.progress is :started(_) and not errands.has(line.errand)
+  }
+
+  claim if is_sound(old @lines) and is_sound_plan(errands) { result is not :outdated_slip }
 
   // Whichever release made the slip, nobody is left waiting for a document that will never come.
-  claim if result and is_sound_plan(errands) { soundness.can_be_finished(@lines) }
+  claim if result is :done and is_sound_plan(errands) { soundness.can_be_finished(@lines) }
 
   // Every errand that's now needed is waiting, with its new needs, unless it had been started.
-  claim if result {
+  claim if result is :done {
     every errand in errands {
       @lines.has(Line { errand, progress: :waiting }) or any earlier in old @lines {
         earlier.errand.kind == errand.kind and earlier.progress is not :waiting
@@ -221,7 +228,7 @@ pub fn Slip.replan(edit self, errands: [Errand]) -> Bool {
   }
 
   // Nothing else is left waiting, and no stamp or call is made up.
-  claim if result {
+  claim if result is :done {
     every line in @lines {
       if line.progress is :waiting { errands.has(line.errand) } else { (old @lines).has(line) }
     }
@@ -229,7 +236,7 @@ pub fn Slip.replan(edit self, errands: [Errand]) -> Bool {
 
   // No work is lost, and none has to be done again.
   claim every line in old @lines { line.progress is :waiting or @lines.has(line) }
-  claim if result {
+  claim if result is :done {
     every line in @lines {
       every earlier in old @lines {
         if line.progress is :waiting and earlier.errand.kind == line.errand.kind {
@@ -240,15 +247,24 @@ pub fn Slip.replan(edit self, errands: [Errand]) -> Bool {
   }
 
   if @lines.any(line => line.progress is :started(_) and not errands.has(line.errand)) {
-    return false
+    return :errand_under_way
   }
 
   kept = @lines.filter(line => line.progress is not :waiting)
   to_do = errands.filter(errand => kept.all(line => line.errand.kind != errand.kind))
-  @lines = kept + to_do.map(errand => Line { errand, progress: :waiting })
-  prove if is_sound(old @lines) and is_sound_plan(errands) { is_sound(@lines) } by {
-    soundness.correction_is_sound(old self, errands, @lines)
+  lines = kept + to_do.map(errand => Line { errand, progress: :waiting })
+  prove if is_sound(@lines) and is_sound_plan(errands) { is_sound(lines) } by {
+    soundness.correction_is_sound(self, errands, lines)
   }
 
-  true
+  if to_do.any(errand => errand.needs.any(document => lacks_source(lines, document))) {
+    return :outdated_slip
+  }
+
+  @lines = lines
+  :done
+}
+
+fn lacks_source(lines: [Line], document: Document) -> Bool {
+  document.is_issued and not lines.any(line => line.errand.produces.has(document))
 }

@@ -53,7 +53,7 @@ test "a correction adds new errands, changes waiting ones' needs and drops the r
     circumstances: [:wants_seal, :no_employer_insurance],
   }
 
-  expect slip.replan(corrected.errands())
+  expect slip.replan(corrected.errands()) is :done
   expect slip.lines.map(line => line.errand.kind) == [
     :file_move_in,
     :enter_register,
@@ -76,8 +76,8 @@ test "a correction is refused only if it would change an errand that's under way
   var slip = family_with([:photo_id, :passports])
   slip.start(0, by_aoki)
   before = copy slip
-  expect not slip.replan(Household { origin: :another_town, ages: [35] }.errands())
+  expect slip.replan(Household { origin: :another_town, ages: [35] }.errands()) is :errand_under_way
   expect slip == before
-  expect slip.replan(Household { origin: :abroad, ages: [35] }.errands())
+  expect slip.replan(Household { origin: :abroad, ages: [35] }.errands()) is :done
   expect slip.lines == before.lines[..2]
 }

@@ -38,3 +38,31 @@ test "a stamp is never lost" {
   expect not is_allowed(state => state.visits.put(1, new_visit()))
   expect not is_allowed(state => state.visits.put(1, visit_stamped_by("baba")))
 }
+
+// Both back-office tasks of a family with a schoolchild are under way.
+fn visit_held_by(clerks: [Str]) -> Visit {
+  var slip = Slip(Household { origin: :abroad, ages: [30, 8] }.errands(), [:photo_id, :passports])
+  for at in 0..2 {
+    slip.start(at, Mark { clerk: "aoki", at: Moment.epoch() })
+    slip.stamp(at, Mark { clerk: "aoki", at: Moment.epoch() })
+  }
+
+  for clerk in clerks {
+    at = slip.next_at(:back_office) else panic("the back office has two tasks")
+    slip.start(at, Mark { clerk, at: Moment.epoch() })
+  }
+
+  Visit { ..new_visit(), slip }
+}
+
+test "a clerk holds only one of a slip's errands" {
+  expect is_allowed(state => { _ = state.add_visit(visit_held_by(["aoki", "baba"])) })
+  expect not is_allowed(state => { _ = state.add_visit(visit_held_by(["aoki", "aoki"])) })
+}
+
+test "a clerk can't hold errands on two slips" {
+  var state = State()
+  _ = state.add_visit(visit_held_by(["aoki", "baba"]))
+  expect not state.visits.has_conflict(2, visit_held_by(["chiba", "rei"]))
+  expect state.visits.has_conflict(2, visit_held_by(["chiba", "aoki"]))
+}

@@ -121,6 +121,17 @@ pub State is saved_state.Stored {
     kept_stamps_stay = tx.keeps_rule("a stamp is never lost", stamps_stay)
     proved require kept_stamps_stay
 
+    // The unique `clerk` index covers errands on different slips.
+    one_errand_each = visits.all_changes(before.visits, (_, _, later) => {
+      visit = later else return true
+      visit.slip.lines.all(line => {
+        :started(mark) = line.progress else return true
+        visit.slip.lines.count(other => other.is_held_by(mark.clerk)) == 1
+      })
+    })
+
+    tx.guard_rule("a clerk holds only one of a slip's errands", one_errand_each)
+
     // This isn't a claim on Slip, which is tested as a row is read: a slip has to stay readable
     // after a release that changes the catalog.
     if not tx.skips_proof {

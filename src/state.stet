@@ -29,7 +29,7 @@ pub data VisitIndexes {
 pub VisitIndexes is store.Indexes<Ticket, Visit> {
   fn add_keys(edit self, _ticket: Ticket, visit: Visit) {
     claim every desk: Desk {
-      if visit.slip.can_serve(desk) { @callable.has(desk.name) }
+      @callable.has(desk.name) == (old @callable.has(desk.name) or visit.slip.can_serve(desk))
     }
 
     claim every desk: Desk {
@@ -45,8 +45,10 @@ pub VisitIndexes is store.Indexes<Ticket, Visit> {
     @name.add(name_key(visit.name))
     if visit.token_hash is some(hash) { @token_hash.add_unique(hash) }
     for done, desk in Desk.all {
-      invariant every earlier in Desk.all[..done] {
-        if visit.slip.can_serve(earlier) { @callable.has(earlier.name) }
+      invariant every other: Desk {
+        @callable.has(other.name)
+          == (old @callable.has(other.name)
+            or (Desk.all[..done].has(other) and visit.slip.can_serve(other)))
       }
 
       invariant every other: Desk {

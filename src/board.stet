@@ -16,6 +16,13 @@ fn show_board(_: Anyone) -> BoardView { board_view(database.state()) }
 
 // privacy.stet proves that no name changes this, so keep the handler's logic here.
 pub fn board_view(state: State) -> BoardView {
+  claim result.desks.size == Desk.all.size and every at, shown in result.desks {
+    shown.desk == Desk.all[at]
+      and shown.title == shown.desk.title
+      and shown.serving == queue.being_served(state, shown.desk)
+      and shown.waiting == min(queue.in_queue(state, shown.desk).size(), queue.most_counted)
+  }
+
   desks = Desk.all.map(desk => {
     DeskView {
       desk,

@@ -100,9 +100,9 @@ rules in NOTES.md.
   refused only if it would change or drop an errand that's under way (6). Whichever release made the
   slip, it leaves no errand waiting for a document that the town won't issue (5).
 - A resident is directed to go to a window exactly when it has called them, and is told that they've
-  finished exactly when no window needs them. They're only told to wait at their shortest queue, to
-  fetch documents if every window's errand is blocked, or to wait for the back office if it has work
-  for them.
+  finished exactly when no window needs them. Otherwise they're told to wait at their shortest queue
+  if they're in one, and to fetch documents just if every window's errand is blocked. Failing that,
+  they're sent to reception if they've left, or else wait for a back office that has work for them.
 - A place in a queue counts the lower tickets that have a ready errand there, busy or not, and leaves
   out those who have left. The board has each queue's length, and the tickets being served.
 - Changing a household's name changes neither the board nor anyone else's slip (7). That doesn't

@@ -63,6 +63,21 @@ pub fn next(slip: Slip, queued: [Place]) -> Direction {
     }
   }
 
+  // Someone whom no window can serve without a missing document is always told to fetch it.
+  claim if result is :wait_for_back_office | :return_to_reception {
+    any at, line in slip.lines {
+      line.progress is :waiting
+        and line.errand.kind.desk != :back_office
+        and outlook.status(slip, at) is not :blocked
+    }
+  }
+
+  // Nobody is sent away from a queue, and only someone who has left is sent to reception.
+  claim queued.is_empty() or result is :go_to(_) | :wait_at(_) | :finished
+  claim if result is :wait_for_back_office | :return_to_reception {
+    (result is :wait_for_back_office) == slip.is_present
+  }
+
   // Nobody is left waiting for a back office that has nothing to do for them.
   claim if result is :wait_for_back_office
       and is_sound(slip.lines)

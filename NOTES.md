@@ -5,10 +5,17 @@
   elsewhere". Here they keep their ticket until the visit is over, so someone who comes back with a
   missing document, or who missed a call, goes ahead of everyone who first came after them.
 - **Which errands does the town have?** SPEC.md lists none. The catalog is modeled on a typical
-  move-in, and the town should check it before real use.
+  move-in, and the town should check it before real use. For one, it asks uninsured adults from
+  abroad for a pension number, which a first-time arrival won't have, and no clerk can waive an errand.
 - **Does the board give away too much of a slip?** It has no names, but anyone who knows a ticket
-  can see which desks serve it, and can guess from the counts which queues it has joined. Rule 7 is
-  taken to allow that, as a waiting room's display does.
+  can see which desks serve it, and can tell from the counts which queues it has joined: for a woman
+  who came alone, Window 4 suggests a pregnancy. Rule 7 is taken to allow that, as a waiting room's
+  display does. The alternative is a token for the display, so that only those in the hall see it.
+- **Should a correction ever reopen a stamped errand?** Here it never does (rule 6). So if a child is
+  added after the register was stamped, the child's errands go ahead and nobody is asked to amend the
+  register. A stamp made by mistake, or an `outdated_slip`, takes a new visit and a new ticket.
+- **Should a search ignore character width and kanji variants?** Here ｻﾄｳ doesn't find サトウ, nor
+  Ｓａｔｏ Sato.
 
 ## Rules that must always hold
 1. I'm never called to two windows at once, or to any window after I've left.
@@ -38,6 +45,7 @@
   was stamped.
 - Correcting a household keeps its stamped errands, even those that it no longer needs.
 - Ticket numbers never start again, and aren't reused after a visit is deleted.
-- A visit is kept until reception deletes it. Ages and circumstances aren't stored, though the errands
-  give some of them away.
+- A visit is kept until reception deletes it. For a day or two after that, it may still be in the
+  store's files, or in a reply that's kept for a staff member's retry.
+- Ages and circumstances aren't stored, though the errands give some of them away.
 - A search by name has to match the whole name, apart from case and spaces.

@@ -29,8 +29,10 @@ Sato moves in with a dog, but without its papers:
 
 ## The API
 
-Reception may also do all that a clerk may. A write can be retried safely under an `idempotency-key`
-header.
+Reception may also do all that a clerk may. A write can be retried safely for a day under an
+`idempotency-key` header. The retry gets the first reply, and a call may have been released since,
+so check `GET /work` after retrying one. A token isn't shown twice: its retry gets 409 `already_done`,
+so ask for another under a new key.
 
 | Who | Request | What it does |
 |-|-|-|
@@ -106,7 +108,7 @@ rules in NOTES.md.
 - A place in a queue counts the lower tickets that have a ready errand there, busy or not, and leaves
   out those who have left. The board has each queue's length, and the tickets being served.
 - Changing a household's name changes neither the board nor anyone else's slip (7). That doesn't
-  cover signing in, refusals or timing.
+  cover the rest of a visit, signing in, refusals or timing.
 
 **Checked on every change:** a clerk holds only one errand.
 

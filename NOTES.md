@@ -1,31 +1,16 @@
 # Notes
 
-## Open questions
-- **Does a resident who goes home keep their seniority?** SPEC.md only promises it "while busy
-  elsewhere". Here they keep their ticket until the visit is over, so someone who comes back with a
-  missing document, or who missed a call, goes ahead of everyone who first came after them.
-- **Which errands does the town have?** SPEC.md lists none. The catalog is modeled on a typical
-  move-in, and the town should check it before real use. For one, it asks uninsured adults from
-  abroad for a pension number, which a first-time arrival won't have, and no clerk can waive an errand.
-- **Does the board give away too much of a slip?** It has no names, but anyone who knows a ticket
-  can see which desks serve it, and can tell from the counts which queues it has joined: for a woman
-  who came alone, Window 4 suggests a pregnancy. Rule 7 is taken to allow that, as a waiting room's
-  display does. The alternative is a token for the display, so that only those in the hall see it.
-- **Should a correction ever reopen a stamped errand?** Here it never does (rule 6). So if a child is
-  added after the register was stamped, the child's errands go ahead and nobody is asked to amend the
-  register. A stamp made by mistake, or an `outdated_slip`, takes a new visit and a new ticket.
-- **Should a search ignore character width and kanji variants?** Here ｻﾄｳ doesn't find サトウ, nor
-  Ｓａｔｏ Sato.
-
 ## Rules that must always hold
 1. I'm never called to two windows at once, or to any window after I've left.
 2. I keep my place in every queue while I'm busy elsewhere: once I'm free, nobody who came after me
-   is called before me.
+   is called before me. If I go home or miss a call, I keep my ticket and its seniority.
 3. No errand of mine is called before all the documents that it needs exist.
 4. A missing document holds up only the errands that depend on it.
 5. If I come back with what my list says, I can finish, and the list has nothing that I don't need.
-6. A stamp on my slip is never lost, and I never do an errand twice.
-7. Only I and the staff can see my slip.
+6. A stamp on my slip is never lost, and I never do an errand twice. A correction never reopens a
+   stamped errand.
+7. Only I and the staff can see my slip. The board needs no token. It may show tickets and counts by
+   desk, as a waiting room's display does, and never a name or an errand.
 
 ## Other rules
 - Every staff member can see every visit, and work at any desk. Any number can share a desk.
@@ -37,6 +22,7 @@
   queues until they miss a call.
 - The town keeps the documents that it issues on file, so they're never on a return list.
 - A document that goes missing after its errand was stamped doesn't undo the stamp.
+- The catalog's errands and documents are the town's own, and no clerk can waive one.
 - Errands go by the ages that reception enters: child benefits up to 18, school from 6 to 15, the
   pension from 20 to 59, national health insurance up to 74, care insurance from 65, and insurance
   for the elderly from 75. The school year's April cutoff is left to the clerk.
@@ -44,6 +30,7 @@
   them. A correction is refused if it needs a document that an errand now issues, but didn't when it
   was stamped.
 - Correcting a household keeps its stamped errands, even those that it no longer needs.
+- A stamp made by mistake, or an `outdated_slip`, takes a new visit and a new ticket.
 - Ticket numbers never start again, and aren't reused after a visit is deleted.
 - A visit is kept until reception deletes it. For a day or two after that, it may still be in the
   store's files, or in a reply that's kept for a staff member's retry.

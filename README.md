@@ -49,7 +49,7 @@ so ask for another under a new key.
 | Clerk | `DELETE /visits/:ticket/documents/:document` | Marks a document missing, and releases the clerk's errand if that needs it |
 | Clerk | `PUT /visits/:ticket/documents/:document` | Marks it as brought |
 | Clerk | `POST /visits/:ticket/leave` | Stops the windows calling them. The back office carries on |
-| Clerk | `PUT /visits/:ticket/household` | Corrects the household, and keeps its ticket and stamps |
+| Clerk | `PUT /visits/:ticket/household` | Corrects the household, and keeps its ticket and stamps. See the warning below |
 | Clerk | `GET /visits/:ticket` | A slip |
 | Clerk | `GET /visits?name=&from=&limit=` | Visits, newest first. Each parameter can be left out, and `from` is the last page's `next` |
 | Resident | `GET /slip` | Their own slip |
@@ -60,6 +60,9 @@ so ask for another under a new key.
 `circumstances`: `has_my_number_cards`, `no_employer_insurance`, `pregnant`, `has_dog`, `wants_seal`
 and `wants_certificate`. src/catalog.stet lists the desks, documents and errands, and
 src/household.stet says who needs which.
+
+**A correction never reopens a stamped errand.** So someone who was left off a stamped move-in notice
+needs a visit of their own. A correction won't register them, even though it adds their other errands.
 
 **A slip** has:
 - `next`, with a `message` and an `action`: `go_to` or `wait_at` a `desk`, `wait_for_back_office`,

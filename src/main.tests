@@ -6,11 +6,11 @@ import server/request_search
 import server/rules
 import server/scenarios { Reply, anonymous, as_user, kill, start, wait }
 import server/two_worlds
-import ./catalog { Errand }
+import ./catalog { Desk, Errand }
 import ./clients { call, column, end_job, front_desk, resident, staff }
 import ./random_day
 import ./slip { Mark, Slip }
-import ./state { Visit }
+import ./state { Name, Visit }
 
 fn token_list(names: [Str]) -> Text {
   names.map(name => "{name}:{name}-0123456789abcdef").join(",")
@@ -284,28 +284,33 @@ test "correcting a household keeps its stamps and its place" with scenarios {
   })
 }
 
+// Saves a visit before the server starts, with its first errands stamped.
+fn save_old_visit(name: Name, unstamped: Slip, stamps: Size) {
+  {
+    with saved_state.Store = database.open() {
+      database.change(rules.no_caller(), (state, tx) => {
+        var slip = copy unstamped
+        for at in 0..stamps {
+          slip.start(at, Mark { clerk: "aoki", at: tx.now })
+          slip.stamp(at, Mark { clerk: "aoki", at: tx.now })
+        }
+
+        _ = state.add_visit(Visit { name, opened: tx.now, slip })
+      })
+    }
+  } catch _ {
+    panic("the old visit couldn't be saved")
+  }
+}
+
 // Saves a finished visit, as from a release whose register issued no resident record.
-fn save_old_slip() {
+fn main_with_old_slip() -> u8 {
   errands = [
     Errand { kind: :file_move_in, needs: [], produces: [:accepted_notice] },
     Errand { kind: :enter_register, needs: [:accepted_notice], produces: [] },
   ]
 
-  with saved_state.Store = database.open() {
-    database.change(rules.no_caller(), (state, tx) => {
-      var slip = Slip(errands, [:photo_id, :dog_papers])
-      for at in 0..errands.size {
-        slip.start(at, Mark { clerk: "aoki", at: tx.now })
-        slip.stamp(at, Mark { clerk: "aoki", at: tx.now })
-      }
-
-      _ = state.add_visit(Visit { name: "Sato", opened: tx.now, slip })
-    })
-  }
-}
-
-fn main_with_old_slip() -> u8 {
-  save_old_slip() catch _ { panic("the old slip couldn't be saved") }
+  save_old_visit("Sato", Slip(errands, [:photo_id, :dog_papers]), stamps: 2)
   main()
 }
 
@@ -321,6 +326,118 @@ test "a correction can't leave an older slip waiting for what nobody will issue"
     has_dog = wants_certificate.replace("wants_certificate", "has_dog")
     expect staff("aoki").put("/visits/1/household", has_dog).status() == 200
     expect end_job("aoki", call("aoki", "animals"), "stamp").text_at("next.action") == "finished"
+  })
+}
+
+const newcomer = `{"origin":"abroad","ages":[24],"circumstances":["no_employer_insurance"]}`
+
+const newcomer_visit =
+  `{"name":"An","household":` + newcomer + `,"brought":["photo_id","passports"]}`
+
+// Calls and stamps until no desk has work, and returns the first visit.
+fn after_all_work() -> Reply {
+  loop {
+    var is_idle = true
+    for desk in Desk.all {
+      job = call("aoki", desk.name)
+      if job.status() == 204 { continue }
+      expect end_job("aoki", job, "stamp").status() == 200
+      is_idle = false
+    }
+
+    if is_idle { return front_desk().get("/visits/1") }
+  }
+}
+
+test "a newcomer from abroad is asked for passports, and not a pension number" with scenarios {
+  with_server(() => {
+    plan = front_desk().post("/plan", newcomer)
+    expect plan.text_at("errands.5.errand") == "join_pension"
+    expect plan.json_at("errands.5.needs") == `["resident_record","passports"]`
+    expect column(plan, "bring", "document") == ["photo_id", "passports"]
+  })
+}
+
+test "a newcomer from abroad finishes with a photo ID and passports" with scenarios {
+  with_server(() => {
+    open_visits(1, newcomer_visit)
+    seen = after_all_work()
+    expect column(seen, "errands", "status") == ["done", "done", "done", "done", "done", "done"]
+    expect seen.text_at("next.action") == "finished"
+    expect seen.int_at("missing.size") == 0 and seen.int_at("bring_again.size") == 0
+  })
+}
+
+test "passports that go missing after the register hold up only the pension" with scenarios {
+  with_server(() => {
+    open_visits(1, newcomer_visit)
+    _ = end_job("aoki", call("aoki", "residents"), "stamp")
+    _ = end_job("aoki", call("aoki", "back_office"), "stamp")
+    seen = staff("aoki").delete("/visits/1/documents/passports")
+    expect column(seen, "errands", "errand")[2..]
+      == ["join_insurance", "prepare_insurance", "collect_insurance", "join_pension"]
+    expect column(seen, "errands", "status")[2..] == ["ready", "pending", "pending", "blocked"]
+    expect seen.json_at("errands.5.blocked_by") == `["passports"]`
+    expect column(seen, "missing", "document") == ["passports"]
+    expect column(seen, "bring_again", "document") == ["photo_id"]
+  })
+}
+
+fn expect_only_lacks_pension_number(seen: Reply) {
+  expect column(seen, "errands", "status") == ["done", "done", "done", "done", "done", "blocked"]
+  expect seen.text_at("errands.5.errand") == "join_pension"
+  expect seen.json_at("errands.5.needs") == `["resident_record","pension_number"]`
+  expect seen.json_at("errands.5.blocked_by") == `["pension_number"]`
+  expect column(seen, "missing", "document") == ["pension_number"]
+  expect seen.text_at("next.action") == "fetch_documents"
+}
+
+test "a newcomer from another town has to fetch their pension number" with scenarios {
+  with_server(() => {
+    from_town = newcomer_visit.replace("abroad", "another_town")
+    open_visits(1, from_town.replace("passports", "moving_out_certificate"))
+    expect_only_lacks_pension_number(after_all_work())
+  })
+}
+
+// Saves a newcomer's visit, as from a release that asked everyone for a pension number.
+fn main_with_old_pension() -> u8 {
+  errands = [
+    Errand { kind: :file_move_in, needs: [:photo_id, :passports], produces: [:accepted_notice] },
+    Errand { kind: :enter_register, needs: [:accepted_notice], produces: [:resident_record] },
+    Errand {
+      kind: :join_insurance,
+      needs: [:resident_record, :photo_id],
+      produces: [:insurance_application],
+    },
+    Errand {
+      kind: :prepare_insurance,
+      needs: [:insurance_application],
+      produces: [:insurance_certificate],
+    },
+    Errand { kind: :collect_insurance, needs: [:insurance_certificate, :photo_id], produces: [] },
+    Errand { kind: :join_pension, needs: [:resident_record, :pension_number], produces: [] },
+  ]
+
+  save_old_visit("An", Slip(errands, [:photo_id, :passports]), stamps: 5)
+  main()
+}
+
+test "a saved slip asks for a pension number until its household is entered again" with scenarios {
+  scenarios.run(main_with_old_pension, settings: usual_staff, () => {
+    before = front_desk().get("/visits/1")
+    expect_only_lacks_pension_number(before)
+
+    corrected = staff("baba").put("/visits/1/household", newcomer)
+    expect corrected.int_at("ticket") == 1
+    for at in 0..5 {
+      expect corrected.json_at("errands.{at}") == before.json_at("errands.{at}")
+    }
+
+    expect corrected.text_at("errands.5.status") == "ready"
+    expect corrected.int_at("missing.size") == 0
+    expect column(corrected, "bring_again", "document") == ["passports"]
+    expect end_job("baba", call("baba", "insurance"), "stamp").text_at("next.action") == "finished"
   })
 }
 

@@ -18,8 +18,22 @@ pub type Ages = List<Age> where not it.is_empty(), "needs the age of everyone wh
 
 pub data Household is Json { origin: Origin, ages: Ages, circumstances: List<Circumstance> = [] }
 
+// Whether someone who has never lived in Japan can be asked for the document. A new one that a
+// household has to bring is ruled out until it's listed here.
+pub spec fn is_open_to_first_arrivals(document: Document) -> Bool {
+  document.is_issued
+    or document is :photo_id | :passports | :seal | :bank_details
+    // These are only asked for if the household's circumstances say that it has them.
+    or document is :my_number_cards | :employer_insurance | :proof_of_pregnancy | :dog_papers
+}
+
 pub fn Household.errands(self) -> List<Errand> {
   claim soundness.is_sound_plan(result)
+  claim if @origin is :abroad {
+    every planned in result {
+      every document in planned.needs { is_open_to_first_arrivals(document) }
+    }
+  }
 
   @registration_errands() + @insurance_errands() + @family_errands()
 }

@@ -1,6 +1,7 @@
 // What a resident can count on, worded from their side. Nothing calls this code: `stet prove`
 // proves it for any sound slip, and State.rules has the proof that every stored slip is sound.
 import ./catalog { OwnDocument }
+import ./household { Household, is_open_to_first_arrivals }
 import ./outlook
 import ./slip { Progress, Slip, only_moves }
 import ./soundness { is_sound }
@@ -43,4 +44,27 @@ pub proof fn nobody_who_lacks_nothing_is_stuck(slip: Slip) {
   if slip.lines.find_where(line => line.progress is not :stamped(_)) is some(first) {
     prove every document in slip.lines[first].errand.needs { slip.has(document) }
   }
+}
+
+spec fn suits_a_first_arrival(slip: Slip) -> Bool {
+  every line in slip.lines {
+    every document in line.errand.needs {
+      line.progress is :stamped(_) or is_open_to_first_arrivals(document)
+    }
+  }
+}
+
+// Nobody from abroad is sent home for what only a past resident has, such as a pension number. That
+// goes for a new slip, and for a corrected one, whichever release made it.
+pub fn arrivals_are_asked_for_what_they_can_have(
+  household: Household,
+  brought: [OwnDocument],
+  edit saved: Slip,
+) -> ProofOnly<Bool> {
+  require household.origin is :abroad
+  claim result
+
+  new = Slip(household.errands(), brought)
+  is_corrected = saved.replan(household.errands()) is :done
+  proof_only(suits_a_first_arrival(new) and (not is_corrected or suits_a_first_arrival(saved)))
 }

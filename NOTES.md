@@ -11,6 +11,7 @@
    stamped errand.
 7. Only I and the staff can see my slip. The board needs no token. It may show tickets and counts by
    desk, as a waiting room's display does, and never a name or an errand.
+8. If I come from abroad, a slip that's made or corrected never asks me for a pension number.
 
 ## Other rules
 - Every staff member can see every visit, and work at any desk. Any number can share a desk.
@@ -26,6 +27,8 @@
 - Errands go by the ages that reception enters: child benefits up to 18, school from 6 to 15, the
   pension from 20 to 59, national health insurance up to 74, care insurance from 65, and insurance
   for the elderly from 75. The school year's April cutoff is left to the clerk.
+- The pension needs the resident record, and passports from a household that comes from abroad, or a
+  pension number from one that comes from another town.
 - A slip keeps the needs that it was made with until it's corrected, even if a later release changes
   them. A correction is refused if it needs a document that an errand now issues, but didn't when it
   was stamped.

@@ -61,6 +61,9 @@ so ask for another under a new key.
 and `wants_certificate`. src/catalog.stet lists the desks, documents and errands, and
 src/household.stet says who needs which.
 
+**A saved slip keeps its needs until it's corrected.** If one from an earlier release asks a household
+from abroad for a pension number, enter the same household again, and it asks for passports instead.
+
 **A correction never reopens a stamped errand.** So someone who was left off a stamped move-in notice
 needs a visit of their own. A correction won't register them, even though it adds their other errands.
 
@@ -104,6 +107,8 @@ rules in NOTES.md.
   with their new needs, and keeps the others as they were. On a slip made with today's catalog, it's
   refused only if it would change or drop an errand that's under way (6). Whichever release made the
   slip, it leaves no errand waiting for a document that the town won't issue (5).
+- No unstamped errand of a new or corrected slip asks a household from abroad for a pension number, a
+  moving-out certificate or a school's certificate (8).
 - A resident is directed to go to a window exactly when it has called them, and is told that they've
   finished exactly when no window needs them. Otherwise they're told to wait at their shortest queue
   if they're in one, and to fetch documents just if every window's errand is blocked. Failing that,

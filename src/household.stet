@@ -82,7 +82,12 @@ fn Household.insurance_errands(self) -> List<Errand> {
   }
 
   if is_uninsured and @ages.any(age => 20 <= age < 60) {
-    errands.push(errand(:join_pension, [:resident_record, :pension_number]))
+    proof_for_pension: Document = match @origin {
+      :another_town => :pension_number
+      :abroad => :passports
+    }
+
+    errands.push(errand(:join_pension, [:resident_record, proof_for_pension]))
   }
 
   if @ages.any(age => age >= 75) {

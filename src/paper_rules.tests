@@ -13,7 +13,7 @@ table Rule               | desk: Str     | needs: Str                           
   join_insurance         | "insurance"   | "resident_record photo_id"           | "insurance_application"
   prepare_insurance      | "back_office" | "insurance_application"              | "insurance_certificate"
   collect_insurance      | "insurance"   | "insurance_certificate photo_id"     | ""
-  join_pension           | "insurance"   | "resident_record pension_number"     | ""
+  join_pension           | "insurance"   | "resident_record"                    | ""
   join_elder_insurance   | "insurance"   | "resident_record"                    | ""
   join_care_insurance    | "welfare"     | "resident_record"                    | "care_insurance_card"
   check_income           | "back_office" | "resident_record"                    | "income_statement"
@@ -56,6 +56,8 @@ fn PaperHousehold.also_needs(self, rule: Rule) -> Str {
   match rule {
     :file_move_in if @origin == "abroad" => "passports"
     :file_move_in => "moving_out_certificate"
+    :join_pension if @origin == "abroad" => "passports"
+    :join_pension => "pension_number"
     :get_child_medical_card if @circumstances.has("no_employer_insurance") =>
       "insurance_certificate"
     :get_child_medical_card => "employer_insurance"

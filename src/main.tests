@@ -492,6 +492,14 @@ test "reception finds a visit by name, or by paging back" with scenarios {
   })
 }
 
+fn open_visit_for(name: Str) {
+  open_visits(1, dog_owner.replace(`"Sato"`, json.quote(name)))
+}
+
+fn search(name: Str) -> Reply { front_desk().get("/visits?name={name.percent_encode()}") }
+
+fn tickets_for(name: Str) -> List<Text> { column(search(name), "visits", "ticket") }
+
 test "a search ignores every kind of space, in the name and in what's typed" with scenarios {
   spaces = List
     .filled_by(0x10000, code => u32(code))
@@ -499,14 +507,52 @@ test "a search ignores every kind of space, in the name and in what's typed" wit
     .filter(char => char.is_space())
   with_server(() => {
     open_visits(1, dog_owner)
-    for space in spaces {
-      open_visits(1, dog_owner.replace(`"Sato"`, json.quote("Sato{space}Hana")))
+    for space in spaces { open_visit_for("Sato{space}Hana") }
+    for name in spaces.map(space => "Sato{space}Hana") + ["SatoHana"] {
+      expect search(name).int_at("visits.size") == spaces.size
+    }
+  })
+}
+
+test "a search ignores width and the kind of kana, but not voicing or small kana" with scenarios {
+  with_server(() => {
+    for name in ["ゴトウ　ジュンペイ", "ｺﾞﾄｳ ｼﾞｭﾝﾍﾟｲ", "コトウ　ジュンペイ"] {
+      open_visit_for(name)
     }
 
-    for name in spaces.map(space => "Sato{space}Hana") + ["SatoHana"] {
-      found = front_desk().get("/visits?name={name.percent_encode()}")
-      expect found.int_at("visits.size") == spaces.size
+    for typed in [
+      "ごとうじゅんぺい", "ごとう じゅんぺい", "ゴトウ ジュンペイ", "ｺﾞﾄｳｼﾞｭﾝﾍﾟｲ", "ｺﾞﾄｳ ｼﾞｭﾝﾍﾟｲ",
+    ] {
+      expect tickets_for(typed) == ["2", "1"]
+      expect column(search(typed), "visits", "name") == ["ｺﾞﾄｳ ｼﾞｭﾝﾍﾟｲ", "ゴトウ　ジュンペイ"]
     }
+
+    expect tickets_for("ことう じゅんぺい") == ["3"]
+    expect tickets_for("ゴトウ") == [] and tickets_for("ゴトウ ジユンペイ") == []
+  })
+}
+
+fn main_with_old_names() -> u8 {
+  for name in ["Sato Hana", "さとう はな", "斎藤 花"] {
+    save_old_visit(name, Slip([], []), stamps: 0)
+  }
+
+  main()
+}
+
+test "visits that were already saved are found in the same way" with scenarios {
+  scenarios.run(main_with_old_names, settings: usual_staff, () => {
+    expect tickets_for("ＳＡＴＯ　ｈａｎａ") == ["1"] and tickets_for("Ｓａｔｏ　Ｈａｎａ") == ["1"]
+    expect tickets_for("ｻﾄｳ ﾊﾅ") == ["2"]
+    expect tickets_for("斎藤花") == ["3"] and tickets_for("斉藤花") == []
+  })
+}
+
+test "the longest name is found in half width, where it takes twice the characters" with scenarios {
+  with_server(() => {
+    open_visit_for("ゴ".repeat(200))
+    expect tickets_for("ｺﾞ".repeat(200)) == ["1"]
+    expect search("ゴ".repeat(201)).status() == 400 and search(" ").status() == 400
   })
 }
 

@@ -5,11 +5,12 @@ import server/http { Created, Reply, Request, Response }
 import server/verbs { Verbs }
 import ./access { Clerk, Reception }
 import ./catalog { OwnDocument }
+import ./names { name_key }
 import ./slip { Slip }
 import ./household { Household }
 import ./visits
 import ./views { PlanView, VisitView }
-import ./state { database, name_key, Name, Ticket, Visit }
+import ./state { database, Name, Ticket, Visit }
 
 pub fn add_routes(edit router: http.Router<Text>) {
   router.read("POST /plan", plan)

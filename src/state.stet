@@ -1,8 +1,8 @@
 // The stored data, and the rules that every change to it has to pass.
-import unicode
 import server/saved_state { Tx }
 import server/store
 import ./catalog { Desk }
+import ./names { name_key }
 import ./slip { Slip }
 import ./soundness
 
@@ -11,9 +11,6 @@ import ./soundness
 pub type Ticket = Int
 
 pub type Name = Text where not it.is_blank() and it.char_count() <= 200
-
-// A Japanese name may be typed with a full-width space, any other kind or none.
-pub fn name_key(name: Str) -> Text { unicode.words(unicode.name_key(name)).join("") }
 
 pub data Visit { name: Name, opened: Moment, slip: Slip, token_hash: Text? = none }
 

@@ -12,6 +12,7 @@
 7. Only I and the staff can see my slip. The board needs no token. It may show tickets and counts by
    desk, as a waiting room's display does, and never a name or an errand.
 8. If I come from abroad, a slip that's made or corrected never asks me for a pension number.
+9. Staff find my visit whether my name is typed in full or half width, in hiragana or in katakana.
 
 ## Other rules
 - Every staff member can see every visit, and work at any desk. Any number can share a desk.
@@ -38,4 +39,7 @@
 - A visit is kept until reception deletes it. For a day or two after that, it may still be in the
   store's files, or in a reply that's kept for a staff member's retry.
 - Ages and circumstances aren't stored, though the errands give some of them away.
-- A search by name has to match the whole name, apart from case and spaces.
+- A voicing mark that's typed by itself, as in コ゛, matches the voiced kana. Characters that differ by
+  more than width, such as ① and 1, don't match, and nor do the rare kana beyond U+FFFF.
+- A name has at most 200 characters. A search may have more, if it's within that once its spaces are
+  dropped and its voicing marks are joined to their kana.

@@ -67,6 +67,11 @@ from abroad for a pension number, enter the same household again, and it asks fo
 **A correction never reopens a stamped errand.** So someone who was left off a stamped move-in notice
 needs a visit of their own. A correction won't register them, even though it adds their other errands.
 
+**A search** by `name` has to match the whole name. It ignores case, spaces, character width and the
+difference between hiragana and katakana, so `ｺﾞﾄｳ` and `ごとう` both find `ゴトウ`. Voicing marks and
+small kana count. It doesn't guess at kanji variants or readings: neither `斉藤` nor `さいとう` finds
+`斎藤`. A name is always shown as it was entered.
+
 **A slip** has:
 - `next`, with a `message` and an `action`: `go_to` or `wait_at` a `desk`, `wait_for_back_office`,
   `fetch_documents`, `return_to_reception` or `finished`. `wait_at` names the window with the fewest
@@ -126,6 +131,7 @@ rules in NOTES.md.
 - That each route makes the right change, and replies with what was worked out. Random days of calls,
   corrections, lost documents, deletions and crashes compare the calls, slips and board with a paper
   model's.
+- That a search finds a name however it's typed, and no other name (9).
 - Who may see and do what, including that a token shows only its own slip, and that no refusal
   depends on another household's name (7).
 - That nothing is lost or done twice under races, crashes and disk faults.

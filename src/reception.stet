@@ -42,8 +42,11 @@ fn show_visit(_: Clerk, ticket: Ticket) -> VisitView {
   views.visit_view(state, ticket, error.found(state.visits.get(ticket)))
 }
 
+// A name that fits may be too long in half width, where ゴ is two characters.
+type SoughtName = Text where Name.of(it) is not none or Name.of(name_key(it)) is not none
+
 type PageSize = Int where 1 <= it <= 200
-data Search is http.Query { name: Name?, from: Text = "", limit: PageSize = 50 }
+data Search is http.Query { name: SoughtName?, from: Text = "", limit: PageSize = 50 }
 data Summary is Json { ticket: Ticket, name: Text, opened: Moment, errands_left: Int }
 data Found is Json { visits: List<Summary>, next: Text? }
 

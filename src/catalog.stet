@@ -1,6 +1,9 @@
 // The town's desks, documents and errands. household.stet says who needs which.
 import json { Json }
 
+// A name, a title or a reason, as staff type it.
+pub type ShortText = Text where not it.is_blank() and it.char_count() <= 200
+
 pub table Desk | title: Str {
   residents    | "Window 1: Residents"
   my_number    | "Window 2: My Number"
@@ -72,6 +75,9 @@ pub table ErrandKind     | desk: Desk   | title: Str {
 }
 
 pub ErrandKind is Json
+
+// There's no move without these, so they can't be waived.
+pub fn ErrandKind.is_required(self) -> Bool { self is :file_move_in | :enter_register }
 
 // What an errand needs depends on the household, so it's not a column of ErrandKind.
 pub data Errand { kind: ErrandKind, needs: List<Document>, produces: List<Document> }

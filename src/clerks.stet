@@ -99,7 +99,7 @@ fn mark_missing(staff: Clerk, request: Request, ticket: Ticket, document: OwnDoc
 }
 
 fn find_started(slip: Slip, kind: ErrandKind) -> Size {
-  at = error.found(slip.lines.find_where(line => line.errand.kind == kind))
+  at = visits.find_errand(slip, kind)
   if slip.lines[at].progress is not :started(_) {
     fail error.conflict("That errand isn't under way.", code: "not_started")
   }

@@ -45,9 +45,8 @@ pub fn next(slip: Slip, queued: [Place]) -> Direction {
   }
 
   // They're told that they've finished exactly when no window still needs them.
-  claim (result is :finished) == every line in slip.lines {
-    line.progress is :stamped(_) or line.errand.kind.desk == :back_office
-  }
+  claim (result is :finished)
+    == every line in slip.lines { not line.is_open() or line.errand.kind.desk == :back_office }
 
   // They wait at one of their own queues, and none of the others is shorter.
   claim if result is :wait_at(chosen) {
@@ -57,7 +56,7 @@ pub fn next(slip: Slip, queued: [Place]) -> Direction {
   // Nobody is sent home while some window could serve them with the documents that they have.
   claim if result is :fetch_documents {
     every at, line in slip.lines {
-      line.progress is :stamped(_)
+      not line.is_open()
         or line.errand.kind.desk == :back_office
         or any document: Document { outlook.is_held_up_by(slip, at, document) }
     }

@@ -8,6 +8,7 @@ import server/saved_state
 import ./access
 import ./board
 import ./clerks
+import ./fitting
 import ./privacy
 import ./promises
 import ./reception
@@ -17,6 +18,7 @@ import ./state { database }
 fn add_routes(edit router: http.Router<Text>) {
   reception.add_routes(edit router)
   clerks.add_routes(edit router)
+  fitting.add_routes(edit router)
   residents.add_routes(edit router)
   board.add_routes(edit router)
   router.health("/healthz", () => true)

@@ -8,6 +8,7 @@ import server/scenarios { Reply, anonymous, as_user, kill, start, wait }
 import server/two_worlds
 import ./catalog { Desk, Errand }
 import ./clients { call, column, end_job, front_desk, resident, staff }
+import ./paper_views { SeenSlip }
 import ./random_day
 import ./slip { Mark, Slip }
 import ./state { Name, Visit }
@@ -478,6 +479,166 @@ test "when a call races a change that rules it out, just one of them happens" wi
   })
 }
 
+const solo = `{"origin":"another_town","ages":[40]}`
+const family = `{"origin":"another_town","ages":[35,3]}`
+
+fn having(household: Str, circumstance: Str) -> Text {
+  household.replace("}", ",\"circumstances\":[\"{circumstance}\"]}")
+}
+
+// The household brings what its move-in notice needs, and `also_brought`.
+fn arrive(household: Str, also_brought: [Text] = []) {
+  for_notice: List<Text> = ["photo_id", "moving_out_certificate"]
+  brought = json.encode(for_notice + also_brought)
+  open_visits(1, "\{\"name\":\"Sato\",\"household\":{household},\"brought\":{brought}}")
+}
+
+// Stamps the first two errands of the most senior visit that has them to do.
+fn register() {
+  for desk in ["residents", "back_office"] {
+    expect end_job("aoki", call("aoki", desk), "stamp").status() == 200
+  }
+}
+
+const not_needed = `{"reason":"Not needed"}`
+const none_needed = `{"reason":"None are needed","with_dependents":true}`
+
+fn waive(clerk: Str, errand: Str, body: Str = not_needed) -> Reply {
+  staff(clerk).put("/visits/1/errands/{errand}/waiver", body)
+}
+
+fn correct(household: Str) -> Reply { staff("aoki").put("/visits/1/household", household) }
+
+fn first_slip() -> Reply { front_desk().get("/visits/1") }
+
+fn errands_with(slip: Reply, status: Str) -> List<Text> {
+  errands = json.decode<SeenSlip>(slip.body).errands
+  errands.filter(errand => errand.status == status).map(errand => errand.errand)
+}
+
+// The request gets a 409 with this code, and leaves the first slip as it was.
+fn expect_refused(code: Str, request: fn() -> Reply) {
+  before = first_slip()
+  reply = request()
+  expect reply.status() == 409 and reply.text_at("error") == code
+  expect first_slip().body == before.body
+}
+
+test "a civil servant finishes without the child allowance" with scenarios {
+  with_server(() => {
+    arrive(family, ["employer_insurance"])
+    expect after_all_work().json_at("errands.3.blocked_by") == `["bank_details"]`
+
+    waived = waive("baba", "claim_child_allowance", `{"reason":"Paid by the employer"}`)
+    expect waived.status() == 200 and errands_with(waived, "waived") == ["claim_child_allowance"]
+    expect waived.text_at("errands.3.waiver.clerk") == "baba"
+    expect waived.text_at("errands.3.waiver.reason") == "Paid by the employer"
+    expect waived.text_at("errands.3.waiver.at") >= waived.text_at("opened")
+    expect waived.json_at("errands.3.blocked_by") == "[]"
+    expect not waived.json_at("errands.3").contains("stamp")
+    expect waived.text_at("next.action") == "finished"
+    expect waived.int_at("missing.size") == 0 and waived.int_at("bring_again.size") == 0
+    expect column(front_desk().get("/visits"), "visits", "errands_left") == ["0"]
+    expect resident("sato", 1).get("/slip").body == waived.body
+    expect waive("aoki", "claim_child_allowance").body == waived.body
+
+    expect staff("aoki").put("/visits/1/documents/bank_details", "").status() == 200
+    expect call("aoki", "children").status() == 204
+    expect_refused(
+      "not_started",
+      () => staff("baba").post("/visits/1/errands/claim_child_allowance/stamp", ""),
+    )
+  })
+}
+
+const insurance_errands: List<Text> = [
+  "join_insurance", "prepare_insurance", "collect_insurance", "get_child_medical_card",
+]
+
+fn call_uninsured_family() {
+  arrive(having(family, "no_employer_insurance"), ["pension_number", "bank_details"])
+  register()
+  expect call("aoki", "insurance").text_at("errand") == "join_insurance"
+}
+
+test "an errand that others wait for is only waived along with them" with scenarios {
+  with_server(() => {
+    call_uninsured_family()
+    expect_refused("errand_under_way", () => waive(each("baba", "rei"), "join_insurance"))
+    expect_refused("needed_by_others", () => waive("aoki", "join_insurance"))
+    expect waive("aoki", "join_insurance").text_at("message")
+      == "What that errand would issue is needed by {insurance_errands[1..].join(", ")}."
+    expect staff("aoki").get("/work").text_at("errand") == "join_insurance"
+
+    waived = waive("aoki", "join_insurance", none_needed)
+    expect errands_with(waived, "waived") == insurance_errands
+    for at in [3, 4, 8] {
+      expect waived.json_at("errands.{at}.waiver") == waived.json_at("errands.2.waiver")
+    }
+
+    expect staff("aoki").get("/work").status() == 204
+    expect errands_with(waived, "ready") == ["join_pension", "check_income"]
+    expect waived.int_at("missing.size") == 0
+    expect column(waived, "bring_again", "document") == ["pension_number", "bank_details"]
+  })
+}
+
+test "a waiver leaves alone what its errand waits for, and earlier waivers" with scenarios {
+  with_server(() => {
+    call_uninsured_family()
+    first = waive("baba", "collect_insurance")
+    second = waive("chiba", "prepare_insurance", none_needed)
+    expect errands_with(second, "waived") == insurance_errands[1..]
+    expect second.json_at("errands.4") == first.json_at("errands.4")
+    expect errands_with(second, "in_progress") == ["join_insurance"]
+    expect errands_with(waive("aoki", "join_insurance"), "waived") == insurance_errands
+  })
+}
+
+test "a required or stamped errand can't be waived, nor one that the slip lacks" with scenarios {
+  with_server(() => {
+    arrive(family)
+    expect_refused("required_errand", () => waive("aoki", "enter_register", none_needed))
+    register()
+    expect_refused("required_errand", () => waive("aoki", "file_move_in"))
+    expect end_job("aoki", call("aoki", "back_office"), "stamp").status() == 200
+    expect_refused("already_stamped", () => waive("aoki", "check_income"))
+    expect waive("aoki", "register_dog").status() == 404
+    expect waive("aoki", "buy_stamps").status() == 404
+    for reason in ["", " \u{3000}", "理".repeat(201)] {
+      body = json.object().put("reason", reason).finish()
+      expect waive("aoki", "claim_child_allowance", body).status() == 400
+    }
+
+    longest = json.object().put("reason", "理".repeat(200)).finish()
+    expect waive("aoki", "claim_child_allowance", longest).status() == 200
+  })
+}
+
+test "a correction keeps the waivers of the errands that the household still has" with scenarios {
+  with_server(() => {
+    call_uninsured_family()
+    waived = waive("aoki", "join_insurance", none_needed)
+    expect correct(having(family, "no_employer_insurance")).body == waived.body
+
+    corrected = correct(family)
+    expect column(corrected, "errands", "status") == ["done", "done", "ready", "pending", "waived"]
+    expect corrected.text_at("errands.4.errand") == "get_child_medical_card"
+    expect corrected.json_at("errands.4.needs") == `["resident_record","employer_insurance"]`
+    expect corrected.json_at("errands.4.waiver") == waived.json_at("errands.8.waiver")
+    expect errands_with(correct(having(family, "no_employer_insurance")), "waived")
+      == ["get_child_medical_card"]
+  })
+}
+
+test "a correction can't add an errand that waits for a waived one" with scenarios {
+  with_server(() => {
+    arrive(having(solo, "no_employer_insurance"))
+    expect waive("aoki", "join_insurance", none_needed).status() == 200
+    expect_refused("never_issued", () => correct(having(family, "no_employer_insurance")))
+  })
+}
+
 test "reception finds a visit by name, or by paging back" with scenarios {
   with_server(() => {
     for name in ["Sato\u{3000}Hana", "Ito", "Kato"] {
@@ -583,6 +744,7 @@ test "a token shows one resident's slip, until it's replaced" with scenarios {
       expect second.post("/visits/2/errands/file_move_in/{action}", "").status() == 403
     }
 
+    expect second.put("/visits/2/errands/register_dog/waiver", not_needed).status() == 403
     expect anonymous().get("/slip").status() == 401
     expect front_desk().get("/slip").status() == 403
 
@@ -645,6 +807,7 @@ fn set_up_customer(name: Str) -> Customer {
     "/visits/{ticket}/household",
     `{"origin":"abroad","ages":[30,8],"circumstances":["has_dog"]}`,
   )
+  _ = front_desk().put("/visits/{ticket}/errands/check_income/waiver", none_needed)
   Customer {
     people: [customer],
     staff: [front_desk(), staff("aoki")],

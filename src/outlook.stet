@@ -4,13 +4,13 @@ import ./catalog { Document }
 import ./slip { Line, Slip }
 import ./soundness { is_sound }
 
-// Whether the errand at `at` is unfinished and needs `document`, itself or through other unfinished
+// Whether the errand at `at` is open and needs `document`, itself or through other open
 // errands. An errand always comes after those that it waits for, as soundness.stet shows.
 pub spec fn relies_on(lines: [Line], at: Int, document: Document) -> Bool {
   decreases max(at, 0)
 
   line = lines.get(at) else return false
-  line.progress is not :stamped(_)
+  line.is_open()
     and (line.errand.needs.has(document) or any earlier in 0..at {
       (any need in line.errand.needs { lines[earlier].errand.produces.has(need) })
         and relies_on(lines, earlier, document)
@@ -25,7 +25,7 @@ fn depends_on(lines: [Line], at: Size, document: Document) -> Bool {
   require at < lines.size
   claim result == relies_on(lines, at, document)
 
-  if lines[at].is_stamped() { return false }
+  if not lines[at].is_open() { return false }
   needs = lines[at].errand.needs
   if needs.has(document) { return true }
   for earlier in 0..at {
@@ -38,7 +38,21 @@ fn depends_on(lines: [Line], at: Size, document: Document) -> Bool {
   false
 }
 
-// The household's own documents that its unfinished errands need.
+// The positions of the open errands that need what the one at `at` would issue, directly or through
+// other errands.
+pub fn dependents(lines: [Line], at: Size) -> List<Size> {
+  require at < lines.size
+  claim every other: Size {
+    result.has(other)
+      == any document in lines[at].errand.produces { relies_on(lines, other, document) }
+  }
+
+  List.filled_by(lines.size, other => Size(other)).filter(other => {
+    lines[at].errand.produces.any(document => depends_on(lines, other, document))
+  })
+}
+
+// The household's own documents that its open errands need.
 pub data ReturnList { missing: List<Document>, bring_again: List<Document> }
 
 pub fn return_list(slip: Slip) -> ReturnList {
@@ -52,7 +66,7 @@ pub fn return_list(slip: Slip) -> ReturnList {
 
   needed = Document.all.filter(document => {
     not document.is_issued
-      and slip.lines.any(line => not line.is_stamped() and line.errand.needs.has(document))
+      and slip.lines.any(line => line.is_open() and line.errand.needs.has(document))
   })
 
   ReturnList {
@@ -62,9 +76,8 @@ pub fn return_list(slip: Slip) -> ReturnList {
 }
 
 spec fn is_still_needed(slip: Slip, document: Document) -> Bool {
-  not document.is_issued and any line in slip.lines {
-    line.progress is not :stamped(_) and line.errand.needs.has(document)
-  }
+  not document.is_issued
+    and any line in slip.lines { line.is_open() and line.errand.needs.has(document) }
 }
 
 // The missing documents without which the errand at `at` can't be done.
@@ -80,9 +93,7 @@ proof fn some_errand_needs_it(lines: [Line], count: Int) {
   claim every at in 0..count {
     every document: Document {
       if relies_on(lines, at, document) {
-        any line in lines {
-          line.progress is not :stamped(_) and line.errand.needs.has(document)
-        }
+        any line in lines { line.is_open() and line.errand.needs.has(document) }
       }
     }
   }
@@ -91,13 +102,14 @@ proof fn some_errand_needs_it(lines: [Line], count: Int) {
 }
 
 // A `pending` errand only waits for other errands. A `blocked` one waits for a missing document.
-pub type Status = blocked | pending | ready | in_progress | done
+pub type Status = blocked | pending | ready | in_progress | done | waived
 pub Status is Json
 
 pub fn status(slip: Slip, at: Size) -> Status {
   require at < slip.lines.size
   claim match result {
     :done => slip.lines[at].progress is :stamped(_)
+    :waived => slip.lines[at].progress is :waived(_)
     :in_progress => slip.lines[at].progress is :started(_)
     :ready | :pending | :blocked => slip.lines[at].progress is :waiting
   }
@@ -113,6 +125,7 @@ pub fn status(slip: Slip, at: Size) -> Status {
   line = slip.lines[at]
   match line.progress {
     :stamped(_) => :done
+    :waived(_) => :waived
     :started(_) => :in_progress
     :waiting if line.errand.needs.all(document => slip.has(document)) => :ready
     :waiting if blockers(slip, at).is_empty() => :pending
@@ -120,15 +133,14 @@ pub fn status(slip: Slip, at: Size) -> Status {
   }
 }
 
-// If one of the first `count` errands is unfinished and no missing document holds it up, then some
+// If one of the first `count` errands is open and no missing document holds it up, then some
 // errand is under way or has all of its documents.
 pub proof fn something_can_move(slip: Slip, count: Int) {
   require count <= slip.lines.size
   claim every at in 0..count {
-    if is_sound(slip.lines) and slip.lines[at].progress is not :stamped(_) {
+    if is_sound(slip.lines) and slip.lines[at].is_open() {
       (any document: Document { is_held_up_by(slip, at, document) }) or any line in slip.lines {
-        line.progress is not :stamped(_)
-          and every document in line.errand.needs { slip.has(document) }
+        line.is_open() and every document in line.errand.needs { slip.has(document) }
       }
     }
   }

@@ -9,7 +9,7 @@ import ./soundness { is_sound }
 spec fn lacks_nothing(slip: Slip) -> Bool {
   slip.is_present and every line in slip.lines {
     every document in line.errand.needs {
-      line.progress is :stamped(_) or document.is_issued or slip.has(document)
+      not line.is_open() or document.is_issued or slip.has(document)
     }
   }
 }
@@ -30,18 +30,19 @@ pub fn the_list_is_enough(edit slip: Slip, bag: [OwnDocument]) -> ProofOnly<Bool
 
 // That stays true whichever errand is then started, released or stamped.
 pub proof fn work_uses_nothing_up(before: Slip, after: Slip, at: Size, progress: Progress) {
-  require at < before.lines.size and before.lines[at].progress is not :stamped(_)
+  require at < before.lines.size and before.lines[at].is_open()
   require lacks_nothing(before), only_moves(before, after, at, progress)
   claim lacks_nothing(after)
 }
 
-// So they're never stuck: until all is stamped, some errand is under way or can be called.
+// So they're never stuck: until all is stamped or waived, some errand is under way or can be
+// called.
 pub proof fn nobody_who_lacks_nothing_is_stuck(slip: Slip) {
   require is_sound(slip.lines), lacks_nothing(slip)
-  claim (every line in slip.lines { line.progress is :stamped(_) })
+  claim (every line in slip.lines { not line.is_open() })
     or any line in slip.lines { line.progress is :started(_) or slip.can_start(line) }
 
-  if slip.lines.find_where(line => line.progress is not :stamped(_)) is some(first) {
+  if slip.lines.find_where(line => line.is_open()) is some(first) {
     prove every document in slip.lines[first].errand.needs { slip.has(document) }
   }
 }

@@ -65,14 +65,14 @@ fn list_visits(_: Clerk, request: Request, search: Search) -> Found {
 }
 
 fn summarize(ticket: Ticket, visit: Visit) -> Summary? {
-  errands_left = visit.slip.lines.count(line => not line.is_stamped())
+  errands_left = visit.slip.lines.count(line => line.is_open())
   Summary { ticket, name: visit.name, opened: visit.opened, errands_left }
 }
 
 fn delete_visit(staff: Reception, request: Request, ticket: Ticket) -> Response {
   database.write(request, staff.caller, (state, _) => {
     visit = error.found(state.visits.get(ticket))
-    if visit.slip.lines.any(line => line.progress is :started(_)) { fail errand_under_way() }
+    if visit.slip.lines.any(line => line.progress is :started(_)) { fail visits.errand_under_way() }
     state.visits.remove(ticket)
     http.empty(204)
   })
@@ -87,21 +87,8 @@ fn correct_household(
   household: Household,
 ) -> Response {
   database.write(request, staff.caller, (state, _) => {
-    visits.edit_slip(edit state, ticket, slip => {
-      match slip.replan(household.errands()) {
-        :done => {}
-        :errand_under_way => fail errand_under_way()
-        :outdated_slip => fail error.conflict(
-          "That needs a document that this slip's stamps didn't issue.",
-          code: "outdated_slip",
-        )
-      }
-    })
+    visits.edit_slip(edit state, ticket, slip => visits.check(slip.replan(household.errands())))
   })
-}
-
-fn errand_under_way() -> error.Error {
-  error.conflict("An errand has to be stamped or released first.", code: "errand_under_way")
 }
 
 // A resident may tell any window that they're going home.

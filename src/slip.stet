@@ -1,12 +1,15 @@
 // One household's routing slip: its errands, how far each has got, and which documents exist.
 import server/store
-import ./catalog { Desk, Document, Errand, OwnDocument }
+import ./catalog { Desk, Document, Errand, ErrandKind, OwnDocument, ShortText }
+import ./outlook
 import ./soundness { is_sound, is_sound_plan }
 
 // Who did something, and when.
 pub data Mark { clerk: Text, at: Moment }
 
-pub type Progress = waiting | started(Mark) | stamped(Mark)
+pub data Waiver { mark: Mark, reason: ShortText }
+
+pub type Progress = waiting | started(Mark) | stamped(Mark) | waived(Waiver)
 
 pub data Line { errand: Errand, progress: Progress }
 
@@ -22,7 +25,16 @@ pub spec fn Line.is_under_way_at(self, desk: Desk) -> Bool {
 
 pub fn Line.is_stamped(self) -> Bool { @progress is :stamped(_) }
 
-pub fn Line.needs_resident(self) -> Bool { @errand.kind.desk.is_window() and not @is_stamped() }
+// Whether the errand still has to be finished.
+pub fn Line.is_open(self) -> Bool {
+  claim result == (@progress is not :stamped(_) and @progress is not :waived(_))
+
+  @progress is :waiting | :started(_)
+}
+
+pub fn Line.is_begun(self) -> Bool { @progress is :started(_) | :stamped(_) }
+
+pub fn Line.needs_resident(self) -> Bool { @errand.kind.desk.is_window() and @is_open() }
 
 pub fn Line.is_held_by(self, clerk: Str) -> Bool {
   @progress is :started(mark) and mark.clerk == clerk
@@ -199,13 +211,50 @@ pub fn Slip.set_brought(edit self, brought: [OwnDocument]) -> Bool {
   has_enough
 }
 
-pub type Replanned =
+// What came of a change to a slip's errands. All but `done` leave the slip as it was.
+pub type Outcome =
   | done
-  | errand_under_way  // The new plan would change or drop it.
+  | errand_under_way  // The change would alter or drop it.
   | outdated_slip     // The plan needs a document that a stamp from an older catalog didn't issue.
+  | never_issued      // An open errand would need a document that no unwaived errand produces.
+  | required_errand
+  | already_stamped
+  | needed_by_others(List<ErrandKind>)
 
-// Replaces the waiting errands with those of `errands` that haven't been started.
-pub fn Slip.replan(edit self, errands: [Errand]) -> Replanned {
+// Waives the errand at `at`, and with it any that wait for it, if that's allowed.
+pub fn Slip.waive(edit self, at: Size, waiver: Waiver, with_dependents: Bool) -> Outcome {
+  require at < @lines.size
+  claim @brought == old @brought and @is_present == old @is_present
+  claim result is :done or @lines == old @lines
+  claim if is_sound(old @lines) { is_sound(@lines) }
+
+  if @lines[at].errand.kind.is_required() { return :required_errand }
+  match @lines[at].progress {
+    :waived(_) => return :done
+    :stamped(_) => return :already_stamped
+    :started(mark) => if mark.clerk != waiver.mark.clerk { return :errand_under_way }
+    :waiting => {}
+  }
+
+  dependents = outlook.dependents(@lines, at)
+  if not dependents.is_empty() and not with_dependents {
+    return :needed_by_others(dependents.map(other => @lines[other].errand.kind))
+  }
+
+  @lines = List.filled_by(@lines.size, other => {
+    line = @lines[other]
+    if other == at or dependents.has(other) {
+      Line { ..line, progress: :waived(waiver) }
+    } else {
+      line
+    }
+  })
+
+  :done
+}
+
+// Replaces the errands that haven't been begun with the rest of `errands`, and keeps their waivers.
+pub fn Slip.replan(edit self, errands: [Errand]) -> Outcome {
   claim @brought == old @brought and @is_present == old @is_present
   claim result is :done or @lines == old @lines
   claim if is_sound(old @lines) and is_sound_plan(errands) { is_sound(@lines) }
@@ -218,24 +267,29 @@ pub fn Slip.replan(edit self, errands: [Errand]) -> Replanned {
   // Whichever release made the slip, nobody is left waiting for a document that will never come.
   claim if result is :done and is_sound_plan(errands) { soundness.can_be_finished(@lines) }
 
-  // Every errand that's now needed is waiting, with its new needs, unless it had been started.
+  // Every errand that's now needed is on the slip with its new needs, unless it had been begun.
   claim if result is :done {
     every errand in errands {
-      @lines.has(Line { errand, progress: :waiting }) or any earlier in old @lines {
-        earlier.errand.kind == errand.kind and earlier.progress is not :waiting
-      }
+      (any line in @lines { line.errand == errand and not line.is_begun() })
+        or any earlier in old @lines { earlier.errand.kind == errand.kind and earlier.is_begun() }
     }
   }
 
-  // Nothing else is left waiting, and no stamp or call is made up.
+  // Nothing else is left waiting or waived, and no stamp, call or waiver is made up.
   claim if result is :done {
     every line in @lines {
-      if line.progress is :waiting { errands.has(line.errand) } else { (old @lines).has(line) }
+      if line.is_begun() { (old @lines).has(line) } else { errands.has(line.errand) }
     }
   }
 
-  // No work is lost, and none has to be done again.
-  claim every line in old @lines { line.progress is :waiting or @lines.has(line) }
+  claim every line in @lines {
+    line.progress is :waiting or any earlier in old @lines {
+      earlier.errand.kind == line.errand.kind and earlier.progress == line.progress
+    }
+  }
+
+  // No work is lost, and none has to be done again. Nor does an errand that was waived.
+  claim every line in old @lines { not line.is_begun() or @lines.has(line) }
   claim if result is :done {
     every line in @lines {
       every earlier in old @lines {
@@ -250,9 +304,9 @@ pub fn Slip.replan(edit self, errands: [Errand]) -> Replanned {
     return :errand_under_way
   }
 
-  kept = @lines.filter(line => line.progress is not :waiting)
+  kept = @lines.filter(line => line.is_begun())
   to_do = errands.filter(errand => kept.all(line => line.errand.kind != errand.kind))
-  lines = kept + to_do.map(errand => Line { errand, progress: :waiting })
+  lines = kept + to_do.map(errand => Line { errand, progress: @waived_or_waiting(errand.kind) })
   prove if is_sound(@lines) and is_sound_plan(errands) { is_sound(lines) } by {
     soundness.correction_is_sound(self, errands, lines)
   }
@@ -261,8 +315,22 @@ pub fn Slip.replan(edit self, errands: [Errand]) -> Replanned {
     return :outdated_slip
   }
 
+  if strands_an_errand(lines) { return :never_issued }
   @lines = lines
   :done
+}
+
+pub fn Slip.waived_or_waiting(self, kind: ErrandKind) -> Progress {
+  waived = @lines.first_where(line => line.errand.kind == kind and line.progress is :waived(_))
+  waived?.progress else :waiting
+}
+
+// Whether an open errand needs an issued document that no unwaived errand produces.
+fn strands_an_errand(lines: [Line]) -> Bool {
+  unwaived = lines.filter(line => line.progress is not :waived(_))
+  lines.any(line => {
+    line.is_open() and line.errand.needs.any(document => lacks_source(unwaived, document))
+  })
 }
 
 fn lacks_source(lines: [Line], document: Document) -> Bool {

@@ -64,13 +64,16 @@ spec fn has_no_repeats(lines: [Line]) -> Bool {
 spec fn has_every_issuer(lines: [Line]) -> Bool {
   every line in lines {
     every document in line.errand.needs {
-      if document.is_issued and line.progress is not :stamped(_) {
-        any other in lines { issuer(document) == other.errand.kind }
+      if document.is_issued and line.is_open() {
+        any other in lines {
+          issuer(document) == other.errand.kind and other.progress is not :waived(_)
+        }
       }
     }
   }
 }
 
+// This covers waived errands too, since they may be restored.
 spec fn is_in_order(lines: [Line]) -> Bool {
   every at, line in lines {
     every later in at..lines.size {
@@ -81,14 +84,16 @@ spec fn is_in_order(lines: [Line]) -> Bool {
   }
 }
 
-// Whatever the town has to issue for an unfinished errand comes from one that's stamped or earlier.
-// Unlike `is_sound`, this goes by the slip alone, so it can hold of one from an earlier catalog.
+// Whatever the town has to issue for an open errand comes from one that's stamped, or is open and
+// earlier. Unlike `is_sound`, this goes by the slip alone, so it can hold of one from an earlier
+// catalog.
 pub spec fn can_be_finished(lines: [Line]) -> Bool {
   every at, line in lines {
     every document in line.errand.needs {
-      if document.is_issued and line.progress is not :stamped(_) {
+      if document.is_issued and line.is_open() {
         any source, other in lines {
-          other.errand.produces.has(document) and (source < at or other.progress is :stamped(_))
+          other.errand.produces.has(document)
+            and (other.progress is :stamped(_) or (other.is_open() and source < at))
         }
       }
     }

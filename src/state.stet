@@ -1,7 +1,7 @@
 // The stored data, and the rules that every change to it has to pass.
 import server/saved_state { Tx }
 import server/store
-import ./catalog { Desk }
+import ./catalog { Desk, ShortText }
 import ./names { name_key }
 import ./slip { Slip }
 import ./soundness
@@ -10,7 +10,7 @@ import ./soundness
 // one is more senior.
 pub type Ticket = Int
 
-pub type Name = Text where not it.is_blank() and it.char_count() <= 200
+pub type Name = ShortText
 
 pub data Visit { name: Name, opened: Moment, slip: Slip, token_hash: Text? = none }
 

@@ -6,7 +6,7 @@ import ./catalog { Desk, Document, Errand, ErrandKind }
 import ./directions { Direction, Place }
 import ./outlook { Status }
 import ./queue { Job }
-import ./slip { Mark, Slip }
+import ./slip { Mark, Slip, Waiver }
 import ./state { State, Ticket, Visit }
 
 pub data DocumentView is Json { document: Document, title: Text }
@@ -51,11 +51,18 @@ pub data LineView is Json {
   blocked_by: List<Document>,
   started: MarkView?,
   stamp: MarkView?,
+  waiver: WaiverView?,
 }
 
 pub data MarkView is Json { clerk: Text, at: Moment }
 
 fn mark_view(mark: Mark) -> MarkView { MarkView { clerk: mark.clerk, at: mark.at } }
+
+pub data WaiverView is Json { clerk: Text, at: Moment, reason: Text }
+
+fn waiver_view(waiver: Waiver) -> WaiverView {
+  WaiverView { clerk: waiver.mark.clerk, at: waiver.mark.at, reason: waiver.reason }
+}
 
 fn line_view(slip: Slip, at: Size) -> LineView {
   line = slip.lines[at]
@@ -65,6 +72,7 @@ fn line_view(slip: Slip, at: Size) -> LineView {
     blocked_by: outlook.blockers(slip, at),
     started: if line.progress is :started(mark) { mark_view(mark) } else { none },
     stamp: if line.progress is :stamped(mark) { mark_view(mark) } else { none },
+    waiver: if line.progress is :waived(waiver) { waiver_view(waiver) } else { none },
   }
 }
 

@@ -1,8 +1,8 @@
 // How routes change a slip, and what they reply when it refuses.
 import error
 import server/http { Response }
-import ./catalog { OwnDocument }
-import ./slip { Slip }
+import ./catalog { ErrandKind, OwnDocument }
+import ./slip { Outcome, Slip }
 import ./state { State, Ticket }
 import ./views
 
@@ -18,6 +18,10 @@ pub fn edit_slip(
   http.json_of(200, views.visit_view(state, ticket, visit))
 }
 
+pub fn find_errand(slip: Slip, kind: ErrandKind) -> Size {
+  error.found(slip.lines.find_where(line => line.errand.kind == kind))
+}
+
 pub fn leave(edit slip: Slip) {
   if not slip.leave() {
     fail error.conflict("A window has called this resident.", code: "at_window")
@@ -28,4 +32,39 @@ pub fn set_brought(edit slip: Slip, brought: [OwnDocument]) {
   if not slip.set_brought(brought) {
     fail error.conflict("An errand that's under way needs that document.", code: "document_in_use")
   }
+}
+
+// Fails with a 409 unless the change was made.
+pub fn check(outcome: Outcome) {
+  claim succeeds == (outcome is :done)
+
+  match outcome {
+    :done => {}
+    :errand_under_way => fail errand_under_way()
+    :outdated_slip => fail error.conflict(
+      "That needs a document that this slip's stamps didn't issue.",
+      code: "outdated_slip",
+    )
+    :never_issued => fail error.conflict(
+      "That would leave an errand waiting for a document that no errand on this slip will issue.",
+      code: "never_issued",
+    )
+    :required_errand =>
+      fail error.conflict("Every household has to do that errand.", code: "required_errand")
+    :already_stamped => fail error.conflict("That errand is stamped.", code: "already_stamped")
+    :needed_by_others(others) => fail needed_by(others)
+  }
+}
+
+pub fn errand_under_way() -> error.Error {
+  error.conflict("An errand has to be stamped or released first.", code: "errand_under_way")
+}
+
+fn needed_by(others: [ErrandKind]) -> error.Error {
+  var message: error.Sentence = "What that errand would issue is needed by"
+  for at, kind in others {
+    message = if at == 0 { "{message} {kind}" } else { "{message}, {kind}" }
+  }
+
+  error.conflict("{message}.", code: "needed_by_others")
 }

@@ -10,6 +10,7 @@ import ./visits
 
 pub fn add_routes(edit router: http.Router<Text>) {
   router.write("PUT /visits/:ticket/errands/:errand/waiver", waive)
+  router.write("DELETE /visits/:ticket/errands/:errand/waiver", restore)
 }
 
 data NewWaiver is Json { reason: ShortText, with_dependents: Bool = false }
@@ -26,6 +27,15 @@ fn waive(
       at = visits.find_errand(slip, errand)
       waiver = Waiver { mark: Mark { clerk: tx.user_id, at: tx.now }, reason: new.reason }
       visits.check(slip.waive(at, waiver, new.with_dependents))
+    })
+  })
+}
+
+fn restore(staff: Clerk, request: Request, ticket: Ticket, errand: ErrandKind) -> Response {
+  database.write(request, staff.caller, (state, _) => {
+    visits.edit_slip(edit state, ticket, slip => {
+      at = visits.find_errand(slip, errand)
+      visits.check(slip.restore(at))
     })
   })
 }

@@ -507,6 +507,8 @@ fn waive(clerk: Str, errand: Str, body: Str = not_needed) -> Reply {
   staff(clerk).put("/visits/1/errands/{errand}/waiver", body)
 }
 
+fn restore(errand: Str) -> Reply { staff("chiba").delete("/visits/1/errands/{errand}/waiver") }
+
 fn correct(household: Str) -> Reply { staff("aoki").put("/visits/1/household", household) }
 
 fn first_slip() -> Reply { front_desk().get("/visits/1") }
@@ -548,6 +550,10 @@ test "a civil servant finishes without the child allowance" with scenarios {
       "not_started",
       () => staff("baba").post("/visits/1/errands/claim_child_allowance/stamp", ""),
     )
+
+    restored = restore("claim_child_allowance")
+    expect restored.text_at("errands.3.status") == "ready" and not restored.contains("waiver")
+    expect call("aoki", "children").text_at("errand") == "claim_child_allowance"
   })
 }
 
@@ -628,6 +634,35 @@ test "a correction keeps the waivers of the errands that the household still has
     expect corrected.json_at("errands.4.waiver") == waived.json_at("errands.8.waiver")
     expect errands_with(correct(having(family, "no_employer_insurance")), "waived")
       == ["get_child_medical_card"]
+  })
+}
+
+test "an errand is restored by itself, once those that it waits for are" with scenarios {
+  with_server(() => {
+    call_uninsured_family()
+    _ = waive("aoki", "join_insurance", none_needed)
+    expect_refused("never_issued", () => restore("collect_insurance"))
+    expect errands_with(correct(having(family, "no_employer_insurance")), "waived")
+      == insurance_errands
+
+    restored = restore("join_insurance")
+    expect restored.text_at("errands.2.status") == "ready"
+    expect errands_with(restored, "waived") == insurance_errands[1..]
+    expect_refused("never_issued", () => restore("collect_insurance"))
+
+    expect errands_with(correct(family), "waived") == ["get_child_medical_card"]
+    expect restore("join_insurance").status() == 404
+    blocked = restore("get_child_medical_card")
+    expect errands_with(blocked, "blocked") == ["get_child_medical_card"]
+    expect blocked.json_at("errands.4.blocked_by") == `["employer_insurance"]`
+  })
+}
+
+test "restoring an errand that isn't waived changes nothing" with scenarios {
+  with_server(() => {
+    call_uninsured_family()
+    before = first_slip()
+    for errand in column(before, "errands", "errand") { expect restore(errand).body == before.body }
   })
 }
 
@@ -745,6 +780,7 @@ test "a token shows one resident's slip, until it's replaced" with scenarios {
     }
 
     expect second.put("/visits/2/errands/register_dog/waiver", not_needed).status() == 403
+    expect second.delete("/visits/2/errands/register_dog/waiver").status() == 403
     expect anonymous().get("/slip").status() == 401
     expect front_desk().get("/slip").status() == 403
 
@@ -808,6 +844,8 @@ fn set_up_customer(name: Str) -> Customer {
     `{"origin":"abroad","ages":[30,8],"circumstances":["has_dog"]}`,
   )
   _ = front_desk().put("/visits/{ticket}/errands/check_income/waiver", none_needed)
+  _ = front_desk().delete("/visits/{ticket}/errands/check_income/waiver")
+  _ = front_desk().put("/visits/{ticket}/errands/check_income/waiver", not_needed)
   Customer {
     people: [customer],
     staff: [front_desk(), staff("aoki")],

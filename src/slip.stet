@@ -253,6 +253,26 @@ pub fn Slip.waive(edit self, at: Size, waiver: Waiver, with_dependents: Bool) ->
   :done
 }
 
+// Puts a waived errand back to waiting, and leaves any other alone.
+pub fn Slip.restore(edit self, at: Size) -> Outcome {
+  require at < @lines.size
+  claim @brought == old @brought and @is_present == old @is_present
+  claim if result is :done and (old @lines)[at].progress is :waived(_) {
+    only_moves(old self, self, at, :waiting)
+  } else {
+    @lines == old @lines
+  }
+
+  claim if is_sound(old @lines) { is_sound(@lines) }
+
+  if @lines[at].progress is not :waived(_) { return :done }
+  var lines = copy @lines
+  lines[at].progress = :waiting
+  if strands_an_errand(lines) { return :never_issued }
+  @lines = lines
+  :done
+}
+
 // Replaces the errands that haven't been begun with the rest of `errands`, and keeps their waivers.
 pub fn Slip.replan(edit self, errands: [Errand]) -> Outcome {
   claim @brought == old @brought and @is_present == old @is_present

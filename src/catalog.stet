@@ -22,38 +22,38 @@ pub fn Desk.is_window(self) -> Bool { self is not :back_office }
 
 // The town issues a document by finishing an errand, and keeps it on file for the rest of the
 // visit. The household has to bring the others.
-pub table Document       | is_issued: Bool | title: Str {
-  photo_id               | false           | "Photo ID (本人確認書類)"
-  moving_out_certificate | false           | "Moving-out certificate from your last town (転出証明書)"
-  passports              | false           | "Everyone's passport, showing the date of entry (パスポート)"
-  my_number_cards        | false           | "Everyone's My Number card (マイナンバーカード)"
-  seal                   | false           | "The seal to be registered (登録する印鑑)"
-  pension_number         | false           | "Basic pension number notice (基礎年金番号通知書)"
-  employer_insurance     | false           | "Proof of your employer's health insurance (健康保険の資格情報)"
-  bank_details           | false           | "Bankbook or cash card (通帳・キャッシュカード)"
-  proof_of_pregnancy     | false           | "Maternity handbook or doctor's note (母子健康手帳・妊娠の証明)"
-  school_certificate     | false           | "Certificate of enrollment from the last school (在学証明書)"
-  dog_papers             | false           | "Dog license tag or import certificate (犬の鑑札・輸入検疫証明書)"
-  accepted_notice        | true            | "Accepted move-in notice (転入届)"
-  resident_record        | true            | "Resident record (住民票)"
-  residence_certificate  | true            | "Certificate of residence (住民票の写し)"
-  seal_card              | true            | "Seal registration card (印鑑登録証)"
-  insurance_application  | true            | "Accepted health insurance application (国民健康保険加入届)"
-  insurance_certificate  | true            | "National health insurance certificate (資格確認書)"
-  income_statement       | true            | "Income statement (所得情報)"
-  child_medical_card     | true            | "Child medical care card (子ども医療証)"
-  checkup_vouchers       | true            | "Prenatal checkup vouchers (妊婦健診受診票)"
-  school_assignment      | true            | "School assignment (就学校の指定)"
-  admission_notice       | true            | "School admission notice (転入学通知書)"
-  care_insurance_card    | true            | "Long-term care insurance card (介護保険被保険者証)"
+pub table CatalogDocument | is_issued: Bool | title: Str {
+  photo_id                | false           | "Photo ID (本人確認書類)"
+  moving_out_certificate  | false           | "Moving-out certificate from your last town (転出証明書)"
+  passports               | false           | "Everyone's passport, showing the date of entry (パスポート)"
+  my_number_cards         | false           | "Everyone's My Number card (マイナンバーカード)"
+  seal                    | false           | "The seal to be registered (登録する印鑑)"
+  pension_number          | false           | "Basic pension number notice (基礎年金番号通知書)"
+  employer_insurance      | false           | "Proof of your employer's health insurance (健康保険の資格情報)"
+  bank_details            | false           | "Bankbook or cash card (通帳・キャッシュカード)"
+  proof_of_pregnancy      | false           | "Maternity handbook or doctor's note (母子健康手帳・妊娠の証明)"
+  school_certificate      | false           | "Certificate of enrollment from the last school (在学証明書)"
+  dog_papers              | false           | "Dog license tag or import certificate (犬の鑑札・輸入検疫証明書)"
+  accepted_notice         | true            | "Accepted move-in notice (転入届)"
+  resident_record         | true            | "Resident record (住民票)"
+  residence_certificate   | true            | "Certificate of residence (住民票の写し)"
+  seal_card               | true            | "Seal registration card (印鑑登録証)"
+  insurance_application   | true            | "Accepted health insurance application (国民健康保険加入届)"
+  insurance_certificate   | true            | "National health insurance certificate (資格確認書)"
+  income_statement        | true            | "Income statement (所得情報)"
+  child_medical_card      | true            | "Child medical care card (子ども医療証)"
+  checkup_vouchers        | true            | "Prenatal checkup vouchers (妊婦健診受診票)"
+  school_assignment       | true            | "School assignment (就学校の指定)"
+  admission_notice        | true            | "School admission notice (転入学通知書)"
+  care_insurance_card     | true            | "Long-term care insurance card (介護保険被保険者証)"
 }
 
-pub Document is Json
+pub CatalogDocument is Json
 
-pub type OwnDocument = Document
+pub type OwnCatalogDocument = CatalogDocument
   where not it.is_issued, "is issued by the town, and can't be brought"
 
-pub table ErrandKind     | desk: Desk   | title: Str {
+pub table CatalogErrand  | desk: Desk   | title: Str {
   file_move_in           | :residents   | "File the move-in notice"
   enter_register         | :back_office | "Enter the household in the resident register"
   get_certificate        | :residents   | "Get a certificate of residence"
@@ -74,10 +74,4 @@ pub table ErrandKind     | desk: Desk   | title: Str {
   register_dog           | :animals     | "Register a dog"
 }
 
-pub ErrandKind is Json
-
-// There's no move without these, so they can't be waived.
-pub fn ErrandKind.is_required(self) -> Bool { self is :file_move_in | :enter_register }
-
-// What an errand needs depends on the household, so it's not a column of ErrandKind.
-pub data Errand { kind: ErrandKind, needs: List<Document>, produces: List<Document> }
+pub CatalogErrand is Json

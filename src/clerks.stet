@@ -3,7 +3,8 @@ import error
 import server/http { Request, Response }
 import server/verbs { Verbs }
 import ./access { Clerk }
-import ./catalog { Desk, ErrandKind, OwnDocument }
+import ./catalog { Desk, CatalogErrand, OwnCatalogDocument }
+import ./errand { Document, from_catalog }
 import ./queue { Job }
 import ./slip { Mark, Slip }
 import ./state { database, State, Ticket }
@@ -42,7 +43,7 @@ fn job_response(state: State, found: Job?) -> Response {
   http.json_of(200, views.job_view(job, visit))
 }
 
-fn stamp(staff: Clerk, request: Request, ticket: Ticket, errand: ErrandKind) -> Response {
+fn stamp(staff: Clerk, request: Request, ticket: Ticket, errand: CatalogErrand) -> Response {
   database.write(request, staff.caller, (state, tx) => {
     visits.edit_slip(edit state, ticket, slip => {
       at = find_started(slip, errand)
@@ -52,7 +53,7 @@ fn stamp(staff: Clerk, request: Request, ticket: Ticket, errand: ErrandKind) -> 
   })
 }
 
-fn release(staff: Clerk, request: Request, ticket: Ticket, errand: ErrandKind) -> Response {
+fn release(staff: Clerk, request: Request, ticket: Ticket, errand: CatalogErrand) -> Response {
   database.write(request, staff.caller, (state, tx) => {
     visits.edit_slip(edit state, ticket, slip => {
       at = find_started(slip, errand)
@@ -63,7 +64,7 @@ fn release(staff: Clerk, request: Request, ticket: Ticket, errand: ErrandKind) -
 }
 
 // The resident didn't answer the call, so no window calls them until they've been to reception.
-fn no_show(staff: Clerk, request: Request, ticket: Ticket, errand: ErrandKind) -> Response {
+fn no_show(staff: Clerk, request: Request, ticket: Ticket, errand: CatalogErrand) -> Response {
   database.write(request, staff.caller, (state, tx) => {
     visits.edit_slip(edit state, ticket, slip => {
       at = find_started(slip, errand)
@@ -78,27 +79,42 @@ fn no_show(staff: Clerk, request: Request, ticket: Ticket, errand: ErrandKind) -
   })
 }
 
-fn mark_brought(staff: Clerk, request: Request, ticket: Ticket, document: OwnDocument) -> Response {
+fn mark_brought(
+  staff: Clerk,
+  request: Request,
+  ticket: Ticket,
+  document: OwnCatalogDocument,
+) -> Response {
   database.write(request, staff.caller, (state, _) => {
     visits.edit_slip(edit state, ticket, slip => {
-      if not slip.has(document) { visits.set_brought(edit slip, slip.brought + [document]) }
+      if not slip.has(:catalog(document)) {
+        visits.set_brought(edit slip, slip.brought + from_catalog([document]))
+      }
     })
   })
 }
 
 // If the clerk's own errand needs the document, it goes back to waiting and the resident is free.
 // Another clerk's is left alone, since the resident may be standing at their window.
-fn mark_missing(staff: Clerk, request: Request, ticket: Ticket, document: OwnDocument) -> Response {
+fn mark_missing(
+  staff: Clerk,
+  request: Request,
+  ticket: Ticket,
+  document: OwnCatalogDocument,
+) -> Response {
   database.write(request, staff.caller, (state, tx) => {
     visits.edit_slip(edit state, ticket, slip => {
       held = slip.lines.find_where(line => line.is_held_by(tx.user_id))
-      if held is some(at) and slip.lines[at].errand.needs.has(document) { slip.release(at) }
-      visits.set_brought(edit slip, slip.brought.filter(own => own != document))
+      if held is some(at) and slip.lines[at].errand.needs.has(:catalog(document)) {
+        slip.release(at)
+      }
+
+      visits.set_brought(edit slip, slip.brought.filter(own => own != Document.catalog(document)))
     })
   })
 }
 
-fn find_started(slip: Slip, kind: ErrandKind) -> Size {
+fn find_started(slip: Slip, kind: CatalogErrand) -> Size {
   at = visits.find_errand(slip, kind)
   if slip.lines[at].progress is not :started(_) {
     fail error.conflict("That errand isn't under way.", code: "not_started")

@@ -1,5 +1,6 @@
 // Where a resident should go next.
-import ./catalog { Desk, Document }
+import ./catalog { Desk }
+import ./errand { Document }
 import ./outlook
 import ./queue
 import ./slip { Slip }
@@ -41,12 +42,13 @@ pub fn next(slip: Slip, queued: [Place]) -> Direction {
   // The resident is sent to a window exactly when it has called them.
   claim every desk: Desk {
     (result == :go_to(desk))
-      == any line in slip.lines { line.is_at_window() and line.errand.kind.desk == desk }
+      == any line in slip.lines { line.is_at_window() and line.errand.kind.desk() == desk }
   }
 
   // They're told that they've finished exactly when no window still needs them.
-  claim (result is :finished)
-    == every line in slip.lines { not line.is_open() or line.errand.kind.desk == :back_office }
+  claim (result is :finished) == every line in slip.lines {
+    not line.is_open() or line.errand.kind.desk() == :back_office
+  }
 
   // They wait at one of their own queues, and none of the others is shorter.
   claim if result is :wait_at(chosen) {
@@ -57,7 +59,7 @@ pub fn next(slip: Slip, queued: [Place]) -> Direction {
   claim if result is :fetch_documents {
     every at, line in slip.lines {
       not line.is_open()
-        or line.errand.kind.desk == :back_office
+        or line.errand.kind.desk() == :back_office
         or any document: Document { outlook.is_held_up_by(slip, at, document) }
     }
   }
@@ -66,7 +68,7 @@ pub fn next(slip: Slip, queued: [Place]) -> Direction {
   claim if result is :wait_for_back_office | :return_to_reception {
     any at, line in slip.lines {
       line.progress is :waiting
-        and line.errand.kind.desk != :back_office
+        and line.errand.kind.desk() != :back_office
         and outlook.status(slip, at) is not :blocked
     }
   }
@@ -82,14 +84,14 @@ pub fn next(slip: Slip, queued: [Place]) -> Direction {
       and is_sound(slip.lines)
       and are_places_of(slip, queued) {
     any line in slip.lines {
-      line.errand.kind.desk == :back_office
+      line.errand.kind.desk() == :back_office
         and (line.progress is :started(_) or slip.can_start(line))
     }
   }
 
   proof outlook.something_can_move(slip, slip.lines.size)
   if slip.lines.first_where(line => line.is_at_window()) is some(called) {
-    return :go_to(called.errand.kind.desk)
+    return :go_to(called.errand.kind.desk())
   }
 
   if not slip.lines.any(line => line.needs_resident()) { return :finished }

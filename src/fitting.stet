@@ -3,7 +3,7 @@ import json { Json }
 import server/http { Request, Response }
 import server/verbs { Verbs }
 import ./access { Clerk }
-import ./catalog { ErrandKind, ShortText }
+import ./catalog { CatalogErrand, ShortText }
 import ./slip { Mark, Waiver }
 import ./state { database, Ticket }
 import ./visits
@@ -19,7 +19,7 @@ fn waive(
   staff: Clerk,
   request: Request,
   ticket: Ticket,
-  errand: ErrandKind,
+  errand: CatalogErrand,
   new: NewWaiver,
 ) -> Response {
   database.write(request, staff.caller, (state, tx) => {
@@ -31,7 +31,7 @@ fn waive(
   })
 }
 
-fn restore(staff: Clerk, request: Request, ticket: Ticket, errand: ErrandKind) -> Response {
+fn restore(staff: Clerk, request: Request, ticket: Ticket, errand: CatalogErrand) -> Response {
   database.write(request, staff.caller, (state, _) => {
     visits.edit_slip(edit state, ticket, slip => {
       at = visits.find_errand(slip, errand)

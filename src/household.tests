@@ -1,11 +1,25 @@
+import ./catalog { CatalogErrand }
 import ./paper_rules { PaperErrand, PaperHousehold }
 
-fn kinds(take ages: Ages, circumstances: [Circumstance] = []) -> List<ErrandKind> {
-  Household { origin: :another_town, ages, circumstances }.errands().map(planned => planned.kind)
+fn kind_of(planned: Errand) -> CatalogErrand {
+  :catalog(kind) = planned.kind else panic("a plan has no extras")
+  kind
 }
 
-fn Household.needs_for(self, kind: ErrandKind) -> List<Document> {
-  @errands().filter(planned => planned.kind == kind).flat_map(planned => planned.needs)
+fn in_catalog(document: Document) -> CatalogDocument {
+  :catalog(listed) = document else panic("a plan has no papers")
+  listed
+}
+
+fn kinds(take ages: Ages, circumstances: [Circumstance] = []) -> List<CatalogErrand> {
+  Household { origin: :another_town, ages, circumstances }.errands().map(kind_of)
+}
+
+fn Household.needs_for(self, kind: CatalogErrand) -> List<CatalogDocument> {
+  @errands()
+    .filter(planned => kind_of(planned) == kind)
+    .flat_map(planned => planned.needs)
+    .map(in_catalog)
 }
 
 test "an employee who lives alone only has to register" {
@@ -22,7 +36,7 @@ test "each circumstance adds its own errands" {
     == [:join_insurance, :prepare_insurance, :collect_insurance, :join_pension]
 }
 
-fn expect_ages(kind: ErrandKind, youngest: Int, oldest: Int) {
+fn expect_ages(kind: CatalogErrand, youngest: Int, oldest: Int) {
   for age in 0..=150 {
     expect kinds([age], [:no_employer_insurance]).has(kind) == (youngest <= age <= oldest)
   }
@@ -63,11 +77,11 @@ fn expect_can_be_finished(errands: [Errand]) {
   for at, planned in errands {
     issued = errands[..at].flat_map(earlier => earlier.produces)
     expect errands[..at].all(earlier => earlier.kind != planned.kind)
-    expect planned.needs.all(document => issued.has(document) == document.is_issued)
-    expect planned.produces.all(document => document.is_issued and not issued.has(document))
+    expect planned.needs.all(document => issued.has(document) == document.is_issued())
+    expect planned.produces.all(document => document.is_issued() and not issued.has(document))
 
     // The back office goes on after the resident has gone home with their own documents.
-    expect planned.kind.desk.is_window() or planned.needs.all(document => document.is_issued)
+    expect planned.kind.desk().is_window() or planned.needs.all(document => document.is_issued())
   }
 }
 
@@ -89,12 +103,12 @@ test "every kind of household gets errands that can be done in order" {
   for_each_kind_of_household(household => expect_can_be_finished(household.errands()))
 }
 
-fn names(documents: [Document]) -> List<Text> { documents.map(document => "{document.name}") }
+fn names(documents: [Document]) -> List<Text> { documents.map(document => document.id()) }
 
 fn expect_follows_rulebook(household: Household) {
   on_paper = household.errands().map(planned => PaperErrand {
-    errand: planned.kind.name,
-    desk: planned.kind.desk.name,
+    errand: planned.kind.id(),
+    desk: planned.kind.desk().name,
     needs: names(planned.needs),
     produces: names(planned.produces),
   })
@@ -116,16 +130,16 @@ test "someone of any age gets the rulebook's errands" {
 // This doesn't go by the rulebook, so it would notice a mistake that was copied into both.
 test "the town issues nothing to a household that isn't in its register" {
   for_each_kind_of_household(household => {
-    var issued = List<Document>(), done = List<ErrandKind>()
+    var issued = List<Document>(), done = List<CatalogErrand>()
     for planned in household.errands() {
-      can_be_done = planned.needs.all(document => not document.is_issued or issued.has(document))
-      if can_be_done and planned.kind is not :enter_register {
+      can_be_done = planned.needs.all(document => not document.is_issued() or issued.has(document))
+      if can_be_done and kind_of(planned) is not :enter_register {
         issued.extend(planned.produces)
-        done.push(planned.kind)
+        done.push(kind_of(planned))
       }
     }
 
-    expect issued == [:accepted_notice]
+    expect issued == [:catalog(:accepted_notice)]
     expect done.all(kind => kind is :file_move_in | :register_dog)
   })
 }

@@ -6,8 +6,9 @@ import server/request_search
 import server/rules
 import server/scenarios { Reply, anonymous, as_user, kill, start, wait }
 import server/two_worlds
-import ./catalog { Desk, Errand }
+import ./catalog { Desk }
 import ./clients { call, column, end_job, front_desk, resident, staff }
+import ./errand { catalog_errand, from_catalog }
 import ./paper_views { SeenSlip }
 import ./random_day
 import ./slip { Mark, Slip }
@@ -307,11 +308,11 @@ fn save_old_visit(name: Name, unstamped: Slip, stamps: Size) {
 // Saves a finished visit, as from a release whose register issued no resident record.
 fn main_with_old_slip() -> u8 {
   errands = [
-    Errand { kind: :file_move_in, needs: [], produces: [:accepted_notice] },
-    Errand { kind: :enter_register, needs: [:accepted_notice], produces: [] },
+    catalog_errand(:file_move_in, [], [:accepted_notice]),
+    catalog_errand(:enter_register, [:accepted_notice], []),
   ]
 
-  save_old_visit("Sato", Slip(errands, [:photo_id, :dog_papers]), stamps: 2)
+  save_old_visit("Sato", Slip(errands, from_catalog([:photo_id, :dog_papers])), stamps: 2)
   main()
 }
 
@@ -404,23 +405,15 @@ test "a newcomer from another town has to fetch their pension number" with scena
 // Saves a newcomer's visit, as from a release that asked everyone for a pension number.
 fn main_with_old_pension() -> u8 {
   errands = [
-    Errand { kind: :file_move_in, needs: [:photo_id, :passports], produces: [:accepted_notice] },
-    Errand { kind: :enter_register, needs: [:accepted_notice], produces: [:resident_record] },
-    Errand {
-      kind: :join_insurance,
-      needs: [:resident_record, :photo_id],
-      produces: [:insurance_application],
-    },
-    Errand {
-      kind: :prepare_insurance,
-      needs: [:insurance_application],
-      produces: [:insurance_certificate],
-    },
-    Errand { kind: :collect_insurance, needs: [:insurance_certificate, :photo_id], produces: [] },
-    Errand { kind: :join_pension, needs: [:resident_record, :pension_number], produces: [] },
+    catalog_errand(:file_move_in, [:photo_id, :passports], [:accepted_notice]),
+    catalog_errand(:enter_register, [:accepted_notice], [:resident_record]),
+    catalog_errand(:join_insurance, [:resident_record, :photo_id], [:insurance_application]),
+    catalog_errand(:prepare_insurance, [:insurance_application], [:insurance_certificate]),
+    catalog_errand(:collect_insurance, [:insurance_certificate, :photo_id], []),
+    catalog_errand(:join_pension, [:resident_record, :pension_number], []),
   ]
 
-  save_old_visit("An", Slip(errands, [:photo_id, :passports]), stamps: 5)
+  save_old_visit("An", Slip(errands, from_catalog([:photo_id, :passports])), stamps: 5)
   main()
 }
 
@@ -671,6 +664,28 @@ test "a correction can't add an errand that waits for a waived one" with scenari
     arrive(having(solo, "no_employer_insurance"))
     expect waive("aoki", "join_insurance", none_needed).status() == 200
     expect_refused("never_issued", () => correct(having(family, "no_employer_insurance")))
+  })
+}
+
+// The last release before extras wrote these. They have a family with `employer_insurance`, whose
+// first two errands are stamped, and whose `check_income` is under way. `old_slip` is how it showed
+// that.
+const old_files: [(Str, [u8])] = embed "../test/saved_before_extras/"
+const old_slip: Str = embed "../test/slip_before_extras.json"
+
+test "a visit that was saved before extras opens as it was, and can be changed" with scenarios {
+  scenarios.run(main, settings: usual_staff, files: old_files, () => {
+    expect first_slip().body == old_slip.trim()
+    expect waive("baba", "claim_child_allowance").status() == 200
+    job = staff("aoki").get("/work")
+    expect job.text_at("errand") == "check_income"
+    stamped = end_job("aoki", job, "stamp")
+    expect_refused("already_stamped", () => waive("aoki", "check_income"))
+
+    kill()
+    start([])
+    expect first_slip().body == stamped.body
+    expect errands_with(stamped, "waived") == ["claim_child_allowance"]
   })
 }
 

@@ -1,6 +1,6 @@
 // What holds up each errand, and what the resident has to bring if they come back.
 import json { Json }
-import ./catalog { Document }
+import ./errand { Document }
 import ./slip { Line, Slip }
 import ./soundness { is_sound }
 
@@ -18,7 +18,7 @@ pub spec fn relies_on(lines: [Line], at: Int, document: Document) -> Bool {
 }
 
 pub spec fn is_held_up_by(slip: Slip, at: Int, document: Document) -> Bool {
-  not document.is_issued and not slip.has(document) and relies_on(slip.lines, at, document)
+  not document.is_issued() and not slip.has(document) and relies_on(slip.lines, at, document)
 }
 
 fn depends_on(lines: [Line], at: Size, document: Document) -> Bool {
@@ -64,9 +64,8 @@ pub fn return_list(slip: Slip) -> ReturnList {
     result.bring_again.has(document) == (is_still_needed(slip, document) and slip.has(document))
   }
 
-  needed = Document.all.filter(document => {
-    not document.is_issued
-      and slip.lines.any(line => line.is_open() and line.errand.needs.has(document))
+  needed = slip.own_documents().filter(document => {
+    slip.lines.any(line => line.is_open() and line.errand.needs.has(document))
   })
 
   ReturnList {
@@ -76,7 +75,7 @@ pub fn return_list(slip: Slip) -> ReturnList {
 }
 
 spec fn is_still_needed(slip: Slip, document: Document) -> Bool {
-  not document.is_issued
+  not document.is_issued()
     and any line in slip.lines { line.is_open() and line.errand.needs.has(document) }
 }
 

@@ -1,10 +1,11 @@
 // These check the forecasts against what happens when the errands are really done.
-import ./catalog { OwnDocument }
+import ./catalog { OwnCatalogDocument }
+import ./errand { OwnDocument, from_catalog, own_catalog_documents }
 import ./household { Circumstance, Household }
 import ./slip { Mark }
 
 const own_documents: List<OwnDocument> =
-  Document.all.filter_map(document => OwnDocument.of(document))
+  own_catalog_documents.filter_map(document => OwnDocument.of(document))
 
 const mark = Mark { clerk: "aoki", at: Moment.epoch() }
 
@@ -55,8 +56,11 @@ fn expect_true_forecasts(on_arrival: Slip) {
   }
 }
 
-test "forecasts come true for any household" (household: Household, forgotten: List<OwnDocument>) {
-  expect_true_forecasts(Slip(household.errands(), all_but(forgotten)))
+test "forecasts come true for any household" (
+  household: Household,
+  forgotten: List<OwnCatalogDocument>,
+) {
+  expect_true_forecasts(Slip(household.errands(), all_but(from_catalog(forgotten))))
 }
 
 test "forecasts come true for a household with every errand, whichever two documents it forgets" {
@@ -76,7 +80,7 @@ data Correction { picks: List<u8>, household: Household }
 fn expect_true_forecasts_after(
   first: Household,
   corrections: [Correction],
-  forgotten: [OwnDocument],
+  forgotten: [OwnCatalogDocument],
 ) {
   var slip = Slip(first.errands(), own_documents)
   for Correction { picks, household } in corrections {
@@ -89,7 +93,8 @@ fn expect_true_forecasts_after(
       slip.stamp(at, mark)
     }
 
-    expect slip.replan(household.errands()) is :done and slip.set_brought(all_but(forgotten))
+    expect slip.replan(household.errands()) is :done
+      and slip.set_brought(all_but(from_catalog(forgotten)))
     expect_true_forecasts(slip)
 
     // Once nothing is left on the slip, each errand that they really need has been done once.
@@ -105,7 +110,7 @@ fn expect_true_forecasts_after(
 test "forecasts come true after any corrections" (
   first: Household,
   corrections: List<Correction>,
-  forgotten: List<OwnDocument>,
+  forgotten: List<OwnCatalogDocument>,
 ) {
   expect_true_forecasts_after(first, corrections, forgotten)
 }
@@ -128,22 +133,24 @@ test "forecasts come true if a circumstance is taken back at any point, and then
 
 test "a missing document blocks the errands downstream of it, and no others" {
   household = Household { origin: :abroad, ages: [30], circumstances: [:wants_seal, :has_dog] }
-  slip = Slip(household.errands(), [:photo_id, :dog_papers])
-  expect blockers(slip, 0) == [:passports]
-  expect blockers(slip, 1) == [:passports]
-  expect blockers(slip, 2) == [:passports, :seal]
+  slip = Slip(household.errands(), from_catalog([:photo_id, :dog_papers]))
+  expect blockers(slip, 0) == [:catalog(:passports)]
+  expect blockers(slip, 1) == [:catalog(:passports)]
+  expect blockers(slip, 2) == [:catalog(:passports), :catalog(:seal)]
   expect blockers(slip, 3) == []
-  expect return_list(after_all_possible_work(slip))
-    == ReturnList { missing: [:passports, :seal], bring_again: [:photo_id] }
+  expect return_list(after_all_possible_work(slip)) == ReturnList {
+    missing: [:catalog(:passports), :catalog(:seal)],
+    bring_again: [:catalog(:photo_id)],
+  }
 }
 
 test "a document that goes missing after it was used blocks nothing downstream" {
   household = Household { origin: :abroad, ages: [30], circumstances: [:has_dog] }
-  var slip = Slip(household.errands(), [:photo_id, :passports, :dog_papers])
+  var slip = Slip(household.errands(), from_catalog([:photo_id, :passports, :dog_papers]))
   slip.start(0, mark)
   expect [0, 1, 2].map(at => status(slip, at)) == [:in_progress, :pending, :ready]
   slip.stamp(0, mark)
-  expect slip.set_brought([:dog_papers])
+  expect slip.set_brought([:catalog(:dog_papers)])
   expect [0, 1, 2].map(at => status(slip, at)) == [:done, :ready, :blocked]
   expect blockers(slip, 1) == []
 }

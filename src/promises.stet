@@ -1,6 +1,6 @@
 // What a resident can count on, worded from their side. Nothing calls this code: `stet prove`
 // proves it for any sound slip, and State.rules has the proof that every stored slip is sound.
-import ./catalog { OwnDocument }
+import ./errand { OwnDocument }
 import ./household { Household, is_open_to_first_arrivals }
 import ./outlook
 import ./slip { Progress, Slip, only_moves }
@@ -9,7 +9,7 @@ import ./soundness { is_sound }
 spec fn lacks_nothing(slip: Slip) -> Bool {
   slip.is_present and every line in slip.lines {
     every document in line.errand.needs {
-      not line.is_open() or document.is_issued or slip.has(document)
+      not line.is_open() or document.is_issued() or slip.has(document)
     }
   }
 }

@@ -20,7 +20,7 @@ pub fn call_next(edit state: State, desk: Desk, mark: Mark) -> Job? {
     (old state).visits.row(job.ticket) is some(before)
       and state.visits.row(job.ticket) is some(after)
       and before.slip.lines.get(job.at) is some(line)
-      and line.errand.kind.desk == desk
+      and line.errand.kind.desk() == desk
       and before.slip.can_start(line)
       and slip.only_moves(before.slip, after.slip, job.at, :started(mark))
       and state.visits.differs_only_at((old state).visits, job.ticket)

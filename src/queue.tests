@@ -1,12 +1,17 @@
-import ./catalog { OwnDocument }
+import ./catalog { OwnCatalogDocument }
+import ./errand { from_catalog }
 import ./household { Household }
 import ./slip { Slip }
 
 fn by(clerk: Str) -> Mark { Mark { clerk, at: Moment.epoch() } }
 
-fn add_dog_owner(edit state: State, take brought: List<OwnDocument>) {
+fn add_dog_owner(edit state: State, brought: [OwnCatalogDocument]) {
   errands = Household { origin: :abroad, ages: [30], circumstances: [:has_dog] }.errands()
-  _ = state.add_visit(Visit { name: "Sato", opened: Moment.epoch(), slip: Slip(errands, brought) })
+  _ = state.add_visit(Visit {
+    name: "Sato",
+    opened: Moment.epoch(),
+    slip: Slip(errands, from_catalog(brought)),
+  })
 }
 
 test "a busy resident is skipped, and is first again once they're free" {

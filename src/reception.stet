@@ -4,7 +4,8 @@ import json { Json }
 import server/http { Created, Reply, Request, Response }
 import server/verbs { Verbs }
 import ./access { Clerk, Reception }
-import ./catalog { OwnDocument }
+import ./catalog { OwnCatalogDocument }
+import ./errand { from_catalog }
 import ./names { name_key }
 import ./slip { Slip }
 import ./household { Household }
@@ -26,11 +27,11 @@ pub fn add_routes(edit router: http.Router<Text>) {
 // Tells reception which documents to ask for, before it opens the visit.
 fn plan(_: Reception, household: Household) -> PlanView { views.plan_view(household.errands()) }
 
-data NewVisit is Json { name: Name, household: Household, brought: List<OwnDocument> }
+data NewVisit is Json { name: Name, household: Household, brought: List<OwnCatalogDocument> }
 
 fn open_visit(staff: Reception, request: Request, new: NewVisit) -> Response {
   database.write(request, staff.caller, (state, tx) => {
-    slip = Slip(new.household.errands(), new.brought)
+    slip = Slip(new.household.errands(), from_catalog(new.brought))
     visit = Visit { name: new.name, opened: tx.now, slip }
     ticket = state.add_visit(visit)
     Created(views.visit_view(state, ticket, visit)).respond()
@@ -101,12 +102,12 @@ fn leave(staff: Clerk, request: Request, ticket: Ticket) -> Response {
 }
 
 // What they brought last time may now be at home, so reception lists their documents afresh.
-data Return is Json { brought: List<OwnDocument> }
+data Return is Json { brought: List<OwnCatalogDocument> }
 
 fn come_back(staff: Reception, request: Request, ticket: Ticket, given: Return) -> Response {
   database.write(request, staff.caller, (state, _) => {
     visits.edit_slip(edit state, ticket, slip => {
-      visits.set_brought(edit slip, given.brought)
+      visits.set_brought(edit slip, from_catalog(given.brought))
       slip.come_back()
     })
   })

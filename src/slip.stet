@@ -1,7 +1,9 @@
 // One household's routing slip: its errands, how far each has got, and which documents exist.
 import server/store
-import ./catalog { Desk, Document, Errand, ErrandKind, OwnDocument, ShortText }
+import ./catalog { Desk, ShortText }
+import ./errand { Document, Errand, ErrandKind, OwnDocument, from_catalog, own_catalog_documents }
 import ./outlook
+import ./slip_v1 { SlipV1 }
 import ./soundness { is_sound, is_sound_plan }
 
 // Who did something, and when.
@@ -14,13 +16,13 @@ pub type Progress = waiting | started(Mark) | stamped(Mark) | waived(Waiver)
 pub data Line { errand: Errand, progress: Progress }
 
 pub fn Line.is_at_window(self) -> Bool {
-  claim result == (@progress is :started(_) and @errand.kind.desk != :back_office)
+  claim result == (@progress is :started(_) and @errand.kind.desk() != :back_office)
 
-  @progress is :started(_) and @errand.kind.desk.is_window()
+  @progress is :started(_) and @errand.kind.desk().is_window()
 }
 
 pub spec fn Line.is_under_way_at(self, desk: Desk) -> Bool {
-  @progress is :started(_) and @errand.kind.desk == desk
+  @progress is :started(_) and @errand.kind.desk() == desk
 }
 
 pub fn Line.is_stamped(self) -> Bool { @progress is :stamped(_) }
@@ -34,7 +36,7 @@ pub fn Line.is_open(self) -> Bool {
 
 pub fn Line.is_begun(self) -> Bool { @progress is :started(_) | :stamped(_) }
 
-pub fn Line.needs_resident(self) -> Bool { @errand.kind.desk.is_window() and @is_open() }
+pub fn Line.needs_resident(self) -> Bool { @errand.kind.desk().is_window() and @is_open() }
 
 pub fn Line.is_held_by(self, clerk: Str) -> Bool {
   @progress is :started(mark) and mark.clerk == clerk
@@ -48,21 +50,32 @@ pub type Slip {
   // A resident who has left is at no window.
   claim @is_present or every line in @lines { not line.is_at_window() }
   // The resident is at one window at most.
-  // allow(slow-guard): a slip has no more lines than there are kinds of errand.
+  // allow(slow-guard): a slip has a few dozen lines at most.
   claim every i, first in @lines {
     every j, second in @lines {
       if first.is_at_window() and second.is_at_window() { i == j }
     }
   }
   // An errand that's under way has all of its documents.
-  // allow(slow-guard): a slip has no more lines than there are kinds of errand.
+  // allow(slow-guard): a slip has a few dozen lines at most.
   claim every line in @lines {
     if line.progress is :started(_) {
       every document in line.errand.needs { exists(@lines, @brought, document) }
     }
   }
 
-pub Slip is store.Row
+pub Slip is store.Row {
+  version = 2
+
+  fn upgrade(take old: SlipV1) -> Slip {
+    Slip {
+      lines: old.lines.map(line => line.upgraded()),
+      brought: from_catalog(old.brought),
+      is_present: old.is_present,
+    }
+  }
+}
+
 pub Slip is Equal
 
 // An issued document has no record but its errand's stamp, so the two can't disagree.
@@ -94,25 +107,28 @@ pub fn Slip.has(self, document: Document) -> Bool {
   exists(@lines, @brought, document)
 }
 
+// Every document that this household could bring, in the order that they're listed.
+pub fn Slip.own_documents(self) -> List<Document> { own_catalog_documents }
+
 pub fn Slip.is_at_window(self) -> Bool { @lines.any(line => line.is_at_window()) }
 
 // Whether the errand has a place in its desk's queue. It keeps that while the resident is busy.
 fn Slip.is_queued(self, line: Line) -> Bool {
   line.progress is :waiting
     and line.errand.needs.all(document => @has(document))
-    and (@is_present or not line.errand.kind.desk.is_window())
+    and (@is_present or not line.errand.kind.desk().is_window())
 }
 
 pub fn Slip.is_queued_at(self, desk: Desk) -> Bool {
   // Being called to another window doesn't take a resident out of this queue.
   claim result
     == ((@is_present or desk == :back_office) and any line in @lines {
-      line.errand.kind.desk == desk
+      line.errand.kind.desk() == desk
         and line.progress is :waiting
         and every document in line.errand.needs { @has(document) }
     })
 
-  @lines.any(line => line.errand.kind.desk == desk and @is_queued(line))
+  @lines.any(line => line.errand.kind.desk() == desk and @is_queued(line))
 }
 
 pub fn Slip.can_start(self, line: Line) -> Bool {
@@ -120,21 +136,21 @@ pub fn Slip.can_start(self, line: Line) -> Bool {
   claim result
     == (line.progress is :waiting
       and (every document in line.errand.needs { @has(document) })
-      and (line.errand.kind.desk == :back_office
+      and (line.errand.kind.desk() == :back_office
         or (@is_present and every other in @lines { not other.is_at_window() })))
 
-  @is_queued(line) and not (line.errand.kind.desk.is_window() and @is_at_window())
+  @is_queued(line) and not (line.errand.kind.desk().is_window() and @is_at_window())
 }
 
 pub fn Slip.can_serve(self, desk: Desk) -> Bool {
-  claim result == any line in @lines { line.errand.kind.desk == desk and @can_start(line) }
+  claim result == any line in @lines { line.errand.kind.desk() == desk and @can_start(line) }
 
   @next_at(desk) is not none
 }
 
 // The position of the errand that `desk` would start now.
 pub fn Slip.next_at(self, desk: Desk) -> Size? {
-  @lines.find_where(line => line.errand.kind.desk == desk and @can_start(line))
+  @lines.find_where(line => line.errand.kind.desk() == desk and @can_start(line))
 }
 
 // Whether `after` is `before` with one errand moved to `progress`, and no other change.
@@ -354,5 +370,5 @@ fn strands_an_errand(lines: [Line]) -> Bool {
 }
 
 fn lacks_source(lines: [Line], document: Document) -> Bool {
-  document.is_issued and not lines.any(line => line.errand.produces.has(document))
+  document.is_issued() and not lines.any(line => line.errand.produces.has(document))
 }

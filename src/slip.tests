@@ -1,21 +1,29 @@
-import ./catalog { ErrandKind }
+import ./catalog { CatalogErrand, OwnCatalogDocument }
 import ./household { Household }
 
 const by_aoki = Mark { clerk: "aoki", at: Moment.epoch() }
 
-fn family_with(take brought: List<OwnDocument>) -> Slip {
-  Slip(Household { origin: :abroad, ages: [35, 2], circumstances: [:has_dog] }.errands(), brought)
+fn family_with(brought: [OwnCatalogDocument]) -> Slip {
+  Slip(
+    Household { origin: :abroad, ages: [35, 2], circumstances: [:has_dog] }.errands(),
+    from_catalog(brought),
+  )
 }
 
-fn Slip.startable(self) -> List<ErrandKind> {
-  @lines.filter(line => @can_start(line)).map(line => line.errand.kind)
+fn Line.listed(self) -> CatalogErrand {
+  :catalog(kind) = @errand.kind else panic("it's an extra")
+  kind
 }
 
-fn Slip.index_of(self, kind: ErrandKind) -> Size {
-  @lines.find_where(line => line.errand.kind == kind) else panic("the slip has no such errand")
+fn Slip.startable(self) -> List<CatalogErrand> {
+  @lines.filter(line => @can_start(line)).map(line => line.listed())
 }
 
-fn Slip.complete(edit self, kinds: [ErrandKind]) {
+fn Slip.index_of(self, kind: CatalogErrand) -> Size {
+  @lines.find_where(line => line.listed() == kind) else panic("the slip has no such errand")
+}
+
+fn Slip.complete(edit self, kinds: [CatalogErrand]) {
   for kind in kinds {
     @start(@index_of(kind), by_aoki)
     @stamp(@index_of(kind), by_aoki)
@@ -54,7 +62,7 @@ test "a correction adds new errands, changes waiting ones' needs and drops the r
   }
 
   expect slip.replan(corrected.errands()) is :done
-  expect slip.lines.map(line => line.errand.kind) == [
+  expect slip.lines.map(line => line.listed()) == [
     :file_move_in,
     :enter_register,
     :check_income,
@@ -67,9 +75,10 @@ test "a correction adds new errands, changes waiting ones' needs and drops the r
     :claim_child_allowance,
     :get_child_medical_card,
   ]
-  expect slip.lines[0].is_stamped() and slip.lines[0].errand.needs == [:photo_id, :passports]
+  expect slip.lines[0].is_stamped()
+    and slip.lines[0].errand.needs == [:catalog(:photo_id), :catalog(:passports)]
   expect slip.lines[slip.index_of(:get_child_medical_card)].errand.needs
-    == [:resident_record, :insurance_certificate]
+    == [:catalog(:resident_record), :catalog(:insurance_certificate)]
 }
 
 test "a correction is refused only if it would change an errand that's under way" {

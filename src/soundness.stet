@@ -1,10 +1,16 @@
 // What makes a slip possible to finish. Nothing here runs: claims use it.
-import ./catalog { Document, Errand, ErrandKind }
+import ./catalog { CatalogDocument, CatalogErrand }
+import ./errand { Document, Errand, ErrandKind }
 import ./slip { Line, Slip }
 
 // The errand that issues a document. A correction keeps stamped errands in place of the new plan's,
 // which only works because an errand produces the same for every household.
 pub spec fn issuer(document: Document) -> ErrandKind? {
+  :catalog(listed) = document else return none
+  ErrandKind.catalog(try catalog_issuer(listed))
+}
+
+spec fn catalog_issuer(document: CatalogDocument) -> CatalogErrand? {
   match document {
     :accepted_notice => :file_move_in
     :resident_record => :enter_register
@@ -40,7 +46,7 @@ pub spec fn is_sound_plan(errands: [Errand]) -> Bool {
     })
     and every at, errand in errands {
       every document in errand.needs {
-        if document.is_issued {
+        if document.is_issued() {
           any earlier in 0..at { issuer(document) == errands[earlier].kind }
         }
       }
@@ -64,7 +70,7 @@ spec fn has_no_repeats(lines: [Line]) -> Bool {
 spec fn has_every_issuer(lines: [Line]) -> Bool {
   every line in lines {
     every document in line.errand.needs {
-      if document.is_issued and line.is_open() {
+      if document.is_issued() and line.is_open() {
         any other in lines {
           issuer(document) == other.errand.kind and other.progress is not :waived(_)
         }
@@ -90,7 +96,7 @@ spec fn is_in_order(lines: [Line]) -> Bool {
 pub spec fn can_be_finished(lines: [Line]) -> Bool {
   every at, line in lines {
     every document in line.errand.needs {
-      if document.is_issued and line.is_open() {
+      if document.is_issued() and line.is_open() {
         any source, other in lines {
           other.errand.produces.has(document)
             and (other.progress is :stamped(_) or (other.is_open() and source < at))

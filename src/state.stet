@@ -66,7 +66,7 @@ pub VisitIndexes is store.Indexes<Ticket, Visit> {
       }
 
       if line.progress is :started(mark) {
-        @served.add(line.errand.kind.desk.name)
+        @served.add(line.errand.kind.desk().name)
         @clerk.add_unique(mark.clerk)
       }
     }

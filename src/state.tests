@@ -1,11 +1,16 @@
 // These break each rule on purpose. The routes never do, so nothing else would notice if a rule
 // were weakened.
+import ./errand { from_catalog }
 import ./household { Household }
 import ./slip { Mark }
 
 fn new_visit() -> Visit {
   errands = Household { origin: :abroad, ages: [30] }.errands()
-  Visit { name: "Sato", opened: Moment.epoch(), slip: Slip(errands, [:photo_id, :passports]) }
+  Visit {
+    name: "Sato",
+    opened: Moment.epoch(),
+    slip: Slip(errands, from_catalog([:photo_id, :passports])),
+  }
 }
 
 fn visit_stamped_by(clerk: Str) -> Visit {
@@ -41,7 +46,10 @@ test "a stamp is never lost" {
 
 // Both back-office tasks of a family with a schoolchild are under way.
 fn visit_held_by(clerks: [Str]) -> Visit {
-  var slip = Slip(Household { origin: :abroad, ages: [30, 8] }.errands(), [:photo_id, :passports])
+  var slip = Slip(
+    Household { origin: :abroad, ages: [30, 8] }.errands(),
+    from_catalog([:photo_id, :passports]),
+  )
   for at in 0..2 {
     slip.start(at, Mark { clerk: "aoki", at: Moment.epoch() })
     slip.stamp(at, Mark { clerk: "aoki", at: Moment.epoch() })

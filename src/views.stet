@@ -2,39 +2,45 @@
 // isn't sent by accident.
 import format
 import json { Json }
-import ./catalog { Desk, Document, Errand, ErrandKind }
+import ./catalog { Desk }
 import ./directions { Direction, Place }
+import ./errand { Document, Errand, own_catalog_documents }
 import ./outlook { Status }
 import ./queue { Job }
 import ./slip { Mark, Slip, Waiver }
 import ./state { State, Ticket, Visit }
 
-pub data DocumentView is Json { document: Document, title: Text }
+fn ids(documents: [Document]) -> List<Text> { documents.map(document => document.id()) }
+
+pub data DocumentView is Json { document: Text, title: Text }
 
 fn document_views(documents: [Document]) -> List<DocumentView> {
-  documents.map(document => DocumentView { document, title: document.title })
+  documents.map(document => DocumentView { document: document.id(), title: document.title() })
 }
 
 pub data ErrandView is Json {
-  errand: ErrandKind,
+  errand: Text,
   title: Text,
   desk: Desk,
-  needs: List<Document>,
-  produces: List<Document>,
+  needs: List<Text>,
+  produces: List<Text>,
 }
 
 fn errand_view(errand: Errand) -> ErrandView {
   Errand { kind, needs, produces } = errand
-  ErrandView { errand: kind, title: kind.title, desk: kind.desk, needs, produces }
+  ErrandView {
+    errand: kind.id(),
+    title: kind.title(),
+    desk: kind.desk(),
+    needs: ids(needs),
+    produces: ids(produces),
+  }
 }
 
 pub data PlanView is Json { errands: List<ErrandView>, bring: List<DocumentView> }
 
 pub fn plan_view(errands: [Errand]) -> PlanView {
-  bring = Document.all.filter(document => {
-    not document.is_issued and errands.any(errand => errand.needs.has(document))
-  })
-
+  bring = own_catalog_documents.filter(own => errands.any(errand => errand.needs.has(own)))
   PlanView { errands: errands.map(errand_view), bring: document_views(bring) }
 }
 
@@ -48,7 +54,7 @@ pub fn job_view(job: Job, visit: Visit) -> JobView {
 pub data LineView is Json {
   errand: format.Flat<ErrandView>,
   status: Status,
-  blocked_by: List<Document>,
+  blocked_by: List<Text>,
   started: MarkView?,
   stamp: MarkView?,
   waiver: WaiverView?,
@@ -69,7 +75,7 @@ fn line_view(slip: Slip, at: Size) -> LineView {
   LineView {
     errand: format.Flat(errand_view(line.errand)),
     status: outlook.status(slip, at),
-    blocked_by: outlook.blockers(slip, at),
+    blocked_by: ids(outlook.blockers(slip, at)),
     started: if line.progress is :started(mark) { mark_view(mark) } else { none },
     stamp: if line.progress is :stamped(mark) { mark_view(mark) } else { none },
     waiver: if line.progress is :waived(waiver) { waiver_view(waiver) } else { none },
@@ -111,7 +117,7 @@ pub data VisitView is Json {
   is_present: Bool,
   next: NextView,
   queues: List<PlaceView>,
-  brought: List<Document>,
+  brought: List<Text>,
   missing: List<DocumentView>,
   bring_again: List<DocumentView>,
   errands: List<LineView>,
@@ -129,7 +135,7 @@ pub fn visit_view(state: State, ticket: Ticket, visit: Visit) -> VisitView {
     is_present: slip.is_present,
     next: next_view(directions.next(slip, places)),
     queues: places.map(place => PlaceView { desk: place.desk, ahead: place.ahead }),
-    brought: Document.all.filter(document => not document.is_issued and slip.has(document)),
+    brought: ids(slip.own_documents().filter(document => slip.has(document))),
     missing: document_views(return_list.missing),
     bring_again: document_views(return_list.bring_again),
     errands: List.filled_by(slip.lines.size, at => line_view(slip, at)),

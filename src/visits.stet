@@ -1,7 +1,8 @@
 // How routes change a slip, and what they reply when it refuses.
 import error
 import server/http { Response }
-import ./catalog { ErrandKind, OwnDocument }
+import ./catalog { CatalogErrand }
+import ./errand { ErrandKind, OwnDocument }
 import ./slip { Outcome, Slip }
 import ./state { State, Ticket }
 import ./views
@@ -18,8 +19,8 @@ pub fn edit_slip(
   http.json_of(200, views.visit_view(state, ticket, visit))
 }
 
-pub fn find_errand(slip: Slip, kind: ErrandKind) -> Size {
-  error.found(slip.lines.find_where(line => line.errand.kind == kind))
+pub fn find_errand(slip: Slip, kind: CatalogErrand) -> Size {
+  error.found(slip.lines.find_where(line => line.errand.kind == :catalog(kind)))
 }
 
 pub fn leave(edit slip: Slip) {
@@ -63,7 +64,11 @@ pub fn errand_under_way() -> error.Error {
 fn needed_by(others: [ErrandKind]) -> error.Error {
   var message: error.Sentence = "What that errand would issue is needed by"
   for at, kind in others {
-    message = if at == 0 { "{message} {kind}" } else { "{message}, {kind}" }
+    if at > 0 { message = "{message}," }
+    message = match kind {
+      :catalog(listed) => "{message} {listed}"
+      :extra(extra) => "{message} extra_{extra.number}"
+    }
   }
 
   error.conflict("{message}.", code: "needed_by_others")

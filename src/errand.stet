@@ -1,0 +1,82 @@
+// The errands and documents that a slip can have: the catalog's, and those that a clerk adds to it.
+import ./catalog { CatalogDocument, CatalogErrand, Desk, OwnCatalogDocument, ShortText }
+
+// One of the household's own documents that the catalog lacks. Each slip numbers its own.
+pub data Paper { number: Int, title: ShortText }
+
+pub type Document = catalog(CatalogDocument) | paper(Paper)
+pub type OwnDocument = Document where not it.is_issued()
+
+pub fn Document.is_issued(self) -> Bool { self is :catalog(document) and document.is_issued }
+
+// What the API calls it.
+pub fn Document.id(self) -> Text {
+  match self {
+    :catalog(document) => document.name
+    :paper(paper) => "paper_{paper.number}"
+  }
+}
+
+pub fn Document.title(self) -> Text {
+  match self {
+    :catalog(document) => document.title
+    :paper(paper) => paper.title
+  }
+}
+
+// Each of `documents` once, in the catalog's order.
+pub fn from_catalog(documents: [OwnCatalogDocument]) -> List<OwnDocument> {
+  CatalogDocument.all
+    .filter(listed => documents.any(document => document == listed))
+    .map(listed => OwnDocument(Document.catalog(listed)))
+}
+
+pub const own_catalog_documents: List<Document> = CatalogDocument.all
+  .filter(document => not document.is_issued)
+  .map(document => Document.catalog(document))
+
+// An errand that the catalog lacks. Each slip numbers its own.
+pub data Extra { number: Int, title: ShortText, desk: Desk }
+
+pub type ErrandKind = catalog(CatalogErrand) | extra(Extra)
+
+// What the API calls it.
+pub fn ErrandKind.id(self) -> Text {
+  match self {
+    :catalog(kind) => kind.name
+    :extra(extra) => "extra_{extra.number}"
+  }
+}
+
+pub fn ErrandKind.title(self) -> Text {
+  match self {
+    :catalog(kind) => kind.title
+    :extra(extra) => extra.title
+  }
+}
+
+pub fn ErrandKind.desk(self) -> Desk {
+  match self {
+    :catalog(kind) => kind.desk
+    :extra(extra) => extra.desk
+  }
+}
+
+// There's no move without these, so they can't be waived.
+pub fn ErrandKind.is_required(self) -> Bool { self is :catalog(:file_move_in | :enter_register) }
+
+// What an errand needs depends on the household, so it's not a column of CatalogErrand.
+pub data Errand { kind: ErrandKind, needs: List<Document>, produces: List<Document> }
+  where kind is :catalog(_) or produces.is_empty()
+
+pub fn catalog_errand(
+  kind: CatalogErrand,
+  needs: [CatalogDocument],
+  produces: [CatalogDocument] = [],
+) -> Errand {
+  Errand {
+    kind: :catalog(kind),
+    needs: needs.map(document => Document.catalog(document)),
+    produces: produces.map(document => Document.catalog(document)),
+  }
+}

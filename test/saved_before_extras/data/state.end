@@ -1,0 +1,2 @@
+
+4068478203 4088 11 2 2714

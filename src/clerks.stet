@@ -3,8 +3,8 @@ import error
 import server/http { Request, Response }
 import server/verbs { Verbs }
 import ./access { Clerk }
-import ./catalog { Desk, CatalogErrand, OwnCatalogDocument }
-import ./errand { Document, from_catalog }
+import ./catalog { Desk, OwnCatalogDocument }
+import ./errand { Document, ErrandId, from_catalog }
 import ./queue { Job }
 import ./slip { Mark, Slip }
 import ./state { database, State, Ticket }
@@ -43,7 +43,7 @@ fn job_response(state: State, found: Job?) -> Response {
   http.json_of(200, views.job_view(job, visit))
 }
 
-fn stamp(staff: Clerk, request: Request, ticket: Ticket, errand: CatalogErrand) -> Response {
+fn stamp(staff: Clerk, request: Request, ticket: Ticket, errand: ErrandId) -> Response {
   database.write(request, staff.caller, (state, tx) => {
     visits.edit_slip(edit state, ticket, slip => {
       at = find_started(slip, errand)
@@ -53,7 +53,7 @@ fn stamp(staff: Clerk, request: Request, ticket: Ticket, errand: CatalogErrand) 
   })
 }
 
-fn release(staff: Clerk, request: Request, ticket: Ticket, errand: CatalogErrand) -> Response {
+fn release(staff: Clerk, request: Request, ticket: Ticket, errand: ErrandId) -> Response {
   database.write(request, staff.caller, (state, tx) => {
     visits.edit_slip(edit state, ticket, slip => {
       at = find_started(slip, errand)
@@ -64,12 +64,12 @@ fn release(staff: Clerk, request: Request, ticket: Ticket, errand: CatalogErrand
 }
 
 // The resident didn't answer the call, so no window calls them until they've been to reception.
-fn no_show(staff: Clerk, request: Request, ticket: Ticket, errand: CatalogErrand) -> Response {
+fn no_show(staff: Clerk, request: Request, ticket: Ticket, errand: ErrandId) -> Response {
   database.write(request, staff.caller, (state, tx) => {
     visits.edit_slip(edit state, ticket, slip => {
       at = find_started(slip, errand)
       access.check_may_release(tx, slip.lines[at])
-      if not errand.desk.is_window() {
+      if not slip.lines[at].is_at_window() {
         fail error.conflict("The back office doesn't call residents.", code: "not_a_window")
       }
 
@@ -114,8 +114,8 @@ fn mark_missing(
   })
 }
 
-fn find_started(slip: Slip, kind: CatalogErrand) -> Size {
-  at = visits.find_errand(slip, kind)
+fn find_started(slip: Slip, errand: ErrandId) -> Size {
+  at = visits.find_errand(slip, errand)
   if slip.lines[at].progress is not :started(_) {
     fail error.conflict("That errand isn't under way.", code: "not_started")
   }

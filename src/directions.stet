@@ -45,9 +45,12 @@ pub fn next(slip: Slip, queued: [Place]) -> Direction {
       == any line in slip.lines { line.is_at_window() and line.errand.kind.desk() == desk }
   }
 
-  // They're told that they've finished exactly when no window still needs them.
+  // They're told that they've finished exactly when no window still needs them, and the back office
+  // lacks none of their documents.
   claim (result is :finished) == every line in slip.lines {
-    not line.is_open() or line.errand.kind.desk() == :back_office
+    not line.is_open()
+      or (line.errand.kind.desk() == :back_office
+        and every document in line.errand.needs { document.is_issued() or slip.has(document) })
   }
 
   // They wait at one of their own queues, and none of the others is shorter.
@@ -94,7 +97,8 @@ pub fn next(slip: Slip, queued: [Place]) -> Direction {
     return :go_to(called.errand.kind.desk())
   }
 
-  if not slip.lines.any(line => line.needs_resident()) { return :finished }
+  needs_a_window = slip.lines.any(line => line.needs_resident())
+  if not needs_a_window and outlook.return_list(slip).missing.is_empty() { return :finished }
   if queued.min_by(place => place.ahead) is some(shortest) { return :wait_at(shortest) }
   if not can_make_progress(slip) { return :fetch_documents }
   if slip.is_present { :wait_for_back_office } else { :return_to_reception }

@@ -40,6 +40,9 @@ pub data Extra { number: Int, title: ShortText, desk: Desk }
 
 pub type ErrandKind = catalog(CatalogErrand) | extra(Extra)
 
+// What could be an errand's id on some slip.
+pub type ErrandId = Text where CatalogErrand.from_name(it) is not none or it.starts_with("extra_")
+
 // What the API calls it.
 pub fn ErrandKind.id(self) -> Text {
   match self {
@@ -60,6 +63,11 @@ pub fn ErrandKind.desk(self) -> Desk {
     :catalog(kind) => kind.desk
     :extra(extra) => extra.desk
   }
+}
+
+// An extra's number, or 0 for an errand of the catalog.
+pub fn ErrandKind.extra_number(self) -> Int {
+  if self is :extra(extra) { extra.number } else { 0 }
 }
 
 // There's no move without these, so they can't be waived.

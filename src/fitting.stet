@@ -3,14 +3,26 @@ import json { Json }
 import server/http { Request, Response }
 import server/verbs { Verbs }
 import ./access { Clerk }
-import ./catalog { CatalogErrand, ShortText }
+import ./catalog { CatalogDocument, Desk, ShortText }
+import ./errand { ErrandId }
 import ./slip { Mark, Waiver }
 import ./state { database, Ticket }
 import ./visits
 
 pub fn add_routes(edit router: http.Router<Text>) {
+  router.write("POST /visits/:ticket/errands", add_extra)
   router.write("PUT /visits/:ticket/errands/:errand/waiver", waive)
   router.write("DELETE /visits/:ticket/errands/:errand/waiver", restore)
+}
+
+data NewExtra is Json { title: ShortText, desk: Desk, needs: List<CatalogDocument> = [] }
+
+fn add_extra(staff: Clerk, request: Request, ticket: Ticket, new: NewExtra) -> Response {
+  database.write(request, staff.caller, (state, _) => {
+    visits.edit_slip(edit state, ticket, status: 201, slip => {
+      visits.check(slip.add_extra(new.title, new.desk, new.needs))
+    })
+  })
 }
 
 data NewWaiver is Json { reason: ShortText, with_dependents: Bool = false }
@@ -19,7 +31,7 @@ fn waive(
   staff: Clerk,
   request: Request,
   ticket: Ticket,
-  errand: CatalogErrand,
+  errand: ErrandId,
   new: NewWaiver,
 ) -> Response {
   database.write(request, staff.caller, (state, tx) => {
@@ -31,7 +43,7 @@ fn waive(
   })
 }
 
-fn restore(staff: Clerk, request: Request, ticket: Ticket, errand: CatalogErrand) -> Response {
+fn restore(staff: Clerk, request: Request, ticket: Ticket, errand: ErrandId) -> Response {
   database.write(request, staff.caller, (state, _) => {
     visits.edit_slip(edit state, ticket, slip => {
       at = visits.find_errand(slip, errand)

@@ -667,6 +667,128 @@ test "a correction can't add an errand that waits for a waived one" with scenari
   })
 }
 
+fn add_extra(body: Str) -> Reply { staff("baba").post("/visits/1/errands", body) }
+
+fn extra_at(desk: Str, needs: [Text] = []) -> Text {
+  json.object().put("title", "Ask about parking").put("desk", desk).put("needs", needs).finish()
+}
+
+test "an extra is queued under its visit's ticket, like any other errand" with scenarios {
+  with_server(() => {
+    arrive(solo)
+    arrive(solo.replace("40", "70"))
+    for _ in 0..2 { register() }
+    expect next_action(1) == "finished"
+    expect front_desk().get("/visits/2").json_at("queues") == `[{"desk":"welfare","ahead":0}]`
+
+    expect add_extra(extra_at("welfare")).status() == 201
+    expect add_extra(`{"title":"Ask about parking","desk":"animals"}`).json_at("errands.3")
+      == `{"errand":"extra_2","title":"Ask about parking","desk":"animals","needs":[],"produces":[],"status":"ready","blocked_by":[]}`
+    expect front_desk().get("/visits/2").json_at("queues") == `[{"desk":"welfare","ahead":1}]`
+
+    job = call("aoki", "welfare")
+    expect job.int_at("ticket") == 1 and job.text_at("errand") == "extra_1"
+    expect call("baba", "animals").status() == 204
+    shown = anonymous().get("/board")
+    expect shown.json_at("desks.5.serving") == "[1]" and not shown.contains("parking")
+    expect end_job("aoki", job, "no-show").text_at("next.action") == "return_to_reception"
+  })
+}
+
+test "neither adding nor restoring brings back someone who has left" with scenarios {
+  with_server(() => {
+    arrive(solo)
+    expect front_desk().post("/visits/1/leave", "").status() == 200
+    expect add_extra(extra_at("welfare")).json_at("is_present") == "false"
+    expect waive("aoki", "extra_1").status() == 200
+    expect restore("extra_1").json_at("is_present") == "false"
+    expect call("aoki", "welfare").status() == 204
+  })
+}
+
+test "an extra can't need what no unwaived errand will issue" with scenarios {
+  with_server(() => {
+    call_uninsured_family()
+    expect_refused("never_issued", () => add_extra(extra_at("welfare", ["seal_card"])))
+    needs_certificate = extra_at("welfare", ["insurance_certificate"])
+    expect add_extra(needs_certificate).text_at("errands.9.status") == "pending"
+    expect waive("aoki", "join_insurance").text_at("message").ends_with("card, extra_1.")
+    expect errands_with(waive("aoki", "join_insurance", none_needed), "waived")
+      == insurance_errands + ["extra_1"]
+    expect_refused("never_issued", () => add_extra(needs_certificate))
+  })
+}
+
+test "a correction can't drop the errand that an extra waits for" with scenarios {
+  with_server(() => {
+    arrive(having(solo, "wants_seal"))
+    expect add_extra(extra_at("residents", ["seal_card"])).json_at("errands.3.blocked_by")
+      == `["seal"]`
+    expect_refused("never_issued", () => correct(solo))
+
+    expect waive("aoki", "extra_1").status() == 200
+    corrected = correct(solo)
+    expect column(corrected, "errands", "errand") == ["file_move_in", "enter_register", "extra_1"]
+    expect errands_with(corrected, "waived") == ["extra_1"]
+    expect_refused("never_issued", () => restore("extra_1"))
+
+    expect correct(having(solo, "wants_seal")).status() == 200
+    expect restore("extra_1").json_at("errands.3.blocked_by") == `["seal"]`
+    expect call("aoki", "residents").status() == 200
+    expect_refused("errand_under_way", () => correct(solo.replace("another_town", "abroad")))
+  })
+}
+
+test "a correction keeps every extra, and those that haven't started stay last" with scenarios {
+  with_server(() => {
+    arrive(solo)
+    for desk in ["schools", "welfare", "animals"] { _ = add_extra(extra_at(desk)) }
+    expect end_job("aoki", call("aoki", "welfare"), "stamp").status() == 200
+    job = call("aoki", "animals")
+    expect column(correct(having(solo, "has_dog")), "errands", "errand")
+      == ["extra_2", "extra_3", "file_move_in", "enter_register", "register_dog", "extra_1"]
+    expect end_job("aoki", job, "stamp").status() == 200
+    expect add_extra(extra_at("schools")).text_at("errands.6.errand") == "extra_4"
+  })
+}
+
+test "a resident is sent for a document that only the back office lacks" with scenarios {
+  with_server(() => {
+    arrive(solo)
+    register()
+    added = add_extra(extra_at("back_office", ["seal", "photo_id", "seal"]))
+    expect added.json_at("errands.2.needs") == `["seal","photo_id"]`
+    expect added.text_at("next.action") == "fetch_documents"
+    expect staff("aoki").put("/visits/1/documents/seal", "").text_at("next.action") == "finished"
+    expect end_job("aoki", call("aoki", "back_office"), "no-show").text_at("error")
+      == "not_a_window"
+  })
+}
+
+test "a slip takes twenty extras, each with a title and a desk" with scenarios {
+  with_server(() => {
+    expect add_extra(extra_at("welfare")).status() == 404
+    arrive(solo)
+    for title in ["", " ", "題".repeat(201)] {
+      expect add_extra(extra_at("welfare").replace("Ask about parking", title)).status() == 400
+    }
+
+    expect add_extra(extra_at("canteen")).status() == 400
+    expect add_extra(extra_at("welfare", ["library_card"])).status() == 400
+    for number in 1..=20 {
+      expect add_extra(extra_at("welfare")).text_at("errands.{number + 1}.errand")
+        == "extra_{number}"
+    }
+
+    for unknown in ["extra_0", "extra_01", "extra_21"] {
+      expect waive("aoki", unknown).status() == 404
+    }
+
+    expect waive("aoki", "extra_20").status() == 200
+    expect_refused("too_many_errands", () => add_extra(extra_at("welfare")))
+  })
+}
+
 // The last release before extras wrote these. They have a family with `employer_insurance`, whose
 // first two errands are stamped, and whose `check_income` is under way. `old_slip` is how it showed
 // that.
@@ -677,6 +799,7 @@ test "a visit that was saved before extras opens as it was, and can be changed" 
   scenarios.run(main, settings: usual_staff, files: old_files, () => {
     expect first_slip().body == old_slip.trim()
     expect waive("baba", "claim_child_allowance").status() == 200
+    expect add_extra(extra_at("back_office")).status() == 201
     job = staff("aoki").get("/work")
     expect job.text_at("errand") == "check_income"
     stamped = end_job("aoki", job, "stamp")
@@ -686,6 +809,7 @@ test "a visit that was saved before extras opens as it was, and can be changed" 
     start([])
     expect first_slip().body == stamped.body
     expect errands_with(stamped, "waived") == ["claim_child_allowance"]
+    expect call("aoki", "back_office").text_at("errand") == "extra_1"
   })
 }
 
@@ -794,6 +918,7 @@ test "a token shows one resident's slip, until it's replaced" with scenarios {
       expect second.post("/visits/2/errands/file_move_in/{action}", "").status() == 403
     }
 
+    expect second.post("/visits/2/errands", extra_at("welfare")).status() == 403
     expect second.put("/visits/2/errands/register_dog/waiver", not_needed).status() == 403
     expect second.delete("/visits/2/errands/register_dog/waiver").status() == 403
     expect anonymous().get("/slip").status() == 401
@@ -858,9 +983,12 @@ fn set_up_customer(name: Str) -> Customer {
     "/visits/{ticket}/household",
     `{"origin":"abroad","ages":[30,8],"circumstances":["has_dog"]}`,
   )
+  extra = extra_at("welfare", ["income_statement"]).replace("parking", name)
+  _ = front_desk().post("/visits/{ticket}/errands", extra)
   _ = front_desk().put("/visits/{ticket}/errands/check_income/waiver", none_needed)
   _ = front_desk().delete("/visits/{ticket}/errands/check_income/waiver")
-  _ = front_desk().put("/visits/{ticket}/errands/check_income/waiver", not_needed)
+  _ = front_desk()
+    .put("/visits/{ticket}/errands/check_income/waiver", not_needed.replace("needed", name))
   Customer {
     people: [customer],
     staff: [front_desk(), staff("aoki")],

@@ -1,7 +1,9 @@
 // One household's routing slip: its errands, how far each has got, and which documents exist.
 import server/store
-import ./catalog { Desk, ShortText }
-import ./errand { Document, Errand, ErrandKind, OwnDocument, from_catalog, own_catalog_documents }
+import ./catalog { CatalogDocument, Desk, ShortText }
+import ./errand {
+  Document, Errand, ErrandKind, Extra, OwnDocument, from_catalog, own_catalog_documents,
+}
 import ./outlook
 import ./slip_v1 { SlipV1 }
 import ./soundness { is_sound, is_sound_plan }
@@ -35,6 +37,8 @@ pub fn Line.is_open(self) -> Bool {
 }
 
 pub fn Line.is_begun(self) -> Bool { @progress is :started(_) | :stamped(_) }
+
+pub fn Line.is_extra(self) -> Bool { @errand.kind is :extra(_) }
 
 pub fn Line.needs_resident(self) -> Bool { @errand.kind.desk().is_window() and @is_open() }
 
@@ -233,9 +237,36 @@ pub type Outcome =
   | errand_under_way  // The change would alter or drop it.
   | outdated_slip     // The plan needs a document that a stamp from an older catalog didn't issue.
   | never_issued      // An open errand would need a document that no unwaived errand produces.
+  | too_many_errands
   | required_errand
   | already_stamped
   | needed_by_others(List<ErrandKind>)
+
+const most_extras = 20
+
+// Adds an errand that the catalog lacks, after all the others.
+pub fn Slip.add_extra(
+  edit self,
+  title: ShortText,
+  desk: Desk,
+  needs: [CatalogDocument],
+) -> Outcome {
+  claim @brought == old @brought and @is_present == old @is_present
+  claim result is :done or @lines == old @lines
+  claim if is_sound(old @lines) { is_sound(@lines) }
+
+  last_number = @lines.map(line => line.errand.kind.extra_number()).max() else 0
+  if last_number >= most_extras { return :too_many_errands }
+
+  var documents = List<Document>()
+  for document in needs { documents.push_unique(:catalog(document)) }
+  kind = ErrandKind.extra(Extra { number: last_number + 1, title, desk })
+  added = Line { errand: Errand { kind, needs: documents, produces: [] }, progress: :waiting }
+  lines = @lines + [added]
+  if strands_an_errand(lines) { return :never_issued }
+  @lines = lines
+  :done
+}
 
 // Waives the errand at `at`, and with it any that wait for it, if that's allowed.
 pub fn Slip.waive(edit self, at: Size, waiver: Waiver, with_dependents: Bool) -> Outcome {
@@ -289,13 +320,14 @@ pub fn Slip.restore(edit self, at: Size) -> Outcome {
   :done
 }
 
-// Replaces the errands that haven't been begun with the rest of `errands`, and keeps their waivers.
+// Replaces the catalog's errands that haven't been begun with the rest of `errands`. It keeps their
+// waivers, and every extra.
 pub fn Slip.replan(edit self, errands: [Errand]) -> Outcome {
   claim @brought == old @brought and @is_present == old @is_present
   claim result is :done or @lines == old @lines
   claim if is_sound(old @lines) and is_sound_plan(errands) { is_sound(@lines) }
   claim (result is :errand_under_way) == any line in old @lines {
-    line.progress is :started(_) and not errands.has(line.errand)
+    line.progress is :started(_) and not line.is_extra() and not errands.has(line.errand)
   }
 
   claim if is_sound(old @lines) and is_sound_plan(errands) { result is not :outdated_slip }
@@ -314,7 +346,11 @@ pub fn Slip.replan(edit self, errands: [Errand]) -> Outcome {
   // Nothing else is left waiting or waived, and no stamp, call or waiver is made up.
   claim if result is :done {
     every line in @lines {
-      if line.is_begun() { (old @lines).has(line) } else { errands.has(line.errand) }
+      if line.is_begun() or line.is_extra() {
+        (old @lines).has(line)
+      } else {
+        errands.has(line.errand)
+      }
     }
   }
 
@@ -325,7 +361,10 @@ pub fn Slip.replan(edit self, errands: [Errand]) -> Outcome {
   }
 
   // No work is lost, and none has to be done again. Nor does an errand that was waived.
-  claim every line in old @lines { not line.is_begun() or @lines.has(line) }
+  claim every line in old @lines {
+    if line.is_begun() or line.is_extra() { @lines.has(line) }
+  }
+
   claim if result is :done {
     every line in @lines {
       every earlier in old @lines {
@@ -336,13 +375,16 @@ pub fn Slip.replan(edit self, errands: [Errand]) -> Outcome {
     }
   }
 
-  if @lines.any(line => line.progress is :started(_) and not errands.has(line.errand)) {
-    return :errand_under_way
-  }
+  disturbs_work = @lines.any(line => {
+    line.progress is :started(_) and not line.is_extra() and not errands.has(line.errand)
+  })
+
+  if disturbs_work { return :errand_under_way }
 
   kept = @lines.filter(line => line.is_begun())
   to_do = errands.filter(errand => kept.all(line => line.errand.kind != errand.kind))
-  lines = kept + to_do.map(errand => Line { errand, progress: @waived_or_waiting(errand.kind) })
+  planned = to_do.map(errand => Line { errand, progress: @waived_or_waiting(errand.kind) })
+  lines = kept + planned + @lines.filter(line => line.is_extra() and not line.is_begun())
   prove if is_sound(@lines) and is_sound_plan(errands) { is_sound(lines) } by {
     soundness.correction_is_sound(self, errands, lines)
   }

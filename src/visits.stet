@@ -1,8 +1,7 @@
 // How routes change a slip, and what they reply when it refuses.
 import error
 import server/http { Response }
-import ./catalog { CatalogErrand }
-import ./errand { ErrandKind, OwnDocument }
+import ./errand { ErrandId, ErrandKind, OwnDocument }
 import ./slip { Outcome, Slip }
 import ./state { State, Ticket }
 import ./views
@@ -11,16 +10,17 @@ import ./views
 pub fn edit_slip(
   edit state: State,
   ticket: Ticket,
+  status: u16 = 200,
   change: fn(edit Slip) fails error.Error,
 ) -> Response {
   var visit = error.found(state.visits.get(ticket))
   change(edit visit.slip)
   state.visits.put(ticket, visit)
-  http.json_of(200, views.visit_view(state, ticket, visit))
+  http.json_of(status, views.visit_view(state, ticket, visit))
 }
 
-pub fn find_errand(slip: Slip, kind: CatalogErrand) -> Size {
-  error.found(slip.lines.find_where(line => line.errand.kind == :catalog(kind)))
+pub fn find_errand(slip: Slip, id: ErrandId) -> Size {
+  error.found(slip.lines.find_where(line => line.errand.kind.id() == id))
 }
 
 pub fn leave(edit slip: Slip) {
@@ -49,6 +49,10 @@ pub fn check(outcome: Outcome) {
     :never_issued => fail error.conflict(
       "That would leave an errand waiting for a document that no errand on this slip will issue.",
       code: "never_issued",
+    )
+    :too_many_errands => fail error.conflict(
+      "This slip has all the extras that it can take.",
+      code: "too_many_errands",
     )
     :required_errand =>
       fail error.conflict("Every household has to do that errand.", code: "required_errand")

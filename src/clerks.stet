@@ -3,8 +3,8 @@ import error
 import server/http { Request, Response }
 import server/verbs { Verbs }
 import ./access { Clerk }
-import ./catalog { Desk, OwnCatalogDocument }
-import ./errand { Document, ErrandId, from_catalog }
+import ./catalog { Desk }
+import ./errand { ErrandId, OwnDocumentId }
 import ./queue { Job }
 import ./slip { Mark, Slip }
 import ./state { database, State, Ticket }
@@ -83,13 +83,12 @@ fn mark_brought(
   staff: Clerk,
   request: Request,
   ticket: Ticket,
-  document: OwnCatalogDocument,
+  document: OwnDocumentId,
 ) -> Response {
   database.write(request, staff.caller, (state, _) => {
     visits.edit_slip(edit state, ticket, slip => {
-      if not slip.has(:catalog(document)) {
-        visits.set_brought(edit slip, slip.brought + from_catalog([document]))
-      }
+      found = visits.find_document(slip, document)
+      if not slip.has(found) { visits.set_brought(edit slip, slip.brought + [found]) }
     })
   })
 }
@@ -100,16 +99,14 @@ fn mark_missing(
   staff: Clerk,
   request: Request,
   ticket: Ticket,
-  document: OwnCatalogDocument,
+  document: OwnDocumentId,
 ) -> Response {
   database.write(request, staff.caller, (state, tx) => {
     visits.edit_slip(edit state, ticket, slip => {
+      lost = visits.find_document(slip, document)
       held = slip.lines.find_where(line => line.is_held_by(tx.user_id))
-      if held is some(at) and slip.lines[at].errand.needs.has(:catalog(document)) {
-        slip.release(at)
-      }
-
-      visits.set_brought(edit slip, slip.brought.filter(own => own != Document.catalog(document)))
+      if held is some(at) and slip.lines[at].errand.needs.has(lost) { slip.release(at) }
+      visits.set_brought(edit slip, slip.brought.filter(own => own != lost))
     })
   })
 }

@@ -9,6 +9,12 @@ pub type OwnDocument = Document where not it.is_issued()
 
 pub fn Document.is_issued(self) -> Bool { self is :catalog(document) and document.is_issued }
 
+// What could be the id of a household's own document on some slip.
+pub type OwnDocumentId = Text
+  where CatalogDocument.from_name(it) is not none or it.starts_with("paper_"),
+    "isn't in the catalog or on this slip",
+    CatalogDocument.from_name(it)?.is_issued != true, "is issued by the town, and can't be brought"
+
 // What the API calls it.
 pub fn Document.id(self) -> Text {
   match self {

@@ -15,12 +15,19 @@ pub fn add_routes(edit router: http.Router<Text>) {
   router.write("DELETE /visits/:ticket/errands/:errand/waiver", restore)
 }
 
-data NewExtra is Json { title: ShortText, desk: Desk, needs: List<CatalogDocument> = [] }
+type PaperTitles = List<ShortText> where it.size <= 5, "can have at most five titles"
+
+data NewExtra is Json {
+  title: ShortText,
+  desk: Desk,
+  needs: List<CatalogDocument> = [],
+  papers: PaperTitles = [],
+}
 
 fn add_extra(staff: Clerk, request: Request, ticket: Ticket, new: NewExtra) -> Response {
   database.write(request, staff.caller, (state, _) => {
     visits.edit_slip(edit state, ticket, status: 201, slip => {
-      visits.check(slip.add_extra(new.title, new.desk, new.needs))
+      visits.check(slip.add_extra(new.title, new.desk, new.needs, new.papers))
     })
   })
 }

@@ -789,6 +789,115 @@ test "a slip takes twenty extras, each with a title and a desk" with scenarios {
   })
 }
 
+fn extra_with(papers: [Text]) -> Text {
+  json.object()
+    .put("title", "Ask about parking")
+    .put("desk", "welfare")
+    .put("papers", papers)
+    .finish()
+}
+
+test "a resident goes home for a paper, and finishes after a restart" with scenarios {
+  with_server(() => {
+    arrive(solo)
+    added = add_extra(
+      `{"title":"Update a disability certificate","desk":"welfare","needs":["resident_record"],"papers":["障害者手帳"]}`
+    )
+    expect added.status() == 201 and errands_with(added, "blocked") == ["extra_1"]
+    expect added.json_at("errands.2.needs") == `["resident_record","paper_1"]`
+    expect added.json_at("errands.2.blocked_by") == `["paper_1"]`
+
+    seen = after_all_work()
+    expect seen.text_at("next.action") == "fetch_documents"
+    expect seen.json_at("missing") == `[{"document":"paper_1","title":"障害者手帳"}]`
+    expect seen.int_at("bring_again.size") == 0
+
+    expect front_desk().post("/visits/1/leave", "").status() == 200
+    kill()
+    start([])
+    expect front_desk().post("/visits/1/return", `{"brought":["paper_1"]}`).status() == 200
+    job = call("aoki", "welfare")
+    expect job.text_at("errand") == "extra_1"
+    expect job.text_at("title") == "Update a disability certificate"
+    expect_refused("document_in_use", () => staff("baba").delete("/visits/1/documents/paper_1"))
+    expect end_job("aoki", job, "stamp").text_at("next.action") == "finished"
+  })
+}
+
+test "the same title is the same paper, on that slip alone" with scenarios {
+  with_server(() => {
+    for _ in 0..2 { arrive(solo) }
+    expect add_extra(extra_with(["Lease", "Lease"])).json_at("errands.2.needs") == `["paper_1"]`
+    added = add_extra(extra_with(["Car papers", "Lease"]))
+    expect added.json_at("errands.3.needs") == `["paper_2","paper_1"]`
+    expect column(added, "missing", "document") == ["paper_1", "paper_2"]
+
+    expect staff("aoki").put("/visits/1/documents/paper_1", "").status() == 200
+    expect add_extra(extra_with(["lease", "Lease", "Lease "])).json_at("errands.4.blocked_by")
+      == `["paper_3","paper_4"]`
+    expect staff("aoki").put("/visits/2/errands/extra_1/waiver", not_needed).status() == 404
+    expect staff("aoki").post("/visits/2/errands", extra_with(["Car papers"])).json_at("missing")
+      == `[{"document":"paper_1","title":"Car papers"}]`
+  })
+}
+
+// What comes of marking a document of the second slip, in each way.
+fn refusals_of(document: Str) -> List<Reply> {
+  [
+    staff("aoki").put("/visits/2/documents/{document}", ""),
+    staff("aoki").delete("/visits/2/documents/{document}"),
+    front_desk().post("/visits/2/return", `{"brought":["seal","ID"]}`.replace("ID", document)),
+  ]
+}
+
+test "a paper that the slip lacks is refused as an unknown document is" with scenarios {
+  with_server(() => {
+    for _ in 0..2 { arrive(solo) }
+    expect add_extra(extra_with(["Lease"])).status() == 201
+    unknown = refusals_of("library_card")
+    expect unknown.map(reply => reply.status()) == [404, 404, 400]
+    for paper in ["paper_1", "paper_0", "paper_"] {
+      expect refusals_of(paper).map(reply => reply.body) == unknown.map(reply => reply.body)
+    }
+
+    expect staff("aoki").put("/visits/1/documents/paper_01", "").status() == 404
+    expect front_desk().post("/visits", dog_owner.replace("passports", "paper_1")).status() == 400
+  })
+}
+
+test "papers are listed after the other documents, and by number" with scenarios {
+  with_server(() => {
+    arrive(solo)
+    for first in [1, 6, 11] {
+      expect add_extra(extra_with(List.filled_by(5, at => "Form {99 - first - at}"))).status()
+        == 201
+    }
+
+    // The correction moves the last extra to the top, since it's under way.
+    back = `{"brought":["paper_15","paper_14","paper_13","paper_12","paper_11","paper_2","seal"]}`
+    expect front_desk().post("/visits/1/return", back).status() == 200
+    expect call("aoki", "welfare").text_at("errand") == "extra_3"
+    seen = correct(having(solo, "wants_seal"))
+    in_hand: List<Text> = ["seal", "paper_2"] + List.filled_by(5, at => "paper_{11 + at}")
+    expect seen.json_at("brought") == json.encode(in_hand)
+    expect column(seen, "bring_again", "document") == in_hand
+    expect column(seen, "missing", "document")[..4]
+      == ["photo_id", "moving_out_certificate", "paper_1", "paper_3"]
+    expect column(seen, "missing", "document").last() == "paper_10"
+  })
+}
+
+test "an extra has up to five papers, each with a title" with scenarios {
+  with_server(() => {
+    arrive(solo)
+    expect add_extra(extra_with(["A", "B", "C", "D", "E", "F"])).status() == 400
+    expect add_extra(extra_with([" "])).status() == 400
+    expect add_extra(extra_with(["紙".repeat(201)])).status() == 400
+    expect add_extra(extra_with(["A", "B", "C", "D", "紙".repeat(200)])).status() == 201
+    expect add_extra(extra_at("welfare", ["paper_1"])).status() == 400
+  })
+}
+
 // The last release before extras wrote these. They have a family with `employer_insurance`, whose
 // first two errands are stamped, and whose `check_income` is under way. `old_slip` is how it showed
 // that.
@@ -985,6 +1094,8 @@ fn set_up_customer(name: Str) -> Customer {
   )
   extra = extra_at("welfare", ["income_statement"]).replace("parking", name)
   _ = front_desk().post("/visits/{ticket}/errands", extra)
+  _ = front_desk().post("/visits/{ticket}/errands", extra_with(["Lease of {name}"]))
+  _ = front_desk().put("/visits/{ticket}/documents/paper_1", "")
   _ = front_desk().put("/visits/{ticket}/errands/check_income/waiver", none_needed)
   _ = front_desk().delete("/visits/{ticket}/errands/check_income/waiver")
   _ = front_desk()

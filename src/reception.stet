@@ -5,7 +5,7 @@ import server/http { Created, Reply, Request, Response }
 import server/verbs { Verbs }
 import ./access { Clerk, Reception }
 import ./catalog { OwnCatalogDocument }
-import ./errand { from_catalog }
+import ./errand { OwnDocumentId, from_catalog }
 import ./names { name_key }
 import ./slip { Slip }
 import ./household { Household }
@@ -102,12 +102,12 @@ fn leave(staff: Clerk, request: Request, ticket: Ticket) -> Response {
 }
 
 // What they brought last time may now be at home, so reception lists their documents afresh.
-data Return is Json { brought: List<OwnCatalogDocument> }
+data Return is Json { brought: List<OwnDocumentId> }
 
 fn come_back(staff: Reception, request: Request, ticket: Ticket, given: Return) -> Response {
   database.write(request, staff.caller, (state, _) => {
     visits.edit_slip(edit state, ticket, slip => {
-      visits.set_brought(edit slip, from_catalog(given.brought))
+      visits.set_brought(edit slip, visits.find_brought(slip, given.brought))
       slip.come_back()
     })
   })

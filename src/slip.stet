@@ -2,7 +2,7 @@
 import server/store
 import ./catalog { CatalogDocument, Desk, ShortText }
 import ./errand {
-  Document, Errand, ErrandKind, Extra, OwnDocument, from_catalog, own_catalog_documents,
+  Document, Errand, ErrandKind, Extra, OwnDocument, Paper, from_catalog, own_catalog_documents,
 }
 import ./outlook
 import ./slip_v1 { SlipV1 }
@@ -111,8 +111,22 @@ pub fn Slip.has(self, document: Document) -> Bool {
   exists(@lines, @brought, document)
 }
 
+// The papers that its extras need, by number. No extra is ever removed, so nor is a paper.
+fn Slip.papers(self) -> List<Paper> {
+  var papers = List<Paper>()
+  for line in @lines {
+    for document in line.errand.needs {
+      if document is :paper(paper) { papers.push_unique(paper) }
+    }
+  }
+
+  papers.sorted_by(paper => paper.number)
+}
+
 // Every document that this household could bring, in the order that they're listed.
-pub fn Slip.own_documents(self) -> List<Document> { own_catalog_documents }
+pub fn Slip.own_documents(self) -> List<Document> {
+  own_catalog_documents + @papers().map(paper => Document.paper(paper))
+}
 
 pub fn Slip.is_at_window(self) -> Bool { @lines.any(line => line.is_at_window()) }
 
@@ -250,6 +264,7 @@ pub fn Slip.add_extra(
   title: ShortText,
   desk: Desk,
   needs: [CatalogDocument],
+  paper_titles: [ShortText],
 ) -> Outcome {
   claim @brought == old @brought and @is_present == old @is_present
   claim result is :done or @lines == old @lines
@@ -260,6 +275,14 @@ pub fn Slip.add_extra(
 
   var documents = List<Document>()
   for document in needs { documents.push_unique(:catalog(document)) }
+  var papers = @papers()
+  for paper_title in paper_titles {
+    paper = papers.first_where(known => known.title == paper_title)
+      else Paper { number: papers.size + 1, title: paper_title }
+    documents.push_unique(:paper(paper))
+    papers.push_unique(paper)
+  }
+
   kind = ErrandKind.extra(Extra { number: last_number + 1, title, desk })
   added = Line { errand: Errand { kind, needs: documents, produces: [] }, progress: :waiting }
   lines = @lines + [added]

@@ -1,7 +1,7 @@
 // How routes change a slip, and what they reply when it refuses.
 import error
 import server/http { Response }
-import ./errand { ErrandId, ErrandKind, OwnDocument }
+import ./errand { ErrandId, ErrandKind, OwnDocument, OwnDocumentId }
 import ./slip { Outcome, Slip }
 import ./state { State, Ticket }
 import ./views
@@ -21,6 +21,31 @@ pub fn edit_slip(
 
 pub fn find_errand(slip: Slip, id: ErrandId) -> Size {
   error.found(slip.lines.find_where(line => line.errand.kind.id() == id))
+}
+
+pub fn find_document(slip: Slip, id: OwnDocumentId) -> OwnDocument {
+  document = slip.own_documents().first_where(own => own.id() == id)
+    else fail error.with_field(error.not_found(), "document")
+  OwnDocument(document)
+}
+
+// The documents that a request's `brought` names. Fails with 400 if one isn't on the slip.
+pub fn find_brought(slip: Slip, ids: [OwnDocumentId]) -> List<OwnDocument> {
+  documents = slip.own_documents()
+  known = documents.map(document => document.id())
+  if ids.find_where(id => not known.has(id)) is some(at) {
+    fail error.with_field(
+      error.bad_request("isn't in the catalog or on this slip"),
+      "brought[{at}]",
+    )
+  }
+
+  documents
+    .filter(document => {
+      id = document.id()
+      ids.any(given => given == id)
+    })
+    .map(document => OwnDocument(document))
 }
 
 pub fn leave(edit slip: Slip) {

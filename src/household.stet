@@ -29,7 +29,13 @@ pub spec fn is_open_to_first_arrivals(document: Document) -> Bool {
       is :catalog(:my_number_cards | :employer_insurance | :proof_of_pregnancy | :dog_papers)
 }
 
+// A household's errands show where it comes from, since only those from abroad need passports.
+pub fn is_from_abroad(errands: [Errand]) -> Bool {
+  errands.any(planned => planned.needs.has(:catalog(:passports)))
+}
+
 pub fn Household.errands(self) -> List<Errand> {
+  claim is_from_abroad(result) == (@origin is :abroad)
   claim soundness.is_sound_plan(result)
   claim if @origin is :abroad {
     every planned in result {

@@ -898,7 +898,34 @@ test "an extra has up to five papers, each with a title" with scenarios {
   })
 }
 
-// The last release before extras wrote these. They have a family with `employer_insurance`, whose
+test "no extra asks a household from abroad for a pension number" with scenarios {
+  with_server(() => {
+    arrive(solo)
+    register()
+    needs_number = extra_at("insurance", ["pension_number"])
+    expect add_extra(needs_number).status() == 201
+    expect_refused("no_pension_number", () => correct(newcomer))
+
+    expect waive("aoki", "extra_1").status() == 200
+    expect correct(newcomer).status() == 200
+    expect_refused("no_pension_number", () => restore("extra_1"))
+    expect_refused("no_pension_number", () => add_extra(needs_number))
+    expect correct(solo).status() == 200 and restore("extra_1").status() == 200
+
+    open_visits(1, newcomer_visit)
+    expect staff("aoki").post("/visits/2/errands", needs_number).text_at("error")
+      == "no_pension_number"
+  })
+}
+
+test "an old slip from abroad that asks for a pension number can still be fitted" with scenarios {
+  scenarios.run(main_with_old_pension, settings: usual_staff, () => {
+    expect add_extra(extra_at("welfare")).status() == 201
+    expect waive("aoki", "join_pension").int_at("missing.size") == 0
+  })
+}
+
+// The last release before extras wrote these. Ticket 1 is a family with `employer_insurance`, whose
 // first two errands are stamped, and whose `check_income` is under way. `old_slip` is how it showed
 // that.
 const old_files: [(Str, [u8])] = embed "../test/saved_before_extras/"
@@ -919,6 +946,16 @@ test "a visit that was saved before extras opens as it was, and can be changed" 
     expect first_slip().body == stamped.body
     expect errands_with(stamped, "waived") == ["claim_child_allowance"]
     expect call("aoki", "back_office").text_at("errand") == "extra_1"
+  })
+}
+
+// In those files, ticket 2 is from abroad.
+test "where a household comes from is worked out for a visit saved before extras" with scenarios {
+  scenarios.run(main, settings: usual_staff, files: old_files, () => {
+    needs_number = extra_at("insurance", ["pension_number"])
+    expect add_extra(needs_number).status() == 201
+    expect staff("aoki").post("/visits/2/errands", needs_number).text_at("error")
+      == "no_pension_number"
   })
 }
 
@@ -1092,7 +1129,8 @@ fn set_up_customer(name: Str) -> Customer {
     "/visits/{ticket}/household",
     `{"origin":"abroad","ages":[30,8],"circumstances":["has_dog"]}`,
   )
-  extra = extra_at("welfare", ["income_statement"]).replace("parking", name)
+  _ = front_desk().put("/visits/{ticket}/household", having(family, "has_dog"))
+  extra = extra_at("welfare", ["income_statement", "pension_number"]).replace("parking", name)
   _ = front_desk().post("/visits/{ticket}/errands", extra)
   _ = front_desk().post("/visits/{ticket}/errands", extra_with(["Lease of {name}"]))
   _ = front_desk().put("/visits/{ticket}/documents/paper_1", "")

@@ -50,13 +50,16 @@ pub proof fn nobody_who_lacks_nothing_is_stuck(slip: Slip) {
 spec fn suits_a_first_arrival(slip: Slip) -> Bool {
   every line in slip.lines {
     every document in line.errand.needs {
-      line.progress is :stamped(_) or is_open_to_first_arrivals(document)
+      line.progress is :stamped(_)
+        or is_open_to_first_arrivals(document)
+        or (line.is_extra() and (document != :catalog(:pension_number) or not line.is_open()))
     }
   }
 }
 
 // Nobody from abroad is sent home for what only a past resident has, such as a pension number. That
-// goes for a new slip, and for a corrected one, whichever release made it.
+// goes for a new slip, and for a corrected one, whichever release made it. A clerk's extra may ask
+// for anything but the pension number.
 pub fn arrivals_are_asked_for_what_they_can_have(
   household: Household,
   brought: [OwnDocument],

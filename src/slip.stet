@@ -4,6 +4,7 @@ import ./catalog { CatalogDocument, Desk, ShortText }
 import ./errand {
   Document, Errand, ErrandKind, Extra, OwnDocument, Paper, from_catalog, own_catalog_documents,
 }
+import ./household
 import ./outlook
 import ./slip_v1 { SlipV1 }
 import ./soundness { is_sound, is_sound_plan }
@@ -40,6 +41,11 @@ pub fn Line.is_begun(self) -> Bool { @progress is :started(_) | :stamped(_) }
 
 pub fn Line.is_extra(self) -> Bool { @errand.kind is :extra(_) }
 
+// This leaves out the catalog's errands, since an old slip keeps its needs until it's corrected.
+pub fn Line.asks_for_pension_number(self) -> Bool {
+  @is_extra() and @is_open() and @errand.needs.has(:catalog(:pension_number))
+}
+
 pub fn Line.needs_resident(self) -> Bool { @errand.kind.desk().is_window() and @is_open() }
 
 pub fn Line.is_held_by(self, clerk: Str) -> Bool {
@@ -50,6 +56,8 @@ pub type Slip {
   pub readonly lines: List<Line>,
   pub readonly brought: List<OwnDocument>,
   pub readonly is_present: Bool,
+  // As the household was last entered. A stamped errand may be from before that.
+  pub readonly is_from_abroad: Bool,
 }
   // A resident who has left is at no window.
   claim @is_present or every line in @lines { not line.is_at_window() }
@@ -72,8 +80,10 @@ pub Slip is store.Row {
   version = 2
 
   fn upgrade(take old: SlipV1) -> Slip {
+    lines = old.lines.map(line => line.upgraded())
     Slip {
-      lines: old.lines.map(line => line.upgraded()),
+      is_from_abroad: household.is_from_abroad(lines.map(line => line.errand)),
+      lines,
       brought: from_catalog(old.brought),
       is_present: old.is_present,
     }
@@ -98,6 +108,7 @@ pub fn Slip.new(errands: [Errand], take brought: List<OwnDocument>) -> Slip {
     lines: errands.map(errand => Line { errand, progress: :waiting }),
     brought,
     is_present: true,
+    is_from_abroad: household.is_from_abroad(errands),
   }
 }
 
@@ -248,9 +259,10 @@ pub fn Slip.set_brought(edit self, brought: [OwnDocument]) -> Bool {
 // What came of a change to a slip's errands. All but `done` leave the slip as it was.
 pub type Outcome =
   | done
-  | errand_under_way  // The change would alter or drop it.
-  | outdated_slip     // The plan needs a document that a stamp from an older catalog didn't issue.
-  | never_issued      // An open errand would need a document that no unwaived errand produces.
+  | errand_under_way   // The change would alter or drop it.
+  | outdated_slip      // The plan needs a document that a stamp from an older catalog didn't issue.
+  | never_issued       // An open errand would need a document that no unwaived errand produces.
+  | no_pension_number  // An open extra would ask a household from abroad for one.
   | too_many_errands
   | required_errand
   | already_stamped
@@ -286,7 +298,7 @@ pub fn Slip.add_extra(
   kind = ErrandKind.extra(Extra { number: last_number + 1, title, desk })
   added = Line { errand: Errand { kind, needs: documents, produces: [] }, progress: :waiting }
   lines = @lines + [added]
-  if strands_an_errand(lines) { return :never_issued }
+  if dead_end(lines, @is_from_abroad) is some(refusal) { return refusal }
   @lines = lines
   :done
 }
@@ -338,7 +350,7 @@ pub fn Slip.restore(edit self, at: Size) -> Outcome {
   if @lines[at].progress is not :waived(_) { return :done }
   var lines = copy @lines
   lines[at].progress = :waiting
-  if strands_an_errand(lines) { return :never_issued }
+  if dead_end(lines, @is_from_abroad) is some(refusal) { return refusal }
   @lines = lines
   :done
 }
@@ -416,14 +428,26 @@ pub fn Slip.replan(edit self, errands: [Errand]) -> Outcome {
     return :outdated_slip
   }
 
-  if strands_an_errand(lines) { return :never_issued }
+  is_from_abroad = household.is_from_abroad(errands)
+  if dead_end(lines, is_from_abroad) is some(refusal) { return refusal }
   @lines = lines
+  @is_from_abroad = is_from_abroad
   :done
 }
 
 pub fn Slip.waived_or_waiting(self, kind: ErrandKind) -> Progress {
   waived = @lines.first_where(line => line.errand.kind == kind and line.progress is :waived(_))
   waived?.progress else :waiting
+}
+
+// Why the household couldn't finish these errands, if it couldn't.
+fn dead_end(lines: [Line], is_from_abroad: Bool) -> Outcome? {
+  if strands_an_errand(lines) { return :never_issued }
+  if is_from_abroad and lines.any(line => line.asks_for_pension_number()) {
+    return :no_pension_number
+  }
+
+  none
 }
 
 // Whether an open errand needs an issued document that no unwaived errand produces.

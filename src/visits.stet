@@ -75,6 +75,10 @@ pub fn check(outcome: Outcome) {
       "That would leave an errand waiting for a document that no errand on this slip will issue.",
       code: "never_issued",
     )
+    :no_pension_number => fail error.conflict(
+      "An extra can't ask a household from abroad for a pension number.",
+      code: "no_pension_number",
+    )
     :too_many_errands => fail error.conflict(
       "This slip has all the extras that it can take.",
       code: "too_many_errands",

@@ -1,2 +1,3 @@
 
-4068478203 4088 11 2 2714
+1551625434 3100 5 3 2970
+

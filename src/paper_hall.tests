@@ -1,19 +1,30 @@
-// A slow, plain model of the town hall, written from SPEC.md. It shares no code with the server.
-import ./paper_rules { PaperErrand }
+// A slow, plain model of the town hall, written from SPEC.md and the tickets. It shares no code
+// with the server.
+import json { Json }
+import ./paper_rules { PaperErrand, PaperHousehold, own_documents }
 
-// `started` and `stamped` have the clerk's name under the errand's.
+pub data PaperWaiver is Json { clerk: Text, reason: Text }
+
+// `started` and `stamped` have the clerk's name under the errand's. `papers` has their titles.
 pub data PaperSlip {
   ticket: Int,
   name: Text,
+  origin: Text,
   errands: List<PaperErrand>,
   brought: List<Text>,
   started: Map<Text, Text> = Map(),
   stamped: Map<Text, Text> = Map(),
+  waived: Map<Text, PaperWaiver> = Map(),
+  papers: List<Text> = [],
   is_in_hall: Bool = true,
 }
 
-pub fn PaperSlip.unstamped(self) -> List<PaperErrand> {
-  @errands.filter(errand => not @stamped.has(errand.errand))
+pub fn PaperSlip.to_do(self) -> List<PaperErrand> {
+  @errands.filter(errand => not @stamped.has(errand.errand) and not @waived.has(errand.errand))
+}
+
+pub fn PaperSlip.own_documents(self) -> List<Text> {
+  own_documents + List.filled_by(@papers.size, at => "paper_{at + 1}")
 }
 
 pub fn PaperSlip.under_way(self) -> List<PaperErrand> {
@@ -26,10 +37,20 @@ pub fn PaperSlip.issued(self) -> List<Text> {
   @errands.filter(errand => @stamped.has(errand.errand)).flat_map(errand => errand.produces)
 }
 
+// The errands that would be left if the resident had just `bag`, and everything possible were done.
+pub fn PaperSlip.left_undone(self, bag: [Text]) -> List<PaperErrand> {
+  var folder = @issued() + bag, left = @to_do()
+  while left.find_where(errand => errand.needs.all(document => folder.has(document))) is some(at) {
+    folder.extend(left.remove(at).produces)
+  }
+
+  left
+}
+
 // The errands that nobody has started, and whose documents are all there.
 pub fn PaperSlip.ready(self) -> List<PaperErrand> {
   folder = @brought + @issued()
-  @unstamped().filter(errand => {
+  @to_do().filter(errand => {
     not @started.has(errand.errand) and errand.needs.all(document => folder.has(document))
   })
 }
@@ -95,20 +116,98 @@ pub fn PaperSlip.mark_missing(edit self, clerk: Str, document: Str) -> Bool {
   true
 }
 
-// Crosses out the errands that nobody has started, and writes the new ones at the bottom.
-pub fn PaperSlip.correct(edit self, errands: [PaperErrand]) -> Bool {
-  if not @under_way().all(errand => errands.has(errand)) { return false }
-  begun = @started.keys() + @stamped.keys()
-  @errands.retain(errand => begun.has(errand.errand))
-  for errand in errands {
-    if not begun.has(errand.errand) { @errands.push(errand) }
-  }
-
-  true
-}
-
 pub fn PaperHall.delete(edit self, ticket: Int) -> Bool {
   if not @slip(ticket).started.is_empty() { return false }
   @slips.retain(slip => slip.ticket != ticket)
   true
+}
+
+// Each of these returns the code that the hall would refuse with, and then changes nothing.
+
+fn is_extra(errand: PaperErrand) -> Bool { errand.errand.starts_with("extra_") }
+
+// The errands that couldn't be done even with all of the household's own documents.
+pub fn PaperSlip.hopeless(self) -> List<Text> {
+  @left_undone(@own_documents()).map(errand => errand.errand)
+}
+
+fn PaperSlip.become(edit self, take draft: PaperSlip) -> Text? {
+  if not draft.hopeless().is_empty() { return "never_issued" }
+  if draft.origin == "abroad" and draft.to_do().any(errand => errand.needs.has("pension_number")) {
+    return "no_pension_number"
+  }
+
+  self = draft
+  none
+}
+
+// Crosses out the errands that nobody has started, and writes the new ones at the bottom, followed
+// by the extras that it crossed out.
+pub fn PaperSlip.correct(edit self, household: PaperHousehold) -> Text? {
+  errands = household.errands()
+  if not @under_way().all(errand => is_extra(errand) or errands.has(errand)) {
+    return "errand_under_way"
+  }
+
+  var draft = PaperSlip { ..self, origin: household.origin }
+  begun = @started.keys() + @stamped.keys()
+  draft.errands.retain(errand => begun.has(errand.errand))
+  for errand in errands + @errands.filter(is_extra) {
+    if not begun.has(errand.errand) { draft.errands.push(errand) }
+  }
+
+  names = draft.errands.map(errand => errand.errand)
+  draft.waived.retain((name, _) => names.has(name))
+  @become(draft)
+}
+
+pub data PaperExtra is Json { title: Text, desk: Text, needs: List<Text>, papers: List<Text> }
+
+pub fn PaperSlip.add(edit self, extra: PaperExtra) -> Text? {
+  number = @errands.count(is_extra) + 1
+  if number == 21 { return "too_many_errands" }
+  var draft = copy self, needs = copy extra.needs
+  for title in extra.papers {
+    draft.papers.push_unique(title)
+    needs.push("paper_{(draft.papers.find(title) else panic("it was just added")) + 1}")
+  }
+
+  draft.errands.push(PaperErrand {
+    errand: "extra_{number}",
+    desk: extra.desk,
+    needs: Set.of(needs).keys(),
+    produces: [],
+  })
+
+  @become(draft)
+}
+
+// The errands that could no longer be done if this one weren't.
+pub fn PaperSlip.dependents(self, errand: Str) -> List<Text> {
+  var without = copy self
+  without.errands.retain(other => other.errand != errand)
+  without.hopeless()
+}
+
+pub fn PaperSlip.waive(
+  edit self,
+  errand: Str,
+  waiver: PaperWaiver,
+  with_dependents: Bool,
+) -> Text? {
+  if errand == "file_move_in" or errand == "enter_register" { return "required_errand" }
+  if @stamped.has(errand) { return "already_stamped" }
+  if @waived.has(errand) { return none }
+  if @started.get(errand) is some(holder) and holder != waiver.clerk { return "errand_under_way" }
+  dependents = @dependents(errand)
+  if not dependents.is_empty() and not with_dependents { return "needed_by_others" }
+  @started.swap_remove(errand)
+  for name in dependents + ["{errand}"] { @waived[name] = waiver }
+  none
+}
+
+pub fn PaperSlip.restore(edit self, errand: Str) -> Text? {
+  var draft = copy self
+  draft.waived.swap_remove(errand)
+  @become(draft)
 }

@@ -24,6 +24,11 @@ table Rule               | desk: Str     | needs: Str                           
   enroll_in_school       | "schools"     | "school_assignment"                  | "admission_notice"
 }
 
+pub const own_documents: List<Text> = [
+  "photo_id", "moving_out_certificate", "passports", "my_number_cards", "seal", "pension_number",
+  "employer_insurance", "bank_details", "proof_of_pregnancy", "school_certificate", "dog_papers",
+]
+
 pub data PaperHousehold is Json { origin: Text, ages: List<Int>, circumstances: List<Text> }
 
 pub data PaperErrand { errand: Text, desk: Text, needs: List<Text>, produces: List<Text> }

@@ -1,16 +1,11 @@
 // What a slip and the board should show, going by the paper slips. Where the server follows what
 // depends on what, this tries the errands with and without each document, and sees which get done.
 import json { Json }
-import ./paper_hall { PaperHall, PaperSlip }
+import ./paper_hall { PaperHall, PaperSlip, PaperWaiver }
 import ./paper_rules { PaperErrand }
 
 const windows: List<Text> = [
   "residents", "my_number", "insurance", "children", "schools", "welfare", "animals",
-]
-
-pub const own_documents: List<Text> = [
-  "photo_id", "moving_out_certificate", "passports", "my_number_cards", "seal", "pension_number",
-  "employer_insurance", "bank_details", "proof_of_pregnancy", "school_certificate", "dog_papers",
 ]
 
 // These read the server's replies too. They leave out titles, messages and times.
@@ -28,6 +23,7 @@ pub data SeenErrand is Json {
   blocked_by: List<Text>,
   started: SeenMark?,
   stamp: SeenMark?,
+  waiver: PaperWaiver?,
 }
 
 pub data SeenSlip is Json {
@@ -45,33 +41,25 @@ pub data SeenSlip is Json {
 pub data SeenDesk is Json { desk: Text, serving: List<Int>, waiting: Int }
 pub data SeenBoard is Json { desks: List<SeenDesk> }
 
-// The errands that would be left if the resident had just `bag`, and everything possible were done.
-fn left_undone(slip: PaperSlip, bag: [Text]) -> List<PaperErrand> {
-  var folder = slip.issued() + bag, left = slip.unstamped()
-  while left.find_where(errand => errand.needs.all(document => folder.has(document))) is some(at) {
-    folder.extend(left.remove(at).produces)
-  }
-
-  left
-}
-
 // A document, and the errands that couldn't be done if it were the only one missing.
 data Need { document: Text, errands: List<PaperErrand> }
 
 fn needs_of(slip: PaperSlip) -> List<Need> {
+  own_documents = slip.own_documents()
   own_documents
     .map(document => Need {
       document,
-      errands: left_undone(slip, own_documents.filter(other => other != document)),
+      errands: slip.left_undone(own_documents.filter(other => other != document)),
     })
     .filter(need => not need.errands.is_empty())
 }
 
 fn status(slip: PaperSlip, errand: PaperErrand) -> Str {
   if slip.stamped.has(errand.errand) { return "done" }
+  if slip.waived.has(errand.errand) { return "waived" }
   if slip.started.has(errand.errand) { return "in_progress" }
   if slip.ready().has(errand) { return "ready" }
-  if left_undone(slip, slip.brought).has(errand) { "blocked" } else { "pending" }
+  if slip.left_undone(slip.brought).has(errand) { "blocked" } else { "pending" }
 }
 
 fn seen_errand(slip: PaperSlip, errand: PaperErrand, missing: [Need]) -> SeenErrand {
@@ -84,6 +72,7 @@ fn seen_errand(slip: PaperSlip, errand: PaperErrand, missing: [Need]) -> SeenErr
     blocked_by: missing.filter(need => need.errands.has(errand)).map(need => need.document),
     started: slip.started.get(errand.errand).map(clerk => SeenMark { clerk }),
     stamp: slip.stamped.get(errand.errand).map(clerk => SeenMark { clerk }),
+    waiver: slip.waived.get(errand.errand),
   }
 }
 
@@ -98,9 +87,9 @@ fn next(slip: PaperSlip, queues: [SeenPlace]) -> SeenNext {
     }
   }
 
-  to_visit = slip.unstamped().filter(errand => errand.is_at_window())
-  stuck = left_undone(slip, slip.brought)
-  if to_visit.is_empty() { return SeenNext { action: "finished" } }
+  to_visit = slip.to_do().filter(errand => errand.is_at_window())
+  stuck = slip.left_undone(slip.brought)
+  if to_visit.is_empty() and stuck.is_empty() { return SeenNext { action: "finished" } }
   if to_visit.all(errand => stuck.has(errand)) { return SeenNext { action: "fetch_documents" } }
   SeenNext { action: if slip.is_in_hall { "wait_for_back_office" } else { "return_to_reception" } }
 }
@@ -119,7 +108,7 @@ pub fn slip_view(hall: PaperHall, slip: PaperSlip) -> SeenSlip {
     is_present: slip.is_in_hall,
     next: next(slip, queues),
     queues,
-    brought: own_documents.filter(document => slip.brought.has(document)),
+    brought: slip.own_documents().filter(document => slip.brought.has(document)),
     missing: missing.map(need => SeenDocument { document: need.document }),
     bring_again: in_hand.map(need => SeenDocument { document: need.document }),
     errands: slip.errands.map(errand => seen_errand(slip, errand, missing)),

@@ -5,9 +5,9 @@ import server/scenarios { Reply, TestClient, anonymous, kill, start }
 import ./catalog { Desk }
 import ./clients { call, column, front_desk, resident, staff }
 import ./household { Circumstance, Origin }
-import ./paper_hall { PaperHall, PaperJob, PaperSlip }
-import ./paper_rules { PaperHousehold }
-import ./paper_views { SeenBoard, SeenSlip, own_documents }
+import ./paper_hall { PaperExtra, PaperHall, PaperJob, PaperSlip, PaperWaiver }
+import ./paper_rules { PaperHousehold, own_documents }
+import ./paper_views { SeenBoard, SeenSlip }
 
 const clerks: List<Text> = ["aoki", "baba", "chiba", "rei"]
 
@@ -23,7 +23,9 @@ type Day {
 
 fn Day.pick<T: Copy + Owned>(edit self, items: [T]) -> T { items[@rng.below(items.size)] }
 
-fn Day.most_documents(edit self) -> List<Text> { own_documents.filter(_ => @rng.below(6) > 0) }
+fn Day.most_of(edit self, documents: [Text]) -> List<Text> {
+  documents.filter(_ => @rng.below(6) > 0)
+}
 
 fn Day.some_household(edit self) -> PaperHousehold {
   PaperHousehold {
@@ -53,11 +55,18 @@ fn expect_plan(household: PaperHousehold) {
 
 fn Day.arrive(edit self) {
   @arrivals += 1
-  (ticket, household, brought) = (@arrivals, @some_household(), @most_documents())
+  (ticket, household, brought) = (@arrivals, @some_household(), @most_of(own_documents))
   expect_plan(household)
   name = "Household {ticket}"
   body = json.object().put("name", name).put("household", household).put("brought", brought)
-  @hall.slips.push(PaperSlip { ticket, name, errands: household.errands(), brought })
+  @hall.slips.push(PaperSlip {
+    ticket,
+    name,
+    origin: household.origin,
+    errands: household.errands(),
+    brought,
+  })
+
   @expect_slip(ticket, front_desk().post("/visits", body.finish()))
   @residents[ticket] = resident("resident {ticket}", ticket)
 }
@@ -69,6 +78,10 @@ fn Day.expect_change(edit self, ticket: Int, reply: Reply, is_allowed: Bool, ref
   @reached.add(refusal)
 }
 
+fn Day.expect_outcome(edit self, ticket: Int, reply: Reply, refusal: Text?) {
+  @expect_change(ticket, reply, refusal is none, refusal else "")
+}
+
 fn Day.leave(edit self, ticket: Int) {
   is_free = not @hall.slip(ticket).is_busy()
   if is_free { @hall.slip(ticket).is_in_hall = false }
@@ -76,7 +89,7 @@ fn Day.leave(edit self, ticket: Int) {
 }
 
 fn Day.come_back(edit self, ticket: Int) {
-  brought = @most_documents()
+  brought = @most_of(@hall.slip(ticket).own_documents())
   is_allowed = @hall.slip(ticket).set_brought(brought)
   if is_allowed { @hall.slip(ticket).is_in_hall = true }
   body = json.object().put("brought", brought).finish()
@@ -85,7 +98,7 @@ fn Day.come_back(edit self, ticket: Int) {
 }
 
 fn Day.mark_brought(edit self, ticket: Int, clerk: Str) {
-  document = @pick(own_documents)
+  document = @pick(@hall.slip(ticket).own_documents())
   @hall.slip(ticket).brought.push(document)
   @expect_slip(ticket, staff(clerk).put("/visits/{ticket}/documents/{document}", ""))
 }
@@ -93,8 +106,9 @@ fn Day.mark_brought(edit self, ticket: Int, clerk: Str) {
 // Half of the time, this picks a document that's in use, if there is one.
 fn Day.mark_missing(edit self, ticket: Int, clerk: Str) {
   under_way = @hall.slip(ticket).under_way()
-  in_use = own_documents.filter(own => under_way.any(errand => errand.needs.has(own)))
-  document = @pick(if in_use.is_empty() or @rng.below(2) == 0 { own_documents } else { in_use })
+  documents = @hall.slip(ticket).own_documents()
+  in_use = documents.filter(own => under_way.any(errand => errand.needs.has(own)))
+  document = @pick(if in_use.is_empty() or @rng.below(2) == 0 { documents } else { in_use })
   is_allowed = @hall.slip(ticket).mark_missing(clerk, document)
   reply = staff(clerk).delete("/visits/{ticket}/documents/{document}")
   @expect_change(ticket, reply, is_allowed, "document_in_use")
@@ -103,10 +117,61 @@ fn Day.mark_missing(edit self, ticket: Int, clerk: Str) {
 
 fn Day.correct(edit self, ticket: Int, clerk: Str) {
   household = @some_household()
-  is_allowed = @hall.slip(ticket).correct(household.errands())
+  refusal = @hall.slip(ticket).correct(household)
   reply = staff(clerk).put("/visits/{ticket}/household", json.encode(household))
-  @expect_change(ticket, reply, is_allowed, "errand_under_way")
-  if is_allowed and not @hall.slip(ticket).stamped.is_empty() { @reached.add("corrected_midway") }
+  @expect_outcome(ticket, reply, refusal)
+  if refusal is not none { return }
+  if not @hall.slip(ticket).stamped.is_empty() { @reached.add("corrected_midway") }
+  if not @hall.slip(ticket).waived.is_empty() { @reached.add("corrected_with_a_waiver") }
+}
+
+// Its needs are mostly what the slip's errands issue, but some come from another household's.
+fn Day.add_extra(edit self, ticket: Int, clerk: Str) {
+  errands = if @rng.below(4) == 0 {
+    @some_household().errands()
+  } else {
+    @hall.slip(ticket).errands
+  }
+
+  documents = errands.flat_map(errand => errand.produces) + [@pick(own_documents)]
+  extra = PaperExtra {
+    title: "Extra",
+    desk: @pick(Desk.all).name,
+    needs: List.filled_by(@rng.below(4), _ => if @rng.below(5) == 0 {
+      "pension_number"
+    } else {
+      @pick(documents)
+    }),
+    papers: List.filled_by(@rng.below(3), _ => "Form {@rng.below(4)}"),
+  }
+
+  refusal = @hall.slip(ticket).add(extra)
+  reply = staff(clerk).post("/visits/{ticket}/errands", json.encode(extra))
+  @expect_outcome(ticket, reply, refusal)
+}
+
+// This leans toward errands that are under way or still to do, since little can happen to the rest.
+fn Day.waive(edit self, ticket: Int, clerk: Str) {
+  slip = copy @hall.slip(ticket)
+  errand = @pick(slip.errands + slip.to_do() + slip.under_way() + slip.under_way()).errand
+  (reason, with_dependents) = ("Reason {@rng.below(1000)}", @rng.below(2) == 0)
+  refusal = @hall.slip(ticket).waive(errand, PaperWaiver { clerk, reason }, with_dependents)
+  body = json.object().put("reason", reason).put("with_dependents", with_dependents)
+  reply = staff(clerk).put("/visits/{ticket}/errands/{errand}/waiver", body.finish())
+  @expect_outcome(ticket, reply, refusal)
+  if refusal == "needed_by_others" {
+    expect reply.text_at("message").ends_with(" by {slip.dependents(errand).join(", ")}.")
+  }
+
+  if @hall.slip(ticket).waived.size > slip.waived.size + 1 { @reached.add("waived_several") }
+}
+
+fn Day.restore(edit self, ticket: Int, clerk: Str) {
+  errand = @pick(@hall.slip(ticket).waived.keys() + [@pick(@hall.slip(ticket).errands).errand])
+  was_waived = @hall.slip(ticket).waived.has(errand)
+  refusal = @hall.slip(ticket).restore(errand)
+  @expect_outcome(ticket, staff(clerk).delete("/visits/{ticket}/errands/{errand}/waiver"), refusal)
+  if was_waived and refusal is none { @reached.add("restored") }
 }
 
 fn Day.delete(edit self, ticket: Int) {
@@ -178,7 +243,7 @@ fn Day.some_ticket(edit self) -> Int {
 fn Day.take_step(edit self) {
   if @hall.slips.is_empty() { @arrive() }
   (ticket, clerk) = (@some_ticket(), @pick(clerks))
-  match @rng.below(100) {
+  match @rng.below(125) {
     0 => {
       kill()
       start([])
@@ -192,6 +257,9 @@ fn Day.take_step(edit self) {
     26..=30 => @correct(ticket, clerk)
     31..=32 => @delete(ticket)
     33 => @replace_token(ticket)
+    34..=39 => @add_extra(ticket, clerk)
+    40..=50 => @waive(ticket, clerk)
+    51..=56 => @restore(ticket, clerk)
     else => @take_turn(clerk)
   }
 
@@ -202,13 +270,14 @@ fn Day.take_step(edit self) {
 const worth_reaching: List<Text> = [
   "go_to", "wait_at", "wait_for_back_office", "fetch_documents", "return_to_reception", "finished",
   "at_window", "document_in_use", "errand_under_way", "released_for_a_document", "corrected_midway",
-  "deleted",
+  "deleted", "never_issued", "required_errand", "already_stamped", "needed_by_others",
+  "waived_several", "restored", "corrected_with_a_waiver", "no_pension_number",
 ]
 
 pub fn run(seed: Int) {
   var day = Day { rng: random.new(seed) }
   for _ in 0..4 { day.arrive() }
-  for _ in 0..800 { day.take_step() }
+  for _ in 0..1000 { day.take_step() }
   for ticket in day.residents.keys() { day.look_at_slip(ticket) }
 
   expect day.stamps > 40

@@ -925,6 +925,71 @@ test "an old slip from abroad that asks for a pension number can still be fitted
   })
 }
 
+test "extras that are added at once get their own numbers, and share a paper" with scenarios {
+  with_server(() => {
+    arrive(solo)
+    replies = simulate(only: [], () => tasks.map_index(3, i => {
+      staff(["aoki", "baba", "rei"][i]).post("/visits/1/errands", extra_with(["Lease", "Form {i}"]))
+    }))
+
+    expect replies.all(reply => reply.status() == 201)
+    expect errands_with(first_slip(), "blocked") == ["extra_1", "extra_2", "extra_3"]
+    expect column(first_slip(), "missing", "title").sorted()
+      == ["Form 0", "Form 1", "Form 2", "Lease"]
+  })
+}
+
+test "when a waiver races a change that rules it out, just one of them happens" with scenarios {
+  rival = each("call", "add", "restore")
+  with_server(() => {
+    arrive(having(solo, "wants_seal"), ["seal"])
+    register()
+    needs_card = extra_at("welfare", ["seal_card"])
+    expect add_extra(needs_card).status() == 201 and waive("aoki", "extra_1").status() == 200
+    replies = simulate(only: [], () => tasks.map_index(2, i => match (i, rival) {
+      (0, _) => waive("rei", "register_seal")
+      (_, "call") => call("aoki", "residents")
+      (_, "add") => add_extra(needs_card)
+      else => restore("extra_1")
+    }))
+
+    statuses = replies.map(reply => reply.status())
+    (won, lost) = (if rival == "add" { 201 } else { 200 }, if rival == "call" { 204 } else { 409 })
+    expect statuses == [409, won] or statuses == [200, lost]
+    expect errands_with(first_slip(), "waived").has("register_seal") == (statuses[0] == 200)
+  })
+}
+
+// Returns how many of the three were acknowledged.
+fn add_waive_and_restore() -> Int {
+  for at in 0..3 {
+    clerk = staff("aoki").with_header("idempotency-key", "key-{at}")
+    reply = match at {
+      0 => clerk.post("/visits/1/errands", extra_with(["Lease"]))
+      1 => clerk.put("/visits/1/errands/extra_1/waiver", not_needed)
+      else => clerk.delete("/visits/1/errands/extra_1/waiver")
+    }
+
+    if reply.end is not (:status(200) | :status(201)) { return at }
+  }
+
+  3
+}
+
+test "whatever fails, an addition, a waiver and a restoration each happen once" with scenarios {
+  with_server(() => {
+    arrive(solo)
+    acknowledged = simulate(add_waive_and_restore)
+    if acknowledged >= 1 { expect first_slip().text_at("errands.2.errand") == "extra_1" }
+    expect add_waive_and_restore() == 3
+    expect column(first_slip(), "errands", "status") == ["ready", "pending", "blocked"]
+
+    // A late retry doesn't undo what has been done since.
+    waived = waive("baba", "extra_1", none_needed)
+    expect add_waive_and_restore() == 3 and first_slip().body == waived.body
+  })
+}
+
 // The last release before extras wrote these. Ticket 1 is a family with `employer_insurance`, whose
 // first two errands are stamped, and whose `check_income` is under way. `old_slip` is how it showed
 // that.

@@ -8,6 +8,8 @@ import web
 
 data Place is Json { ahead: Int }
 data Visit is Json { ticket: Int, queues: List<Place> }
+data Document is Json { document: Text }
+data Slip is Json { bring_again: List<Document> }
 data Job is Json { ticket: Int, errand: Text }
 
 // Far more households than a hall holds at once.
@@ -53,6 +55,33 @@ fn new_visit(children: Size) -> Text {
     .finish()
 }
 
+// Gives a slip every extra and paper that it can take, and then changes it in each way.
+fn fill_slip(api: web.Client, ticket: Int) {
+  issued: List<Text> = [
+    "accepted_notice", "resident_record", "residence_certificate", "seal_card",
+    "insurance_application", "insurance_certificate", "income_statement", "child_medical_card",
+    "checkup_vouchers", "school_assignment", "admission_notice", "care_insurance_card",
+  ]
+  for number in 0..20 {
+    extra = json.object()
+      .put("title", "題".repeat(200))
+      .put("desk", "welfare")
+      .put("needs", List.filled_by(3000, at => issued[at % issued.size]))
+      .put("papers", List.filled_by(5, at => "紙".repeat(197) + "{100 + number * 5 + at}"))
+    _ = api.post_json<Slip>("/visits/{ticket}/errands", extra.finish())
+  }
+
+  every_paper = json.object().put("brought", List.filled_by(5500, at => "paper_{at % 100 + 1}"))
+  slip = api.post_json<Slip>("/visits/{ticket}/return", every_paper.finish())
+  if slip.bring_again.size != 100 { panic("a paper isn't listed") }
+
+  waiver = json.object().put("reason", "理".repeat(200)).put("with_dependents", true).finish()
+  path: Url = "/visits/{ticket}/errands/join_insurance/waiver"
+  waived = api.request(path, web.Request { method: "PUT", body: :json(waiver) })
+  if json.decode<Slip>(waived.body).bring_again.size != 0 { panic("an extra isn't waived") }
+  _ = api.request(path, web.Request { method: "DELETE" })
+}
+
 fn main() {
   url = settings.url("URL") else panic("URL isn't set")
   api = web.Client { site: web.site(url), auth: web.bearer_from_secret(reception_token, url) }
@@ -64,6 +93,7 @@ fn main() {
   // Each child adds two bytes.
   last = api.post_json<Visit>("/visits", new_visit((max_body - new_visit(0).size) / 2))
   if last.queues[0].ahead != crowd { panic("the last to arrive isn't behind everyone") }
+  fill_slip(api, last.ticket)
   job = api.post_json<Job>("/desks/residents/call", `{}`)
   if job != (Job { ticket: 1, errand: "file_move_in" }) {
     panic("the first to arrive wasn't called")

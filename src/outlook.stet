@@ -85,7 +85,8 @@ pub fn blockers(slip: Slip, at: Size) -> List<Document> {
   claim every document: Document { result.has(document) == is_held_up_by(slip, at, document) }
 
   proof some_errand_needs_it(slip.lines, at + 1)
-  return_list(slip).missing.filter(document => depends_on(slip.lines, at, document))
+  slip.own_documents()
+    .filter(document => depends_on(slip.lines, at, document) and not slip.has(document))
 }
 
 proof fn some_errand_needs_it(lines: [Line], count: Int) {

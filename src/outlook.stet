@@ -38,14 +38,16 @@ fn depends_on(lines: [Line], at: Size, document: Document) -> Bool {
   false
 }
 
-// The positions of the open errands that need what the one at `at` would issue, directly or through
-// other errands.
+// Whether the errand at `other` is open and needs what the one at `at` would issue, directly or
+// through other errands.
+pub spec fn waits_on(lines: [Line], other: Int, at: Int) -> Bool {
+  lines.get(at) is some(line)
+    and any document in line.errand.produces { relies_on(lines, other, document) }
+}
+
 pub fn dependents(lines: [Line], at: Size) -> List<Size> {
   require at < lines.size
-  claim every other: Size {
-    result.has(other)
-      == any document in lines[at].errand.produces { relies_on(lines, other, document) }
-  }
+  claim every other: Size { result.has(other) == waits_on(lines, other, at) }
 
   List.filled_by(lines.size, other => Size(other)).filter(other => {
     lines[at].errand.produces.any(document => depends_on(lines, other, document))
@@ -146,4 +148,22 @@ pub proof fn something_can_move(slip: Slip, count: Int) {
   }
 
   if count > 0 { something_can_move(slip, count - 1) }
+}
+
+// An errand that's under way has all of its documents, so it waits on no open errand.
+pub proof fn work_under_way_waits_on_nothing(slip: Slip, at: Size) {
+  require is_sound(slip.lines), at < slip.lines.size, slip.lines[at].is_open()
+  claim every other, line in slip.lines {
+    if line.progress is :started(_) { not waits_on(slip.lines, other, at) }
+  }
+
+  prove every line in slip.lines {
+    every source in slip.lines {
+      every document in line.errand.needs {
+        if line.progress is :started(_) and source.errand.produces.has(document) {
+          source.progress is :stamped(_)
+        }
+      }
+    }
+  }
 }

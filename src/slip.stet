@@ -75,6 +75,8 @@ pub type Slip {
       every document in line.errand.needs { exists(@lines, @brought, document) }
     }
   }
+  // No extra that's still to be done asks a household from abroad for a pension number.
+  claim not @is_from_abroad or every line in @lines { not line.asks_for_pension_number() }
 
 pub Slip is store.Row {
   version = 2
@@ -99,7 +101,9 @@ fn exists(lines: [Line], brought: [OwnDocument], document: Document) -> Bool {
 }
 
 pub fn Slip.new(errands: [Errand], take brought: List<OwnDocument>) -> Slip {
+  require every errand in errands { errand.kind is :catalog(_) }
   claim result.brought == old brought and result.is_present
+  claim result.is_from_abroad == household.is_from_abroad(errands)
   claim result.lines.size == errands.size
     and every at, line in result.lines { line.errand == errands[at] and line.progress is :waiting }
   claim if is_sound_plan(errands) { is_sound(result.lines) }
@@ -124,9 +128,22 @@ pub fn Slip.has(self, document: Document) -> Bool {
 
 // The papers that its extras need, by number. No extra is ever removed, so nor is a paper.
 fn Slip.papers(self) -> List<Paper> {
+  claim every paper: Paper {
+    result.has(paper) == any line in @lines { line.errand.needs.has(:paper(paper)) }
+  }
+
   var papers = List<Paper>()
-  for line in @lines {
-    for document in line.errand.needs {
+  for at, line in @lines {
+    invariant every paper: Paper {
+      papers.has(paper) == any earlier in @lines[..at] { earlier.errand.needs.has(:paper(paper)) }
+    }
+
+    spec before = papers
+    for done, document in line.errand.needs {
+      invariant every paper: Paper {
+        papers.has(paper) == (before.has(paper) or line.errand.needs[..done].has(:paper(paper)))
+      }
+
       if document is :paper(paper) { papers.push_unique(paper) }
     }
   }
@@ -136,6 +153,18 @@ fn Slip.papers(self) -> List<Paper> {
 
 // Every document that this household could bring, in the order that they're listed.
 pub fn Slip.own_documents(self) -> List<Document> {
+  claim every document: Document {
+    result.has(document)
+      == (not document.is_issued()
+        and (document is :catalog(_) or any line in @lines { line.errand.needs.has(document) }))
+  }
+
+  prove every document: CatalogDocument {
+    own_catalog_documents.has(:catalog(document)) == not document.is_issued
+  } by {
+    cases document
+  }
+
   own_catalog_documents + @papers().map(paper => Document.paper(paper))
 }
 
@@ -282,6 +311,17 @@ pub fn Slip.add_extra(
   claim result is :done or @lines == old @lines
   claim if is_sound(old @lines) { is_sound(@lines) }
 
+  // One errand is added, and no other changes.
+  claim if result is :done {
+    @lines.size == (old @lines).size + 1
+      and (every at, line in old @lines { @lines[at] == line })
+      and @lines.last() is some(added)
+      and added.progress is :waiting
+      and added.errand.kind is :extra(extra)
+      and extra.title == title
+      and extra.desk == desk
+  }
+
   last_number = @lines.map(line => line.errand.kind.extra_number()).max() else 0
   if last_number >= most_extras { return :too_many_errands }
 
@@ -310,6 +350,41 @@ pub fn Slip.waive(edit self, at: Size, waiver: Waiver, with_dependents: Bool) ->
   claim result is :done or @lines == old @lines
   claim if is_sound(old @lines) { is_sound(@lines) }
 
+  // It's refused for just these reasons, and the first that applies.
+  claim (result is :required_errand)
+    == ((old @lines)[at].errand.kind is :catalog(:file_move_in | :enter_register))
+  claim result is :required_errand or match (old @lines)[at].progress {
+    :stamped(_) => result is :already_stamped
+    :started(mark) if mark.clerk != waiver.mark.clerk => result is :errand_under_way
+    :waived(_) => result is :done and @lines == old @lines
+    :waiting | :started(_) => if not with_dependents
+        and any other in 0..@lines.size { outlook.waits_on(old @lines, other, at) } {
+      result is :needed_by_others(_)
+    } else {
+      result is :done
+    }
+  }
+
+  // The errand and those that wait on it get the waiver, and nothing else changes.
+  claim if result is :done and (old @lines)[at].is_open() {
+    @lines.size == (old @lines).size and every other, line in old @lines {
+      @lines[other].errand == line.errand
+        and @lines[other].progress
+          == if other == at or outlook.waits_on(old @lines, other, at) {
+            :waived(waiver)
+          } else {
+            line.progress
+          }
+    }
+  }
+
+  // No clerk loses an errand by someone else's waiver.
+  claim if is_sound(old @lines) {
+    every line in old @lines {
+      if line.progress is :started(mark) and mark.clerk != waiver.mark.clerk { @lines.has(line) }
+    }
+  }
+
   if @lines[at].errand.kind.is_required() { return :required_errand }
   match @lines[at].progress {
     :waived(_) => return :done
@@ -319,6 +394,14 @@ pub fn Slip.waive(edit self, at: Size, waiver: Waiver, with_dependents: Bool) ->
   }
 
   dependents = outlook.dependents(@lines, at)
+  prove if is_sound(@lines) {
+    every other, line in @lines {
+      if line.progress is :started(_) { not outlook.waits_on(@lines, other, at) }
+    }
+  } by {
+    outlook.work_under_way_waits_on_nothing(self, at)
+  }
+
   if not dependents.is_empty() and not with_dependents {
     return :needed_by_others(dependents.map(other => @lines[other].errand.kind))
   }
@@ -347,6 +430,15 @@ pub fn Slip.restore(edit self, at: Size) -> Outcome {
 
   claim if is_sound(old @lines) { is_sound(@lines) }
 
+  // It's only refused as never issued for a document that this errand needs.
+  claim if is_sound(old @lines) and result is :never_issued {
+    any document in @lines[at].errand.needs {
+      document.is_issued() and every line in @lines {
+        line.progress is :waived(_) or not line.errand.produces.has(document)
+      }
+    }
+  }
+
   if @lines[at].progress is not :waived(_) { return :done }
   var lines = copy @lines
   lines[at].progress = :waiting
@@ -358,14 +450,23 @@ pub fn Slip.restore(edit self, at: Size) -> Outcome {
 // Replaces the catalog's errands that haven't been begun with the rest of `errands`. It keeps their
 // waivers, and every extra.
 pub fn Slip.replan(edit self, errands: [Errand]) -> Outcome {
+  require every errand in errands { errand.kind is :catalog(_) }
   claim @brought == old @brought and @is_present == old @is_present
   claim result is :done or @lines == old @lines
   claim if is_sound(old @lines) and is_sound_plan(errands) { is_sound(@lines) }
+  claim @is_from_abroad
+    == if result is :done { household.is_from_abroad(errands) } else { old @is_from_abroad }
   claim (result is :errand_under_way) == any line in old @lines {
     line.progress is :started(_) and not line.is_extra() and not errands.has(line.errand)
   }
 
   claim if is_sound(old @lines) and is_sound_plan(errands) { result is not :outdated_slip }
+
+  // Nothing else stops the correction of a slip that has no extra or waiver.
+  claim if is_sound(old @lines) and is_sound_plan(errands) {
+    result is :done | :errand_under_way
+      or any line in old @lines { line.is_extra() or line.progress is :waived(_) }
+  }
 
   // Whichever release made the slip, nobody is left waiting for a document that will never come.
   claim if result is :done and is_sound_plan(errands) { soundness.can_be_finished(@lines) }
@@ -403,7 +504,9 @@ pub fn Slip.replan(edit self, errands: [Errand]) -> Outcome {
   claim if result is :done {
     every line in @lines {
       every earlier in old @lines {
-        if line.progress is :waiting and earlier.errand.kind == line.errand.kind {
+        if line.progress is :waiting
+            and not line.is_extra()
+            and earlier.errand.kind == line.errand.kind {
           earlier.progress is :waiting
         }
       }
@@ -420,16 +523,37 @@ pub fn Slip.replan(edit self, errands: [Errand]) -> Outcome {
   to_do = errands.filter(errand => kept.all(line => line.errand.kind != errand.kind))
   planned = to_do.map(errand => Line { errand, progress: @waived_or_waiting(errand.kind) })
   lines = kept + planned + @lines.filter(line => line.is_extra() and not line.is_begun())
-  prove if is_sound(@lines) and is_sound_plan(errands) { is_sound(lines) } by {
-    soundness.correction_is_sound(self, errands, lines)
+  prove soundness.is_correction(self, errands, lines)
+  prove if is_sound(@lines) and is_sound_plan(errands) {
+    every errand in errands {
+      every document in errand.needs { not lacks_source(lines, document) }
+    }
+  } by {
+    soundness.correction_covers_plan(self, errands, lines)
   }
 
   if to_do.any(errand => errand.needs.any(document => lacks_source(lines, document))) {
     return :outdated_slip
   }
 
+  prove if every line in @lines { not line.is_extra() and line.progress is not :waived(_) } {
+    every line in lines {
+      not line.is_extra()
+        and line.progress is not :waived(_)
+        and (line.is_stamped() or errands.has(line.errand))
+    }
+  }
+
   is_from_abroad = household.is_from_abroad(errands)
   if dead_end(lines, is_from_abroad) is some(refusal) { return refusal }
+  prove if is_sound(@lines) and is_sound_plan(errands) { is_sound(lines) } by {
+    soundness.correction_is_sound(self, errands, lines)
+  }
+
+  prove if is_sound_plan(errands) { soundness.can_be_finished(lines) } by {
+    soundness.correction_can_be_finished(self, errands, lines)
+  }
+
   @lines = lines
   @is_from_abroad = is_from_abroad
   :done
@@ -452,6 +576,8 @@ fn dead_end(lines: [Line], is_from_abroad: Bool) -> Outcome? {
 
 // Whether an open errand needs an issued document that no unwaived errand produces.
 fn strands_an_errand(lines: [Line]) -> Bool {
+  claim result == not soundness.has_every_source(lines)
+
   unwaived = lines.filter(line => line.progress is not :waived(_))
   lines.any(line => {
     line.is_open() and line.errand.needs.any(document => lacks_source(unwaived, document))

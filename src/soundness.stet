@@ -40,7 +40,7 @@ spec fn waits_for(errand: Errand, other: Errand) -> Bool {
 
 // No errand comes twice, and each comes after those that issue what it needs.
 pub spec fn is_sound_plan(errands: [Errand]) -> Bool {
-  (every errand in errands { produces_its_own(errand) })
+  (every errand in errands { errand.kind is :catalog(_) and produces_its_own(errand) })
     and (every at, errand in errands {
       every earlier in 0..at { errands[earlier].kind != errand.kind }
     })
@@ -61,9 +61,15 @@ pub spec fn is_sound(lines: [Line]) -> Bool {
     and is_in_order(lines)
 }
 
+// Two extras with one number would have one id, whatever their titles.
+spec fn is_same(first: ErrandKind, second: ErrandKind) -> Bool {
+  first == second
+    or (first is :extra(one) and second is :extra(other) and one.number == other.number)
+}
+
 spec fn has_no_repeats(lines: [Line]) -> Bool {
   every at, line in lines {
-    every earlier in 0..at { lines[earlier].errand.kind != line.errand.kind }
+    every earlier in 0..at { not is_same(lines[earlier].errand.kind, line.errand.kind) }
   }
 }
 
@@ -106,43 +112,159 @@ pub spec fn can_be_finished(lines: [Line]) -> Bool {
   }
 }
 
-// `lines` is what `Slip.replan` makes of `before`.
-pub proof fn correction_is_sound(before: Slip, errands: [Errand], lines: [Line]) {
-  spec kept = before.lines.filter(line => line.progress is not :waiting)
-  spec to_do = errands.filter(errand => kept.all(line => line.errand.kind != errand.kind))
+// Whatever the town has to issue for an open errand is produced by one that isn't waived.
+pub spec fn has_every_source(lines: [Line]) -> Bool {
+  every line in lines {
+    every document in line.errand.needs {
+      if document.is_issued() and line.is_open() {
+        any other in lines {
+          other.errand.produces.has(document) and other.progress is not :waived(_)
+        }
+      }
+    }
+  }
+}
 
-  require is_sound(before.lines), is_sound_plan(errands)
-  require every line in before.lines {
-    line.progress is not :started(_) or errands.has(line.errand)
+// What `Slip.replan` makes of `before` is these three parts, in this order.
+
+spec fn begun(before: Slip) -> [Line] { before.lines.filter(line => line.is_begun()) }
+
+spec fn planned(before: Slip, errands: [Errand]) -> [Line] {
+  errands
+    .filter(errand => begun(before).all(line => line.errand.kind != errand.kind))
+    .map(errand => Line { errand, progress: before.waived_or_waiting(errand.kind) })
+}
+
+spec fn last_extras(before: Slip) -> [Line] {
+  before.lines.filter(line => line.is_extra() and not line.is_begun())
+}
+
+pub spec fn is_correction(before: Slip, errands: [Errand], lines: [Line]) -> Bool {
+  lines == begun(before) + planned(before, errands) + last_extras(before)
+}
+
+proof fn planned_is_in_order(before: Slip, errands: [Errand]) {
+  spec lines = planned(before, errands)
+
+  require is_sound_plan(errands)
+
+  claim every line in lines {
+    errands.has(line.errand) and not line.is_begun() and not line.is_extra()
   }
 
-  require lines == kept + to_do.map(errand => Line { errand, progress: :waiting })
+  claim every at, line in lines {
+    every later in at..lines.size { not waits_for(line.errand, lines[later].errand) }
+  }
 
-  claim is_sound(lines)
+  prove every at, errand in errands {
+    every later in at..errands.size { not waits_for(errand, errands[later]) }
+  }
+
+  spec to_do = errands.filter(errand => begun(before).all(line => line.errand.kind != errand.kind))
+  prove every at, errand in to_do {
+    every later in at..to_do.size { not waits_for(errand, to_do[later]) }
+  }
+}
+
+// Each errand of the plan has a line, which produces what the plan expects of it.
+pub proof fn correction_covers_plan(before: Slip, errands: [Errand], lines: [Line]) {
+  require is_sound(before.lines), is_sound_plan(errands), is_correction(before, errands, lines)
+  claim every line in lines { produces_its_own(line.errand) }
+  claim every errand in errands {
+    every document in errand.needs {
+      if document.is_issued() {
+        any line in lines { line.errand.produces.has(document) }
+      }
+    }
+  }
 
   prove every errand in errands {
     any line in lines { line.errand.kind == errand.kind }
   }
 
   prove every line in lines { produces_its_own(line.errand) }
-  prove has_no_repeats(lines)
-  prove every line in lines { line.progress is :stamped(_) or errands.has(line.errand) }
+}
+
+pub proof fn correction_is_sound(before: Slip, errands: [Errand], lines: [Line]) {
+  require is_sound(before.lines), is_sound_plan(errands), is_correction(before, errands, lines)
+  require has_every_source(lines)
+  claim is_sound(lines)
+
+  correction_covers_plan(before, errands, lines)
   prove has_every_issuer(lines)
-  prove every at, errand in errands {
-    every later in at..errands.size { not waits_for(errand, errands[later]) }
+  prove has_no_repeats(lines) by { correction_has_no_repeats(before, errands, lines) }
+  prove is_in_order(lines) by { correction_is_in_order(before, errands, lines) }
+}
+
+proof fn correction_has_no_repeats(before: Slip, errands: [Errand], lines: [Line]) {
+  require has_no_repeats(before.lines),
+    is_sound_plan(errands),
+    is_correction(before, errands, lines)
+  claim has_no_repeats(lines)
+
+  prove has_no_repeats(begun(before))
+  prove has_no_repeats(planned(before, errands))
+  prove has_no_repeats(last_extras(before))
+  prove every line in begun(before) {
+    every other in last_extras(before) { not is_same(line.errand.kind, other.errand.kind) }
   }
 
-  prove every at, errand in to_do {
-    every later in at..to_do.size { not waits_for(errand, to_do[later]) }
-  }
+  prove every line in planned(before, errands) { not line.is_extra() }
+  prove has_no_repeats(begun(before) + planned(before, errands))
+}
 
+proof fn correction_is_in_order(before: Slip, errands: [Errand], lines: [Line]) {
+  require is_sound(before.lines), is_sound_plan(errands), is_correction(before, errands, lines)
+  require has_no_repeats(lines)
+  claim is_in_order(lines)
+
+  planned_is_in_order(before, errands)
   prove every line in lines {
+    every other in last_extras(before) { not waits_for(line.errand, other.errand) }
+  }
+
+  // An errand that's under way has its documents, so whatever it waited for is stamped.
+  prove every line in begun(before) {
+    every document in line.errand.needs {
+      if line.progress is :started(_) and issuer(document) is not none {
+        any other in begun(before) {
+          other.progress is :stamped(_) and issuer(document) == other.errand.kind
+        }
+      }
+    }
+  }
+
+  prove every line in begun(before) {
     every other in lines {
       if line.progress is :started(_) and waits_for(line.errand, other.errand) {
         other.progress is :stamped(_)
       }
     }
   }
+}
 
-  prove is_in_order(lines)
+// This holds whichever release made `before`.
+pub proof fn correction_can_be_finished(before: Slip, errands: [Errand], lines: [Line]) {
+  require is_sound_plan(errands), is_correction(before, errands, lines), has_every_source(lines)
+  claim can_be_finished(lines)
+
+  planned_is_in_order(before, errands)
+  spec first = begun(before).size
+  spec last = first + planned(before, errands).size
+  prove every at in last..lines.size { lines[at].errand.produces.is_empty() }
+  prove every at in first..last {
+    every later in at..last {
+      every document in lines[at].errand.needs { not lines[later].errand.produces.has(document) }
+    }
+  }
+
+  prove every at in 0..first {
+    every document in lines[at].errand.needs {
+      if document.is_issued() and lines[at].is_open() {
+        any other in lines {
+          other.progress is :stamped(_) and other.errand.produces.has(document)
+        }
+      }
+    }
+  }
 }

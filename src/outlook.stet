@@ -156,14 +156,4 @@ pub proof fn work_under_way_waits_on_nothing(slip: Slip, at: Size) {
   claim every other, line in slip.lines {
     if line.progress is :started(_) { not waits_on(slip.lines, other, at) }
   }
-
-  prove every line in slip.lines {
-    every source in slip.lines {
-      every document in line.errand.needs {
-        if line.progress is :started(_) and source.errand.produces.has(document) {
-          source.progress is :stamped(_)
-        }
-      }
-    }
-  }
 }

@@ -161,8 +161,6 @@ pub fn Slip.own_documents(self) -> List<Document> {
 
   prove every document: CatalogDocument {
     own_catalog_documents.has(:catalog(document)) == not document.is_issued
-  } by {
-    cases document
   }
 
   own_catalog_documents + @papers().map(paper => Document.paper(paper))

@@ -156,10 +156,6 @@ proof fn planned_is_in_order(before: Slip, errands: [Errand]) {
     every later in at..lines.size { not waits_for(line.errand, lines[later].errand) }
   }
 
-  prove every at, errand in errands {
-    every later in at..errands.size { not waits_for(errand, errands[later]) }
-  }
-
   spec to_do = errands.filter(errand => begun(before).all(line => line.errand.kind != errand.kind))
   prove every at, errand in to_do {
     every later in at..to_do.size { not waits_for(errand, to_do[later]) }
@@ -181,8 +177,6 @@ pub proof fn correction_covers_plan(before: Slip, errands: [Errand], lines: [Lin
   prove every errand in errands {
     any line in lines { line.errand.kind == errand.kind }
   }
-
-  prove every line in lines { produces_its_own(line.errand) }
 }
 
 pub proof fn correction_is_sound(before: Slip, errands: [Errand], lines: [Line]) {
@@ -191,7 +185,6 @@ pub proof fn correction_is_sound(before: Slip, errands: [Errand], lines: [Line])
   claim is_sound(lines)
 
   correction_covers_plan(before, errands, lines)
-  prove has_every_issuer(lines)
   prove has_no_repeats(lines) by { correction_has_no_repeats(before, errands, lines) }
   prove is_in_order(lines) by { correction_is_in_order(before, errands, lines) }
 }
@@ -202,15 +195,10 @@ proof fn correction_has_no_repeats(before: Slip, errands: [Errand], lines: [Line
     is_correction(before, errands, lines)
   claim has_no_repeats(lines)
 
-  prove has_no_repeats(begun(before))
-  prove has_no_repeats(planned(before, errands))
   prove has_no_repeats(last_extras(before))
   prove every line in begun(before) {
     every other in last_extras(before) { not is_same(line.errand.kind, other.errand.kind) }
   }
-
-  prove every line in planned(before, errands) { not line.is_extra() }
-  prove has_no_repeats(begun(before) + planned(before, errands))
 }
 
 proof fn correction_is_in_order(before: Slip, errands: [Errand], lines: [Line]) {
@@ -250,13 +238,6 @@ pub proof fn correction_can_be_finished(before: Slip, errands: [Errand], lines: 
 
   planned_is_in_order(before, errands)
   spec first = begun(before).size
-  spec last = first + planned(before, errands).size
-  prove every at in last..lines.size { lines[at].errand.produces.is_empty() }
-  prove every at in first..last {
-    every later in at..last {
-      every document in lines[at].errand.needs { not lines[later].errand.produces.has(document) }
-    }
-  }
 
   prove every at in 0..first {
     every document in lines[at].errand.needs {

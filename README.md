@@ -12,7 +12,8 @@ to go next, and what to bring if they have to come back.
     RECEPTION_TOKENS=rei:$RECEPTION CLERK_TOKENS=aoki:$CLERK tmp/main &
 
 Each list is `name:token` pairs, separated by commas. It listens on `HOST` and `PORT`
-(127.0.0.1:8080), and keeps its data in the folder `DATA` (data/).
+(127.0.0.1:8080), and keeps its data in the folder `DATA` (data/). It opens data from before extras
+and waivers, but going back to a release from then takes a backup, so make one first.
 
 Sato moves in with a dog, but without its papers:
 
@@ -26,6 +27,13 @@ Sato moves in with a dog, but without its papers:
     api $CLERK POST /visits/1/errands/file_move_in/stamp
     api $CLERK POST /desks/back_office/call
     api $SATO GET /slip    # fetch_documents: dog_papers is missing, and bring photo_id again
+
+Sato also has a disability certificate to update, and the dog turns out to be registered already:
+
+    api $CLERK POST /visits/1/errands --json '{"title": "Update a disability certificate",
+      "desk": "welfare", "needs": ["resident_record"], "papers": ["障害者手帳"]}'
+    api $CLERK PUT /visits/1/errands/register_dog/waiver --json '{"reason": "Registered by microchip"}'
+    api $SATO GET /slip    # extra_1 is blocked by paper_1, which is now all that's on the list
 
 ## The API
 
@@ -49,7 +57,10 @@ so ask for another under a new key.
 | Clerk | `DELETE /visits/:ticket/documents/:document` | Marks a document missing, and releases the clerk's errand if that needs it |
 | Clerk | `PUT /visits/:ticket/documents/:document` | Marks it as brought |
 | Clerk | `POST /visits/:ticket/leave` | Stops the windows calling them. The back office carries on |
-| Clerk | `PUT /visits/:ticket/household` | Corrects the household, and keeps its ticket and stamps. See the warning below |
+| Clerk | `PUT /visits/:ticket/household` | Corrects the household, and keeps its ticket, stamps and extras. See the warning below |
+| Clerk | `POST /visits/:ticket/errands` | Adds an extra with a `title`, a `desk`, and any `needs` and `papers` |
+| Clerk | `PUT /visits/:ticket/errands/:errand/waiver` | Waives an errand for a `reason`, and `with_dependents` those that wait for it |
+| Clerk | `DELETE /visits/:ticket/errands/:errand/waiver` | Puts that one errand back to waiting |
 | Clerk | `GET /visits/:ticket` | A slip |
 | Clerk | `GET /visits?name=&from=&limit=` | Visits, newest first. Each parameter can be left out, and `from` is the last page's `next` |
 | Resident | `GET /slip` | Their own slip |
@@ -67,6 +78,21 @@ from abroad for a pension number, enter the same household again, and it asks fo
 **A correction never reopens a stamped errand.** So someone who was left off a stamped move-in notice
 needs a visit of their own. A correction won't register them, even though it adds their other errands.
 
+**An extra** is an errand that the catalog lacks. It goes last, as `extra_1` and so on up to
+`extra_20`, and produces nothing. Its `needs` are documents of the catalog. Its `papers` are up to five
+titles of the household's own documents that the catalog lacks, which become `paper_1` and so on, on
+that slip alone. The same title, letter for letter, is the same paper. A new one starts as missing,
+and is marked and brought back like any other document. A title, like a name or a reason, isn't blank
+and has at most 200 characters.
+
+**A waived errand** stays on the slip, and issues nothing. Queues, directions, the return list and
+`errands_left` ignore it, and a correction keeps it waived if the household still has it. A waiver is
+refused with the first that applies of `required_errand` (the move-in notice and the register),
+`already_stamped`, `errand_under_way` (someone else holds it) and `needed_by_others`, whose message
+names them. An addition, restoration or correction gets `never_issued` if it would leave an errand
+waiting for a document that no unwaived errand produces, or `no_pension_number` if it would leave an
+extra asking a household from abroad for one.
+
 **A search** by `name` has to match the whole name. It ignores case, spaces, character width and the
 difference between hiragana and katakana, so `ｺﾞﾄｳ` and `ごとう` both find `ゴトウ`. Voicing marks and
 small kana count. It doesn't guess at kanji variants or readings: neither `斉藤` nor `さいとう` finds
@@ -78,46 +104,60 @@ small kana count. It doesn't guess at kanji variants or readings: neither `斉�
   ahead, and `queues` has the count for each.
 - `missing` and `bring_again`, which together are the list for a return.
 - `errands`, each with a `status`: `blocked` (by the documents in `blocked_by`), `pending` (on other
-  errands), `ready`, `in_progress` or `done`.
+  errands), `ready`, `in_progress`, `done` or `waived`. A waived one has a `waiver`, with its `clerk`,
+  `at` and `reason`, which the resident sees too.
 
-A refusal is `{"error": code, "message": …}`. The service's own 409s are `already_working`,
-`not_started`, `not_a_window`, `at_window`, `document_in_use`, `errand_under_way` and `outdated_slip`.
+A refusal is `{"error": code, "message": …}`. Besides those above, the service's own 409s are
+`already_working`, `not_started`, `not_a_window`, `at_window`, `document_in_use`, `outdated_slip` and
+`too_many_errands`.
 
 ## What's proved, and what isn't
 
 These are proved, taking the store's word for how its tables and indexes work. The numbers are the
-rules in NOTES.md.
+rules in NOTES.md. An errand is *open* if it's neither stamped nor waived.
 
 **Of every stored slip, whichever route changes it:**
 - It never has a resident at two windows, or at one after they've left (1).
 - An errand that's under way has all of the documents that the slip lists for it, each brought or
   produced by a stamped errand (3).
 - No stamp is removed or changed, short of deleting the whole visit, and no errand is on it twice (6).
-- Each document that the town has to issue for an unfinished errand comes from an errand that's
-  stamped, or earlier on the slip. This and "no errand twice" aren't checked as the server runs, so
+- Each document that the town has to issue for an open errand comes from an errand that's stamped, or
+  open and earlier on the slip (10). This and "no errand twice" aren't checked as the server runs, so
   they say nothing of a slip that was saved by a release with another catalog.
+- If it's recorded as from abroad, no open extra needs a pension number (8).
 - A new visit's ticket is higher than any given out before (2).
 
 **Of the functions that the routes call:**
 - A desk's call takes the lowest ticket that it can serve, finds nobody only if there's none, and
   changes no other visit (2). package.stet lets no other module start an errand.
 - A waiting errand can start whenever its own documents exist and, for a window, the resident is
-  here and free. No other document holds it up (4).
+  here and free. No other document holds it up (4). A waived errand can't start, is in no queue and
+  issues nothing (11).
 - An errand's `blocked_by` is exactly the missing documents that it needs, itself or through other
-  unfinished errands. A waiting errand that isn't ready is `blocked` just if there's one (4).
-- The return list is exactly the household's own documents that its unstamped errands need. Someone
-  who brings them all is taken back, and then, unless they leave, lose a document or are corrected,
-  has an errand under way or able to start until all are stamped (5).
-- A correction leaves waiting exactly the errands that the household now has and hasn't started,
-  with their new needs, and keeps the others as they were. On a slip made with today's catalog, it's
-  refused only if it would change or drop an errand that's under way (6). Whichever release made the
-  slip, it leaves no errand waiting for a document that the town won't issue (5).
-- No unstamped errand of a new or corrected slip asks a household from abroad for a pension number, a
-  moving-out certificate or a school's certificate (8).
+  open errands. A waiting errand that isn't ready is `blocked` just if there's one (4).
+- The return list is exactly the household's own documents, papers included, that its open errands
+  need (11). Someone who brings them all is taken back, and then, unless they leave, lose a document
+  or have their errands changed, has an errand under way or able to start until none is open (5).
+- A correction keeps every extra, and every errand that's stamped or under way, as it was. The rest
+  are exactly the household's other errands, with their new needs, each waived just if it was before.
+  On a slip made with today's catalog, with no extra or waiver, it's refused only if it would change
+  or drop an errand that's under way (6). Whichever release made the slip, it leaves no errand waiting
+  for a document that the town won't issue (10).
+- An addition puts one waiting extra last, with its title and desk, and changes no other errand.
+- A waiver is refused for just the four reasons above, in that order. Otherwise it waives the errand
+  and exactly the open ones that wait for it, unless it was waived already. On a slip made with
+  today's catalog, it never takes an errand from another clerk.
+- A restoration changes only its own errand. On a slip made with today's catalog, it gets
+  `never_issued` only for a document that this errand needs. Adding, waiving and restoring change
+  neither what was brought nor whether the resident is here, and a refused one changes no errand.
+- No unstamped errand of the catalog, on a new or corrected slip, asks a household from abroad for a
+  pension number, a moving-out certificate or a school's certificate (8). An extra may ask for the
+  last two.
 - A resident is directed to go to a window exactly when it has called them, and is told that they've
-  finished exactly when no window needs them. Otherwise they're told to wait at their shortest queue
-  if they're in one, and to fetch documents just if every window's errand is blocked. Failing that,
-  they're sent to reception if they've left, or else wait for a back office that has work for them.
+  finished exactly when no window needs them and the back office lacks none of their own documents.
+  Otherwise they're told to wait at their shortest queue if they're in one, and to fetch documents
+  just if every window's open errand is blocked. Failing that, they're sent to reception if they've
+  left, or else wait for a back office that has work for them.
 - A place in a queue counts the lower tickets that have a ready errand there, busy or not, and leaves
   out those who have left. The board has each queue's length, and the tickets being served.
 - Changing a household's name changes neither the board nor anyone else's slip (7). That doesn't
@@ -129,8 +169,11 @@ rules in NOTES.md.
 - Which errands a household gets, at which desks, and what each needs. They're compared with a second
   copy of the rules in src/paper_rules.tests, which notices a slip but not a rule that's wrong in both.
 - That each route makes the right change, and replies with what was worked out. Random days of calls,
-  corrections, lost documents, deletions and crashes compare the calls, slips and board with a paper
-  model's.
+  corrections, extras, waivers, lost documents, deletions and crashes compare the calls, slips and
+  board with a paper model's.
+- What an extra needs, how extras and papers are numbered and ordered, and that an addition, a
+  restoration or the correction of a slip with extras or waivers isn't refused without cause.
+- That data from before extras opens as it was, and where its households are taken to come from.
 - That a search finds a name however it's typed, and no other name (9).
 - Who may see and do what, including that a token shows only its own slip, and that no refusal
   depends on another household's name (7).

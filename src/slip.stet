@@ -101,7 +101,7 @@ fn exists(lines: [Line], brought: [OwnDocument], document: Document) -> Bool {
 }
 
 pub fn Slip.new(errands: [Errand], take brought: List<OwnDocument>) -> Slip {
-  require every errand in errands { errand.kind is :catalog(_) }
+  proved require every errand in errands { errand.kind is :catalog(_) }
   claim result.brought == old brought and result.is_present
   claim result.is_from_abroad == household.is_from_abroad(errands)
   claim result.lines.size == errands.size
@@ -448,7 +448,7 @@ pub fn Slip.restore(edit self, at: Size) -> Outcome {
 // Replaces the catalog's errands that haven't been begun with the rest of `errands`. It keeps their
 // waivers, and every extra.
 pub fn Slip.replan(edit self, errands: [Errand]) -> Outcome {
-  require every errand in errands { errand.kind is :catalog(_) }
+  proved require every errand in errands { errand.kind is :catalog(_) }
   claim @brought == old @brought and @is_present == old @is_present
   claim result is :done or @lines == old @lines
   claim if is_sound(old @lines) and is_sound_plan(errands) { is_sound(@lines) }

@@ -33,8 +33,8 @@ pub fn Document.title(self) -> Text {
 // Each of `documents` once, in the catalog's order.
 pub fn from_catalog(documents: [OwnCatalogDocument]) -> List<OwnDocument> {
   CatalogDocument.all
-    .filter(listed => documents.any(document => document == listed))
-    .map(listed => OwnDocument(Document.catalog(listed)))
+    .filter_map(listed => documents.first_where(document => document == listed))
+    .map(own => OwnDocument(Document.catalog(own)))
 }
 
 pub const own_catalog_documents: List<Document> = CatalogDocument.all

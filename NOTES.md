@@ -1,13 +1,11 @@
 # Notes
 
 ## Open questions
-- **May an extra ask a household from abroad for a pension number?** An extra may need any document of
-  the catalog, but rule 8 says never. For now the rule wins: an addition, restoration or correction
-  that would leave such an extra to be done gets 409 `no_pension_number`. If someone who is returning
-  to Japan does have one, a clerk can list it as a paper.
-- **What is a resident told if only the back office is left, and it lacks one of their documents?**
-  That couldn't happen before extras. For now it's `fetch_documents`, since someone who was told
-  `finished` would never bring it.
+- **May a clerk go on to a household's next errand while an earlier ticket waits for that desk?** The
+  ticket for `stamp-and-next` makes no exception, but rule 2 says that nobody is called before a
+  senior who is free. For now the rule wins, in the back office too: if that desk could call an
+  earlier ticket now, the errand is stamped, none is started, and the reply is 204. That household may
+  then have to walk back after all. To let it go on, rule 2 would need an exception.
 
 ## Rules that must always hold
 1. I'm never called to two windows at once, or to any window after I've left.
@@ -21,17 +19,24 @@
    stamped errand.
 7. Only I and the staff can see my slip. The board needs no token. It may show tickets and counts by
    desk, as a waiting room's display does, and never a name or an errand.
-8. If I come from abroad, a slip that's made or corrected never asks me for a pension number.
+8. If I come from abroad, a slip that's made or corrected never asks me for a pension number, and nor
+   does an extra.
 9. Staff find my visit whether my name is typed in full or half width, in hiragana or in katakana.
 10. Whatever is added, waived, restored or corrected, I'm never left waiting for a document that the
     town won't issue.
 11. A waived errand is never called, never counts as a stamp, and puts nothing on my list.
+12. If only the back office is left, and it lacks one of my documents, I'm told `fetch_documents`.
+13. When my clerk goes on to my next errand, no other window can call me in between.
+14. My stamp stands whether or not another errand follows it, and a retry never stamps or starts a
+    second one.
 
 ## Other rules
 - Every staff member can see every visit, and work at any desk. Any number can share a desk.
 - Staff are told apart by their names in the two token lists, so each person needs their own. The
   server won't start if a name or a token is in both. A name that's twice in one list is one person.
-- A call is for one errand. A resident with two at one window is called for each, in the slip's order.
+- A call is for one errand. A resident with two at one window is called for each, in the slip's order,
+  unless their clerk goes on with `stamp-and-next`. That starts the visit's first ready errand at the
+  same desk, and never another visit's.
 - A window never waits for a senior resident who is busy elsewhere. It calls the next who is free.
 - Nothing times out. A call stands until staff end it, and a resident who slips away stays in the
   queues until they miss a call.
@@ -49,7 +54,8 @@
   pension from 20 to 59, national health insurance up to 74, care insurance from 65, and insurance
   for the elderly from 75. The school year's April cutoff is left to the clerk.
 - The pension needs the resident record, and passports from a household that comes from abroad, or a
-  pension number from one that comes from another town.
+  pension number from one that comes from another town. If an extra needs the pension number of
+  someone who is returning to Japan, a clerk can list it as a paper.
 - A slip keeps the needs that it was made with until it's corrected, even if a later release changes
   them. A correction is refused if it needs a document that an errand now issues, but didn't when it
   was stamped.

@@ -1,6 +1,7 @@
 // The routes by which clerks take errands and finish them.
 import error
 import server/http { Request, Response }
+import server/saved_state { Tx }
 import server/verbs { Verbs }
 import ./access { Clerk }
 import ./catalog { Desk }
@@ -15,6 +16,7 @@ pub fn add_routes(edit router: http.Router<Text>) {
   router.write("POST /desks/:desk/call", call)
   router.read("GET /work", show_work)
   router.write("POST /visits/:ticket/errands/:errand/stamp", stamp)
+  router.write("POST /visits/:ticket/errands/:errand/stamp-and-next", stamp_and_next)
   router.write("POST /visits/:ticket/errands/:errand/release", release)
   router.write("POST /visits/:ticket/errands/:errand/no-show", no_show)
   router.write("PUT /visits/:ticket/documents/:document", mark_brought)
@@ -46,10 +48,18 @@ fn job_response(state: State, found: Job?) -> Response {
 fn stamp(staff: Clerk, request: Request, ticket: Ticket, errand: ErrandId) -> Response {
   database.write(request, staff.caller, (state, tx) => {
     visits.edit_slip(edit state, ticket, slip => {
-      at = find_started(slip, errand)
-      access.check_holds(tx, slip.lines[at])
+      at = find_held(tx, slip, errand)
       slip.stamp(at, Mark { clerk: tx.user_id, at: tx.now })
     })
+  })
+}
+
+fn stamp_and_next(staff: Clerk, request: Request, ticket: Ticket, errand: ErrandId) -> Response {
+  database.write(request, staff.caller, (state, tx) => {
+    visit = error.found(state.visits.get(ticket))
+    held = Job { ticket, at: find_held(tx, visit.slip, errand) }
+    job = queue.stamp_and_go_on(edit state, held, Mark { clerk: tx.user_id, at: tx.now })
+    job_response(state, job)
   })
 }
 
@@ -109,6 +119,12 @@ fn mark_missing(
       visits.set_brought(edit slip, slip.brought.filter(own => own != lost))
     })
   })
+}
+
+fn find_held(tx: Tx, slip: Slip, errand: ErrandId) -> Size {
+  at = find_started(slip, errand)
+  access.check_holds(tx, slip.lines[at])
+  at
 }
 
 fn find_started(slip: Slip, errand: ErrandId) -> Size {

@@ -990,6 +990,151 @@ test "whatever fails, an addition, a waiver and a restoration each happen once" 
   })
 }
 
+// Sends `stamp-and-next` for the errand that the clerk holds.
+fn go_on(clerk: Str) -> Reply { end_job(clerk, staff(clerk).get("/work"), "stamp-and-next") }
+
+// The household also has a seal to register at that window, and an errand ready at `my_number`.
+fn call_for_certificate() -> Reply {
+  arrive(
+    `{"origin":"another_town","ages":[40],"circumstances":["wants_certificate","wants_seal","has_my_number_cards"]}`,
+    ["seal", "my_number_cards"],
+  )
+  register()
+  job = call("aoki", "residents")
+  expect job.text_at("errand") == "get_certificate"
+  job
+}
+
+test "a clerk goes on to the household's next errand, and never to another visit's" with scenarios {
+  with_server(() => {
+    _ = call_for_certificate()
+    job = go_on("aoki")
+    expect job.status() == 200 and staff("aoki").get("/work").body == job.body
+    expect job.int_at("ticket") == 1 and job.text_at("errand") == "register_seal"
+    seen = first_slip()
+    expect column(seen, "errands", "status")[2..] == ["done", "in_progress", "ready"]
+    expect seen.text_at("errands.2.stamp.clerk") == "aoki"
+    expect seen.text_at("errands.3.started.clerk") == "aoki"
+    expect seen.text_at("next.action") == "go_to" and seen.text_at("next.desk") == "residents"
+    expect call("baba", "my_number").status() == 204
+
+    arrive(solo.replace("40", "30"))
+    expect go_on("aoki").status() == 204 and staff("aoki").get("/work").status() == 204
+    expect errands_with(first_slip(), "done").has("register_seal")
+    expect errands_with(front_desk().get("/visits/2"), "ready") == ["file_move_in"]
+    expect call("baba", "my_number").int_at("ticket") == 1
+  })
+}
+
+test "going on skips what's waived or blocked, and goes back for what's now ready" with scenarios {
+  with_server(() => {
+    arrive(having(family, "pregnant"), ["bank_details", "proof_of_pregnancy"])
+    register()
+    expect end_job("aoki", call("aoki", "back_office"), "stamp").status() == 200
+    expect waive("aoki", "get_checkup_vouchers").status() == 200
+    expect add_extra(extra_at("children")).status() == 201
+    expect call("aoki", "children").text_at("errand") == "claim_child_allowance"
+    expect go_on("aoki").text_at("errand") == "extra_1"
+    expect staff("aoki").put("/visits/1/documents/employer_insurance", "").status() == 200
+    expect go_on("aoki").text_at("errand") == "get_child_medical_card"
+    expect go_on("aoki").status() == 204 and next_action(1) == "finished"
+  })
+}
+
+test "the back office goes on to what its stamp made ready, with the resident away" with scenarios {
+  with_server(() => {
+    arrive(`{"origin":"another_town","ages":[35,8]}`)
+    expect end_job("aoki", call("aoki", "residents"), "stamp").status() == 200
+    expect front_desk().post("/visits/1/leave", "").status() == 200
+    expect call("aoki", "back_office").text_at("errand") == "enter_register"
+    expect go_on("aoki").text_at("errand") == "check_income"
+    expect go_on("aoki").text_at("errand") == "assign_school"
+    expect go_on("aoki").status() == 204 and first_slip().json_at("is_present") == "false"
+  })
+}
+
+test "going on never starts an errand at another desk" with scenarios {
+  with_server(() => {
+    arrive(having(solo, "no_employer_insurance"), ["pension_number"])
+    register()
+    expect call("aoki", "insurance").text_at("errand") == "join_insurance"
+    expect go_on("aoki").text_at("errand") == "join_pension"
+    expect go_on("aoki").status() == 204
+    expect errands_with(first_slip(), "ready") == ["prepare_insurance"]
+    expect errands_with(first_slip(), "pending") == ["collect_insurance"]
+    expect next_action(1) == "wait_for_back_office"
+  })
+}
+
+test "going on is refused just as a stamp is, and a plain stamp starts nothing" with scenarios {
+  with_server(() => {
+    job = call_for_certificate()
+    before = first_slip()
+    refusals = [
+      (staff("baba"), "1/errands/get_certificate", 403),
+      (front_desk(), "1/errands/get_certificate", 403),
+      (resident("sato", 1), "1/errands/get_certificate", 403),
+      (anonymous(), "1/errands/get_certificate", 401),
+      (staff("aoki"), "1/errands/register_seal", 409),
+      (staff("aoki"), "1/errands/file_move_in", 409),
+      (staff("aoki"), "1/errands/extra_1", 404),
+      (staff("aoki"), "2/errands/get_certificate", 404),
+    ]
+    for (caller, path, status) in refusals {
+      reply = caller.post("/visits/{path}/stamp-and-next", "")
+      expect reply.status() == status and reply.body == caller.post("/visits/{path}/stamp", "").body
+      if status == 409 { expect reply.text_at("error") == "not_started" }
+      expect first_slip().body == before.body
+    }
+
+    stamped = end_job("aoki", job, "stamp")
+    expect stamped.body == first_slip().body
+    expect errands_with(stamped, "ready") == ["register_seal", "update_my_number"]
+  })
+}
+
+// Baba calls ticket 1 for its only errand at `desk`, and Aoki calls ticket 2 for the first of two.
+// Returns Baba's job.
+fn call_senior_and_junior(desk: Str) -> Reply {
+  for ticket in 1..=2 {
+    arrive(solo)
+    for _ in 0..ticket {
+      expect staff("baba").post("/visits/{ticket}/errands", extra_at(desk)).status() == 201
+    }
+  }
+
+  senior = call("baba", desk)
+  expect senior.int_at("ticket") == 1 and call("aoki", desk).int_at("ticket") == 2
+  senior
+}
+
+test "going on only stamps if the desk could call an earlier ticket" with scenarios {
+  desk = each("welfare", "back_office")
+  with_server(() => {
+    expect end_job("baba", call_senior_and_junior(desk), "release").status() == 200
+    before = first_slip()
+    expect go_on("aoki").status() == 204 and first_slip().body == before.body
+    expect column(front_desk().get("/visits/2"), "errands", "status")[2..] == ["done", "ready"]
+    expect call("aoki", desk).int_at("ticket") == 1
+  })
+}
+
+test "going on doesn't wait for an earlier ticket that the desk can't call" with scenarios {
+  senior_is = each("busy", "away", "only in another queue")
+  with_server(() => {
+    expect end_job("baba", call_senior_and_junior("welfare"), "release").status() == 200
+    change = match senior_is {
+      "busy" => call("baba", "residents")
+      "away" => front_desk().post("/visits/1/leave", "")
+      else => waive("baba", "extra_1")
+    }
+
+    expect change.int_at("ticket") == 1
+    job = go_on("aoki")
+    expect job.int_at("ticket") == 2 and job.text_at("errand") == "extra_2"
+  })
+}
+
 // The last release before extras wrote these. Ticket 1 is a family with `employer_insurance`, whose
 // first two errands are stamped, and whose `check_income` is under way. `old_slip` is how it showed
 // that.
@@ -1125,7 +1270,7 @@ test "a token shows one resident's slip, until it's replaced" with scenarios {
     expect second.get("/slip").int_at("ticket") == 2
     expect second.get("/visits/1").status() == 403
     expect second.post("/desks/residents/call", "").status() == 403
-    for action in ["stamp", "release", "no-show"] {
+    for action in ["stamp", "stamp-and-next", "release", "no-show"] {
       expect second.post("/visits/2/errands/file_move_in/{action}", "").status() == 403
     }
 
@@ -1188,6 +1333,7 @@ fn set_up_customer(name: Str) -> Customer {
   _ = end_job("rei", call("rei", "residents"), "no-show")
   _ = front_desk().post("/visits/{ticket}/return", `{"brought":["photo_id","passports"]}`)
   _ = end_job("rei", call("rei", "residents"), "stamp")
+  _ = end_job("rei", call("rei", "back_office"), "stamp-and-next")
   _ = front_desk().put("/visits/{ticket}/documents/dog_papers", "")
   _ = front_desk().delete("/visits/{ticket}/documents/passports")
   _ = front_desk().put(

@@ -28,12 +28,27 @@ pub fn call_next(edit state: State, desk: Desk, mark: Mark) -> Job? {
     identical(state, old state)
   }
 
-  ticket = try state.visits.all_with_key(it => it.callable, desk.name).limit(1).keys().first()
+  ticket = try first_callable(state, desk)
   var visit = state.visits.get(ticket) else panic("an index has only stored visits")
   at = visit.slip.next_at(desk) else panic("a callable visit has an errand to start")
   visit.slip.start(at, mark)
   state.visits.put(ticket, visit)
   Job { ticket, at }
+}
+
+// Stamps `held`, and starts that visit's next errand at the same desk, if the desk would call it
+// next anyway. So going on never takes a more senior visit's turn.
+pub fn stamp_and_go_on(edit state: State, held: Job, mark: Mark) -> Job? {
+  var visit = state.visits.get(held.ticket) else panic("a job is part of a stored visit")
+  desk = visit.slip.lines[held.at].errand.kind.desk()
+  visit.slip.stamp(held.at, mark)
+  state.visits.put(held.ticket, visit)
+  if first_callable(state, desk) != held.ticket { return none }
+  call_next(edit state, desk, mark)
+}
+
+fn first_callable(state: State, desk: Desk) -> Ticket? {
+  state.visits.all_with_key(it => it.callable, desk.name).limit(1).keys().first()
 }
 
 // The errand that `clerk` has started and not finished.

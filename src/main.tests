@@ -1135,6 +1135,77 @@ test "going on doesn't wait for an earlier ticket that the desk can't call" with
   })
 }
 
+test "no other window calls a resident while their clerk goes on" with scenarios {
+  with_server(() => {
+    job = call_for_certificate()
+    replies = simulate(only: [], () => tasks.map_index(3, i => match i {
+      0 => end_job("aoki", job, "stamp-and-next")
+      1 => call("baba", "my_number")
+      else => call("chiba", "residents")
+    }))
+
+    expect replies.map(reply => reply.status()) == [200, 204, 204]
+    expect errands_with(first_slip(), "in_progress") == ["register_seal"]
+  })
+}
+
+test "going on twice at once, with no key, stamps and starts only one errand" with scenarios {
+  with_server(() => {
+    job = call_for_certificate()
+    replies = simulate(only: [], () => {
+      tasks.map_index(2, _ => end_job("aoki", job, "stamp-and-next"))
+    })
+
+    expect replies.map(reply => reply.status()).sorted() == [200, 409]
+    expect column(first_slip(), "errands", "status")[2..] == ["done", "in_progress", "ready"]
+  })
+}
+
+fn go_on_with_key(errand: Str) -> Reply {
+  clerk = staff("aoki").with_header("idempotency-key", "key-{errand}")
+  clerk.post("/visits/1/errands/{errand}/stamp-and-next", "")
+}
+
+test "the errand that a clerk went on to is held through a retry and a restart" with scenarios {
+  with_server(() => {
+    _ = call_for_certificate()
+    job = go_on_with_key("get_certificate")
+    expect job.text_at("errand") == "register_seal"
+    expect go_on_with_key("get_certificate").body == job.body
+
+    kill()
+    start([])
+    expect staff("aoki").get("/work").body == job.body
+    released = end_job("aoki", job, "release")
+    expect column(released, "errands", "status")[2..] == ["done", "ready", "ready"]
+    expect go_on_with_key("get_certificate").body == job.body
+    expect first_slip().body == released.body
+  })
+}
+
+test "a retry after a 204 doesn't start an errand that has become ready since" with scenarios {
+  with_server(() => {
+    _ = call_for_certificate()
+    expect go_on("aoki").status() == 200 and go_on_with_key("register_seal").status() == 204
+    added = add_extra(extra_at("residents"))
+    expect go_on_with_key("register_seal").status() == 204 and first_slip().body == added.body
+  })
+}
+
+test "whatever fails, the stamp and the next errand's start are saved together" with scenarios {
+  with_server(() => {
+    _ = call_for_certificate()
+    before = first_slip()
+    reply = simulate(() => go_on_with_key("get_certificate"))
+    saved = first_slip()
+
+    expect go_on_with_key("get_certificate").text_at("errand") == "register_seal"
+    after = first_slip()
+    expect column(after, "errands", "status")[2..] == ["done", "in_progress", "ready"]
+    expect saved.body == after.body or (saved.body == before.body and reply.end is not :status(200))
+  })
+}
+
 // The last release before extras wrote these. Ticket 1 is a family with `employer_insurance`, whose
 // first two errands are stamped, and whose `check_income` is under way. `old_slip` is how it showed
 // that.

@@ -98,6 +98,17 @@ pub fn PaperHall.end_job(edit self, job: PaperJob, action: Str) {
   if action == "stamp" { slip.stamped[job.errand.errand] = clerk }
 }
 
+// The clerk has just stamped `done`, and keeps its slip unless it's an earlier arrival's turn.
+pub fn PaperHall.go_on(edit self, clerk: Str, done: PaperJob) -> PaperJob? {
+  desk = done.errand.desk
+  seniors = @slips.filter(slip => slip.ticket < done.ticket and slip.is_in_queue(desk))
+  if seniors.any(senior => desk == "back_office" or not senior.is_busy()) { return none }
+  edit kept = @slip(done.ticket)
+  errand = try kept.ready().first_where(ready => ready.desk == desk)
+  kept.started[errand.errand] = clerk
+  PaperJob { ticket: done.ticket, errand }
+}
+
 // Each of these returns false, and changes nothing, if the hall would refuse.
 
 pub fn PaperSlip.set_brought(edit self, brought: [Text]) -> Bool {

@@ -145,6 +145,10 @@ fn Day.add_extra(edit self, ticket: Int, clerk: Str) {
     papers: List.filled_by(@rng.below(3), _ => "Form {@rng.below(4)}"),
   }
 
+  @add(ticket, clerk, extra)
+}
+
+fn Day.add(edit self, ticket: Int, clerk: Str, extra: PaperExtra) {
   refusal = @hall.slip(ticket).add(extra)
   reply = staff(clerk).post("/visits/{ticket}/errands", json.encode(extra))
   @expect_outcome(ticket, reply, refusal)
@@ -202,11 +206,33 @@ fn Day.end_job(edit self, clerk: Str, job: PaperJob) {
   @expect_slip(job.ticket, staff(clerk).post(path, ""))
 }
 
+// Two visits are seldom both ready for one desk, so this sometimes gives each an extra there.
+fn Day.go_on(edit self, clerk: Str, job: PaperJob) {
+  if @rng.below(3) == 0 {
+    extra = PaperExtra { title: "Extra", desk: job.errand.desk, needs: [], papers: [] }
+    for ticket in [job.ticket, @some_ticket()] { @add(ticket, clerk, extra) }
+  }
+
+  reply = staff(clerk).post("/visits/{job.ticket}/errands/{job.errand.errand}/stamp-and-next", "")
+  @stamps += 1
+  @hall.end_job(job, "stamp")
+  if @hall.go_on(clerk, job) is some(next) {
+    expect_job(next, reply)
+    @reached.add("went_on")
+  } else {
+    expect reply.status() == 204
+    if @hall.slip(job.ticket).is_in_queue(job.errand.desk) { @reached.add("gave_way_to_a_senior") }
+  }
+
+  @look_at_slip(job.ticket)
+}
+
 // The clerk works on their errand, or else tries the desks until one has work.
 fn Day.take_turn(edit self, clerk: Str) {
   if @hall.job_of(clerk) is some(job) {
     expect_job(job, staff(clerk).get("/work"))
     if @rng.below(8) == 0 { return @mark_missing(job.ticket, clerk) }
+    if @rng.below(3) == 0 { return @go_on(clerk, job) }
     return @end_job(clerk, job)
   }
 
@@ -271,15 +297,24 @@ const worth_reaching: List<Text> = [
   "go_to", "wait_at", "wait_for_back_office", "fetch_documents", "return_to_reception", "finished",
   "at_window", "document_in_use", "errand_under_way", "released_for_a_document", "corrected_midway",
   "deleted", "never_issued", "required_errand", "already_stamped", "needed_by_others",
-  "waived_several", "restored", "corrected_with_a_waiver", "no_pension_number",
+  "waived_several", "restored", "corrected_with_a_waiver", "no_pension_number", "went_on",
+  "gave_way_to_a_senior",
 ]
+
+fn Day.unreached(self) -> List<Text> { worth_reaching.filter(outcome => not @reached.has(outcome)) }
 
 pub fn run(seed: Int) {
   var day = Day { rng: random.new(seed) }
   for _ in 0..4 { day.arrive() }
   for _ in 0..1000 { day.take_step() }
-  for ticket in day.residents.keys() { day.look_at_slip(ticket) }
-
   expect day.stamps > 40
-  expect worth_reaching.filter(outcome => not day.reached.has(outcome)) == []
+
+  // A day that has missed one of the rarer outcomes by chance runs late.
+  for _ in 0..1000 {
+    if day.unreached().is_empty() { break }
+    day.take_step()
+  }
+
+  for ticket in day.residents.keys() { day.look_at_slip(ticket) }
+  expect day.unreached() == []
 }

@@ -82,6 +82,20 @@ fn fill_slip(api: web.Client, ticket: Int) {
   _ = api.request(path, web.Request { method: "DELETE" })
 }
 
+// Ticket 1's move-in notice is under way, and nothing else is ready for it at that window.
+fn register_and_go_on(api: web.Client) {
+  post = web.Request { method: "POST" }
+  filed = api.request("/visits/1/errands/file_move_in/stamp-and-next", post)
+  if filed.status != 204 { panic("the clerk went on to another visit or desk") }
+
+  fill_slip(api, 1)
+  _ = api.request("/desks/back_office/call", post)
+  entered = api.request("/visits/1/errands/enter_register/stamp-and-next", post)
+  if json.decode<Job>(entered.body) != (Job { ticket: 1, errand: "check_income" }) {
+    panic("the back office didn't go on")
+  }
+}
+
 fn main() {
   url = settings.url("URL") else panic("URL isn't set")
   api = web.Client { site: web.site(url), auth: web.bearer_from_secret(reception_token, url) }
@@ -105,6 +119,8 @@ fn main() {
   server = start()
   if api.get("/visits/{last.ticket}").body != before { panic("a visit has changed") }
   if api.get_json<Job>("/work") != job { panic("the call is lost") }
+
+  register_and_go_on(api)
 
   if exec.stop(server, :term, 10s) is not :exited(0) { panic("the server didn't stop cleanly") }
 }

@@ -1,7 +1,7 @@
 // The desks' queues. None is stored: a queue is the visits that have a ready errand at its desk, in
 // ticket order. So a resident has no place to lose while they're busy elsewhere.
 import ./catalog { Desk }
-import ./slip { Mark }
+import ./slip { Line, Mark, Slip }
 import ./state { State, Ticket, Visit }
 
 // One errand of one visit. `at` is its position on the slip.
@@ -36,9 +36,79 @@ pub fn call_next(edit state: State, desk: Desk, mark: Mark) -> Job? {
   Job { ticket, at }
 }
 
+spec fn desk_of(state: State, job: Job) -> Desk? {
+  visit = try state.visits.row(job.ticket)
+  line = try visit.slip.lines.get(job.at)
+  line.errand.kind.desk()
+}
+
+spec fn is_ready_at(slip: Slip, line: Line, desk: Desk) -> Bool {
+  line.errand.kind.desk() == desk
+    and line.progress is :waiting
+    and every document in line.errand.needs { slip.has(document) }
+}
+
+spec fn has_callable_senior(state: State, desk: Desk, ticket: Ticket) -> Bool {
+  any senior: Ticket {
+    senior < ticket and state.visits.row(senior) is some(visit) and visit.slip.can_serve(desk)
+  }
+}
+
 // Stamps `held`, and starts that visit's next errand at the same desk, if the desk would call it
 // next anyway. So going on never takes a more senior visit's turn.
 pub fn stamp_and_go_on(edit state: State, held: Job, mark: Mark) -> Job? {
+  claim state.visits.differs_only_at((old state).visits, held.ticket)
+
+  // The stamp stands whether or not an errand follows it, and no third errand changes.
+  claim (old state).visits.row(held.ticket) is some(before)
+    and state.visits.row(held.ticket) is some(after)
+    and after.slip.brought == before.slip.brought
+    and after.slip.is_present == before.slip.is_present
+    and held.at < after.slip.lines.size
+    and after.slip.lines.size == before.slip.lines.size
+    and every at, line in before.slip.lines {
+      after.slip.lines[at].errand == line.errand
+        and after.slip.lines[at].progress
+          == if at == held.at {
+            :stamped(mark)
+          } else if result is some(job) and at == job.at {
+            :started(mark)
+          } else {
+            line.progress
+          }
+    }
+
+  // What follows is the first of this visit's errands that's ready at the desk, given the stamp.
+  claim if result is some(job) {
+    job.ticket == held.ticket
+      and (old state).visits.row(held.ticket) is some(before)
+      and state.visits.row(held.ticket) is some(after)
+      and desk_of(old state, held) is some(desk)
+      and before.slip.lines[job.at].progress is :waiting
+      and after.slip.lines[job.at].is_under_way_at(desk)
+      and every line in after.slip.lines[..job.at] { not is_ready_at(after.slip, line, desk) }
+  }
+
+  // Nobody more senior whom the desk could serve is passed over.
+  claim if result is not none and desk_of(old state, held) is some(desk) {
+    not has_callable_senior(old state, desk, held.ticket)
+  }
+
+  // Nothing else sends a household away from a desk that has an errand ready for it.
+  claim if result is none
+      and desk_of(old state, held) is some(desk)
+      and state.visits.row(held.ticket) is some(after)
+      and any line in after.slip.lines { is_ready_at(after.slip, line, desk) } {
+    has_callable_senior(old state, desk, held.ticket)
+  }
+
+  // Once a window has gone on, no window can call the resident.
+  claim if result is not none
+      and desk_of(old state, held) != :back_office
+      and state.visits.row(held.ticket) is some(after) {
+    every other: Desk { other == :back_office or not after.slip.can_serve(other) }
+  }
+
   var visit = state.visits.get(held.ticket) else panic("a job is part of a stored visit")
   desk = visit.slip.lines[held.at].errand.kind.desk()
   visit.slip.stamp(held.at, mark)

@@ -52,6 +52,7 @@ so ask for another under a new key.
 | Clerk | `POST /desks/:desk/call` | Starts the most senior ready errand, or replies 204. A clerk holds one at a time |
 | Clerk | `GET /work` | The errand that the clerk holds, or 204 |
 | Clerk | `POST /visits/:ticket/errands/:errand/stamp` | Finishes that errand |
+| Clerk | `POST /visits/:ticket/errands/:errand/stamp-and-next` | Stamps it, and starts that visit's next errand at the same desk, or replies 204. See below |
 | Clerk | `POST /visits/:ticket/errands/:errand/release` | Puts it back in its queue. Reception may do this to anyone's |
 | Clerk | `POST /visits/:ticket/errands/:errand/no-show` | Releases it, and records that the resident has left |
 | Clerk | `DELETE /visits/:ticket/documents/:document` | Marks a document missing, and releases the clerk's errand if that needs it |
@@ -77,6 +78,12 @@ from abroad for a pension number, enter the same household again, and it asks fo
 
 **A correction never reopens a stamped errand.** So someone who was left off a stamped move-in notice
 needs a visit of their own. A correction won't register them, even though it adds their other errands.
+
+**Going on** with `stamp-and-next` takes no body, and is refused just as `stamp` is. In the same step
+as the stamp, it starts that visit's first ready errand at the same desk, and replies with it as a
+call does. It works in the back office too, even if the resident has left. If no errand is ready
+there, **or the desk could call an earlier ticket now**, the reply is 204: the stamp stands, and the
+clerk is free. An earlier ticket that a window can't call, being busy or away, doesn't stop it.
 
 **An extra** is an errand that the catalog lacks. It goes last, as `extra_1` and so on up to
 `extra_20`, and produces nothing. Its `needs` are documents of the catalog. Its `papers` are up to five
@@ -130,7 +137,10 @@ rules in NOTES.md. An errand is *open* if it's neither stamped nor waived.
 **Of the functions that the routes call:**
 - A desk's call takes the lowest ticket that it can serve, finds nobody only if there's none, and
   changes no other visit (2). package.stet lets no other module start an errand.
-- A waiting errand can start whenever its own documents exist and, for a window, the resident is
+- Going on stamps the errand whether or not another follows (14). It starts the visit's first ready
+  errand at that desk exactly when there is one and the desk can serve no lower ticket (2), and changes
+  no other errand or visit. Once a window has gone on, no window can call that resident (13).
+ its own documents exist and, for a window, the resident is
   here and free. No other document holds it up (4). A waived errand can't start, is in no queue and
   issues nothing (11).
 - An errand's `blocked_by` is exactly the missing documents that it needs, itself or through other
@@ -169,12 +179,13 @@ rules in NOTES.md. An errand is *open* if it's neither stamped nor waived.
 - Which errands a household gets, at which desks, and what each needs. They're compared with a second
   copy of the rules in src/paper_rules.tests, which notices a slip but not a rule that's wrong in both.
 - That each route makes the right change, and replies with what was worked out. Random days of calls,
-  corrections, extras, waivers, lost documents, deletions and crashes compare the calls, slips and
-  board with a paper model's.
+  going on, corrections, extras, waivers, lost documents, deletions and crashes compare the calls,
+  slips and board with a paper model's.
 - What an extra needs, how extras and papers are numbered and ordered, and that an addition, a
   restoration or the correction of a slip with extras or waivers isn't refused without cause.
 - That data from before extras opens as it was, and where its households are taken to come from.
 - That a search finds a name however it's typed, and no other name (9).
 - Who may see and do what, including that a token shows only its own slip, and that no refusal
   depends on another household's name (7).
-- That nothing is lost or done twice under races, crashes and disk faults.
+- That nothing is lost or done twice under races, crashes and disk faults. That includes that nothing
+  comes between a stamp and the errand that follows it (13), and that a retry repeats neither (14).

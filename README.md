@@ -121,55 +121,62 @@ A refusal is `{"error": code, "message": …}`. Besides those above, the service
 ## What's proved, and what isn't
 
 These are proved, taking the store's word for how its tables and indexes work. The numbers are the
-rules in NOTES.md. An errand is *open* if it's neither stamped nor waived.
+rules in NOTES.md. An errand is *open* if it's neither stamped nor waived. A sentence with a † is proved
+only of slips made with today's catalog, and not of one that a release with another catalog saved.
 
 **Of every stored slip, whichever route changes it:**
 - It never has a resident at two windows, or at one after they've left (1).
 - An errand that's under way has all of the documents that the slip lists for it, each brought or
   produced by a stamped errand (3).
-- No stamp is removed or changed, short of deleting the whole visit, and no errand is on it twice (6).
+- No stamp is removed or changed, short of deleting the whole visit (6).
+- No errand is on it twice (6).†
 - Each document that the town has to issue for an open errand comes from an errand that's stamped, or
-  open and earlier on the slip (10). This and "no errand twice" aren't checked as the server runs, so
-  they say nothing of a slip that was saved by a release with another catalog.
-- If it's recorded as from abroad, no open extra needs a pension number (8).
+  open and earlier on the slip (10).†
+- If it's recorded as from abroad, no open extra needs a pension number (8). For a slip from before
+  extras, that record is a guess, which can be wrong if its origin was corrected.
 - A new visit's ticket is higher than any given out before (2).
 
 **Of the functions that the routes call:**
-- A desk's call takes the lowest ticket that it can serve, finds nobody only if there's none, and
-  changes no other visit (2). package.stet lets no other module start an errand.
+- A waiting errand can start exactly when the documents that it needs exist and, for a window, the
+  resident is here and free. No other document holds it up (4). A waived errand can't start, is in no
+  queue and issues nothing (11).
+- A desk's call takes the lowest ticket with an errand that can start there, finds nobody only if
+  there's none, and changes no other visit (2). package.stet lets only the queue's code start an errand.
 - Going on stamps the errand whether or not another follows (14). It starts the visit's first ready
-  errand at that desk exactly when there is one and the desk can serve no lower ticket (2), and changes
-  no other errand or visit. Once a window has gone on, no window can call that resident (13).
- its own documents exist and, for a window, the resident is
-  here and free. No other document holds it up (4). A waived errand can't start, is in no queue and
-  issues nothing (11).
+  errand at that desk, unless there's none or the desk could call a lower ticket (2). It changes no
+  other errand or visit. If it starts one at a window, no window can call that resident while that
+  errand is under way (13).
 - An errand's `blocked_by` is exactly the missing documents that it needs, itself or through other
-  open errands. A waiting errand that isn't ready is `blocked` just if there's one (4).
+  open errands. A waiting errand that isn't ready is `blocked` if there are any, or else `pending` (4).
 - The return list is exactly the household's own documents, papers included, that its open errands
-  need (11). Someone who brings them all is taken back, and then, unless they leave, lose a document
-  or have their errands changed, has an errand under way or able to start until none is open (5).
-- A correction keeps every extra, and every errand that's stamped or under way, as it was. The rest
-  are exactly the household's other errands, with their new needs, each waived just if it was before.
-  On a slip made with today's catalog, with no extra or waiver, it's refused only if it would change
-  or drop an errand that's under way (6). Whichever release made the slip, it leaves no errand waiting
-  for a document that the town won't issue (10).
+  need (11). Someone who brings them all is taken back (5). From then until they're done, one of their
+  errands is always under way or able to start, unless they leave, lose a document or have their
+  errands changed.†
+- A correction keeps every extra, and every errand that's stamped or under way, as it was (6). The rest
+  become exactly the household's other errands, with their new needs and any waivers that they had.
+  It leaves no errand waiting for a document that the town won't issue (10). On a slip with no extra
+  or waiver, it's refused only if it would change or drop an errand that's under way.†
 - An addition puts one waiting extra last, with its title and desk, and changes no other errand.
 - A waiver is refused for just the four reasons above, in that order. Otherwise it waives the errand
-  and exactly the open ones that wait for it, unless it was waived already. On a slip made with
-  today's catalog, it never takes an errand from another clerk.
-- A restoration changes only its own errand. On a slip made with today's catalog, it gets
-  `never_issued` only for a document that this errand needs. Adding, waiving and restoring change
-  neither what was brought nor whether the resident is here, and a refused one changes no errand.
+  and exactly the open ones that wait for it, unless it was waived already. It never takes an errand
+  from another clerk.†
+- A restoration changes only its own errand. It gets `never_issued` only for a document that this
+  errand needs.†
+- Adding, waiving and restoring change neither what was brought nor whether the resident is here, and
+  a refused one changes no errand.
 - No unstamped errand of the catalog, on a new or corrected slip, asks a household from abroad for a
   pension number, a moving-out certificate or a school's certificate (8). An extra may ask for the
   last two.
-- A resident is directed to go to a window exactly when it has called them, and is told that they've
-  finished exactly when no window needs them and the back office lacks none of their own documents.
-  Otherwise they're told to wait at their shortest queue if they're in one, and to fetch documents
-  just if every window's open errand is blocked. Failing that, they're sent to reception if they've
-  left, or else wait for a back office that has work for them.
-- A place in a queue counts the lower tickets that have a ready errand there, busy or not, and leaves
-  out those who have left. The board has each queue's length, and the tickets being served.
+- A resident is given the first of these directions that applies:
+  - `go_to`, if a window has called them.
+  - `finished`, if no window needs them and the back office lacks none of their own documents. It may
+    still have work to do with one that they brought.
+  - `wait_at` their shortest queue, if they're in one.
+  - `fetch_documents`, if every errand that's left at a window is blocked, or none is left (12).
+  - `return_to_reception`, if they've left.
+  - `wait_for_back_office`. The back office then has work for them.†
+- A place in a window's queue counts the lower tickets that have a ready errand there, busy or not, and
+  leaves out those who have left. The board has each queue's length, and the tickets being served.
 - Changing a household's name changes neither the board nor anyone else's slip (7). That doesn't
   cover the rest of a visit, signing in, refusals or timing.
 
@@ -181,8 +188,9 @@ rules in NOTES.md. An errand is *open* if it's neither stamped nor waived.
 - That each route makes the right change, and replies with what was worked out. Random days of calls,
   going on, corrections, extras, waivers, lost documents, deletions and crashes compare the calls,
   slips and board with a paper model's.
-- What an extra needs, how extras and papers are numbered and ordered, and that an addition, a
-  restoration or the correction of a slip with extras or waivers isn't refused without cause.
+- What an extra needs, and how extras and papers are numbered and ordered.
+- That no addition or restoration is refused without cause, nor any correction of a slip that has
+  extras or waivers.
 - That data from before extras opens as it was, and where its households are taken to come from.
 - That a search finds a name however it's typed, and no other name (9).
 - Who may see and do what, including that a token shows only its own slip, and that no refusal

@@ -3,7 +3,7 @@
 ## 2027-01-08, at 83279c7
 
 **No bug found.** All of this was tried on the built server:
-- 45,000 random writes of every kind but new tokens, with retries and kills. After each, every slip and
+- About 44,000 random writes of every kind but tokens, with retries and kills. After each, every slip and
   the board were checked against the rules in NOTES.md.
 - Six staff at once finishing 300 households through 33 kills. All 5,400 acknowledged stamps were kept,
   each by its own clerk, and nobody was seen at two windows.

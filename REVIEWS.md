@@ -49,3 +49,60 @@ Each follows from what README.md or NOTES.md says, but could hurt a resident. Th
 
 For whoever runs it: if the data folder is moved aside and a copy put in its place while the server
 runs, writes still get 200, but aren't in the copy that the next start opens.
+
+## 2027-01-08, at 7c3f888
+
+**One minor bug.** This review looked where the one above didn't. On the built server, it tried:
+- The plan for each age, and for 32,640 households. Each of their 1,728 different plans was worked
+  with one document missing, corrected to another at random, and finished from its return list.
+- About 18,000 searches, for each character's other cases, width and decomposed form in Unicode 14,
+  and paging through lists and searches, with bad cursors too.
+- Residents' tokens that were replaced, mistyped or deleted with their visit; 19 odd staff lists; and
+  staff renamed or demoted while holding an errand. No resident's name or token was in the log.
+- 500 rounds of races: one key sent six times, tokens against a stamp, extras against each other, going
+  on against a waiver, a lost document or a correction, and a deletion against a call. Also 300 writes
+  that hung up, half of them partway through the body, and were retried.
+- Data and retry keys from four earlier builds, back to f17ada7, and going back to two of them.
+- A write that couldn't be saved, and full memory. Each got 507, and stamps still worked.
+
+Scenes that aren't committed tried a retry after nearly a day and a power cut, and a clock set back.
+A deleted name was gone from the journal in two days, even with the server idle or off each night.
+
+### Bug
+1. **A search doesn't ignore the case of a Turkish ı or İ.**
+   - Input: open visits for `Yılmaz Ayşe` and `İpek Kaya`. Search `GET /visits?name=` for
+     `YILMAZ AYŞE`, and for `ipek kaya`.
+   - Right answer: each finds its visit. It's the same name in another case, and README.md says that a
+     search ignores case, with no exception there or in NOTES.md. `NGUYỄN THỊ ĐÀO` finds `Nguyễn Thị Đào`.
+   - What it did: both got 200 and `{"visits":[]}`. Reception could then give someone who has lost
+     their ticket a second visit, without their stamps or place.
+
+### For the owner to decide
+Each was reproduced, and may be meant, but could hurt a resident. The worst are first.
+
+1. **A correction silently drops whatever the clerk doesn't enter again,** and no route shows what
+   was entered before. Register `[35, 3]` with `no_employer_insurance`, `pregnant` and `has_dog`, and
+   stamp `join_insurance`. Correct an age with `{"origin": "another_town", "ages": [35, 6]}`. The reply
+   is 200, and they end `finished` without the insurance certificate that they applied for, the
+   pension, the vouchers or the dog. Likewise, if one clerk adds `pregnant` and another then adds
+   `has_dog`, the vouchers go.
+2. **One register entry that can't be finished stops a back office of one.** Stamp the notices of
+   tickets 1 and 2, and call and release ticket 1's `enter_register`, as when it needs an inquiry.
+   Every call gives it again. It can't be waived, `no-show` gets `not_a_window`, and neither leaving nor
+   a missing document holds it back. Ticket 2 is reached only while someone else holds that errand,
+   short of a false stamp or deleting the visit.
+3. **The retry of a refused write is carried out,** though README.md says that "the retry gets the
+   first reply". While a resident is at a window, `leave` gets 409 `at_window`. After the stamp, the
+   same request under the same key gets 200, and no window calls them. A refused `DELETE /visits/1`
+   likewise deletes the visit and its new stamp. Nothing is done twice, so only README.md may be wrong.
+4. **A window can't record a missing document while the back office is using it.** This is the other
+   side of case 4 above. One clerk holds a back-office extra that needs `photo_id`, and another finds at
+   `get_certificate` that it's missing. They and reception both get `document_in_use`. Once released,
+   the resident is called for it again, without the ID, despite rule 3.
+5. **Names that look alike are missed,** as NOTES.md allows. `Ｏ’Ｂｒｉｅｎ` (U+2019) doesn't find `O'Brien`,
+   nor `Ｊｅａｎ−Ｌｕｃ` (U+2212) `Jean-Luc`, though a keyboard in full width may type those marks (rule 9).
+   `辻 太郎` doesn't find the same name with a variation selector, U+E0100, after the `辻`.
+
+For whoever runs it: starting from a backup gives out again the tickets issued since it was made, so two
+households can hold one number. The earlier one's token gets 401. And when memory runs low, a retry can
+get 409 `already_done` in place of its reply, as it did after about 14,000 keyed visits in 128 MB.

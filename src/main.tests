@@ -667,6 +667,51 @@ test "a correction can't add an errand that waits for a waived one" with scenari
   })
 }
 
+fn dropping(household: Str, errands: [Text]) -> Text {
+  household.replace("}", ",\"drop\":{json.encode(errands)}}")
+}
+
+fn expect_would_drop(errands: Str, correction: Str) {
+  expect_refused("drops_errands", () => correct(correction))
+  expect correct(correction).text_at("message").ends_with(": {errands}.")
+}
+
+test "fixing an age doesn't drop the errands of circumstances that were left out" with scenarios {
+  with_server(() => {
+    entered = `{"origin":"another_town","ages":[35,3],"circumstances":["no_employer_insurance","pregnant","has_dog"]}`
+    arrive(entered)
+    register()
+    stamped = end_job("aoki", call("aoki", "insurance"), "stamp")
+    expect errands_with(stamped, "done").has("join_insurance")
+    expect_would_drop(
+      "register_dog, prepare_insurance, collect_insurance, join_pension, get_checkup_vouchers",
+      `{"origin":"another_town","ages":[35,6]}`,
+    )
+
+    corrected = correct(entered.replace("[35,3]", "[35,6]"))
+    expect column(corrected, "errands", "errand").sorted()
+      == (column(stamped, "errands", "errand") + ["assign_school", "enroll_in_school"]).sorted()
+  })
+}
+
+test "a correction only drops the waiting errands that it lists" with scenarios {
+  with_server(() => {
+    arrive(having(solo, "pregnant"), ["dog_papers"])
+    has_dog = having(solo, "has_dog")
+    expect_would_drop("get_checkup_vouchers", has_dog)
+    expect_would_drop("get_checkup_vouchers", dropping(has_dog, ["register_seal"]))
+    for _ in 0..2 {
+      corrected = correct(dropping(has_dog, ["get_checkup_vouchers", "file_move_in"]))
+      expect column(corrected, "errands", "errand")
+        == ["file_move_in", "enter_register", "register_dog"]
+    }
+
+    expect call("baba", "animals").text_at("errand") == "register_dog"
+    expect_refused("errand_under_way", () => correct(solo))
+    expect_refused("errand_under_way", () => correct(dropping(solo, ["register_dog"])))
+  })
+}
+
 fn add_extra(body: Str) -> Reply { staff("baba").post("/visits/1/errands", body) }
 
 fn extra_at(desk: Str, needs: [Text] = []) -> Text {

@@ -1,4 +1,5 @@
 // The people who call the server in a scene, and the requests that they send most.
+import json
 import server/scenarios { Reply, TestClient, as_user }
 
 pub fn staff(name: Str) -> TestClient {
@@ -17,6 +18,12 @@ pub fn call(clerk: Str, desk: Str) -> Reply { staff(clerk).post("/desks/{desk}/c
 // Ends the errand that `call` replied with, as by "stamp" or "release".
 pub fn end_job(clerk: Str, job: Reply, action: Str) -> Reply {
   staff(clerk).post("/visits/{job.int_at("ticket")}/errands/{job.text_at("errand")}/{action}", "")
+}
+
+// The body of a correction to `household` that names these errands, if there are any.
+pub fn dropping(household: Str, errands: [Text]) -> Text {
+  if errands.is_empty() { return household }
+  household.replace("}", ",\"drop\":{json.encode(errands)}}")
 }
 
 pub fn resident(name: Str, ticket: Int) -> TestClient {

@@ -57,6 +57,11 @@ pub fn ErrandKind.id(self) -> Text {
   }
 }
 
+pub fn ErrandKind.is_among(self, ids: [ErrandId]) -> Bool {
+  id = @id()
+  ids.any(given => given == id)
+}
+
 pub fn ErrandKind.title(self) -> Text {
   match self {
     :catalog(kind) => kind.title

@@ -7,7 +7,7 @@ import server/rules
 import server/scenarios { Reply, anonymous, as_user, kill, start, wait }
 import server/two_worlds
 import ./catalog { Desk }
-import ./clients { call, column, end_job, front_desk, resident, staff }
+import ./clients { call, column, dropping, end_job, front_desk, resident, staff }
 import ./errand { catalog_errand, from_catalog }
 import ./paper_views { SeenSlip }
 import ./random_day
@@ -665,10 +665,6 @@ test "a correction can't add an errand that waits for a waived one" with scenari
     expect waive("aoki", "join_insurance", none_needed).status() == 200
     expect_refused("never_issued", () => correct(having(family, "no_employer_insurance")))
   })
-}
-
-fn dropping(household: Str, errands: [Text]) -> Text {
-  household.replace("}", ",\"drop\":{json.encode(errands)}}")
 }
 
 fn expect_would_drop(errands: Str, correction: Str) {

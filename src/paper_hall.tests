@@ -142,19 +142,24 @@ pub fn PaperSlip.hopeless(self) -> List<Text> {
   @left_undone(@own_documents()).map(errand => errand.errand)
 }
 
-fn PaperSlip.become(edit self, take draft: PaperSlip) -> Text? {
-  if not draft.hopeless().is_empty() { return "never_issued" }
-  if draft.origin == "abroad" and draft.to_do().any(errand => errand.needs.has("pension_number")) {
+fn PaperSlip.dead_end(self) -> Text? {
+  if not @hopeless().is_empty() { return "never_issued" }
+  if @origin == "abroad" and @to_do().any(errand => errand.needs.has("pension_number")) {
     return "no_pension_number"
   }
 
+  none
+}
+
+fn PaperSlip.become(edit self, take draft: PaperSlip) -> Text? {
+  if draft.dead_end() is some(refusal) { return refusal }
   self = draft
   none
 }
 
 // Crosses out the errands that nobody has started, and writes the new ones at the bottom, followed
 // by the extras that it crossed out.
-pub fn PaperSlip.correct(edit self, household: PaperHousehold) -> Text? {
+pub fn PaperSlip.correct(edit self, household: PaperHousehold, drop: [Text]) -> Text? {
   errands = household.errands()
   if not @under_way().all(errand => is_extra(errand) or errands.has(errand)) {
     return "errand_under_way"
@@ -169,7 +174,17 @@ pub fn PaperSlip.correct(edit self, household: PaperHousehold) -> Text? {
 
   names = draft.errands.map(errand => errand.errand)
   draft.waived.retain((name, _) => names.has(name))
+  refusal = draft.dead_end()
+  if refusal is none and not @lost_by(household, drop).is_empty() { return "drops_errands" }
   @become(draft)
+}
+
+// The errands still to do that the household wouldn't have, and that the clerk hasn't named.
+pub fn PaperSlip.lost_by(self, household: PaperHousehold, drop: [Text]) -> List<Text> {
+  accounted_for = household.errands().map(errand => errand.errand) + drop
+  @to_do()
+    .filter(errand => not is_extra(errand) and not accounted_for.has(errand.errand))
+    .map(errand => errand.errand)
 }
 
 pub data PaperExtra is Json { title: Text, desk: Text, needs: List<Text>, papers: List<Text> }

@@ -3,7 +3,7 @@ import json
 import random
 import server/scenarios { Reply, TestClient, anonymous, kill, start }
 import ./catalog { Desk }
-import ./clients { call, column, front_desk, resident, staff }
+import ./clients { call, column, dropping, front_desk, resident, staff }
 import ./household { Circumstance, Origin }
 import ./paper_hall { PaperExtra, PaperHall, PaperJob, PaperSlip, PaperWaiver }
 import ./paper_rules { PaperHousehold, own_documents }
@@ -115,11 +115,24 @@ fn Day.mark_missing(edit self, ticket: Int, clerk: Str) {
   if is_allowed and in_use.has(document) { @reached.add("released_for_a_document") }
 }
 
+// The clerk offers to drop none of the slip's errands, most of them or all of them.
 fn Day.correct(edit self, ticket: Int, clerk: Str) {
   household = @some_household()
-  refusal = @hall.slip(ticket).correct(household)
-  reply = staff(clerk).put("/visits/{ticket}/household", json.encode(household))
+  ids = @hall.slip(ticket).errands.map(errand => errand.errand)
+  drop: List<Text> = match @rng.below(6) {
+    0 => []
+    1 | 2 => @most_of(ids)
+    else => ids
+  }
+
+  lost = @hall.slip(ticket).lost_by(household, drop)
+  refusal = @hall.slip(ticket).correct(household, drop)
+  reply = staff(clerk).put("/visits/{ticket}/household", dropping(json.encode(household), drop))
   @expect_outcome(ticket, reply, refusal)
+  if refusal == "drops_errands" {
+    expect reply.text_at("message").ends_with(": {lost.join(", ")}.")
+  }
+
   if refusal is not none { return }
   if not @hall.slip(ticket).stamped.is_empty() { @reached.add("corrected_midway") }
   if not @hall.slip(ticket).waived.is_empty() { @reached.add("corrected_with_a_waiver") }
@@ -298,7 +311,7 @@ const worth_reaching: List<Text> = [
   "at_window", "document_in_use", "errand_under_way", "released_for_a_document", "corrected_midway",
   "deleted", "never_issued", "required_errand", "already_stamped", "needed_by_others",
   "waived_several", "restored", "corrected_with_a_waiver", "no_pension_number", "went_on",
-  "gave_way_to_a_senior",
+  "gave_way_to_a_senior", "drops_errands",
 ]
 
 fn Day.unreached(self) -> List<Text> { worth_reaching.filter(outcome => not @reached.has(outcome)) }

@@ -2,7 +2,8 @@
 import server/store
 import ./catalog { CatalogDocument, Desk, ShortText }
 import ./errand {
-  Document, Errand, ErrandKind, Extra, OwnDocument, Paper, from_catalog, own_catalog_documents,
+  Document, Errand, ErrandId, ErrandKind, Extra, OwnDocument, Paper, from_catalog,
+  own_catalog_documents,
 }
 import ./household
 import ./outlook
@@ -447,7 +448,7 @@ pub fn Slip.restore(edit self, at: Size) -> Outcome {
 
 // Replaces the catalog's errands that haven't been begun with the rest of `errands`. It keeps their
 // waivers, and every extra.
-pub fn Slip.replan(edit self, errands: [Errand]) -> Outcome {
+pub fn Slip.replan(edit self, errands: [Errand], drop: [ErrandId] = []) -> Outcome {
   proved require every errand in errands { errand.kind is :catalog(_) }
   claim @brought == old @brought and @is_present == old @is_present
   claim result is :done or @lines == old @lines
@@ -491,6 +492,15 @@ pub fn Slip.replan(edit self, errands: [Errand]) -> Outcome {
   claim every line in @lines {
     line.progress is :waiting or any earlier in old @lines {
       earlier.errand.kind == line.errand.kind and earlier.progress == line.progress
+    }
+  }
+
+  // No waiting errand leaves the slip unless the clerk named it.
+  claim every earlier in old @lines {
+    if earlier.progress is :waiting and not earlier.errand.kind.is_among(drop) {
+      any line in @lines {
+        line.errand.kind == earlier.errand.kind and line.progress is :waiting
+      }
     }
   }
 

@@ -29,6 +29,7 @@
 13. When my clerk goes on to my next errand, no other window can call me in between.
 14. My stamp stands whether or not another errand follows it, and a retry never stamps or starts a
     second one.
+15. No correction takes a waiting errand off my slip unless the clerk names it.
 
 ## Other rules
 - Every staff member can see every visit, and work at any desk. Any number can share a desk.
@@ -63,6 +64,7 @@
   extras. The slip then has the errands that are stamped or under way, the household's others, waived
   or not, and the other extras. A waiver goes with its errand, so one that a later correction brings
   back is waiting.
+- An id in `drop` that no slip could have, such as a misspelled one, gets 400.
 - A stamp made by mistake, or an `outdated_slip`, takes a new visit and a new ticket.
 - Ticket numbers never start again, and aren't reused after a visit is deleted.
 - A visit is kept until reception deletes it. For a day or two after that, it may still be in the

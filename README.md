@@ -58,7 +58,7 @@ so ask for another under a new key.
 | Clerk | `DELETE /visits/:ticket/documents/:document` | Marks a document missing, and releases the clerk's errand if that needs it |
 | Clerk | `PUT /visits/:ticket/documents/:document` | Marks it as brought |
 | Clerk | `POST /visits/:ticket/leave` | Stops the windows calling them. The back office carries on |
-| Clerk | `PUT /visits/:ticket/household` | Corrects the household, and keeps its ticket, stamps and extras. See the warning below |
+| Clerk | `PUT /visits/:ticket/household` | Corrects the household, and keeps its ticket, stamps and extras. See below |
 | Clerk | `POST /visits/:ticket/errands` | Adds an extra with a `title`, a `desk`, and any `needs` and `papers` |
 | Clerk | `PUT /visits/:ticket/errands/:errand/waiver` | Waives an errand for a `reason`, and `with_dependents` those that wait for it |
 | Clerk | `DELETE /visits/:ticket/errands/:errand/waiver` | Puts that one errand back to waiting |
@@ -75,6 +75,11 @@ src/household.stet says who needs which.
 
 **A saved slip keeps its needs until it's corrected.** If one from an earlier release asks a household
 from abroad for a pension number, enter the same household again, and it asks for passports instead.
+
+**A correction** is the whole household again, with all of its circumstances. Beside `ages`, it may
+have `drop`, a list of errand ids. If nothing else refuses it, but it would remove a waiting errand
+that `drop` doesn't list, it gets 409 `drops_errands`, whose message names each one. A waived errand
+needn't be listed, and listing one that wouldn't be removed does nothing.
 
 **A correction never reopens a stamped errand.** So someone who was left off a stamped move-in notice
 needs a visit of their own. A correction won't register them, even though it adds their other errands.
@@ -155,7 +160,10 @@ only of slips made with today's catalog, and not of one that a release with anot
 - A correction keeps every extra, and every errand that's stamped or under way, as it was (6). The rest
   become exactly the household's other errands, with their new needs and any waivers that they had.
   It leaves no errand waiting for a document that the town won't issue (10). On a slip with no extra
-  or waiver, it's refused only if it would change or drop an errand that's under way.†
+  or waiver, it's refused only for `drops_errands`, or if it would change or drop an errand that's
+  under way.†
+- A correction removes no waiting errand that `drop` doesn't list (15). It only gets `drops_errands` if
+  it would, and the refusal lists exactly those errands. Matching an errand to its id is only tested.
 - An addition puts one waiting extra last, with its title and desk, and changes no other errand.
 - A waiver is refused for just the four reasons above, in that order. Otherwise it waives the errand
   and exactly the open ones that wait for it, unless it was waived already. It never takes an errand

@@ -6,7 +6,7 @@ import server/request_search
 import server/rules
 import server/scenarios { Reply, anonymous, as_user, kill, start, wait }
 import server/two_worlds
-import ./catalog { Desk }
+import ./catalog { CatalogErrand, Desk }
 import ./clients { call, column, dropping, end_job, front_desk, resident, staff }
 import ./errand { catalog_errand, from_catalog }
 import ./paper_views { SeenSlip }
@@ -273,7 +273,7 @@ test "correcting a household keeps its stamps and its place" with scenarios {
     open_visits(2, dog_owner)
     _ = end_job("aoki", call("aoki", "residents"), "stamp")
     _ = end_job("aoki", call("aoki", "back_office"), "stamp")
-    no_dog = `{"origin":"abroad","ages":[30],"circumstances":["wants_certificate"]}`
+    no_dog = `{"origin":"abroad","ages":[30],"circumstances":["wants_certificate"],"drop":["register_dog"]}`
     job = call("baba", "animals")
     expect staff("baba").put("/visits/1/household", no_dog).text_at("error") == "errand_under_way"
     _ = end_job("baba", job, "release")
@@ -439,7 +439,8 @@ test "a stamp, a correction and a document that come at once are all kept" with 
   with_server(() => {
     open_visits(1, dog_owner)
     job = call("aoki", "residents")
-    wants_seal = `{"origin":"abroad","ages":[30],"circumstances":["wants_seal"]}`
+    wants_seal =
+      `{"origin":"abroad","ages":[30],"circumstances":["wants_seal"],"drop":["register_dog"]}`
     replies = simulate(only: [], () => tasks.map_index(3, i => match i {
       0 => end_job("aoki", job, "stamp")
       1 => staff("baba").put("/visits/1/household", wants_seal)
@@ -461,7 +462,7 @@ test "when a call races a change that rules it out, just one of them happens" wi
       (0, _) => call("aoki", "animals")
       (_, "leave") => front_desk().post("/visits/1/leave", "")
       (_, "mark missing") => front_desk().delete("/visits/1/documents/dog_papers")
-      (_, "correct") => front_desk().put("/visits/1/household", `{"origin":"abroad","ages":[30]}`)
+      (_, "correct") => correct(`{"origin":"abroad","ages":[30],"drop":["register_dog"]}`)
       else => front_desk().delete("/visits/1")
     }))
 
@@ -620,7 +621,7 @@ test "a correction keeps the waivers of the errands that the household still has
     waived = waive("aoki", "join_insurance", none_needed)
     expect correct(having(family, "no_employer_insurance")).body == waived.body
 
-    corrected = correct(family)
+    corrected = correct(dropping(family, ["join_pension"]))
     expect column(corrected, "errands", "status") == ["done", "done", "ready", "pending", "waived"]
     expect corrected.text_at("errands.4.errand") == "get_child_medical_card"
     expect corrected.json_at("errands.4.needs") == `["resident_record","employer_insurance"]`
@@ -643,7 +644,8 @@ test "an errand is restored by itself, once those that it waits for are" with sc
     expect errands_with(restored, "waived") == insurance_errands[1..]
     expect_refused("never_issued", () => restore("collect_insurance"))
 
-    expect errands_with(correct(family), "waived") == ["get_child_medical_card"]
+    insured = correct(dropping(family, ["join_insurance", "join_pension"]))
+    expect errands_with(insured, "waived") == ["get_child_medical_card"]
     expect restore("join_insurance").status() == 404
     blocked = restore("get_child_medical_card")
     expect errands_with(blocked, "blocked") == ["get_child_medical_card"]
@@ -708,6 +710,39 @@ test "a correction only drops the waiting errands that it lists" with scenarios 
   })
 }
 
+const has_every_errand = `{"origin":"abroad","ages":[80,40,8],"circumstances":["has_my_number_cards","no_employer_insurance","pregnant","has_dog","wants_seal","wants_certificate"]}`
+
+test "a refused correction names every errand that it would drop, however many" with scenarios {
+  with_server(() => {
+    arrive(has_every_errand)
+    expect_would_drop(column(first_slip(), "errands", "errand")[2..].join(", "), solo)
+  })
+}
+
+test "`drop` takes errands' ids, in a correction alone, and never removes an extra" with scenarios {
+  with_server(() => {
+    arrive(solo)
+    added = add_extra(extra_at("welfare"))
+    expect correct(dropping(solo, ["extra_1", "extra_2"])).body == added.body
+    expect correct(dropping(solo, ["buy_stamps"])).status() == 400
+    expect correct(solo.replace("}", `,"pets":1}`)).status() == 400
+    expect front_desk().post("/plan", dropping(solo, ["register_dog"])).status() == 400
+  })
+}
+
+test "of two clerks who each add a circumstance at once, the second is told" with scenarios {
+  with_server(() => {
+    arrive(solo)
+    replies = simulate(only: [], () => tasks.map_index(2, i => {
+      staff(["aoki", "baba"][i])
+        .put("/visits/1/household", having(solo, ["pregnant", "has_dog"][i]))
+    }))
+
+    expect replies.map(reply => reply.status()).sorted() == [200, 409]
+    expect replies.any(reply => reply.body == first_slip().body)
+  })
+}
+
 fn add_extra(body: Str) -> Reply { staff("baba").post("/visits/1/errands", body) }
 
 fn extra_at(desk: Str, needs: [Text] = []) -> Text {
@@ -765,10 +800,11 @@ test "a correction can't drop the errand that an extra waits for" with scenarios
     arrive(having(solo, "wants_seal"))
     expect add_extra(extra_at("residents", ["seal_card"])).json_at("errands.3.blocked_by")
       == `["seal"]`
-    expect_refused("never_issued", () => correct(solo))
+    no_seal = dropping(solo, ["register_seal"])
+    for body in ["{solo}", no_seal] { expect_refused("never_issued", () => correct(body)) }
 
     expect waive("aoki", "extra_1").status() == 200
-    corrected = correct(solo)
+    corrected = correct(no_seal)
     expect column(corrected, "errands", "errand") == ["file_move_in", "enter_register", "extra_1"]
     expect errands_with(corrected, "waived") == ["extra_1"]
     expect_refused("never_issued", () => restore("extra_1"))
@@ -951,7 +987,8 @@ test "no extra asks a household from abroad for a pension number" with scenarios
     expect correct(newcomer).status() == 200
     expect_refused("no_pension_number", () => restore("extra_1"))
     expect_refused("no_pension_number", () => add_extra(needs_number))
-    expect correct(solo).status() == 200 and restore("extra_1").status() == 200
+    insured = dropping(solo, insurance_errands + ["join_pension"])
+    expect correct(insured).status() == 200 and restore("extra_1").status() == 200
 
     open_visits(1, newcomer_visit)
     expect staff("aoki").post("/visits/2/errands", needs_number).text_at("error")
@@ -1434,6 +1471,11 @@ test "no reply to the public or a resident depends on another household's name" 
     open_visits(1, dog_owner)
     spread_around_the_hall()
     expect resident("behind", 7).get("/slip").int_at("queues.0.ahead") == 1
+
+    // The outsiders copy these two requests, which the test can't make up by itself.
+    correction = `{"origin":"abroad","ages":[30],"circumstances":["has_dog"]}`
+    expect front_desk().put("/visits/1/household", correction).status() == 200
+    expect waive("rei", "register_dog").status() == 200
   })
 }
 
@@ -1448,11 +1490,14 @@ fn set_up_customer(name: Str) -> Customer {
   _ = end_job("rei", call("rei", "back_office"), "stamp-and-next")
   _ = front_desk().put("/visits/{ticket}/documents/dog_papers", "")
   _ = front_desk().delete("/visits/{ticket}/documents/passports")
-  _ = front_desk().put(
-    "/visits/{ticket}/household",
-    `{"origin":"abroad","ages":[30,8],"circumstances":["has_dog"]}`,
-  )
-  _ = front_desk().put("/visits/{ticket}/household", having(family, "has_dog"))
+  _ = front_desk().put("/visits/{ticket}/household", has_every_errand)
+  for circumstance in [
+    "no_employer_insurance", "pregnant", "wants_seal", "wants_certificate", "has_dog",
+  ] {
+    body = dropping(having(family, circumstance), CatalogErrand.all.map(kind => "{kind.name}"))
+    _ = front_desk().put("/visits/{ticket}/household", body)
+  }
+
   extra = extra_at("welfare", ["income_statement", "pension_number"]).replace("parking", name)
   _ = front_desk().post("/visits/{ticket}/errands", extra)
   _ = front_desk().post("/visits/{ticket}/errands", extra_with(["Lease of {name}"]))

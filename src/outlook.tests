@@ -1,6 +1,6 @@
 // These check the forecasts against what happens when the errands are really done.
 import ./catalog { OwnCatalogDocument }
-import ./errand { OwnDocument, from_catalog, own_catalog_documents }
+import ./errand { ErrandId, OwnDocument, from_catalog, own_catalog_documents }
 import ./household { Circumstance, Household }
 import ./slip { Mark }
 
@@ -93,7 +93,8 @@ fn expect_true_forecasts_after(
       slip.stamp(at, mark)
     }
 
-    expect slip.replan(household.errands()) is :done
+    every_errand = slip.lines.map(line => ErrandId(line.errand.kind.id()))
+    expect slip.replan(household.errands(), drop: every_errand) is :done
       and slip.set_brought(all_but(from_catalog(forgotten)))
     expect_true_forecasts(slip)
 

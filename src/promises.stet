@@ -1,6 +1,6 @@
 // What a resident can count on, worded from their side. Nothing calls this code: `stet prove`
 // proves it for any sound slip, and State.rules has the proof that every stored slip is sound.
-import ./errand { OwnDocument }
+import ./errand { ErrandId, OwnDocument }
 import ./household { Household, is_open_to_first_arrivals }
 import ./outlook
 import ./slip { Progress, Slip, only_moves }
@@ -64,11 +64,12 @@ pub fn arrivals_are_asked_for_what_they_can_have(
   household: Household,
   brought: [OwnDocument],
   edit saved: Slip,
+  drop: [ErrandId],
 ) -> ProofOnly<Bool> {
   require household.origin is :abroad
   claim result
 
   new = Slip(household.errands(), brought)
-  is_corrected = saved.replan(household.errands()) is :done
+  is_corrected = saved.replan(household.errands(), drop) is :done
   proof_only(suits_a_first_arrival(new) and (not is_corrected or suits_a_first_arrival(saved)))
 }

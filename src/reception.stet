@@ -1,11 +1,12 @@
 // The routes by which reception opens visits and looks after them.
 import error
+import format
 import json { Json }
 import server/http { Created, Reply, Request, Response }
 import server/verbs { Verbs }
 import ./access { Clerk, Reception }
 import ./catalog { OwnCatalogDocument }
-import ./errand { OwnDocumentId, from_catalog }
+import ./errand { ErrandId, OwnDocumentId, from_catalog }
 import ./names { name_key }
 import ./slip { Slip }
 import ./household { Household }
@@ -79,16 +80,20 @@ fn delete_visit(staff: Reception, request: Request, ticket: Ticket) -> Response 
   })
 }
 
+data Correction is Json { household: format.Flat<Household>, drop: List<ErrandId> = [] }
+
 // It's often a window that learns of a circumstance that reception missed, so any clerk may do
 // this.
 fn correct_household(
   staff: Clerk,
   request: Request,
   ticket: Ticket,
-  household: Household,
+  correction: Correction,
 ) -> Response {
   database.write(request, staff.caller, (state, _) => {
-    visits.edit_slip(edit state, ticket, slip => visits.check(slip.replan(household.errands())))
+    visits.edit_slip(edit state, ticket, slip => {
+      visits.check(slip.replan(correction.household.value.errands(), correction.drop))
+    })
   })
 }
 

@@ -295,6 +295,7 @@ pub type Outcome =
   | required_errand
   | already_stamped
   | needed_by_others(List<ErrandKind>)
+  | drops_errands(List<ErrandKind>)
 
 const most_extras = 20
 
@@ -447,7 +448,7 @@ pub fn Slip.restore(edit self, at: Size) -> Outcome {
 }
 
 // Replaces the catalog's errands that haven't been begun with the rest of `errands`. It keeps their
-// waivers, and every extra.
+// waivers, and every extra. A waiting errand is only removed if it's listed in `drop`.
 pub fn Slip.replan(edit self, errands: [Errand], drop: [ErrandId] = []) -> Outcome {
   proved require every errand in errands { errand.kind is :catalog(_) }
   claim @brought == old @brought and @is_present == old @is_present
@@ -461,9 +462,20 @@ pub fn Slip.replan(edit self, errands: [Errand], drop: [ErrandId] = []) -> Outco
 
   claim if is_sound(old @lines) and is_sound_plan(errands) { result is not :outdated_slip }
 
+  // This refusal names just the waiting errands that would go without being listed.
+  claim if result is :drops_errands(named) {
+    not named.is_empty() and every kind: ErrandKind {
+      named.has(kind)
+        == (kind is :catalog(_)
+          and not kind.is_among(drop)
+          and (every errand in errands { errand.kind != kind })
+          and any line in @lines { line.errand.kind == kind and line.progress is :waiting })
+    }
+  }
+
   // Nothing else stops the correction of a slip that has no extra or waiver.
   claim if is_sound(old @lines) and is_sound_plan(errands) {
-    result is :done | :errand_under_way
+    result is :done | :errand_under_way | :drops_errands(_)
       or any line in old @lines { line.is_extra() or line.progress is :waived(_) }
   }
 
@@ -498,9 +510,7 @@ pub fn Slip.replan(edit self, errands: [Errand], drop: [ErrandId] = []) -> Outco
   // No waiting errand leaves the slip unless the clerk named it.
   claim every earlier in old @lines {
     if earlier.progress is :waiting and not earlier.errand.kind.is_among(drop) {
-      any line in @lines {
-        line.errand.kind == earlier.errand.kind and line.progress is :waiting
-      }
+      any line in @lines { line.errand.kind == earlier.errand.kind }
     }
   }
 
@@ -554,6 +564,9 @@ pub fn Slip.replan(edit self, errands: [Errand], drop: [ErrandId] = []) -> Outco
 
   is_from_abroad = household.is_from_abroad(errands)
   if dead_end(lines, is_from_abroad) is some(refusal) { return refusal }
+  unlisted = @waiting_outside(errands).filter(kind => not kind.is_among(drop))
+  if not unlisted.is_empty() { return :drops_errands(unlisted) }
+
   prove if is_sound(@lines) and is_sound_plan(errands) { is_sound(lines) } by {
     soundness.correction_is_sound(self, errands, lines)
   }
@@ -565,6 +578,21 @@ pub fn Slip.replan(edit self, errands: [Errand], drop: [ErrandId] = []) -> Outco
   @lines = lines
   @is_from_abroad = is_from_abroad
   :done
+}
+
+// The catalog's errands that are waiting on this slip, and aren't in the plan.
+fn Slip.waiting_outside(self, plan: [Errand]) -> List<ErrandKind> {
+  claim every kind: ErrandKind {
+    result.has(kind)
+      == (kind is :catalog(_)
+        and (every errand in plan { errand.kind != kind })
+        and any line in @lines { line.errand.kind == kind and line.progress is :waiting })
+  }
+
+  @lines
+    .filter(line => line.progress is :waiting and not line.is_extra())
+    .map(line => line.errand.kind)
+    .filter(kind => plan.all(errand => errand.kind != kind))
 }
 
 pub fn Slip.waived_or_waiting(self, kind: ErrandKind) -> Progress {

@@ -61,7 +61,7 @@ test "a correction adds new errands, changes waiting ones' needs and drops the r
     circumstances: [:wants_seal, :no_employer_insurance],
   }
 
-  expect slip.replan(corrected.errands()) is :done
+  expect slip.replan(corrected.errands(), drop: ["register_dog"]) is :done
   expect slip.lines.map(line => line.listed()) == [
     :file_move_in,
     :enter_register,
@@ -81,12 +81,14 @@ test "a correction adds new errands, changes waiting ones' needs and drops the r
     == [:catalog(:resident_record), :catalog(:insurance_certificate)]
 }
 
-test "a correction is refused only if it would change an errand that's under way" {
+test "listing an errand that's under way doesn't let a correction change it" {
   var slip = family_with([:photo_id, :passports])
   slip.start(0, by_aoki)
   before = copy slip
-  expect slip.replan(Household { origin: :another_town, ages: [35] }.errands()) is :errand_under_way
+  drop = slip.lines.map(line => ErrandId(line.errand.kind.id()))
+  from_town = Household { origin: :another_town, ages: [35] }
+  expect slip.replan(from_town.errands(), drop) is :errand_under_way
   expect slip == before
-  expect slip.replan(Household { origin: :abroad, ages: [35] }.errands()) is :done
+  expect slip.replan(Household { ..from_town, origin: :abroad }.errands(), drop) is :done
   expect slip.lines == before.lines[..2]
 }

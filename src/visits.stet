@@ -86,7 +86,14 @@ pub fn check(outcome: Outcome) {
     :required_errand =>
       fail error.conflict("Every household has to do that errand.", code: "required_errand")
     :already_stamped => fail error.conflict("That errand is stamped.", code: "already_stamped")
-    :needed_by_others(others) => fail needed_by(others)
+    :needed_by_others(others) => fail error.conflict(
+      naming("What that errand would issue is needed by", others),
+      code: "needed_by_others",
+    )
+    :drops_errands(unlisted) => fail error.conflict(
+      naming("That would remove waiting errands that aren't listed in drop:", unlisted),
+      code: "drops_errands",
+    )
   }
 }
 
@@ -94,9 +101,9 @@ pub fn errand_under_way() -> error.Error {
   error.conflict("An errand has to be stamped or released first.", code: "errand_under_way")
 }
 
-fn needed_by(others: [ErrandKind]) -> error.Error {
-  var message: error.Sentence = "What that errand would issue is needed by"
-  for at, kind in others {
+fn naming(opening: error.Sentence, errands: [ErrandKind]) -> error.Sentence {
+  var message = opening
+  for at, kind in errands {
     if at > 0 { message = "{message}," }
     message = match kind {
       :catalog(listed) => "{message} {listed}"
@@ -104,5 +111,5 @@ fn needed_by(others: [ErrandKind]) -> error.Error {
     }
   }
 
-  error.conflict("{message}.", code: "needed_by_others")
+  "{message}."
 }

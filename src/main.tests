@@ -1522,6 +1522,7 @@ test "each route keeps residents apart" with scenarios {
 }
 
 test "no sequence of requests breaks a rule or panics" (seed: request_search.Seed) with scenarios {
+  set_time_limit(120s)
   request_search.run(with_server, seed, set_up_customer)
 }
 

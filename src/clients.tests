@@ -15,6 +15,10 @@ pub fn column(reply: Reply, list: Str, field: Str) -> List<Text> {
 
 pub fn call(clerk: Str, desk: Str) -> Reply { staff(clerk).post("/desks/{desk}/call", "") }
 
+pub fn call_skipping(clerk: Str, desk: Str, skip: Str) -> Reply {
+  staff(clerk).post("/desks/{desk}/call?skip={skip}", "")
+}
+
 // Ends the errand that `call` replied with, as by "stamp" or "release".
 pub fn end_job(clerk: Str, job: Reply, action: Str) -> Reply {
   staff(clerk).post("/visits/{job.int_at("ticket")}/errands/{job.text_at("errand")}/{action}", "")

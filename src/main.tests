@@ -7,7 +7,7 @@ import server/rules
 import server/scenarios { Reply, anonymous, as_user, kill, start, wait }
 import server/two_worlds
 import ./catalog { CatalogErrand, Desk }
-import ./clients { call, column, dropping, end_job, front_desk, resident, staff }
+import ./clients { call, call_skipping, column, dropping, end_job, front_desk, resident, staff }
 import ./errand { catalog_errand, from_catalog }
 import ./paper_views { SeenSlip }
 import ./random_day
@@ -1281,6 +1281,32 @@ test "whatever fails, the stamp and the next errand's start are saved together" 
     after = first_slip()
     expect column(after, "errands", "status")[2..] == ["done", "in_progress", "ready"]
     expect saved.body == after.body or (saved.body == before.body and reply.end is not :status(200))
+  })
+}
+
+// Tickets 1 to `count` then each have `enter_register` ready.
+fn file_notices(count: Int) {
+  for _ in 0..count {
+    arrive(solo)
+    expect end_job("aoki", call("aoki", "residents"), "stamp").status() == 200
+  }
+}
+
+test "the back office can pass over a register entry that it can't finish" with scenarios {
+  with_server(() => {
+    file_notices(3)
+    stuck = call("aoki", "back_office")
+    expect stuck.int_at("ticket") == 1 and end_job("aoki", stuck, "release").status() == 200
+
+    job = call_skipping("aoki", "back_office", "1")
+    expect job.int_at("ticket") == 2 and job.text_at("errand") == "enter_register"
+    expect end_job("aoki", job, "stamp").status() == 200
+    expect call_skipping("aoki", "back_office", "1,3,99").status() == 204
+    expect anonymous().get("/board").int_at("desks.7.waiting") == 2
+
+    expect call_skipping("aoki", "back_office", "x").status() == 400
+    expect call_skipping("aoki", "residents", "1").status() == 400
+    expect call("aoki", "back_office").int_at("ticket") == 1
   })
 }
 

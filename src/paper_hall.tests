@@ -68,6 +68,10 @@ pub fn PaperHall.slip(self, ticket: Int) -> edit PaperSlip {
   @slips.first_where(slip => slip.ticket == ticket) else panic("there's no such slip")
 }
 
+pub fn PaperHall.queue(self, desk: Str) -> List<Int> {
+  @slips.filter(slip => slip.is_in_queue(desk)).map(slip => slip.ticket)
+}
+
 pub fn PaperHall.job_of(self, clerk: Str) -> PaperJob? {
   for slip in @slips {
     for errand in slip.under_way() {
@@ -78,8 +82,9 @@ pub fn PaperHall.job_of(self, clerk: Str) -> PaperJob? {
   none
 }
 
-pub fn PaperHall.call(edit self, clerk: Str, desk: Str) -> PaperJob? {
+pub fn PaperHall.call(edit self, clerk: Str, desk: Str, skip: [Int]) -> PaperJob? {
   for edit slip in @slips {
+    if skip.has(slip.ticket) { continue }
     if desk != "back_office" and (slip.is_busy() or not slip.is_in_hall) { continue }
     for errand in slip.ready() {
       if errand.desk != desk { continue }

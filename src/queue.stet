@@ -7,14 +7,22 @@ import ./state { State, Ticket, Visit }
 // One errand of one visit. `at` is its position on the slip.
 pub data Job { ticket: Ticket, at: Size }
 
-// Starts the errand of the most senior visit that `desk` can serve now.
-pub fn call_next(edit state: State, desk: Desk, mark: Mark) -> Job? {
-  // Nobody who could be served is passed over for a later ticket, or left while the desk is idle.
+// Starts the errand of the most senior visit that `desk` can serve now, other than those in `skip`.
+pub fn call_next(edit state: State, desk: Desk, mark: Mark, skip: [Ticket] = []) -> Job? {
+  // The back office's skip is the only exception to seniority.
+  proved require desk == :back_office or skip.is_empty()
+
+  // Nobody else who could be served is passed over for a later ticket, or left while the desk is
+  // idle. A skipped visit is never given, so it can't hold up the rest.
   claim every ticket: Ticket {
-    if (old state).visits.row(ticket) is some(visit) and visit.slip.can_serve(desk) {
+    if (old state).visits.row(ticket) is some(visit)
+        and visit.slip.can_serve(desk)
+        and not skip.has(ticket) {
       result is some(job) and job.ticket <= ticket
     }
   }
+
+  claim if result is some(job) { not skip.has(job.ticket) }
 
   claim if result is some(job) {
     (old state).visits.row(job.ticket) is some(before)

@@ -3,7 +3,7 @@ import json
 import random
 import server/scenarios { Reply, TestClient, anonymous, kill, start }
 import ./catalog { Desk }
-import ./clients { call, column, dropping, front_desk, resident, staff }
+import ./clients { call, call_skipping, column, dropping, front_desk, resident, staff }
 import ./household { Circumstance, Origin }
 import ./paper_hall { PaperExtra, PaperHall, PaperJob, PaperSlip, PaperWaiver }
 import ./paper_rules { PaperHousehold, own_documents }
@@ -240,6 +240,15 @@ fn Day.go_on(edit self, clerk: Str, job: PaperJob) {
   @look_at_slip(job.ticket)
 }
 
+// Some of the back office's queue, and a few tickets that may be anywhere or nowhere.
+fn Day.some_skip(edit self) -> List<Int> {
+  var tickets = @hall.queue("back_office").filter(_ => @rng.below(2) == 0)
+  for _ in 0..@rng.below(3) { tickets.push(@rng.below(@arrivals + 3)) }
+  @rng.shuffle(edit tickets)
+  tickets.truncate(20)
+  tickets
+}
+
 // The clerk works on their errand, or else tries the desks until one has work.
 fn Day.take_turn(edit self, clerk: Str) {
   if @hall.job_of(clerk) is some(job) {
@@ -253,9 +262,15 @@ fn Day.take_turn(edit self, clerk: Str) {
   var desks = Desk.all.map(desk => desk.name)
   @rng.shuffle(edit desks)
   for desk in desks {
-    reply = call(clerk, desk)
-    if @hall.call(clerk, desk) is some(job) {
+    skip: List<Int> = if desk == "back_office" and @rng.below(3) == 0 { @some_skip() } else { [] }
+    listed = skip.map(ticket => "{ticket}").join(",")
+    reply = if skip.is_empty() { call(clerk, desk) } else { call_skipping(clerk, desk, listed) }
+    if @hall.call(clerk, desk, skip) is some(job) {
       expect_job(job, reply)
+      if skip.any(ticket => ticket < job.ticket and @hall.queue(desk).has(ticket)) {
+        @reached.add("skipped_a_senior")
+      }
+
       return @look_at_slip(job.ticket)
     }
 
@@ -311,7 +326,7 @@ const worth_reaching: List<Text> = [
   "at_window", "document_in_use", "errand_under_way", "released_for_a_document", "corrected_midway",
   "deleted", "never_issued", "required_errand", "already_stamped", "needed_by_others",
   "waived_several", "restored", "corrected_with_a_waiver", "no_pension_number", "went_on",
-  "gave_way_to_a_senior", "drops_errands",
+  "gave_way_to_a_senior", "drops_errands", "skipped_a_senior",
 ]
 
 fn Day.unreached(self) -> List<Text> { worth_reaching.filter(outcome => not @reached.has(outcome)) }

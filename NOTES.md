@@ -1,16 +1,13 @@
 # Notes
 
 ## Open questions
-- **May a clerk go on to a household's next errand while an earlier ticket waits for that desk?** The
-  ticket for `stamp-and-next` makes no exception, but rule 2 says that nobody is called before a
-  senior who is free. For now the rule wins, in the back office too: if that desk could call an
-  earlier ticket now, the errand is stamped, none is started, and the reply is 204. That household may
-  then have to walk back after all. To let it go on, rule 2 would need an exception.
+None.
 
 ## Rules that must always hold
 1. I'm never called to two windows at once, or to any window after I've left.
 2. I keep my place in every queue while I'm busy elsewhere: once I'm free, nobody who came after me
-   is called before me. If I go home or miss a call, I keep my ticket and its seniority.
+   is called before me, unless that very call skips my ticket in the back office. If I go home, miss a
+   call or am skipped, I keep my ticket and its seniority.
 3. No errand of mine is called before all the documents that it needs exist.
 4. A missing document holds up only the errands that depend on it.
 5. If I come back with what my list says, papers included, I can finish, and the list has nothing
@@ -38,6 +35,10 @@
 - A call is for one errand. A resident with two at one window is called for each, in the slip's order,
   unless their clerk goes on with `stamp-and-next`. That starts the visit's first ready errand at the
   same desk, and never another visit's.
+- `stamp-and-next` gives way to any earlier ticket that the desk could call, even one that a call has
+  skipped.
+- The twenty tickets of a `skip` are counted as they're sent, repeats included. Each is just digits, so
+  a sign or a space gets 400, as does a second `skip`. An empty `skip=` is the same as none.
 - A window never waits for a senior resident who is busy elsewhere. It calls the next who is free.
 - Nothing times out. A call stands until staff end it, and a resident who slips away stays in the
   queues until they miss a call.

@@ -50,6 +50,7 @@ so ask for another under a new key.
 | Reception | `POST /visits/:ticket/return` | Takes all that they've `brought` this time, and puts them back in the queues |
 | Reception | `DELETE /visits/:ticket` | Deletes a visit that has nothing under way |
 | Clerk | `POST /desks/:desk/call` | Starts the most senior ready errand, or replies 204. A clerk holds one at a time |
+| Clerk | `POST /desks/back_office/call?skip=1,4` | The same, but passes over those tickets. See below |
 | Clerk | `GET /work` | The errand that the clerk holds, or 204 |
 | Clerk | `POST /visits/:ticket/errands/:errand/stamp` | Finishes that errand |
 | Clerk | `POST /visits/:ticket/errands/:errand/stamp-and-next` | Stamps it, and starts that visit's next errand at the same desk, or replies 204. See below |
@@ -84,11 +85,16 @@ needn't be listed, and listing one that wouldn't be removed does nothing.
 **A correction never reopens a stamped errand.** So someone who was left off a stamped move-in notice
 needs a visit of their own. A correction won't register them, even though it adds their other errands.
 
+**A skip** gets the back office past an errand that it can't finish yet. It affects that call alone, so
+a skipped visit keeps its place. Tickets that aren't in the queue are ignored. More than twenty, one
+that isn't a whole number, or `skip` at a window gets 400. This is the only exception to seniority.
+
 **Going on** with `stamp-and-next` takes no body, and is refused just as `stamp` is. In the same step
 as the stamp, it starts that visit's first ready errand at the same desk, and replies with it as a
 call does. It works in the back office too, even if the resident has left. If no errand is ready
 there, **or the desk could call an earlier ticket now**, the reply is 204: the stamp stands, and the
-clerk is free. An earlier ticket that a window can't call, being busy or away, doesn't stop it.
+clerk is free. An earlier ticket that a window can't call, being busy or away, doesn't stop it, but one
+that a call has skipped does.
 
 **An extra** is an errand that the catalog lacks. It goes last, as `extra_1` and so on up to
 `extra_20`, and produces nothing. Its `needs` are documents of the catalog. Its `papers` are up to five
@@ -145,8 +151,9 @@ only of slips made with today's catalog, and not of one that a release with anot
 - A waiting errand can start exactly when the documents that it needs exist and, for a window, the
   resident is here and free. No other document holds it up (4). A waived errand can't start, is in no
   queue and issues nothing (11).
-- A desk's call takes the lowest ticket with an errand that can start there, finds nobody only if
-  there's none, and changes no other visit (2). package.stet lets only the queue's code start an errand.
+- A desk's call takes the lowest ticket that it doesn't skip with an errand that can start there, finds
+  nobody only if there's none, and changes no other visit. No window's call skips a ticket (2).
+  package.stet lets only the queue's code start an errand. Reading `skip` is only tested.
 - Going on stamps the errand whether or not another follows (14). It starts the visit's first ready
   errand at that desk, unless there's none or the desk could call a lower ticket (2). It changes no
   other errand or visit. If it starts one at a window, no window can call that resident while that
@@ -194,8 +201,8 @@ only of slips made with today's catalog, and not of one that a release with anot
 - Which errands a household gets, at which desks, and what each needs. They're compared with a second
   copy of the rules in src/paper_rules.tests, which notices a slip but not a rule that's wrong in both.
 - That each route makes the right change, and replies with what was worked out. Random days of calls,
-  going on, corrections, extras, waivers, lost documents, deletions and crashes compare the calls,
-  slips and board with a paper model's.
+  skips, going on, corrections, extras, waivers, lost documents, deletions and crashes compare the
+  calls, slips and board with a paper model's.
 - What an extra needs, and how extras and papers are numbered and ordered.
 - That no addition or restoration is refused without cause, nor any correction of a slip that has
   extras or waivers.

@@ -23,13 +23,36 @@ pub fn add_routes(edit router: http.Router<Text>) {
   router.write("DELETE /visits/:ticket/documents/:document", mark_missing)
 }
 
-fn call(staff: Clerk, request: Request, desk: Desk) -> Response {
+const most_skipped = 20
+
+type SkipList = Text
+  where it.split(',').all(item => is_whole_number(item)), "must be tickets, separated by commas",
+    it.split(',').count() <= most_skipped, "can have at most twenty tickets"
+
+fn is_whole_number(text: Str) -> Bool {
+  not text.is_empty() and text.bytes.all(byte => byte.is_digit())
+}
+
+data CallOptions is http.Query { skip: SkipList? }
+
+// A number that's too large for a ticket is in no queue, so it's ignored like any other that isn't.
+fn skipped_tickets(desk: Desk, options: CallOptions) -> List<Ticket> {
+  listed = options.skip else return []
+  if desk.is_window() {
+    fail error.with_field(error.bad_request("is only for the back office"), "skip")
+  }
+
+  listed.split(',').filter_map(item => item.to_int())
+}
+
+fn call(staff: Clerk, request: Request, desk: Desk, options: CallOptions) -> Response {
+  skip = skipped_tickets(desk, options)
   database.write(request, staff.caller, (state, tx) => {
     if queue.job_of(state, tx.user_id) is not none {
       fail error.conflict("Stamp or release your errand first.", code: "already_working")
     }
 
-    job = queue.call_next(edit state, desk, Mark { clerk: tx.user_id, at: tx.now })
+    job = queue.call_next(edit state, desk, Mark { clerk: tx.user_id, at: tx.now }, skip)
     job_response(state, job)
   })
 }

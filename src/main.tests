@@ -1310,6 +1310,50 @@ test "the back office can pass over a register entry that it can't finish" with 
   })
 }
 
+test "a skip is up to twenty whole numbers, and a refused one starts nothing" with scenarios {
+  with_server(() => {
+    file_notices(21)
+    arrive(solo)
+    twenty = List.filled_by(20, at => "{20 - at}").join(",")
+    for skip in ["{twenty},21", "{twenty},1", "-1", "%2B1", "1.0", "1,", ",", "1,%202"] {
+      expect call_skipping("aoki", "back_office", skip).status() == 400
+    }
+
+    expect call_skipping("aoki", "back_office", "1&skip=2").status() == 400
+    for desk in Desk.all.filter(desk => desk.is_window()) {
+      expect call_skipping("aoki", desk.name, "99").status() == 400
+    }
+
+    expect call_skipping("aoki", "back_office", twenty).int_at("ticket") == 21
+    expect call_skipping("aoki", "back_office", "1").text_at("error") == "already_working"
+    expect call_skipping("baba", "back_office", "0,01,{"9".repeat(30)}").int_at("ticket") == 2
+    expect call_skipping("chiba", "back_office", "").int_at("ticket") == 1
+  })
+}
+
+test "a skip affects no other call, even one at the same moment" with scenarios {
+  with_server(() => {
+    file_notices(3)
+    replies = simulate(only: [], () => tasks.map_index(2, i => match i {
+      0 => call_skipping("aoki", "back_office", "1")
+      else => call("baba", "back_office")
+    }))
+
+    expect replies.map(reply => reply.int_at("ticket")) == [2, 1]
+  })
+}
+
+test "going on gives way to an earlier ticket, even one that the call skipped" with scenarios {
+  with_server(() => {
+    file_notices(2)
+    expect staff("baba").post("/visits/2/errands", extra_at("back_office")).status() == 201
+    expect call_skipping("aoki", "back_office", "1").int_at("ticket") == 2
+    expect go_on("aoki").status() == 204
+    expect errands_with(front_desk().get("/visits/2"), "ready") == ["extra_1"]
+    expect call("aoki", "back_office").int_at("ticket") == 1
+  })
+}
+
 // The last release before extras wrote these. Ticket 1 is a family with `employer_insurance`, whose
 // first two errands are stamped, and whose `check_income` is under way. `old_slip` is how it showed
 // that.

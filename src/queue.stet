@@ -36,7 +36,7 @@ pub fn call_next(edit state: State, desk: Desk, mark: Mark, skip: [Ticket] = [])
     identical(state, old state)
   }
 
-  ticket = try first_callable(state, desk)
+  ticket = try first_callable(state, desk, skip)
   var visit = state.visits.get(ticket) else panic("an index has only stored visits")
   at = visit.slip.next_at(desk) else panic("a callable visit has an errand to start")
   visit.slip.start(at, mark)
@@ -57,9 +57,7 @@ spec fn is_ready_at(slip: Slip, line: Line, desk: Desk) -> Bool {
 }
 
 spec fn has_callable_senior(state: State, desk: Desk, ticket: Ticket) -> Bool {
-  any senior: Ticket {
-    senior < ticket and state.visits.row(senior) is some(visit) and visit.slip.can_serve(desk)
-  }
+  any senior: Ticket { senior < ticket and is_callable(state, desk, senior) }
 }
 
 // Stamps `held`, and starts that visit's next errand at the same desk, if the desk would call it
@@ -125,8 +123,36 @@ pub fn stamp_and_go_on(edit state: State, held: Job, mark: Mark) -> Job? {
   call_next(edit state, desk, mark)
 }
 
-fn first_callable(state: State, desk: Desk) -> Ticket? {
-  state.visits.all_with_key(it => it.callable, desk.name).limit(1).keys().first()
+spec fn is_callable(state: State, desk: Desk, ticket: Ticket) -> Bool {
+  state.visits.row(ticket) is some(visit) and visit.slip.can_serve(desk)
+}
+
+fn first_callable(state: State, desk: Desk, skip: [Ticket] = []) -> Ticket? {
+  claim if result is some(first) { is_callable(state, desk, first) and not skip.has(first) }
+  claim every ticket: Ticket {
+    if is_callable(state, desk, ticket) and not skip.has(ticket) {
+      result is some(first) and first <= ticket
+    }
+  }
+
+  var last_skipped: Ticket? = none
+  loop {
+    invariant every ticket: Ticket {
+      if last_skipped is some(last) and ticket <= last and is_callable(state, desk, ticket) {
+        skip.has(ticket)
+      }
+    }
+
+    rest = state.visits.all_with_key(it => it.callable, desk.name).after(last_skipped)
+    prove every ticket: Ticket {
+      rest.rows_left().has(ticket)
+        == (is_callable(state, desk, ticket) and if last_skipped is some(last) { ticket > last })
+    }
+
+    first = try rest.limit(1).keys().first()
+    if not skip.has(first) { return first }
+    last_skipped = first
+  }
 }
 
 // The errand that `clerk` has started and not finished.

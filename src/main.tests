@@ -975,6 +975,52 @@ test "an extra has up to five papers, each with a title" with scenarios {
   })
 }
 
+fn register_for_certificate() {
+  arrive(having(solo, "wants_certificate"))
+  register()
+}
+
+test "a return without a paper that the back office is using frees its clerk" with scenarios {
+  with_server(() => {
+    register_for_certificate()
+    expect add_extra(extra_with(["Lease"]).replace("welfare", "back_office")).status() == 201
+    expect staff("aoki").put("/visits/1/documents/paper_1", "").status() == 200
+    expect front_desk().post("/visits/1/leave", "").status() == 200
+    task = call("baba", "back_office")
+    expect task.text_at("errand") == "extra_1"
+
+    back = front_desk().post("/visits/1/return", `{"brought":["photo_id"]}`)
+    expect back.status() == 200 and errands_with(back, "blocked") == ["extra_1"]
+    expect back.json_at("errands.3.blocked_by") == `["paper_1"]`
+    expect back.text_at("next.action") == "wait_at" and back.text_at("next.desk") == "residents"
+    expect staff("baba").get("/work").status() == 204
+    expect_refused("not_started", () => end_job("baba", task, "stamp"))
+    expect call("aoki", "residents").text_at("errand") == "get_certificate"
+  })
+}
+
+test "a window can mark a document missing while the back office is using it" with scenarios {
+  with_server(() => {
+    register_for_certificate()
+    expect add_extra(extra_at("back_office", ["photo_id"])).status() == 201
+    expect call("baba", "back_office").text_at("errand") == "extra_1"
+    expect call("aoki", "residents").text_at("errand") == "get_certificate"
+    for clerk in ["rei", "baba"] {
+      expect_refused("document_in_use", () => staff(clerk).delete("/visits/1/documents/photo_id"))
+    }
+
+    expect_refused("document_in_use", () => front_desk().post("/visits/1/return", `{"brought":[]}`))
+    expect errands_with(first_slip(), "in_progress") == ["get_certificate", "extra_1"]
+
+    marked = staff("aoki").delete("/visits/1/documents/photo_id")
+    expect marked.status() == 200
+    expect errands_with(marked, "blocked") == ["get_certificate", "extra_1"]
+    for clerk in ["aoki", "baba"] { expect staff(clerk).get("/work").status() == 204 }
+    expect marked.text_at("next.action") == "fetch_documents"
+    expect call("aoki", "residents").status() == 204
+  })
+}
+
 test "no extra asks a household from abroad for a pension number" with scenarios {
   with_server(() => {
     arrive(solo)

@@ -118,15 +118,21 @@ pub fn PaperHall.go_on(edit self, clerk: Str, done: PaperJob) -> PaperJob? {
 
 pub fn PaperSlip.set_brought(edit self, brought: [Text]) -> Bool {
   folder = @issued() + brought
-  if not @under_way().all(errand => errand.needs.all(need => folder.has(need))) { return false }
+  stopped = @under_way().filter(errand => not errand.needs.all(need => folder.has(need)))
+  if stopped.any(errand => errand.is_at_window()) { return false }
+  for errand in stopped { @started.swap_remove(errand.errand) }
   @brought = brought
   true
 }
 
-// A clerk who can't go on without the document gives up their errand.
+// A clerk who can't go on without the document gives up their errand. Only at a window do they
+// have to say so themselves.
 pub fn PaperSlip.mark_missing(edit self, clerk: Str, document: Str) -> Bool {
   users = @under_way().filter(errand => errand.needs.has(document))
-  if users.any(errand => @started[errand.errand] != clerk) { return false }
+  if users.any(errand => errand.is_at_window() and @started[errand.errand] != clerk) {
+    return false
+  }
+
   for errand in users { @started.swap_remove(errand.errand) }
   @brought.retain(own => own != document)
   true

@@ -89,7 +89,10 @@ fn Day.leave(edit self, ticket: Int) {
 }
 
 fn Day.come_back(edit self, ticket: Int) {
-  brought = @most_of(@hall.slip(ticket).own_documents())
+  @come_back_with(ticket, @most_of(@hall.slip(ticket).own_documents()))
+}
+
+fn Day.come_back_with(edit self, ticket: Int, brought: [Text]) {
   is_allowed = @hall.slip(ticket).set_brought(brought)
   if is_allowed { @hall.slip(ticket).is_in_hall = true }
   body = json.object().put("brought", brought).finish()
@@ -109,10 +112,42 @@ fn Day.mark_missing(edit self, ticket: Int, clerk: Str) {
   documents = @hall.slip(ticket).own_documents()
   in_use = documents.filter(own => under_way.any(errand => errand.needs.has(own)))
   document = @pick(if in_use.is_empty() or @rng.below(2) == 0 { documents } else { in_use })
+  if @take_away(ticket, clerk, document) and in_use.has(document) {
+    @reached.add("released_for_a_document")
+  }
+}
+
+// Returns whether that was allowed.
+fn Day.take_away(edit self, ticket: Int, clerk: Str, document: Str) -> Bool {
   is_allowed = @hall.slip(ticket).mark_missing(clerk, document)
   reply = staff(clerk).delete("/visits/{ticket}/documents/{document}")
   @expect_change(ticket, reply, is_allowed, "document_in_use")
-  if is_allowed and in_use.has(document) { @reached.add("released_for_a_document") }
+  is_allowed
+}
+
+// The back office seldom uses one of a household's own documents, so this has it start an extra
+// that does, and then takes that document away by either route.
+fn Day.take_from_back_office(edit self, ticket: Int, clerk: Str) {
+  if @hall.job_of(clerk) is not none or @hall.slip(ticket).brought.is_empty() { return }
+  document = @pick(@hall.slip(ticket).brought)
+  if not own_documents.has(document) { return }
+  @add(ticket, clerk, PaperExtra {
+    title: "Extra",
+    desk: "back_office",
+    needs: [document],
+    papers: [],
+  })
+
+  _ = @try_desk(clerk, "back_office", @hall.queue("back_office").filter(other => other < ticket))
+  was_working = @hall.job_of(clerk) is not none
+  route = @pick(["return", "missing"])
+  if route == "return" {
+    @come_back_with(ticket, @hall.slip(ticket).brought.filter(own => own != document))
+  } else {
+    _ = @take_away(ticket, @pick(clerks.filter(other => other != clerk)), document)
+  }
+
+  if was_working and @hall.job_of(clerk) is none { @reached.add("back_office_freed_by_{route}") }
 }
 
 // The clerk offers to drop none of the slip's errands, most of them or all of them.
@@ -245,7 +280,6 @@ fn Day.some_skip(edit self) -> List<Int> {
   var tickets = @hall.queue("back_office").filter(_ => @rng.below(2) == 0)
   for _ in 0..@rng.below(3) { tickets.push(@rng.below(@arrivals + 3)) }
   @rng.shuffle(edit tickets)
-  tickets.truncate(20)
   tickets
 }
 
@@ -263,19 +297,27 @@ fn Day.take_turn(edit self, clerk: Str) {
   @rng.shuffle(edit desks)
   for desk in desks {
     skip: List<Int> = if desk == "back_office" and @rng.below(3) == 0 { @some_skip() } else { [] }
-    listed = skip.map(ticket => "{ticket}").join(",")
-    reply = if skip.is_empty() { call(clerk, desk) } else { call_skipping(clerk, desk, listed) }
-    if @hall.call(clerk, desk, skip) is some(job) {
-      expect_job(job, reply)
-      if skip.any(ticket => ticket < job.ticket and @hall.queue(desk).has(ticket)) {
-        @reached.add("skipped_a_senior")
-      }
-
-      return @look_at_slip(job.ticket)
-    }
-
-    expect reply.status() == 204
+    if @try_desk(clerk, desk, skip) { return }
   }
+}
+
+// Returns whether the call started an errand.
+fn Day.try_desk(edit self, clerk: Str, desk: Str, unwanted: [Int]) -> Bool {
+  skip = unwanted.first_items(20)
+  listed = skip.map(ticket => "{ticket}").join(",")
+  reply = if skip.is_empty() { call(clerk, desk) } else { call_skipping(clerk, desk, listed) }
+  job = @hall.call(clerk, desk, skip) else {
+    expect reply.status() == 204
+    return false
+  }
+
+  expect_job(job, reply)
+  if skip.any(ticket => ticket < job.ticket and @hall.queue(desk).has(ticket)) {
+    @reached.add("skipped_a_senior")
+  }
+
+  @look_at_slip(job.ticket)
+  true
 }
 
 fn expect_job(job: PaperJob, reply: Reply) {
@@ -297,7 +339,7 @@ fn Day.some_ticket(edit self) -> Int {
 fn Day.take_step(edit self) {
   if @hall.slips.is_empty() { @arrive() }
   (ticket, clerk) = (@some_ticket(), @pick(clerks))
-  match @rng.below(125) {
+  match @rng.below(128) {
     0 => {
       kill()
       start([])
@@ -314,6 +356,7 @@ fn Day.take_step(edit self) {
     34..=39 => @add_extra(ticket, clerk)
     40..=50 => @waive(ticket, clerk)
     51..=56 => @restore(ticket, clerk)
+    57..=59 => @take_from_back_office(ticket, clerk)
     else => @take_turn(clerk)
   }
 
@@ -326,7 +369,8 @@ const worth_reaching: List<Text> = [
   "at_window", "document_in_use", "errand_under_way", "released_for_a_document", "corrected_midway",
   "deleted", "never_issued", "required_errand", "already_stamped", "needed_by_others",
   "waived_several", "restored", "corrected_with_a_waiver", "no_pension_number", "went_on",
-  "gave_way_to_a_senior", "drops_errands", "skipped_a_senior",
+  "gave_way_to_a_senior", "drops_errands", "skipped_a_senior", "back_office_freed_by_return",
+  "back_office_freed_by_missing",
 ]
 
 fn Day.unreached(self) -> List<Text> { worth_reaching.filter(outcome => not @reached.has(outcome)) }

@@ -265,13 +265,22 @@ pub fn Slip.come_back(edit self) {
 // Records which of their own documents the resident has now. Returns false, and changes nothing, if
 // that would take one from an errand that's under way.
 pub fn Slip.set_brought(edit self, brought: [OwnDocument]) -> Bool {
-  claim @lines == old @lines and @is_present == old @is_present
-  claim if result { @brought == brought } else { @brought == old @brought }
+  claim @is_present == old @is_present
+  claim if result { @brought == brought } else { @brought == old @brought and @lines == old @lines }
 
-  // It's only refused for taking away a document that's in use.
+  // It's only refused for taking away a document that a window is using.
   claim result or any line in @lines {
-    line.progress is :started(_) and any document in line.errand.needs {
+    line.is_at_window() and any document in line.errand.needs {
       (any own in @brought { own == document }) and every own in brought { own != document }
+    }
+  }
+
+  // No errand changes but the back office's that are under way and now lack a document.
+  claim @lines.size == (old @lines).size and every at, line in old @lines {
+    if line.is_under_way_at(:back_office) and not line.errand.needs.all(need => @has(need)) {
+      @lines[at].errand == line.errand and @lines[at].progress is :waiting
+    } else {
+      @lines[at] == line
     }
   }
 

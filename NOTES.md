@@ -27,6 +27,7 @@ None.
 14. My stamp stands whether or not another errand follows it, and a retry never stamps or starts a
     second one.
 15. No correction takes a waiting errand off my slip unless the clerk names it.
+16. Back-office work never stops staff from recording which documents I have.
 
 ## Other rules
 - Every staff member can see every visit, and work at any desk. Any number can share a desk.

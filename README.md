@@ -56,7 +56,7 @@ so ask for another under a new key.
 | Clerk | `POST /visits/:ticket/errands/:errand/stamp-and-next` | Stamps it, and starts that visit's next errand at the same desk, or replies 204. See below |
 | Clerk | `POST /visits/:ticket/errands/:errand/release` | Puts it back in its queue. Reception may do this to anyone's |
 | Clerk | `POST /visits/:ticket/errands/:errand/no-show` | Releases it, and records that the resident has left |
-| Clerk | `DELETE /visits/:ticket/documents/:document` | Marks a document missing, and releases the clerk's errand if that needs it |
+| Clerk | `DELETE /visits/:ticket/documents/:document` | Marks a document missing, and releases the clerk's errand if that needs it. See below |
 | Clerk | `PUT /visits/:ticket/documents/:document` | Marks it as brought |
 | Clerk | `POST /visits/:ticket/leave` | Stops the windows calling them. The back office carries on |
 | Clerk | `PUT /visits/:ticket/household` | Corrects the household, and keeps its ticket, stamps and extras. See below |
@@ -84,6 +84,10 @@ needn't be listed, and listing one that wouldn't be removed does nothing.
 
 **A correction never reopens a stamped errand.** So someone who was left off a stamped move-in notice
 needs a visit of their own. A correction won't register them, even though it adds their other errands.
+
+**A document that's now missing,** after a return or because it's marked so, puts each back-office
+errand that's using it back to waiting, and frees its clerk. If a window is using it, the reply is 409
+`document_in_use` and nothing is released, unless it's that window's clerk who marks it missing.
 
 **A skip** gets the back office past an errand that it can't finish yet. It affects that call alone, so
 a skipped visit keeps its place. Tickets that aren't in the queue are ignored. More than twenty, one
@@ -126,8 +130,7 @@ small kana count. It doesn't guess at kanji variants or readings: neither `斉�
   `at` and `reason`, which the resident sees too.
 
 A refusal is `{"error": code, "message": …}`. Besides those above, the service's own 409s are
-`already_working`, `not_started`, `not_a_window`, `at_window`, `document_in_use`, `outdated_slip` and
-`too_many_errands`.
+`already_working`, `not_started`, `not_a_window`, `at_window`, `outdated_slip` and `too_many_errands`.
 
 ## What's proved, and what isn't
 
@@ -164,6 +167,9 @@ only of slips made with today's catalog, and not of one that a release with anot
   need (11). Someone who brings them all is taken back (5). From then until they're done, one of their
   errands is always under way or able to start, unless they leave, lose a document or have their
   errands changed.†
+- A change to what was brought is only refused for taking away a document that a window is using (16),
+  and then changes nothing. Otherwise it releases exactly the back-office errands that now lack one.
+  That a window's clerk first releases their own errand is only tested.
 - A correction keeps every extra, and every errand that's stamped or under way, as it was (6). The rest
   become exactly the household's other errands, with their new needs and any waivers that they had.
   It leaves no errand waiting for a document that the town won't issue (10). On a slip with no extra

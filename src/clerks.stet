@@ -127,7 +127,7 @@ fn mark_brought(
 }
 
 // If the clerk's own errand needs the document, it goes back to waiting and the resident is free.
-// Another clerk's is left alone, since the resident may be standing at their window.
+// Another window's is left alone, since the resident may be standing there.
 fn mark_missing(
   staff: Clerk,
   request: Request,

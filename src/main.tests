@@ -1021,6 +1021,36 @@ test "a window can mark a document missing while the back office is using it" wi
   })
 }
 
+test "a lost document frees each back-office clerk who needs it, and no other" with scenarios {
+  with_server(() => {
+    arrive(solo, ["seal"])
+    register()
+    for (clerk, need) in [("aoki", "seal"), ("baba", "photo_id"), ("chiba", "seal")] {
+      expect add_extra(extra_at("back_office", ["{need}"])).status() == 201
+      expect call(clerk, "back_office").status() == 200
+    }
+
+    marked = staff("baba").delete("/visits/1/documents/seal")
+    expect column(marked, "errands", "status")[2..] == ["blocked", "in_progress", "blocked"]
+  })
+}
+
+test "when the back office's stamp races a lost document, the document is recorded" with scenarios {
+  with_server(() => {
+    register_for_certificate()
+    expect add_extra(extra_at("back_office", ["photo_id"])).status() == 201
+    task = call("baba", "back_office")
+    replies = simulate(only: [], () => tasks.map_index(2, i => match i {
+      0 => end_job("baba", task, "stamp")
+      else => staff("aoki").delete("/visits/1/documents/photo_id")
+    }))
+
+    expect replies[1].status() == 200 and not first_slip().json_at("brought").contains("photo_id")
+    outcome = (replies[0].status(), first_slip().text_at("errands.3.status"))
+    expect outcome is (200, "done") | (409, "blocked")
+  })
+}
+
 test "no extra asks a household from abroad for a pension number" with scenarios {
   with_server(() => {
     arrive(solo)

@@ -262,11 +262,12 @@ pub fn Slip.come_back(edit self) {
   @is_present = true
 }
 
-// Records which of their own documents the resident has now. Returns false, and changes nothing, if
-// that would take one from an errand that's under way.
+// Records which of their own documents the resident has now, and releases the back office's errands
+// that lose one. Returns false, and changes nothing, if that would take one from a window's errand.
 pub fn Slip.set_brought(edit self, brought: [OwnDocument]) -> Bool {
   claim @is_present == old @is_present
   claim if result { @brought == brought } else { @brought == old @brought and @lines == old @lines }
+  claim if is_sound(old @lines) { is_sound(@lines) }
 
   // It's only refused for taking away a document that a window is using.
   claim result or any line in @lines {
@@ -284,13 +285,19 @@ pub fn Slip.set_brought(edit self, brought: [OwnDocument]) -> Bool {
     }
   }
 
-  has_enough = @lines.all(line => {
-    line.progress is not :started(_)
-      or line.errand.needs.all(document => exists(@lines, brought, document))
+  if @lines.any(line => line.is_at_window() and @is_stopped_by(line, brought)) { return false }
+  @lines = @lines.map(line => {
+    if @is_stopped_by(line, brought) { Line { ..line, progress: :waiting } } else { line }
   })
 
-  if has_enough { @brought = brought }
-  has_enough
+  @brought = brought
+  true
+}
+
+// Whether the errand is under way, and would lack a document if the resident had just `brought`.
+fn Slip.is_stopped_by(self, line: Line, brought: [OwnDocument]) -> Bool {
+  line.progress is :started(_)
+    and not line.errand.needs.all(document => exists(@lines, brought, document))
 }
 
 // What came of a change to a slip's errands. All but `done` leave the slip as it was.

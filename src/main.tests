@@ -631,6 +631,27 @@ test "a correction keeps the waivers of the errands that the household still has
   })
 }
 
+test "a waiver ends when a correction changes what its errand needs" with scenarios {
+  with_server(() => {
+    arrive(
+      `{"origin":"another_town","ages":[61,3],"circumstances":["no_employer_insurance","has_dog"]}`,
+      ["bank_details", "employer_insurance"],
+    )
+    register()
+    expect waive("aoki", "register_dog").status() == 200
+    waived =
+      waive("aoki", "join_insurance", `{"reason":"Insured by employer","with_dependents":true}`)
+    expect errands_with(waived, "waived") == ["register_dog"] + insurance_errands
+
+    corrected = correct(`{"origin":"another_town","ages":[61,3],"circumstances":["has_dog"]}`)
+    expect column(corrected, "errands", "errand")[2..]
+      == ["register_dog", "check_income", "claim_child_allowance", "get_child_medical_card"]
+    expect column(corrected, "errands", "status")[2..] == ["waived", "ready", "pending", "ready"]
+    expect not corrected.json_at("errands.5").contains("waiver")
+    expect corrected.json_at("errands.2") == waived.json_at("errands.2")
+  })
+}
+
 test "an errand is restored by itself, once those that it waits for are" with scenarios {
   with_server(() => {
     call_uninsured_family()

@@ -169,7 +169,7 @@ fn PaperSlip.become(edit self, take draft: PaperSlip) -> Text? {
 }
 
 // Crosses out the errands that nobody has started, and writes the new ones at the bottom, followed
-// by the extras that it crossed out.
+// by the extras that it crossed out. A waiver stays if its errand is written again just as it was.
 pub fn PaperSlip.correct(edit self, household: PaperHousehold, drop: [Text]) -> Text? {
   errands = household.errands()
   if not @under_way().all(errand => is_extra(errand) or errands.has(errand)) {
@@ -183,8 +183,8 @@ pub fn PaperSlip.correct(edit self, household: PaperHousehold, drop: [Text]) -> 
     if not begun.has(errand.errand) { draft.errands.push(errand) }
   }
 
-  names = draft.errands.map(errand => errand.errand)
-  draft.waived.retain((name, _) => names.has(name))
+  unchanged = draft.errands.filter(errand => @errands.has(errand)).map(errand => errand.errand)
+  draft.waived.retain((name, _) => unchanged.has(name))
   refusal = draft.dead_end()
   if refusal is none and not @lost_by(household, drop).is_empty() { return "drops_errands" }
   @become(draft)

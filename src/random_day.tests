@@ -150,9 +150,21 @@ fn Day.take_from_back_office(edit self, ticket: Int, clerk: Str) {
   if was_working and @hall.job_of(clerk) is none { @reached.add("back_office_freed_by_{route}") }
 }
 
-// The clerk offers to drop none of the slip's errands, most of them or all of them.
-fn Day.correct(edit self, ticket: Int, clerk: Str) {
+// Few errands' needs depend on the household, so this waives some that a correction will change.
+fn Day.waive_and_correct(edit self, ticket: Int, clerk: Str) {
   household = @some_household()
+  for errand in @hall.slip(ticket).to_do() {
+    if household.errands().any(new => new.errand == errand.errand and new != errand) {
+      @waive_errand(ticket, clerk, errand.errand)
+    }
+  }
+
+  @correct(ticket, clerk, household)
+}
+
+// The clerk offers to drop none of the slip's errands, most of them or all of them.
+fn Day.correct(edit self, ticket: Int, clerk: Str, household: PaperHousehold) {
+  were_waived = @hall.slip(ticket).waived.keys()
   ids = @hall.slip(ticket).errands.map(errand => errand.errand)
   drop: List<Text> = match @rng.below(6) {
     0 => []
@@ -171,6 +183,9 @@ fn Day.correct(edit self, ticket: Int, clerk: Str) {
   if refusal is not none { return }
   if not @hall.slip(ticket).stamped.is_empty() { @reached.add("corrected_midway") }
   if not @hall.slip(ticket).waived.is_empty() { @reached.add("corrected_with_a_waiver") }
+  if @hall.slip(ticket).to_do().any(errand => were_waived.has(errand.errand)) {
+    @reached.add("ended_a_waiver")
+  }
 }
 
 // Its needs are mostly what the slip's errands issue, but some come from another household's.
@@ -206,6 +221,11 @@ fn Day.add(edit self, ticket: Int, clerk: Str, extra: PaperExtra) {
 fn Day.waive(edit self, ticket: Int, clerk: Str) {
   slip = copy @hall.slip(ticket)
   errand = @pick(slip.errands + slip.to_do() + slip.under_way() + slip.under_way()).errand
+  @waive_errand(ticket, clerk, errand)
+}
+
+fn Day.waive_errand(edit self, ticket: Int, clerk: Str, errand: Str) {
+  slip = copy @hall.slip(ticket)
   (reason, with_dependents) = ("Reason {@rng.below(1000)}", @rng.below(2) == 0)
   refusal = @hall.slip(ticket).waive(errand, PaperWaiver { clerk, reason }, with_dependents)
   body = json.object().put("reason", reason).put("with_dependents", with_dependents)
@@ -339,7 +359,7 @@ fn Day.some_ticket(edit self) -> Int {
 fn Day.take_step(edit self) {
   if @hall.slips.is_empty() { @arrive() }
   (ticket, clerk) = (@some_ticket(), @pick(clerks))
-  match @rng.below(128) {
+  match @rng.below(131) {
     0 => {
       kill()
       start([])
@@ -350,13 +370,14 @@ fn Day.take_step(edit self) {
     14..=15 => @come_back(ticket)
     16..=19 => @mark_brought(ticket, clerk)
     20..=25 => @mark_missing(ticket, clerk)
-    26..=30 => @correct(ticket, clerk)
+    26..=30 => @correct(ticket, clerk, @some_household())
     31..=32 => @delete(ticket)
     33 => @replace_token(ticket)
     34..=39 => @add_extra(ticket, clerk)
     40..=50 => @waive(ticket, clerk)
     51..=56 => @restore(ticket, clerk)
     57..=59 => @take_from_back_office(ticket, clerk)
+    60..=62 => @waive_and_correct(ticket, clerk)
     else => @take_turn(clerk)
   }
 
@@ -370,7 +391,7 @@ const worth_reaching: List<Text> = [
   "deleted", "never_issued", "required_errand", "already_stamped", "needed_by_others",
   "waived_several", "restored", "corrected_with_a_waiver", "no_pension_number", "went_on",
   "gave_way_to_a_senior", "drops_errands", "skipped_a_senior", "back_office_freed_by_return",
-  "back_office_freed_by_missing",
+  "back_office_freed_by_missing", "ended_a_waiver",
 ]
 
 fn Day.unreached(self) -> List<Text> { worth_reaching.filter(outcome => not @reached.has(outcome)) }

@@ -530,7 +530,18 @@ pub fn Slip.replan(edit self, errands: [Errand], drop: [ErrandId] = []) -> Outco
     }
   }
 
-  // No work is lost, and none has to be done again. Nor does an errand that was waived.
+  // No waiver is carried over to an errand whose needs have changed.
+  claim every line in @lines {
+    if line.progress is :waived(_) {
+      any earlier in old @lines {
+        earlier.errand.kind == line.errand.kind
+          and earlier.errand.needs == line.errand.needs
+          and earlier.progress == line.progress
+      }
+    }
+  }
+
+  // No work is lost, and none has to be done again. Nor does a waived errand with the same needs.
   claim every line in old @lines {
     if line.is_begun() or line.is_extra() { @lines.has(line) }
   }
@@ -542,6 +553,7 @@ pub fn Slip.replan(edit self, errands: [Errand], drop: [ErrandId] = []) -> Outco
             and not line.is_extra()
             and earlier.errand.kind == line.errand.kind {
           earlier.progress is :waiting
+            or (earlier.progress is :waived(_) and earlier.errand.needs != line.errand.needs)
         }
       }
     }

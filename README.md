@@ -108,7 +108,8 @@ and is marked and brought back like any other document. A title, like a name or 
 and has at most 200 characters.
 
 **A waived errand** stays on the slip, and issues nothing. Queues, directions, the return list and
-`errands_left` ignore it, and a correction keeps it waived if the household still has it. A waiver is
+`errands_left` ignore it. A correction keeps it waived if the household still has it with the same
+needs. If the documents that it needs change, the waiver ends and the errand is waiting. A waiver is
 refused with the first that applies of `required_errand` (the move-in notice and the register),
 `already_stamped`, `errand_under_way` (someone else holds it) and `needed_by_others`, whose message
 names them. An addition, restoration or correction gets `never_issued` if it would leave an errand
@@ -171,10 +172,10 @@ only of slips made with today's catalog, and not of one that a release with anot
   and then changes nothing. Otherwise it releases exactly the back-office errands that now lack one.
   That a window's clerk first releases their own errand is only tested.
 - A correction keeps every extra, and every errand that's stamped or under way, as it was (6). The rest
-  become exactly the household's other errands, with their new needs and any waivers that they had.
-  It leaves no errand waiting for a document that the town won't issue (10). On a slip with no extra
-  or waiver, it's refused only for `drops_errands`, or if it would change or drop an errand that's
-  under way.†
+  become exactly the household's other errands, with their new needs. Each keeps any waiver that it had
+  exactly if its needs are the same. It leaves no errand waiting for a document that the town won't
+  issue (10). On a slip with no extra or waiver, it's refused only for `drops_errands`, or if it would
+  change or drop an errand that's under way.†
 - A correction removes no waiting errand that `drop` doesn't list (15). It only gets `drops_errands` if
   it would, and the refusal lists exactly those errands. Matching an errand to its id is only tested.
 - An addition puts one waiting extra last, with its title and desk, and changes no other errand.

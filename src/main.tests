@@ -615,19 +615,17 @@ test "a required or stamped errand can't be waived, nor one that the slip lacks"
   })
 }
 
-test "a correction keeps the waivers of the errands that the household still has" with scenarios {
+test "a correction keeps the waivers of the errands that it leaves as they were" with scenarios {
   with_server(() => {
     call_uninsured_family()
     waived = waive("aoki", "join_insurance", none_needed)
     expect correct(having(family, "no_employer_insurance")).body == waived.body
 
     corrected = correct(dropping(family, ["join_pension"]))
-    expect column(corrected, "errands", "status") == ["done", "done", "ready", "pending", "waived"]
+    expect column(corrected, "errands", "status") == ["done", "done", "ready", "pending", "blocked"]
     expect corrected.text_at("errands.4.errand") == "get_child_medical_card"
     expect corrected.json_at("errands.4.needs") == `["resident_record","employer_insurance"]`
-    expect corrected.json_at("errands.4.waiver") == waived.json_at("errands.8.waiver")
-    expect errands_with(correct(having(family, "no_employer_insurance")), "waived")
-      == ["get_child_medical_card"]
+    expect errands_with(correct(having(family, "no_employer_insurance")), "waived") == []
   })
 }
 
@@ -652,6 +650,21 @@ test "a waiver ends when a correction changes what its errand needs" with scenar
   })
 }
 
+test "a correction can't end the waiver of an errand that waits for a waived one" with scenarios {
+  with_server(() => {
+    arrive(`{"origin":"another_town","ages":[35,8]}`)
+    waived = waive("aoki", "assign_school", none_needed)
+    expect errands_with(waived, "waived") == ["assign_school", "enroll_in_school"]
+
+    // Enrolling would no longer need a school's certificate, but would still need the assignment.
+    from_abroad = `{"origin":"abroad","ages":[35,8]}`
+    expect_refused("never_issued", () => correct(from_abroad))
+    expect restore("assign_school").status() == 200
+    corrected = correct(from_abroad)
+    expect corrected.status() == 200 and errands_with(corrected, "waived") == []
+  })
+}
+
 test "an errand is restored by itself, once those that it waits for are" with scenarios {
   with_server(() => {
     call_uninsured_family()
@@ -665,8 +678,9 @@ test "an errand is restored by itself, once those that it waits for are" with sc
     expect errands_with(restored, "waived") == insurance_errands[1..]
     expect_refused("never_issued", () => restore("collect_insurance"))
 
-    insured = correct(dropping(family, ["join_insurance", "join_pension"]))
-    expect errands_with(insured, "waived") == ["get_child_medical_card"]
+    expect correct(dropping(family, ["join_insurance", "join_pension"])).status() == 200
+    expect errands_with(waive("aoki", "get_child_medical_card"), "waived")
+      == ["get_child_medical_card"]
     expect restore("join_insurance").status() == 404
     blocked = restore("get_child_medical_card")
     expect errands_with(blocked, "blocked") == ["get_child_medical_card"]

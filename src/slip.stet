@@ -463,8 +463,9 @@ pub fn Slip.restore(edit self, at: Size) -> Outcome {
   :done
 }
 
-// Replaces the catalog's errands that haven't been begun with the rest of `errands`. It keeps their
-// waivers, and every extra. A waiting errand is only removed if it's listed in `drop`.
+// Replaces the catalog's errands that haven't been begun with the rest of `errands`. It keeps every
+// extra, and the waivers of errands whose needs are the same. A waiting errand is only removed if
+// it's listed in `drop`.
 pub fn Slip.replan(edit self, errands: [Errand], drop: [ErrandId] = []) -> Outcome {
   proved require every errand in errands { errand.kind is :catalog(_) }
   claim @brought == old @brought and @is_present == old @is_present
@@ -567,7 +568,7 @@ pub fn Slip.replan(edit self, errands: [Errand], drop: [ErrandId] = []) -> Outco
 
   kept = @lines.filter(line => line.is_begun())
   to_do = errands.filter(errand => kept.all(line => line.errand.kind != errand.kind))
-  planned = to_do.map(errand => Line { errand, progress: @waived_or_waiting(errand.kind) })
+  planned = to_do.map(errand => Line { errand, progress: @waived_or_waiting(errand) })
   lines = kept + planned + @lines.filter(line => line.is_extra() and not line.is_begun())
   prove soundness.is_correction(self, errands, lines)
   prove if is_sound(@lines) and is_sound_plan(errands) {
@@ -623,8 +624,14 @@ fn Slip.waiting_outside(self, plan: [Errand]) -> List<ErrandKind> {
     .filter(kind => plan.all(errand => errand.kind != kind))
 }
 
-pub fn Slip.waived_or_waiting(self, kind: ErrandKind) -> Progress {
-  waived = @lines.first_where(line => line.errand.kind == kind and line.progress is :waived(_))
+// A waiver's reason may no longer apply once its errand needs other documents.
+pub fn Slip.waived_or_waiting(self, errand: Errand) -> Progress {
+  waived = @lines.first_where(line => {
+    line.errand.kind == errand.kind
+      and line.errand.needs == errand.needs
+      and line.progress is :waived(_)
+  })
+
   waived?.progress else :waiting
 }
 

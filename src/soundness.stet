@@ -132,7 +132,7 @@ spec fn begun(before: Slip) -> [Line] { before.lines.filter(line => line.is_begu
 spec fn planned(before: Slip, errands: [Errand]) -> [Line] {
   errands
     .filter(errand => begun(before).all(line => line.errand.kind != errand.kind))
-    .map(errand => Line { errand, progress: before.waived_or_waiting(errand.kind) })
+    .map(errand => Line { errand, progress: before.waived_or_waiting(errand) })
 }
 
 spec fn last_extras(before: Slip) -> [Line] {

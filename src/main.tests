@@ -1569,6 +1569,45 @@ test "visits that were already saved are found in the same way" with scenarios {
   })
 }
 
+// Each name, with the searches that have to find just that one.
+const lookalike_names: List<(Text, List<Text>)> = [
+  ("Yılmaz Ayşe", ["YILMAZ AYŞE"]),
+  ("İpek Kaya", ["ipek kaya", "I\u{307}PEK KAYA"]),
+  ("山田\u{200b}太郎", ["山田太郎"]),
+  ("佐藤花子", ["\u{feff}佐藤花子"]),
+  ("田中\u{0}一郎", ["田中 一郎"]),
+  ("辻\u{e0100} 太郎", ["辻 太郎"]),
+  ("O'Brien", ["Ｏ\u{2019}Ｂｒｉｅｎ"]),
+  ("Jean-Luc", ["Ｊｅａｎ\u{2212}Ｌｕｃ"]),
+]
+
+fn expect_lookalike_names_found() {
+  for at, (name, searches) in lookalike_names {
+    for typed in searches + [name] {
+      expect tickets_for(typed) == ["{at + 1}"]
+      expect column(search(typed), "visits", "name") == [name]
+    }
+  }
+
+  expect tickets_for("Yilmaz Ayse") == [] and tickets_for("JeanーLuc") == []
+}
+
+test "a search ignores the dot of an i, what's invisible and the kind of dash" with scenarios {
+  with_server(() => {
+    for (name, _) in lookalike_names { open_visit_for(name) }
+    expect_lookalike_names_found()
+  })
+}
+
+// The last release that told those apart wrote these, with a visit for each of the names.
+const files_with_lookalikes: [(Str, [u8])] = embed "../test/saved_before_lookalikes/"
+
+test "a search ignores them in visits that an earlier release saved too" with scenarios {
+  scenarios.run(main, settings: usual_staff, files: files_with_lookalikes, () => {
+    expect_lookalike_names_found()
+  })
+}
+
 test "the longest name is found in half width, where it takes twice the characters" with scenarios {
   with_server(() => {
     open_visit_for("ゴ".repeat(200))

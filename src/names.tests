@@ -1,3 +1,5 @@
+import unicode
+
 // Each word is one letter, with the ways to type it. A search has to tell letters apart, and not
 // the ways to type one.
 const kana = """
@@ -16,14 +18,44 @@ const kana = """
 // These differ by more than width from each other, or from a Latin letter or a digit.
 const lookalikes = "斎 斉 高 髙 一 \u{2f00} ① ² Ⅰ é/É/ｅ\u{301} ¥/￥ ¯/￣ ㄱ/ﾡ"
 
+// Other accents count on an i, whichever i it is, and a dot counts on any other letter.
+const accented = """
+  í/Í/ı\u{301}/İ\u{301} ị/Ị/ı\u{323}/İ\u{323}/Ị\u{307} í\u{307}/Í\u{307} ï ė/Ė/e\u{307} j\u{307} ş/Ş
+  """
+
+fn other_ways(ascii: Str) -> List<Text> {
+  match ascii {
+    "i" => ["İ", "ı", "I\u{307}", "i\u{307}", "Ｉ\u{307}"]
+    "'" => ["\u{2018}", "\u{2019}"]
+    "-" => ["\u{2010}", "\u{2011}", "\u{2012}", "\u{2013}", "\u{2014}", "\u{2015}", "\u{2212}"]
+    else => []
+  }
+}
+
+// Unicode's own lists of these two kinds, and the others that the ticket gives.
+fn all_ignored() -> List<Char> {
+  var codes: List<Int> = [0xad, 0x200b, 0x200c, 0x200d, 0x200e, 0x200f, 0x2060, 0xfeff]
+  for property in ["Cc", "Variation_Selector"] {
+    ranges = unicode.property_ranges(property) else panic("Unicode has that property")
+    for range in ranges.chunks(2) {
+      for code in range[0]..=range[1] { codes.push(code) }
+    }
+  }
+
+  codes.map(code => Char(u32(code)))
+}
+
+const ignored = all_ignored()
+
 fn all_letters() -> List<List<Text>> {
-  var found = "{kana} {lookalikes}".words().map(word => word.split('/').map(way => "{way}"))
+  var found =
+    "{kana} {lookalikes} {accented}".words().map(word => word.split('/').map(way => "{way}"))
 
   // Unicode lists the full-width forms of ASCII in ASCII's order.
   for at in 0..94 {
     ways: List<Text> = ["{Char(u32('!') + u32(at))}", "{Char(u32('！') + u32(at))}"]
     capitals = ways.map(way => unicode.upper(way))
-    if ways[0] == ways[0].lower_ascii() { found.push(ways + capitals) }
+    if ways[0] == ways[0].lower_ascii() { found.push(ways + capitals + other_ways(ways[0])) }
   }
 
   found
@@ -55,6 +87,57 @@ test "a whole name matches however each of its letters is typed" (name: List<Typ
   expect name_key(saved) == name_key(sought)
   expect name_key(saved + type_letter(extra, 0)) != name_key(sought)
   expect name_key(type_letter(extra, 0) + saved) != name_key(sought)
+}
+
+test "an ignored character is ignored anywhere, even inside a letter" {
+  name = "ｺﾞ辻 I\u{323}\u{307}I\u{307}e\u{301}\u{323}'".char_list()
+  plain = name_key(name.map(char => "{char}").join(""))
+  for unseen in ignored {
+    for at in 0..=name.size {
+      var typed = copy name
+      typed.insert(at, unseen)
+      expect name_key(typed.map(char => "{char}").join("")) == plain
+    }
+  }
+}
+
+// The key of the releases that only ignored case, spaces, width and the kind of kana.
+fn earlier_key(name: Str) -> Text {
+  var folded = ""
+  for char in name.chars {
+    folded.add(match char {
+      'ぁ'..='ゖ' | 'ゝ' | 'ゞ' => "{Char(u32(char) + 0x60)}"
+      '\u{ff00}'..='\u{ffef}' | '゛' | '゜' | '¯' | 'ㄱ'..='\u{3164}' => unicode.nfkc("{char}")
+      else => "{char}"
+    })
+  }
+
+  unicode.name_key(unicode.words(folded).join(""))
+}
+
+test "no other character matches anything that it didn't before" {
+  set_time_limit(120s)
+  listed = Set.of(ignored + ["i", "'", "-"].flat_map(other_ways).map(way => way.char_list()[0]))
+  for code in 0..0x110000 {
+    char = Char.of(u32(code)) else continue
+    if listed.has(char) or unicode.category(char) is :unassigned | :private_use { continue }
+    expect name_key("{char}") == earlier_key("{char}")
+  }
+}
+
+// These change with what's beside them, by case, by composing or by being put in order.
+const fickle =
+  "iIİıｉﬁßΣςαᾳιｶコﾞ゛¯ 　’−\u{0}\u{200b}\u{fe00}\u{301}\u{307}\u{323}\u{345}\u{1100}\u{1161}"
+
+test "a search finds whatever it found before" (picks: List<u8>) {
+  choices = fickle.char_list()
+  name = picks.map(pick => "{choices[Int(pick) % choices.size]}").join("")
+  for typed in [earlier_key(name), unicode.upper(name), unicode.nfd(name), unicode.nfc(name)] {
+    if earlier_key(typed) == earlier_key(name) { expect name_key(typed) == name_key(name) }
+  }
+
+  // A long search is only taken if its key is short enough.
+  expect name_key(name).char_count() <= earlier_key(name).char_count()
 }
 
 test "a voicing mark that's typed by itself belongs to the kana before it" {

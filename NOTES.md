@@ -78,5 +78,7 @@
   slip from before extras is taken to be from abroad if any of its errands needs passports.
 - A voicing mark that's typed by itself, as in コ゛, matches the voiced kana. Characters that differ by
   more than width, such as ① and 1, don't match, and nor do the rare kana beyond U+FFFF.
-- A name has at most 200 characters. A search may have more, if it's within that once its spaces are
-  dropped and its voicing marks are joined to their kana.
+- A name has at most 200 characters. A search may have more, if it's within that once its spaces and
+  ignored characters are dropped, and its voicing marks are joined to their kana.
+- A dot above an i is ignored even if the i also has a mark below, but not if it's above another accent.
+- Names that have only ignored characters all match each other.

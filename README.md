@@ -118,8 +118,13 @@ extra asking a household from abroad for one.
 
 **A search** by `name` has to match the whole name. It ignores case, spaces, character width and the
 difference between hiragana and katakana, so `ｺﾞﾄｳ` and `ごとう` both find `ゴトウ`. Voicing marks and
-small kana count. It doesn't guess at kanji variants or readings: neither `斉藤` nor `さいとう` finds
-`斎藤`. A name is always shown as it was entered.
+small kana count. In names and searches alike:
+- I, i, İ and ı are one letter, whether İ is typed as one character or two. Other accents count.
+- Control characters, variation selectors, U+00AD, U+200B to U+200F, U+2060 and U+FEFF are ignored.
+- U+2018 and U+2019 match `'`. U+2010 to U+2015 and U+2212 match `-`, but the long vowel mark `ー` doesn't.
+
+No other look-alikes match. A search doesn't guess at kanji variants or readings: neither `斉藤` nor
+`さいとう` finds `斎藤`. A name is always shown as it was entered.
 
 **A slip** has:
 - `next`, with a `message` and an `action`: `go_to` or `wait_at` a `desk`, `wait_for_back_office`,
@@ -214,7 +219,7 @@ only of slips made with today's catalog, and not of one that a release with anot
 - That no addition or restoration is refused without cause, nor any correction of a slip that has
   extras or waivers.
 - That data from before extras opens as it was, and where its households are taken to come from.
-- That a search finds a name however it's typed, and no other name (9).
+- That a search finds a name however it's typed, and no other name (9), in saved visits too.
 - Who may see and do what, including that a token shows only its own slip, and that no refusal
   depends on another household's name (7).
 - That nothing is lost or done twice under races, crashes and disk faults. That includes that nothing

@@ -1616,6 +1616,15 @@ test "the longest name is found in half width, where it takes twice the characte
   })
 }
 
+test "a name is found however much that's ignored is typed with it" with scenarios {
+  with_server(() => {
+    for name in ["ゴ".repeat(200), "\u{1}"] { open_visit_for(name) }
+    expect tickets_for("ゴ\u{fe00}".repeat(200)) == ["1"]
+    expect tickets_for("\u{1}") == ["2"] and tickets_for("\u{1}" + " ".repeat(200)) == ["2"]
+    expect tickets_for("\u{0}" + "ゴ".repeat(200)) == ["1"] and search("\u{200b}").status() == 400
+  })
+}
+
 test "a deleted visit's token stops working, and its ticket isn't given out again" with scenarios {
   with_server(() => {
     open_visits(1, dog_owner)

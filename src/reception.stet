@@ -45,7 +45,13 @@ fn show_visit(_: Clerk, ticket: Ticket) -> VisitView {
 }
 
 // A name that fits may be too long in half width, where ゴ is two characters.
-type SoughtName = Text where Name.of(it) is not none or Name.of(name_key(it)) is not none
+type SoughtName = Text where Name.of(it) is not none or (not it.is_blank() and has_short_key(it))
+
+// The key is empty if a name has only characters that a search ignores.
+fn has_short_key(name: Str) -> Bool {
+  key = name_key(name)
+  key.is_empty() or Name.of(key) is not none
+}
 
 type PageSize = Int where 1 <= it <= 200
 data Search is http.Query { name: SoughtName?, from: Text = "", limit: PageSize = 50 }

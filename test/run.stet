@@ -10,6 +10,8 @@ data Place is Json { ahead: Int }
 data Visit is Json { ticket: Int, queues: List<Place> }
 data Document is Json { document: Text }
 data Slip is Json { bring_again: List<Document> }
+data Summary is Json { ticket: Int }
+data Found is Json { visits: List<Summary> }
 data Job is Json { ticket: Int, errand: Text }
 
 // Far more households than a hall holds at once.
@@ -36,13 +38,14 @@ fn start() -> exec.Child {
   server
 }
 
+const circumstances: List<Text> = [
+  "has_my_number_cards", "no_employer_insurance", "pregnant", "has_dog", "wants_seal",
+  "wants_certificate",
+]
+
 // A household that has every errand, and the longest name.
 fn new_visit(children: Size) -> Text {
   ages: List<Int> = [80, 40]
-  circumstances: List<Text> = [
-    "has_my_number_cards", "no_employer_insurance", "pregnant", "has_dog", "wants_seal",
-    "wants_certificate",
-  ]
   brought: List<Text> = ["photo_id", "passports", "dog_papers"]
   household = json.object()
     .put("origin", "abroad")
@@ -96,6 +99,36 @@ fn register_and_go_on(api: web.Client) {
   }
 }
 
+// Ticket 1's slip is full, and its `check_income` is under way.
+fn skip_and_correct(api: web.Client) {
+  post = web.Request { method: "POST" }
+  _ = api.request("/visits/1/errands/check_income/release", post)
+  skip = List.filled_by(20, at => "{at + 1}").join(",")
+  if api.request("/desks/back_office/call?skip={skip}", post).status != 204 {
+    panic("a skipped ticket was called")
+  }
+
+  // Each id adds fifteen bytes.
+  correction = json.object()
+    .put("origin", "abroad")
+    .put("ages", [80, 40, 8])
+    .put("circumstances", circumstances.filter(circumstance => circumstance != "has_dog"))
+    .put("drop", List.filled(max_body / 15 - 15, "register_dog"))
+  corrected = api.request("/visits/1/household", web.Request {
+    method: "PUT",
+    body: :json(correction.finish()),
+  })
+
+  if corrected.body.contains("register_dog") { panic("a listed errand wasn't dropped") }
+}
+
+fn search_with_selectors(api: web.Client) {
+  typed = "佐\u{e0100}".repeat(200)
+  if api.get_json<Found>("/visits?limit=200&name={typed}").visits.size != 200 {
+    panic("a name wasn't found")
+  }
+}
+
 fn main() {
   url = settings.url("URL") else panic("URL isn't set")
   api = web.Client { site: web.site(url), auth: web.bearer_from_secret(reception_token, url) }
@@ -121,6 +154,8 @@ fn main() {
   if api.get_json<Job>("/work") != job { panic("the call is lost") }
 
   register_and_go_on(api)
+  skip_and_correct(api)
+  search_with_selectors(api)
 
   if exec.stop(server, :term, 10s) is not :exited(0) { panic("the server didn't stop cleanly") }
 }

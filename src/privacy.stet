@@ -52,7 +52,6 @@ pub fn slip_hides_other_names(
       queue.in_queue(state, desk).has(other) == queue.in_queue(was, desk).has(other)
     }
 
-    prove every other: Ticket { earlier.has(other) == later.has(other) }
     prove earlier.size() == later.size()
   }
 

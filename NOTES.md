@@ -69,7 +69,7 @@
   extras. The slip then has the errands that are stamped or under way, the household's others, waived
   or not, and the other extras. A waiver goes with its errand, so one that a later correction brings
   back is waiting.
-- An id in `drop` that no slip could have, such as a misspelled one, gets 400.
+- An id in `drop` gets 400 unless it's an errand of the catalog or starts with `extra_`.
 - A stamp made by mistake, or an `outdated_slip`, takes a new visit and a new ticket.
 - Ticket numbers never start again, and aren't reused after a visit is deleted.
 - A visit is kept until reception deletes it. For a day or two after that, it may still be in the

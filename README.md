@@ -38,9 +38,9 @@ Sato also has a disability certificate to update, and the dog turns out to be re
 ## The API
 
 Reception may also do all that a clerk may. A write can be retried safely for a day under an
-`idempotency-key` header. The retry gets the first reply, and a call may have been released since,
-so check `GET /work` after retrying one. A token isn't shown twice: its retry gets 409 `already_done`,
-so ask for another under a new key.
+`idempotency-key` header. The retry gets the first reply, unless that was a refusal, in which case the
+write is tried afresh. A call may have been released since, so check `GET /work` after retrying one. A
+token isn't shown twice: its retry gets 409 `already_done`, so ask for another under a new key.
 
 | Who | Request | What it does |
 |-|-|-|
@@ -217,7 +217,7 @@ only of slips made with today's catalog, and not of one that a release with anot
   calls, slips and board with a paper model's.
 - What an extra needs, and how extras and papers are numbered and ordered.
 - That no addition or restoration is refused without cause, nor any correction of a slip that has
-  extras or waivers.
+  extras or waivers. That `drops_errands` comes after a correction's other refusals.
 - That data from before extras opens as it was, and where its households are taken to come from.
 - That a search finds a name however it's typed, and no other name (9), in saved visits too.
 - Who may see and do what, including that a token shows only its own slip, and that no refusal

@@ -1719,14 +1719,12 @@ fn set_up_customer(name: Str) -> Customer {
   _ = end_job("rei", call("rei", "back_office"), "stamp-and-next")
   _ = front_desk().put("/visits/{ticket}/documents/dog_papers", "")
   _ = front_desk().delete("/visits/{ticket}/documents/passports")
-  _ = front_desk().put("/visits/{ticket}/household", has_every_errand)
-  for circumstance in [
-    "no_employer_insurance", "pregnant", "wants_seal", "wants_certificate", "has_dog",
-  ] {
-    body = dropping(having(family, circumstance), CatalogErrand.all.map(kind => "{kind.name}"))
-    _ = front_desk().put("/visits/{ticket}/household", body)
-  }
-
+  _ = front_desk().put(
+    "/visits/{ticket}/household",
+    `{"origin":"abroad","ages":[30,8],"circumstances":["has_dog"]}`,
+  )
+  no_school = dropping(having(family, "has_dog"), ["assign_school", "enroll_in_school"])
+  _ = front_desk().put("/visits/{ticket}/household", no_school)
   extra = extra_at("welfare", ["income_statement", "pension_number"]).replace("parking", name)
   _ = front_desk().post("/visits/{ticket}/errands", extra)
   _ = front_desk().post("/visits/{ticket}/errands", extra_with(["Lease of {name}"]))
@@ -1743,11 +1741,27 @@ fn set_up_customer(name: Str) -> Customer {
   }
 }
 
+// The access test can't make up a correction that drops errands, so this shows it one for each
+// circumstance. They would make the search after it several times slower.
+fn set_up_corrected_customer(name: Str) -> Customer {
+  customer = set_up_customer(name)
+  ticket = customer.people[0].get("/slip").int_at("ticket")
+  _ = front_desk().put("/visits/{ticket}/household", has_every_errand)
+  for circumstance in [
+    "no_employer_insurance", "pregnant", "wants_seal", "wants_certificate", "has_dog",
+  ] {
+    body = dropping(having(family, circumstance), CatalogErrand.all.map(kind => "{kind.name}"))
+    _ = front_desk().put("/visits/{ticket}/household", body)
+  }
+
+  customer
+}
+
 // This notes that the board has nothing of one customer's, and that a document which the town
 // issues is never accepted. Both are as they should be, and each has a test of its own above.
 test "each route keeps residents apart" with scenarios {
   set_time_limit(5m)
-  access_test.run(with_server, set_up_customer)
+  access_test.run(with_server, set_up_corrected_customer)
 }
 
 test "no sequence of requests breaks a rule or panics" (seed: request_search.Seed) with scenarios {

@@ -286,13 +286,10 @@ pub fn Slip.set_brought(edit self, brought: [OwnDocument]) -> Bool {
   }
 
   if @lines.any(line => line.is_at_window() and @is_stopped_by(line, brought)) { return false }
-  lines = @lines.map(line => {
+  @lines = @lines.map(line => {
     if @is_stopped_by(line, brought) { Line { ..line, progress: :waiting } } else { line }
   })
 
-  // Releasing an errand undoes no stamp, so those that stay under way keep their documents.
-  prove every line in @lines { not line.is_stamped() or lines.has(line) }
-  @lines = lines
   @brought = brought
   true
 }

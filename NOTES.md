@@ -1,11 +1,5 @@
 # Notes
 
-## Open questions
-- **Should a correction go through if a waiver that it ends is for an errand that waits for another
-  waived one?** Waive `assign_school` with its dependents, and correct the origin, which changes what
-  `enroll_in_school` needs. Its waiver would end and `assign_school`'s wouldn't, against rule 10. For now
-  that gets `never_issued`, so the clerk restores `assign_school` first, and can waive both again after.
-
 ## Rules that must always hold
 1. I'm never called to two windows at once, or to any window after I've left.
 2. I keep my place in every queue while I'm busy elsewhere: once I'm free, nobody who came after me

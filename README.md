@@ -82,6 +82,9 @@ have `drop`, a list of errand ids. If nothing else refuses it, but it would remo
 that `drop` doesn't list, it gets 409 `drops_errands`, whose message names each one. A waived errand
 needn't be listed, and listing one that wouldn't be removed does nothing.
 
+**A correction gets `never_issued`** if ending a waiver would leave that errand waiting for another
+that's waived, so the clerk restores the other first.
+
 **A correction never reopens a stamped errand.** So someone who was left off a stamped move-in notice
 needs a visit of their own. A correction won't register them, even though it adds their other errands.
 

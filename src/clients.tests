@@ -1,6 +1,6 @@
 // The people who call the server in a scene, and the requests that they send most.
-import json
 import server/scenarios { Reply, TestClient, as_user }
+import ./bodies { TestHousehold }
 
 pub fn staff(name: Str) -> TestClient {
   as_user(name).with_header("authorization", "Bearer {name}-0123456789abcdef")
@@ -11,6 +11,11 @@ pub fn front_desk() -> TestClient { staff("rei") }
 // One field of each item of a list in the reply.
 pub fn column(reply: Reply, list: Str, field: Str) -> List<Text> {
   List.filled_by(reply.int_at("{list}.size"), at => reply.text_at("{list}.{at}.{field}"))
+}
+
+// Reception opens a visit, which gets the next ticket.
+pub fn arrive(household: TestHousehold) {
+  expect front_desk().post("/visits", household.visit_body()).status() == 201
 }
 
 pub fn call(clerk: Str, desk: Str) -> Reply { staff(clerk).post("/desks/{desk}/call", "") }
@@ -24,10 +29,8 @@ pub fn end_job(clerk: Str, job: Reply, action: Str) -> Reply {
   staff(clerk).post("/visits/{job.int_at("ticket")}/errands/{job.text_at("errand")}/{action}", "")
 }
 
-// The body of a correction to `household` that names these errands, if there are any.
-pub fn dropping(household: Str, errands: [Text]) -> Text {
-  if errands.is_empty() { return household }
-  household.replace("}", ",\"drop\":{json.encode(errands)}}")
+pub fn correct(clerk: Str, ticket: Int, household: TestHousehold, drop: [Text] = []) -> Reply {
+  staff(clerk).put("/visits/{ticket}/household", household.body(drop))
 }
 
 pub fn resident(name: Str, ticket: Int) -> TestClient {

@@ -6,8 +6,14 @@ import server/request_search
 import server/rules
 import server/scenarios { Reply, anonymous, as_user, kill, start, wait }
 import server/two_worlds
+import ./bodies {
+  TestHousehold, dog_owner, family, has_every_errand, newcomer, school_family, solo,
+  uninsured_family,
+}
 import ./catalog { CatalogErrand, Desk }
-import ./clients { call, call_skipping, column, dropping, end_job, front_desk, resident, staff }
+import ./clients {
+  arrive, call, call_skipping, column, correct, end_job, front_desk, resident, staff,
+}
 import ./errand { catalog_errand, from_catalog }
 import ./paper_views { SeenSlip }
 import ./random_day
@@ -25,32 +31,25 @@ const usual_staff: List<Text> = [
 
 fn with_server(scene: fn()) { scenarios.run(main, settings: usual_staff, scene) }
 
-fn open_visits(count: Int, body: Str) {
-  for _ in 0..count { expect front_desk().post("/visits", body).status() == 201 }
-}
-
-// This household can start at either of two windows: residents and animals.
-const dog_owner = `{"name":"Sato","household":{"origin":"abroad","ages":[30],"circumstances":["has_dog"]},"brought":["photo_id","passports","dog_papers"]}`
-
 test "tickets are given out in order, even across a crash" with scenarios {
   with_server(() => {
-    expect front_desk().post("/visits", dog_owner).int_at("ticket") == 1
+    expect front_desk().post("/visits", dog_owner.visit_body()).int_at("ticket") == 1
     kill()
     start([])
-    expect front_desk().post("/visits", dog_owner).int_at("ticket") == 2
+    expect front_desk().post("/visits", dog_owner.visit_body()).int_at("ticket") == 2
   })
 }
 
 test "only reception opens a visit" with scenarios {
   with_server(() => {
-    expect anonymous().post("/visits", dog_owner).status() == 401
-    expect staff("aoki").post("/visits", dog_owner).status() == 403
+    expect anonymous().post("/visits", dog_owner.visit_body()).status() == 401
+    expect staff("aoki").post("/visits", dog_owner.visit_body()).status() == 403
   })
 }
 
 test "a clerk can't do reception's other jobs" with scenarios {
   with_server(() => {
-    open_visits(1, dog_owner)
+    arrive(dog_owner)
     expect staff("aoki").post("/plan", `{"origin":"abroad","ages":[30]}`).status() == 403
     expect staff("aoki").post("/visits/1/return", `{"brought":[]}`).status() == 403
     expect staff("aoki").post("/visits/1/token", "").status() == 403
@@ -73,7 +72,7 @@ test "the server won't start if a clerk could be taken for reception" with scena
 
 test "reception sees which documents to ask for" with scenarios {
   with_server(() => {
-    plan = front_desk().post("/plan", `{"origin":"abroad","ages":[30],"circumstances":["has_dog"]}`)
+    plan = front_desk().post("/plan", dog_owner.body())
     expect column(plan, "errands", "errand") == ["file_move_in", "enter_register", "register_dog"]
     expect column(plan, "bring", "document") == ["photo_id", "passports", "dog_papers"]
     expect front_desk().post("/plan", `{"origin":"abroad","ages":[]}`).status() == 400
@@ -83,9 +82,9 @@ test "reception sees which documents to ask for" with scenarios {
 
 test "a document that the town issues can't be handed in" with scenarios {
   with_server(() => {
-    forged = dog_owner.replace("passports", "resident_record")
+    forged = dog_owner.bringing(["resident_record"]).visit_body()
     expect front_desk().post("/visits", forged).status() == 400
-    open_visits(1, dog_owner)
+    arrive(dog_owner)
     expect front_desk().put("/visits/1/documents/resident_record", "").status() == 404
     expect front_desk().post("/visits/1/return", `{"brought":["resident_record"]}`).status() == 400
   })
@@ -93,7 +92,7 @@ test "a document that the town issues can't be handed in" with scenarios {
 
 test "a clerk takes one errand at a time, and stamps it once" with scenarios {
   with_server(() => {
-    open_visits(2, dog_owner)
+    for _ in 0..2 { arrive(dog_owner) }
     expect call("baba", "back_office").status() == 204
     expect call("baba", "canteen").status() == 404
 
@@ -112,7 +111,7 @@ test "a clerk takes one errand at a time, and stamps it once" with scenarios {
 
 test "only its clerk stamps an errand, but reception can release it" with scenarios {
   with_server(() => {
-    open_visits(2, dog_owner)
+    for _ in 0..2 { arrive(dog_owner) }
     job = call("aoki", "residents")
     expect end_job("baba", job, "stamp").status() == 403
     expect end_job("baba", job, "release").status() == 403
@@ -126,7 +125,7 @@ test "only its clerk stamps an errand, but reception can release it" with scenar
 
 test "when three clerks call at once, each of two residents goes to one of them" with scenarios {
   with_server(() => {
-    open_visits(2, dog_owner)
+    for _ in 0..2 { arrive(dog_owner) }
     callers = [("aoki", "residents"), ("baba", "animals"), ("chiba", "residents")]
     replies = simulate(only: [], () => tasks.map_index(3, i => call(callers[i].0, callers[i].1)))
     called = replies.filter(reply => reply.status() == 200).map(reply => reply.int_at("ticket"))
@@ -136,7 +135,7 @@ test "when three clerks call at once, each of two residents goes to one of them"
 
 test "the back office goes on while the resident is away, and the windows don't" with scenarios {
   with_server(() => {
-    open_visits(1, dog_owner)
+    arrive(dog_owner)
     job = call("aoki", "residents")
     expect front_desk().post("/visits/1/leave", "").text_at("error") == "at_window"
     expect end_job("aoki", job, "stamp").status() == 200
@@ -157,7 +156,7 @@ test "the back office goes on while the resident is away, and the windows don't"
 
 test "a resident who misses a call is skipped, and keeps their place on return" with scenarios {
   with_server(() => {
-    open_visits(3, dog_owner)
+    for _ in 0..3 { arrive(dog_owner) }
     expect end_job("aoki", call("aoki", "residents"), "no-show").status() == 200
     expect call("baba", "animals").int_at("ticket") == 2
     expect front_desk().post("/visits/1/return", `{"brought":["photo_id","passports"]}`).status()
@@ -168,7 +167,7 @@ test "a resident who misses a call is skipped, and keeps their place on return" 
 
 test "a document that a clerk finds missing frees the resident for other windows" with scenarios {
   with_server(() => {
-    open_visits(1, dog_owner)
+    arrive(dog_owner)
     expect call("aoki", "residents").int_at("ticket") == 1
     expect staff("baba").delete("/visits/1/documents/passports").text_at("error")
       == "document_in_use"
@@ -186,7 +185,7 @@ test "a document that a clerk finds missing frees the resident for other windows
 
 test "a resident leaves with a list, and finishes on another day" with scenarios {
   with_server(() => {
-    open_visits(1, dog_owner.replace(`"passports",`, ""))
+    arrive(TestHousehold { ..dog_owner, brought: ["photo_id", "dog_papers"] })
     expect end_job("baba", call("baba", "animals"), "stamp").status() == 200
     left = front_desk().post("/visits/1/leave", "")
     expect column(left, "errands", "status") == ["blocked", "blocked", "done"]
@@ -213,7 +212,7 @@ fn next_action(ticket: Int) -> Text { front_desk().get("/visits/{ticket}").text_
 
 test "a resident is steered from arrival to the end" with scenarios {
   with_server(() => {
-    open_visits(1, dog_owner.replace(`"has_dog"`, `"wants_certificate","wants_seal"`))
+    arrive(dog_owner.not_having("has_dog").having(["wants_certificate", "wants_seal"]))
     expect next_action(1) == "wait_at"
     job = call("aoki", "residents")
     expect front_desk().get("/visits/1").text_at("next.message")
@@ -236,7 +235,7 @@ test "a resident is steered from arrival to the end" with scenarios {
 
 test "a resident waits at their shortest queue, where a busy senior still counts" with scenarios {
   with_server(() => {
-    open_visits(3, dog_owner)
+    for _ in 0..3 { arrive(dog_owner) }
     expect call("baba", "animals").int_at("ticket") == 1
     third = front_desk().get("/visits/3")
     expect third.json_at("queues")
@@ -253,7 +252,7 @@ test "a resident waits at their shortest queue, where a busy senior still counts
 
 test "two back-office tasks go on while the resident is at a window" with scenarios {
   with_server(() => {
-    open_visits(1, dog_owner.replace("[30]", "[30,8]"))
+    arrive(TestHousehold { ..dog_owner, ages: [30, 8] })
     _ = end_job("aoki", call("aoki", "residents"), "stamp")
     _ = end_job("aoki", call("aoki", "back_office"), "stamp")
     expect call("aoki", "animals").text_at("errand") == "register_dog"
@@ -270,15 +269,15 @@ test "two back-office tasks go on while the resident is at a window" with scenar
 
 test "correcting a household keeps its stamps and its place" with scenarios {
   with_server(() => {
-    open_visits(2, dog_owner)
+    for _ in 0..2 { arrive(dog_owner) }
     _ = end_job("aoki", call("aoki", "residents"), "stamp")
     _ = end_job("aoki", call("aoki", "back_office"), "stamp")
-    no_dog = `{"origin":"abroad","ages":[30],"circumstances":["wants_certificate"],"drop":["register_dog"]}`
+    no_dog = dog_owner.not_having("has_dog").having(["wants_certificate"])
     job = call("baba", "animals")
-    expect staff("baba").put("/visits/1/household", no_dog).text_at("error") == "errand_under_way"
+    expect correct("baba", 1, no_dog, drop: ["register_dog"]).text_at("error") == "errand_under_way"
     _ = end_job("baba", job, "release")
 
-    corrected = staff("baba").put("/visits/1/household", no_dog)
+    corrected = correct("baba", 1, no_dog, drop: ["register_dog"])
     expect column(corrected, "errands", "errand")
       == ["file_move_in", "enter_register", "get_certificate"]
     expect column(corrected, "errands", "status") == ["done", "done", "ready"]
@@ -319,22 +318,16 @@ fn main_with_old_slip() -> u8 {
 test "a correction can't leave an older slip waiting for what nobody will issue" with scenarios {
   scenarios.run(main_with_old_slip, settings: usual_staff, () => {
     before = front_desk().get("/visits/1")
-    wants_certificate = `{"origin":"abroad","ages":[30],"circumstances":["wants_certificate"]}`
-    refused = staff("aoki").put("/visits/1/household", wants_certificate)
+    wants_certificate = dog_owner.not_having("has_dog").having(["wants_certificate"])
+    refused = correct("aoki", 1, wants_certificate)
     expect refused.status() == 409 and refused.text_at("error") == "outdated_slip"
     expect front_desk().get("/visits/1").body == before.body
 
     // Registering a dog needs nothing that the old stamps didn't issue.
-    has_dog = wants_certificate.replace("wants_certificate", "has_dog")
-    expect staff("aoki").put("/visits/1/household", has_dog).status() == 200
+    expect correct("aoki", 1, dog_owner).status() == 200
     expect end_job("aoki", call("aoki", "animals"), "stamp").text_at("next.action") == "finished"
   })
 }
-
-const newcomer = `{"origin":"abroad","ages":[24],"circumstances":["no_employer_insurance"]}`
-
-const newcomer_visit =
-  `{"name":"An","household":` + newcomer + `,"brought":["photo_id","passports"]}`
 
 // Calls and stamps until no desk has work, and returns the first visit.
 fn after_all_work() -> Reply {
@@ -353,7 +346,7 @@ fn after_all_work() -> Reply {
 
 test "a newcomer from abroad is asked for passports, and not a pension number" with scenarios {
   with_server(() => {
-    plan = front_desk().post("/plan", newcomer)
+    plan = front_desk().post("/plan", newcomer.body())
     expect plan.text_at("errands.5.errand") == "join_pension"
     expect plan.json_at("errands.5.needs") == `["resident_record","passports"]`
     expect column(plan, "bring", "document") == ["photo_id", "passports"]
@@ -362,7 +355,7 @@ test "a newcomer from abroad is asked for passports, and not a pension number" w
 
 test "a newcomer from abroad finishes with a photo ID and passports" with scenarios {
   with_server(() => {
-    open_visits(1, newcomer_visit)
+    arrive(newcomer)
     seen = after_all_work()
     expect column(seen, "errands", "status") == ["done", "done", "done", "done", "done", "done"]
     expect seen.text_at("next.action") == "finished"
@@ -372,7 +365,7 @@ test "a newcomer from abroad finishes with a photo ID and passports" with scenar
 
 test "passports that go missing after the register hold up only the pension" with scenarios {
   with_server(() => {
-    open_visits(1, newcomer_visit)
+    arrive(newcomer)
     _ = end_job("aoki", call("aoki", "residents"), "stamp")
     _ = end_job("aoki", call("aoki", "back_office"), "stamp")
     seen = staff("aoki").delete("/visits/1/documents/passports")
@@ -396,8 +389,7 @@ fn expect_only_lacks_pension_number(seen: Reply) {
 
 test "a newcomer from another town has to fetch their pension number" with scenarios {
   with_server(() => {
-    from_town = newcomer_visit.replace("abroad", "another_town")
-    open_visits(1, from_town.replace("passports", "moving_out_certificate"))
+    arrive(TestHousehold { ages: [24], circumstances: ["no_employer_insurance"] })
     expect_only_lacks_pension_number(after_all_work())
   })
 }
@@ -422,7 +414,7 @@ test "a saved slip asks for a pension number until its household is entered agai
     before = front_desk().get("/visits/1")
     expect_only_lacks_pension_number(before)
 
-    corrected = staff("baba").put("/visits/1/household", newcomer)
+    corrected = correct("baba", 1, newcomer)
     expect corrected.int_at("ticket") == 1
     for at in 0..5 {
       expect corrected.json_at("errands.{at}") == before.json_at("errands.{at}")
@@ -437,13 +429,12 @@ test "a saved slip asks for a pension number until its household is entered agai
 
 test "a stamp, a correction and a document that come at once are all kept" with scenarios {
   with_server(() => {
-    open_visits(1, dog_owner)
+    arrive(dog_owner)
     job = call("aoki", "residents")
-    wants_seal =
-      `{"origin":"abroad","ages":[30],"circumstances":["wants_seal"],"drop":["register_dog"]}`
+    wants_seal = dog_owner.not_having("has_dog").having(["wants_seal"])
     replies = simulate(only: [], () => tasks.map_index(3, i => match i {
       0 => end_job("aoki", job, "stamp")
-      1 => staff("baba").put("/visits/1/household", wants_seal)
+      1 => correct("baba", 1, wants_seal, drop: ["register_dog"])
       else => staff("chiba").put("/visits/1/documents/seal", "")
     }))
 
@@ -457,12 +448,12 @@ test "a stamp, a correction and a document that come at once are all kept" with 
 test "when a call races a change that rules it out, just one of them happens" with scenarios {
   rival = each("leave", "mark missing", "correct", "delete")
   with_server(() => {
-    open_visits(1, dog_owner)
+    arrive(dog_owner)
     replies = simulate(only: [], () => tasks.map_index(2, i => match (i, rival) {
       (0, _) => call("aoki", "animals")
       (_, "leave") => front_desk().post("/visits/1/leave", "")
       (_, "mark missing") => front_desk().delete("/visits/1/documents/dog_papers")
-      (_, "correct") => correct(`{"origin":"abroad","ages":[30],"drop":["register_dog"]}`)
+      (_, "correct") => correct("aoki", 1, dog_owner.not_having("has_dog"), drop: ["register_dog"])
       else => front_desk().delete("/visits/1")
     }))
 
@@ -471,20 +462,6 @@ test "when a call races a change that rules it out, just one of them happens" wi
     expect statuses == [200, 409] or statuses == [204, changed]
     expect staff("aoki").get("/work").status() == statuses[0]
   })
-}
-
-const solo = `{"origin":"another_town","ages":[40]}`
-const family = `{"origin":"another_town","ages":[35,3]}`
-
-fn having(household: Str, circumstance: Str) -> Text {
-  household.replace("}", ",\"circumstances\":[\"{circumstance}\"]}")
-}
-
-// The household brings what its move-in notice needs, and `also_brought`.
-fn arrive(household: Str, also_brought: [Text] = []) {
-  for_notice: List<Text> = ["photo_id", "moving_out_certificate"]
-  brought = json.encode(for_notice + also_brought)
-  open_visits(1, "\{\"name\":\"Sato\",\"household\":{household},\"brought\":{brought}}")
 }
 
 // Stamps the first two errands of the most senior visit that has them to do.
@@ -503,8 +480,6 @@ fn waive(clerk: Str, errand: Str, body: Str = not_needed) -> Reply {
 
 fn restore(errand: Str) -> Reply { staff("chiba").delete("/visits/1/errands/{errand}/waiver") }
 
-fn correct(household: Str) -> Reply { staff("aoki").put("/visits/1/household", household) }
-
 fn first_slip() -> Reply { front_desk().get("/visits/1") }
 
 fn errands_with(slip: Reply, status: Str) -> List<Text> {
@@ -522,7 +497,7 @@ fn expect_refused(code: Str, request: fn() -> Reply) {
 
 test "a civil servant finishes without the child allowance" with scenarios {
   with_server(() => {
-    arrive(family, ["employer_insurance"])
+    arrive(family.bringing(["employer_insurance"]))
     expect after_all_work().json_at("errands.3.blocked_by") == `["bank_details"]`
 
     waived = waive("baba", "claim_child_allowance", `{"reason":"Paid by the employer"}`)
@@ -556,7 +531,7 @@ const insurance_errands: List<Text> = [
 ]
 
 fn call_uninsured_family() {
-  arrive(having(family, "no_employer_insurance"), ["pension_number", "bank_details"])
+  arrive(uninsured_family.bringing(["pension_number", "bank_details"]))
   register()
   expect call("aoki", "insurance").text_at("errand") == "join_insurance"
 }
@@ -619,29 +594,28 @@ test "a correction keeps the waivers of the errands that it leaves as they were"
   with_server(() => {
     call_uninsured_family()
     waived = waive("aoki", "join_insurance", none_needed)
-    expect correct(having(family, "no_employer_insurance")).body == waived.body
+    expect correct("aoki", 1, uninsured_family).body == waived.body
 
-    corrected = correct(dropping(family, ["join_pension"]))
+    corrected = correct("aoki", 1, family, drop: ["join_pension"])
     expect column(corrected, "errands", "status") == ["done", "done", "ready", "pending", "blocked"]
     expect corrected.text_at("errands.4.errand") == "get_child_medical_card"
     expect corrected.json_at("errands.4.needs") == `["resident_record","employer_insurance"]`
-    expect errands_with(correct(having(family, "no_employer_insurance")), "waived") == []
+    expect errands_with(correct("aoki", 1, uninsured_family), "waived") == []
   })
 }
 
 test "a waiver ends when a correction changes what its errand needs" with scenarios {
   with_server(() => {
-    arrive(
-      `{"origin":"another_town","ages":[61,3],"circumstances":["no_employer_insurance","has_dog"]}`,
-      ["bank_details", "employer_insurance"],
-    )
+    insured = TestHousehold { ages: [61, 3], circumstances: ["has_dog"] }
+    mistaken = insured.having(["no_employer_insurance"])
+    arrive(mistaken.bringing(["bank_details", "employer_insurance"]))
     register()
     expect waive("aoki", "register_dog").status() == 200
     waived =
       waive("aoki", "join_insurance", `{"reason":"Insured by employer","with_dependents":true}`)
     expect errands_with(waived, "waived") == ["register_dog"] + insurance_errands
 
-    corrected = correct(`{"origin":"another_town","ages":[61,3],"circumstances":["has_dog"]}`)
+    corrected = correct("aoki", 1, insured)
     expect column(corrected, "errands", "errand")[2..]
       == ["register_dog", "check_income", "claim_child_allowance", "get_child_medical_card"]
     expect column(corrected, "errands", "status")[2..] == ["waived", "ready", "pending", "ready"]
@@ -652,15 +626,15 @@ test "a waiver ends when a correction changes what its errand needs" with scenar
 
 test "a correction can't end the waiver of an errand that waits for a waived one" with scenarios {
   with_server(() => {
-    arrive(`{"origin":"another_town","ages":[35,8]}`)
+    arrive(school_family)
     waived = waive("aoki", "assign_school", none_needed)
     expect errands_with(waived, "waived") == ["assign_school", "enroll_in_school"]
 
     // Enrolling would no longer need a school's certificate, but would still need the assignment.
-    from_abroad = `{"origin":"abroad","ages":[35,8]}`
-    expect_refused("never_issued", () => correct(from_abroad))
+    from_abroad = TestHousehold { ..school_family, origin: "abroad" }
+    expect_refused("never_issued", () => correct("aoki", 1, from_abroad))
     expect restore("assign_school").status() == 200
-    corrected = correct(from_abroad)
+    corrected = correct("aoki", 1, from_abroad)
     expect corrected.status() == 200 and errands_with(corrected, "waived") == []
   })
 }
@@ -670,15 +644,14 @@ test "an errand is restored by itself, once those that it waits for are" with sc
     call_uninsured_family()
     _ = waive("aoki", "join_insurance", none_needed)
     expect_refused("never_issued", () => restore("collect_insurance"))
-    expect errands_with(correct(having(family, "no_employer_insurance")), "waived")
-      == insurance_errands
+    expect errands_with(correct("aoki", 1, uninsured_family), "waived") == insurance_errands
 
     restored = restore("join_insurance")
     expect restored.text_at("errands.2.status") == "ready"
     expect errands_with(restored, "waived") == insurance_errands[1..]
     expect_refused("never_issued", () => restore("collect_insurance"))
 
-    expect correct(dropping(family, ["join_insurance", "join_pension"])).status() == 200
+    expect correct("aoki", 1, family, drop: ["join_insurance", "join_pension"]).status() == 200
     expect errands_with(waive("aoki", "get_child_medical_card"), "waived")
       == ["get_child_medical_card"]
     expect restore("join_insurance").status() == 404
@@ -698,30 +671,30 @@ test "restoring an errand that isn't waived changes nothing" with scenarios {
 
 test "a correction can't add an errand that waits for a waived one" with scenarios {
   with_server(() => {
-    arrive(having(solo, "no_employer_insurance"))
+    arrive(solo.having(["no_employer_insurance"]))
     expect waive("aoki", "join_insurance", none_needed).status() == 200
-    expect_refused("never_issued", () => correct(having(family, "no_employer_insurance")))
+    expect_refused("never_issued", () => correct("aoki", 1, uninsured_family))
   })
 }
 
-fn expect_would_drop(errands: Str, correction: Str) {
-  expect_refused("drops_errands", () => correct(correction))
-  expect correct(correction).text_at("message").ends_with(": {errands}.")
+fn expect_would_drop(errands: Str, correction: fn() -> Reply) {
+  expect_refused("drops_errands", correction)
+  expect correction().text_at("message").ends_with(": {errands}.")
 }
 
 test "fixing an age doesn't drop the errands of circumstances that were left out" with scenarios {
   with_server(() => {
-    entered = `{"origin":"another_town","ages":[35,3],"circumstances":["no_employer_insurance","pregnant","has_dog"]}`
+    entered = uninsured_family.having(["pregnant", "has_dog"])
     arrive(entered)
     register()
     stamped = end_job("aoki", call("aoki", "insurance"), "stamp")
     expect errands_with(stamped, "done").has("join_insurance")
     expect_would_drop(
       "register_dog, prepare_insurance, collect_insurance, join_pension, get_checkup_vouchers",
-      `{"origin":"another_town","ages":[35,6]}`,
+      () => correct("aoki", 1, TestHousehold { ages: [35, 6] }),
     )
 
-    corrected = correct(entered.replace("[35,3]", "[35,6]"))
+    corrected = correct("aoki", 1, TestHousehold { ..entered, ages: [35, 6] })
     expect column(corrected, "errands", "errand").sorted()
       == (column(stamped, "errands", "errand") + ["assign_school", "enroll_in_school"]).sorted()
   })
@@ -729,28 +702,29 @@ test "fixing an age doesn't drop the errands of circumstances that were left out
 
 test "a correction only drops the waiting errands that it lists" with scenarios {
   with_server(() => {
-    arrive(having(solo, "pregnant"), ["dog_papers"])
-    has_dog = having(solo, "has_dog")
-    expect_would_drop("get_checkup_vouchers", has_dog)
-    expect_would_drop("get_checkup_vouchers", dropping(has_dog, ["register_seal"]))
+    arrive(solo.having(["pregnant"]).bringing(["dog_papers"]))
+    has_dog = solo.having(["has_dog"])
+    expect_would_drop("get_checkup_vouchers", () => correct("aoki", 1, has_dog))
+    expect_would_drop("get_checkup_vouchers", () => correct("aoki", 1, has_dog, drop: [
+      "register_seal",
+    ]))
     for _ in 0..2 {
-      corrected = correct(dropping(has_dog, ["get_checkup_vouchers", "file_move_in"]))
+      corrected = correct("aoki", 1, has_dog, drop: ["get_checkup_vouchers", "file_move_in"])
       expect column(corrected, "errands", "errand")
         == ["file_move_in", "enter_register", "register_dog"]
     }
 
     expect call("baba", "animals").text_at("errand") == "register_dog"
-    expect_refused("errand_under_way", () => correct(solo))
-    expect_refused("errand_under_way", () => correct(dropping(solo, ["register_dog"])))
+    expect_refused("errand_under_way", () => correct("aoki", 1, solo))
+    expect_refused("errand_under_way", () => correct("aoki", 1, solo, drop: ["register_dog"]))
   })
 }
-
-const has_every_errand = `{"origin":"abroad","ages":[80,40,8],"circumstances":["has_my_number_cards","no_employer_insurance","pregnant","has_dog","wants_seal","wants_certificate"]}`
 
 test "a refused correction names every errand that it would drop, however many" with scenarios {
   with_server(() => {
     arrive(has_every_errand)
-    expect_would_drop(column(first_slip(), "errands", "errand")[2..].join(", "), solo)
+    optional = column(first_slip(), "errands", "errand")[2..].join(", ")
+    expect_would_drop(optional, () => correct("aoki", 1, solo))
   })
 }
 
@@ -758,10 +732,11 @@ test "`drop` takes errands' ids, in a correction alone, and never removes an ext
   with_server(() => {
     arrive(solo)
     added = add_extra(extra_at("welfare"))
-    expect correct(dropping(solo, ["extra_1", "extra_2"])).body == added.body
-    expect correct(dropping(solo, ["buy_stamps"])).status() == 400
-    expect correct(solo.replace("}", `,"pets":1}`)).status() == 400
-    expect front_desk().post("/plan", dropping(solo, ["register_dog"])).status() == 400
+    expect correct("aoki", 1, solo, drop: ["extra_1", "extra_2"]).body == added.body
+    expect correct("aoki", 1, solo, drop: ["buy_stamps"]).status() == 400
+    unknown_field = `{"origin":"another_town","ages":[40],"pets":1}`
+    expect staff("aoki").put("/visits/1/household", unknown_field).status() == 400
+    expect front_desk().post("/plan", solo.body(drop: ["register_dog"])).status() == 400
   })
 }
 
@@ -769,8 +744,8 @@ test "of two clerks who each add a circumstance at once, the second is told" wit
   with_server(() => {
     arrive(solo)
     replies = simulate(only: [], () => tasks.map_index(2, i => {
-      staff(["aoki", "baba"][i])
-        .put("/visits/1/household", having(solo, ["pregnant", "has_dog"][i]))
+      (clerk, circumstance) = [("aoki", "pregnant"), ("baba", "has_dog")][i]
+      correct(clerk, 1, solo.having([circumstance]))
     }))
 
     expect replies.map(reply => reply.status()).sorted() == [200, 409]
@@ -787,7 +762,7 @@ fn extra_at(desk: Str, needs: [Text] = []) -> Text {
 test "an extra is queued under its visit's ticket, like any other errand" with scenarios {
   with_server(() => {
     arrive(solo)
-    arrive(solo.replace("40", "70"))
+    arrive(TestHousehold { ages: [70] })
     for _ in 0..2 { register() }
     expect next_action(1) == "finished"
     expect front_desk().get("/visits/2").json_at("queues") == `[{"desk":"welfare","ahead":0}]`
@@ -832,22 +807,23 @@ test "an extra can't need what no unwaived errand will issue" with scenarios {
 
 test "a correction can't drop the errand that an extra waits for" with scenarios {
   with_server(() => {
-    arrive(having(solo, "wants_seal"))
+    arrive(solo.having(["wants_seal"]))
     expect add_extra(extra_at("residents", ["seal_card"])).json_at("errands.3.blocked_by")
       == `["seal"]`
-    no_seal = dropping(solo, ["register_seal"])
-    for body in ["{solo}", no_seal] { expect_refused("never_issued", () => correct(body)) }
+    expect_refused("never_issued", () => correct("aoki", 1, solo))
+    expect_refused("never_issued", () => correct("aoki", 1, solo, drop: ["register_seal"]))
 
     expect waive("aoki", "extra_1").status() == 200
-    corrected = correct(no_seal)
+    corrected = correct("aoki", 1, solo, drop: ["register_seal"])
     expect column(corrected, "errands", "errand") == ["file_move_in", "enter_register", "extra_1"]
     expect errands_with(corrected, "waived") == ["extra_1"]
     expect_refused("never_issued", () => restore("extra_1"))
 
-    expect correct(having(solo, "wants_seal")).status() == 200
+    expect correct("aoki", 1, solo.having(["wants_seal"])).status() == 200
     expect restore("extra_1").json_at("errands.3.blocked_by") == `["seal"]`
     expect call("aoki", "residents").status() == 200
-    expect_refused("errand_under_way", () => correct(solo.replace("another_town", "abroad")))
+    from_abroad = TestHousehold { ..solo, origin: "abroad" }
+    expect_refused("errand_under_way", () => correct("aoki", 1, from_abroad))
   })
 }
 
@@ -857,7 +833,7 @@ test "a correction keeps every extra, and those that haven't started stay last" 
     for desk in ["schools", "welfare", "animals"] { _ = add_extra(extra_at(desk)) }
     expect end_job("aoki", call("aoki", "welfare"), "stamp").status() == 200
     job = call("aoki", "animals")
-    expect column(correct(having(solo, "has_dog")), "errands", "errand")
+    expect column(correct("aoki", 1, solo.having(["has_dog"])), "errands", "errand")
       == ["extra_2", "extra_3", "file_move_in", "enter_register", "register_dog", "extra_1"]
     expect end_job("aoki", job, "stamp").status() == 200
     expect add_extra(extra_at("schools")).text_at("errands.6.errand") == "extra_4"
@@ -973,7 +949,8 @@ test "a paper that the slip lacks is refused as an unknown document is" with sce
     }
 
     expect staff("aoki").put("/visits/1/documents/paper_01", "").status() == 404
-    expect front_desk().post("/visits", dog_owner.replace("passports", "paper_1")).status() == 400
+    with_paper = dog_owner.bringing(["paper_1"])
+    expect front_desk().post("/visits", with_paper.visit_body()).status() == 400
   })
 }
 
@@ -989,7 +966,7 @@ test "papers are listed after the other documents, and by number" with scenarios
     back = `{"brought":["paper_15","paper_14","paper_13","paper_12","paper_11","paper_2","seal"]}`
     expect front_desk().post("/visits/1/return", back).status() == 200
     expect call("aoki", "welfare").text_at("errand") == "extra_3"
-    seen = correct(having(solo, "wants_seal"))
+    seen = correct("aoki", 1, solo.having(["wants_seal"]))
     in_hand: List<Text> = ["seal", "paper_2"] + List.filled_by(5, at => "paper_{11 + at}")
     expect seen.json_at("brought") == json.encode(in_hand)
     expect column(seen, "bring_again", "document") == in_hand
@@ -1011,7 +988,7 @@ test "an extra has up to five papers, each with a title" with scenarios {
 }
 
 fn register_for_certificate() {
-  arrive(having(solo, "wants_certificate"))
+  arrive(solo.having(["wants_certificate"]))
   register()
 }
 
@@ -1058,7 +1035,7 @@ test "a window can mark a document missing while the back office is using it" wi
 
 test "a lost document frees each back-office clerk who needs it, and no other" with scenarios {
   with_server(() => {
-    arrive(solo, ["seal"])
+    arrive(solo.bringing(["seal"]))
     register()
     for (clerk, need) in [("aoki", "seal"), ("baba", "photo_id"), ("chiba", "seal")] {
       expect add_extra(extra_at("back_office", ["{need}"])).status() == 201
@@ -1092,16 +1069,16 @@ test "no extra asks a household from abroad for a pension number" with scenarios
     register()
     needs_number = extra_at("insurance", ["pension_number"])
     expect add_extra(needs_number).status() == 201
-    expect_refused("no_pension_number", () => correct(newcomer))
+    expect_refused("no_pension_number", () => correct("aoki", 1, newcomer))
 
     expect waive("aoki", "extra_1").status() == 200
-    expect correct(newcomer).status() == 200
+    expect correct("aoki", 1, newcomer).status() == 200
     expect_refused("no_pension_number", () => restore("extra_1"))
     expect_refused("no_pension_number", () => add_extra(needs_number))
-    insured = dropping(solo, insurance_errands + ["join_pension"])
-    expect correct(insured).status() == 200 and restore("extra_1").status() == 200
+    expect correct("aoki", 1, solo, drop: insurance_errands + ["join_pension"]).status() == 200
+    expect restore("extra_1").status() == 200
 
-    open_visits(1, newcomer_visit)
+    arrive(newcomer)
     expect staff("aoki").post("/visits/2/errands", needs_number).text_at("error")
       == "no_pension_number"
   })
@@ -1131,7 +1108,7 @@ test "extras that are added at once get their own numbers, and share a paper" wi
 test "when a waiver races a change that rules it out, just one of them happens" with scenarios {
   rival = each("call", "add", "restore")
   with_server(() => {
-    arrive(having(solo, "wants_seal"), ["seal"])
+    arrive(solo.having(["wants_seal"]).bringing(["seal"]))
     register()
     needs_card = extra_at("welfare", ["seal_card"])
     expect add_extra(needs_card).status() == 201 and waive("aoki", "extra_1").status() == 200
@@ -1184,10 +1161,8 @@ fn go_on(clerk: Str) -> Reply { end_job(clerk, staff(clerk).get("/work"), "stamp
 
 // The household also has a seal to register at that window, and an errand ready at `my_number`.
 fn call_for_certificate() -> Reply {
-  arrive(
-    `{"origin":"another_town","ages":[40],"circumstances":["wants_certificate","wants_seal","has_my_number_cards"]}`,
-    ["seal", "my_number_cards"],
-  )
+  household = solo.having(["wants_certificate", "wants_seal", "has_my_number_cards"])
+  arrive(household.bringing(["seal", "my_number_cards"]))
   register()
   job = call("aoki", "residents")
   expect job.text_at("errand") == "get_certificate"
@@ -1207,7 +1182,7 @@ test "a clerk goes on to the household's next errand, and never to another visit
     expect seen.text_at("next.action") == "go_to" and seen.text_at("next.desk") == "residents"
     expect call("baba", "my_number").status() == 204
 
-    arrive(solo.replace("40", "30"))
+    arrive(TestHousehold { ages: [30] })
     expect go_on("aoki").status() == 204 and staff("aoki").get("/work").status() == 204
     expect errands_with(first_slip(), "done").has("register_seal")
     expect errands_with(front_desk().get("/visits/2"), "ready") == ["file_move_in"]
@@ -1217,7 +1192,7 @@ test "a clerk goes on to the household's next errand, and never to another visit
 
 test "going on skips what's waived or blocked, and goes back for what's now ready" with scenarios {
   with_server(() => {
-    arrive(having(family, "pregnant"), ["bank_details", "proof_of_pregnancy"])
+    arrive(family.having(["pregnant"]).bringing(["bank_details", "proof_of_pregnancy"]))
     register()
     expect end_job("aoki", call("aoki", "back_office"), "stamp").status() == 200
     expect waive("aoki", "get_checkup_vouchers").status() == 200
@@ -1232,7 +1207,7 @@ test "going on skips what's waived or blocked, and goes back for what's now read
 
 test "the back office goes on to what its stamp made ready, with the resident away" with scenarios {
   with_server(() => {
-    arrive(`{"origin":"another_town","ages":[35,8]}`)
+    arrive(school_family)
     expect end_job("aoki", call("aoki", "residents"), "stamp").status() == 200
     expect front_desk().post("/visits/1/leave", "").status() == 200
     expect call("aoki", "back_office").text_at("errand") == "enter_register"
@@ -1244,7 +1219,7 @@ test "the back office goes on to what its stamp made ready, with the resident aw
 
 test "going on never starts an errand at another desk" with scenarios {
   with_server(() => {
-    arrive(having(solo, "no_employer_insurance"), ["pension_number"])
+    arrive(solo.having(["no_employer_insurance"]).bringing(["pension_number"]))
     register()
     expect call("aoki", "insurance").text_at("errand") == "join_insurance"
     expect go_on("aoki").text_at("errand") == "join_pension"
@@ -1501,9 +1476,7 @@ test "where a household comes from is worked out for a visit saved before extras
 
 test "reception finds a visit by name, or by paging back" with scenarios {
   with_server(() => {
-    for name in ["Sato\u{3000}Hana", "Ito", "Kato"] {
-      open_visits(1, dog_owner.replace("Sato", name))
-    }
+    for name in ["Sato\u{3000}Hana", "Ito", "Kato"] { arrive(dog_owner.named(name)) }
 
     expect column(front_desk().get("/visits?name=sato+hana"), "visits", "ticket") == ["1"]
     page = front_desk().get("/visits?limit=2")
@@ -1511,10 +1484,6 @@ test "reception finds a visit by name, or by paging back" with scenarios {
     expect column(front_desk().get("/visits?from={page.text_at("next")}"), "visits", "ticket")
       == ["1"]
   })
-}
-
-fn open_visit_for(name: Str) {
-  open_visits(1, dog_owner.replace(`"Sato"`, json.quote(name)))
 }
 
 fn search(name: Str) -> Reply { front_desk().get("/visits?name={name.percent_encode()}") }
@@ -1527,8 +1496,8 @@ test "a search ignores every kind of space, in the name and in what's typed" wit
     .filter_map(code => Char.of(code))
     .filter(char => char.is_space())
   with_server(() => {
-    open_visits(1, dog_owner)
-    for space in spaces { open_visit_for("Sato{space}Hana") }
+    arrive(dog_owner)
+    for space in spaces { arrive(dog_owner.named("Sato{space}Hana")) }
     for name in spaces.map(space => "Sato{space}Hana") + ["SatoHana"] {
       expect search(name).int_at("visits.size") == spaces.size
     }
@@ -1538,7 +1507,7 @@ test "a search ignores every kind of space, in the name and in what's typed" wit
 test "a search ignores width and the kind of kana, but not voicing or small kana" with scenarios {
   with_server(() => {
     for name in ["ゴトウ　ジュンペイ", "ｺﾞﾄｳ ｼﾞｭﾝﾍﾟｲ", "コトウ　ジュンペイ"] {
-      open_visit_for(name)
+      arrive(dog_owner.named(name))
     }
 
     for typed in [
@@ -1594,7 +1563,7 @@ fn expect_lookalike_names_found() {
 
 test "a search ignores the dot of an i, what's invisible and the kind of dash" with scenarios {
   with_server(() => {
-    for (name, _) in lookalike_names { open_visit_for(name) }
+    for (name, _) in lookalike_names { arrive(dog_owner.named(name)) }
     expect_lookalike_names_found()
   })
 }
@@ -1610,7 +1579,7 @@ test "a search ignores them in visits that an earlier release saved too" with sc
 
 test "the longest name is found in half width, where it takes twice the characters" with scenarios {
   with_server(() => {
-    open_visit_for("ゴ".repeat(200))
+    arrive(dog_owner.named("ゴ".repeat(200)))
     expect tickets_for("ｺﾞ".repeat(200)) == ["1"]
     expect search("ゴ".repeat(201)).status() == 400 and search(" ").status() == 400
   })
@@ -1618,7 +1587,7 @@ test "the longest name is found in half width, where it takes twice the characte
 
 test "a name is found however much that's ignored is typed with it" with scenarios {
   with_server(() => {
-    for name in ["ゴ".repeat(200), "\u{1}"] { open_visit_for(name) }
+    for name in ["ゴ".repeat(200), "\u{1}"] { arrive(dog_owner.named(name)) }
     expect tickets_for("ゴ\u{fe00}".repeat(200)) == ["1"]
     expect tickets_for("\u{1}") == ["2"] and tickets_for("\u{1}" + " ".repeat(200)) == ["2"]
     expect tickets_for("\u{0}" + "ゴ".repeat(200)) == ["1"] and search("\u{200b}").status() == 400
@@ -1627,7 +1596,7 @@ test "a name is found however much that's ignored is typed with it" with scenari
 
 test "a deleted visit's token stops working, and its ticket isn't given out again" with scenarios {
   with_server(() => {
-    open_visits(1, dog_owner)
+    arrive(dog_owner)
     sato = resident("sato", 1)
     job = call("aoki", "residents")
     expect front_desk().delete("/visits/1").text_at("error") == "errand_under_way"
@@ -1636,13 +1605,13 @@ test "a deleted visit's token stops working, and its ticket isn't given out agai
     expect front_desk().delete("/visits/1").status() == 204
     expect sato.get("/slip").status() == 401
     expect call("aoki", "residents").status() == 204
-    expect front_desk().post("/visits", dog_owner).int_at("ticket") == 2
+    expect front_desk().post("/visits", dog_owner.visit_body()).int_at("ticket") == 2
   })
 }
 
 test "a token shows one resident's slip, until it's replaced" with scenarios {
   with_server(() => {
-    open_visits(2, dog_owner)
+    for _ in 0..2 { arrive(dog_owner) }
     (first, second) = (resident("first", 1), resident("second", 2))
     expect first.get("/slip").body == front_desk().get("/visits/1").body
     expect second.get("/slip").int_at("ticket") == 2
@@ -1665,9 +1634,9 @@ test "a token shows one resident's slip, until it's replaced" with scenarios {
 
 // Opens tickets 2 to 6. The last has a circumstance that no queue shows until it has registered.
 fn open_five_visits(name: Str, circumstance: Str) -> Reply {
-  body = dog_owner.replace("Sato", name)
-  open_visits(4, body)
-  front_desk().post("/visits", body.replace(`"has_dog"`, "\"has_dog\",\"{circumstance}\""))
+  household = dog_owner.named(name)
+  for _ in 0..4 { arrive(household) }
+  front_desk().post("/visits", household.having([circumstance]).visit_body())
 }
 
 // Leaves those five finished, gone home, with the back office, at a window and waiting.
@@ -1686,7 +1655,7 @@ fn spread_around_the_hall() {
 test "no reply to the public or a resident depends on another household's name" with scenarios {
   set_time_limit(5m)
   two_worlds.run(with_server, worlds => {
-    open_visits(1, dog_owner)
+    arrive(dog_owner)
     expect call("aoki", "residents").int_at("ticket") == 1
 
     // This resident can't have a token yet. What they're sent once they do is compared by name.
@@ -1697,20 +1666,19 @@ test "no reply to the public or a resident depends on another household's name" 
       () => open_five_visits("Sato", "pregnant"),
       () => open_five_visits("安倍 Hanako", "wants_seal"),
     )
-    open_visits(1, dog_owner)
+    arrive(dog_owner)
     spread_around_the_hall()
     expect resident("behind", 7).get("/slip").int_at("queues.0.ahead") == 1
 
     // The outsiders copy these two requests, which the test can't make up by itself.
-    correction = `{"origin":"abroad","ages":[30],"circumstances":["has_dog"]}`
-    expect front_desk().put("/visits/1/household", correction).status() == 200
+    expect correct("rei", 1, dog_owner).status() == 200
     expect waive("rei", "register_dog").status() == 200
   })
 }
 
 // Takes a visit through each kind of change, so that the next two tests have requests to vary.
 fn set_up_customer(name: Str) -> Customer {
-  ticket = front_desk().post("/visits", dog_owner.replace("Sato", name)).int_at("ticket")
+  ticket = front_desk().post("/visits", dog_owner.named(name).visit_body()).int_at("ticket")
   customer = resident(name, ticket)
   _ = end_job("rei", call("rei", "animals"), "release")
   _ = end_job("rei", call("rei", "residents"), "no-show")
@@ -1719,12 +1687,9 @@ fn set_up_customer(name: Str) -> Customer {
   _ = end_job("rei", call("rei", "back_office"), "stamp-and-next")
   _ = front_desk().put("/visits/{ticket}/documents/dog_papers", "")
   _ = front_desk().delete("/visits/{ticket}/documents/passports")
-  _ = front_desk().put(
-    "/visits/{ticket}/household",
-    `{"origin":"abroad","ages":[30,8],"circumstances":["has_dog"]}`,
-  )
-  no_school = dropping(having(family, "has_dog"), ["assign_school", "enroll_in_school"])
-  _ = front_desk().put("/visits/{ticket}/household", no_school)
+  _ = correct("rei", ticket, TestHousehold { ..dog_owner, ages: [30, 8] })
+  school_errands: List<Text> = ["assign_school", "enroll_in_school"]
+  _ = correct("rei", ticket, family.having(["has_dog"]), drop: school_errands)
   extra = extra_at("welfare", ["income_statement", "pension_number"]).replace("parking", name)
   _ = front_desk().post("/visits/{ticket}/errands", extra)
   _ = front_desk().post("/visits/{ticket}/errands", extra_with(["Lease of {name}"]))
@@ -1746,12 +1711,12 @@ fn set_up_customer(name: Str) -> Customer {
 fn set_up_corrected_customer(name: Str) -> Customer {
   customer = set_up_customer(name)
   ticket = customer.people[0].get("/slip").int_at("ticket")
-  _ = front_desk().put("/visits/{ticket}/household", has_every_errand)
+  _ = correct("rei", ticket, has_every_errand)
+  every_errand = CatalogErrand.all.map(kind => "{kind.name}")
   for circumstance in [
     "no_employer_insurance", "pregnant", "wants_seal", "wants_certificate", "has_dog",
   ] {
-    body = dropping(having(family, circumstance), CatalogErrand.all.map(kind => "{kind.name}"))
-    _ = front_desk().put("/visits/{ticket}/household", body)
+    _ = correct("rei", ticket, family.having([circumstance]), drop: every_errand)
   }
 
   customer
@@ -1778,7 +1743,7 @@ test "every call, slip and board of a random day is what paper slips would give"
 // Returns how many of the three were acknowledged.
 fn open_call_and_stamp() -> Int {
   requests = [
-    ("/visits", dog_owner),
+    ("/visits", dog_owner.visit_body()),
     ("/desks/residents/call", ""),
     ("/visits/1/errands/file_move_in/stamp", ""),
   ]

@@ -2,8 +2,9 @@
 import json
 import random
 import server/scenarios { Reply, TestClient, anonymous, kill, start }
+import ./bodies { TestHousehold }
 import ./catalog { Desk }
-import ./clients { call, call_skipping, column, dropping, front_desk, resident, staff }
+import ./clients { call, call_skipping, column, front_desk, resident, staff }
 import ./household { Circumstance, Origin }
 import ./paper_hall { PaperExtra, PaperHall, PaperJob, PaperSlip, PaperWaiver }
 import ./paper_rules { PaperHousehold, own_documents }
@@ -174,7 +175,8 @@ fn Day.correct(edit self, ticket: Int, clerk: Str, household: PaperHousehold) {
 
   lost = @hall.slip(ticket).lost_by(household, drop)
   refusal = @hall.slip(ticket).correct(household, drop)
-  reply = staff(clerk).put("/visits/{ticket}/household", dropping(json.encode(household), drop))
+  PaperHousehold { origin, ages, circumstances } = household
+  reply = clients.correct(clerk, ticket, TestHousehold { origin, ages, circumstances }, drop)
   @expect_outcome(ticket, reply, refusal)
   if refusal == "drops_errands" {
     expect reply.text_at("message").ends_with(": {lost.join(", ")}.")

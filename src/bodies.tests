@@ -69,6 +69,21 @@ pub fn TestHousehold.visit_body(self) -> Text {
   json.object().put("name", @name).object("household", @fields()).put("brought", @brought).finish()
 }
 
+pub fn extra_at(
+  desk: Str,
+  needs: [Text] = [],
+  papers: [Text] = [],
+  title: Str = "Ask about parking",
+) -> Text {
+  required = json.object().put("title", title).put("desk", desk)
+  put_unless_empty(put_unless_empty(required, "needs", needs), "papers", papers).finish()
+}
+
+pub fn waiver_body(reason: Str, with_dependents: Bool = false) -> Text {
+  required = json.object().put("reason", reason)
+  if with_dependents { required.put("with_dependents", true).finish() } else { required.finish() }
+}
+
 fn put_unless_empty(take fields: json.Writer, name: Str, items: [Text]) -> json.Writer {
   if items.is_empty() { fields } else { fields.put(name, items) }
 }

@@ -1,6 +1,6 @@
 // The people who call the server in a scene, and the requests that they send most.
 import server/scenarios { Reply, TestClient, as_user }
-import ./bodies { TestHousehold }
+import ./bodies { TestHousehold, waiver_body }
 
 pub fn staff(name: Str) -> TestClient {
   as_user(name).with_header("authorization", "Bearer {name}-0123456789abcdef")
@@ -31,6 +31,25 @@ pub fn end_job(clerk: Str, job: Reply, action: Str) -> Reply {
 
 pub fn correct(clerk: Str, ticket: Int, household: TestHousehold, drop: [Text] = []) -> Reply {
   staff(clerk).put("/visits/{ticket}/household", household.body(drop))
+}
+
+pub fn add_extra(clerk: Str, ticket: Int, extra: Str) -> Reply {
+  staff(clerk).post("/visits/{ticket}/errands", extra)
+}
+
+pub fn waive(
+  clerk: Str,
+  ticket: Int,
+  errand: Str,
+  reason: Str = "Not needed",
+  with_dependents: Bool = false,
+) -> Reply {
+  body = waiver_body(reason, with_dependents)
+  staff(clerk).put("/visits/{ticket}/errands/{errand}/waiver", body)
+}
+
+pub fn restore(clerk: Str, ticket: Int, errand: Str) -> Reply {
+  staff(clerk).delete("/visits/{ticket}/errands/{errand}/waiver")
 }
 
 pub fn resident(name: Str, ticket: Int) -> TestClient {

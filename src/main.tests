@@ -7,12 +7,13 @@ import server/rules
 import server/scenarios { Reply, anonymous, as_user, kill, start, wait }
 import server/two_worlds
 import ./bodies {
-  TestHousehold, dog_owner, family, has_every_errand, newcomer, school_family, solo,
-  uninsured_family,
+  TestHousehold, dog_owner, extra_at, family, has_every_errand, newcomer, school_family, solo,
+  uninsured_family, waiver_body,
 }
 import ./catalog { CatalogErrand, Desk }
 import ./clients {
-  arrive, call, call_skipping, column, correct, end_job, front_desk, resident, staff,
+  add_extra, arrive, call, call_skipping, column, correct, end_job, front_desk, resident, restore,
+  staff, waive,
 }
 import ./errand { catalog_errand, from_catalog }
 import ./paper_views { SeenSlip }
@@ -471,15 +472,6 @@ fn register() {
   }
 }
 
-const not_needed = `{"reason":"Not needed"}`
-const none_needed = `{"reason":"None are needed","with_dependents":true}`
-
-fn waive(clerk: Str, errand: Str, body: Str = not_needed) -> Reply {
-  staff(clerk).put("/visits/1/errands/{errand}/waiver", body)
-}
-
-fn restore(errand: Str) -> Reply { staff("chiba").delete("/visits/1/errands/{errand}/waiver") }
-
 fn first_slip() -> Reply { front_desk().get("/visits/1") }
 
 fn errands_with(slip: Reply, status: Str) -> List<Text> {
@@ -500,7 +492,7 @@ test "a civil servant finishes without the child allowance" with scenarios {
     arrive(family.bringing(["employer_insurance"]))
     expect after_all_work().json_at("errands.3.blocked_by") == `["bank_details"]`
 
-    waived = waive("baba", "claim_child_allowance", `{"reason":"Paid by the employer"}`)
+    waived = waive("baba", 1, "claim_child_allowance", reason: "Paid by the employer")
     expect waived.status() == 200 and errands_with(waived, "waived") == ["claim_child_allowance"]
     expect waived.text_at("errands.3.waiver.clerk") == "baba"
     expect waived.text_at("errands.3.waiver.reason") == "Paid by the employer"
@@ -511,7 +503,7 @@ test "a civil servant finishes without the child allowance" with scenarios {
     expect waived.int_at("missing.size") == 0 and waived.int_at("bring_again.size") == 0
     expect column(front_desk().get("/visits"), "visits", "errands_left") == ["0"]
     expect resident("sato", 1).get("/slip").body == waived.body
-    expect waive("aoki", "claim_child_allowance").body == waived.body
+    expect waive("aoki", 1, "claim_child_allowance").body == waived.body
 
     expect staff("aoki").put("/visits/1/documents/bank_details", "").status() == 200
     expect call("aoki", "children").status() == 204
@@ -520,7 +512,7 @@ test "a civil servant finishes without the child allowance" with scenarios {
       () => staff("baba").post("/visits/1/errands/claim_child_allowance/stamp", ""),
     )
 
-    restored = restore("claim_child_allowance")
+    restored = restore("chiba", 1, "claim_child_allowance")
     expect restored.text_at("errands.3.status") == "ready" and not restored.contains("waiver")
     expect call("aoki", "children").text_at("errand") == "claim_child_allowance"
   })
@@ -539,13 +531,13 @@ fn call_uninsured_family() {
 test "an errand that others wait for is only waived along with them" with scenarios {
   with_server(() => {
     call_uninsured_family()
-    expect_refused("errand_under_way", () => waive(each("baba", "rei"), "join_insurance"))
-    expect_refused("needed_by_others", () => waive("aoki", "join_insurance"))
-    expect waive("aoki", "join_insurance").text_at("message")
+    expect_refused("errand_under_way", () => waive(each("baba", "rei"), 1, "join_insurance"))
+    expect_refused("needed_by_others", () => waive("aoki", 1, "join_insurance"))
+    expect waive("aoki", 1, "join_insurance").text_at("message")
       == "What that errand would issue is needed by {insurance_errands[1..].join(", ")}."
     expect staff("aoki").get("/work").text_at("errand") == "join_insurance"
 
-    waived = waive("aoki", "join_insurance", none_needed)
+    waived = waive("aoki", 1, "join_insurance", with_dependents: true)
     expect errands_with(waived, "waived") == insurance_errands
     for at in [3, 4, 8] {
       expect waived.json_at("errands.{at}.waiver") == waived.json_at("errands.2.waiver")
@@ -561,39 +553,40 @@ test "an errand that others wait for is only waived along with them" with scenar
 test "a waiver leaves alone what its errand waits for, and earlier waivers" with scenarios {
   with_server(() => {
     call_uninsured_family()
-    first = waive("baba", "collect_insurance")
-    second = waive("chiba", "prepare_insurance", none_needed)
+    first = waive("baba", 1, "collect_insurance")
+    second = waive("chiba", 1, "prepare_insurance", with_dependents: true)
     expect errands_with(second, "waived") == insurance_errands[1..]
     expect second.json_at("errands.4") == first.json_at("errands.4")
     expect errands_with(second, "in_progress") == ["join_insurance"]
-    expect errands_with(waive("aoki", "join_insurance"), "waived") == insurance_errands
+    expect errands_with(waive("aoki", 1, "join_insurance"), "waived") == insurance_errands
   })
 }
 
 test "a required or stamped errand can't be waived, nor one that the slip lacks" with scenarios {
   with_server(() => {
     arrive(family)
-    expect_refused("required_errand", () => waive("aoki", "enter_register", none_needed))
+    expect_refused(
+      "required_errand",
+      () => waive("aoki", 1, "enter_register", with_dependents: true),
+    )
     register()
-    expect_refused("required_errand", () => waive("aoki", "file_move_in"))
+    expect_refused("required_errand", () => waive("aoki", 1, "file_move_in"))
     expect end_job("aoki", call("aoki", "back_office"), "stamp").status() == 200
-    expect_refused("already_stamped", () => waive("aoki", "check_income"))
-    expect waive("aoki", "register_dog").status() == 404
-    expect waive("aoki", "buy_stamps").status() == 404
+    expect_refused("already_stamped", () => waive("aoki", 1, "check_income"))
+    expect waive("aoki", 1, "register_dog").status() == 404
+    expect waive("aoki", 1, "buy_stamps").status() == 404
     for reason in ["", " \u{3000}", "理".repeat(201)] {
-      body = json.object().put("reason", reason).finish()
-      expect waive("aoki", "claim_child_allowance", body).status() == 400
+      expect waive("aoki", 1, "claim_child_allowance", reason).status() == 400
     }
 
-    longest = json.object().put("reason", "理".repeat(200)).finish()
-    expect waive("aoki", "claim_child_allowance", longest).status() == 200
+    expect waive("aoki", 1, "claim_child_allowance", reason: "理".repeat(200)).status() == 200
   })
 }
 
 test "a correction keeps the waivers of the errands that it leaves as they were" with scenarios {
   with_server(() => {
     call_uninsured_family()
-    waived = waive("aoki", "join_insurance", none_needed)
+    waived = waive("aoki", 1, "join_insurance", with_dependents: true)
     expect correct("aoki", 1, uninsured_family).body == waived.body
 
     corrected = correct("aoki", 1, family, drop: ["join_pension"])
@@ -610,9 +603,9 @@ test "a waiver ends when a correction changes what its errand needs" with scenar
     mistaken = insured.having(["no_employer_insurance"])
     arrive(mistaken.bringing(["bank_details", "employer_insurance"]))
     register()
-    expect waive("aoki", "register_dog").status() == 200
+    expect waive("aoki", 1, "register_dog").status() == 200
     waived =
-      waive("aoki", "join_insurance", `{"reason":"Insured by employer","with_dependents":true}`)
+      waive("aoki", 1, "join_insurance", reason: "Insured by employer", with_dependents: true)
     expect errands_with(waived, "waived") == ["register_dog"] + insurance_errands
 
     corrected = correct("aoki", 1, insured)
@@ -627,13 +620,13 @@ test "a waiver ends when a correction changes what its errand needs" with scenar
 test "a correction can't end the waiver of an errand that waits for a waived one" with scenarios {
   with_server(() => {
     arrive(school_family)
-    waived = waive("aoki", "assign_school", none_needed)
+    waived = waive("aoki", 1, "assign_school", with_dependents: true)
     expect errands_with(waived, "waived") == ["assign_school", "enroll_in_school"]
 
     // Enrolling would no longer need a school's certificate, but would still need the assignment.
     from_abroad = TestHousehold { ..school_family, origin: "abroad" }
     expect_refused("never_issued", () => correct("aoki", 1, from_abroad))
-    expect restore("assign_school").status() == 200
+    expect restore("chiba", 1, "assign_school").status() == 200
     corrected = correct("aoki", 1, from_abroad)
     expect corrected.status() == 200 and errands_with(corrected, "waived") == []
   })
@@ -642,20 +635,20 @@ test "a correction can't end the waiver of an errand that waits for a waived one
 test "an errand is restored by itself, once those that it waits for are" with scenarios {
   with_server(() => {
     call_uninsured_family()
-    _ = waive("aoki", "join_insurance", none_needed)
-    expect_refused("never_issued", () => restore("collect_insurance"))
+    _ = waive("aoki", 1, "join_insurance", with_dependents: true)
+    expect_refused("never_issued", () => restore("chiba", 1, "collect_insurance"))
     expect errands_with(correct("aoki", 1, uninsured_family), "waived") == insurance_errands
 
-    restored = restore("join_insurance")
+    restored = restore("chiba", 1, "join_insurance")
     expect restored.text_at("errands.2.status") == "ready"
     expect errands_with(restored, "waived") == insurance_errands[1..]
-    expect_refused("never_issued", () => restore("collect_insurance"))
+    expect_refused("never_issued", () => restore("chiba", 1, "collect_insurance"))
 
     expect correct("aoki", 1, family, drop: ["join_insurance", "join_pension"]).status() == 200
-    expect errands_with(waive("aoki", "get_child_medical_card"), "waived")
+    expect errands_with(waive("aoki", 1, "get_child_medical_card"), "waived")
       == ["get_child_medical_card"]
-    expect restore("join_insurance").status() == 404
-    blocked = restore("get_child_medical_card")
+    expect restore("chiba", 1, "join_insurance").status() == 404
+    blocked = restore("chiba", 1, "get_child_medical_card")
     expect errands_with(blocked, "blocked") == ["get_child_medical_card"]
     expect blocked.json_at("errands.4.blocked_by") == `["employer_insurance"]`
   })
@@ -665,14 +658,16 @@ test "restoring an errand that isn't waived changes nothing" with scenarios {
   with_server(() => {
     call_uninsured_family()
     before = first_slip()
-    for errand in column(before, "errands", "errand") { expect restore(errand).body == before.body }
+    for errand in column(before, "errands", "errand") {
+      expect restore("chiba", 1, errand).body == before.body
+    }
   })
 }
 
 test "a correction can't add an errand that waits for a waived one" with scenarios {
   with_server(() => {
     arrive(solo.having(["no_employer_insurance"]))
-    expect waive("aoki", "join_insurance", none_needed).status() == 200
+    expect waive("aoki", 1, "join_insurance", with_dependents: true).status() == 200
     expect_refused("never_issued", () => correct("aoki", 1, uninsured_family))
   })
 }
@@ -731,7 +726,7 @@ test "a refused correction names every errand that it would drop, however many" 
 test "`drop` takes errands' ids, in a correction alone, and never removes an extra" with scenarios {
   with_server(() => {
     arrive(solo)
-    added = add_extra(extra_at("welfare"))
+    added = add_extra("baba", 1, extra_at("welfare"))
     expect correct("aoki", 1, solo, drop: ["extra_1", "extra_2"]).body == added.body
     expect correct("aoki", 1, solo, drop: ["buy_stamps"]).status() == 400
     unknown_field = `{"origin":"another_town","ages":[40],"pets":1}`
@@ -753,12 +748,6 @@ test "of two clerks who each add a circumstance at once, the second is told" wit
   })
 }
 
-fn add_extra(body: Str) -> Reply { staff("baba").post("/visits/1/errands", body) }
-
-fn extra_at(desk: Str, needs: [Text] = []) -> Text {
-  json.object().put("title", "Ask about parking").put("desk", desk).put("needs", needs).finish()
-}
-
 test "an extra is queued under its visit's ticket, like any other errand" with scenarios {
   with_server(() => {
     arrive(solo)
@@ -767,8 +756,8 @@ test "an extra is queued under its visit's ticket, like any other errand" with s
     expect next_action(1) == "finished"
     expect front_desk().get("/visits/2").json_at("queues") == `[{"desk":"welfare","ahead":0}]`
 
-    expect add_extra(extra_at("welfare")).status() == 201
-    expect add_extra(`{"title":"Ask about parking","desk":"animals"}`).json_at("errands.3")
+    expect add_extra("baba", 1, extra_at("welfare")).status() == 201
+    expect add_extra("baba", 1, extra_at("animals")).json_at("errands.3")
       == `{"errand":"extra_2","title":"Ask about parking","desk":"animals","needs":[],"produces":[],"status":"ready","blocked_by":[]}`
     expect front_desk().get("/visits/2").json_at("queues") == `[{"desk":"welfare","ahead":1}]`
 
@@ -785,9 +774,9 @@ test "neither adding nor restoring brings back someone who has left" with scenar
   with_server(() => {
     arrive(solo)
     expect front_desk().post("/visits/1/leave", "").status() == 200
-    expect add_extra(extra_at("welfare")).json_at("is_present") == "false"
-    expect waive("aoki", "extra_1").status() == 200
-    expect restore("extra_1").json_at("is_present") == "false"
+    expect add_extra("baba", 1, extra_at("welfare")).json_at("is_present") == "false"
+    expect waive("aoki", 1, "extra_1").status() == 200
+    expect restore("chiba", 1, "extra_1").json_at("is_present") == "false"
     expect call("aoki", "welfare").status() == 204
   })
 }
@@ -795,32 +784,35 @@ test "neither adding nor restoring brings back someone who has left" with scenar
 test "an extra can't need what no unwaived errand will issue" with scenarios {
   with_server(() => {
     call_uninsured_family()
-    expect_refused("never_issued", () => add_extra(extra_at("welfare", ["seal_card"])))
-    needs_certificate = extra_at("welfare", ["insurance_certificate"])
-    expect add_extra(needs_certificate).text_at("errands.9.status") == "pending"
-    expect waive("aoki", "join_insurance").text_at("message").ends_with("card, extra_1.")
-    expect errands_with(waive("aoki", "join_insurance", none_needed), "waived")
+    expect_refused("never_issued", () => add_extra("baba", 1, extra_at("welfare", needs: [
+      "seal_card",
+    ])))
+    needs_certificate = extra_at("welfare", needs: ["insurance_certificate"])
+    expect add_extra("baba", 1, needs_certificate).text_at("errands.9.status") == "pending"
+    expect waive("aoki", 1, "join_insurance").text_at("message").ends_with("card, extra_1.")
+    expect errands_with(waive("aoki", 1, "join_insurance", with_dependents: true), "waived")
       == insurance_errands + ["extra_1"]
-    expect_refused("never_issued", () => add_extra(needs_certificate))
+    expect_refused("never_issued", () => add_extra("baba", 1, needs_certificate))
   })
 }
 
 test "a correction can't drop the errand that an extra waits for" with scenarios {
   with_server(() => {
     arrive(solo.having(["wants_seal"]))
-    expect add_extra(extra_at("residents", ["seal_card"])).json_at("errands.3.blocked_by")
+    expect add_extra("baba", 1, extra_at("residents", needs: ["seal_card"]))
+        .json_at("errands.3.blocked_by")
       == `["seal"]`
     expect_refused("never_issued", () => correct("aoki", 1, solo))
     expect_refused("never_issued", () => correct("aoki", 1, solo, drop: ["register_seal"]))
 
-    expect waive("aoki", "extra_1").status() == 200
+    expect waive("aoki", 1, "extra_1").status() == 200
     corrected = correct("aoki", 1, solo, drop: ["register_seal"])
     expect column(corrected, "errands", "errand") == ["file_move_in", "enter_register", "extra_1"]
     expect errands_with(corrected, "waived") == ["extra_1"]
-    expect_refused("never_issued", () => restore("extra_1"))
+    expect_refused("never_issued", () => restore("chiba", 1, "extra_1"))
 
     expect correct("aoki", 1, solo.having(["wants_seal"])).status() == 200
-    expect restore("extra_1").json_at("errands.3.blocked_by") == `["seal"]`
+    expect restore("chiba", 1, "extra_1").json_at("errands.3.blocked_by") == `["seal"]`
     expect call("aoki", "residents").status() == 200
     from_abroad = TestHousehold { ..solo, origin: "abroad" }
     expect_refused("errand_under_way", () => correct("aoki", 1, from_abroad))
@@ -830,13 +822,13 @@ test "a correction can't drop the errand that an extra waits for" with scenarios
 test "a correction keeps every extra, and those that haven't started stay last" with scenarios {
   with_server(() => {
     arrive(solo)
-    for desk in ["schools", "welfare", "animals"] { _ = add_extra(extra_at(desk)) }
+    for desk in ["schools", "welfare", "animals"] { _ = add_extra("baba", 1, extra_at(desk)) }
     expect end_job("aoki", call("aoki", "welfare"), "stamp").status() == 200
     job = call("aoki", "animals")
     expect column(correct("aoki", 1, solo.having(["has_dog"])), "errands", "errand")
       == ["extra_2", "extra_3", "file_move_in", "enter_register", "register_dog", "extra_1"]
     expect end_job("aoki", job, "stamp").status() == 200
-    expect add_extra(extra_at("schools")).text_at("errands.6.errand") == "extra_4"
+    expect add_extra("baba", 1, extra_at("schools")).text_at("errands.6.errand") == "extra_4"
   })
 }
 
@@ -844,7 +836,7 @@ test "a resident is sent for a document that only the back office lacks" with sc
   with_server(() => {
     arrive(solo)
     register()
-    added = add_extra(extra_at("back_office", ["seal", "photo_id", "seal"]))
+    added = add_extra("baba", 1, extra_at("back_office", needs: ["seal", "photo_id", "seal"]))
     expect added.json_at("errands.2.needs") == `["seal","photo_id"]`
     expect added.text_at("next.action") == "fetch_documents"
     expect staff("aoki").put("/visits/1/documents/seal", "").text_at("next.action") == "finished"
@@ -855,42 +847,34 @@ test "a resident is sent for a document that only the back office lacks" with sc
 
 test "a slip takes twenty extras, each with a title and a desk" with scenarios {
   with_server(() => {
-    expect add_extra(extra_at("welfare")).status() == 404
+    expect add_extra("baba", 1, extra_at("welfare")).status() == 404
     arrive(solo)
     for title in ["", " ", "題".repeat(201)] {
-      expect add_extra(extra_at("welfare").replace("Ask about parking", title)).status() == 400
+      expect add_extra("baba", 1, extra_at("welfare", title: title)).status() == 400
     }
 
-    expect add_extra(extra_at("canteen")).status() == 400
-    expect add_extra(extra_at("welfare", ["library_card"])).status() == 400
+    expect add_extra("baba", 1, extra_at("canteen")).status() == 400
+    expect add_extra("baba", 1, extra_at("welfare", needs: ["library_card"])).status() == 400
     for number in 1..=20 {
-      expect add_extra(extra_at("welfare")).text_at("errands.{number + 1}.errand")
+      expect add_extra("baba", 1, extra_at("welfare")).text_at("errands.{number + 1}.errand")
         == "extra_{number}"
     }
 
     for unknown in ["extra_0", "extra_01", "extra_21"] {
-      expect waive("aoki", unknown).status() == 404
+      expect waive("aoki", 1, unknown).status() == 404
     }
 
-    expect waive("aoki", "extra_20").status() == 200
-    expect_refused("too_many_errands", () => add_extra(extra_at("welfare")))
+    expect waive("aoki", 1, "extra_20").status() == 200
+    expect_refused("too_many_errands", () => add_extra("baba", 1, extra_at("welfare")))
   })
-}
-
-fn extra_with(papers: [Text]) -> Text {
-  json.object()
-    .put("title", "Ask about parking")
-    .put("desk", "welfare")
-    .put("papers", papers)
-    .finish()
 }
 
 test "a resident goes home for a paper, and finishes after a restart" with scenarios {
   with_server(() => {
     arrive(solo)
-    added = add_extra(
-      `{"title":"Update a disability certificate","desk":"welfare","needs":["resident_record"],"papers":["障害者手帳"]}`
-    )
+    title = "Update a disability certificate"
+    extra = extra_at("welfare", needs: ["resident_record"], papers: ["障害者手帳"], title: title)
+    added = add_extra("baba", 1, extra)
     expect added.status() == 201 and errands_with(added, "blocked") == ["extra_1"]
     expect added.json_at("errands.2.needs") == `["resident_record","paper_1"]`
     expect added.json_at("errands.2.blocked_by") == `["paper_1"]`
@@ -906,7 +890,7 @@ test "a resident goes home for a paper, and finishes after a restart" with scena
     expect front_desk().post("/visits/1/return", `{"brought":["paper_1"]}`).status() == 200
     job = call("aoki", "welfare")
     expect job.text_at("errand") == "extra_1"
-    expect job.text_at("title") == "Update a disability certificate"
+    expect job.text_at("title") == title
     expect_refused("document_in_use", () => staff("baba").delete("/visits/1/documents/paper_1"))
     expect end_job("aoki", job, "stamp").text_at("next.action") == "finished"
   })
@@ -915,16 +899,19 @@ test "a resident goes home for a paper, and finishes after a restart" with scena
 test "the same title is the same paper, on that slip alone" with scenarios {
   with_server(() => {
     for _ in 0..2 { arrive(solo) }
-    expect add_extra(extra_with(["Lease", "Lease"])).json_at("errands.2.needs") == `["paper_1"]`
-    added = add_extra(extra_with(["Car papers", "Lease"]))
+    expect add_extra("baba", 1, extra_at("welfare", papers: ["Lease", "Lease"]))
+        .json_at("errands.2.needs")
+      == `["paper_1"]`
+    added = add_extra("baba", 1, extra_at("welfare", papers: ["Car papers", "Lease"]))
     expect added.json_at("errands.3.needs") == `["paper_2","paper_1"]`
     expect column(added, "missing", "document") == ["paper_1", "paper_2"]
 
     expect staff("aoki").put("/visits/1/documents/paper_1", "").status() == 200
-    expect add_extra(extra_with(["lease", "Lease", "Lease "])).json_at("errands.4.blocked_by")
+    expect add_extra("baba", 1, extra_at("welfare", papers: ["lease", "Lease", "Lease "]))
+        .json_at("errands.4.blocked_by")
       == `["paper_3","paper_4"]`
-    expect staff("aoki").put("/visits/2/errands/extra_1/waiver", not_needed).status() == 404
-    expect staff("aoki").post("/visits/2/errands", extra_with(["Car papers"])).json_at("missing")
+    expect waive("aoki", 2, "extra_1").status() == 404
+    expect add_extra("aoki", 2, extra_at("welfare", papers: ["Car papers"])).json_at("missing")
       == `[{"document":"paper_1","title":"Car papers"}]`
   })
 }
@@ -941,7 +928,7 @@ fn refusals_of(document: Str) -> List<Reply> {
 test "a paper that the slip lacks is refused as an unknown document is" with scenarios {
   with_server(() => {
     for _ in 0..2 { arrive(solo) }
-    expect add_extra(extra_with(["Lease"])).status() == 201
+    expect add_extra("baba", 1, extra_at("welfare", papers: ["Lease"])).status() == 201
     unknown = refusals_of("library_card")
     expect unknown.map(reply => reply.status()) == [404, 404, 400]
     for paper in ["paper_1", "paper_0", "paper_"] {
@@ -958,8 +945,8 @@ test "papers are listed after the other documents, and by number" with scenarios
   with_server(() => {
     arrive(solo)
     for first in [1, 6, 11] {
-      expect add_extra(extra_with(List.filled_by(5, at => "Form {99 - first - at}"))).status()
-        == 201
+      papers = List.filled_by(5, at => "Form {99 - first - at}")
+      expect add_extra("baba", 1, extra_at("welfare", papers: papers)).status() == 201
     }
 
     // The correction moves the last extra to the top, since it's under way.
@@ -979,11 +966,15 @@ test "papers are listed after the other documents, and by number" with scenarios
 test "an extra has up to five papers, each with a title" with scenarios {
   with_server(() => {
     arrive(solo)
-    expect add_extra(extra_with(["A", "B", "C", "D", "E", "F"])).status() == 400
-    expect add_extra(extra_with([" "])).status() == 400
-    expect add_extra(extra_with(["紙".repeat(201)])).status() == 400
-    expect add_extra(extra_with(["A", "B", "C", "D", "紙".repeat(200)])).status() == 201
-    expect add_extra(extra_at("welfare", ["paper_1"])).status() == 400
+    expect add_extra("baba", 1, extra_at("welfare", papers: ["A", "B", "C", "D", "E", "F"]))
+        .status()
+      == 400
+    expect add_extra("baba", 1, extra_at("welfare", papers: [" "])).status() == 400
+    expect add_extra("baba", 1, extra_at("welfare", papers: ["紙".repeat(201)])).status() == 400
+    expect add_extra("baba", 1, extra_at("welfare", papers: ["A", "B", "C", "D", "紙".repeat(200)]))
+        .status()
+      == 201
+    expect add_extra("baba", 1, extra_at("welfare", needs: ["paper_1"])).status() == 400
   })
 }
 
@@ -995,7 +986,7 @@ fn register_for_certificate() {
 test "a return without a paper that the back office is using frees its clerk" with scenarios {
   with_server(() => {
     register_for_certificate()
-    expect add_extra(extra_with(["Lease"]).replace("welfare", "back_office")).status() == 201
+    expect add_extra("baba", 1, extra_at("back_office", papers: ["Lease"])).status() == 201
     expect staff("aoki").put("/visits/1/documents/paper_1", "").status() == 200
     expect front_desk().post("/visits/1/leave", "").status() == 200
     task = call("baba", "back_office")
@@ -1014,7 +1005,7 @@ test "a return without a paper that the back office is using frees its clerk" wi
 test "a window can mark a document missing while the back office is using it" with scenarios {
   with_server(() => {
     register_for_certificate()
-    expect add_extra(extra_at("back_office", ["photo_id"])).status() == 201
+    expect add_extra("baba", 1, extra_at("back_office", needs: ["photo_id"])).status() == 201
     expect call("baba", "back_office").text_at("errand") == "extra_1"
     expect call("aoki", "residents").text_at("errand") == "get_certificate"
     for clerk in ["rei", "baba"] {
@@ -1038,7 +1029,7 @@ test "a lost document frees each back-office clerk who needs it, and no other" w
     arrive(solo.bringing(["seal"]))
     register()
     for (clerk, need) in [("aoki", "seal"), ("baba", "photo_id"), ("chiba", "seal")] {
-      expect add_extra(extra_at("back_office", ["{need}"])).status() == 201
+      expect add_extra("baba", 1, extra_at("back_office", needs: ["{need}"])).status() == 201
       expect call(clerk, "back_office").status() == 200
     }
 
@@ -1050,7 +1041,7 @@ test "a lost document frees each back-office clerk who needs it, and no other" w
 test "when the back office's stamp races a lost document, the document is recorded" with scenarios {
   with_server(() => {
     register_for_certificate()
-    expect add_extra(extra_at("back_office", ["photo_id"])).status() == 201
+    expect add_extra("baba", 1, extra_at("back_office", needs: ["photo_id"])).status() == 201
     task = call("baba", "back_office")
     replies = simulate(only: [], () => tasks.map_index(2, i => match i {
       0 => end_job("baba", task, "stamp")
@@ -1067,27 +1058,26 @@ test "no extra asks a household from abroad for a pension number" with scenarios
   with_server(() => {
     arrive(solo)
     register()
-    needs_number = extra_at("insurance", ["pension_number"])
-    expect add_extra(needs_number).status() == 201
+    needs_number = extra_at("insurance", needs: ["pension_number"])
+    expect add_extra("baba", 1, needs_number).status() == 201
     expect_refused("no_pension_number", () => correct("aoki", 1, newcomer))
 
-    expect waive("aoki", "extra_1").status() == 200
+    expect waive("aoki", 1, "extra_1").status() == 200
     expect correct("aoki", 1, newcomer).status() == 200
-    expect_refused("no_pension_number", () => restore("extra_1"))
-    expect_refused("no_pension_number", () => add_extra(needs_number))
+    expect_refused("no_pension_number", () => restore("chiba", 1, "extra_1"))
+    expect_refused("no_pension_number", () => add_extra("baba", 1, needs_number))
     expect correct("aoki", 1, solo, drop: insurance_errands + ["join_pension"]).status() == 200
-    expect restore("extra_1").status() == 200
+    expect restore("chiba", 1, "extra_1").status() == 200
 
     arrive(newcomer)
-    expect staff("aoki").post("/visits/2/errands", needs_number).text_at("error")
-      == "no_pension_number"
+    expect add_extra("aoki", 2, needs_number).text_at("error") == "no_pension_number"
   })
 }
 
 test "an old slip from abroad that asks for a pension number can still be fitted" with scenarios {
   scenarios.run(main_with_old_pension, settings: usual_staff, () => {
-    expect add_extra(extra_at("welfare")).status() == 201
-    expect waive("aoki", "join_pension").int_at("missing.size") == 0
+    expect add_extra("baba", 1, extra_at("welfare")).status() == 201
+    expect waive("aoki", 1, "join_pension").int_at("missing.size") == 0
   })
 }
 
@@ -1095,7 +1085,7 @@ test "extras that are added at once get their own numbers, and share a paper" wi
   with_server(() => {
     arrive(solo)
     replies = simulate(only: [], () => tasks.map_index(3, i => {
-      staff(["aoki", "baba", "rei"][i]).post("/visits/1/errands", extra_with(["Lease", "Form {i}"]))
+      add_extra(["aoki", "baba", "rei"][i], 1, extra_at("welfare", papers: ["Lease", "Form {i}"]))
     }))
 
     expect replies.all(reply => reply.status() == 201)
@@ -1110,13 +1100,14 @@ test "when a waiver races a change that rules it out, just one of them happens" 
   with_server(() => {
     arrive(solo.having(["wants_seal"]).bringing(["seal"]))
     register()
-    needs_card = extra_at("welfare", ["seal_card"])
-    expect add_extra(needs_card).status() == 201 and waive("aoki", "extra_1").status() == 200
+    needs_card = extra_at("welfare", needs: ["seal_card"])
+    expect add_extra("baba", 1, needs_card).status() == 201
+      and waive("aoki", 1, "extra_1").status() == 200
     replies = simulate(only: [], () => tasks.map_index(2, i => match (i, rival) {
-      (0, _) => waive("rei", "register_seal")
+      (0, _) => waive("rei", 1, "register_seal")
       (_, "call") => call("aoki", "residents")
-      (_, "add") => add_extra(needs_card)
-      else => restore("extra_1")
+      (_, "add") => add_extra("baba", 1, needs_card)
+      else => restore("chiba", 1, "extra_1")
     }))
 
     statuses = replies.map(reply => reply.status())
@@ -1131,8 +1122,8 @@ fn add_waive_and_restore() -> Int {
   for at in 0..3 {
     clerk = staff("aoki").with_header("idempotency-key", "key-{at}")
     reply = match at {
-      0 => clerk.post("/visits/1/errands", extra_with(["Lease"]))
-      1 => clerk.put("/visits/1/errands/extra_1/waiver", not_needed)
+      0 => clerk.post("/visits/1/errands", extra_at("welfare", papers: ["Lease"]))
+      1 => clerk.put("/visits/1/errands/extra_1/waiver", waiver_body("Not needed"))
       else => clerk.delete("/visits/1/errands/extra_1/waiver")
     }
 
@@ -1151,7 +1142,7 @@ test "whatever fails, an addition, a waiver and a restoration each happen once" 
     expect column(first_slip(), "errands", "status") == ["ready", "pending", "blocked"]
 
     // A late retry doesn't undo what has been done since.
-    waived = waive("baba", "extra_1", none_needed)
+    waived = waive("baba", 1, "extra_1", with_dependents: true)
     expect add_waive_and_restore() == 3 and first_slip().body == waived.body
   })
 }
@@ -1195,8 +1186,8 @@ test "going on skips what's waived or blocked, and goes back for what's now read
     arrive(family.having(["pregnant"]).bringing(["bank_details", "proof_of_pregnancy"]))
     register()
     expect end_job("aoki", call("aoki", "back_office"), "stamp").status() == 200
-    expect waive("aoki", "get_checkup_vouchers").status() == 200
-    expect add_extra(extra_at("children")).status() == 201
+    expect waive("aoki", 1, "get_checkup_vouchers").status() == 200
+    expect add_extra("baba", 1, extra_at("children")).status() == 201
     expect call("aoki", "children").text_at("errand") == "claim_child_allowance"
     expect go_on("aoki").text_at("errand") == "extra_1"
     expect staff("aoki").put("/visits/1/documents/employer_insurance", "").status() == 200
@@ -1263,7 +1254,7 @@ fn call_senior_and_junior(desk: Str) -> Reply {
   for ticket in 1..=2 {
     arrive(solo)
     for _ in 0..ticket {
-      expect staff("baba").post("/visits/{ticket}/errands", extra_at(desk)).status() == 201
+      expect add_extra("baba", ticket, extra_at(desk)).status() == 201
     }
   }
 
@@ -1290,7 +1281,7 @@ test "going on doesn't wait for an earlier ticket that the desk can't call" with
     change = match senior_is {
       "busy" => call("baba", "residents")
       "away" => front_desk().post("/visits/1/leave", "")
-      else => waive("baba", "extra_1")
+      else => waive("baba", 1, "extra_1")
     }
 
     expect change.int_at("ticket") == 1
@@ -1351,7 +1342,7 @@ test "a retry after a 204 doesn't start an errand that has become ready since" w
   with_server(() => {
     _ = call_for_certificate()
     expect go_on("aoki").status() == 200 and go_on_with_key("register_seal").status() == 204
-    added = add_extra(extra_at("residents"))
+    added = add_extra("baba", 1, extra_at("residents"))
     expect go_on_with_key("register_seal").status() == 204 and first_slip().body == added.body
   })
 }
@@ -1432,7 +1423,7 @@ test "a skip affects no other call, even one at the same moment" with scenarios 
 test "going on gives way to an earlier ticket, even one that the call skipped" with scenarios {
   with_server(() => {
     file_notices(2)
-    expect staff("baba").post("/visits/2/errands", extra_at("back_office")).status() == 201
+    expect add_extra("baba", 2, extra_at("back_office")).status() == 201
     expect call_skipping("aoki", "back_office", "1").int_at("ticket") == 2
     expect go_on("aoki").status() == 204
     expect errands_with(front_desk().get("/visits/2"), "ready") == ["extra_1"]
@@ -1449,12 +1440,12 @@ const old_slip: Str = embed "../test/slip_before_extras.json"
 test "a visit that was saved before extras opens as it was, and can be changed" with scenarios {
   scenarios.run(main, settings: usual_staff, files: old_files, () => {
     expect first_slip().body == old_slip.trim()
-    expect waive("baba", "claim_child_allowance").status() == 200
-    expect add_extra(extra_at("back_office")).status() == 201
+    expect waive("baba", 1, "claim_child_allowance").status() == 200
+    expect add_extra("baba", 1, extra_at("back_office")).status() == 201
     job = staff("aoki").get("/work")
     expect job.text_at("errand") == "check_income"
     stamped = end_job("aoki", job, "stamp")
-    expect_refused("already_stamped", () => waive("aoki", "check_income"))
+    expect_refused("already_stamped", () => waive("aoki", 1, "check_income"))
 
     kill()
     start([])
@@ -1467,10 +1458,9 @@ test "a visit that was saved before extras opens as it was, and can be changed" 
 // In those files, ticket 2 is from abroad.
 test "where a household comes from is worked out for a visit saved before extras" with scenarios {
   scenarios.run(main, settings: usual_staff, files: old_files, () => {
-    needs_number = extra_at("insurance", ["pension_number"])
-    expect add_extra(needs_number).status() == 201
-    expect staff("aoki").post("/visits/2/errands", needs_number).text_at("error")
-      == "no_pension_number"
+    needs_number = extra_at("insurance", needs: ["pension_number"])
+    expect add_extra("baba", 1, needs_number).status() == 201
+    expect add_extra("aoki", 2, needs_number).text_at("error") == "no_pension_number"
   })
 }
 
@@ -1622,7 +1612,8 @@ test "a token shows one resident's slip, until it's replaced" with scenarios {
     }
 
     expect second.post("/visits/2/errands", extra_at("welfare")).status() == 403
-    expect second.put("/visits/2/errands/register_dog/waiver", not_needed).status() == 403
+    expect second.put("/visits/2/errands/register_dog/waiver", waiver_body("Not needed")).status()
+      == 403
     expect second.delete("/visits/2/errands/register_dog/waiver").status() == 403
     expect anonymous().get("/slip").status() == 401
     expect front_desk().get("/slip").status() == 403
@@ -1672,7 +1663,7 @@ test "no reply to the public or a resident depends on another household's name" 
 
     // The outsiders copy these two requests, which the test can't make up by itself.
     expect correct("rei", 1, dog_owner).status() == 200
-    expect waive("rei", "register_dog").status() == 200
+    expect waive("rei", 1, "register_dog").status() == 200
   })
 }
 
@@ -1690,14 +1681,14 @@ fn set_up_customer(name: Str) -> Customer {
   _ = correct("rei", ticket, TestHousehold { ..dog_owner, ages: [30, 8] })
   school_errands: List<Text> = ["assign_school", "enroll_in_school"]
   _ = correct("rei", ticket, family.having(["has_dog"]), drop: school_errands)
-  extra = extra_at("welfare", ["income_statement", "pension_number"]).replace("parking", name)
-  _ = front_desk().post("/visits/{ticket}/errands", extra)
-  _ = front_desk().post("/visits/{ticket}/errands", extra_with(["Lease of {name}"]))
+  extra =
+    extra_at("welfare", needs: ["income_statement", "pension_number"], title: "Ask about {name}")
+  _ = add_extra("rei", ticket, extra)
+  _ = add_extra("rei", ticket, extra_at("welfare", papers: ["Lease of {name}"]))
   _ = front_desk().put("/visits/{ticket}/documents/paper_1", "")
-  _ = front_desk().put("/visits/{ticket}/errands/check_income/waiver", none_needed)
-  _ = front_desk().delete("/visits/{ticket}/errands/check_income/waiver")
-  _ = front_desk()
-    .put("/visits/{ticket}/errands/check_income/waiver", not_needed.replace("needed", name))
+  _ = waive("rei", ticket, "check_income", with_dependents: true)
+  _ = restore("rei", ticket, "check_income")
+  _ = waive("rei", ticket, "check_income", reason: "Not {name}")
   Customer {
     people: [customer],
     staff: [front_desk(), staff("aoki")],

@@ -215,7 +215,7 @@ fn Day.add_extra(edit self, ticket: Int, clerk: Str) {
 
 fn Day.add(edit self, ticket: Int, clerk: Str, extra: PaperExtra) {
   refusal = @hall.slip(ticket).add(extra)
-  reply = staff(clerk).post("/visits/{ticket}/errands", json.encode(extra))
+  reply = clients.add_extra(clerk, ticket, json.encode(extra))
   @expect_outcome(ticket, reply, refusal)
 }
 
@@ -244,7 +244,7 @@ fn Day.restore(edit self, ticket: Int, clerk: Str) {
   errand = @pick(@hall.slip(ticket).waived.keys() + [@pick(@hall.slip(ticket).errands).errand])
   was_waived = @hall.slip(ticket).waived.has(errand)
   refusal = @hall.slip(ticket).restore(errand)
-  @expect_outcome(ticket, staff(clerk).delete("/visits/{ticket}/errands/{errand}/waiver"), refusal)
+  @expect_outcome(ticket, clients.restore(clerk, ticket, errand), refusal)
   if was_waived and refusal is none { @reached.add("restored") }
 }
 

@@ -12,11 +12,11 @@ import ./bodies {
 }
 import ./catalog { CatalogErrand, Desk }
 import ./clients {
-  add_extra, arrive, call, call_skipping, column, correct, end_job, front_desk, resident, restore,
+  add_extra, arrive, call, call_and_stamp, call_skipping, column, correct, do_all_work, end_job,
+  errands_with, expect_refused, front_desk, next_action, register, resident, restore, slip_of,
   staff, waive,
 }
 import ./errand { catalog_errand, from_catalog }
-import ./paper_views { SeenSlip }
 import ./random_day
 import ./slip { Mark, Slip }
 import ./state { Name, Visit }
@@ -187,7 +187,7 @@ test "a document that a clerk finds missing frees the resident for other windows
 test "a resident leaves with a list, and finishes on another day" with scenarios {
   with_server(() => {
     arrive(TestHousehold { ..dog_owner, brought: ["photo_id", "dog_papers"] })
-    expect end_job("baba", call("baba", "animals"), "stamp").status() == 200
+    _ = call_and_stamp("baba", "animals")
     left = front_desk().post("/visits/1/leave", "")
     expect column(left, "errands", "status") == ["blocked", "blocked", "done"]
     expect left.json_at("errands.1.blocked_by") == `["passports"]`
@@ -199,37 +199,34 @@ test "a resident leaves with a list, and finishes on another day" with scenarios
     kill()
     wait(72h)
     start([])
-    expect front_desk().get("/visits/1").body == left.body
+    expect slip_of(1).body == left.body
     expect front_desk().post("/visits/1/return", `{"brought":["photo_id","passports"]}`).status()
       == 200
-    expect end_job("aoki", call("aoki", "residents"), "stamp").status() == 200
-    finished = end_job("aoki", call("aoki", "back_office"), "stamp")
+    _ = call_and_stamp("aoki", "residents")
+    finished = call_and_stamp("aoki", "back_office")
     expect column(finished, "errands", "status") == ["done", "done", "done"]
     expect finished.int_at("missing.size") == 0 and finished.int_at("bring_again.size") == 0
   })
 }
-
-fn next_action(ticket: Int) -> Text { front_desk().get("/visits/{ticket}").text_at("next.action") }
 
 test "a resident is steered from arrival to the end" with scenarios {
   with_server(() => {
     arrive(dog_owner.not_having("has_dog").having(["wants_certificate", "wants_seal"]))
     expect next_action(1) == "wait_at"
     job = call("aoki", "residents")
-    expect front_desk().get("/visits/1").text_at("next.message")
-      == "Please go to Window 1: Residents."
+    expect slip_of(1).text_at("next.message") == "Please go to Window 1: Residents."
     expect end_job("aoki", job, "no-show").text_at("next.action") == "return_to_reception"
 
     _ = front_desk().post("/visits/1/return", `{"brought":["photo_id","passports"]}`)
-    _ = end_job("aoki", call("aoki", "residents"), "stamp")
+    _ = call_and_stamp("aoki", "residents")
     expect next_action(1) == "wait_for_back_office"
-    _ = end_job("baba", call("baba", "back_office"), "stamp")
+    _ = call_and_stamp("baba", "back_office")
     expect next_action(1) == "wait_at"
-    _ = end_job("aoki", call("aoki", "residents"), "stamp")
+    _ = call_and_stamp("aoki", "residents")
     expect next_action(1) == "fetch_documents"
 
     _ = front_desk().post("/visits/1/return", `{"brought":["photo_id","seal"]}`)
-    _ = end_job("aoki", call("aoki", "residents"), "stamp")
+    _ = call_and_stamp("aoki", "residents")
     expect next_action(1) == "finished"
   })
 }
@@ -238,7 +235,7 @@ test "a resident waits at their shortest queue, where a busy senior still counts
   with_server(() => {
     for _ in 0..3 { arrive(dog_owner) }
     expect call("baba", "animals").int_at("ticket") == 1
-    third = front_desk().get("/visits/3")
+    third = slip_of(3)
     expect third.json_at("queues")
       == `[{"desk":"residents","ahead":2},{"desk":"animals","ahead":1}]`
     expect third.text_at("next.desk") == "animals"
@@ -254,16 +251,14 @@ test "a resident waits at their shortest queue, where a busy senior still counts
 test "two back-office tasks go on while the resident is at a window" with scenarios {
   with_server(() => {
     arrive(TestHousehold { ..dog_owner, ages: [30, 8] })
-    _ = end_job("aoki", call("aoki", "residents"), "stamp")
-    _ = end_job("aoki", call("aoki", "back_office"), "stamp")
+    register()
     expect call("aoki", "animals").text_at("errand") == "register_dog"
     income = call("baba", "back_office")
     expect income.text_at("errand") == "check_income"
     expect call("chiba", "back_office").text_at("errand") == "assign_school"
     expect anonymous().get("/board").json_at("desks.7.serving") == "[1]"
     expect end_job("baba", income, "stamp").text_at("next.desk") == "animals"
-    expect front_desk().get("/visits/1").text_at("next.message")
-      == "Please go to Window 7: Animals."
+    expect slip_of(1).text_at("next.message") == "Please go to Window 7: Animals."
     expect anonymous().get("/board").json_at("desks.7.serving") == "[1]"
   })
 }
@@ -271,8 +266,7 @@ test "two back-office tasks go on while the resident is at a window" with scenar
 test "correcting a household keeps its stamps and its place" with scenarios {
   with_server(() => {
     for _ in 0..2 { arrive(dog_owner) }
-    _ = end_job("aoki", call("aoki", "residents"), "stamp")
-    _ = end_job("aoki", call("aoki", "back_office"), "stamp")
+    register()
     no_dog = dog_owner.not_having("has_dog").having(["wants_certificate"])
     job = call("baba", "animals")
     expect correct("baba", 1, no_dog, drop: ["register_dog"]).text_at("error") == "errand_under_way"
@@ -318,31 +312,16 @@ fn main_with_old_slip() -> u8 {
 
 test "a correction can't leave an older slip waiting for what nobody will issue" with scenarios {
   scenarios.run(main_with_old_slip, settings: usual_staff, () => {
-    before = front_desk().get("/visits/1")
+    before = slip_of(1)
     wants_certificate = dog_owner.not_having("has_dog").having(["wants_certificate"])
     refused = correct("aoki", 1, wants_certificate)
     expect refused.status() == 409 and refused.text_at("error") == "outdated_slip"
-    expect front_desk().get("/visits/1").body == before.body
+    expect slip_of(1).body == before.body
 
     // Registering a dog needs nothing that the old stamps didn't issue.
     expect correct("aoki", 1, dog_owner).status() == 200
-    expect end_job("aoki", call("aoki", "animals"), "stamp").text_at("next.action") == "finished"
+    expect call_and_stamp("aoki", "animals").text_at("next.action") == "finished"
   })
-}
-
-// Calls and stamps until no desk has work, and returns the first visit.
-fn after_all_work() -> Reply {
-  loop {
-    var is_idle = true
-    for desk in Desk.all {
-      job = call("aoki", desk.name)
-      if job.status() == 204 { continue }
-      expect end_job("aoki", job, "stamp").status() == 200
-      is_idle = false
-    }
-
-    if is_idle { return front_desk().get("/visits/1") }
-  }
 }
 
 test "a newcomer from abroad is asked for passports, and not a pension number" with scenarios {
@@ -357,7 +336,8 @@ test "a newcomer from abroad is asked for passports, and not a pension number" w
 test "a newcomer from abroad finishes with a photo ID and passports" with scenarios {
   with_server(() => {
     arrive(newcomer)
-    seen = after_all_work()
+    do_all_work()
+    seen = slip_of(1)
     expect column(seen, "errands", "status") == ["done", "done", "done", "done", "done", "done"]
     expect seen.text_at("next.action") == "finished"
     expect seen.int_at("missing.size") == 0 and seen.int_at("bring_again.size") == 0
@@ -367,8 +347,7 @@ test "a newcomer from abroad finishes with a photo ID and passports" with scenar
 test "passports that go missing after the register hold up only the pension" with scenarios {
   with_server(() => {
     arrive(newcomer)
-    _ = end_job("aoki", call("aoki", "residents"), "stamp")
-    _ = end_job("aoki", call("aoki", "back_office"), "stamp")
+    register()
     seen = staff("aoki").delete("/visits/1/documents/passports")
     expect column(seen, "errands", "errand")[2..]
       == ["join_insurance", "prepare_insurance", "collect_insurance", "join_pension"]
@@ -391,7 +370,8 @@ fn expect_only_lacks_pension_number(seen: Reply) {
 test "a newcomer from another town has to fetch their pension number" with scenarios {
   with_server(() => {
     arrive(TestHousehold { ages: [24], circumstances: ["no_employer_insurance"] })
-    expect_only_lacks_pension_number(after_all_work())
+    do_all_work()
+    expect_only_lacks_pension_number(slip_of(1))
   })
 }
 
@@ -412,7 +392,7 @@ fn main_with_old_pension() -> u8 {
 
 test "a saved slip asks for a pension number until its household is entered again" with scenarios {
   scenarios.run(main_with_old_pension, settings: usual_staff, () => {
-    before = front_desk().get("/visits/1")
+    before = slip_of(1)
     expect_only_lacks_pension_number(before)
 
     corrected = correct("baba", 1, newcomer)
@@ -424,7 +404,7 @@ test "a saved slip asks for a pension number until its household is entered agai
     expect corrected.text_at("errands.5.status") == "ready"
     expect corrected.int_at("missing.size") == 0
     expect column(corrected, "bring_again", "document") == ["passports"]
-    expect end_job("baba", call("baba", "insurance"), "stamp").text_at("next.action") == "finished"
+    expect call_and_stamp("baba", "insurance").text_at("next.action") == "finished"
   })
 }
 
@@ -440,7 +420,7 @@ test "a stamp, a correction and a document that come at once are all kept" with 
     }))
 
     expect replies.all(reply => reply.status() == 200)
-    saved = front_desk().get("/visits/1")
+    saved = slip_of(1)
     expect column(saved, "errands", "errand") == ["file_move_in", "enter_register", "register_seal"]
     expect column(saved, "errands", "status") == ["done", "ready", "pending"]
   })
@@ -465,32 +445,11 @@ test "when a call races a change that rules it out, just one of them happens" wi
   })
 }
 
-// Stamps the first two errands of the most senior visit that has them to do.
-fn register() {
-  for desk in ["residents", "back_office"] {
-    expect end_job("aoki", call("aoki", desk), "stamp").status() == 200
-  }
-}
-
-fn first_slip() -> Reply { front_desk().get("/visits/1") }
-
-fn errands_with(slip: Reply, status: Str) -> List<Text> {
-  errands = json.decode<SeenSlip>(slip.body).errands
-  errands.filter(errand => errand.status == status).map(errand => errand.errand)
-}
-
-// The request gets a 409 with this code, and leaves the first slip as it was.
-fn expect_refused(code: Str, request: fn() -> Reply) {
-  before = first_slip()
-  reply = request()
-  expect reply.status() == 409 and reply.text_at("error") == code
-  expect first_slip().body == before.body
-}
-
 test "a civil servant finishes without the child allowance" with scenarios {
   with_server(() => {
     arrive(family.bringing(["employer_insurance"]))
-    expect after_all_work().json_at("errands.3.blocked_by") == `["bank_details"]`
+    do_all_work()
+    expect slip_of(1).json_at("errands.3.blocked_by") == `["bank_details"]`
 
     waived = waive("baba", 1, "claim_child_allowance", reason: "Paid by the employer")
     expect waived.status() == 200 and errands_with(waived, "waived") == ["claim_child_allowance"]
@@ -571,7 +530,7 @@ test "a required or stamped errand can't be waived, nor one that the slip lacks"
     )
     register()
     expect_refused("required_errand", () => waive("aoki", 1, "file_move_in"))
-    expect end_job("aoki", call("aoki", "back_office"), "stamp").status() == 200
+    _ = call_and_stamp("aoki", "back_office")
     expect_refused("already_stamped", () => waive("aoki", 1, "check_income"))
     expect waive("aoki", 1, "register_dog").status() == 404
     expect waive("aoki", 1, "buy_stamps").status() == 404
@@ -657,7 +616,7 @@ test "an errand is restored by itself, once those that it waits for are" with sc
 test "restoring an errand that isn't waived changes nothing" with scenarios {
   with_server(() => {
     call_uninsured_family()
-    before = first_slip()
+    before = slip_of(1)
     for errand in column(before, "errands", "errand") {
       expect restore("chiba", 1, errand).body == before.body
     }
@@ -682,7 +641,7 @@ test "fixing an age doesn't drop the errands of circumstances that were left out
     entered = uninsured_family.having(["pregnant", "has_dog"])
     arrive(entered)
     register()
-    stamped = end_job("aoki", call("aoki", "insurance"), "stamp")
+    stamped = call_and_stamp("aoki", "insurance")
     expect errands_with(stamped, "done").has("join_insurance")
     expect_would_drop(
       "register_dog, prepare_insurance, collect_insurance, join_pension, get_checkup_vouchers",
@@ -718,7 +677,7 @@ test "a correction only drops the waiting errands that it lists" with scenarios 
 test "a refused correction names every errand that it would drop, however many" with scenarios {
   with_server(() => {
     arrive(has_every_errand)
-    optional = column(first_slip(), "errands", "errand")[2..].join(", ")
+    optional = column(slip_of(1), "errands", "errand")[2..].join(", ")
     expect_would_drop(optional, () => correct("aoki", 1, solo))
   })
 }
@@ -744,7 +703,7 @@ test "of two clerks who each add a circumstance at once, the second is told" wit
     }))
 
     expect replies.map(reply => reply.status()).sorted() == [200, 409]
-    expect replies.any(reply => reply.body == first_slip().body)
+    expect replies.any(reply => reply.body == slip_of(1).body)
   })
 }
 
@@ -754,12 +713,12 @@ test "an extra is queued under its visit's ticket, like any other errand" with s
     arrive(TestHousehold { ages: [70] })
     for _ in 0..2 { register() }
     expect next_action(1) == "finished"
-    expect front_desk().get("/visits/2").json_at("queues") == `[{"desk":"welfare","ahead":0}]`
+    expect slip_of(2).json_at("queues") == `[{"desk":"welfare","ahead":0}]`
 
     expect add_extra("baba", 1, extra_at("welfare")).status() == 201
     expect add_extra("baba", 1, extra_at("animals")).json_at("errands.3")
       == `{"errand":"extra_2","title":"Ask about parking","desk":"animals","needs":[],"produces":[],"status":"ready","blocked_by":[]}`
-    expect front_desk().get("/visits/2").json_at("queues") == `[{"desk":"welfare","ahead":1}]`
+    expect slip_of(2).json_at("queues") == `[{"desk":"welfare","ahead":1}]`
 
     job = call("aoki", "welfare")
     expect job.int_at("ticket") == 1 and job.text_at("errand") == "extra_1"
@@ -823,7 +782,7 @@ test "a correction keeps every extra, and those that haven't started stay last" 
   with_server(() => {
     arrive(solo)
     for desk in ["schools", "welfare", "animals"] { _ = add_extra("baba", 1, extra_at(desk)) }
-    expect end_job("aoki", call("aoki", "welfare"), "stamp").status() == 200
+    _ = call_and_stamp("aoki", "welfare")
     job = call("aoki", "animals")
     expect column(correct("aoki", 1, solo.having(["has_dog"])), "errands", "errand")
       == ["extra_2", "extra_3", "file_move_in", "enter_register", "register_dog", "extra_1"]
@@ -879,7 +838,8 @@ test "a resident goes home for a paper, and finishes after a restart" with scena
     expect added.json_at("errands.2.needs") == `["resident_record","paper_1"]`
     expect added.json_at("errands.2.blocked_by") == `["paper_1"]`
 
-    seen = after_all_work()
+    do_all_work()
+    seen = slip_of(1)
     expect seen.text_at("next.action") == "fetch_documents"
     expect seen.json_at("missing") == `[{"document":"paper_1","title":"障害者手帳"}]`
     expect seen.int_at("bring_again.size") == 0
@@ -1013,7 +973,7 @@ test "a window can mark a document missing while the back office is using it" wi
     }
 
     expect_refused("document_in_use", () => front_desk().post("/visits/1/return", `{"brought":[]}`))
-    expect errands_with(first_slip(), "in_progress") == ["get_certificate", "extra_1"]
+    expect errands_with(slip_of(1), "in_progress") == ["get_certificate", "extra_1"]
 
     marked = staff("aoki").delete("/visits/1/documents/photo_id")
     expect marked.status() == 200
@@ -1048,8 +1008,8 @@ test "when the back office's stamp races a lost document, the document is record
       else => staff("aoki").delete("/visits/1/documents/photo_id")
     }))
 
-    expect replies[1].status() == 200 and not first_slip().json_at("brought").contains("photo_id")
-    outcome = (replies[0].status(), first_slip().text_at("errands.3.status"))
+    expect replies[1].status() == 200 and not slip_of(1).json_at("brought").contains("photo_id")
+    outcome = (replies[0].status(), slip_of(1).text_at("errands.3.status"))
     expect outcome is (200, "done") | (409, "blocked")
   })
 }
@@ -1089,8 +1049,8 @@ test "extras that are added at once get their own numbers, and share a paper" wi
     }))
 
     expect replies.all(reply => reply.status() == 201)
-    expect errands_with(first_slip(), "blocked") == ["extra_1", "extra_2", "extra_3"]
-    expect column(first_slip(), "missing", "title").sorted()
+    expect errands_with(slip_of(1), "blocked") == ["extra_1", "extra_2", "extra_3"]
+    expect column(slip_of(1), "missing", "title").sorted()
       == ["Form 0", "Form 1", "Form 2", "Lease"]
   })
 }
@@ -1113,7 +1073,7 @@ test "when a waiver races a change that rules it out, just one of them happens" 
     statuses = replies.map(reply => reply.status())
     (won, lost) = (if rival == "add" { 201 } else { 200 }, if rival == "call" { 204 } else { 409 })
     expect statuses == [409, won] or statuses == [200, lost]
-    expect errands_with(first_slip(), "waived").has("register_seal") == (statuses[0] == 200)
+    expect errands_with(slip_of(1), "waived").has("register_seal") == (statuses[0] == 200)
   })
 }
 
@@ -1137,13 +1097,13 @@ test "whatever fails, an addition, a waiver and a restoration each happen once" 
   with_server(() => {
     arrive(solo)
     acknowledged = simulate(add_waive_and_restore)
-    if acknowledged >= 1 { expect first_slip().text_at("errands.2.errand") == "extra_1" }
+    if acknowledged >= 1 { expect slip_of(1).text_at("errands.2.errand") == "extra_1" }
     expect add_waive_and_restore() == 3
-    expect column(first_slip(), "errands", "status") == ["ready", "pending", "blocked"]
+    expect column(slip_of(1), "errands", "status") == ["ready", "pending", "blocked"]
 
     // A late retry doesn't undo what has been done since.
     waived = waive("baba", 1, "extra_1", with_dependents: true)
-    expect add_waive_and_restore() == 3 and first_slip().body == waived.body
+    expect add_waive_and_restore() == 3 and slip_of(1).body == waived.body
   })
 }
 
@@ -1166,7 +1126,7 @@ test "a clerk goes on to the household's next errand, and never to another visit
     job = go_on("aoki")
     expect job.status() == 200 and staff("aoki").get("/work").body == job.body
     expect job.int_at("ticket") == 1 and job.text_at("errand") == "register_seal"
-    seen = first_slip()
+    seen = slip_of(1)
     expect column(seen, "errands", "status")[2..] == ["done", "in_progress", "ready"]
     expect seen.text_at("errands.2.stamp.clerk") == "aoki"
     expect seen.text_at("errands.3.started.clerk") == "aoki"
@@ -1175,8 +1135,8 @@ test "a clerk goes on to the household's next errand, and never to another visit
 
     arrive(TestHousehold { ages: [30] })
     expect go_on("aoki").status() == 204 and staff("aoki").get("/work").status() == 204
-    expect errands_with(first_slip(), "done").has("register_seal")
-    expect errands_with(front_desk().get("/visits/2"), "ready") == ["file_move_in"]
+    expect errands_with(slip_of(1), "done").has("register_seal")
+    expect errands_with(slip_of(2), "ready") == ["file_move_in"]
     expect call("baba", "my_number").int_at("ticket") == 1
   })
 }
@@ -1185,7 +1145,7 @@ test "going on skips what's waived or blocked, and goes back for what's now read
   with_server(() => {
     arrive(family.having(["pregnant"]).bringing(["bank_details", "proof_of_pregnancy"]))
     register()
-    expect end_job("aoki", call("aoki", "back_office"), "stamp").status() == 200
+    _ = call_and_stamp("aoki", "back_office")
     expect waive("aoki", 1, "get_checkup_vouchers").status() == 200
     expect add_extra("baba", 1, extra_at("children")).status() == 201
     expect call("aoki", "children").text_at("errand") == "claim_child_allowance"
@@ -1199,12 +1159,12 @@ test "going on skips what's waived or blocked, and goes back for what's now read
 test "the back office goes on to what its stamp made ready, with the resident away" with scenarios {
   with_server(() => {
     arrive(school_family)
-    expect end_job("aoki", call("aoki", "residents"), "stamp").status() == 200
+    _ = call_and_stamp("aoki", "residents")
     expect front_desk().post("/visits/1/leave", "").status() == 200
     expect call("aoki", "back_office").text_at("errand") == "enter_register"
     expect go_on("aoki").text_at("errand") == "check_income"
     expect go_on("aoki").text_at("errand") == "assign_school"
-    expect go_on("aoki").status() == 204 and first_slip().json_at("is_present") == "false"
+    expect go_on("aoki").status() == 204 and slip_of(1).json_at("is_present") == "false"
   })
 }
 
@@ -1215,8 +1175,8 @@ test "going on never starts an errand at another desk" with scenarios {
     expect call("aoki", "insurance").text_at("errand") == "join_insurance"
     expect go_on("aoki").text_at("errand") == "join_pension"
     expect go_on("aoki").status() == 204
-    expect errands_with(first_slip(), "ready") == ["prepare_insurance"]
-    expect errands_with(first_slip(), "pending") == ["collect_insurance"]
+    expect errands_with(slip_of(1), "ready") == ["prepare_insurance"]
+    expect errands_with(slip_of(1), "pending") == ["collect_insurance"]
     expect next_action(1) == "wait_for_back_office"
   })
 }
@@ -1224,7 +1184,7 @@ test "going on never starts an errand at another desk" with scenarios {
 test "going on is refused just as a stamp is, and a plain stamp starts nothing" with scenarios {
   with_server(() => {
     job = call_for_certificate()
-    before = first_slip()
+    before = slip_of(1)
     refusals = [
       (staff("baba"), "1/errands/get_certificate", 403),
       (front_desk(), "1/errands/get_certificate", 403),
@@ -1239,11 +1199,11 @@ test "going on is refused just as a stamp is, and a plain stamp starts nothing" 
       reply = caller.post("/visits/{path}/stamp-and-next", "")
       expect reply.status() == status and reply.body == caller.post("/visits/{path}/stamp", "").body
       if status == 409 { expect reply.text_at("error") == "not_started" }
-      expect first_slip().body == before.body
+      expect slip_of(1).body == before.body
     }
 
     stamped = end_job("aoki", job, "stamp")
-    expect stamped.body == first_slip().body
+    expect stamped.body == slip_of(1).body
     expect errands_with(stamped, "ready") == ["register_seal", "update_my_number"]
   })
 }
@@ -1267,9 +1227,9 @@ test "going on only stamps if the desk could call an earlier ticket" with scenar
   desk = each("welfare", "back_office")
   with_server(() => {
     expect end_job("baba", call_senior_and_junior(desk), "release").status() == 200
-    before = first_slip()
-    expect go_on("aoki").status() == 204 and first_slip().body == before.body
-    expect column(front_desk().get("/visits/2"), "errands", "status")[2..] == ["done", "ready"]
+    before = slip_of(1)
+    expect go_on("aoki").status() == 204 and slip_of(1).body == before.body
+    expect column(slip_of(2), "errands", "status")[2..] == ["done", "ready"]
     expect call("aoki", desk).int_at("ticket") == 1
   })
 }
@@ -1300,7 +1260,7 @@ test "no other window calls a resident while their clerk goes on" with scenarios
     }))
 
     expect replies.map(reply => reply.status()) == [200, 204, 204]
-    expect errands_with(first_slip(), "in_progress") == ["register_seal"]
+    expect errands_with(slip_of(1), "in_progress") == ["register_seal"]
   })
 }
 
@@ -1312,7 +1272,7 @@ test "going on twice at once, with no key, stamps and starts only one errand" wi
     })
 
     expect replies.map(reply => reply.status()).sorted() == [200, 409]
-    expect column(first_slip(), "errands", "status")[2..] == ["done", "in_progress", "ready"]
+    expect column(slip_of(1), "errands", "status")[2..] == ["done", "in_progress", "ready"]
   })
 }
 
@@ -1334,7 +1294,7 @@ test "the errand that a clerk went on to is held through a retry and a restart" 
     released = end_job("aoki", job, "release")
     expect column(released, "errands", "status")[2..] == ["done", "ready", "ready"]
     expect go_on_with_key("get_certificate").body == job.body
-    expect first_slip().body == released.body
+    expect slip_of(1).body == released.body
   })
 }
 
@@ -1343,19 +1303,19 @@ test "a retry after a 204 doesn't start an errand that has become ready since" w
     _ = call_for_certificate()
     expect go_on("aoki").status() == 200 and go_on_with_key("register_seal").status() == 204
     added = add_extra("baba", 1, extra_at("residents"))
-    expect go_on_with_key("register_seal").status() == 204 and first_slip().body == added.body
+    expect go_on_with_key("register_seal").status() == 204 and slip_of(1).body == added.body
   })
 }
 
 test "whatever fails, the stamp and the next errand's start are saved together" with scenarios {
   with_server(() => {
     _ = call_for_certificate()
-    before = first_slip()
+    before = slip_of(1)
     reply = simulate(() => go_on_with_key("get_certificate"))
-    saved = first_slip()
+    saved = slip_of(1)
 
     expect go_on_with_key("get_certificate").text_at("errand") == "register_seal"
-    after = first_slip()
+    after = slip_of(1)
     expect column(after, "errands", "status")[2..] == ["done", "in_progress", "ready"]
     expect saved.body == after.body or (saved.body == before.body and reply.end is not :status(200))
   })
@@ -1365,7 +1325,7 @@ test "whatever fails, the stamp and the next errand's start are saved together" 
 fn file_notices(count: Int) {
   for _ in 0..count {
     arrive(solo)
-    expect end_job("aoki", call("aoki", "residents"), "stamp").status() == 200
+    _ = call_and_stamp("aoki", "residents")
   }
 }
 
@@ -1426,7 +1386,7 @@ test "going on gives way to an earlier ticket, even one that the call skipped" w
     expect add_extra("baba", 2, extra_at("back_office")).status() == 201
     expect call_skipping("aoki", "back_office", "1").int_at("ticket") == 2
     expect go_on("aoki").status() == 204
-    expect errands_with(front_desk().get("/visits/2"), "ready") == ["extra_1"]
+    expect errands_with(slip_of(2), "ready") == ["extra_1"]
     expect call("aoki", "back_office").int_at("ticket") == 1
   })
 }
@@ -1439,7 +1399,7 @@ const old_slip: Str = embed "../test/slip_before_extras.json"
 
 test "a visit that was saved before extras opens as it was, and can be changed" with scenarios {
   scenarios.run(main, settings: usual_staff, files: old_files, () => {
-    expect first_slip().body == old_slip.trim()
+    expect slip_of(1).body == old_slip.trim()
     expect waive("baba", 1, "claim_child_allowance").status() == 200
     expect add_extra("baba", 1, extra_at("back_office")).status() == 201
     job = staff("aoki").get("/work")
@@ -1449,7 +1409,7 @@ test "a visit that was saved before extras opens as it was, and can be changed" 
 
     kill()
     start([])
-    expect first_slip().body == stamped.body
+    expect slip_of(1).body == stamped.body
     expect errands_with(stamped, "waived") == ["claim_child_allowance"]
     expect call("aoki", "back_office").text_at("errand") == "extra_1"
   })
@@ -1603,7 +1563,7 @@ test "a token shows one resident's slip, until it's replaced" with scenarios {
   with_server(() => {
     for _ in 0..2 { arrive(dog_owner) }
     (first, second) = (resident("first", 1), resident("second", 2))
-    expect first.get("/slip").body == front_desk().get("/visits/1").body
+    expect first.get("/slip").body == slip_of(1).body
     expect second.get("/slip").int_at("ticket") == 2
     expect second.get("/visits/1").status() == 403
     expect second.post("/desks/residents/call", "").status() == 403
@@ -1633,11 +1593,11 @@ fn open_five_visits(name: Str, circumstance: Str) -> Reply {
 // Leaves those five finished, gone home, with the back office, at a window and waiting.
 fn spread_around_the_hall() {
   for desk in ["residents", "back_office", "animals"] {
-    expect end_job("baba", call("baba", desk), "stamp").int_at("ticket") == 2
+    expect call_and_stamp("baba", desk).int_at("ticket") == 2
   }
 
   expect end_job("baba", call("baba", "residents"), "no-show").int_at("ticket") == 3
-  expect end_job("baba", call("baba", "residents"), "stamp").int_at("ticket") == 4
+  expect call_and_stamp("baba", "residents").int_at("ticket") == 4
   expect call("chiba", "back_office").int_at("ticket") == 4
   expect call("baba", "residents").int_at("ticket") == 5
 }
@@ -1674,7 +1634,7 @@ fn set_up_customer(name: Str) -> Customer {
   _ = end_job("rei", call("rei", "animals"), "release")
   _ = end_job("rei", call("rei", "residents"), "no-show")
   _ = front_desk().post("/visits/{ticket}/return", `{"brought":["photo_id","passports"]}`)
-  _ = end_job("rei", call("rei", "residents"), "stamp")
+  _ = call_and_stamp("rei", "residents")
   _ = end_job("rei", call("rei", "back_office"), "stamp-and-next")
   _ = front_desk().put("/visits/{ticket}/documents/dog_papers", "")
   _ = front_desk().delete("/visits/{ticket}/documents/passports")
@@ -1749,7 +1709,7 @@ fn open_call_and_stamp() -> Int {
 test "whatever fails, acknowledged work is kept and a retry doesn't repeat it" with scenarios {
   with_server(() => {
     acknowledged = simulate(open_call_and_stamp)
-    saved = front_desk().get("/visits/1")
+    saved = slip_of(1)
     if acknowledged >= 1 { expect saved.status() == 200 }
     if acknowledged >= 2 { expect saved.text_at("errands.0.status") != "ready" }
     if acknowledged == 3 { expect saved.text_at("errands.0.status") == "done" }

@@ -6,31 +6,39 @@ import server/request_search
 import server/rules
 import server/scenarios { Reply, anonymous, as_user, kill, start, wait }
 import server/two_worlds
-import ./bodies {
-  TestHousehold, dog_owner, extra_at, family, has_every_errand, newcomer, school_family, solo,
-  uninsured_family, waiver_body,
-}
 import ./catalog { CatalogErrand, Desk }
-import ./clients {
-  add_extra, arrive, call, call_and_stamp, call_skipping, column, correct, do_all_work, end_job,
-  errands_with, expect_refused, front_desk, next_action, register, resident, restore, slip_of,
-  staff, waive,
-}
 import ./errand { catalog_errand, from_catalog }
 import ./random_day
 import ./slip { Mark, Slip }
 import ./state { Name, Visit }
+import ./scenes/helpers/bodies {
+  TestHousehold, dog_owner, extra_at, family, has_every_errand, insurance_errands, newcomer,
+  school_family, solo, uninsured_family, waiver_body,
+}
+import ./scenes/helpers/clients {
+  add_extra, arrive, call, call_and_stamp, call_skipping, call_uninsured_family, column, correct,
+  do_all_work, end_job, errands_with, expect_refused, front_desk, next_action, register, resident,
+  restore, slip_of, staff, waive,
+}
 
 fn token_list(names: [Str]) -> Text {
   names.map(name => "{name}:{name}-0123456789abcdef").join(",")
 }
 
-const usual_staff: List<Text> = [
+pub const usual_staff: List<Text> = [
   "RECEPTION_TOKENS={token_list(["rei"])}",
   "CLERK_TOKENS={token_list(["aoki", "baba", "chiba"])}",
 ]
 
-fn with_server(scene: fn()) { scenarios.run(main, settings: usual_staff, scene) }
+pub fn with_server(scene: fn()) { scenarios.run(main, settings: usual_staff, scene) }
+
+// The server starts on files that an earlier release wrote.
+pub fn with_server_on(files: [(Str, [u8])], scene: fn()) {
+  scenarios.run(main, settings: usual_staff, files: files, scene)
+}
+
+// A scene's own main calls this once it has saved its old visits.
+pub fn real_main() -> u8 { main() }
 
 test "tickets are given out in order, even across a crash" with scenarios {
   with_server(() => {
@@ -281,7 +289,7 @@ test "correcting a household keeps its stamps and its place" with scenarios {
 }
 
 // Saves a visit before the server starts, with its first errands stamped.
-fn save_old_visit(name: Name, unstamped: Slip, stamps: Size) {
+pub fn save_old_visit(name: Name, unstamped: Slip, stamps: Size) {
   {
     with saved_state.Store = database.open() {
       database.change(rules.no_caller(), (state, tx) => {
@@ -297,31 +305,6 @@ fn save_old_visit(name: Name, unstamped: Slip, stamps: Size) {
   } catch _ {
     panic("the old visit couldn't be saved")
   }
-}
-
-// Saves a finished visit, as from a release whose register issued no resident record.
-fn main_with_old_slip() -> u8 {
-  errands = [
-    catalog_errand(:file_move_in, [], [:accepted_notice]),
-    catalog_errand(:enter_register, [:accepted_notice], []),
-  ]
-
-  save_old_visit("Sato", Slip(errands, from_catalog([:photo_id, :dog_papers])), stamps: 2)
-  main()
-}
-
-test "a correction can't leave an older slip waiting for what nobody will issue" with scenarios {
-  scenarios.run(main_with_old_slip, settings: usual_staff, () => {
-    before = slip_of(1)
-    wants_certificate = dog_owner.not_having("has_dog").having(["wants_certificate"])
-    refused = correct("aoki", 1, wants_certificate)
-    expect refused.status() == 409 and refused.text_at("error") == "outdated_slip"
-    expect slip_of(1).body == before.body
-
-    // Registering a dog needs nothing that the old stamps didn't issue.
-    expect correct("aoki", 1, dog_owner).status() == 200
-    expect call_and_stamp("aoki", "animals").text_at("next.action") == "finished"
-  })
 }
 
 test "a newcomer from abroad is asked for passports, and not a pension number" with scenarios {
@@ -475,16 +458,6 @@ test "a civil servant finishes without the child allowance" with scenarios {
     expect restored.text_at("errands.3.status") == "ready" and not restored.contains("waiver")
     expect call("aoki", "children").text_at("errand") == "claim_child_allowance"
   })
-}
-
-const insurance_errands: List<Text> = [
-  "join_insurance", "prepare_insurance", "collect_insurance", "get_child_medical_card",
-]
-
-fn call_uninsured_family() {
-  arrive(uninsured_family.bringing(["pension_number", "bank_details"]))
-  register()
-  expect call("aoki", "insurance").text_at("errand") == "join_insurance"
 }
 
 test "an errand that others wait for is only waived along with them" with scenarios {
@@ -1388,159 +1361,6 @@ test "going on gives way to an earlier ticket, even one that the call skipped" w
     expect go_on("aoki").status() == 204
     expect errands_with(slip_of(2), "ready") == ["extra_1"]
     expect call("aoki", "back_office").int_at("ticket") == 1
-  })
-}
-
-// The last release before extras wrote these. Ticket 1 is a family with `employer_insurance`, whose
-// first two errands are stamped, and whose `check_income` is under way. `old_slip` is how it showed
-// that.
-const old_files: [(Str, [u8])] = embed "../test/saved_before_extras/"
-const old_slip: Str = embed "../test/slip_before_extras.json"
-
-test "a visit that was saved before extras opens as it was, and can be changed" with scenarios {
-  scenarios.run(main, settings: usual_staff, files: old_files, () => {
-    expect slip_of(1).body == old_slip.trim()
-    expect waive("baba", 1, "claim_child_allowance").status() == 200
-    expect add_extra("baba", 1, extra_at("back_office")).status() == 201
-    job = staff("aoki").get("/work")
-    expect job.text_at("errand") == "check_income"
-    stamped = end_job("aoki", job, "stamp")
-    expect_refused("already_stamped", () => waive("aoki", 1, "check_income"))
-
-    kill()
-    start([])
-    expect slip_of(1).body == stamped.body
-    expect errands_with(stamped, "waived") == ["claim_child_allowance"]
-    expect call("aoki", "back_office").text_at("errand") == "extra_1"
-  })
-}
-
-// In those files, ticket 2 is from abroad.
-test "where a household comes from is worked out for a visit saved before extras" with scenarios {
-  scenarios.run(main, settings: usual_staff, files: old_files, () => {
-    needs_number = extra_at("insurance", needs: ["pension_number"])
-    expect add_extra("baba", 1, needs_number).status() == 201
-    expect add_extra("aoki", 2, needs_number).text_at("error") == "no_pension_number"
-  })
-}
-
-test "reception finds a visit by name, or by paging back" with scenarios {
-  with_server(() => {
-    for name in ["Sato\u{3000}Hana", "Ito", "Kato"] { arrive(dog_owner.named(name)) }
-
-    expect column(front_desk().get("/visits?name=sato+hana"), "visits", "ticket") == ["1"]
-    page = front_desk().get("/visits?limit=2")
-    expect column(page, "visits", "name") == ["Kato", "Ito"]
-    expect column(front_desk().get("/visits?from={page.text_at("next")}"), "visits", "ticket")
-      == ["1"]
-  })
-}
-
-fn search(name: Str) -> Reply { front_desk().get("/visits?name={name.percent_encode()}") }
-
-fn tickets_for(name: Str) -> List<Text> { column(search(name), "visits", "ticket") }
-
-test "a search ignores every kind of space, in the name and in what's typed" with scenarios {
-  spaces = List
-    .filled_by(0x10000, code => u32(code))
-    .filter_map(code => Char.of(code))
-    .filter(char => char.is_space())
-  with_server(() => {
-    arrive(dog_owner)
-    for space in spaces { arrive(dog_owner.named("Sato{space}Hana")) }
-    for name in spaces.map(space => "Sato{space}Hana") + ["SatoHana"] {
-      expect search(name).int_at("visits.size") == spaces.size
-    }
-  })
-}
-
-test "a search ignores width and the kind of kana, but not voicing or small kana" with scenarios {
-  with_server(() => {
-    for name in ["ゴトウ　ジュンペイ", "ｺﾞﾄｳ ｼﾞｭﾝﾍﾟｲ", "コトウ　ジュンペイ"] {
-      arrive(dog_owner.named(name))
-    }
-
-    for typed in [
-      "ごとうじゅんぺい", "ごとう じゅんぺい", "ゴトウ ジュンペイ", "ｺﾞﾄｳｼﾞｭﾝﾍﾟｲ", "ｺﾞﾄｳ ｼﾞｭﾝﾍﾟｲ",
-    ] {
-      expect tickets_for(typed) == ["2", "1"]
-      expect column(search(typed), "visits", "name") == ["ｺﾞﾄｳ ｼﾞｭﾝﾍﾟｲ", "ゴトウ　ジュンペイ"]
-    }
-
-    expect tickets_for("ことう じゅんぺい") == ["3"]
-    expect tickets_for("ゴトウ") == [] and tickets_for("ゴトウ ジユンペイ") == []
-  })
-}
-
-fn main_with_old_names() -> u8 {
-  for name in ["Sato Hana", "さとう はな", "斎藤 花"] {
-    save_old_visit(name, Slip([], []), stamps: 0)
-  }
-
-  main()
-}
-
-test "visits that were already saved are found in the same way" with scenarios {
-  scenarios.run(main_with_old_names, settings: usual_staff, () => {
-    expect tickets_for("ＳＡＴＯ　ｈａｎａ") == ["1"] and tickets_for("Ｓａｔｏ　Ｈａｎａ") == ["1"]
-    expect tickets_for("ｻﾄｳ ﾊﾅ") == ["2"]
-    expect tickets_for("斎藤花") == ["3"] and tickets_for("斉藤花") == []
-  })
-}
-
-// Each name, with the searches that have to find just that one.
-const lookalike_names: List<(Text, List<Text>)> = [
-  ("Yılmaz Ayşe", ["YILMAZ AYŞE"]),
-  ("İpek Kaya", ["ipek kaya", "I\u{307}PEK KAYA"]),
-  ("山田\u{200b}太郎", ["山田太郎"]),
-  ("佐藤花子", ["\u{feff}佐藤花子"]),
-  ("田中\u{0}一郎", ["田中 一郎"]),
-  ("辻\u{e0100} 太郎", ["辻 太郎"]),
-  ("O'Brien", ["Ｏ\u{2019}Ｂｒｉｅｎ"]),
-  ("Jean-Luc", ["Ｊｅａｎ\u{2212}Ｌｕｃ"]),
-]
-
-fn expect_lookalike_names_found() {
-  for at, (name, searches) in lookalike_names {
-    for typed in searches + [name] {
-      expect tickets_for(typed) == ["{at + 1}"]
-      expect column(search(typed), "visits", "name") == [name]
-    }
-  }
-
-  expect tickets_for("Yilmaz Ayse") == [] and tickets_for("JeanーLuc") == []
-}
-
-test "a search ignores the dot of an i, what's invisible and the kind of dash" with scenarios {
-  with_server(() => {
-    for (name, _) in lookalike_names { arrive(dog_owner.named(name)) }
-    expect_lookalike_names_found()
-  })
-}
-
-// The last release that told those apart wrote these, with a visit for each of the names.
-const files_with_lookalikes: [(Str, [u8])] = embed "../test/saved_before_lookalikes/"
-
-test "a search ignores them in visits that an earlier release saved too" with scenarios {
-  scenarios.run(main, settings: usual_staff, files: files_with_lookalikes, () => {
-    expect_lookalike_names_found()
-  })
-}
-
-test "the longest name is found in half width, where it takes twice the characters" with scenarios {
-  with_server(() => {
-    arrive(dog_owner.named("ゴ".repeat(200)))
-    expect tickets_for("ｺﾞ".repeat(200)) == ["1"]
-    expect search("ゴ".repeat(201)).status() == 400 and search(" ").status() == 400
-  })
-}
-
-test "a name is found however much that's ignored is typed with it" with scenarios {
-  with_server(() => {
-    for name in ["ゴ".repeat(200), "\u{1}"] { arrive(dog_owner.named(name)) }
-    expect tickets_for("ゴ\u{fe00}".repeat(200)) == ["1"]
-    expect tickets_for("\u{1}") == ["2"] and tickets_for("\u{1}" + " ".repeat(200)) == ["2"]
-    expect tickets_for("\u{0}" + "ゴ".repeat(200)) == ["1"] and search("\u{200b}").status() == 400
   })
 }
 

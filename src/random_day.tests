@@ -2,9 +2,9 @@
 import json
 import random
 import server/scenarios { Reply, TestClient, anonymous, kill, start }
-import ./bodies { TestHousehold }
+import ./scenes/helpers/bodies { TestHousehold }
 import ./catalog { Desk }
-import ./clients { call, call_skipping, column, front_desk, resident, staff }
+import ./scenes/helpers/clients { call, call_skipping, column, front_desk, resident, staff }
 import ./household { Circumstance, Origin }
 import ./paper_hall { PaperExtra, PaperHall, PaperJob, PaperSlip, PaperWaiver }
 import ./paper_rules { PaperHousehold, own_documents }

@@ -2,9 +2,9 @@
 // replies.
 import json
 import server/scenarios { Reply, TestClient, as_user }
-import ./bodies { TestHousehold, waiver_body }
-import ./catalog { Desk }
-import ./paper_views { SeenSlip }
+import ./bodies { TestHousehold, uninsured_family, waiver_body }
+import ../../catalog { Desk }
+import ../../paper_views { SeenSlip }
 
 pub fn staff(name: Str) -> TestClient {
   as_user(name).with_header("authorization", "Bearer {name}-0123456789abcdef")
@@ -43,6 +43,13 @@ pub fn call_and_stamp(clerk: Str, desk: Str) -> Reply {
 // Stamps the first two errands of the most senior visit that has them to do.
 pub fn register() {
   for desk in ["residents", "back_office"] { _ = call_and_stamp("aoki", desk) }
+}
+
+// The family arrives and is registered, and Aoki calls it for `join_insurance`.
+pub fn call_uninsured_family() {
+  arrive(uninsured_family.bringing(["pension_number", "bank_details"]))
+  register()
+  expect call("aoki", "insurance").text_at("errand") == "join_insurance"
 }
 
 // Calls and stamps until no desk has work.

@@ -16,6 +16,11 @@ pub const family = TestHousehold { ages: [35, 3] }
 pub const uninsured_family = family.having(["no_employer_insurance"])
 pub const school_family = TestHousehold { ages: [35, 8] }
 
+// The uninsured family's `join_insurance`, and its errands that wait for that.
+pub const insurance_errands: List<Text> = [
+  "join_insurance", "prepare_insurance", "collect_insurance", "get_child_medical_card",
+]
+
 // This household can start at either of two windows: residents and animals.
 pub const dog_owner = TestHousehold {
   origin: "abroad",

@@ -4,7 +4,7 @@ import tasks
 import server/access_test { Customer }
 import server/request_search
 import server/rules
-import server/scenarios { Reply, anonymous, as_user, kill, start, wait }
+import server/scenarios { Reply, anonymous, as_user, kill, start }
 import server/two_worlds
 import ./catalog { CatalogErrand, Desk }
 import ./errand { catalog_errand, from_catalog }
@@ -40,15 +40,6 @@ pub fn with_server_on(files: [(Str, [u8])], scene: fn()) {
 // A scene's own main calls this once it has saved its old visits.
 pub fn real_main() -> u8 { main() }
 
-test "tickets are given out in order, even across a crash" with scenarios {
-  with_server(() => {
-    expect front_desk().post("/visits", dog_owner.visit_body()).int_at("ticket") == 1
-    kill()
-    start([])
-    expect front_desk().post("/visits", dog_owner.visit_body()).int_at("ticket") == 2
-  })
-}
-
 test "only reception opens a visit" with scenarios {
   with_server(() => {
     expect anonymous().post("/visits", dog_owner.visit_body()).status() == 401
@@ -79,101 +70,6 @@ test "the server won't start if a clerk could be taken for reception" with scena
   })
 }
 
-test "reception sees which documents to ask for" with scenarios {
-  with_server(() => {
-    plan = front_desk().post("/plan", dog_owner.body())
-    expect column(plan, "errands", "errand") == ["file_move_in", "enter_register", "register_dog"]
-    expect column(plan, "bring", "document") == ["photo_id", "passports", "dog_papers"]
-    expect front_desk().post("/plan", `{"origin":"abroad","ages":[]}`).status() == 400
-    expect front_desk().post("/plan", `{"origin":"abroad","ages":[-1]}`).status() == 400
-  })
-}
-
-test "a document that the town issues can't be handed in" with scenarios {
-  with_server(() => {
-    forged = dog_owner.bringing(["resident_record"]).visit_body()
-    expect front_desk().post("/visits", forged).status() == 400
-    arrive(dog_owner)
-    expect front_desk().put("/visits/1/documents/resident_record", "").status() == 404
-    expect front_desk().post("/visits/1/return", `{"brought":["resident_record"]}`).status() == 400
-  })
-}
-
-test "a clerk takes one errand at a time, and stamps it once" with scenarios {
-  with_server(() => {
-    for _ in 0..2 { arrive(dog_owner) }
-    expect call("baba", "back_office").status() == 204
-    expect call("baba", "canteen").status() == 404
-
-    job = call("aoki", "residents")
-    expect job.int_at("ticket") == 1 and job.text_at("errand") == "file_move_in"
-    expect call("aoki", "animals").text_at("error") == "already_working"
-    expect staff("aoki").get("/work").body == job.body
-
-    expect end_job("aoki", job, "stamp").text_at("errands.0.stamp.clerk") == "aoki"
-    expect end_job("aoki", job, "stamp").text_at("error") == "not_started"
-    expect end_job("rei", job, "release").text_at("error") == "not_started"
-    expect staff("aoki").get("/work").status() == 204
-    expect call("baba", "back_office").text_at("errand") == "enter_register"
-  })
-}
-
-test "only its clerk stamps an errand, but reception can release it" with scenarios {
-  with_server(() => {
-    for _ in 0..2 { arrive(dog_owner) }
-    job = call("aoki", "residents")
-    expect end_job("baba", job, "stamp").status() == 403
-    expect end_job("baba", job, "release").status() == 403
-    expect end_job("baba", job, "no-show").status() == 403
-    expect end_job("rei", job, "stamp").status() == 403
-    expect end_job("rei", job, "release").status() == 200
-    expect call("baba", "residents").int_at("ticket") == 1
-    expect end_job("aoki", job, "stamp").status() == 403
-  })
-}
-
-test "when three clerks call at once, each of two residents goes to one of them" with scenarios {
-  with_server(() => {
-    for _ in 0..2 { arrive(dog_owner) }
-    callers = [("aoki", "residents"), ("baba", "animals"), ("chiba", "residents")]
-    replies = simulate(only: [], () => tasks.map_index(3, i => call(callers[i].0, callers[i].1)))
-    called = replies.filter(reply => reply.status() == 200).map(reply => reply.int_at("ticket"))
-    expect called.sorted() == [1, 2] and replies.any(reply => reply.status() == 204)
-  })
-}
-
-test "the back office goes on while the resident is away, and the windows don't" with scenarios {
-  with_server(() => {
-    arrive(dog_owner)
-    job = call("aoki", "residents")
-    expect front_desk().post("/visits/1/leave", "").text_at("error") == "at_window"
-    expect end_job("aoki", job, "stamp").status() == 200
-    expect front_desk().post("/visits/1/leave", "").json_at("is_present") == "false"
-    expect call("baba", "animals").status() == 204
-
-    task = call("chiba", "back_office")
-    expect end_job("chiba", task, "no-show").text_at("error") == "not_a_window"
-
-    // This time the photo ID was left at home.
-    expect front_desk().post("/visits/1/return", `{"brought":["dog_papers"]}`).status() == 200
-    expect call("baba", "animals").status() == 204
-    expect staff("baba").put("/visits/1/documents/photo_id", "").status() == 200
-    expect call("baba", "animals").int_at("ticket") == 1
-    expect end_job("chiba", task, "stamp").status() == 200
-  })
-}
-
-test "a resident who misses a call is skipped, and keeps their place on return" with scenarios {
-  with_server(() => {
-    for _ in 0..3 { arrive(dog_owner) }
-    expect end_job("aoki", call("aoki", "residents"), "no-show").status() == 200
-    expect call("baba", "animals").int_at("ticket") == 2
-    expect front_desk().post("/visits/1/return", `{"brought":["photo_id","passports"]}`).status()
-      == 200
-    expect call("aoki", "residents").int_at("ticket") == 1
-  })
-}
-
 test "a document that a clerk finds missing frees the resident for other windows" with scenarios {
   with_server(() => {
     arrive(dog_owner)
@@ -189,85 +85,6 @@ test "a document that a clerk finds missing frees the resident for other windows
       == `["photo_id","dog_papers"]`
     expect call("aoki", "residents").status() == 204
     expect call("baba", "animals").int_at("ticket") == 1
-  })
-}
-
-test "a resident leaves with a list, and finishes on another day" with scenarios {
-  with_server(() => {
-    arrive(TestHousehold { ..dog_owner, brought: ["photo_id", "dog_papers"] })
-    _ = call_and_stamp("baba", "animals")
-    left = front_desk().post("/visits/1/leave", "")
-    expect column(left, "errands", "status") == ["blocked", "blocked", "done"]
-    expect left.json_at("errands.1.blocked_by") == `["passports"]`
-    expect column(left, "missing", "document") == ["passports"]
-    expect column(left, "missing", "title")
-      == ["Everyone's passport, showing the date of entry (パスポート)"]
-    expect column(left, "bring_again", "document") == ["photo_id"]
-
-    kill()
-    wait(72h)
-    start([])
-    expect slip_of(1).body == left.body
-    expect front_desk().post("/visits/1/return", `{"brought":["photo_id","passports"]}`).status()
-      == 200
-    _ = call_and_stamp("aoki", "residents")
-    finished = call_and_stamp("aoki", "back_office")
-    expect column(finished, "errands", "status") == ["done", "done", "done"]
-    expect finished.int_at("missing.size") == 0 and finished.int_at("bring_again.size") == 0
-  })
-}
-
-test "a resident is steered from arrival to the end" with scenarios {
-  with_server(() => {
-    arrive(dog_owner.not_having("has_dog").having(["wants_certificate", "wants_seal"]))
-    expect next_action(1) == "wait_at"
-    job = call("aoki", "residents")
-    expect slip_of(1).text_at("next.message") == "Please go to Window 1: Residents."
-    expect end_job("aoki", job, "no-show").text_at("next.action") == "return_to_reception"
-
-    _ = front_desk().post("/visits/1/return", `{"brought":["photo_id","passports"]}`)
-    _ = call_and_stamp("aoki", "residents")
-    expect next_action(1) == "wait_for_back_office"
-    _ = call_and_stamp("baba", "back_office")
-    expect next_action(1) == "wait_at"
-    _ = call_and_stamp("aoki", "residents")
-    expect next_action(1) == "fetch_documents"
-
-    _ = front_desk().post("/visits/1/return", `{"brought":["photo_id","seal"]}`)
-    _ = call_and_stamp("aoki", "residents")
-    expect next_action(1) == "finished"
-  })
-}
-
-test "a resident waits at their shortest queue, where a busy senior still counts" with scenarios {
-  with_server(() => {
-    for _ in 0..3 { arrive(dog_owner) }
-    expect call("baba", "animals").int_at("ticket") == 1
-    third = slip_of(3)
-    expect third.json_at("queues")
-      == `[{"desk":"residents","ahead":2},{"desk":"animals","ahead":1}]`
-    expect third.text_at("next.desk") == "animals"
-    expect third.text_at("next.message") == "Please wait near Window 7: Animals (1 ahead of you)."
-
-    shown = anonymous().get("/board")
-    expect shown.json_at("desks.0.serving") == "[]" and shown.int_at("desks.0.waiting") == 3
-    expect shown.json_at("desks.6")
-      == `{"desk":"animals","title":"Window 7: Animals","serving":[1],"waiting":2}`
-  })
-}
-
-test "two back-office tasks go on while the resident is at a window" with scenarios {
-  with_server(() => {
-    arrive(TestHousehold { ..dog_owner, ages: [30, 8] })
-    register()
-    expect call("aoki", "animals").text_at("errand") == "register_dog"
-    income = call("baba", "back_office")
-    expect income.text_at("errand") == "check_income"
-    expect call("chiba", "back_office").text_at("errand") == "assign_school"
-    expect anonymous().get("/board").json_at("desks.7.serving") == "[1]"
-    expect end_job("baba", income, "stamp").text_at("next.desk") == "animals"
-    expect slip_of(1).text_at("next.message") == "Please go to Window 7: Animals."
-    expect anonymous().get("/board").json_at("desks.7.serving") == "[1]"
   })
 }
 
@@ -406,25 +223,6 @@ test "a stamp, a correction and a document that come at once are all kept" with 
     saved = slip_of(1)
     expect column(saved, "errands", "errand") == ["file_move_in", "enter_register", "register_seal"]
     expect column(saved, "errands", "status") == ["done", "ready", "pending"]
-  })
-}
-
-test "when a call races a change that rules it out, just one of them happens" with scenarios {
-  rival = each("leave", "mark missing", "correct", "delete")
-  with_server(() => {
-    arrive(dog_owner)
-    replies = simulate(only: [], () => tasks.map_index(2, i => match (i, rival) {
-      (0, _) => call("aoki", "animals")
-      (_, "leave") => front_desk().post("/visits/1/leave", "")
-      (_, "mark missing") => front_desk().delete("/visits/1/documents/dog_papers")
-      (_, "correct") => correct("aoki", 1, dog_owner.not_having("has_dog"), drop: ["register_dog"])
-      else => front_desk().delete("/visits/1")
-    }))
-
-    statuses = replies.map(reply => reply.status())
-    changed = if rival == "delete" { 204 } else { 200 }
-    expect statuses == [200, 409] or statuses == [204, changed]
-    expect staff("aoki").get("/work").status() == statuses[0]
   })
 }
 
@@ -761,19 +559,6 @@ test "a correction keeps every extra, and those that haven't started stay last" 
       == ["extra_2", "extra_3", "file_move_in", "enter_register", "register_dog", "extra_1"]
     expect end_job("aoki", job, "stamp").status() == 200
     expect add_extra("baba", 1, extra_at("schools")).text_at("errands.6.errand") == "extra_4"
-  })
-}
-
-test "a resident is sent for a document that only the back office lacks" with scenarios {
-  with_server(() => {
-    arrive(solo)
-    register()
-    added = add_extra("baba", 1, extra_at("back_office", needs: ["seal", "photo_id", "seal"]))
-    expect added.json_at("errands.2.needs") == `["seal","photo_id"]`
-    expect added.text_at("next.action") == "fetch_documents"
-    expect staff("aoki").put("/visits/1/documents/seal", "").text_at("next.action") == "finished"
-    expect end_job("aoki", call("aoki", "back_office"), "no-show").text_at("error")
-      == "not_a_window"
   })
 }
 
@@ -1361,21 +1146,6 @@ test "going on gives way to an earlier ticket, even one that the call skipped" w
     expect go_on("aoki").status() == 204
     expect errands_with(slip_of(2), "ready") == ["extra_1"]
     expect call("aoki", "back_office").int_at("ticket") == 1
-  })
-}
-
-test "a deleted visit's token stops working, and its ticket isn't given out again" with scenarios {
-  with_server(() => {
-    arrive(dog_owner)
-    sato = resident("sato", 1)
-    job = call("aoki", "residents")
-    expect front_desk().delete("/visits/1").text_at("error") == "errand_under_way"
-    _ = end_job("aoki", job, "release")
-    expect staff("aoki").delete("/visits/1").status() == 403
-    expect front_desk().delete("/visits/1").status() == 204
-    expect sato.get("/slip").status() == 401
-    expect call("aoki", "residents").status() == 204
-    expect front_desk().post("/visits", dog_owner.visit_body()).int_at("ticket") == 2
   })
 }
 

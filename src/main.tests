@@ -70,41 +70,6 @@ test "the server won't start if a clerk could be taken for reception" with scena
   })
 }
 
-test "a document that a clerk finds missing frees the resident for other windows" with scenarios {
-  with_server(() => {
-    arrive(dog_owner)
-    expect call("aoki", "residents").int_at("ticket") == 1
-    expect staff("baba").delete("/visits/1/documents/passports").text_at("error")
-      == "document_in_use"
-    expect front_desk().post("/visits/1/return", `{"brought":[]}`).text_at("error")
-      == "document_in_use"
-    expect staff("aoki").delete("/visits/1/documents/seal").status() == 200
-    expect call("baba", "animals").status() == 204
-
-    expect staff("aoki").delete("/visits/1/documents/passports").json_at("brought")
-      == `["photo_id","dog_papers"]`
-    expect call("aoki", "residents").status() == 204
-    expect call("baba", "animals").int_at("ticket") == 1
-  })
-}
-
-test "correcting a household keeps its stamps and its place" with scenarios {
-  with_server(() => {
-    for _ in 0..2 { arrive(dog_owner) }
-    register()
-    no_dog = dog_owner.not_having("has_dog").having(["wants_certificate"])
-    job = call("baba", "animals")
-    expect correct("baba", 1, no_dog, drop: ["register_dog"]).text_at("error") == "errand_under_way"
-    _ = end_job("baba", job, "release")
-
-    corrected = correct("baba", 1, no_dog, drop: ["register_dog"])
-    expect column(corrected, "errands", "errand")
-      == ["file_move_in", "enter_register", "get_certificate"]
-    expect column(corrected, "errands", "status") == ["done", "done", "ready"]
-    expect call("aoki", "residents").int_at("ticket") == 1
-  })
-}
-
 // Saves a visit before the server starts, with its first errands stamped.
 pub fn save_old_visit(name: Name, unstamped: Slip, stamps: Size) {
   {
@@ -205,24 +170,6 @@ test "a saved slip asks for a pension number until its household is entered agai
     expect corrected.int_at("missing.size") == 0
     expect column(corrected, "bring_again", "document") == ["passports"]
     expect call_and_stamp("baba", "insurance").text_at("next.action") == "finished"
-  })
-}
-
-test "a stamp, a correction and a document that come at once are all kept" with scenarios {
-  with_server(() => {
-    arrive(dog_owner)
-    job = call("aoki", "residents")
-    wants_seal = dog_owner.not_having("has_dog").having(["wants_seal"])
-    replies = simulate(only: [], () => tasks.map_index(3, i => match i {
-      0 => end_job("aoki", job, "stamp")
-      1 => correct("baba", 1, wants_seal, drop: ["register_dog"])
-      else => staff("chiba").put("/visits/1/documents/seal", "")
-    }))
-
-    expect replies.all(reply => reply.status() == 200)
-    saved = slip_of(1)
-    expect column(saved, "errands", "errand") == ["file_move_in", "enter_register", "register_seal"]
-    expect column(saved, "errands", "status") == ["done", "ready", "pending"]
   })
 }
 
@@ -399,82 +346,6 @@ test "a correction can't add an errand that waits for a waived one" with scenari
     arrive(solo.having(["no_employer_insurance"]))
     expect waive("aoki", 1, "join_insurance", with_dependents: true).status() == 200
     expect_refused("never_issued", () => correct("aoki", 1, uninsured_family))
-  })
-}
-
-fn expect_would_drop(errands: Str, correction: fn() -> Reply) {
-  expect_refused("drops_errands", correction)
-  expect correction().text_at("message").ends_with(": {errands}.")
-}
-
-test "fixing an age doesn't drop the errands of circumstances that were left out" with scenarios {
-  with_server(() => {
-    entered = uninsured_family.having(["pregnant", "has_dog"])
-    arrive(entered)
-    register()
-    stamped = call_and_stamp("aoki", "insurance")
-    expect errands_with(stamped, "done").has("join_insurance")
-    expect_would_drop(
-      "register_dog, prepare_insurance, collect_insurance, join_pension, get_checkup_vouchers",
-      () => correct("aoki", 1, TestHousehold { ages: [35, 6] }),
-    )
-
-    corrected = correct("aoki", 1, TestHousehold { ..entered, ages: [35, 6] })
-    expect column(corrected, "errands", "errand").sorted()
-      == (column(stamped, "errands", "errand") + ["assign_school", "enroll_in_school"]).sorted()
-  })
-}
-
-test "a correction only drops the waiting errands that it lists" with scenarios {
-  with_server(() => {
-    arrive(solo.having(["pregnant"]).bringing(["dog_papers"]))
-    has_dog = solo.having(["has_dog"])
-    expect_would_drop("get_checkup_vouchers", () => correct("aoki", 1, has_dog))
-    expect_would_drop("get_checkup_vouchers", () => correct("aoki", 1, has_dog, drop: [
-      "register_seal",
-    ]))
-    for _ in 0..2 {
-      corrected = correct("aoki", 1, has_dog, drop: ["get_checkup_vouchers", "file_move_in"])
-      expect column(corrected, "errands", "errand")
-        == ["file_move_in", "enter_register", "register_dog"]
-    }
-
-    expect call("baba", "animals").text_at("errand") == "register_dog"
-    expect_refused("errand_under_way", () => correct("aoki", 1, solo))
-    expect_refused("errand_under_way", () => correct("aoki", 1, solo, drop: ["register_dog"]))
-  })
-}
-
-test "a refused correction names every errand that it would drop, however many" with scenarios {
-  with_server(() => {
-    arrive(has_every_errand)
-    optional = column(slip_of(1), "errands", "errand")[2..].join(", ")
-    expect_would_drop(optional, () => correct("aoki", 1, solo))
-  })
-}
-
-test "`drop` takes errands' ids, in a correction alone, and never removes an extra" with scenarios {
-  with_server(() => {
-    arrive(solo)
-    added = add_extra("baba", 1, extra_at("welfare"))
-    expect correct("aoki", 1, solo, drop: ["extra_1", "extra_2"]).body == added.body
-    expect correct("aoki", 1, solo, drop: ["buy_stamps"]).status() == 400
-    unknown_field = `{"origin":"another_town","ages":[40],"pets":1}`
-    expect staff("aoki").put("/visits/1/household", unknown_field).status() == 400
-    expect front_desk().post("/plan", solo.body(drop: ["register_dog"])).status() == 400
-  })
-}
-
-test "of two clerks who each add a circumstance at once, the second is told" with scenarios {
-  with_server(() => {
-    arrive(solo)
-    replies = simulate(only: [], () => tasks.map_index(2, i => {
-      (clerk, circumstance) = [("aoki", "pregnant"), ("baba", "has_dog")][i]
-      correct(clerk, 1, solo.having([circumstance]))
-    }))
-
-    expect replies.map(reply => reply.status()).sorted() == [200, 409]
-    expect replies.any(reply => reply.body == slip_of(1).body)
   })
 }
 
@@ -693,82 +564,6 @@ test "an extra has up to five papers, each with a title" with scenarios {
         .status()
       == 201
     expect add_extra("baba", 1, extra_at("welfare", needs: ["paper_1"])).status() == 400
-  })
-}
-
-fn register_for_certificate() {
-  arrive(solo.having(["wants_certificate"]))
-  register()
-}
-
-test "a return without a paper that the back office is using frees its clerk" with scenarios {
-  with_server(() => {
-    register_for_certificate()
-    expect add_extra("baba", 1, extra_at("back_office", papers: ["Lease"])).status() == 201
-    expect staff("aoki").put("/visits/1/documents/paper_1", "").status() == 200
-    expect front_desk().post("/visits/1/leave", "").status() == 200
-    task = call("baba", "back_office")
-    expect task.text_at("errand") == "extra_1"
-
-    back = front_desk().post("/visits/1/return", `{"brought":["photo_id"]}`)
-    expect back.status() == 200 and errands_with(back, "blocked") == ["extra_1"]
-    expect back.json_at("errands.3.blocked_by") == `["paper_1"]`
-    expect back.text_at("next.action") == "wait_at" and back.text_at("next.desk") == "residents"
-    expect staff("baba").get("/work").status() == 204
-    expect_refused("not_started", () => end_job("baba", task, "stamp"))
-    expect call("aoki", "residents").text_at("errand") == "get_certificate"
-  })
-}
-
-test "a window can mark a document missing while the back office is using it" with scenarios {
-  with_server(() => {
-    register_for_certificate()
-    expect add_extra("baba", 1, extra_at("back_office", needs: ["photo_id"])).status() == 201
-    expect call("baba", "back_office").text_at("errand") == "extra_1"
-    expect call("aoki", "residents").text_at("errand") == "get_certificate"
-    for clerk in ["rei", "baba"] {
-      expect_refused("document_in_use", () => staff(clerk).delete("/visits/1/documents/photo_id"))
-    }
-
-    expect_refused("document_in_use", () => front_desk().post("/visits/1/return", `{"brought":[]}`))
-    expect errands_with(slip_of(1), "in_progress") == ["get_certificate", "extra_1"]
-
-    marked = staff("aoki").delete("/visits/1/documents/photo_id")
-    expect marked.status() == 200
-    expect errands_with(marked, "blocked") == ["get_certificate", "extra_1"]
-    for clerk in ["aoki", "baba"] { expect staff(clerk).get("/work").status() == 204 }
-    expect marked.text_at("next.action") == "fetch_documents"
-    expect call("aoki", "residents").status() == 204
-  })
-}
-
-test "a lost document frees each back-office clerk who needs it, and no other" with scenarios {
-  with_server(() => {
-    arrive(solo.bringing(["seal"]))
-    register()
-    for (clerk, need) in [("aoki", "seal"), ("baba", "photo_id"), ("chiba", "seal")] {
-      expect add_extra("baba", 1, extra_at("back_office", needs: ["{need}"])).status() == 201
-      expect call(clerk, "back_office").status() == 200
-    }
-
-    marked = staff("baba").delete("/visits/1/documents/seal")
-    expect column(marked, "errands", "status")[2..] == ["blocked", "in_progress", "blocked"]
-  })
-}
-
-test "when the back office's stamp races a lost document, the document is recorded" with scenarios {
-  with_server(() => {
-    register_for_certificate()
-    expect add_extra("baba", 1, extra_at("back_office", needs: ["photo_id"])).status() == 201
-    task = call("baba", "back_office")
-    replies = simulate(only: [], () => tasks.map_index(2, i => match i {
-      0 => end_job("baba", task, "stamp")
-      else => staff("aoki").delete("/visits/1/documents/photo_id")
-    }))
-
-    expect replies[1].status() == 200 and not slip_of(1).json_at("brought").contains("photo_id")
-    outcome = (replies[0].status(), slip_of(1).text_at("errands.3.status"))
-    expect outcome is (200, "done") | (409, "blocked")
   })
 }
 

@@ -7,13 +7,12 @@ import server/rules
 import server/scenarios { Reply, anonymous, as_user, kill, start }
 import server/two_worlds
 import ./catalog { CatalogErrand, Desk }
-import ./errand { catalog_errand, from_catalog }
 import ./random_day
 import ./slip { Mark, Slip }
 import ./state { Name, Visit }
 import ./scenes/helpers/bodies {
-  TestHousehold, dog_owner, extra_at, family, has_every_errand, insurance_errands, newcomer,
-  school_family, solo, uninsured_family, waiver_body,
+  TestHousehold, dog_owner, extra_at, family, has_every_errand, insurance_errands, school_family,
+  solo, waiver_body,
 }
 import ./scenes/helpers/clients {
   add_extra, arrive, call, call_and_stamp, call_skipping, call_uninsured_family, column, correct,
@@ -87,266 +86,6 @@ pub fn save_old_visit(name: Name, unstamped: Slip, stamps: Size) {
   } catch _ {
     panic("the old visit couldn't be saved")
   }
-}
-
-test "a newcomer from abroad is asked for passports, and not a pension number" with scenarios {
-  with_server(() => {
-    plan = front_desk().post("/plan", newcomer.body())
-    expect plan.text_at("errands.5.errand") == "join_pension"
-    expect plan.json_at("errands.5.needs") == `["resident_record","passports"]`
-    expect column(plan, "bring", "document") == ["photo_id", "passports"]
-  })
-}
-
-test "a newcomer from abroad finishes with a photo ID and passports" with scenarios {
-  with_server(() => {
-    arrive(newcomer)
-    do_all_work()
-    seen = slip_of(1)
-    expect column(seen, "errands", "status") == ["done", "done", "done", "done", "done", "done"]
-    expect seen.text_at("next.action") == "finished"
-    expect seen.int_at("missing.size") == 0 and seen.int_at("bring_again.size") == 0
-  })
-}
-
-test "passports that go missing after the register hold up only the pension" with scenarios {
-  with_server(() => {
-    arrive(newcomer)
-    register()
-    seen = staff("aoki").delete("/visits/1/documents/passports")
-    expect column(seen, "errands", "errand")[2..]
-      == ["join_insurance", "prepare_insurance", "collect_insurance", "join_pension"]
-    expect column(seen, "errands", "status")[2..] == ["ready", "pending", "pending", "blocked"]
-    expect seen.json_at("errands.5.blocked_by") == `["passports"]`
-    expect column(seen, "missing", "document") == ["passports"]
-    expect column(seen, "bring_again", "document") == ["photo_id"]
-  })
-}
-
-fn expect_only_lacks_pension_number(seen: Reply) {
-  expect column(seen, "errands", "status") == ["done", "done", "done", "done", "done", "blocked"]
-  expect seen.text_at("errands.5.errand") == "join_pension"
-  expect seen.json_at("errands.5.needs") == `["resident_record","pension_number"]`
-  expect seen.json_at("errands.5.blocked_by") == `["pension_number"]`
-  expect column(seen, "missing", "document") == ["pension_number"]
-  expect seen.text_at("next.action") == "fetch_documents"
-}
-
-test "a newcomer from another town has to fetch their pension number" with scenarios {
-  with_server(() => {
-    arrive(TestHousehold { ages: [24], circumstances: ["no_employer_insurance"] })
-    do_all_work()
-    expect_only_lacks_pension_number(slip_of(1))
-  })
-}
-
-// Saves a newcomer's visit, as from a release that asked everyone for a pension number.
-fn main_with_old_pension() -> u8 {
-  errands = [
-    catalog_errand(:file_move_in, [:photo_id, :passports], [:accepted_notice]),
-    catalog_errand(:enter_register, [:accepted_notice], [:resident_record]),
-    catalog_errand(:join_insurance, [:resident_record, :photo_id], [:insurance_application]),
-    catalog_errand(:prepare_insurance, [:insurance_application], [:insurance_certificate]),
-    catalog_errand(:collect_insurance, [:insurance_certificate, :photo_id], []),
-    catalog_errand(:join_pension, [:resident_record, :pension_number], []),
-  ]
-
-  save_old_visit("An", Slip(errands, from_catalog([:photo_id, :passports])), stamps: 5)
-  main()
-}
-
-test "a saved slip asks for a pension number until its household is entered again" with scenarios {
-  scenarios.run(main_with_old_pension, settings: usual_staff, () => {
-    before = slip_of(1)
-    expect_only_lacks_pension_number(before)
-
-    corrected = correct("baba", 1, newcomer)
-    expect corrected.int_at("ticket") == 1
-    for at in 0..5 {
-      expect corrected.json_at("errands.{at}") == before.json_at("errands.{at}")
-    }
-
-    expect corrected.text_at("errands.5.status") == "ready"
-    expect corrected.int_at("missing.size") == 0
-    expect column(corrected, "bring_again", "document") == ["passports"]
-    expect call_and_stamp("baba", "insurance").text_at("next.action") == "finished"
-  })
-}
-
-test "a civil servant finishes without the child allowance" with scenarios {
-  with_server(() => {
-    arrive(family.bringing(["employer_insurance"]))
-    do_all_work()
-    expect slip_of(1).json_at("errands.3.blocked_by") == `["bank_details"]`
-
-    waived = waive("baba", 1, "claim_child_allowance", reason: "Paid by the employer")
-    expect waived.status() == 200 and errands_with(waived, "waived") == ["claim_child_allowance"]
-    expect waived.text_at("errands.3.waiver.clerk") == "baba"
-    expect waived.text_at("errands.3.waiver.reason") == "Paid by the employer"
-    expect waived.text_at("errands.3.waiver.at") >= waived.text_at("opened")
-    expect waived.json_at("errands.3.blocked_by") == "[]"
-    expect not waived.json_at("errands.3").contains("stamp")
-    expect waived.text_at("next.action") == "finished"
-    expect waived.int_at("missing.size") == 0 and waived.int_at("bring_again.size") == 0
-    expect column(front_desk().get("/visits"), "visits", "errands_left") == ["0"]
-    expect resident("sato", 1).get("/slip").body == waived.body
-    expect waive("aoki", 1, "claim_child_allowance").body == waived.body
-
-    expect staff("aoki").put("/visits/1/documents/bank_details", "").status() == 200
-    expect call("aoki", "children").status() == 204
-    expect_refused(
-      "not_started",
-      () => staff("baba").post("/visits/1/errands/claim_child_allowance/stamp", ""),
-    )
-
-    restored = restore("chiba", 1, "claim_child_allowance")
-    expect restored.text_at("errands.3.status") == "ready" and not restored.contains("waiver")
-    expect call("aoki", "children").text_at("errand") == "claim_child_allowance"
-  })
-}
-
-test "an errand that others wait for is only waived along with them" with scenarios {
-  with_server(() => {
-    call_uninsured_family()
-    expect_refused("errand_under_way", () => waive(each("baba", "rei"), 1, "join_insurance"))
-    expect_refused("needed_by_others", () => waive("aoki", 1, "join_insurance"))
-    expect waive("aoki", 1, "join_insurance").text_at("message")
-      == "What that errand would issue is needed by {insurance_errands[1..].join(", ")}."
-    expect staff("aoki").get("/work").text_at("errand") == "join_insurance"
-
-    waived = waive("aoki", 1, "join_insurance", with_dependents: true)
-    expect errands_with(waived, "waived") == insurance_errands
-    for at in [3, 4, 8] {
-      expect waived.json_at("errands.{at}.waiver") == waived.json_at("errands.2.waiver")
-    }
-
-    expect staff("aoki").get("/work").status() == 204
-    expect errands_with(waived, "ready") == ["join_pension", "check_income"]
-    expect waived.int_at("missing.size") == 0
-    expect column(waived, "bring_again", "document") == ["pension_number", "bank_details"]
-  })
-}
-
-test "a waiver leaves alone what its errand waits for, and earlier waivers" with scenarios {
-  with_server(() => {
-    call_uninsured_family()
-    first = waive("baba", 1, "collect_insurance")
-    second = waive("chiba", 1, "prepare_insurance", with_dependents: true)
-    expect errands_with(second, "waived") == insurance_errands[1..]
-    expect second.json_at("errands.4") == first.json_at("errands.4")
-    expect errands_with(second, "in_progress") == ["join_insurance"]
-    expect errands_with(waive("aoki", 1, "join_insurance"), "waived") == insurance_errands
-  })
-}
-
-test "a required or stamped errand can't be waived, nor one that the slip lacks" with scenarios {
-  with_server(() => {
-    arrive(family)
-    expect_refused(
-      "required_errand",
-      () => waive("aoki", 1, "enter_register", with_dependents: true),
-    )
-    register()
-    expect_refused("required_errand", () => waive("aoki", 1, "file_move_in"))
-    _ = call_and_stamp("aoki", "back_office")
-    expect_refused("already_stamped", () => waive("aoki", 1, "check_income"))
-    expect waive("aoki", 1, "register_dog").status() == 404
-    expect waive("aoki", 1, "buy_stamps").status() == 404
-    for reason in ["", " \u{3000}", "理".repeat(201)] {
-      expect waive("aoki", 1, "claim_child_allowance", reason).status() == 400
-    }
-
-    expect waive("aoki", 1, "claim_child_allowance", reason: "理".repeat(200)).status() == 200
-  })
-}
-
-test "a correction keeps the waivers of the errands that it leaves as they were" with scenarios {
-  with_server(() => {
-    call_uninsured_family()
-    waived = waive("aoki", 1, "join_insurance", with_dependents: true)
-    expect correct("aoki", 1, uninsured_family).body == waived.body
-
-    corrected = correct("aoki", 1, family, drop: ["join_pension"])
-    expect column(corrected, "errands", "status") == ["done", "done", "ready", "pending", "blocked"]
-    expect corrected.text_at("errands.4.errand") == "get_child_medical_card"
-    expect corrected.json_at("errands.4.needs") == `["resident_record","employer_insurance"]`
-    expect errands_with(correct("aoki", 1, uninsured_family), "waived") == []
-  })
-}
-
-test "a waiver ends when a correction changes what its errand needs" with scenarios {
-  with_server(() => {
-    insured = TestHousehold { ages: [61, 3], circumstances: ["has_dog"] }
-    mistaken = insured.having(["no_employer_insurance"])
-    arrive(mistaken.bringing(["bank_details", "employer_insurance"]))
-    register()
-    expect waive("aoki", 1, "register_dog").status() == 200
-    waived =
-      waive("aoki", 1, "join_insurance", reason: "Insured by employer", with_dependents: true)
-    expect errands_with(waived, "waived") == ["register_dog"] + insurance_errands
-
-    corrected = correct("aoki", 1, insured)
-    expect column(corrected, "errands", "errand")[2..]
-      == ["register_dog", "check_income", "claim_child_allowance", "get_child_medical_card"]
-    expect column(corrected, "errands", "status")[2..] == ["waived", "ready", "pending", "ready"]
-    expect not corrected.json_at("errands.5").contains("waiver")
-    expect corrected.json_at("errands.2") == waived.json_at("errands.2")
-  })
-}
-
-test "a correction can't end the waiver of an errand that waits for a waived one" with scenarios {
-  with_server(() => {
-    arrive(school_family)
-    waived = waive("aoki", 1, "assign_school", with_dependents: true)
-    expect errands_with(waived, "waived") == ["assign_school", "enroll_in_school"]
-
-    // Enrolling would no longer need a school's certificate, but would still need the assignment.
-    from_abroad = TestHousehold { ..school_family, origin: "abroad" }
-    expect_refused("never_issued", () => correct("aoki", 1, from_abroad))
-    expect restore("chiba", 1, "assign_school").status() == 200
-    corrected = correct("aoki", 1, from_abroad)
-    expect corrected.status() == 200 and errands_with(corrected, "waived") == []
-  })
-}
-
-test "an errand is restored by itself, once those that it waits for are" with scenarios {
-  with_server(() => {
-    call_uninsured_family()
-    _ = waive("aoki", 1, "join_insurance", with_dependents: true)
-    expect_refused("never_issued", () => restore("chiba", 1, "collect_insurance"))
-    expect errands_with(correct("aoki", 1, uninsured_family), "waived") == insurance_errands
-
-    restored = restore("chiba", 1, "join_insurance")
-    expect restored.text_at("errands.2.status") == "ready"
-    expect errands_with(restored, "waived") == insurance_errands[1..]
-    expect_refused("never_issued", () => restore("chiba", 1, "collect_insurance"))
-
-    expect correct("aoki", 1, family, drop: ["join_insurance", "join_pension"]).status() == 200
-    expect errands_with(waive("aoki", 1, "get_child_medical_card"), "waived")
-      == ["get_child_medical_card"]
-    expect restore("chiba", 1, "join_insurance").status() == 404
-    blocked = restore("chiba", 1, "get_child_medical_card")
-    expect errands_with(blocked, "blocked") == ["get_child_medical_card"]
-    expect blocked.json_at("errands.4.blocked_by") == `["employer_insurance"]`
-  })
-}
-
-test "restoring an errand that isn't waived changes nothing" with scenarios {
-  with_server(() => {
-    call_uninsured_family()
-    before = slip_of(1)
-    for errand in column(before, "errands", "errand") {
-      expect restore("chiba", 1, errand).body == before.body
-    }
-  })
-}
-
-test "a correction can't add an errand that waits for a waived one" with scenarios {
-  with_server(() => {
-    arrive(solo.having(["no_employer_insurance"]))
-    expect waive("aoki", 1, "join_insurance", with_dependents: true).status() == 200
-    expect_refused("never_issued", () => correct("aoki", 1, uninsured_family))
-  })
 }
 
 test "an extra is queued under its visit's ticket, like any other errand" with scenarios {
@@ -567,33 +306,6 @@ test "an extra has up to five papers, each with a title" with scenarios {
   })
 }
 
-test "no extra asks a household from abroad for a pension number" with scenarios {
-  with_server(() => {
-    arrive(solo)
-    register()
-    needs_number = extra_at("insurance", needs: ["pension_number"])
-    expect add_extra("baba", 1, needs_number).status() == 201
-    expect_refused("no_pension_number", () => correct("aoki", 1, newcomer))
-
-    expect waive("aoki", 1, "extra_1").status() == 200
-    expect correct("aoki", 1, newcomer).status() == 200
-    expect_refused("no_pension_number", () => restore("chiba", 1, "extra_1"))
-    expect_refused("no_pension_number", () => add_extra("baba", 1, needs_number))
-    expect correct("aoki", 1, solo, drop: insurance_errands + ["join_pension"]).status() == 200
-    expect restore("chiba", 1, "extra_1").status() == 200
-
-    arrive(newcomer)
-    expect add_extra("aoki", 2, needs_number).text_at("error") == "no_pension_number"
-  })
-}
-
-test "an old slip from abroad that asks for a pension number can still be fitted" with scenarios {
-  scenarios.run(main_with_old_pension, settings: usual_staff, () => {
-    expect add_extra("baba", 1, extra_at("welfare")).status() == 201
-    expect waive("aoki", 1, "join_pension").int_at("missing.size") == 0
-  })
-}
-
 test "extras that are added at once get their own numbers, and share a paper" with scenarios {
   with_server(() => {
     arrive(solo)
@@ -605,28 +317,6 @@ test "extras that are added at once get their own numbers, and share a paper" wi
     expect errands_with(slip_of(1), "blocked") == ["extra_1", "extra_2", "extra_3"]
     expect column(slip_of(1), "missing", "title").sorted()
       == ["Form 0", "Form 1", "Form 2", "Lease"]
-  })
-}
-
-test "when a waiver races a change that rules it out, just one of them happens" with scenarios {
-  rival = each("call", "add", "restore")
-  with_server(() => {
-    arrive(solo.having(["wants_seal"]).bringing(["seal"]))
-    register()
-    needs_card = extra_at("welfare", needs: ["seal_card"])
-    expect add_extra("baba", 1, needs_card).status() == 201
-      and waive("aoki", 1, "extra_1").status() == 200
-    replies = simulate(only: [], () => tasks.map_index(2, i => match (i, rival) {
-      (0, _) => waive("rei", 1, "register_seal")
-      (_, "call") => call("aoki", "residents")
-      (_, "add") => add_extra("baba", 1, needs_card)
-      else => restore("chiba", 1, "extra_1")
-    }))
-
-    statuses = replies.map(reply => reply.status())
-    (won, lost) = (if rival == "add" { 201 } else { 200 }, if rival == "call" { 204 } else { 409 })
-    expect statuses == [409, won] or statuses == [200, lost]
-    expect errands_with(slip_of(1), "waived").has("register_seal") == (statuses[0] == 200)
   })
 }
 

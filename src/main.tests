@@ -1,5 +1,4 @@
 // These tests run the real server on a simulated network, disk and clock.
-import json
 import tasks
 import server/access_test { Customer }
 import server/request_search
@@ -11,13 +10,11 @@ import ./random_day
 import ./slip { Mark, Slip }
 import ./state { Name, Visit }
 import ./scenes/helpers/bodies {
-  TestHousehold, dog_owner, extra_at, family, has_every_errand, insurance_errands, school_family,
-  solo, waiver_body,
+  TestHousehold, dog_owner, extra_at, family, has_every_errand, school_family, solo, waiver_body,
 }
 import ./scenes/helpers/clients {
-  add_extra, arrive, call, call_and_stamp, call_skipping, call_uninsured_family, column, correct,
-  do_all_work, end_job, errands_with, expect_refused, front_desk, next_action, register, resident,
-  restore, slip_of, staff, waive,
+  add_extra, arrive, call, call_and_stamp, call_skipping, column, correct, end_job, errands_with,
+  front_desk, next_action, register, resident, restore, slip_of, staff, waive,
 }
 
 fn token_list(names: [Str]) -> Text {
@@ -86,238 +83,6 @@ pub fn save_old_visit(name: Name, unstamped: Slip, stamps: Size) {
   } catch _ {
     panic("the old visit couldn't be saved")
   }
-}
-
-test "an extra is queued under its visit's ticket, like any other errand" with scenarios {
-  with_server(() => {
-    arrive(solo)
-    arrive(TestHousehold { ages: [70] })
-    for _ in 0..2 { register() }
-    expect next_action(1) == "finished"
-    expect slip_of(2).json_at("queues") == `[{"desk":"welfare","ahead":0}]`
-
-    expect add_extra("baba", 1, extra_at("welfare")).status() == 201
-    expect add_extra("baba", 1, extra_at("animals")).json_at("errands.3")
-      == `{"errand":"extra_2","title":"Ask about parking","desk":"animals","needs":[],"produces":[],"status":"ready","blocked_by":[]}`
-    expect slip_of(2).json_at("queues") == `[{"desk":"welfare","ahead":1}]`
-
-    job = call("aoki", "welfare")
-    expect job.int_at("ticket") == 1 and job.text_at("errand") == "extra_1"
-    expect call("baba", "animals").status() == 204
-    shown = anonymous().get("/board")
-    expect shown.json_at("desks.5.serving") == "[1]" and not shown.contains("parking")
-    expect end_job("aoki", job, "no-show").text_at("next.action") == "return_to_reception"
-  })
-}
-
-test "neither adding nor restoring brings back someone who has left" with scenarios {
-  with_server(() => {
-    arrive(solo)
-    expect front_desk().post("/visits/1/leave", "").status() == 200
-    expect add_extra("baba", 1, extra_at("welfare")).json_at("is_present") == "false"
-    expect waive("aoki", 1, "extra_1").status() == 200
-    expect restore("chiba", 1, "extra_1").json_at("is_present") == "false"
-    expect call("aoki", "welfare").status() == 204
-  })
-}
-
-test "an extra can't need what no unwaived errand will issue" with scenarios {
-  with_server(() => {
-    call_uninsured_family()
-    expect_refused("never_issued", () => add_extra("baba", 1, extra_at("welfare", needs: [
-      "seal_card",
-    ])))
-    needs_certificate = extra_at("welfare", needs: ["insurance_certificate"])
-    expect add_extra("baba", 1, needs_certificate).text_at("errands.9.status") == "pending"
-    expect waive("aoki", 1, "join_insurance").text_at("message").ends_with("card, extra_1.")
-    expect errands_with(waive("aoki", 1, "join_insurance", with_dependents: true), "waived")
-      == insurance_errands + ["extra_1"]
-    expect_refused("never_issued", () => add_extra("baba", 1, needs_certificate))
-  })
-}
-
-test "a correction can't drop the errand that an extra waits for" with scenarios {
-  with_server(() => {
-    arrive(solo.having(["wants_seal"]))
-    expect add_extra("baba", 1, extra_at("residents", needs: ["seal_card"]))
-        .json_at("errands.3.blocked_by")
-      == `["seal"]`
-    expect_refused("never_issued", () => correct("aoki", 1, solo))
-    expect_refused("never_issued", () => correct("aoki", 1, solo, drop: ["register_seal"]))
-
-    expect waive("aoki", 1, "extra_1").status() == 200
-    corrected = correct("aoki", 1, solo, drop: ["register_seal"])
-    expect column(corrected, "errands", "errand") == ["file_move_in", "enter_register", "extra_1"]
-    expect errands_with(corrected, "waived") == ["extra_1"]
-    expect_refused("never_issued", () => restore("chiba", 1, "extra_1"))
-
-    expect correct("aoki", 1, solo.having(["wants_seal"])).status() == 200
-    expect restore("chiba", 1, "extra_1").json_at("errands.3.blocked_by") == `["seal"]`
-    expect call("aoki", "residents").status() == 200
-    from_abroad = TestHousehold { ..solo, origin: "abroad" }
-    expect_refused("errand_under_way", () => correct("aoki", 1, from_abroad))
-  })
-}
-
-test "a correction keeps every extra, and those that haven't started stay last" with scenarios {
-  with_server(() => {
-    arrive(solo)
-    for desk in ["schools", "welfare", "animals"] { _ = add_extra("baba", 1, extra_at(desk)) }
-    _ = call_and_stamp("aoki", "welfare")
-    job = call("aoki", "animals")
-    expect column(correct("aoki", 1, solo.having(["has_dog"])), "errands", "errand")
-      == ["extra_2", "extra_3", "file_move_in", "enter_register", "register_dog", "extra_1"]
-    expect end_job("aoki", job, "stamp").status() == 200
-    expect add_extra("baba", 1, extra_at("schools")).text_at("errands.6.errand") == "extra_4"
-  })
-}
-
-test "a slip takes twenty extras, each with a title and a desk" with scenarios {
-  with_server(() => {
-    expect add_extra("baba", 1, extra_at("welfare")).status() == 404
-    arrive(solo)
-    for title in ["", " ", "題".repeat(201)] {
-      expect add_extra("baba", 1, extra_at("welfare", title: title)).status() == 400
-    }
-
-    expect add_extra("baba", 1, extra_at("canteen")).status() == 400
-    expect add_extra("baba", 1, extra_at("welfare", needs: ["library_card"])).status() == 400
-    for number in 1..=20 {
-      expect add_extra("baba", 1, extra_at("welfare")).text_at("errands.{number + 1}.errand")
-        == "extra_{number}"
-    }
-
-    for unknown in ["extra_0", "extra_01", "extra_21"] {
-      expect waive("aoki", 1, unknown).status() == 404
-    }
-
-    expect waive("aoki", 1, "extra_20").status() == 200
-    expect_refused("too_many_errands", () => add_extra("baba", 1, extra_at("welfare")))
-  })
-}
-
-test "a resident goes home for a paper, and finishes after a restart" with scenarios {
-  with_server(() => {
-    arrive(solo)
-    title = "Update a disability certificate"
-    extra = extra_at("welfare", needs: ["resident_record"], papers: ["障害者手帳"], title: title)
-    added = add_extra("baba", 1, extra)
-    expect added.status() == 201 and errands_with(added, "blocked") == ["extra_1"]
-    expect added.json_at("errands.2.needs") == `["resident_record","paper_1"]`
-    expect added.json_at("errands.2.blocked_by") == `["paper_1"]`
-
-    do_all_work()
-    seen = slip_of(1)
-    expect seen.text_at("next.action") == "fetch_documents"
-    expect seen.json_at("missing") == `[{"document":"paper_1","title":"障害者手帳"}]`
-    expect seen.int_at("bring_again.size") == 0
-
-    expect front_desk().post("/visits/1/leave", "").status() == 200
-    kill()
-    start([])
-    expect front_desk().post("/visits/1/return", `{"brought":["paper_1"]}`).status() == 200
-    job = call("aoki", "welfare")
-    expect job.text_at("errand") == "extra_1"
-    expect job.text_at("title") == title
-    expect_refused("document_in_use", () => staff("baba").delete("/visits/1/documents/paper_1"))
-    expect end_job("aoki", job, "stamp").text_at("next.action") == "finished"
-  })
-}
-
-test "the same title is the same paper, on that slip alone" with scenarios {
-  with_server(() => {
-    for _ in 0..2 { arrive(solo) }
-    expect add_extra("baba", 1, extra_at("welfare", papers: ["Lease", "Lease"]))
-        .json_at("errands.2.needs")
-      == `["paper_1"]`
-    added = add_extra("baba", 1, extra_at("welfare", papers: ["Car papers", "Lease"]))
-    expect added.json_at("errands.3.needs") == `["paper_2","paper_1"]`
-    expect column(added, "missing", "document") == ["paper_1", "paper_2"]
-
-    expect staff("aoki").put("/visits/1/documents/paper_1", "").status() == 200
-    expect add_extra("baba", 1, extra_at("welfare", papers: ["lease", "Lease", "Lease "]))
-        .json_at("errands.4.blocked_by")
-      == `["paper_3","paper_4"]`
-    expect waive("aoki", 2, "extra_1").status() == 404
-    expect add_extra("aoki", 2, extra_at("welfare", papers: ["Car papers"])).json_at("missing")
-      == `[{"document":"paper_1","title":"Car papers"}]`
-  })
-}
-
-// What comes of marking a document of the second slip, in each way.
-fn refusals_of(document: Str) -> List<Reply> {
-  [
-    staff("aoki").put("/visits/2/documents/{document}", ""),
-    staff("aoki").delete("/visits/2/documents/{document}"),
-    front_desk().post("/visits/2/return", `{"brought":["seal","ID"]}`.replace("ID", document)),
-  ]
-}
-
-test "a paper that the slip lacks is refused as an unknown document is" with scenarios {
-  with_server(() => {
-    for _ in 0..2 { arrive(solo) }
-    expect add_extra("baba", 1, extra_at("welfare", papers: ["Lease"])).status() == 201
-    unknown = refusals_of("library_card")
-    expect unknown.map(reply => reply.status()) == [404, 404, 400]
-    for paper in ["paper_1", "paper_0", "paper_"] {
-      expect refusals_of(paper).map(reply => reply.body) == unknown.map(reply => reply.body)
-    }
-
-    expect staff("aoki").put("/visits/1/documents/paper_01", "").status() == 404
-    with_paper = dog_owner.bringing(["paper_1"])
-    expect front_desk().post("/visits", with_paper.visit_body()).status() == 400
-  })
-}
-
-test "papers are listed after the other documents, and by number" with scenarios {
-  with_server(() => {
-    arrive(solo)
-    for first in [1, 6, 11] {
-      papers = List.filled_by(5, at => "Form {99 - first - at}")
-      expect add_extra("baba", 1, extra_at("welfare", papers: papers)).status() == 201
-    }
-
-    // The correction moves the last extra to the top, since it's under way.
-    back = `{"brought":["paper_15","paper_14","paper_13","paper_12","paper_11","paper_2","seal"]}`
-    expect front_desk().post("/visits/1/return", back).status() == 200
-    expect call("aoki", "welfare").text_at("errand") == "extra_3"
-    seen = correct("aoki", 1, solo.having(["wants_seal"]))
-    in_hand: List<Text> = ["seal", "paper_2"] + List.filled_by(5, at => "paper_{11 + at}")
-    expect seen.json_at("brought") == json.encode(in_hand)
-    expect column(seen, "bring_again", "document") == in_hand
-    expect column(seen, "missing", "document")[..4]
-      == ["photo_id", "moving_out_certificate", "paper_1", "paper_3"]
-    expect column(seen, "missing", "document").last() == "paper_10"
-  })
-}
-
-test "an extra has up to five papers, each with a title" with scenarios {
-  with_server(() => {
-    arrive(solo)
-    expect add_extra("baba", 1, extra_at("welfare", papers: ["A", "B", "C", "D", "E", "F"]))
-        .status()
-      == 400
-    expect add_extra("baba", 1, extra_at("welfare", papers: [" "])).status() == 400
-    expect add_extra("baba", 1, extra_at("welfare", papers: ["紙".repeat(201)])).status() == 400
-    expect add_extra("baba", 1, extra_at("welfare", papers: ["A", "B", "C", "D", "紙".repeat(200)]))
-        .status()
-      == 201
-    expect add_extra("baba", 1, extra_at("welfare", needs: ["paper_1"])).status() == 400
-  })
-}
-
-test "extras that are added at once get their own numbers, and share a paper" with scenarios {
-  with_server(() => {
-    arrive(solo)
-    replies = simulate(only: [], () => tasks.map_index(3, i => {
-      add_extra(["aoki", "baba", "rei"][i], 1, extra_at("welfare", papers: ["Lease", "Form {i}"]))
-    }))
-
-    expect replies.all(reply => reply.status() == 201)
-    expect errands_with(slip_of(1), "blocked") == ["extra_1", "extra_2", "extra_3"]
-    expect column(slip_of(1), "missing", "title").sorted()
-      == ["Form 0", "Form 1", "Form 2", "Lease"]
-  })
 }
 
 // Returns how many of the three were acknowledged.

@@ -2,7 +2,7 @@
 // scenes/, by topic.
 import server/rules
 import server/scenarios
-import ./slip { Mark, Slip }
+import ./slip { Slip, start_and_stamp }
 import ./state { Name, Visit }
 
 fn token_list(names: [Str]) -> Text {
@@ -21,6 +21,21 @@ pub fn with_server_on(files: [(Str, [u8])], scene: fn()) {
   scenarios.run(main, settings: usual_staff, files: files, scene)
 }
 
+// Saves a visit before the server starts, with its first errands stamped.
+pub fn save_old_visit(name: Name, unstamped: Slip, stamps: Size) {
+  {
+    with saved_state.Store = database.open() {
+      database.change(rules.no_caller(), (state, tx) => {
+        var slip = copy unstamped
+        for at in 0..stamps { start_and_stamp(edit slip, at, "aoki") }
+        _ = state.add_visit(Visit { name, opened: tx.now, slip })
+      })
+    }
+  } catch _ {
+    panic("the old visit couldn't be saved")
+  }
+}
+
 // A scene's own main calls this once it has saved its old visits.
 pub fn real_main() -> u8 { main() }
 
@@ -36,23 +51,4 @@ test "the server won't start if a clerk could be taken for reception" with scena
     expect ended.exit_code == 2 and ended.stderr.contains("is also in RECEPTION_TOKENS")
     expect not ended.stderr.contains("0123456789abcdef")
   })
-}
-
-// Saves a visit before the server starts, with its first errands stamped.
-pub fn save_old_visit(name: Name, unstamped: Slip, stamps: Size) {
-  {
-    with saved_state.Store = database.open() {
-      database.change(rules.no_caller(), (state, tx) => {
-        var slip = copy unstamped
-        for at in 0..stamps {
-          slip.start(at, Mark { clerk: "aoki", at: tx.now })
-          slip.stamp(at, Mark { clerk: "aoki", at: tx.now })
-        }
-
-        _ = state.add_visit(Visit { name, opened: tx.now, slip })
-      })
-    }
-  } catch _ {
-    panic("the old visit couldn't be saved")
-  }
 }

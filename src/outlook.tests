@@ -2,12 +2,10 @@
 import ./catalog { OwnCatalogDocument }
 import ./errand { ErrandId, OwnDocument, from_catalog, own_catalog_documents }
 import ./household { Circumstance, Household }
-import ./slip { Mark }
+import ./slip { mark_by, start_and_stamp }
 
 const own_documents: List<OwnDocument> =
   own_catalog_documents.filter_map(document => OwnDocument.of(document))
-
-const mark = Mark { clerk: "aoki", at: Moment.epoch() }
 
 fn all_but(forgotten: [OwnDocument]) -> List<OwnDocument> {
   own_documents.filter(own => not forgotten.has(own))
@@ -15,8 +13,7 @@ fn all_but(forgotten: [OwnDocument]) -> List<OwnDocument> {
 
 fn after_all_possible_work(take slip: Slip) -> Slip {
   while slip.lines.find_last_where(line => slip.can_start(line)) is some(at) {
-    slip.start(at, mark)
-    slip.stamp(at, mark)
+    start_and_stamp(edit slip, at, "aoki")
   }
 
   slip
@@ -89,8 +86,7 @@ fn expect_true_forecasts_after(
       startable = slip.lines.filter(line => slip.can_start(line))
       if startable.is_empty() { break }
       at = slip.lines.find(startable[pick % startable.size]) else panic("it's on the slip")
-      slip.start(at, mark)
-      slip.stamp(at, mark)
+      start_and_stamp(edit slip, at, "aoki")
     }
 
     every_errand = slip.lines.map(line => ErrandId(line.errand.kind.id()))
@@ -148,9 +144,9 @@ test "a missing document blocks the errands downstream of it, and no others" {
 test "a document that goes missing after it was used blocks nothing downstream" {
   household = Household { origin: :abroad, ages: [30], circumstances: [:has_dog] }
   var slip = Slip(household.errands(), from_catalog([:photo_id, :passports, :dog_papers]))
-  slip.start(0, mark)
+  slip.start(0, mark_by("aoki"))
   expect [0, 1, 2].map(at => status(slip, at)) == [:in_progress, :pending, :ready]
-  slip.stamp(0, mark)
+  slip.stamp(0, mark_by("aoki"))
   expect slip.set_brought([:catalog(:dog_papers)])
   expect [0, 1, 2].map(at => status(slip, at)) == [:done, :ready, :blocked]
   expect blockers(slip, 1) == []

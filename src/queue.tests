@@ -1,9 +1,7 @@
 import ./catalog { OwnCatalogDocument }
 import ./errand { from_catalog }
 import ./household { Household }
-import ./slip { Slip }
-
-fn by(clerk: Str) -> Mark { Mark { clerk, at: Moment.epoch() } }
+import ./slip { Slip, mark_by }
 
 fn add_dog_owner(edit state: State, brought: [OwnCatalogDocument]) {
   errands = Household { origin: :abroad, ages: [30], circumstances: [:has_dog] }.errands()
@@ -20,20 +18,20 @@ test "a busy resident is skipped, and is first again once they're free" {
     add_dog_owner(edit state, [:photo_id, :passports, :dog_papers])
   }
 
-  expect call_next(edit state, :residents, by("aoki")) == Job { ticket: 1, at: 0 }
-  expect call_next(edit state, :animals, by("baba")) == Job { ticket: 2, at: 2 }
+  expect call_next(edit state, :residents, mark_by("aoki")) == Job { ticket: 1, at: 0 }
+  expect call_next(edit state, :animals, mark_by("baba")) == Job { ticket: 2, at: 2 }
   expect job_of(state, "baba") == Job { ticket: 2, at: 2 }
 
-  expect state.visits.update(1, visit => visit.slip.stamp(0, by("aoki")))
+  expect state.visits.update(1, visit => visit.slip.stamp(0, mark_by("aoki")))
   expect job_of(state, "aoki") is none
-  expect call_next(edit state, :animals, by("chiba")) == Job { ticket: 1, at: 2 }
-  expect call_next(edit state, :back_office, by("aoki")) == Job { ticket: 1, at: 1 }
+  expect call_next(edit state, :animals, mark_by("chiba")) == Job { ticket: 1, at: 2 }
+  expect call_next(edit state, :back_office, mark_by("aoki")) == Job { ticket: 1, at: 1 }
 }
 
 test "a resident who lacks a document doesn't hold up the queue" {
   var state = State()
   add_dog_owner(edit state, [:photo_id])
   add_dog_owner(edit state, [:photo_id, :passports])
-  expect call_next(edit state, :residents, by("aoki")) == Job { ticket: 2, at: 0 }
-  expect call_next(edit state, :residents, by("baba")) is none
+  expect call_next(edit state, :residents, mark_by("aoki")) == Job { ticket: 2, at: 0 }
+  expect call_next(edit state, :residents, mark_by("baba")) is none
 }

@@ -1,7 +1,13 @@
 import ./catalog { CatalogErrand, OwnCatalogDocument }
 import ./household { Household }
 
-const by_aoki = Mark { clerk: "aoki", at: Moment.epoch() }
+// The tests of other modules use these two as well.
+pub fn mark_by(clerk: Str) -> Mark { Mark { clerk, at: Moment.epoch() } }
+
+pub fn start_and_stamp(edit slip: Slip, at: Size, clerk: Str) {
+  slip.start(at, mark_by(clerk))
+  slip.stamp(at, mark_by(clerk))
+}
 
 fn family_with(brought: [OwnCatalogDocument]) -> Slip {
   Slip(
@@ -25,24 +31,24 @@ fn Slip.index_of(self, kind: CatalogErrand) -> Size {
 
 fn Slip.complete(edit self, kinds: [CatalogErrand]) {
   for kind in kinds {
-    @start(@index_of(kind), by_aoki)
-    @stamp(@index_of(kind), by_aoki)
+    at = @index_of(kind)
+    start_and_stamp(edit self, at, "aoki")
   }
 }
 
 test "a document exists once its errand is stamped, and not before" {
   var slip = family_with([:photo_id, :passports])
   expect slip.startable() == [:file_move_in]
-  slip.start(0, by_aoki)
+  slip.start(0, mark_by("aoki"))
   expect slip.startable() == []
-  slip.stamp(0, by_aoki)
+  slip.stamp(0, mark_by("aoki"))
   expect slip.startable() == [:enter_register]
 }
 
 test "while the resident is at a window, only the back office can start" {
   var slip = family_with([:photo_id, :passports, :dog_papers, :employer_insurance])
   slip.complete([:file_move_in, :enter_register])
-  slip.start(slip.index_of(:register_dog), by_aoki)
+  slip.start(slip.index_of(:register_dog), mark_by("aoki"))
   expect slip.startable() == [:check_income]
   slip.release(slip.index_of(:register_dog))
   expect slip.startable() == [:register_dog, :check_income, :get_child_medical_card]
@@ -83,7 +89,7 @@ test "a correction adds new errands, changes waiting ones' needs and drops the r
 
 test "listing an errand that's under way doesn't let a correction change it" {
   var slip = family_with([:photo_id, :passports])
-  slip.start(0, by_aoki)
+  slip.start(0, mark_by("aoki"))
   before = copy slip
   drop = slip.lines.map(line => ErrandId(line.errand.kind.id()))
   from_town = Household { origin: :another_town, ages: [35] }

@@ -2,7 +2,7 @@
 // were weakened.
 import ./errand { from_catalog }
 import ./household { Household }
-import ./slip { Mark }
+import ./slip { mark_by, start_and_stamp }
 
 fn new_visit() -> Visit {
   errands = Household { origin: :abroad, ages: [30] }.errands()
@@ -15,9 +15,7 @@ fn new_visit() -> Visit {
 
 fn visit_stamped_by(clerk: Str) -> Visit {
   var visit = new_visit()
-  mark = Mark { clerk, at: Moment.epoch() }
-  visit.slip.start(0, mark)
-  visit.slip.stamp(0, mark)
+  start_and_stamp(edit visit.slip, 0, clerk)
   visit
 }
 
@@ -50,14 +48,10 @@ fn visit_held_by(clerks: [Str]) -> Visit {
     Household { origin: :abroad, ages: [30, 8] }.errands(),
     from_catalog([:photo_id, :passports]),
   )
-  for at in 0..2 {
-    slip.start(at, Mark { clerk: "aoki", at: Moment.epoch() })
-    slip.stamp(at, Mark { clerk: "aoki", at: Moment.epoch() })
-  }
-
+  for at in 0..2 { start_and_stamp(edit slip, at, "aoki") }
   for clerk in clerks {
     at = slip.next_at(:back_office) else panic("the back office has two tasks")
-    slip.start(at, Mark { clerk, at: Moment.epoch() })
+    slip.start(at, mark_by(clerk))
   }
 
   Visit { ..new_visit(), slip }

@@ -4,6 +4,8 @@ import server/rules
 import server/scenarios
 import ./slip { Slip, start_and_stamp }
 import ./state { Name, Visit }
+import ./scenes/helpers/bodies { solo }
+import ./scenes/helpers/clients { arrive, call, end_job, expect_refused }
 
 fn token_list(names: [Str]) -> Text {
   names.map(name => "{name}:{name}-0123456789abcdef").join(",")
@@ -50,5 +52,20 @@ test "the server won't start if a clerk could be taken for reception" with scena
     ended = scenarios.run_command("")
     expect ended.exit_code == 2 and ended.stderr.contains("is also in RECEPTION_TOKENS")
     expect not ended.stderr.contains("0123456789abcdef")
+  })
+}
+
+test "a name that has two tokens is one clerk" with scenarios {
+  staff_settings: List<Text> = [
+    "RECEPTION_TOKENS={token_list(["rei"])}",
+    "CLERK_TOKENS=aoki:first-0123456789abcdef,aoki:second-0123456789abcdef",
+  ]
+  scenarios.run(main, settings: staff_settings, () => {
+    for _ in 0..2 { arrive(solo) }
+    job = call("first", "residents")
+    expect job.int_at("ticket") == 1
+    expect_refused("already_working", () => call("second", "residents"))
+    stamped = end_job("second", job, "stamp")
+    expect stamped.status() == 200 and stamped.text_at("errands.0.stamp.clerk") == "aoki"
   })
 }

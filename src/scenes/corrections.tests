@@ -33,6 +33,22 @@ test "correcting a household keeps its stamps and its place" with scenarios {
   })
 }
 
+test "adding someone after the register doesn't reopen it" with scenarios {
+  with_server(() => {
+    arrive(solo)
+    register()
+    before = slip_of(1)
+    corrected = correct("aoki", 1, TestHousehold { ages: [40, 70] })
+    expect corrected.status() == 200
+    for at in 0..2 {
+      expect corrected.json_at("errands.{at}") == before.json_at("errands.{at}")
+    }
+
+    expect column(corrected, "errands", "errand")[2..] == ["join_care_insurance"]
+    expect errands_with(corrected, "ready") == ["join_care_insurance"]
+  })
+}
+
 test "fixing an age doesn't drop the errands of circumstances that were left out" with scenarios {
   with_server(() => {
     entered = uninsured_family.having(["pregnant", "has_dog"])

@@ -5,7 +5,7 @@ import ../main { with_server }
 import ./helpers/bodies { dog_owner, extra_at, solo }
 import ./helpers/clients {
   add_extra, arrive, call, column, correct, do_all_work, end_job, errands_with, expect_refused,
-  front_desk, slip_of, staff, waive,
+  front_desk, register, slip_of, staff, waive,
 }
 
 // What comes of marking a document of the second slip, in each way.
@@ -65,6 +65,16 @@ test "the same title is the same paper, on that slip alone" with scenarios {
   })
 }
 
+test "a paper isn't taken for the catalog's document of that name" with scenarios {
+  with_server(() => {
+    arrive(solo)
+    register()
+    added = add_extra("baba", 1, extra_at("welfare", papers: ["photo_id"]))
+    expect added.status() == 201 and added.json_at("errands.2.blocked_by") == `["paper_1"]`
+    expect added.text_at("next.action") == "fetch_documents"
+  })
+}
+
 test "a paper that the slip lacks is refused as an unknown document is" with scenarios {
   with_server(() => {
     for _ in 0..2 { arrive(solo) }
@@ -106,14 +116,18 @@ test "papers are listed after the other documents, and by number" with scenarios
 test "an extra has up to five papers, each with a title" with scenarios {
   with_server(() => {
     arrive(solo)
-    expect add_extra("baba", 1, extra_at("welfare", papers: ["A", "B", "C", "D", "E", "F"]))
-        .status()
-      == 400
-    expect add_extra("baba", 1, extra_at("welfare", papers: [" "])).status() == 400
-    expect add_extra("baba", 1, extra_at("welfare", papers: ["紙".repeat(201)])).status() == 400
-    expect add_extra("baba", 1, extra_at("welfare", papers: ["A", "B", "C", "D", "紙".repeat(200)]))
-        .status()
-      == 201
+    refused: List<List<Text>> = [
+      ["A", "B", "C", "D", "E", "F"],
+      List.filled(6, "Lease"),
+      [" "],
+      ["紙".repeat(201)],
+    ]
+    for papers in refused {
+      expect add_extra("baba", 1, extra_at("welfare", papers: papers)).status() == 400
+    }
+
+    largest = extra_at("welfare", papers: ["A", "B", "C", "D", "紙".repeat(200)])
+    expect add_extra("baba", 1, largest).status() == 201
     expect add_extra("baba", 1, extra_at("welfare", needs: ["paper_1"])).status() == 400
   })
 }

@@ -1,8 +1,10 @@
 // Writes that are sent again under an idempotency key, through crashes and disk faults (rule 6).
-import server/scenarios
+import server/scenarios { as_user }
 import ../main { with_server }
 import ./helpers/bodies { dog_owner, extra_at, solo, waiver_body }
-import ./helpers/clients { arrive, column, front_desk, slip_of, staff, waive }
+import ./helpers/clients {
+  arrive, call, column, end_job, expect_refused, front_desk, slip_of, staff, waive,
+}
 
 // Returns how many of the three were acknowledged.
 fn open_call_and_stamp() -> Int {
@@ -59,5 +61,33 @@ test "whatever fails, an addition, a waiver and a restoration each happen once" 
     // A late retry doesn't undo what has been done since.
     waived = waive("baba", 1, "extra_1", with_dependents: true)
     expect add_waive_and_restore() == 3 and slip_of(1).body == waived.body
+  })
+}
+
+test "the retry of a refused write is tried afresh" with scenarios {
+  with_server(() => {
+    arrive(solo.having(["wants_certificate"]))
+    job = call("aoki", "residents")
+    keyed = front_desk().with_header("idempotency-key", "k1")
+    expect_refused("at_window", () => keyed.post("/visits/1/leave", ""))
+
+    expect end_job("aoki", job, "stamp").status() == 200
+    left = keyed.post("/visits/1/leave", "")
+    expect left.status() == 200 and left.json_at("is_present") == "false"
+  })
+}
+
+test "a token isn't shown twice, and its key can't be used for another request" with scenarios {
+  with_server(() => {
+    arrive(solo)
+    keyed = front_desk().with_header("idempotency-key", "k1")
+    issued = keyed.post("/visits/1/token", "")
+    expect issued.status() == 201
+    expect_refused("already_done", () => keyed.post("/visits/1/token", ""))
+    sato = as_user("sato").with_header("authorization", "Bearer {issued.text_at("token")}")
+    expect sato.get("/slip").body == slip_of(1).body
+
+    expect_refused("key_reused", () => keyed.post("/visits/1/leave", ""))
+    expect slip_of(1).json_at("is_present") == "true"
   })
 }

@@ -2,7 +2,7 @@
 import server/scenarios { Reply }
 import ../main { real_main, save_old_visit, usual_staff, with_server, with_server_on }
 import ../slip { Slip }
-import ./helpers/bodies { dog_owner }
+import ./helpers/bodies { dog_owner, solo }
 import ./helpers/clients { arrive, column, front_desk }
 
 // Each name, with the searches that have to find just that one.
@@ -52,6 +52,20 @@ test "reception finds a visit by name, or by paging back" with scenarios {
     expect column(page, "visits", "name") == ["Kato", "Ito"]
     expect column(front_desk().get("/visits?from={page.text_at("next")}"), "visits", "ticket")
       == ["1"]
+  })
+}
+
+test "a search is paged, by 1 to 200 visits" with scenarios {
+  with_server(() => {
+    for name in ["Sato", "Ito", "SATO", "sato"] { arrive(solo.named(name)) }
+    first = front_desk().get("/visits?name=sato&limit=2")
+    expect column(first, "visits", "ticket") == ["4", "3"]
+    last = front_desk().get("/visits?name=sato&limit=2&from={first.text_at("next")}")
+    expect column(last, "visits", "ticket") == ["1"] and not last.body.contains("next")
+
+    for (limit, status) in [(200, 200), (0, 400), (201, 400)] {
+      expect front_desk().get("/visits?name=sato&limit={limit}").status() == status
+    }
   })
 }
 

@@ -72,9 +72,8 @@ test "a correction only drops the waiting errands that it lists" with scenarios 
     arrive(solo.having(["pregnant"]).bringing(["dog_papers"]))
     has_dog = solo.having(["has_dog"])
     expect_would_drop("get_checkup_vouchers", () => correct("aoki", 1, has_dog))
-    expect_would_drop("get_checkup_vouchers", () => correct("aoki", 1, has_dog, drop: [
-      "register_seal",
-    ]))
+    another: List<Text> = ["register_seal"]
+    expect_would_drop("get_checkup_vouchers", () => correct("aoki", 1, has_dog, drop: another))
     for _ in 0..2 {
       corrected = correct("aoki", 1, has_dog, drop: ["get_checkup_vouchers", "file_move_in"])
       expect column(corrected, "errands", "errand")

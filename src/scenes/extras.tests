@@ -68,9 +68,8 @@ test "neither adding nor restoring brings back someone who has left" with scenar
 test "an extra can't need what no unwaived errand will issue" with scenarios {
   with_server(() => {
     call_uninsured_family()
-    expect_refused("never_issued", () => add_extra("baba", 1, extra_at("welfare", needs: [
-      "seal_card",
-    ])))
+    needs_card = extra_at("welfare", needs: ["seal_card"])
+    expect_refused("never_issued", () => add_extra("baba", 1, needs_card))
     needs_certificate = extra_at("welfare", needs: ["insurance_certificate"])
     expect add_extra("baba", 1, needs_certificate).text_at("errands.9.status") == "pending"
     expect waive("aoki", 1, "join_insurance").text_at("message").ends_with("card, extra_1.")
@@ -83,9 +82,8 @@ test "an extra can't need what no unwaived errand will issue" with scenarios {
 test "a correction can't drop the errand that an extra waits for" with scenarios {
   with_server(() => {
     arrive(solo.having(["wants_seal"]))
-    expect add_extra("baba", 1, extra_at("residents", needs: ["seal_card"]))
-        .json_at("errands.3.blocked_by")
-      == `["seal"]`
+    added = add_extra("baba", 1, extra_at("residents", needs: ["seal_card"]))
+    expect added.json_at("errands.3.blocked_by") == `["seal"]`
     expect_refused("never_issued", () => correct("aoki", 1, solo))
     expect_refused("never_issued", () => correct("aoki", 1, solo, drop: ["register_seal"]))
 

@@ -10,7 +10,7 @@ import ./helpers/clients {
   add_extra, call, call_and_stamp, correct, end_job, front_desk, resident, restore, staff, waive,
 }
 
-// Takes a visit through each kind of change, so that the next two tests have requests to vary.
+// Takes a visit through each kind of change, so that the generators have requests to vary.
 fn set_up_customer(name: Str) -> Customer {
   ticket = front_desk().post("/visits", dog_owner.named(name).visit_body()).int_at("ticket")
   customer = resident(name, ticket)
@@ -41,7 +41,7 @@ fn set_up_customer(name: Str) -> Customer {
 }
 
 // The access test can't make up a correction that drops errands, so this shows it one for each
-// circumstance. They would make the search after it several times slower.
+// circumstance. They would make the search of request sequences several times slower.
 fn set_up_corrected_customer(name: Str) -> Customer {
   customer = set_up_customer(name)
   ticket = customer.people[0].get("/slip").int_at("ticket")
@@ -57,7 +57,7 @@ fn set_up_corrected_customer(name: Str) -> Customer {
 }
 
 // This notes that the board has nothing of one customer's, and that a document which the town
-// issues is never accepted. Both are as they should be, and each has a test of its own above.
+// issues is never accepted. Both are as they should be, and each has a scene of its own.
 test "each route keeps residents apart" with scenarios {
   set_time_limit(5m)
   access_test.run(with_server, set_up_corrected_customer)

@@ -11,12 +11,12 @@ import ./helpers/clients {
 
 // The last release before extras wrote these. Ticket 1 is a family with `employer_insurance`, whose
 // first two errands are stamped, and whose `check_income` is under way. `old_slip` is how it showed
-// that.
+// that. Ticket 2 is from abroad.
 const old_files: [(Str, [u8])] = embed "../../test/saved_before_extras/"
 const old_slip: Str = embed "../../test/slip_before_extras.json"
 
 // Saves a finished visit, as from a release whose register issued no resident record.
-fn main_with_old_slip() -> u8 {
+fn main_with_old_register() -> u8 {
   errands = [
     catalog_errand(:file_move_in, [], [:accepted_notice]),
     catalog_errand(:enter_register, [:accepted_notice], []),
@@ -44,7 +44,6 @@ test "a visit that was saved before extras opens as it was, and can be changed" 
   })
 }
 
-// In those files, ticket 2 is from abroad.
 test "where a household comes from is worked out for a visit saved before extras" with scenarios {
   with_server_on(old_files, () => {
     needs_number = extra_at("insurance", needs: ["pension_number"])
@@ -54,7 +53,7 @@ test "where a household comes from is worked out for a visit saved before extras
 }
 
 test "a correction can't leave an older slip waiting for what nobody will issue" with scenarios {
-  scenarios.run(main_with_old_slip, settings: usual_staff, () => {
+  scenarios.run(main_with_old_register, settings: usual_staff, () => {
     before = slip_of(1)
     wants_certificate = dog_owner.not_having("has_dog").having(["wants_certificate"])
     refused = correct("aoki", 1, wants_certificate)

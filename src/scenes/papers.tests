@@ -10,10 +10,11 @@ import ./helpers/clients {
 
 // What comes of marking a document of the second slip, in each way.
 fn refusals_of(document: Str) -> List<Reply> {
+  brought: List<Text> = ["seal", document]
   [
     staff("aoki").put("/visits/2/documents/{document}", ""),
     staff("aoki").delete("/visits/2/documents/{document}"),
-    front_desk().post("/visits/2/return", `{"brought":["seal","ID"]}`.replace("ID", document)),
+    front_desk().post("/visits/2/return", json.object().put("brought", brought).finish()),
   ]
 }
 
@@ -48,17 +49,15 @@ test "a resident goes home for a paper, and finishes after a restart" with scena
 test "the same title is the same paper, on that slip alone" with scenarios {
   with_server(() => {
     for _ in 0..2 { arrive(solo) }
-    expect add_extra("baba", 1, extra_at("welfare", papers: ["Lease", "Lease"]))
-        .json_at("errands.2.needs")
-      == `["paper_1"]`
+    repeated = add_extra("baba", 1, extra_at("welfare", papers: ["Lease", "Lease"]))
+    expect repeated.json_at("errands.2.needs") == `["paper_1"]`
     added = add_extra("baba", 1, extra_at("welfare", papers: ["Car papers", "Lease"]))
     expect added.json_at("errands.3.needs") == `["paper_2","paper_1"]`
     expect column(added, "missing", "document") == ["paper_1", "paper_2"]
 
     expect staff("aoki").put("/visits/1/documents/paper_1", "").status() == 200
-    expect add_extra("baba", 1, extra_at("welfare", papers: ["lease", "Lease", "Lease "]))
-        .json_at("errands.4.blocked_by")
-      == `["paper_3","paper_4"]`
+    respelled = add_extra("baba", 1, extra_at("welfare", papers: ["lease", "Lease", "Lease "]))
+    expect respelled.json_at("errands.4.blocked_by") == `["paper_3","paper_4"]`
     expect waive("aoki", 2, "extra_1").status() == 404
     expect add_extra("aoki", 2, extra_at("welfare", papers: ["Car papers"])).json_at("missing")
       == `[{"document":"paper_1","title":"Car papers"}]`

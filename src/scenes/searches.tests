@@ -101,7 +101,8 @@ test "a search ignores width and the kind of kana, but not voicing or small kana
   })
 }
 
-test "visits that were already saved are found in the same way" with scenarios {
+test "a search ignores width and the kind of kana in visits that were already saved"
+    with scenarios {
   scenarios.run(main_with_old_names, settings: usual_staff, () => {
     expect tickets_for("ＳＡＴＯ　ｈａｎａ") == ["1"] and tickets_for("Ｓａｔｏ　Ｈａｎａ") == ["1"]
     expect tickets_for("ｻﾄｳ ﾊﾅ") == ["2"]
@@ -116,7 +117,7 @@ test "a search ignores the dot of an i, what's invisible and the kind of dash" w
   })
 }
 
-test "a search ignores them in visits that an earlier release saved too" with scenarios {
+test "a search matches look-alikes in visits that an earlier release saved" with scenarios {
   with_server_on(files_with_lookalikes, () => { expect_lookalike_names_found() })
 }
 

@@ -114,37 +114,41 @@ pub fn PaperHall.go_on(edit self, clerk: Str, done: PaperJob) -> PaperJob? {
   PaperJob { ticket: done.ticket, errand }
 }
 
-// Each of these returns false, and changes nothing, if the hall would refuse.
+// If the hall would refuse one of the changes below, it returns that code and changes nothing.
 
-pub fn PaperSlip.set_brought(edit self, brought: [Text]) -> Bool {
+pub fn PaperSlip.leave(edit self) -> Text? {
+  if @is_busy() { return "at_window" }
+  @is_in_hall = false
+  none
+}
+
+pub fn PaperSlip.set_brought(edit self, brought: [Text]) -> Text? {
   folder = @issued() + brought
   stopped = @under_way().filter(errand => not errand.needs.all(need => folder.has(need)))
-  if stopped.any(errand => errand.is_at_window()) { return false }
+  if stopped.any(errand => errand.is_at_window()) { return "document_in_use" }
   for errand in stopped { @started.swap_remove(errand.errand) }
   @brought = brought
-  true
+  none
 }
 
 // A clerk who can't go on without the document gives up their errand. Only at a window do they
 // have to say so themselves.
-pub fn PaperSlip.mark_missing(edit self, clerk: Str, document: Str) -> Bool {
+pub fn PaperSlip.mark_missing(edit self, clerk: Str, document: Str) -> Text? {
   users = @under_way().filter(errand => errand.needs.has(document))
   if users.any(errand => errand.is_at_window() and @started[errand.errand] != clerk) {
-    return false
+    return "document_in_use"
   }
 
   for errand in users { @started.swap_remove(errand.errand) }
   @brought.retain(own => own != document)
-  true
+  none
 }
 
-pub fn PaperHall.delete(edit self, ticket: Int) -> Bool {
-  if not @slip(ticket).started.is_empty() { return false }
+pub fn PaperHall.delete(edit self, ticket: Int) -> Text? {
+  if not @slip(ticket).started.is_empty() { return "errand_under_way" }
   @slips.retain(slip => slip.ticket != ticket)
-  true
+  none
 }
-
-// Each of these returns the code that the hall would refuse with, and then changes nothing.
 
 fn is_extra(errand: PaperErrand) -> Bool { errand.errand.starts_with("extra_") }
 

@@ -1,4 +1,5 @@
-// Plays a random day on the server and on paper slips, and compares the two after every step.
+// Plays a random day on the server and on paper slips, and compares the two after every step. A
+// method with `some` in its name draws at random what its namesake is given.
 import json
 import random
 import server/scenarios { Reply, TestClient, anonymous, kill, start }
@@ -11,6 +12,28 @@ import ./paper_rules { PaperHousehold, own_documents }
 import ./paper_views { SeenBoard, SeenSlip }
 
 const clerks: List<Text> = ["aoki", "baba", "chiba", "rei"]
+
+// What can happen next, and how often it does compared with the others.
+table Step              | weight: Size {
+  crash                 | 1
+  arrive                | 4
+  leave_or_come_back    | 8
+  leave                 | 1
+  come_back             | 2
+  mark_brought          | 4
+  mark_missing          | 6
+  correct               | 5
+  delete                | 2
+  replace_token         | 1
+  add_extra             | 6
+  waive                 | 11
+  restore               | 6
+  take_from_back_office | 3
+  waive_and_correct     | 3
+  take_turn             | 68
+}
+
+const weighted_steps: List<Step> = Step.all.flat_map(step => List.filled(step.weight, step))
 
 type Day {
   rng: random.Rng,
@@ -72,67 +95,62 @@ fn Day.arrive(edit self) {
   @residents[ticket] = resident("resident {ticket}", ticket)
 }
 
-// `refusal` is the code that's expected if paper slips wouldn't have allowed the change.
-fn Day.expect_change(edit self, ticket: Int, reply: Reply, is_allowed: Bool, refusal: Str) {
-  if is_allowed { return @expect_slip(ticket, reply) }
-  expect reply.status() == 409 and reply.text_at("error") == refusal
-  @reached.add(refusal)
-}
-
+// `refusal` is the code that paper slips refused the change with, if they did.
 fn Day.expect_outcome(edit self, ticket: Int, reply: Reply, refusal: Text?) {
-  @expect_change(ticket, reply, refusal is none, refusal else "")
+  code = refusal else return @expect_slip(ticket, reply)
+  expect reply.status() == 409 and reply.text_at("error") == code
+  @reached.add(code)
 }
 
 fn Day.leave(edit self, ticket: Int) {
-  is_free = not @hall.slip(ticket).is_busy()
-  if is_free { @hall.slip(ticket).is_in_hall = false }
-  @expect_change(ticket, front_desk().post("/visits/{ticket}/leave", ""), is_free, "at_window")
+  refusal = @hall.slip(ticket).leave()
+  @expect_outcome(ticket, front_desk().post("/visits/{ticket}/leave", ""), refusal)
 }
 
-fn Day.come_back(edit self, ticket: Int) {
+fn Day.come_back_with_some(edit self, ticket: Int) {
   @come_back_with(ticket, @most_of(@hall.slip(ticket).own_documents()))
 }
 
 fn Day.come_back_with(edit self, ticket: Int, brought: [Text]) {
-  is_allowed = @hall.slip(ticket).set_brought(brought)
-  if is_allowed { @hall.slip(ticket).is_in_hall = true }
+  refusal = @hall.slip(ticket).set_brought(brought)
+  if refusal is none { @hall.slip(ticket).is_in_hall = true }
   body = json.object().put("brought", brought).finish()
   reply = front_desk().post("/visits/{ticket}/return", body)
-  @expect_change(ticket, reply, is_allowed, "document_in_use")
+  @expect_outcome(ticket, reply, refusal)
 }
 
-fn Day.mark_brought(edit self, ticket: Int, clerk: Str) {
+fn Day.mark_some_brought(edit self, ticket: Int, clerk: Str) {
   document = @pick(@hall.slip(ticket).own_documents())
   @hall.slip(ticket).brought.push(document)
   @expect_slip(ticket, staff(clerk).put("/visits/{ticket}/documents/{document}", ""))
 }
 
 // Half of the time, this picks a document that's in use, if there is one.
-fn Day.mark_missing(edit self, ticket: Int, clerk: Str) {
+fn Day.mark_some_missing(edit self, ticket: Int, clerk: Str) {
   under_way = @hall.slip(ticket).under_way()
   documents = @hall.slip(ticket).own_documents()
   in_use = documents.filter(own => under_way.any(errand => errand.needs.has(own)))
   document = @pick(if in_use.is_empty() or @rng.below(2) == 0 { documents } else { in_use })
-  if @take_away(ticket, clerk, document) and in_use.has(document) {
+  if @mark_missing(ticket, clerk, document) and in_use.has(document) {
     @reached.add("released_for_a_document")
   }
 }
 
 // Returns whether that was allowed.
-fn Day.take_away(edit self, ticket: Int, clerk: Str, document: Str) -> Bool {
-  is_allowed = @hall.slip(ticket).mark_missing(clerk, document)
+fn Day.mark_missing(edit self, ticket: Int, clerk: Str, document: Str) -> Bool {
+  refusal = @hall.slip(ticket).mark_missing(clerk, document)
   reply = staff(clerk).delete("/visits/{ticket}/documents/{document}")
-  @expect_change(ticket, reply, is_allowed, "document_in_use")
-  is_allowed
+  @expect_outcome(ticket, reply, refusal)
+  refusal is none
 }
 
 // The back office seldom uses one of a household's own documents, so this has it start an extra
 // that does, and then takes that document away by either route.
-fn Day.take_from_back_office(edit self, ticket: Int, clerk: Str) {
+fn Day.take_some_from_back_office(edit self, ticket: Int, clerk: Str) {
   if @hall.job_of(clerk) is not none or @hall.slip(ticket).brought.is_empty() { return }
   document = @pick(@hall.slip(ticket).brought)
   if not own_documents.has(document) { return }
-  @add(ticket, clerk, PaperExtra {
+  @add_extra(ticket, clerk, PaperExtra {
     title: "Extra",
     desk: "back_office",
     needs: [document],
@@ -145,14 +163,14 @@ fn Day.take_from_back_office(edit self, ticket: Int, clerk: Str) {
   if route == "return" {
     @come_back_with(ticket, @hall.slip(ticket).brought.filter(own => own != document))
   } else {
-    _ = @take_away(ticket, @pick(clerks.filter(other => other != clerk)), document)
+    _ = @mark_missing(ticket, @pick(clerks.filter(other => other != clerk)), document)
   }
 
   if was_working and @hall.job_of(clerk) is none { @reached.add("back_office_freed_by_{route}") }
 }
 
 // Few errands' needs depend on the household, so this waives some that a correction will change.
-fn Day.waive_and_correct(edit self, ticket: Int, clerk: Str) {
+fn Day.correct_with_some_waived(edit self, ticket: Int, clerk: Str) {
   household = @some_household()
   for errand in @hall.slip(ticket).to_do() {
     if household.errands().any(new => new.errand == errand.errand and new != errand) {
@@ -191,7 +209,7 @@ fn Day.correct(edit self, ticket: Int, clerk: Str, household: PaperHousehold) {
 }
 
 // Its needs are mostly what the slip's errands issue, but some come from another household's.
-fn Day.add_extra(edit self, ticket: Int, clerk: Str) {
+fn Day.add_some_extra(edit self, ticket: Int, clerk: Str) {
   errands = if @rng.below(4) == 0 {
     @some_household().errands()
   } else {
@@ -210,17 +228,17 @@ fn Day.add_extra(edit self, ticket: Int, clerk: Str) {
     papers: List.filled_by(@rng.below(3), _ => "Form {@rng.below(4)}"),
   }
 
-  @add(ticket, clerk, extra)
+  @add_extra(ticket, clerk, extra)
 }
 
-fn Day.add(edit self, ticket: Int, clerk: Str, extra: PaperExtra) {
+fn Day.add_extra(edit self, ticket: Int, clerk: Str, extra: PaperExtra) {
   refusal = @hall.slip(ticket).add(extra)
   reply = clients.add_extra(clerk, ticket, json.encode(extra))
   @expect_outcome(ticket, reply, refusal)
 }
 
 // This leans toward errands that are under way or still to do, since little can happen to the rest.
-fn Day.waive(edit self, ticket: Int, clerk: Str) {
+fn Day.waive_some_errand(edit self, ticket: Int, clerk: Str) {
   slip = copy @hall.slip(ticket)
   errand = @pick(slip.errands + slip.to_do() + slip.under_way() + slip.under_way()).errand
   @waive_errand(ticket, clerk, errand)
@@ -250,10 +268,7 @@ fn Day.restore(edit self, ticket: Int, clerk: Str) {
 
 fn Day.delete(edit self, ticket: Int) {
   reply = front_desk().delete("/visits/{ticket}")
-  if not @hall.delete(ticket) {
-    return @expect_change(ticket, reply, false, "errand_under_way")
-  }
-
+  if @hall.delete(ticket) is some(refusal) { return @expect_outcome(ticket, reply, refusal) }
   expect reply.status() == 204
   @reached.add("deleted")
 }
@@ -280,7 +295,7 @@ fn Day.end_job(edit self, clerk: Str, job: PaperJob) {
 fn Day.go_on(edit self, clerk: Str, job: PaperJob) {
   if @rng.below(3) == 0 {
     extra = PaperExtra { title: "Extra", desk: job.errand.desk, needs: [], papers: [] }
-    for ticket in [job.ticket, @some_ticket()] { @add(ticket, clerk, extra) }
+    for ticket in [job.ticket, @some_ticket()] { @add_extra(ticket, clerk, extra) }
   }
 
   reply = staff(clerk).post("/visits/{job.ticket}/errands/{job.errand.errand}/stamp-and-next", "")
@@ -309,7 +324,7 @@ fn Day.some_skip(edit self) -> List<Int> {
 fn Day.take_turn(edit self, clerk: Str) {
   if @hall.job_of(clerk) is some(job) {
     expect_job(job, staff(clerk).get("/work"))
-    if @rng.below(8) == 0 { return @mark_missing(job.ticket, clerk) }
+    if @rng.below(8) == 0 { return @mark_some_missing(job.ticket, clerk) }
     if @rng.below(3) == 0 { return @go_on(clerk, job) }
     return @end_job(clerk, job)
   }
@@ -361,26 +376,30 @@ fn Day.some_ticket(edit self) -> Int {
 fn Day.take_step(edit self) {
   if @hall.slips.is_empty() { @arrive() }
   (ticket, clerk) = (@some_ticket(), @pick(clerks))
-  match @rng.below(131) {
-    0 => {
+  match @pick(weighted_steps) {
+    :crash => {
       kill()
       start([])
     }
-    1..=4 => @arrive()
-    5..=12 => if @hall.slip(ticket).is_in_hall { @leave(ticket) } else { @come_back(ticket) }
-    13 => @leave(ticket)
-    14..=15 => @come_back(ticket)
-    16..=19 => @mark_brought(ticket, clerk)
-    20..=25 => @mark_missing(ticket, clerk)
-    26..=30 => @correct(ticket, clerk, @some_household())
-    31..=32 => @delete(ticket)
-    33 => @replace_token(ticket)
-    34..=39 => @add_extra(ticket, clerk)
-    40..=50 => @waive(ticket, clerk)
-    51..=56 => @restore(ticket, clerk)
-    57..=59 => @take_from_back_office(ticket, clerk)
-    60..=62 => @waive_and_correct(ticket, clerk)
-    else => @take_turn(clerk)
+    :arrive => @arrive()
+    :leave_or_come_back => if @hall.slip(ticket).is_in_hall {
+      @leave(ticket)
+    } else {
+      @come_back_with_some(ticket)
+    }
+    :leave => @leave(ticket)
+    :come_back => @come_back_with_some(ticket)
+    :mark_brought => @mark_some_brought(ticket, clerk)
+    :mark_missing => @mark_some_missing(ticket, clerk)
+    :correct => @correct(ticket, clerk, @some_household())
+    :delete => @delete(ticket)
+    :replace_token => @replace_token(ticket)
+    :add_extra => @add_some_extra(ticket, clerk)
+    :waive => @waive_some_errand(ticket, clerk)
+    :restore => @restore(ticket, clerk)
+    :take_from_back_office => @take_some_from_back_office(ticket, clerk)
+    :waive_and_correct => @correct_with_some_waived(ticket, clerk)
+    :take_turn => @take_turn(clerk)
   }
 
   @look_at_slip(ticket)

@@ -15,8 +15,9 @@ const kana = """
   ー/ｰ ・/･
   """
 
-// These differ by more than width from each other, or from a Latin letter or a digit.
-const lookalikes = "斎 斉 高 髙 一 \u{2f00} ① ² Ⅰ é/É/ｅ\u{301} ¥/￥ ¯/￣ ㄱ/ﾡ"
+// These words mustn't match each other, a Latin letter or a digit, since they differ by more than
+// width.
+const near_misses = "斎 斉 高 髙 一 \u{2f00} ① ² Ⅰ é/É/ｅ\u{301} ¥/￥ ¯/￣ ㄱ/ﾡ"
 
 // Other accents count on an i, whichever i it is, and a dot counts on any other letter.
 const accented = """
@@ -32,7 +33,7 @@ fn other_ways(ascii: Str) -> List<Text> {
   }
 }
 
-// Unicode's own lists of these two kinds, and the others that the ticket gives.
+// Unicode's own lists of these two kinds, and the others that README.md lists.
 fn all_ignored() -> List<Char> {
   var codes: List<Int> = [0xad, 0x200b, 0x200c, 0x200d, 0x200e, 0x200f, 0x2060, 0xfeff]
   for property in ["Cc", "Variation_Selector"] {
@@ -49,7 +50,7 @@ const ignored = all_ignored()
 
 fn all_letters() -> List<List<Text>> {
   var found =
-    "{kana} {lookalikes} {accented}".words().map(word => word.split('/').map(way => "{way}"))
+    "{kana} {near_misses} {accented}".words().map(word => word.split('/').map(way => "{way}"))
 
   // Unicode lists the full-width forms of ASCII in ASCII's order.
   for at in 0..94 {
@@ -101,7 +102,8 @@ test "an ignored character is ignored anywhere, even inside a letter" {
   }
 }
 
-// The key of the releases that only ignored case, spaces, width and the kind of kana.
+// The key of the releases that only ignored case, spaces, width and the kind of kana. It's written
+// apart from `in_usual_form`, so that a slip in either is noticed.
 fn earlier_key(name: Str) -> Text {
   var folded = ""
   for char in name.chars {
@@ -115,7 +117,7 @@ fn earlier_key(name: Str) -> Text {
   unicode.name_key(unicode.words(folded).join(""))
 }
 
-test "no other character matches anything that it didn't before" {
+test "only the listed characters are ignored or taken for a look-alike" {
   set_time_limit(120s)
   listed = Set.of(ignored + ["i", "'", "-"].flat_map(other_ways).map(way => way.char_list()[0]))
   for code in 0..0x110000 {
@@ -129,7 +131,9 @@ test "no other character matches anything that it didn't before" {
 const fickle =
   "iIİıｉﬁßΣςαᾳιｶコﾞ゛¯ 　’−\u{0}\u{200b}\u{fe00}\u{301}\u{307}\u{323}\u{345}\u{1100}\u{1161}"
 
-test "a search finds whatever it found before" (picks: List<u8>) {
+test "look-alikes never part two names that match by case, spaces, width and kana" (
+  picks: List<u8>,
+) {
   choices = fickle.char_list()
   name = picks.map(pick => "{choices[Int(pick) % choices.size]}").join("")
   for typed in [earlier_key(name), unicode.upper(name), unicode.nfd(name), unicode.nfc(name)] {

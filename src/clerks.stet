@@ -7,6 +7,7 @@ import ./access { Clerk }
 import ./catalog { Desk }
 import ./errand { ErrandId, OwnDocumentId }
 import ./queue { Job }
+import ./refusals { fail_if_refused }
 import ./slip { Mark, Slip }
 import ./state { database, State, Ticket }
 import ./views
@@ -107,7 +108,7 @@ fn no_show(staff: Clerk, request: Request, ticket: Ticket, errand: ErrandId) -> 
       }
 
       slip.release(at)
-      visits.leave(edit slip)
+      fail_if_refused(slip.leave())
     })
   })
 }
@@ -121,7 +122,7 @@ fn mark_brought(
   database.write(request, staff.caller, (state, _) => {
     visits.edit_slip(edit state, ticket, slip => {
       found = visits.find_document(slip, document)
-      if not slip.has(found) { visits.set_brought(edit slip, slip.brought + [found]) }
+      if not slip.has(found) { fail_if_refused(slip.set_brought(slip.brought + [found])) }
     })
   })
 }
@@ -139,7 +140,7 @@ fn mark_missing(
       lost = visits.find_document(slip, document)
       held = slip.lines.find_where(line => line.is_held_by(tx.user_id))
       if held is some(at) and slip.lines[at].errand.needs.has(lost) { slip.release(at) }
-      visits.set_brought(edit slip, slip.brought.filter(own => own != lost))
+      fail_if_refused(slip.set_brought(slip.brought.filter(own => own != lost)))
     })
   })
 }

@@ -5,6 +5,7 @@ import server/verbs { Verbs }
 import ./access { Clerk }
 import ./catalog { CatalogDocument, Desk, ShortText }
 import ./errand { ErrandId }
+import ./refusals { fail_if_refused }
 import ./slip { Mark, Waiver }
 import ./state { database, Ticket }
 import ./visits
@@ -27,7 +28,7 @@ data NewExtra is Json {
 fn add_extra(staff: Clerk, request: Request, ticket: Ticket, new: NewExtra) -> Response {
   database.write(request, staff.caller, (state, _) => {
     visits.edit_slip(edit state, ticket, status: 201, slip => {
-      visits.check(slip.add_extra(new.title, new.desk, new.needs, new.papers))
+      fail_if_refused(slip.add_extra(new.title, new.desk, new.needs, new.papers))
     })
   })
 }
@@ -45,7 +46,7 @@ fn waive(
     visits.edit_slip(edit state, ticket, slip => {
       at = visits.find_errand(slip, errand)
       waiver = Waiver { mark: Mark { clerk: tx.user_id, at: tx.now }, reason: new.reason }
-      visits.check(slip.waive(at, waiver, new.with_dependents))
+      fail_if_refused(slip.waive(at, waiver, new.with_dependents))
     })
   })
 }
@@ -54,7 +55,7 @@ fn restore(staff: Clerk, request: Request, ticket: Ticket, errand: ErrandId) -> 
   database.write(request, staff.caller, (state, _) => {
     visits.edit_slip(edit state, ticket, slip => {
       at = visits.find_errand(slip, errand)
-      visits.check(slip.restore(at))
+      fail_if_refused(slip.restore(at))
     })
   })
 }

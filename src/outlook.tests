@@ -20,7 +20,7 @@ fn after_all_possible_work(take slip: Slip) -> Slip {
 }
 
 fn finishes_with(take slip: Slip, bag: [Document]) -> Bool {
-  expect slip.set_brought(own_documents.filter(own => bag.has(own)))
+  expect slip.set_brought(own_documents.filter(own => bag.has(own))) is :done
   after_all_possible_work(slip).lines.all(line => line.is_stamped())
 }
 
@@ -28,7 +28,7 @@ fn finishes_with(take slip: Slip, bag: [Document]) -> Bool {
 fn expect_true_blockers(slip: Slip) {
   for document in own_documents {
     var without = copy slip
-    expect without.set_brought(all_but([document]))
+    expect without.set_brought(all_but([document])) is :done
     for at, line in after_all_possible_work(without).lines {
       expect blockers(slip, at).has(document) == (not slip.has(document) and not line.is_stamped())
     }
@@ -81,7 +81,7 @@ fn expect_true_forecasts_after(
 ) {
   var slip = Slip(first.errands(), own_documents)
   for Correction { picks, household } in corrections {
-    expect slip.set_brought(own_documents)
+    expect slip.set_brought(own_documents) is :done
     for pick in picks {
       startable = slip.lines.filter(line => slip.can_start(line))
       if startable.is_empty() { break }
@@ -91,11 +91,11 @@ fn expect_true_forecasts_after(
 
     every_errand = slip.lines.map(line => ErrandId(line.errand.kind.id()))
     expect slip.replan(household.errands(), drop: every_errand) is :done
-      and slip.set_brought(all_but(from_catalog(forgotten)))
+      and slip.set_brought(all_but(from_catalog(forgotten))) is :done
     expect_true_forecasts(slip)
 
     // Once nothing is left on the slip, each errand that they really need has been done once.
-    expect slip.set_brought(own_documents)
+    expect slip.set_brought(own_documents) is :done
     finished = after_all_possible_work(slip)
     for errand in household.errands() {
       expect finished.lines.count(line => line.is_stamped() and line.errand.kind == errand.kind)
@@ -147,7 +147,7 @@ test "a document that goes missing after it was used blocks nothing downstream" 
   slip.start(0, mark_by("aoki"))
   expect [0, 1, 2].map(at => status(slip, at)) == [:in_progress, :pending, :ready]
   slip.stamp(0, mark_by("aoki"))
-  expect slip.set_brought([:catalog(:dog_papers)])
+  expect slip.set_brought([:catalog(:dog_papers)]) is :done
   expect [0, 1, 2].map(at => status(slip, at)) == [:done, :ready, :blocked]
   expect blockers(slip, 1) == []
 }

@@ -23,7 +23,7 @@ pub fn the_list_is_enough(edit slip: Slip, bag: [OwnDocument]) -> ProofOnly<Bool
     and list.bring_again.all(document => bag.any(own => own == document))
   if not has_both_parts { return proof_only(true) }
 
-  is_accepted = slip.set_brought(bag)
+  is_accepted = slip.set_brought(bag) is :done
   slip.come_back()
   proof_only(is_accepted and lacks_nothing(slip))
 }

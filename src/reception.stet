@@ -8,6 +8,7 @@ import ./access { Clerk, Reception }
 import ./catalog { OwnCatalogDocument }
 import ./errand { ErrandId, OwnDocumentId, from_catalog }
 import ./names { name_key }
+import ./refusals { fail_if_refused }
 import ./slip { Slip }
 import ./household { Household }
 import ./visits
@@ -80,7 +81,10 @@ fn summarize(ticket: Ticket, visit: Visit) -> Summary? {
 fn delete_visit(staff: Reception, request: Request, ticket: Ticket) -> Response {
   database.write(request, staff.caller, (state, _) => {
     visit = error.found(state.visits.get(ticket))
-    if visit.slip.lines.any(line => line.progress is :started(_)) { fail visits.errand_under_way() }
+    if visit.slip.lines.any(line => line.progress is :started(_)) {
+      fail refusals.errand_under_way()
+    }
+
     state.visits.remove(ticket)
     http.empty(204)
   })
@@ -98,18 +102,16 @@ fn correct_household(
 ) -> Response {
   database.write(request, staff.caller, (state, _) => {
     visits.edit_slip(edit state, ticket, slip => {
-      visits.check(slip.replan(correction.household.value.errands(), correction.drop))
+      fail_if_refused(slip.replan(correction.household.value.errands(), correction.drop))
     })
   })
 }
 
 // A resident may tell any window that they're going home.
 fn leave(staff: Clerk, request: Request, ticket: Ticket) -> Response {
-  database.write(
-    request,
-    staff.caller,
-    (state, _) => visits.edit_slip(edit state, ticket, visits.leave),
-  )
+  database.write(request, staff.caller, (state, _) => {
+    visits.edit_slip(edit state, ticket, slip => fail_if_refused(slip.leave()))
+  })
 }
 
 // What they brought last time may now be at home, so reception lists their documents afresh.
@@ -118,7 +120,7 @@ data Return is Json { brought: List<OwnDocumentId> }
 fn come_back(staff: Reception, request: Request, ticket: Ticket, given: Return) -> Response {
   database.write(request, staff.caller, (state, _) => {
     visits.edit_slip(edit state, ticket, slip => {
-      visits.set_brought(edit slip, visits.find_brought(slip, given.brought))
+      fail_if_refused(slip.set_brought(visits.find_brought(slip, given.brought)))
       slip.come_back()
     })
   })

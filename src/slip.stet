@@ -194,14 +194,13 @@ pub fn Slip.release(edit self, at: Size) {
   @lines[at].progress = :waiting
 }
 
-// Returns false, and changes nothing, if the resident is at a window.
-pub fn Slip.leave(edit self) -> Bool {
-  claim result == not (old self).is_at_window()
-  claim @is_present == not result and @lines == old @lines and @brought == old @brought
+pub fn Slip.leave(edit self) -> Outcome {
+  claim if (old self).is_at_window() { result is :at_window } else { result is :done }
+  claim @is_present == (result is not :done) and @lines == old @lines and @brought == old @brought
 
-  if @is_at_window() { return false }
+  if @is_at_window() { return :at_window }
   @is_present = false
-  true
+  :done
 }
 
 pub fn Slip.come_back(edit self) {
@@ -211,14 +210,20 @@ pub fn Slip.come_back(edit self) {
 }
 
 // Records which of their own documents the resident has now, and releases the back office's errands
-// that lose one. Returns false, and changes nothing, if that would take one from a window's errand.
-pub fn Slip.set_brought(edit self, brought: [OwnDocument]) -> Bool {
+// that lose one.
+pub fn Slip.set_brought(edit self, brought: [OwnDocument]) -> Outcome {
+  claim result is :done | :document_in_use
   claim @is_present == old @is_present
-  claim if result { @brought == brought } else { @brought == old @brought and @lines == old @lines }
+  claim if result is :done {
+    @brought == brought
+  } else {
+    @brought == old @brought and @lines == old @lines
+  }
+
   claim if is_sound(old @lines) { is_sound(@lines) }
 
   // It's only refused for taking away a document that a window is using.
-  claim result or any line in @lines {
+  claim result is :done or any line in @lines {
     line.is_at_window() and any document in line.errand.needs {
       (any own in @brought { own == document }) and every own in brought { own != document }
     }
@@ -233,13 +238,16 @@ pub fn Slip.set_brought(edit self, brought: [OwnDocument]) -> Bool {
     }
   }
 
-  if @lines.any(line => line.is_at_window() and @is_stopped_by(line, brought)) { return false }
+  if @lines.any(line => line.is_at_window() and @is_stopped_by(line, brought)) {
+    return :document_in_use
+  }
+
   @lines = @lines.map(line => {
     if @is_stopped_by(line, brought) { Line { ..line, progress: :waiting } } else { line }
   })
 
   @brought = brought
-  true
+  :done
 }
 
 // Whether the errand is under way, and would lack a document if the resident had just `brought`.

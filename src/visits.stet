@@ -1,8 +1,8 @@
-// How routes change a slip, and what they reply when it refuses.
+// How routes change a stored slip, and find the errands and documents that a request names.
 import error
 import server/http { Response }
-import ./errand { ErrandId, ErrandKind, OwnDocument, OwnDocumentId }
-import ./slip { Outcome, Slip }
+import ./errand { ErrandId, OwnDocument, OwnDocumentId }
+import ./slip { Slip }
 import ./state { State, Ticket }
 import ./views
 
@@ -46,70 +46,4 @@ pub fn find_brought(slip: Slip, ids: [OwnDocumentId]) -> List<OwnDocument> {
       ids.any(given => given == id)
     })
     .map(document => OwnDocument(document))
-}
-
-pub fn leave(edit slip: Slip) {
-  if not slip.leave() {
-    fail error.conflict("A window has called this resident.", code: "at_window")
-  }
-}
-
-pub fn set_brought(edit slip: Slip, brought: [OwnDocument]) {
-  if not slip.set_brought(brought) {
-    fail error.conflict("An errand that's under way needs that document.", code: "document_in_use")
-  }
-}
-
-// Fails with a 409 unless the change was made.
-pub fn check(outcome: Outcome) {
-  claim succeeds == (outcome is :done)
-
-  match outcome {
-    :done => {}
-    :errand_under_way => fail errand_under_way()
-    :outdated_slip => fail error.conflict(
-      "That needs a document that this slip's stamps didn't issue.",
-      code: "outdated_slip",
-    )
-    :never_issued => fail error.conflict(
-      "That would leave an errand waiting for a document that no errand on this slip will issue.",
-      code: "never_issued",
-    )
-    :no_pension_number => fail error.conflict(
-      "An extra can't ask a household from abroad for a pension number.",
-      code: "no_pension_number",
-    )
-    :too_many_errands => fail error.conflict(
-      "This slip has all the extras that it can take.",
-      code: "too_many_errands",
-    )
-    :required_errand =>
-      fail error.conflict("Every household has to do that errand.", code: "required_errand")
-    :already_stamped => fail error.conflict("That errand is stamped.", code: "already_stamped")
-    :needed_by_others(others) => fail error.conflict(
-      naming("What that errand would issue is needed by", others),
-      code: "needed_by_others",
-    )
-    :drops_errands(unlisted) => fail error.conflict(
-      naming("That would remove waiting errands that aren't listed in drop:", unlisted),
-      code: "drops_errands",
-    )
-  }
-}
-
-pub fn errand_under_way() -> error.Error {
-  error.conflict("An errand has to be stamped or released first.", code: "errand_under_way")
-}
-
-fn naming(opening: error.Sentence, errands: [ErrandKind]) -> error.Sentence {
-  var message = opening
-  for at, kind in errands {
-    if at > 0 { message = "{message}," }
-    message = match kind {
-      :catalog(listed) => "{message} {listed}"
-      :extra(extra) => "{message} extra_{extra.number}"
-    }
-  }
-
-  "{message}."
 }

@@ -1,9 +1,11 @@
 // Why a slip refuses a change, and the refusals that several changes share.
 part of slip
 
-// What came of a change to a slip's errands. All but `done` leave the slip as it was.
+// What came of a change to a slip. All but `done` leave the slip as it was.
 pub type Outcome =
   | done
+  | at_window          // A resident can't leave while a window has them.
+  | document_in_use    // A window's errand is under way, and would lose a document.
   | errand_under_way   // The change would alter or drop it.
   | outdated_slip      // The plan needs a document that a stamp from an older catalog didn't issue.
   | never_issued       // An open errand would need a document that no unwaived errand produces.

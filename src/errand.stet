@@ -15,6 +15,10 @@ pub type OwnDocumentId = Text
     "isn't in the catalog or on this slip",
     CatalogDocument.from_name(it)?.is_issued != true, "is issued by the town, and can't be brought"
 
+// A paper that the slip lacks gets the first of those messages too. A `where` can't take its
+// message from a constant, so scenes/papers.tests checks that the two agree.
+pub const unknown_document: Literal = "isn't in the catalog or on this slip"
+
 // What the API calls it.
 pub fn Document.id(self) -> Text {
   match self {

@@ -1,7 +1,7 @@
 // How routes change a stored slip, and find the errands and documents that a request names.
 import error
 import server/http { Response }
-import ./errand { ErrandId, OwnDocument, OwnDocumentId }
+import ./errand { ErrandId, OwnDocument, OwnDocumentId, unknown_document }
 import ./slip { Slip }
 import ./state { State, Ticket }
 import ./views
@@ -34,10 +34,7 @@ pub fn find_brought(slip: Slip, ids: [OwnDocumentId]) -> List<OwnDocument> {
   documents = slip.own_documents()
   known = documents.map(document => document.id())
   if ids.find_where(id => not known.has(id)) is some(at) {
-    fail error.with_field(
-      error.bad_request("isn't in the catalog or on this slip"),
-      "brought[{at}]",
-    )
+    fail error.with_field(error.bad_request("{unknown_document}"), "brought[{at}]")
   }
 
   documents

@@ -1,4 +1,5 @@
-// The routes by which clerks take errands and finish them.
+// The routes by which clerks take errands and finish them, and record what they learn at a window:
+// that a resident has left, or which documents they have.
 import error
 import server/http { Request, Response }
 import server/saved_state { Tx }
@@ -20,6 +21,7 @@ pub fn add_routes(edit router: http.Router<Text>) {
   router.write("POST /visits/:ticket/errands/:errand/stamp-and-next", stamp_and_next)
   router.write("POST /visits/:ticket/errands/:errand/release", release)
   router.write("POST /visits/:ticket/errands/:errand/no-show", no_show)
+  router.write("POST /visits/:ticket/leave", leave)
   router.write("PUT /visits/:ticket/documents/:document", mark_brought)
   router.write("DELETE /visits/:ticket/documents/:document", mark_missing)
 }
@@ -110,6 +112,13 @@ fn no_show(staff: Clerk, request: Request, ticket: Ticket, errand: ErrandId) -> 
       slip.release(at)
       fail_if_refused(slip.leave())
     })
+  })
+}
+
+// A resident may tell any window that they're going home.
+fn leave(staff: Clerk, request: Request, ticket: Ticket) -> Response {
+  database.write(request, staff.caller, (state, _) => {
+    visits.edit_slip(edit state, ticket, slip => fail_if_refused(slip.leave()))
   })
 }
 

@@ -1,19 +1,40 @@
-// The routes by which staff fit one slip to its household, where the catalog doesn't.
+// The routes by which staff fit one slip to its household, by correcting, adding, waiving and
+// restoring its errands.
+import format
 import json { Json }
 import server/http { Request, Response }
 import server/verbs { Verbs }
 import ./access { Clerk }
 import ./catalog { CatalogDocument, Desk, ShortText }
 import ./errand { ErrandId }
+import ./household { Household }
 import ./refusals { fail_if_refused }
 import ./slip { Mark, Waiver }
 import ./state { database, Ticket }
 import ./visits
 
 pub fn add_routes(edit router: http.Router<Text>) {
+  router.write("PUT /visits/:ticket/household", correct_household)
   router.write("POST /visits/:ticket/errands", add_extra)
   router.write("PUT /visits/:ticket/errands/:errand/waiver", waive)
   router.write("DELETE /visits/:ticket/errands/:errand/waiver", restore)
+}
+
+data Correction is Json { household: format.Flat<Household>, drop: List<ErrandId> = [] }
+
+// It's often a window that learns of a circumstance that reception missed, so any clerk may do
+// this.
+fn correct_household(
+  staff: Clerk,
+  request: Request,
+  ticket: Ticket,
+  correction: Correction,
+) -> Response {
+  database.write(request, staff.caller, (state, _) => {
+    visits.edit_slip(edit state, ticket, slip => {
+      fail_if_refused(slip.replan(correction.household.value.errands(), correction.drop))
+    })
+  })
 }
 
 type PaperTitles = List<ShortText> where it.size <= 5, "can have at most five titles"

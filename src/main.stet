@@ -9,6 +9,7 @@ import ./access
 import ./board
 import ./clerks
 import ./fitting
+import ./lookup
 import ./privacy
 import ./promises
 import ./reception
@@ -17,6 +18,7 @@ import ./state { database }
 
 fn add_routes(edit router: http.Router<Text>) {
   reception.add_routes(edit router)
+  lookup.add_routes(edit router)
   clerks.add_routes(edit router)
   fitting.add_routes(edit router)
   residents.add_routes(edit router)

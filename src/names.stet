@@ -1,5 +1,17 @@
 // Decides which ways of typing a name count as the same one in a search.
 import unicode
+import ./catalog { ShortText }
+
+pub type SoughtName = Text where could_match_a_name(it)
+
+// A search that's too long to be a name may still match one, as in half width, where ゴ is two
+// characters. So its key decides, which is empty if it has only characters that are ignored.
+fn could_match_a_name(typed: Str) -> Bool {
+  if typed.is_blank() { return false }
+  if ShortText.of(typed) is not none { return true }
+  key = name_key(typed)
+  key.is_empty() or ShortText.of(key) is not none
+}
 
 // Two names have the same key if they differ only in case, spaces, width, the kind of kana or the
 // look-alikes that README.md lists. Those go last, so they can't part two names that match anyway.

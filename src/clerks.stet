@@ -84,7 +84,7 @@ fn stamp_and_next(staff: Clerk, request: Request, ticket: Ticket, errand: Errand
   database.write(request, staff.caller, (state, tx) => {
     visit = error.found(state.visits.get(ticket))
     held = Job { ticket, at: find_held(tx, visit.slip, errand) }
-    job = queue.stamp_and_go_on(edit state, held, Mark { clerk: tx.user_id, at: tx.now })
+    job = queue.stamp_and_next(edit state, held, Mark { clerk: tx.user_id, at: tx.now })
     job_response(state, job)
   })
 }
@@ -162,7 +162,7 @@ fn find_held(tx: Tx, slip: Slip, errand: ErrandId) -> Size {
 
 fn find_started(slip: Slip, errand: ErrandId) -> Size {
   at = visits.find_errand(slip, errand)
-  if slip.lines[at].progress is not :started(_) {
+  if not slip.lines[at].is_under_way() {
     fail error.conflict("That errand isn't under way.", code: "not_started")
   }
 

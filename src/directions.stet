@@ -87,8 +87,7 @@ pub fn next(slip: Slip, queued: [Place]) -> Direction {
       and is_sound(slip.lines)
       and are_places_of(slip, queued) {
     any line in slip.lines {
-      line.errand.kind.desk() == :back_office
-        and (line.progress is :started(_) or slip.can_start(line))
+      line.errand.kind.desk() == :back_office and (line.is_under_way() or slip.can_start(line))
     }
   }
 

@@ -32,7 +32,7 @@ fn correct_household(
 ) -> Response {
   database.write(request, staff.caller, (state, _) => {
     visits.edit_slip(edit state, ticket, slip => {
-      fail_if_refused(slip.replan(correction.household.value.errands(), correction.drop))
+      fail_if_refused(slip.correct(correction.household.value.errands(), correction.drop))
     })
   })
 }

@@ -154,6 +154,6 @@ pub proof fn something_can_move(slip: Slip, count: Int) {
 pub proof fn work_under_way_waits_on_nothing(slip: Slip, at: Size) {
   require is_sound(slip.lines), at < slip.lines.size, slip.lines[at].is_open()
   claim every other, line in slip.lines {
-    if line.progress is :started(_) { not waits_on(slip.lines, other, at) }
+    if line.is_under_way() { not waits_on(slip.lines, other, at) }
   }
 }

@@ -90,7 +90,7 @@ fn expect_true_forecasts_after(
     }
 
     every_errand = slip.lines.map(line => ErrandId(line.errand.kind.id()))
-    expect slip.replan(household.errands(), drop: every_errand) is :done
+    expect slip.correct(household.errands(), drop: every_errand) is :done
       and slip.set_brought(all_but(from_catalog(forgotten))) is :done
     expect_true_forecasts(slip)
 

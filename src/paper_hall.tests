@@ -104,7 +104,7 @@ pub fn PaperHall.end_job(edit self, job: PaperJob, action: Str) {
 }
 
 // The clerk has just stamped `done`, and keeps its slip unless it's an earlier arrival's turn.
-pub fn PaperHall.go_on(edit self, clerk: Str, done: PaperJob) -> PaperJob? {
+pub fn PaperHall.start_next(edit self, clerk: Str, done: PaperJob) -> PaperJob? {
   desk = done.errand.desk
   seniors = @slips.filter(slip => slip.ticket < done.ticket and slip.is_in_queue(desk))
   if seniors.any(senior => desk == "back_office" or not senior.is_busy()) { return none }
@@ -181,10 +181,10 @@ pub fn PaperSlip.correct(edit self, household: PaperHousehold, drop: [Text]) -> 
   }
 
   var draft = PaperSlip { ..self, origin: household.origin }
-  begun = @started.keys() + @stamped.keys()
-  draft.errands.retain(errand => begun.has(errand.errand))
+  kept = @started.keys() + @stamped.keys()
+  draft.errands.retain(errand => kept.has(errand.errand))
   for errand in errands + @errands.filter(is_extra) {
-    if not begun.has(errand.errand) { draft.errands.push(errand) }
+    if not kept.has(errand.errand) { draft.errands.push(errand) }
   }
 
   unchanged = draft.errands.filter(errand => @errands.has(errand)).map(errand => errand.errand)

@@ -40,7 +40,7 @@ pub proof fn work_uses_nothing_up(before: Slip, after: Slip, at: Size, progress:
 pub proof fn nobody_who_lacks_nothing_is_stuck(slip: Slip) {
   require is_sound(slip.lines), lacks_nothing(slip)
   claim (every line in slip.lines { not line.is_open() })
-    or any line in slip.lines { line.progress is :started(_) or slip.can_start(line) }
+    or any line in slip.lines { line.is_under_way() or slip.can_start(line) }
 
   if slip.lines.find_where(line => line.is_open()) is some(first) {
     prove every document in slip.lines[first].errand.needs { slip.has(document) }
@@ -70,6 +70,6 @@ pub fn arrivals_are_asked_for_what_they_can_have(
   claim result
 
   new = Slip(household.errands(), brought)
-  is_corrected = saved.replan(household.errands(), drop) is :done
+  is_corrected = saved.correct(household.errands(), drop) is :done
   proof_only(suits_a_first_arrival(new) and (not is_corrected or suits_a_first_arrival(saved)))
 }

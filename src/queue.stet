@@ -7,6 +7,10 @@ import ./state { State, Ticket, Visit }
 // One errand of one visit. `at` is its position on the slip.
 pub data Job { ticket: Ticket, at: Size }
 
+spec fn is_callable(state: State, desk: Desk, ticket: Ticket) -> Bool {
+  state.visits.row(ticket) is some(visit) and visit.slip.can_serve(desk)
+}
+
 // Starts the errand of the most senior visit that `desk` can serve now, other than those in `skip`.
 pub fn call_next(edit state: State, desk: Desk, mark: Mark, skip: [Ticket] = []) -> Job? {
   // The back office's skip is the only exception to seniority.
@@ -15,9 +19,7 @@ pub fn call_next(edit state: State, desk: Desk, mark: Mark, skip: [Ticket] = [])
   // Nobody else who could be served is passed over for a later ticket, or left while the desk is
   // idle. A skipped visit is never given, so it can't hold up the rest.
   claim every ticket: Ticket {
-    if (old state).visits.row(ticket) is some(visit)
-        and visit.slip.can_serve(desk)
-        and not skip.has(ticket) {
+    if is_callable(old state, desk, ticket) and not skip.has(ticket) {
       result is some(job) and job.ticket <= ticket
     }
   }
@@ -61,8 +63,8 @@ spec fn has_callable_senior(state: State, desk: Desk, ticket: Ticket) -> Bool {
 }
 
 // Stamps `held`, and starts that visit's next errand at the same desk, if the desk would call it
-// next anyway. So going on never takes a more senior visit's turn.
-pub fn stamp_and_go_on(edit state: State, held: Job, mark: Mark) -> Job? {
+// next anyway. So this never takes a more senior visit's turn.
+pub fn stamp_and_next(edit state: State, held: Job, mark: Mark) -> Job? {
   claim state.visits.differs_only_at((old state).visits, held.ticket)
 
   // The stamp stands whether or not an errand follows it, and no third errand changes.
@@ -108,7 +110,7 @@ pub fn stamp_and_go_on(edit state: State, held: Job, mark: Mark) -> Job? {
     has_callable_senior(old state, desk, held.ticket)
   }
 
-  // Once a window has gone on, no window can call the resident.
+  // Once a window has started the next errand, no window can call the resident.
   claim if result is not none
       and desk_of(old state, held) != :back_office
       and state.visits.row(held.ticket) is some(after) {
@@ -121,10 +123,6 @@ pub fn stamp_and_go_on(edit state: State, held: Job, mark: Mark) -> Job? {
   state.visits.put(held.ticket, visit)
   if first_callable(state, desk) != held.ticket { return none }
   call_next(edit state, desk, mark)
-}
-
-spec fn is_callable(state: State, desk: Desk, ticket: Ticket) -> Bool {
-  state.visits.row(ticket) is some(visit) and visit.slip.can_serve(desk)
 }
 
 fn first_callable(state: State, desk: Desk, skip: [Ticket] = []) -> Ticket? {
@@ -155,7 +153,7 @@ fn first_callable(state: State, desk: Desk, skip: [Ticket] = []) -> Ticket? {
   }
 }
 
-// The errand that `clerk` has started and not finished.
+// The errand that `clerk` has under way.
 pub fn job_of(state: State, clerk: Str) -> Job? {
   (ticket, visit) = try state.visits.find(it => it.clerk, clerk)
   at = visit.slip.lines.find_where(line => line.is_held_by(clerk))

@@ -1,5 +1,5 @@
 // Plays a random day on the server and on paper slips, and compares the two after every step. A
-// method with `some` in its name draws at random what its namesake is given.
+// method with `some` in its name draws at random what it works on.
 import json
 import random
 import server/scenarios { Reply, TestClient, anonymous, kill, start }
@@ -258,7 +258,7 @@ fn Day.waive_errand(edit self, ticket: Int, clerk: Str, errand: Str) {
   if @hall.slip(ticket).waived.size > slip.waived.size + 1 { @reached.add("waived_several") }
 }
 
-fn Day.restore(edit self, ticket: Int, clerk: Str) {
+fn Day.restore_some_errand(edit self, ticket: Int, clerk: Str) {
   errand = @pick(@hall.slip(ticket).waived.keys() + [@pick(@hall.slip(ticket).errands).errand])
   was_waived = @hall.slip(ticket).waived.has(errand)
   refusal = @hall.slip(ticket).restore(errand)
@@ -292,7 +292,7 @@ fn Day.end_job(edit self, clerk: Str, job: PaperJob) {
 }
 
 // Two visits are seldom both ready for one desk, so this sometimes gives each an extra there.
-fn Day.go_on(edit self, clerk: Str, job: PaperJob) {
+fn Day.stamp_and_next(edit self, clerk: Str, job: PaperJob) {
   if @rng.below(3) == 0 {
     extra = PaperExtra { title: "Extra", desk: job.errand.desk, needs: [], papers: [] }
     for ticket in [job.ticket, @some_ticket()] { @add_extra(ticket, clerk, extra) }
@@ -301,9 +301,9 @@ fn Day.go_on(edit self, clerk: Str, job: PaperJob) {
   reply = staff(clerk).post("/visits/{job.ticket}/errands/{job.errand.errand}/stamp-and-next", "")
   @stamps += 1
   @hall.end_job(job, "stamp")
-  if @hall.go_on(clerk, job) is some(next) {
+  if @hall.start_next(clerk, job) is some(next) {
     expect_job(next, reply)
-    @reached.add("went_on")
+    @reached.add("started_next")
   } else {
     expect reply.status() == 204
     if @hall.slip(job.ticket).is_in_queue(job.errand.desk) { @reached.add("gave_way_to_a_senior") }
@@ -325,7 +325,7 @@ fn Day.take_turn(edit self, clerk: Str) {
   if @hall.job_of(clerk) is some(job) {
     expect_job(job, staff(clerk).get("/work"))
     if @rng.below(8) == 0 { return @mark_some_missing(job.ticket, clerk) }
-    if @rng.below(3) == 0 { return @go_on(clerk, job) }
+    if @rng.below(3) == 0 { return @stamp_and_next(clerk, job) }
     return @end_job(clerk, job)
   }
 
@@ -396,7 +396,7 @@ fn Day.take_step(edit self) {
     :replace_token => @replace_token(ticket)
     :add_extra => @add_some_extra(ticket, clerk)
     :waive => @waive_some_errand(ticket, clerk)
-    :restore => @restore(ticket, clerk)
+    :restore => @restore_some_errand(ticket, clerk)
     :take_from_back_office => @take_some_from_back_office(ticket, clerk)
     :waive_and_correct => @correct_with_some_waived(ticket, clerk)
     :take_turn => @take_turn(clerk)
@@ -410,7 +410,7 @@ const worth_reaching: List<Text> = [
   "go_to", "wait_at", "wait_for_back_office", "fetch_documents", "return_to_reception", "finished",
   "at_window", "document_in_use", "errand_under_way", "released_for_a_document", "corrected_midway",
   "deleted", "never_issued", "required_errand", "already_stamped", "needed_by_others",
-  "waived_several", "restored", "corrected_with_a_waiver", "no_pension_number", "went_on",
+  "waived_several", "restored", "corrected_with_a_waiver", "no_pension_number", "started_next",
   "gave_way_to_a_senior", "drops_errands", "skipped_a_senior", "back_office_freed_by_return",
   "back_office_freed_by_missing", "ended_a_waiver",
 ]

@@ -17,9 +17,12 @@ pub data Mark { clerk: Text, at: Moment }
 
 pub data Waiver { mark: Mark, reason: ShortText }
 
+// An errand is under way from when it's started until it's stamped or released.
 pub type Progress = waiting | started(Mark) | stamped(Mark) | waived(Waiver)
 
 pub data Line { errand: Errand, progress: Progress }
+
+pub fn Line.is_under_way(self) -> Bool { @progress is :started(_) }
 
 pub fn Line.is_at_window(self) -> Bool {
   claim result == (@progress is :started(_) and @errand.kind.desk() != :back_office)
@@ -28,7 +31,7 @@ pub fn Line.is_at_window(self) -> Bool {
 }
 
 pub spec fn Line.is_under_way_at(self, desk: Desk) -> Bool {
-  @progress is :started(_) and @errand.kind.desk() == desk
+  @is_under_way() and @errand.kind.desk() == desk
 }
 
 pub fn Line.is_stamped(self) -> Bool { @progress is :stamped(_) }
@@ -40,7 +43,7 @@ pub fn Line.is_open(self) -> Bool {
   @progress is :waiting | :started(_)
 }
 
-pub fn Line.is_begun(self) -> Bool { @progress is :started(_) | :stamped(_) }
+pub fn Line.is_under_way_or_stamped(self) -> Bool { @progress is :started(_) | :stamped(_) }
 
 pub fn Line.is_extra(self) -> Bool { @errand.kind is :extra(_) }
 
@@ -178,7 +181,7 @@ pub fn Slip.start(edit self, at: Size, take mark: Mark) {
 }
 
 pub fn Slip.stamp(edit self, at: Size, take mark: Mark) {
-  require at < @lines.size and @lines[at].progress is :started(_)
+  require at < @lines.size and @lines[at].is_under_way()
   claim only_moves(old self, self, at, :stamped(old mark))
   claim if is_sound(old @lines) { is_sound(@lines) }
 
@@ -187,7 +190,7 @@ pub fn Slip.stamp(edit self, at: Size, take mark: Mark) {
 
 // Puts an unfinished errand back in its queue.
 pub fn Slip.release(edit self, at: Size) {
-  require at < @lines.size and @lines[at].progress is :started(_)
+  require at < @lines.size and @lines[at].is_under_way()
   claim only_moves(old self, self, at, :waiting)
   claim if is_sound(old @lines) { is_sound(@lines) }
 
@@ -252,6 +255,5 @@ pub fn Slip.set_brought(edit self, brought: [OwnDocument]) -> Outcome {
 
 // Whether the errand is under way, and would lack a document if the resident had just `brought`.
 fn Slip.is_stopped_by(self, line: Line, brought: [OwnDocument]) -> Bool {
-  line.progress is :started(_)
-    and not line.errand.needs.all(document => exists(@lines, brought, document))
+  line.is_under_way() and not line.errand.needs.all(document => exists(@lines, brought, document))
 }

@@ -67,7 +67,7 @@ test "a correction adds new errands, changes waiting ones' needs and drops the r
     circumstances: [:wants_seal, :no_employer_insurance],
   }
 
-  expect slip.replan(corrected.errands(), drop: ["register_dog"]) is :done
+  expect slip.correct(corrected.errands(), drop: ["register_dog"]) is :done
   expect slip.lines.map(line => line.listed()) == [
     :file_move_in,
     :enter_register,
@@ -93,8 +93,8 @@ test "listing an errand that's under way doesn't let a correction change it" {
   before = copy slip
   drop = slip.lines.map(line => ErrandId(line.errand.kind.id()))
   from_town = Household { origin: :another_town, ages: [35] }
-  expect slip.replan(from_town.errands(), drop) is :errand_under_way
+  expect slip.correct(from_town.errands(), drop) is :errand_under_way
   expect slip == before
-  expect slip.replan(Household { ..from_town, origin: :abroad }.errands(), drop) is :done
+  expect slip.correct(Household { ..from_town, origin: :abroad }.errands(), drop) is :done
   expect slip.lines == before.lines[..2]
 }

@@ -125,22 +125,24 @@ pub spec fn has_every_source(lines: [Line]) -> Bool {
   }
 }
 
-// What `Slip.replan` makes of `before` is these three parts, in this order.
+// What `Slip.correct` makes of `before` is these three parts, in this order.
 
-spec fn begun(before: Slip) -> [Line] { before.lines.filter(line => line.is_begun()) }
+spec fn kept_work(before: Slip) -> [Line] {
+  before.lines.filter(line => line.is_under_way_or_stamped())
+}
 
 spec fn planned(before: Slip, errands: [Errand]) -> [Line] {
   errands
-    .filter(errand => begun(before).all(line => line.errand.kind != errand.kind))
+    .filter(errand => kept_work(before).all(line => line.errand.kind != errand.kind))
     .map(errand => Line { errand, progress: before.waived_or_waiting(errand) })
 }
 
 spec fn last_extras(before: Slip) -> [Line] {
-  before.lines.filter(line => line.is_extra() and not line.is_begun())
+  before.lines.filter(line => line.is_extra() and not line.is_under_way_or_stamped())
 }
 
 pub spec fn is_correction(before: Slip, errands: [Errand], lines: [Line]) -> Bool {
-  lines == begun(before) + planned(before, errands) + last_extras(before)
+  lines == kept_work(before) + planned(before, errands) + last_extras(before)
 }
 
 proof fn planned_is_in_order(before: Slip, errands: [Errand]) {
@@ -149,14 +151,15 @@ proof fn planned_is_in_order(before: Slip, errands: [Errand]) {
   require is_sound_plan(errands)
 
   claim every line in lines {
-    errands.has(line.errand) and not line.is_begun() and not line.is_extra()
+    errands.has(line.errand) and not line.is_under_way_or_stamped() and not line.is_extra()
   }
 
   claim every at, line in lines {
     every later in at..lines.size { not waits_for(line.errand, lines[later].errand) }
   }
 
-  spec to_do = errands.filter(errand => begun(before).all(line => line.errand.kind != errand.kind))
+  spec to_do =
+    errands.filter(errand => kept_work(before).all(line => line.errand.kind != errand.kind))
   prove every at, errand in to_do {
     every later in at..to_do.size { not waits_for(errand, to_do[later]) }
   }
@@ -196,7 +199,7 @@ proof fn correction_has_no_repeats(before: Slip, errands: [Errand], lines: [Line
   claim has_no_repeats(lines)
 
   prove has_no_repeats(last_extras(before))
-  prove every line in begun(before) {
+  prove every line in kept_work(before) {
     every other in last_extras(before) { not is_same(line.errand.kind, other.errand.kind) }
   }
 }
@@ -212,19 +215,19 @@ proof fn correction_is_in_order(before: Slip, errands: [Errand], lines: [Line]) 
   }
 
   // An errand that's under way has its documents, so whatever it waited for is stamped.
-  prove every line in begun(before) {
+  prove every line in kept_work(before) {
     every document in line.errand.needs {
-      if line.progress is :started(_) and issuer(document) is not none {
-        any other in begun(before) {
+      if line.is_under_way() and issuer(document) is not none {
+        any other in kept_work(before) {
           other.progress is :stamped(_) and issuer(document) == other.errand.kind
         }
       }
     }
   }
 
-  prove every line in begun(before) {
+  prove every line in kept_work(before) {
     every other in lines {
-      if line.progress is :started(_) and waits_for(line.errand, other.errand) {
+      if line.is_under_way() and waits_for(line.errand, other.errand) {
         other.progress is :stamped(_)
       }
     }
@@ -237,7 +240,7 @@ pub proof fn correction_can_be_finished(before: Slip, errands: [Errand], lines: 
   claim can_be_finished(lines)
 
   planned_is_in_order(before, errands)
-  spec first = begun(before).size
+  spec first = kept_work(before).size
 
   prove every at in 0..first {
     every document in lines[at].errand.needs {

@@ -17,7 +17,7 @@ pub data Visit { name: Name, opened: Moment, slip: Slip, token_hash: Text? = non
 pub data VisitIndexes {
   queued: store.Index<Text>,    // by each desk whose queue it's in, even while it's busy
   callable: store.Index<Text>,  // by each desk that could start one of its errands now
-  served: store.Index<Text>,    // by each desk that has started one of its errands
+  served: store.Index<Text>,    // by each desk that has one of its errands under way
   clerk: store.Index<Text>,     // by each clerk who holds one of its errands
   name: store.Index<Text>,
   token_hash: store.Index<Text>,

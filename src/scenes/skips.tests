@@ -5,7 +5,8 @@ import ../catalog { Desk }
 import ../main { with_server }
 import ./helpers/bodies { extra_at, solo }
 import ./helpers/clients {
-  add_extra, arrive, call, call_and_stamp, call_skipping, end_job, errands_with, go_on, slip_of,
+  add_extra, arrive, call, call_and_stamp, call_skipping, end_job, errands_with, slip_of,
+  stamp_and_next,
 }
 
 // Tickets 1 to `count` then each have `enter_register` ready.
@@ -67,12 +68,13 @@ test "a skip affects no other call, even one at the same moment" with scenarios 
   })
 }
 
-test "going on gives way to an earlier ticket, even one that the call skipped" with scenarios {
+test "stamp-and-next gives way to an earlier ticket, even one that the call skipped"
+    with scenarios {
   with_server(() => {
     file_notices(2)
     expect add_extra("baba", 2, extra_at("back_office")).status() == 201
     expect call_skipping("aoki", "back_office", "1").int_at("ticket") == 2
-    expect go_on("aoki").status() == 204
+    expect stamp_and_next("aoki").status() == 204
     expect errands_with(slip_of(2), "ready") == ["extra_1"]
     expect call("aoki", "back_office").int_at("ticket") == 1
   })

@@ -4,8 +4,8 @@ import server/scenarios { Reply, anonymous, kill, start }
 import ../main { with_server }
 import ./helpers/bodies { TestHousehold, extra_at, family, school_family, solo }
 import ./helpers/clients {
-  add_extra, arrive, call, call_and_stamp, column, end_job, errands_with, front_desk, go_on,
-  next_action, register, resident, slip_of, staff, waive,
+  add_extra, arrive, call, call_and_stamp, column, end_job, errands_with, front_desk, next_action,
+  register, resident, slip_of, staff, stamp_and_next, waive,
 }
 
 // The household also has a seal to register at that window, and an errand ready at `my_number`.
@@ -33,7 +33,7 @@ fn call_senior_and_junior(desk: Str) -> Reply {
   senior
 }
 
-fn go_on_with_key(errand: Str) -> Reply {
+fn stamp_and_next_with_key(errand: Str) -> Reply {
   clerk = staff("aoki").with_header("idempotency-key", "key-{errand}")
   clerk.post("/visits/1/errands/{errand}/stamp-and-next", "")
 }
@@ -41,7 +41,7 @@ fn go_on_with_key(errand: Str) -> Reply {
 test "a clerk goes on to the household's next errand, and never to another visit's" with scenarios {
   with_server(() => {
     _ = call_for_certificate()
-    job = go_on("aoki")
+    job = stamp_and_next("aoki")
     expect job.status() == 200 and staff("aoki").get("/work").body == job.body
     expect job.int_at("ticket") == 1 and job.text_at("errand") == "register_seal"
     seen = slip_of(1)
@@ -52,14 +52,15 @@ test "a clerk goes on to the household's next errand, and never to another visit
     expect call("baba", "my_number").status() == 204
 
     arrive(TestHousehold { ages: [30] })
-    expect go_on("aoki").status() == 204 and staff("aoki").get("/work").status() == 204
+    expect stamp_and_next("aoki").status() == 204 and staff("aoki").get("/work").status() == 204
     expect errands_with(slip_of(1), "done").has("register_seal")
     expect errands_with(slip_of(2), "ready") == ["file_move_in"]
     expect call("baba", "my_number").int_at("ticket") == 1
   })
 }
 
-test "going on skips what's waived or blocked, and goes back for what's now ready" with scenarios {
+test "stamp-and-next skips what's waived or blocked, and goes back for what's now ready"
+    with scenarios {
   with_server(() => {
     arrive(family.having(["pregnant"]).bringing(["bank_details", "proof_of_pregnancy"]))
     register()
@@ -67,10 +68,10 @@ test "going on skips what's waived or blocked, and goes back for what's now read
     expect waive("aoki", 1, "get_checkup_vouchers").status() == 200
     expect add_extra("baba", 1, extra_at("children")).status() == 201
     expect call("aoki", "children").text_at("errand") == "claim_child_allowance"
-    expect go_on("aoki").text_at("errand") == "extra_1"
+    expect stamp_and_next("aoki").text_at("errand") == "extra_1"
     expect staff("aoki").put("/visits/1/documents/employer_insurance", "").status() == 200
-    expect go_on("aoki").text_at("errand") == "get_child_medical_card"
-    expect go_on("aoki").status() == 204 and next_action(1) == "finished"
+    expect stamp_and_next("aoki").text_at("errand") == "get_child_medical_card"
+    expect stamp_and_next("aoki").status() == 204 and next_action(1) == "finished"
   })
 }
 
@@ -80,26 +81,27 @@ test "the back office goes on to what its stamp made ready, with the resident aw
     _ = call_and_stamp("aoki", "residents")
     expect front_desk().post("/visits/1/leave", "").status() == 200
     expect call("aoki", "back_office").text_at("errand") == "enter_register"
-    expect go_on("aoki").text_at("errand") == "check_income"
-    expect go_on("aoki").text_at("errand") == "assign_school"
-    expect go_on("aoki").status() == 204 and slip_of(1).json_at("is_present") == "false"
+    expect stamp_and_next("aoki").text_at("errand") == "check_income"
+    expect stamp_and_next("aoki").text_at("errand") == "assign_school"
+    expect stamp_and_next("aoki").status() == 204 and slip_of(1).json_at("is_present") == "false"
   })
 }
 
-test "going on never starts an errand at another desk" with scenarios {
+test "stamp-and-next never starts an errand at another desk" with scenarios {
   with_server(() => {
     arrive(solo.having(["no_employer_insurance"]).bringing(["pension_number"]))
     register()
     expect call("aoki", "insurance").text_at("errand") == "join_insurance"
-    expect go_on("aoki").text_at("errand") == "join_pension"
-    expect go_on("aoki").status() == 204
+    expect stamp_and_next("aoki").text_at("errand") == "join_pension"
+    expect stamp_and_next("aoki").status() == 204
     expect errands_with(slip_of(1), "ready") == ["prepare_insurance"]
     expect errands_with(slip_of(1), "pending") == ["collect_insurance"]
     expect next_action(1) == "wait_for_back_office"
   })
 }
 
-test "going on is refused just as a stamp is, and a plain stamp starts nothing" with scenarios {
+test "stamp-and-next is refused just as a stamp is, and a plain stamp starts nothing"
+    with scenarios {
   with_server(() => {
     job = call_for_certificate()
     before = slip_of(1)
@@ -126,18 +128,18 @@ test "going on is refused just as a stamp is, and a plain stamp starts nothing" 
   })
 }
 
-test "going on only stamps if the desk could call an earlier ticket" with scenarios {
+test "stamp-and-next only stamps if the desk could call an earlier ticket" with scenarios {
   desk = each("welfare", "back_office")
   with_server(() => {
     expect end_job("baba", call_senior_and_junior(desk), "release").status() == 200
     before = slip_of(1)
-    expect go_on("aoki").status() == 204 and slip_of(1).body == before.body
+    expect stamp_and_next("aoki").status() == 204 and slip_of(1).body == before.body
     expect column(slip_of(2), "errands", "status")[2..] == ["done", "ready"]
     expect call("aoki", desk).int_at("ticket") == 1
   })
 }
 
-test "going on doesn't wait for an earlier ticket that the desk can't call" with scenarios {
+test "stamp-and-next doesn't wait for an earlier ticket that the desk can't call" with scenarios {
   senior_is = each("busy", "away", "only in another queue")
   with_server(() => {
     expect end_job("baba", call_senior_and_junior("welfare"), "release").status() == 200
@@ -148,7 +150,7 @@ test "going on doesn't wait for an earlier ticket that the desk can't call" with
     }
 
     expect change.int_at("ticket") == 1
-    job = go_on("aoki")
+    job = stamp_and_next("aoki")
     expect job.int_at("ticket") == 2 and job.text_at("errand") == "extra_2"
   })
 }
@@ -167,7 +169,7 @@ test "no other window calls a resident while their clerk goes on" with scenarios
   })
 }
 
-test "going on twice at once, with no key, stamps and starts only one errand" with scenarios {
+test "stamp-and-next twice at once, with no key, stamps and starts only one errand" with scenarios {
   with_server(() => {
     job = call_for_certificate()
     replies = simulate(only: [], () => {
@@ -182,16 +184,16 @@ test "going on twice at once, with no key, stamps and starts only one errand" wi
 test "the errand that a clerk went on to is held through a retry and a restart" with scenarios {
   with_server(() => {
     _ = call_for_certificate()
-    job = go_on_with_key("get_certificate")
+    job = stamp_and_next_with_key("get_certificate")
     expect job.text_at("errand") == "register_seal"
-    expect go_on_with_key("get_certificate").body == job.body
+    expect stamp_and_next_with_key("get_certificate").body == job.body
 
     kill()
     start([])
     expect staff("aoki").get("/work").body == job.body
     released = end_job("aoki", job, "release")
     expect column(released, "errands", "status")[2..] == ["done", "ready", "ready"]
-    expect go_on_with_key("get_certificate").body == job.body
+    expect stamp_and_next_with_key("get_certificate").body == job.body
     expect slip_of(1).body == released.body
   })
 }
@@ -199,9 +201,11 @@ test "the errand that a clerk went on to is held through a retry and a restart" 
 test "a retry after a 204 doesn't start an errand that has become ready since" with scenarios {
   with_server(() => {
     _ = call_for_certificate()
-    expect go_on("aoki").status() == 200 and go_on_with_key("register_seal").status() == 204
+    expect stamp_and_next("aoki").status() == 200
+      and stamp_and_next_with_key("register_seal").status() == 204
     added = add_extra("baba", 1, extra_at("residents"))
-    expect go_on_with_key("register_seal").status() == 204 and slip_of(1).body == added.body
+    expect stamp_and_next_with_key("register_seal").status() == 204
+      and slip_of(1).body == added.body
   })
 }
 
@@ -209,10 +213,10 @@ test "whatever fails, the stamp and the next errand's start are saved together" 
   with_server(() => {
     _ = call_for_certificate()
     before = slip_of(1)
-    reply = simulate(() => go_on_with_key("get_certificate"))
+    reply = simulate(() => stamp_and_next_with_key("get_certificate"))
     saved = slip_of(1)
 
-    expect go_on_with_key("get_certificate").text_at("errand") == "register_seal"
+    expect stamp_and_next_with_key("get_certificate").text_at("errand") == "register_seal"
     after = slip_of(1)
     expect column(after, "errands", "status")[2..] == ["done", "in_progress", "ready"]
     expect saved.body == after.body or (saved.body == before.body and reply.end is not :status(200))

@@ -1,10 +1,10 @@
 // Correcting a slip, when its household is entered again.
 part of slip
 
-// Replaces the catalog's errands that haven't been begun with the rest of `errands`. It keeps every
-// extra, and the waivers of errands whose needs are the same. A waiting errand is only removed if
-// it's listed in `drop`.
-pub fn Slip.replan(edit self, errands: [Errand], drop: [ErrandId] = []) -> Outcome {
+// Replaces the catalog's errands that are waiting or waived with the rest of `errands`. It keeps
+// every extra, and the waivers of errands whose needs are the same. A waiting errand is only
+// removed if it's listed in `drop`.
+pub fn Slip.correct(edit self, errands: [Errand], drop: [ErrandId]) -> Outcome {
   proved require every errand in errands { errand.kind is :catalog(_) }
   claim @brought == old @brought and @is_present == old @is_present
   claim result is :done or @lines == old @lines
@@ -12,7 +12,7 @@ pub fn Slip.replan(edit self, errands: [Errand], drop: [ErrandId] = []) -> Outco
   claim @is_from_abroad
     == if result is :done { household.is_from_abroad(errands) } else { old @is_from_abroad }
   claim (result is :errand_under_way) == any line in old @lines {
-    line.progress is :started(_) and not line.is_extra() and not errands.has(line.errand)
+    line.is_under_way() and not line.is_extra() and not errands.has(line.errand)
   }
 
   claim if is_sound(old @lines) and is_sound_plan(errands) { result is not :outdated_slip }
@@ -37,18 +37,21 @@ pub fn Slip.replan(edit self, errands: [Errand], drop: [ErrandId] = []) -> Outco
   // Whichever release made the slip, nobody is left waiting for a document that will never come.
   claim if result is :done and is_sound_plan(errands) { soundness.can_be_finished(@lines) }
 
-  // Every errand that's now needed is on the slip with its new needs, unless it had been begun.
+  // Every errand that's now needed is on the slip with its new needs, unless it was under way or
+  // stamped.
   claim if result is :done {
     every errand in errands {
-      (any line in @lines { line.errand == errand and not line.is_begun() })
-        or any earlier in old @lines { earlier.errand.kind == errand.kind and earlier.is_begun() }
+      (any line in @lines { line.errand == errand and not line.is_under_way_or_stamped() })
+        or any earlier in old @lines {
+          earlier.errand.kind == errand.kind and earlier.is_under_way_or_stamped()
+        }
     }
   }
 
   // Nothing else is left waiting or waived, and no stamp, call or waiver is made up.
   claim if result is :done {
     every line in @lines {
-      if line.is_begun() or line.is_extra() {
+      if line.is_under_way_or_stamped() or line.is_extra() {
         (old @lines).has(line)
       } else {
         errands.has(line.errand)
@@ -82,7 +85,7 @@ pub fn Slip.replan(edit self, errands: [Errand], drop: [ErrandId] = []) -> Outco
 
   // No work is lost, and none has to be done again. Nor does a waived errand with the same needs.
   claim every line in old @lines {
-    if line.is_begun() or line.is_extra() { @lines.has(line) }
+    if line.is_under_way_or_stamped() or line.is_extra() { @lines.has(line) }
   }
 
   claim if result is :done {
@@ -99,15 +102,16 @@ pub fn Slip.replan(edit self, errands: [Errand], drop: [ErrandId] = []) -> Outco
   }
 
   disturbs_work = @lines.any(line => {
-    line.progress is :started(_) and not line.is_extra() and not errands.has(line.errand)
+    line.is_under_way() and not line.is_extra() and not errands.has(line.errand)
   })
 
   if disturbs_work { return :errand_under_way }
 
-  kept = @lines.filter(line => line.is_begun())
+  kept = @lines.filter(line => line.is_under_way_or_stamped())
   to_do = errands.filter(errand => kept.all(line => line.errand.kind != errand.kind))
   planned = to_do.map(errand => Line { errand, progress: @waived_or_waiting(errand) })
-  lines = kept + planned + @lines.filter(line => line.is_extra() and not line.is_begun())
+  lines =
+    kept + planned + @lines.filter(line => line.is_extra() and not line.is_under_way_or_stamped())
   prove soundness.is_correction(self, errands, lines)
   prove if is_sound(@lines) and is_sound_plan(errands) {
     every errand in errands {

@@ -54,7 +54,7 @@ pub fn Slip.waive(edit self, at: Size, waiver: Waiver, with_dependents: Bool) ->
   dependents = outlook.dependents(@lines, at)
   prove if is_sound(@lines) {
     every other, line in @lines {
-      if line.progress is :started(_) { not outlook.waits_on(@lines, other, at) }
+      if line.is_under_way() { not outlook.waits_on(@lines, other, at) }
     }
   } by {
     outlook.work_under_way_waits_on_nothing(self, at)

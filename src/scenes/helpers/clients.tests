@@ -34,7 +34,9 @@ pub fn end_job(clerk: Str, job: Reply, action: Str) -> Reply {
 }
 
 // Sends `stamp-and-next` for the errand that the clerk holds.
-pub fn go_on(clerk: Str) -> Reply { end_job(clerk, staff(clerk).get("/work"), "stamp-and-next") }
+pub fn stamp_and_next(clerk: Str) -> Reply {
+  end_job(clerk, staff(clerk).get("/work"), "stamp-and-next")
+}
 
 // Calls the desk's next errand, and stamps it. Returns the slip.
 pub fn call_and_stamp(clerk: Str, desk: Str) -> Reply {

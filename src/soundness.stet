@@ -165,17 +165,21 @@ proof fn planned_is_in_order(before: Slip, errands: [Errand]) {
   }
 }
 
-// Each errand of the plan has a line, which produces what the plan expects of it.
-pub proof fn correction_covers_plan(before: Slip, errands: [Errand], lines: [Line]) {
-  require is_sound(before.lines), is_sound_plan(errands), is_correction(before, errands, lines)
-  claim every line in lines { produces_its_own(line.errand) }
-  claim every errand in errands {
+pub spec fn covers_plan(lines: [Line], errands: [Errand]) -> Bool {
+  every errand in errands {
     every document in errand.needs {
       if document.is_issued() {
         any line in lines { line.errand.produces.has(document) }
       }
     }
   }
+}
+
+// Each errand of the plan has a line, which produces what the plan expects of it.
+pub proof fn correction_covers_plan(before: Slip, errands: [Errand], lines: [Line]) {
+  require is_sound(before.lines), is_sound_plan(errands), is_correction(before, errands, lines)
+  claim every line in lines { produces_its_own(line.errand) }
+  claim covers_plan(lines, errands)
 
   prove every errand in errands {
     any line in lines { line.errand.kind == errand.kind }

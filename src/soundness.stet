@@ -57,7 +57,7 @@ pub spec fn is_sound_plan(errands: [Errand]) -> Bool {
 pub spec fn is_sound(lines: [Line]) -> Bool {
   (every line in lines { produces_its_own(line.errand) })
     and has_no_repeats(lines)
-    and has_every_issuer(lines)
+    and has_issuers_by_catalog(lines)
     and is_in_order(lines)
 }
 
@@ -73,18 +73,6 @@ spec fn has_no_repeats(lines: [Line]) -> Bool {
   }
 }
 
-spec fn has_every_issuer(lines: [Line]) -> Bool {
-  every line in lines {
-    every document in line.errand.needs {
-      if document.is_issued() and line.is_open() {
-        any other in lines {
-          issuer(document) == other.errand.kind and other.progress is not :waived(_)
-        }
-      }
-    }
-  }
-}
-
 // This covers waived errands too, since they may be restored.
 spec fn is_in_order(lines: [Line]) -> Bool {
   every at, line in lines {
@@ -96,9 +84,40 @@ spec fn is_in_order(lines: [Line]) -> Bool {
   }
 }
 
-// Whatever the town has to issue for an open errand comes from one that's stamped, or is open and
-// earlier. Unlike `is_sound`, this goes by the slip alone, so it can hold of one from an earlier
-// catalog.
+// The next three each say that the town will issue whatever an open errand needs from it (rule 10).
+// They differ in how they find the issuer, and in whether it has to come first.
+
+// This goes by today's catalog, in any order. It's the part of `is_sound` that every change keeps
+// true, and it names the same issuers that `is_in_order` puts first.
+spec fn has_issuers_by_catalog(lines: [Line]) -> Bool {
+  every line in lines {
+    every document in line.errand.needs {
+      if document.is_issued() and line.is_open() {
+        any other in lines {
+          issuer(document) == other.errand.kind and other.progress is not :waived(_)
+        }
+      }
+    }
+  }
+}
+
+// This goes by what the slip says that each errand produces, in any order. It's all that the code
+// tests: a change that would make it false gets `never_issued`.
+pub spec fn has_issuers_by_slip(lines: [Line]) -> Bool {
+  every line in lines {
+    every document in line.errand.needs {
+      if document.is_issued() and line.is_open() {
+        any other in lines {
+          other.errand.produces.has(document) and other.progress is not :waived(_)
+        }
+      }
+    }
+  }
+}
+
+// This also goes by the slip, but each issuer is stamped or comes first, so no errands wait for
+// each other. A correction promises it even of a slip from an earlier catalog, which may not be
+// sound.
 pub spec fn can_be_finished(lines: [Line]) -> Bool {
   every at, line in lines {
     every document in line.errand.needs {
@@ -112,20 +131,8 @@ pub spec fn can_be_finished(lines: [Line]) -> Bool {
   }
 }
 
-// Whatever the town has to issue for an open errand is produced by one that isn't waived.
-pub spec fn has_every_source(lines: [Line]) -> Bool {
-  every line in lines {
-    every document in line.errand.needs {
-      if document.is_issued() and line.is_open() {
-        any other in lines {
-          other.errand.produces.has(document) and other.progress is not :waived(_)
-        }
-      }
-    }
-  }
-}
-
-// What `Slip.correct` makes of `before` is these three parts, in this order.
+// The rest of this file is for the proof of `Slip.corrected_lines`, whose result has these three
+// parts, in this order.
 
 spec fn kept_work(before: Slip) -> [Line] {
   before.lines.filter(line => line.is_under_way_or_stamped())
@@ -188,7 +195,7 @@ pub proof fn correction_covers_plan(before: Slip, errands: [Errand], lines: [Lin
 
 pub proof fn correction_is_sound(before: Slip, errands: [Errand], lines: [Line]) {
   require is_sound(before.lines), is_sound_plan(errands), is_correction(before, errands, lines)
-  require has_every_source(lines)
+  require has_issuers_by_slip(lines)
   claim is_sound(lines)
 
   correction_covers_plan(before, errands, lines)
@@ -240,7 +247,7 @@ proof fn correction_is_in_order(before: Slip, errands: [Errand], lines: [Line]) 
 
 // This holds whichever release made `before`.
 pub proof fn correction_can_be_finished(before: Slip, errands: [Errand], lines: [Line]) {
-  require is_sound_plan(errands), is_correction(before, errands, lines), has_every_source(lines)
+  require is_sound_plan(errands), is_correction(before, errands, lines), has_issuers_by_slip(lines)
   claim can_be_finished(lines)
 
   planned_is_in_order(before, errands)

@@ -66,13 +66,13 @@ fn Slip.corrected_lines(self, plan: [Errand]) -> List<Line> {
     soundness.correction_covers_plan(self, plan, result)
   }
 
-  claim if is_sound(@lines) and is_sound_plan(plan) and soundness.has_every_source(result) {
+  claim if is_sound(@lines) and is_sound_plan(plan) and soundness.has_issuers_by_slip(result) {
     is_sound(result)
   } by {
     soundness.correction_is_sound(self, plan, result)
   }
 
-  claim if is_sound_plan(plan) and soundness.has_every_source(result) {
+  claim if is_sound_plan(plan) and soundness.has_issuers_by_slip(result) {
     soundness.can_be_finished(result)
   } by {
     soundness.correction_can_be_finished(self, plan, result)

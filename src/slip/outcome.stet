@@ -28,7 +28,7 @@ fn dead_end(lines: [Line], is_from_abroad: Bool) -> Outcome? {
 
 // Whether an open errand needs an issued document that no unwaived errand produces.
 fn strands_an_errand(lines: [Line]) -> Bool {
-  claim result == not soundness.has_every_source(lines)
+  claim result == not soundness.has_issuers_by_slip(lines)
 
   unwaived = lines.filter(line => line.progress is not :waived(_))
   lines.any(line => {

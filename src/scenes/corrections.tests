@@ -1,4 +1,4 @@
-// Correcting a household (rules 6 and 15). waivers.tests and extras.tests have what that does to
+// Correcting a household (rules 6 and 14). waivers.tests and extras.tests have what that does to
 // waivers and extras.
 import tasks
 import server/scenarios { Reply }

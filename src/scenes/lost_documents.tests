@@ -1,4 +1,4 @@
-// A document that goes missing while an errand is using it (rules 3 and 16).
+// A document that goes missing while an errand is using it (rules 3 and 15).
 import tasks
 import server/scenarios
 import ../main { with_server }

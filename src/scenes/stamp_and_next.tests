@@ -1,4 +1,4 @@
-// Stamping an errand and starting the visit's next one in the same step (rules 2, 13 and 14).
+// Stamping an errand and starting the visit's next one in the same step (rules 2 and 13).
 import tasks
 import server/scenarios { Reply, anonymous, kill, start }
 import ../main { with_server }

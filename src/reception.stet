@@ -38,7 +38,6 @@ fn delete_visit(staff: Reception, request: Request, ticket: Ticket) -> Response 
   database.write(request, staff.caller, (state, _) => {
     visit = error.found(state.visits.get(ticket))
     if visit.slip.lines.any(line => line.is_under_way()) { fail refusals.errand_under_way() }
-
     state.visits.remove(ticket)
     http.empty(204)
   })

@@ -17,12 +17,16 @@ pub data Mark { clerk: Text, at: Moment }
 
 pub data Waiver { mark: Mark, reason: ShortText }
 
-// An errand is under way from when it's started until it's stamped or released.
+// `started` is what saved slips and replies call the mark of an errand that's under way.
 pub type Progress = waiting | started(Mark) | stamped(Mark) | waived(Waiver)
 
 pub data Line { errand: Errand, progress: Progress }
 
-pub fn Line.is_under_way(self) -> Bool { @progress is :started(_) }
+pub fn Line.is_under_way(self) -> Bool {
+  claim result == (@is_open() and @progress is not :waiting)
+
+  @progress is :started(_)
+}
 
 pub fn Line.is_at_window(self) -> Bool {
   claim result == (@progress is :started(_) and @errand.kind.desk() != :back_office)
@@ -43,7 +47,7 @@ pub fn Line.is_open(self) -> Bool {
   @progress is :waiting | :started(_)
 }
 
-pub fn Line.is_under_way_or_stamped(self) -> Bool { @progress is :started(_) | :stamped(_) }
+pub fn Line.is_under_way_or_stamped(self) -> Bool { @is_under_way() or @is_stamped() }
 
 pub fn Line.is_extra(self) -> Bool { @errand.kind is :extra(_) }
 

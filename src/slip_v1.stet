@@ -1,5 +1,5 @@
-// A slip as it was saved before it could have extras or papers. slip.stet upgrades these as they're
-// read, so keep this for as long as any data or backup is that old.
+// A slip as it was saved before it could have extras or papers. slip/upgrade.stet converts these as
+// they're read, so keep this for as long as any data or backup is that old.
 import server/store
 import ./catalog { CatalogDocument, CatalogErrand, OwnCatalogDocument }
 import ./errand { catalog_errand }

@@ -86,7 +86,7 @@ fn fill_slip(api: web.Client, ticket: Int) {
 }
 
 // Ticket 1's move-in notice is under way, and nothing else is ready for it at that window.
-fn register_and_go_on(api: web.Client) {
+fn register_by_stamp_and_next(api: web.Client) {
   post = web.Request { method: "POST" }
   filed = api.request("/visits/1/errands/file_move_in/stamp-and-next", post)
   if filed.status != 204 { panic("the clerk went on to another visit or desk") }
@@ -153,7 +153,7 @@ fn main() {
   if api.get("/visits/{last.ticket}").body != before { panic("a visit has changed") }
   if api.get_json<Job>("/work") != job { panic("the call is lost") }
 
-  register_and_go_on(api)
+  register_by_stamp_and_next(api)
   skip_and_correct(api)
   search_with_selectors(api)
 
